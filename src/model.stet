@@ -1,0 +1,112 @@
+// Reads a model's text, one line at a time.
+//
+//     floor at 0 0 3000 {                # an assembly: KIND at X Y Z {
+//       screw steel 4 at 20 0 200        # a part: KIND MATERIAL QUANTITY at X Y Z
+//     }
+//
+// A position is in millimetres from the origin of the enclosing assembly.
+
+must not panic
+
+// The fields are in the order of numbering, which goes from the bottom up.
+pub data Offset { z: Int, y: Int, x: Int }
+
+pub Offset is Ordered
+
+pub type Quantity = Int where it >= 1
+
+// What something is. A part has a material, and an assembly has none.
+pub data Label { kind: Text, material: Text? }
+
+// A label is left as it was spelled, since a model repeats a few of them millions of times. Pass
+// each new spelling to `parse_label`.
+pub type Line =
+  | blank
+  | part(label: [u8], quantity: Quantity, offset: Offset)
+  | open(label: [u8], offset: Offset)
+  | close
+
+pub table Mistake  | message: Str {
+  bad_line         | "expected `KIND MATERIAL QUANTITY at X Y Z`, `KIND at X Y Z \{` or `}`"
+  bad_name         | "a name has to be UTF-8, with no control character and none of / : \{ }"
+  bad_quantity     | "a quantity has to be a whole number, from 1 to 2^63 - 1"
+  bad_coordinate   | "a position has to be three whole numbers of millimetres, each within 64 bits"
+  nothing_to_close | "this `}` has no assembly to close"
+  never_closed     | "this assembly is never closed"
+  too_many_items   | "the model has too many parts to count in 64 bits"
+}
+
+const blanks = ascii_set(" \t")
+const word_ends = ascii_set(" \t#")
+const reserved = ascii_set(" \t#/:\{}")
+
+// The words of a line, up to its comment.
+type Words { line: [u8], at: Size = 0 } where at <= line.size
+
+// Returns an empty word once there are no more.
+fn Words.next(edit self) -> [u8] {
+  start = @line.skip(@at, blanks)
+  @at = start + @line[start..].find_in_or_end(word_ends)
+  @line[start..@at]
+}
+
+fn Words.coordinate(edit self) -> Int { @next().to_int() else fail Mistake.bad_coordinate }
+
+fn Words.offset(edit self) -> Offset {
+  x = @coordinate()
+  y = @coordinate()
+  Offset { x, y, z: @coordinate() }
+}
+
+fn Words.need(edit self, word: Str) {
+  if @next() != word.bytes { fail Mistake.bad_line }
+}
+
+pub fn parse_line(line: [u8]) -> Line {
+  var words = Words { line }
+  kind = words.next()
+  if kind.is_empty() { return :blank }
+  if kind == "}".bytes {
+    words.need("")
+    return :close
+  }
+
+  label_start = words.at - kind.size
+  material = words.next()
+  if material == "at".bytes {
+    offset = words.offset()
+    words.need("\{")
+    words.need("")
+    return :open(kind, offset)
+  }
+
+  label = line[label_start..words.at]
+  digits = words.next()
+  words.need("at")
+  quantity = Quantity.of(digits.parse_digits(10) else 0) else fail Mistake.bad_quantity
+  offset = words.offset()
+  words.need("")
+  :part(label, quantity, offset)
+}
+
+// Whether the text can be a kind or a material. Such a name is safe to print, and to put in a path.
+pub fn is_name(text: Str) -> Bool {
+  for c in text.chars {
+    if c.is_unsafe_to_print() { return false }
+  }
+
+  not text.is_empty() and text.bytes.find_in(reserved) is none
+}
+
+fn parse_name(word: [u8]) -> Text {
+  name = word.utf8() else fail Mistake.bad_name
+  if not is_name(name) { fail Mistake.bad_name }
+  name
+}
+
+pub fn parse_label(spelling: [u8]) -> Label {
+  var words = Words { line: spelling }
+  kind = parse_name(words.next())
+  material = words.next()
+  Label { kind, material: if material.is_empty() { none } else { parse_name(material) } }
+}

@@ -1,0 +1,43 @@
+test "each kind of line" {
+  offset = Offset { x: 1, y: -2, z: 3 }
+  expect parse_line("  screw steel 4 at 1 -2 3") == :part("screw steel".bytes, 4, offset)
+  expect parse_line("\tfloor  at 1 -2 3 \{ # the lobby") == :open("floor".bytes, offset)
+  expect parse_line(" }# the end") == :close
+  expect parse_line(each("", " \t", "# a comment")) == :blank
+}
+
+test "a part reads back, whatever its numbers" (quantity: Quantity, offset: Offset) {
+  line = "tile clay {quantity} at {offset.x} {offset.y} {offset.z}"
+  expect parse_line(line) == :part("tile clay".bytes, quantity, offset)
+}
+
+test "a line with a word too few or too many is refused" {
+  line = each(
+    "tile",
+    "tile clay at 0 0 0",
+    "tile clay 1 0 0 0",
+    "tile clay 1 at 0 0 0 0",
+    "tile clay 1 at 0 0 0 \{",
+    "floor at 0 0 0",
+    "floor at 0 0 0 \{ }",
+    "} }",
+  )
+  expect parse_line(line) fails :bad_line
+}
+
+test "a quantity is a whole number from 1" {
+  quantity = each("0", "-1", "1.5", "two", "9223372036854775808")
+  expect parse_line("tile clay {quantity} at 0 0 0") fails :bad_quantity
+}
+
+test "a position is three whole numbers" {
+  position = each("", "0 0", "0 0.5 0", "0 0 1m", "- 0 0", "0 0-1 0", "9223372036854775808 0 0")
+  expect parse_line("tile clay 1 at {position}") fails :bad_coordinate
+}
+
+test "a label's spacing doesn't matter, and its names are checked" {
+  expect parse_label("tile \t grès") == Label { kind: "tile", material: "grès" }
+  expect parse_label("floor") == Label { kind: "floor", material: none }
+  expect parse_label(each("a/b", "a:1", "a b\{", "}a", "a \u{1b}b")) fails :bad_name
+  expect parse_label([0xff]) fails :bad_name
+}

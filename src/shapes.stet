@@ -1,0 +1,22 @@
+// A folded model. A shape is a part or an assembly apart from where it is, and is stored once,
+// however many times it's placed.
+import ./model { Label, Offset, Quantity }
+
+pub type LabelId = Size
+pub type ShapeId = Size
+
+// Some copies of a shape, all at one offset from the origin of the assembly that holds them.
+pub data Placement { offset: Offset, shape: ShapeId, copies: Quantity }
+
+pub Placement is Ordered
+
+// The placements are sorted, and no two have the same offset and shape. A part has none.
+pub data Shape { label: LabelId, placements: List<Placement> = [] }
+
+pub Shape is Ordered
+
+// A shape only places earlier ones. The last is the root, which holds the model's top level.
+pub data Folded { labels: List<Label>, shapes: List<Shape> }
+
+// The root's kind isn't a name, so no model or query can mention it.
+pub const root_label = Label { kind: "", material: none }
