@@ -1,5 +1,6 @@
 // Folds a model as it's read. Only the distinct shapes and the assemblies that are still open are
 // kept in memory, so a model can be far larger than that.
+import ./canonical
 import ./model { Label, Mistake, Offset, Quantity }
 import ./shapes { Folded, LabelId, Placement, Shape, ShapeId, root_label }
 
@@ -38,7 +39,7 @@ pub fn Folder.finish(take self) -> Folded fails BadModel {
   }
 
   _ = @close(intern(edit @labels, root_label), 0)
-  Folded { labels: @labels.keys(), shapes: @shapes.keys() }
+  canonical.renumbered(Folded { labels: @labels.keys(), shapes: @shapes.keys() })
 }
 
 fn Folder.apply(edit self, line: model.Line) {

@@ -33,6 +33,13 @@ test "folding loses nothing, and stores each distinct thing once" (seed: u64) {
   expect folded.shapes.size == Set.of(tower.everything().map(node => node.fingerprint())).size
 }
 
+test "the order of the listing changes nothing, not even an id" (seed: u64) {
+  var rng = random.new(seed)
+  tower = plain.random_model(edit rng)
+  first = fold_text(tower.listing(edit rng))
+  expect fold_text(tower.listing(edit rng)) == first
+}
+
 // Folds a door with two hinges and a leaf, and another with these lines.
 fn is_shared(lines: [Str]) -> Bool {
   first = "door at 0 0 0 \{\nhinge steel 2 at 1 2 3\nleaf oak 1 at 0 0 0\n}"
