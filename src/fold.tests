@@ -1,11 +1,6 @@
 import random
+import ./helpers { fold_text }
 import ./plain { Node }
-
-pub fn fold_text(text: Str) -> Folded {
-  var folder = Folder()
-  for line in text.lines() { folder.add_line(line) }
-  folder.finish()
-}
 
 fn unfold(folded: Folded, id: ShapeId, offset: Offset) -> Node {
   shape = folded.shapes[id]

@@ -92,3 +92,16 @@ pub fn random_model(edit rng: random.Rng) -> Node {
   levels = 1 + rng.below(3)
   Node { ..random_assembly(edit rng, levels), kind: "" }
 }
+
+// Counts how often each name comes up, and sorts them by name.
+fn tally(names: [Text]) -> List<(Text, Int)> {
+  Set.of(names).keys().sorted().map(name => (name, names.count(other => other == name)))
+}
+
+pub fn Node.materials(self) -> List<(Text, Int)> {
+  tally(@everything().filter_map(node => node.material))
+}
+
+pub fn Node.kinds(self) -> List<(Text, Int)> {
+  tally(@everything().map(node => node.kind).filter(kind => kind != ""))
+}
