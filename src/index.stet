@@ -11,7 +11,9 @@ pub type Index {
   // For each shape, how many items have each label, in order of label. An item is a part or an
   // assembly, and a shape's totals include itself.
   pub readonly totals: List<List<Total>>,
-}
+} where shapes.size > 0 and totals.size == shapes.size
+
+pub Index is Equal
 
 pub fn Index.of(take folded: Folded) -> Index {
   Folded { labels, shapes } = take folded
@@ -30,6 +32,37 @@ pub fn Index.of(take folded: Folded) -> Index {
 
     present.sort()
     totals.push(present.map(label => Total { label, count: replace(edit counts[label], 0) }))
+  }
+
+  Index { labels, shapes, totals }
+}
+
+// Rebuilds a saved index, or returns none if its pieces don't fit together. The totals aren't
+// worked out again, but each shape's have to add up to its size, and that has to fit in an Int. So
+// no sum that a query makes of them can overflow.
+pub fn Index.restore(take folded: Folded, take totals: List<List<Total>>) -> Index? {
+  Folded { labels, shapes } = take folded
+  if shapes.is_empty() or totals.size != shapes.size { return none }
+
+  var sizes = List<Int>()
+  for id, shape in shapes {
+    label = try labels.get(shape.label)
+    if (label == root_label) != (id == shapes.size - 1) { return none }
+    if label.material is not none and not shape.placements.is_empty() { return none }
+
+    var size = 1, counted = 0
+    for placement in shape.placements {
+      child_size = try sizes.get(placement.shape)  // This rules out a cycle.
+      size = try size.checked_add(try child_size.checked_mul(placement.copies))
+    }
+
+    for total in totals[id] {
+      if total.label >= labels.size { return none }
+      counted = try counted.checked_add(total.count)
+    }
+
+    if counted != size { return none }
+    sizes.push(size)
   }
 
   Index { labels, shapes, totals }

@@ -1,0 +1,139 @@
+// The index as a file. Every number but the checksum is a LEB128 varint, and every list begins with
+// its length.
+//
+//   8 bytes     "PARTSIX" and the format's version, 1
+//   labels      each has its kind and its material, which is empty for an assembly. The first is
+//               the root's, and is left out
+//   shapes      each has its label, its placements and its totals
+//   4 bytes     the CRC-32C of all that, lowest byte first
+//
+// A placement has z, y and x as zigzag differences from the placement before, and then its shape
+// and its copies. A total has a zigzag difference from the label of the total before, and then its
+// count.
+import crc
+import cursor { Cursor }
+import leb128
+import ./index { Index, Total }
+import ./model { Label, Offset, Quantity }
+import ./shapes { Folded, Placement, Shape, root_label }
+
+must not panic
+
+const magic = "PARTSIX"
+const version: u8 = 1
+const checksum_size = 4
+
+pub table BadIndex | message: Str {
+  not_an_index     | "this isn't a parts index"
+  other_version    | "this index is from another version of the program, so fold the model again"
+  damaged          | "this index is damaged, so fold the model again"
+}
+
+pub fn encode(index: Index) -> List<u8> {
+  var out = copy magic.bytes
+  out.push(version)
+  named = index.labels.filter(label => label != root_label)
+  leb128.put(edit out, u64(named.size))
+  for label in named {
+    cursor.put_length_prefixed(edit out, label.kind)
+    cursor.put_length_prefixed(edit out, label.material else "")
+  }
+
+  leb128.put(edit out, u64(index.shapes.size))
+  for id, shape in index.shapes {
+    leb128.put(edit out, u64(shape.label))
+    put_placements(edit out, shape.placements)
+    put_totals(edit out, index.totals[id])
+  }
+
+  out.put_le32(crc.crc32c(0, out))
+  out
+}
+
+pub fn decode(file: [u8]) -> Index fails BadIndex {
+  rest = file.strip_prefix(magic) else fail BadIndex.not_an_index
+  if rest.size < 1 + checksum_size { fail BadIndex.damaged }
+  if rest[0] != version { fail BadIndex.other_version }
+  end = file.size - checksum_size
+  if crc.crc32c(0, file[..end]) != file.load_le32(end) { fail BadIndex.damaged }
+
+  read_index(file[magic.size + 1..end]) catch cursor.Error(_) { fail BadIndex.damaged }
+}
+
+// No list is sized from a length in the file, so a false length can't use up memory.
+fn read_index(body: [u8]) -> Index {
+  var input = cursor.new(body)
+  var labels: List<Label> = [root_label], shapes = List<Shape>(), totals = List<List<Total>>()
+  for _ in 0..input.varint_size() {
+    kind = read_name(edit input) else fail BadIndex.damaged
+    labels.push(Label { kind, material: read_name(edit input) })
+  }
+
+  for _ in 0..input.varint_size() {
+    label = input.varint_size()
+    shapes.push(Shape { label, placements: read_placements(edit input) })
+    totals.push(read_totals(edit input))
+  }
+
+  if not input.is_at_end() { fail BadIndex.damaged }
+  Index.restore(Folded { labels, shapes }, totals) else fail BadIndex.damaged
+}
+
+// Returns none if it's empty.
+fn read_name(edit input: Cursor) -> Text? {
+  name = input.length_prefixed().utf8() else fail BadIndex.damaged
+  if name.is_empty() { return none }
+  if not model.is_name(name) { fail BadIndex.damaged }
+  name
+}
+
+fn read_quantity(edit input: Cursor) -> Quantity {
+  Quantity.of(input.varint()) else fail BadIndex.damaged
+}
+
+// The differences wrap, so that there's one between any two coordinates.
+fn put_placements(edit out: List<u8>, placements: [Placement]) {
+  leb128.put(edit out, u64(placements.size))
+  var previous = Offset { x: 0, y: 0, z: 0 }
+  for placement in placements {
+    leb128.put_zigzag(edit out, placement.offset.z -% previous.z)
+    leb128.put_zigzag(edit out, placement.offset.y -% previous.y)
+    leb128.put_zigzag(edit out, placement.offset.x -% previous.x)
+    leb128.put(edit out, u64(placement.shape))
+    leb128.put(edit out, u64(placement.copies))
+    previous = placement.offset
+  }
+}
+
+fn read_placements(edit input: Cursor) -> List<Placement> {
+  var placements = List<Placement>(), offset = Offset { x: 0, y: 0, z: 0 }
+  for _ in 0..input.varint_size() {
+    offset.z = offset.z +% input.zigzag_varint()
+    offset.y = offset.y +% input.zigzag_varint()
+    offset.x = offset.x +% input.zigzag_varint()
+    shape = input.varint_size()
+    placements.push(Placement { offset, shape, copies: read_quantity(edit input) })
+  }
+
+  placements
+}
+
+fn put_totals(edit out: List<u8>, totals: [Total]) {
+  leb128.put(edit out, u64(totals.size))
+  var previous = 0
+  for total in totals {
+    leb128.put_zigzag(edit out, total.label - previous)
+    leb128.put(edit out, u64(total.count))
+    previous = total.label
+  }
+}
+
+fn read_totals(edit input: Cursor) -> List<Total> {
+  var totals = List<Total>(), label: Size = 0
+  for _ in 0..input.varint_size() {
+    label = Size.of(i128(label) + input.zigzag_varint()) else fail BadIndex.damaged
+    totals.push(Total { label, count: read_quantity(edit input) })
+  }
+
+  totals
+}
