@@ -90,3 +90,20 @@ pub fn Index.count(self, shape: ShapeId, grouping: Grouping) -> List<(Text, Int)
 
   counts.into_list().sorted()
 }
+
+pub data Summary { parts: Int, assemblies: Int, distinct_assemblies: Int }
+
+// The root isn't one of the model's assemblies, so it's left out.
+pub fn Index.summary(self) -> Summary {
+  var parts = 0, assemblies = -1
+  for total in @totals[@root()] {
+    if @labels[total.label].material is none {
+      assemblies += total.count
+    } else {
+      parts += total.count
+    }
+  }
+
+  distinct_assemblies = @shapes.count(shape => @labels[shape.label].material is none) - 1
+  Summary { parts, assemblies, distinct_assemblies }
+}
