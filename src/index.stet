@@ -70,6 +70,8 @@ pub fn Index.restore(take folded: Folded, take totals: List<List<Total>>) -> Ind
 
 pub fn Index.root(self) -> ShapeId { @shapes.size - 1 }
 
+pub fn Index.kind(self, shape: ShapeId) -> Str { @labels[@shapes[shape].label].kind }
+
 pub type Grouping = material | kind
 
 // Returns the name that a label is counted under, if any.

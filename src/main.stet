@@ -3,18 +3,26 @@ import cli
 import io
 import system
 import ./fold { Folder }
-import ./index { Index }
+import ./index { Grouping, Index }
 import ./index_file
+import ./route { Step }
 
 // Folds a building's repeated assemblies into a small index, and answers questions from that.
 type Command =
   | fold(model: cli.FileOrDash, index: cli.File)  // fold a model into an index
+  | count(index: cli.File, path: Text?, Count)  // count what's under a path, or in the whole model
+
+data Count {
+  grouping: Grouping = :material,  // count parts by material, or parts and assemblies by kind
+}
 
 Command is cli.Cli
+Count is cli.Cli { grouping as "--by" }
 
-// A question with no answer exits with 1, and a file that can't be used with 2.
+// A question with no answer exits with 1, and a file or an argument that can't be used with 2.
 data Failure { exit_code: u8, message: Text }
 
+fn no_answer(message: Str) -> Failure { Failure { exit_code: 1, message } }
 fn unusable(message: Str) -> Failure { Failure { exit_code: 2, message } }
 
 fn fold_model(model: Path?) -> Index {
@@ -28,7 +36,7 @@ fn run_fold(model: Path?, output: Path) {
     fail unusable("the index would overwrite the model")
   }
 
-  index = fold_model(model) catch fold.BadModel(bad) { fail unusable("{bad}") }
+  index = fold_model(model)
   file = index_file.encode(index)
   io.save(output, file)
 
@@ -41,9 +49,23 @@ fn run_fold(model: Path?, output: Path) {
   )
 }
 
+fn load(file: Path) -> Index { index_file.decode(io.read(file)) }
+
+fn parse_path(text: Str) -> List<Step> {
+  route.parse(text) else fail unusable("a path has to look like floor:12/apartment:3")
+}
+
+fn run_count(file: Path, path_text: Text?, grouping: Grouping) {
+  path = if path_text is some(text) { parse_path(text) } else { [] }
+  index = load(file)
+  item = route.resolve(index, path)
+  for (name, count) in index.count(item.shape, grouping) { Console.print("{name} {count}") }
+}
+
 fn run(command: Command) {
   match command {
     :fold(model, index) => run_fold(model.path(), index.path())
+    :count(index, path, options) => run_count(index.path(), path, options.grouping)
   }
 }
 
@@ -52,6 +74,9 @@ fn main() -> u8 {
   run(command) catch e {
     failure = match e {
       Failure(known) => known
+      route.NoSuchItem(missing) => no_answer("the model has no {route.text(missing.path)}")
+      fold.BadModel(bad) => unusable("{bad}")
+      index_file.BadIndex(bad) => unusable(bad.message)
       io.Error(reason) => unusable("{reason}")
     }
 

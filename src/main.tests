@@ -48,3 +48,18 @@ test "whatever fails, the index is the old one or the new one" with scenarios {
     check_all_or_nothing("fold shed.txt house.idx")
   })
 }
+
+test "count" with scenarios {
+  with_house(() => {
+    expect run_command("count house.idx")
+      == prints("ceramic 5\nconcrete 2\nmarble 1\noak 6\nsteel 59")
+    expect run_command("count house.idx floor:1")
+      == prints("ceramic 3\nconcrete 1\noak 3\nsteel 30")
+    expect run_command("count house.idx floor:2/apartment:2 --by kind")
+      == prints("apartment 1\ndoor 1\nhinge 1\nleaf 1\nscrew 8\ntile 1")
+    expect run_command("count house.idx floor:3/door:1") == refuses(1, "the model has no floor:3")
+    expect run_command("count house.idx floor")
+      == refuses(2, "a path has to look like floor:12/apartment:3")
+    expect run_command("count house.txt") == refuses(2, "this isn't a parts index")
+  })
+}

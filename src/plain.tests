@@ -105,3 +105,56 @@ pub fn Node.materials(self) -> List<(Text, Int)> {
 pub fn Node.kinds(self) -> List<(Text, Int)> {
   tally(@everything().map(node => node.kind).filter(kind => kind != ""))
 }
+
+fn Node.height(self) -> Int { @children.map(child => child.height() + 1).max() else 0 }
+
+// Returns -1, 0 or 1. Things go from the bottom up, then by y and by x.
+fn compare_places(a: Node, b: Node) -> Int {
+  first = (a.z, a.y, a.x)
+  second = (b.z, b.y, b.x)
+  if first < second { -1 } else if second < first { 1 } else { compare_contents(a, b) }
+}
+
+// At one position they go by height, kind and material, and then by each run of equal children.
+fn compare_contents(a: Node, b: Node) -> Int {
+  first = (a.height(), a.kind, a.material else "")
+  second = (b.height(), b.kind, b.material else "")
+  if first != second {
+    return if first < second { -1 } else { 1 }
+  }
+
+  a_runs = a.children.chunks_by(child => child)
+  b_runs = b.children.chunks_by(child => child)
+  for at in 0..min(a_runs.size, b_runs.size) {
+    order = compare_places(a_runs[at][0], b_runs[at][0])
+    if order != 0 { return order }
+    if a_runs[at].size != b_runs[at].size { return (a_runs[at].size - b_runs[at].size).sign() }
+  }
+
+  (a_runs.size - b_runs.size).sign()
+}
+
+fn Node.in_order(self) -> Node {
+  var children = @children.map(child => child.in_order())
+  children.sort_with((a, b) => compare_places(a, b) < 0)
+  Node { ..self, children }
+}
+
+// Here the node's position is from the top of the model, and `parent` is its parent's path.
+pub data Entry { path: Text, parent: Text, node: Node }
+
+// Lists everything below the node in the order of numbering, with an assembly before its contents.
+pub fn Node.entries(self) -> List<Entry> { entries_below(@in_order(), "") }
+
+fn entries_below(parent: Node, parent_path: Str) -> List<Entry> {
+  var entries = List<Entry>()
+  for at, child in parent.children {
+    ordinal = parent.children[..at + 1].count(other => other.kind == child.kind)
+    path = "{parent_path}/{child.kind}:{ordinal}".trim_prefix("/")
+    node = Node { ..child, x: parent.x + child.x, y: parent.y + child.y, z: parent.z + child.z }
+    entries.push(Entry { path, parent: parent_path, node })
+    entries.append(entries_below(node, path))
+  }
+
+  entries
+}
