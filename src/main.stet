@@ -5,19 +5,30 @@ import system
 import ./fold { Folder }
 import ./index { Grouping, Index }
 import ./index_file
+import ./model
+import ./numbering { Numbering }
 import ./route { Step }
 
 // Folds a building's repeated assemblies into a small index, and answers questions from that.
 type Command =
   | fold(model: cli.FileOrDash, index: cli.File)  // fold a model into an index
   | count(index: cli.File, path: Text?, Count)  // count what's under a path, or in the whole model
+  | locate(index: cli.File, number: Int, Numbered)  // print the path and position for a number
+  | number(index: cli.File, path: Text, Numbered)  // print the number for a path
 
 data Count {
   grouping: Grouping = :material,  // count parts by material, or parts and assemblies by kind
 }
 
+data Numbered {
+  kind: Kind?,  // number only the parts or assemblies of this kind, instead of all the parts
+}
+
+type Kind = Text where model.is_name(it), "isn't a name that a model can have"
+
 Command is cli.Cli
 Count is cli.Cli { grouping as "--by" }
+Numbered is cli.Cli { kind as "--kind KIND" }
 
 // A question with no answer exits with 1, and a file or an argument that can't be used with 2.
 data Failure { exit_code: u8, message: Text }
@@ -25,18 +36,18 @@ data Failure { exit_code: u8, message: Text }
 fn no_answer(message: Str) -> Failure { Failure { exit_code: 1, message } }
 fn unusable(message: Str) -> Failure { Failure { exit_code: 2, message } }
 
-fn fold_model(model: Path?) -> Index {
+fn fold_model(source: Path?) -> Index {
   var folder = Folder()
-  io.reader_or_stdin(model).each_line(line => folder.add_line(line))
+  io.reader_or_stdin(source).each_line(line => folder.add_line(line))
   Index.of(folder.finish())
 }
 
-fn run_fold(model: Path?, output: Path) {
-  if model is some(input) and io.is_same_file(input, output) {
+fn run_fold(source: Path?, output: Path) {
+  if source is some(input) and io.is_same_file(input, output) {
     fail unusable("the index would overwrite the model")
   }
 
-  index = fold_model(model)
+  index = fold_model(source)
   file = index_file.encode(index)
   io.save(output, file)
 
@@ -62,10 +73,37 @@ fn run_count(file: Path, path_text: Text?, grouping: Grouping) {
   for (name, count) in index.count(item.shape, grouping) { Console.print("{name} {count}") }
 }
 
+fn run_locate(file: Path, number: Int, kind: Str?) {
+  index = load(file)
+  path = Numbering.of(index, kind).path_of(number) catch numbering.OutOfRange(range) {
+    fail no_answer("there's no {kind else "part"} {number}: the model has {range.count}")
+  }
+
+  Console.print("{route.text(path)} at {route.resolve(index, path).position}")
+}
+
+fn run_number(file: Path, path_text: Str, kind: Str?) {
+  path = parse_path(path_text)
+  index = load(file)
+  number = Numbering.of(index, kind).number_of(path) catch numbering.NotNumbered(_) {
+    fail no_answer(
+      if kind is some(wanted) {
+        "{path_text} isn't of the kind {wanted}"
+      } else {
+        "{path_text} is an assembly, so give its kind with --kind"
+      }
+    )
+  }
+
+  Console.print("{number}")
+}
+
 fn run(command: Command) {
   match command {
-    :fold(model, index) => run_fold(model.path(), index.path())
+    :fold(source, index) => run_fold(source.path(), index.path())
     :count(index, path, options) => run_count(index.path(), path, options.grouping)
+    :locate(index, number, options) => run_locate(index.path(), number, options.kind)
+    :number(index, path, options) => run_number(index.path(), path, options.kind)
   }
 }
 

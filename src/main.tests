@@ -63,3 +63,30 @@ test "count" with scenarios {
     expect run_command("count house.txt") == refuses(2, "this isn't a parts index")
   })
 }
+
+test "locate and number" with scenarios {
+  with_house(() => {
+    expect run_command("locate house.idx 5 --kind door")
+      == prints("floor:2/apartment:2/door:1 at 9000 0 3000")
+    expect run_command("number house.idx floor:2/apartment:2/door:1 --kind door") == prints("5")
+    expect run_command("locate house.idx 1") == prints("floor:1/slab:1 at 0 0 -200")
+    expect run_command("locate house.idx 73")
+      == prints("floor:2/apartment:3/screw:8 at 16500 4000 3900")
+    expect run_command("number house.idx floor:2/apartment:3/screw:8") == prints("73")
+  })
+}
+
+test "a number or a path that has no answer" with scenarios {
+  with_house(() => {
+    expect run_command("locate house.idx 74") == refuses(1, "there's no part 74: the model has 73")
+    expect run_command("locate house.idx 0 --kind door")
+      == refuses(1, "there's no door 0: the model has 6")
+    expect run_command("number house.idx floor:1/slab:2")
+      == refuses(1, "the model has no floor:1/slab:2")
+    expect run_command("number house.idx floor:1")
+      == refuses(1, "floor:1 is an assembly, so give its kind with --kind")
+    expect run_command("number house.idx floor:1 --kind door")
+      == refuses(1, "floor:1 isn't of the kind door")
+    expect run_command("locate house.idx 1 --kind=").exit_code == 2
+  })
+}

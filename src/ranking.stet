@@ -24,3 +24,9 @@ pub fn find(placements: [Placement], rank: Int, weight: fn(ShapeId) -> Int) -> F
 
   none
 }
+
+// Counts the things that come before a spot.
+pub fn rank(placements: [Placement], spot: Spot, weight: fn(ShapeId) -> Int) -> Int {
+  placements[..spot.slot].sum(placement => weight(placement.shape) * placement.copies)
+    + weight(placements[spot.slot].shape) * spot.nth
+}

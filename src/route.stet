@@ -46,6 +46,14 @@ pub fn follow(index: Index, parent: ShapeId, step: Step) -> Spot? {
   found?.spot
 }
 
+// Names the child of `parent` that's in the spot.
+pub fn step_to(index: Index, parent: ShapeId, spot: Spot) -> Step {
+  placements = index.shapes[parent].placements
+  kind = index.kind(placements[spot.slot].shape)
+  earlier = ranking.rank(placements, spot, shape => Int(index.kind(shape) == kind))
+  Step { kind, ordinal: earlier + 1 }
+}
+
 // The empty path leads to the root.
 pub fn resolve(index: Index, path: [Step]) -> Item fails NoSuchItem {
   var item = Item { shape: index.root(), position: Position {} }
