@@ -1,4 +1,5 @@
-// Ways for tests to get an index.
+// Ways for tests to get an index, and to compare its answers with the reference's.
+import ./difference { Parts }
 import ./fold { Folder }
 import ./index { Index }
 import ./shapes { Folded }
@@ -10,3 +11,13 @@ pub fn fold_text(text: Str) -> Folded {
 }
 
 pub fn index_of(text: Str) -> Index { Index.of(fold_text(text)) }
+
+// Describes each piece as the reference does, in sorted order.
+pub fn pieces(index: Index, list: [Parts]) -> List<Text> {
+  list
+    .flat_map(parts => {
+      label = index.label(parts.part)
+      List.filled(parts.count, "{label.kind} {label.material else ""} at {parts.position}")
+    })
+    .sorted()
+}

@@ -48,7 +48,7 @@ pub fn Index.restore(take folded: Folded, take totals: List<List<Total>>) -> Ind
   for id, shape in shapes {
     label = try labels.get(shape.label)
     if (label == root_label) != (id == shapes.size - 1) { return none }
-    if label.material is not none and not shape.placements.is_empty() { return none }
+    if label.is_part() and not shape.placements.is_empty() { return none }
 
     var size = 1, counted = 0
     for placement in shape.placements {
@@ -70,7 +70,13 @@ pub fn Index.restore(take folded: Folded, take totals: List<List<Total>>) -> Ind
 
 pub fn Index.root(self) -> ShapeId { @shapes.size - 1 }
 
-pub fn Index.kind(self, shape: ShapeId) -> Str { @labels[@shapes[shape].label].kind }
+pub fn Index.label(self, shape: ShapeId) -> read Label { @labels[@shapes[shape].label] }
+pub fn Index.kind(self, shape: ShapeId) -> Str { @label(shape).kind }
+pub fn Index.is_part(self, shape: ShapeId) -> Bool { @label(shape).is_part() }
+
+pub fn Index.part_count(self, shape: ShapeId) -> Int {
+  @totals[shape].sum(total => if @labels[total.label].is_part() { total.count } else { 0 })
+}
 
 pub type Grouping = material | kind
 
@@ -97,15 +103,10 @@ pub data Summary { parts: Int, assemblies: Int, distinct_assemblies: Int }
 
 // The root isn't one of the model's assemblies, so it's left out.
 pub fn Index.summary(self) -> Summary {
-  var parts = 0, assemblies = -1
-  for total in @totals[@root()] {
-    if @labels[total.label].material is none {
-      assemblies += total.count
-    } else {
-      parts += total.count
-    }
+  parts = @part_count(@root())
+  Summary {
+    parts,
+    assemblies: @totals[@root()].sum(total => total.count) - parts - 1,
+    distinct_assemblies: @shapes.count(shape => not @labels[shape.label].is_part()) - 1,
   }
-
-  distinct_assemblies = @shapes.count(shape => @labels[shape.label].material is none) - 1
-  Summary { parts, assemblies, distinct_assemblies }
 }

@@ -18,6 +18,8 @@ pub type Quantity = Int where it >= 1
 // What something is. A part has a material, and an assembly has none.
 pub data Label { kind: Text, material: Text? }
 
+pub fn Label.is_part(self) -> Bool { @material is not none }
+
 // A label is left as it was spelled, since a model repeats a few of them millions of times. Pass
 // each new spelling to `parse_label`.
 pub type Line =

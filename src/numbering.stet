@@ -31,7 +31,7 @@ pub fn Numbering.of(index: Index, kind: Str?) -> Numbering {
 }
 
 fn is_wanted(label: Label, kind: Str?) -> Bool {
-  if kind is some(wanted) { label.kind == wanted } else { label.material is not none }
+  if kind is some(wanted) { label.kind == wanted } else { label.is_part() }
 }
 
 pub fn Numbering.count(self) -> Int { @weights[@index.root()] }

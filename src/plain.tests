@@ -158,3 +158,21 @@ fn entries_below(parent: Node, parent_path: Str) -> List<Entry> {
 
   entries
 }
+
+// Describes each piece in an assembly, with its position from the assembly's origin.
+fn Node.pieces(self) -> List<Text> {
+  Node { ..self, x: 0, y: 0, z: 0 }.entries().filter_map(entry => {
+    node = entry.node
+    "{node.kind} {try node.material} at {node.x} {node.y} {node.z}"
+  })
+}
+
+// Describes, in sorted order, each piece that's left once those of `other` are crossed off.
+pub fn Node.pieces_not_in(self, other: Node) -> List<Text> {
+  var left = @pieces()
+  for piece in other.pieces() {
+    if left.find(piece) is some(at) { left.remove(at) }
+  }
+
+  left.sorted()
+}

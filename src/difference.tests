@@ -1,0 +1,47 @@
+import random
+import ./helpers { index_of, pieces }
+import ./plain
+import ./route
+
+fn shape_at(index: Index, path: Str) -> ShapeId {
+  route.resolve(index, route.parse(path) else panic("the test's path is well formed")).shape
+}
+
+test "any two assemblies differ as the unfolded ones do" (seed: u64) {
+  var rng = random.new(seed)
+  tower = plain.random_model(edit rng)
+  index = index_of(tower.listing(edit rng))
+  comparer = Comparer.of(index)
+  assemblies = tower.entries().filter(entry => entry.node.material is none)
+  for _ in 0..6 {
+    usual = assemblies[rng.below(assemblies.size)]
+    other = assemblies[rng.below(assemblies.size)]
+    missing = usual.node.pieces_not_in(other.node)
+    extra = other.node.pieces_not_in(usual.node)
+    size = max(missing.size, extra.size)
+
+    (usual_shape, other_shape) = (shape_at(index, usual.path), shape_at(index, other.path))
+    found = comparer.difference(usual_shape, other_shape, size) else panic("it's within the limit")
+    expect pieces(index, found.missing) == missing and pieces(index, found.extra) == extra
+    expect found.size() == size
+    if size > 0 {
+      expect comparer.difference(usual_shape, other_shape, size - 1) is none
+    }
+  }
+}
+
+test "the same parts in the same places don't differ, however they're grouped" {
+  index = index_of("""
+    flat at 0 0 0 \{
+      tile clay 2 at 5 5 5
+    }
+    flat at 9 0 0 \{
+      tile clay 1 at 5 5 5
+      room at 7 7 7 \{
+        tile clay 1 at -2 -2 -2
+      }
+    }
+    """)
+  expect Comparer.of(index).difference(shape_at(index, "flat:1"), shape_at(index, "flat:2"), 0)
+    == Difference {}
+}
