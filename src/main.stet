@@ -2,11 +2,13 @@
 import cli
 import io
 import system
+import ./difference { Parts }
 import ./fold { Folder }
 import ./index { Grouping, Index }
 import ./index_file
 import ./model
 import ./numbering { Numbering }
+import ./outliers
 import ./route { Step }
 
 // Folds a building's repeated assemblies into a small index, and answers questions from that.
@@ -15,6 +17,7 @@ type Command =
   | count(index: cli.File, path: Text?, Count)  // count what's under a path, or in the whole model
   | locate(index: cli.File, number: Int, Numbered)  // print the path and position for a number
   | number(index: cli.File, path: Text, Numbered)  // print the number for a path
+  | outliers(index: cli.File, Outliers)  // list assemblies that are a few parts off their siblings
 
 data Count {
   grouping: Grouping = :material,  // count parts by material, or parts and assemblies by kind
@@ -24,11 +27,18 @@ data Numbered {
   kind: Kind?,  // number only the parts or assemblies of this kind, instead of all the parts
 }
 
+data Outliers {
+  kind: Kind = "apartment",  // the kind of assembly to compare
+  within: PartCount = 5,     // the most parts by which one may differ
+}
+
+type PartCount = Int where it >= 0
 type Kind = Text where model.is_name(it), "isn't a name that a model can have"
 
 Command is cli.Cli
 Count is cli.Cli { grouping as "--by" }
 Numbered is cli.Cli { kind as "--kind KIND" }
+Outliers is cli.Cli { kind as "--kind KIND" }
 
 // A question with no answer exits with 1, and a file or an argument that can't be used with 2.
 data Failure { exit_code: u8, message: Text }
@@ -98,12 +108,37 @@ fn run_number(file: Path, path_text: Str, kind: Str?) {
   Console.print("{number}")
 }
 
+fn run_outliers(file: Path, options: Outliers) {
+  index = load(file)
+  if not index.labels.has(model.Label { kind: options.kind, material: none }) {
+    fail no_answer("the model has no assembly of the kind {options.kind}")
+  }
+
+  outliers.each_outlier(index, options.kind, options.within, (path, finding) => {
+    size = finding.difference.size()
+    amount = if size == 0 { "only in its grouping" } else { "by {size.with_noun("part")}" }
+    usual =
+      "{route.text([finding.usual])} ({finding.usual_count} of {finding.sibling_count} siblings)"
+    Console.print("{route.text(path)} differs {amount} from {usual}")
+    for parts in finding.difference.missing { Console.print("  - {describe(index, parts)}") }
+    for parts in finding.difference.extra { Console.print("  + {describe(index, parts)}") }
+  })
+}
+
+// Writes the parts as a line of a model.
+fn describe(index: Index, parts: Parts) -> Text {
+  label = index.label(parts.part)
+  material = label.material else panic("a difference only lists parts")
+  "{label.kind} {material} {parts.count} at {parts.position}"
+}
+
 fn run(command: Command) {
   match command {
     :fold(source, index) => run_fold(source.path(), index.path())
     :count(index, path, options) => run_count(index.path(), path, options.grouping)
     :locate(index, number, options) => run_locate(index.path(), number, options.kind)
     :number(index, path, options) => run_number(index.path(), path, options.kind)
+    :outliers(index, options) => run_outliers(index.path(), options)
   }
 }
 

@@ -176,3 +176,46 @@ pub fn Node.pieces_not_in(self, other: Node) -> List<Text> {
 
   left.sorted()
 }
+
+pub data Outlier {
+  path: Text,
+  usual_path: Text,
+  usual_count: Int,
+  sibling_count: Int,
+  missing: List<Text>,
+  extra: List<Text>,
+}
+
+pub fn Node.outliers(self, kind: Str, limit: Int) -> List<Outlier> {
+  assemblies = @entries().filter(entry => entry.node.kind == kind and entry.node.material is none)
+  prints = Map.of(assemblies, entry => (entry.path, entry.node.fingerprint()))
+  var outliers = List<Outlier>()
+  for entry in assemblies {
+    siblings = assemblies.filter(other => other.parent == entry.parent)
+    var usual = siblings[0], best = (0, 0)
+    for sibling in siblings {
+      here = siblings.count(other => prints[other.path] == prints[sibling.path])
+      anywhere = assemblies.count(other => prints[other.path] == prints[sibling.path])
+      if (here, anywhere) > best {
+        usual = sibling
+        best = (here, anywhere)
+      }
+    }
+
+    if prints[entry.path] == prints[usual.path] { continue }
+    missing = usual.node.pieces_not_in(entry.node)
+    extra = entry.node.pieces_not_in(usual.node)
+    if missing.size <= limit and extra.size <= limit {
+      outliers.push(Outlier {
+        path: entry.path,
+        usual_path: usual.path,
+        usual_count: best.0,
+        sibling_count: siblings.size,
+        missing,
+        extra,
+      })
+    }
+  }
+
+  outliers
+}
