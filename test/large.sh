@@ -1,0 +1,55 @@
+#!/bin/sh
+# Runs the built program, $PROGRAM, on large models, and checks answers that are worked out by hand
+# or by awk. It runs in an empty folder.
+set -eu
+samples=$(dirname "$0")/../samples
+
+expect() {
+  expected=$1
+  shift
+  actual=$("$PROGRAM" "$@")
+  [ "$actual" = "$expected" ] || { echo "$*: expected '$expected', but got '$actual'"; exit 1; }
+}
+
+# A tower of five million parts folds into a few pages.
+python3 "$samples/make_tower.py" 100 > tower.txt
+"$PROGRAM" fold tower.txt tower.idx
+[ "$(wc -c < tower.idx)" -lt 20000 ]
+counts=$(awk '$4 == "at" { n[$2] += $3 } END { for (m in n) print m, n[m] }' tower.txt | sort)
+expect "$counts" count tower.idx
+rm tower.txt
+
+# With 140 doors on a floor and 7 in an apartment, 9,999 doors are 71 floors, 8 apartments and 3
+# more: the front door, and those of two rooms. (The first room is at the apartment's origin.)
+door=floor:72/apartment:9/room:3/door:1
+expect "$door at 64000 13300 213000" locate tower.idx 10000 --kind door
+expect 10000 number tower.idx "$door" --kind door
+for number in 1 2500000 5328096; do
+  found=$("$PROGRAM" locate tower.idx "$number")
+  expect "$number" number tower.idx "${found%% *}"
+done
+
+expect "$(for floor in 25 50 75 100; do
+  echo "floor:$floor/apartment:3 differs by 1 part from apartment:2 (15 of 20 siblings)"
+  echo "  - hinge steel 1 at 1000 0 1800"
+done)" outliers tower.idx
+
+# Two boxes that are nested 200,000 deep, with a different bead in each.
+awk 'BEGIN { for (x = 0; x < 2; x++) {
+  for (i = 0; i < 200000; i++) print "box at " (i ? 0 : x) " 0 1 {"
+  print "bead glass " x + 1 " at 0 0 0"
+  for (i = 0; i < 200000; i++) print "}"
+} }' | "$PROGRAM" fold - deep.idx
+expect "glass 2" count deep.idx box:2/box:1
+found=$("$PROGRAM" locate deep.idx 3)
+[ "${found##*/}" = "bead:2 at 1 0 200000" ]
+expect "box:2 differs by 1 part from box:1 (1 of 2 siblings)
+  + bead glass 1 at 0 0 199999" outliers deep.idx --kind box
+
+# 200,000 siblings, no two of which are alike.
+awk 'BEGIN { for (i = 0; i < 200000; i++) {
+  print "apartment at " i " 0 0 {\ntile clay 1 at " i " 0 0\n}"
+} }' | "$PROGRAM" fold - wide.idx
+expect "apartment:200000/tile:1 at 399998 0 0" locate wide.idx 200000
+"$PROGRAM" outliers wide.idx > report
+[ "$(grep -c 'differs by 1 part' report)" -eq 199999 ]
