@@ -3,6 +3,7 @@
 import ./canonical
 import ./model { Label, Mistake, Offset, Quantity }
 import ./shapes { Folded, LabelId, Placement, Shape, ShapeId, root_label }
+import ./sorting
 
 pub data BadModel { line_number: Int, mistake: Mistake }
 
@@ -85,7 +86,8 @@ fn Folder.part_shape(edit self, spelling: [u8]) -> ShapeId {
 // Turns the pending placements from `start` on into a shape. Those are folded already, so equal ids
 // mean equal contents, all the way down.
 fn Folder.close(edit self, label: LabelId, start: Size) -> ShapeId {
-  placements = normalized(@pending.split_off(start))
+  placements = merged(sorting.sorted(@pending[start..]))
+  @pending.truncate(start)
   intern(edit @shapes, Shape { label, placements })
 }
 
@@ -97,20 +99,22 @@ fn intern<T: Key + Copy>(edit known: Set<T>, take value: T) -> Size {
   known.size - 1
 }
 
-// Sorts the placements, and merges those of one shape at one offset, so that it doesn't matter how
-// they were listed.
-fn normalized(take placements: List<Placement>) -> List<Placement> {
-  placements.sort()
-  var merged = List<Placement>()
-  for placement in placements {
-    if edit merged.last() is some(last)
-        and last.offset == placement.offset
-        and last.shape == placement.shape {
-      last.copies += placement.copies
+// Merges neighbors that place one shape at one offset, so that it doesn't matter how a quantity was
+// split among lines.
+fn merged(take placements: List<Placement>) -> List<Placement> {
+  var kept = 0
+  for slot in 0..placements.size {
+    next = placements[slot]
+    if kept > 0
+        and placements[kept - 1].offset == next.offset
+        and placements[kept - 1].shape == next.shape {
+      placements[kept - 1].copies += next.copies
     } else {
-      merged.push(placement)
+      placements[kept] = next
+      kept += 1
     }
   }
 
-  merged
+  placements.truncate(kept)
+  placements
 }
