@@ -38,29 +38,51 @@ pub table Mistake  | message: Str {
   too_many_items   | "the model has too many parts to count in 64 bits"
 }
 
-const blanks = ascii_set(" \t")
-const word_ends = ascii_set(" \t#")
 const reserved = ascii_set(" \t#/:\{}")
 
 // The words of a line, up to its comment.
 type Words { line: [u8], at: Size = 0 } where at <= line.size
 
+inline fn is_blank(byte: u8) -> Bool { byte == ' ' or byte == '\t' }
+inline fn ends_word(byte: u8) -> Bool { byte <= '#' and (is_blank(byte) or byte == '#') }
+
+// Words and gaps are only a few bytes long, so plain loops beat the library's vector searches here.
+inline fn Words.skip_blanks(edit self) {
+  while @at < @line.size and is_blank(@line[@at]) { @at += 1 }
+}
+
 // Returns an empty word once there are no more.
-fn Words.next(edit self) -> [u8] {
-  start = @line.skip(@at, blanks)
-  @at = start + @line[start..].find_in_or_end(word_ends)
+inline fn Words.next(edit self) -> [u8] {
+  @skip_blanks()
+  start = @at
+  while @at < @line.size and not ends_word(@line[@at]) { @at += 1 }
   @line[start..@at]
 }
 
-fn Words.coordinate(edit self) -> Int { @next().to_int() else fail Mistake.bad_coordinate }
+// Reads the next word as a whole number, or returns none if it isn't one. Plain digits are added up
+// as they're passed, and the library is left any word that has a sign or may not fit.
+inline fn Words.integer(edit self) -> Int? {
+  @skip_blanks()
+  var end = @at, value = 0
+  while end < @line.size and @line[end].is_digit() and value < 1 << 56 {
+    value = 10 * value + Int(@line[end] - '0')
+    end += 1
+  }
 
-fn Words.offset(edit self) -> Offset {
+  if end == @at or (end < @line.size and not ends_word(@line[end])) { return @next().to_int() }
+  @at = end
+  value
+}
+
+inline fn Words.coordinate(edit self) -> Int { @integer() else fail Mistake.bad_coordinate }
+
+inline fn Words.offset(edit self) -> Offset {
   x = @coordinate()
   y = @coordinate()
   Offset { x, y, z: @coordinate() }
 }
 
-fn Words.need(edit self, word: Str) {
+inline fn Words.need(edit self, word: Str) {
   if @next() != word.bytes { fail Mistake.bad_line }
 }
 
@@ -83,9 +105,9 @@ pub fn parse_line(line: [u8]) -> Line {
   }
 
   label = line[label_start..words.at]
-  digits = words.next()
+  number = words.integer()
   words.need("at")
-  quantity = Quantity.of(digits.parse_digits(10) else 0) else fail Mistake.bad_quantity
+  quantity = Quantity.of(number else fail Mistake.bad_quantity) else fail Mistake.bad_quantity
   offset = words.offset()
   words.need("")
   :part(label, quantity, offset)

@@ -41,3 +41,21 @@ test "a label's spacing doesn't matter, and its names are checked" {
   expect parse_label(each("a/b", "a:1", "a b\{", "}a", "a \u{1b}b")) fails :bad_name
   expect parse_label([0xff]) fails :bad_name
 }
+
+table Piece | text: Str {
+  zero      | "0"
+  nine      | "9"
+  long      | "92233720368547758"
+  minus     | "-"
+  plus      | "+"
+  letter    | "e"
+}
+
+test "a number is read as the library reads it" (pieces: List<Piece>) {
+  word = pieces.map(piece => piece.text).join("")
+  line = " {word}{each("", " 1", "\t1", "#1")}"
+  var words = Words { line }
+  if not word.is_empty() {
+    expect words.integer() == word.to_int() and words.at == 1 + word.size
+  }
+}
