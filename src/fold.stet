@@ -94,6 +94,13 @@ fn Folder.close(edit self, label: LabelId, start: Size) -> ShapeId {
 // Returns the value's position in the set, and adds it first if it's new. Whole values are
 // compared, and not just their hashes.
 fn intern<T: Key + Copy>(edit known: Set<T>, take value: T) -> Size {
+  // The id leads to exactly this value, and every earlier id keeps its own.
+  claim result < known.size and known.keys()[result] == old value
+  claim (old known).keys().is_prefix_of(known.keys())
+
+  // A value is never stored twice.
+  claim if (old known).has(old value) { known.size == (old known).size }
+
   if known.position(value) is some(id) { return id }
   known.add(value)
   known.size - 1

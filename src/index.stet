@@ -41,6 +41,8 @@ pub fn Index.of(take folded: Folded) -> Index {
 // worked out again, but each shape's have to add up to its size, and that has to fit in an Int. So
 // no sum that a query makes of them can overflow.
 pub fn Index.restore(take folded: Folded, take totals: List<List<Total>>) -> Index? {
+  claim if result is some(index) { index.is_acyclic() }
+
   Folded { labels, shapes } = take folded
   if shapes.is_empty() or totals.size != shapes.size { return none }
 
@@ -66,6 +68,11 @@ pub fn Index.restore(take folded: Folded, take totals: List<List<Total>>) -> Ind
   }
 
   Index { labels, shapes, totals }
+}
+
+// Each step of a path leads to an earlier shape, so no walk down a model goes on forever.
+pub spec fn Index.is_acyclic(self) -> Bool {
+  every id, shape in @shapes { every placement in shape.placements { placement.shape < id } }
 }
 
 pub fn Index.root(self) -> ShapeId { @shapes.size - 1 }

@@ -17,8 +17,6 @@ import ./index { Index, Total }
 import ./model { Label, Offset, Quantity }
 import ./shapes { Folded, Placement, Shape, root_label }
 
-must not panic
-
 const magic = "PARTSIX"
 const version: u8 = 1
 const checksum_size = 4
@@ -51,6 +49,9 @@ pub fn encode(index: Index) -> List<u8> {
 }
 
 pub fn decode(file: [u8]) -> Index fails BadIndex {
+  claim never panics
+  claim if succeeds { result.is_acyclic() }
+
   rest = file.strip_prefix(magic) else fail BadIndex.not_an_index
   if rest.size < 1 + checksum_size { fail BadIndex.damaged }
   if rest[0] != version { fail BadIndex.other_version }
