@@ -12,6 +12,12 @@ pub type Index {
   // assembly, and a shape's totals include itself.
   pub readonly totals: List<List<Total>>,
 } where shapes.size > 0 and totals.size == shapes.size
+  claim every shape in @shapes { shape.label < @labels.size }
+
+  // Each step of a path leads to an earlier shape, so no walk down a model goes on forever.
+  claim every id, shape in @shapes {
+    every placement in shape.placements { placement.shape < id }
+  }
 
 pub Index is Equal
 
@@ -41,8 +47,6 @@ pub fn Index.of(take folded: Folded) -> Index {
 // worked out again, but each shape's have to add up to its size, and that has to fit in an Int. So
 // no sum that a query makes of them can overflow.
 pub fn Index.restore(take folded: Folded, take totals: List<List<Total>>) -> Index? {
-  claim if result is some(index) { index.is_acyclic() }
-
   Folded { labels, shapes } = take folded
   if shapes.is_empty() or totals.size != shapes.size { return none }
 
@@ -68,11 +72,6 @@ pub fn Index.restore(take folded: Folded, take totals: List<List<Total>>) -> Ind
   }
 
   Index { labels, shapes, totals }
-}
-
-// Each step of a path leads to an earlier shape, so no walk down a model goes on forever.
-pub spec fn Index.is_acyclic(self) -> Bool {
-  every id, shape in @shapes { every placement in shape.placements { placement.shape < id } }
 }
 
 pub fn Index.root(self) -> ShapeId { @shapes.size - 1 }

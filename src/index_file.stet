@@ -50,7 +50,6 @@ pub fn encode(index: Index) -> List<u8> {
 
 pub fn decode(file: [u8]) -> Index fails BadIndex {
   claim never panics
-  claim if succeeds { result.is_acyclic() }
 
   rest = file.strip_prefix(magic) else fail BadIndex.not_an_index
   if rest.size < 1 + checksum_size { fail BadIndex.damaged }

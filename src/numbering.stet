@@ -4,14 +4,15 @@
 import ./index { Index }
 import ./index_file { BadIndex }
 import ./model { Label }
-import ./ranking
+import ./ranking { Count, Spot }
 import ./route { NoSuchItem, Step }
+import ./shapes { ShapeId }
 
 pub type Numbering {
   index: read Index,
   is_numbered: List<Bool>,  // This and `weights` have an item for each shape.
-  weights: List<Int>,       // How many numbers the shape takes, with all that's in it.
-}
+  weights: List<Count>,     // How many numbers the shape takes, with all that's in it.
+} where is_numbered.size == index.shapes.size and weights.size == index.shapes.size
 
 pub data OutOfRange { count: Int }
 
@@ -36,12 +37,57 @@ fn is_wanted(label: Label, kind: Str?) -> Bool {
 
 pub fn Numbering.count(self) -> Int { @weights[@index.root()] }
 
+// An item on the way down a path, and how many numbers come before it.
+spec data Visit { spot: Spot, shape: ShapeId, earlier: Int }
+spec data Trail { visits: List<Visit> }
+
+spec fn Numbering.steps_down(self, from: Visit, step: Step, to: Visit) -> Bool {
+  if not step.names(@index, from.shape, to.spot) { return false }
+  placements = @index.shapes[from.shape].placements
+  to.shape == placements[to.spot.slot].shape
+    and to.earlier
+      == from.earlier
+        + Int(@is_numbered[from.shape])
+        + ranking.before(placements, to.spot, child => @weights[child])
+}
+
+// Whether these are the visits that the path makes, beginning with the root.
+spec fn Numbering.is_trail(self, path: [Step], trail: Trail) -> Bool {
+  trail.visits.size == path.size + 1
+    and trail.visits[0].shape == @index.shapes.size - 1
+    and trail.visits[0].earlier == 0
+    and every depth in 0..path.size {
+      @steps_down(trail.visits[depth], path[depth], trail.visits[depth + 1])
+    }
+}
+
+spec fn Numbering.gives_number(self, path: [Step], trail: Trail, number: Int) -> Bool {
+  @is_trail(path, trail)
+    and @is_numbered.get(trail.visits[path.size].shape) == true
+    and trail.visits[path.size].earlier + 1 == number
+}
+
+// Going from a number to its path and back gives the same number.
+pub proof fn round_trip(numbering: Numbering, number: Int) {
+  claim if numbering.path_of(number) returns path { numbering.number_of(path) == number }
+}
+
 pub fn Numbering.path_of(self, number: Int) -> List<Step> {
+  claim if succeeds {
+    any trail: Trail { @gives_number(result, trail, number) }
+  }
+
   if not 1 <= number <= @count() { fail OutOfRange { count: @count() } }
 
   // `rest` is how many numbers of this shape come before the one that's wanted.
   var path = List<Step>(), shape = @index.root(), rest = number - 1
+  spec var trail = Trail { visits: [Visit { spot: Spot { slot: 0, nth: 0 }, shape, earlier: 0 }] }
   while rest > 0 or not @is_numbered[shape] {
+    invariant @is_trail(path, trail)
+    invariant trail.visits[path.size].shape == shape
+      and trail.visits[path.size].earlier + rest + 1 == number
+      and rest >= 0
+
     placements = @index.shapes[shape].placements
 
     // This only fails if the file's totals are wrong, in a way that its checksum didn't show.
@@ -50,14 +96,27 @@ pub fn Numbering.path_of(self, number: Int) -> List<Step> {
     path.push(route.step_to(@index, shape, found.spot))
     shape = placements[found.spot.slot].shape
     rest = found.rest
+    spec visit = Visit { spot: found.spot, shape, earlier: number - 1 - rest }
+    spec trail = Trail { visits: trail.visits + [visit] }
   }
 
+  prove @gives_number(path, trail, number)
   path
 }
 
 pub fn Numbering.number_of(self, path: [Step]) -> Int {
+  claim every trail: Trail, number: Int {
+    if @gives_number(path, trail, number) { succeeds and result == number }
+  }
+
   var shape = @index.root(), earlier = 0
   for depth, step in path {
+    invariant every trail: Trail {
+      if @is_trail(path, trail) {
+        trail.visits[depth].shape == shape and trail.visits[depth].earlier == earlier
+      }
+    }
+
     placements = @index.shapes[shape].placements
     spot = route.follow(@index, shape, step) else fail NoSuchItem { path: path[..depth + 1] }
     earlier += Int(@is_numbered[shape]) + ranking.rank(placements, spot, child => @weights[child])

@@ -39,8 +39,19 @@ pub fn parse(text: Str) -> List<Step>? {
 
 pub fn text(path: [Step]) -> Text { path.map(step => "{step.kind}:{step.ordinal}").join("/") }
 
+// Whether the step is the name of the child of `parent` that's in the spot.
+pub spec fn Step.names(self, index: Index, parent: ShapeId, spot: Spot) -> Bool {
+  if parent >= index.shapes.size { return false }
+  placements = index.shapes[parent].placements
+  spot.is_in(placements)
+    and index.kind(placements[spot.slot].shape) == @kind
+    and ranking.before(placements, spot, shape => Int(index.kind(shape) == @kind)) + 1 == @ordinal
+}
+
 // Finds the child of `parent` that the step names.
 pub fn follow(index: Index, parent: ShapeId, step: Step) -> Spot? {
+  claim every spot: Spot { (result == spot) == step.names(index, parent, spot) }
+
   placements = index.shapes[parent].placements
   found = ranking.find(placements, step.ordinal - 1, shape => Int(index.kind(shape) == step.kind))
   found?.spot
@@ -48,6 +59,8 @@ pub fn follow(index: Index, parent: ShapeId, step: Step) -> Spot? {
 
 // Names the child of `parent` that's in the spot.
 pub fn step_to(index: Index, parent: ShapeId, spot: Spot) -> Step {
+  claim result.names(index, parent, spot)
+
   placements = index.shapes[parent].placements
   kind = index.kind(placements[spot.slot].shape)
   earlier = ranking.rank(placements, spot, shape => Int(index.kind(shape) == kind))
