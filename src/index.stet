@@ -1,8 +1,7 @@
 // A folded model with the totals of each shape, from which it's counted without being unfolded.
-import ./model { Label, Quantity }
-import ./shapes { Folded, LabelId, Shape, ShapeId, root_label }
-
-pub data Total { label: LabelId, count: Quantity }
+import ./model { Label }
+import ./shapes { Folded, LabelId, Placement, Shape, ShapeId, root_label }
+import ./tally { Tally, Total, total_for }
 
 pub type Index {
   pub readonly labels: List<Label>,
@@ -21,23 +20,55 @@ pub type Index {
 
 pub Index is Equal
 
-pub fn Index.of(take folded: Folded) -> Index {
-  Folded { labels, shapes } = take folded
+// How many items with the label you'd meet by going through every copy of all that's in the shape.
+pub spec fn unfolded_count(shapes: [Shape], id: Int, label: LabelId) -> Int {
+  if 0 <= id < shapes.size { count_up_to(shapes, id, shapes[id].placements.size, label) } else { 0 }
+}
 
-  // `counts` is all zeros between shapes, so a shape takes time only for the labels that it has.
-  var totals = List<List<Total>>(), counts = List.filled(labels.size, 0)
-  for shape in shapes {
-    var present: List<LabelId> = [shape.label]
-    counts[shape.label] = 1
-    for placement in shape.placements {
-      for total in totals[placement.shape] {
-        if counts[total.label] == 0 { present.push(total.label) }
-        counts[total.label] += placement.copies * total.count
-      }
+// The same, for just the shape itself and its first few placements.
+spec fn count_up_to(shapes: [Shape], id: Int, slots: Int, label: LabelId) -> Int {
+  decreases (id, slots)
+
+  if not 0 <= id < shapes.size { return 0 }
+  if not 0 < slots <= shapes[id].placements.size { return Int(shapes[id].label == label) }
+  Placement { shape, copies, .. } = shapes[id].placements[slots - 1]
+  if shape >= id { return 0 }
+  count_up_to(shapes, id, slots - 1, label)
+    + copies * count_up_to(shapes, shape, shapes[shape].placements.size, label)
+}
+
+pub fn Index.of(take folded: Folded) -> Index {
+  claim result.shapes == old folded.shapes and result.labels == old folded.labels
+  claim every id in 0..result.shapes.size, label in 0..result.labels.size {
+    total_for(result.totals[id], label) == unfolded_count(result.shapes, id, label)
+  }
+
+  Folded { labels, shapes } = take folded
+  var totals = List<List<Total>>(), counter = Tally(labels.size)
+  for id, shape in shapes {
+    invariant totals.size == id and counter.counts.size == labels.size
+    invariant every count in counter.counts { count == 0 }
+    invariant every done in 0..id {
+      shapes[done].label < labels.size
+        and every child in shapes[done].placements { child.shape < done }
     }
 
-    present.sort()
-    totals.push(present.map(label => Total { label, count: replace(edit counts[label], 0) }))
+    invariant every done in 0..id, label in 0..labels.size {
+      total_for(totals[done], label) == unfolded_count(shapes, done, label)
+    }
+
+    counter.add([Total { label: shape.label, count: 1 }], 1)
+    for slot, placement in shape.placements {
+      invariant counter.counts.size == labels.size
+      invariant every child in shape.placements[..slot] { child.shape < id }
+      invariant every label, count in counter.counts {
+        count == count_up_to(shapes, id, slot, label)
+      }
+
+      counter.add(totals[placement.shape], placement.copies)
+    }
+
+    totals.push(counter.take_totals())
   }
 
   Index { labels, shapes, totals }

@@ -13,9 +13,10 @@
 import crc
 import cursor { Cursor }
 import leb128
-import ./index { Index, Total }
+import ./index { Index }
 import ./model { Label, Offset, Quantity }
 import ./shapes { Folded, Placement, Shape, root_label }
+import ./tally { Total }
 
 const magic = "PARTSIX"
 const version: u8 = 1

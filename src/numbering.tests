@@ -1,8 +1,8 @@
 import random
 import ./helpers { index_of }
-import ./index { Total }
 import ./plain
 import ./shapes { Folded }
+import ./tally { Total }
 
 table Wanted | kind: Str? {
   parts      | none
