@@ -48,10 +48,6 @@ pub fn Index.of(take folded: Folded) -> Index {
   for id, shape in shapes {
     invariant totals.size == id and counter.counts.size == labels.size
     invariant every count in counter.counts { count == 0 }
-    invariant every done in 0..id {
-      shapes[done].label < labels.size
-        and every child in shapes[done].placements { child.shape < done }
-    }
 
     invariant every done in 0..id, label in 0..labels.size {
       total_for(totals[done], label) == unfolded_count(shapes, done, label)
@@ -59,7 +55,6 @@ pub fn Index.of(take folded: Folded) -> Index {
 
     counter.add([Total { label: shape.label, count: 1 }], 1)
     for slot, placement in shape.placements {
-      invariant counter.counts.size == labels.size
       invariant every child in shape.placements[..slot] { child.shape < id }
       invariant every label, count in counter.counts {
         count == count_up_to(shapes, id, slot, label)

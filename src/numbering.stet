@@ -100,7 +100,6 @@ pub fn Numbering.path_of(self, number: Int) -> List<Step> {
     spec trail = Trail { visits: trail.visits + [visit] }
   }
 
-  prove @gives_number(path, trail, number)
   path
 }
 

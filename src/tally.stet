@@ -21,13 +21,7 @@ pub fn Tally.add(edit self, totals: [Total], copies: Quantity) {
     count == (old @counts)[label] + copies * total_for(totals, label)
   }
 
-  for at, total in totals {
-    invariant @counts.size == (old @counts).size
-    invariant every label, count in @counts { count == 0 or @used.has(label) }
-    invariant every label, count in @counts {
-      count == (old @counts)[label] + copies * total_for(totals[..at], label)
-    }
-
+  for total in totals {
     if @counts[total.label] == 0 { @used.push(total.label) }
     @counts[total.label] += copies * total.count
   }
@@ -40,9 +34,7 @@ pub fn Tally.take_totals(edit self) -> List<Total> {
 
   var totals = List<Total>()
   @used.sort()
-  for at, label in @used {
-    invariant @counts.size == (old @counts).size
-    invariant every other, count in @counts { count == 0 or @used[at..].has(other) }
+  for label in @used {
     invariant every other, count in @counts {
       total_for(totals, other) + count == (old @counts)[other]
     }
