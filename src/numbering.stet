@@ -73,6 +73,7 @@ pub proof fn round_trip(numbering: Numbering, number: Int) {
 }
 
 pub fn Numbering.path_of(self, number: Int) -> List<Step> {
+  claim (fails OutOfRange) == not (1 <= number <= @count())
   claim if succeeds {
     any trail: Trail { @gives_number(result, trail, number) }
   }

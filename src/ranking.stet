@@ -30,6 +30,7 @@ pub fn find(placements: [Placement], rank: Count, weight: fn(ShapeId) -> Count) 
       and before(placements, found.spot, weight) + found.rest == rank
   }
 
+  // It finds any spot again from its rank.
   claim every spot: Spot {
     if spot.is_in(placements)
         and before(placements, spot, weight) == rank

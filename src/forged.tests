@@ -1,0 +1,49 @@
+// A checksum only catches accidents. These tests make files whose checksums are right.
+import crc
+import ./helpers { index_of }
+import ./index { Index }
+import ./index_file
+import ./model { Label, Offset }
+import ./numbering { Numbering }
+import ./outliers
+import ./route
+import ./shapes { Folded, Placement, Shape, root_label }
+import ./tally { Total }
+
+const house: [u8] = embed "../samples/house.txt"
+
+fn ask_everything(index: Index) {
+  _ = index.count(index.root(), :kind)
+  outliers.each_outlier(index, "apartment", 5, (_, _) => {})
+  doors = Numbering.of(index, "door")
+  for number in 1..=min(doors.count(), 8) {
+    path = doors.path_of(number) catch index_file.BadIndex(_) { continue }
+    _ = route.resolve(index, path)
+    expect doors.number_of(path) == number
+  }
+}
+
+test "no change to one byte makes a query panic" {
+  file = index_file.encode(index_of(house.utf8_lossy()))
+  for at in 0..file.size - 4 {
+    for byte in [0, file[at] -% 1, file[at] +% 1, 0x7f] {
+      var forged = copy file[..file.size - 4]
+      forged[at] = byte
+      forged.put_le32(crc.crc32c(0, forged))
+      ask_everything(index_file.decode(forged) catch _ { continue })
+    }
+  }
+}
+
+test "an index whose size doesn't fit in an Int is refused" {
+  copies = Int.max_value()
+  everything = Placement { offset: Offset { x: 0, y: 0, z: 0 }, shape: 0, copies }
+  folded = Folded {
+    labels: [root_label, Label { kind: "tile", material: "clay" }],
+    shapes: [Shape { label: 1 }, Shape { label: 0, placements: [everything] }],
+  }
+
+  tiles = Total { label: 1, count: copies }
+  totals = [[Total { ..tiles, count: 1 }].list(), [Total { label: 0, count: 1 }, tiles].list()]
+  expect Index.restore(folded, totals.list()) is none
+}
