@@ -18,7 +18,7 @@ import ./model { Label, Offset, Quantity }
 import ./shapes { Folded, Placement, Shape, root_label }
 import ./tally { Total }
 
-const magic = "PARTSIX"
+pub const magic = "PARTSIX"
 const version: u8 = 1
 const checksum_size = 4
 

@@ -52,9 +52,17 @@ fn fold_model(source: Path?) -> Index {
   Index.of(folder.finish())
 }
 
+// Only an index or an empty file may be replaced, so a slip in the arguments can't cost a model.
+fn may_replace(output: Path) -> Bool {
+  stat = io.stat(output) else return true
+  if stat.kind != :file or stat.size == 0 { return true }  // Saving refuses a folder by itself.
+  io.open(output).read_exact(0, index_file.magic.size) is some(start)
+    and start == index_file.magic.bytes
+}
+
 fn run_fold(source: Path?, output: Path) {
-  if source is some(input) and io.is_same_file(input, output) {
-    fail unusable("the index would overwrite the model")
+  if not may_replace(output) {
+    fail unusable("the output is a file that isn't an index, so it's left alone")
   }
 
   index = fold_model(source)

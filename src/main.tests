@@ -1,6 +1,6 @@
 // These tests run the real main on a simulated machine.
 import server/scenarios {
-  CommandResult, check_all_or_nothing, read_file, read_file_bytes, run_command, write_file,
+  CommandResult, check_all_or_nothing, read_file_bytes, run_command, write_file,
 }
 
 const house: [u8] = embed "../samples/house.txt"
@@ -35,10 +35,22 @@ test "a fold that's refused leaves the files as they were" with scenarios {
     expect run_command("fold - house.idx", input: "tile clay 1 at 0 0 0\n}")
       == refuses(2, "line 2: this `}` has no assembly to close")
     expect run_command("fold none house.idx") == refuses(2, "\"none\": no such file or folder")
-    expect run_command("fold house.txt ./house.txt")
-      == refuses(2, "the index would overwrite the model")
-    expect run_command("fold house.idx house.txt").exit_code == 2
+    for source in ["./house.txt", "house.idx", "-"] {
+      expect run_command("fold {source} house.txt")
+        == refuses(2, "the output is a file that isn't an index, so it's left alone")
+    }
+
     expect read_file_bytes("house.idx") == saved and read_file_bytes("house.txt") == house.list()
+  })
+}
+
+test "a fold replaces an index or an empty file" with scenarios {
+  with_house(() => {
+    write_file("empty", "")
+    for output in ["house.idx", "empty"] {
+      expect run_command("fold - {output}", input: "plank pine 40 at 0 0 0").exit_code == 0
+      expect run_command("count {output}") == prints("pine 40")
+    }
   })
 }
 

@@ -6,3 +6,10 @@ samples=$(dirname "$0")/../samples
 "$PROGRAM" fold "$samples/house.txt" house.idx
 cat "$samples/house.txt" | "$PROGRAM" fold - piped.idx
 cmp house.idx piped.idx
+
+# A model isn't overwritten, even when it's only named by a redirection.
+cp "$samples/house.txt" house.txt
+code=0
+"$PROGRAM" fold - house.txt < house.txt || code=$?
+[ "$code" -eq 2 ]
+cmp house.txt "$samples/house.txt"
