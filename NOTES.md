@@ -14,3 +14,16 @@
 4. Going from a part's number to its path and back gives the same number, and the position is where that part really is.
 5. An apartment is reported exactly when it differs from its most common sibling by only a few parts, and those are the parts that I'm shown.
 6. A model with a mistake, or a damaged index, is refused, and a fold that fails leaves my files as they were.
+
+## Other rules
+- A name is UTF-8, is case-sensitive, and has no space, control character, `#`, `/`, `:` or brace. A material can't be called `at`.
+- A quantity is at least 1. Lines for the same part at the same position add up, so 2 screws and 2 more are the same as 4.
+- Each coordinate, and the number of all parts and assemblies, has to fit in a signed 64-bit number.
+- A model or an assembly may be empty.
+- Things at the same position go in order of how many levels they have inside, and then of kind, material and contents.
+- Assemblies of different kinds are never shared, nor are those whose contents are all shifted from the origin.
+- The size of a difference is the fewest parts to add, remove or change, so a part that's moved or swapped counts once.
+- An apartment with its sibling's parts in other sub-assemblies is reported as differing "only in its grouping".
+- If siblings tie for most common, the one that's more common in the whole model wins, and then the first.
+- `outliers` compares only assemblies. It exits with 0 whether or not it finds any, and with 1 if the model has no assembly of that kind.
+- `fold` replaces an index or an empty file, and refuses to replace any other file.
