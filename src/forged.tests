@@ -1,5 +1,6 @@
 // A checksum only catches accidents. These tests make files whose checksums are right.
 import crc
+import ./bad_index
 import ./helpers { index_of }
 import ./index { Index }
 import ./index_file
@@ -17,7 +18,7 @@ fn ask_everything(index: Index) {
   outliers.each_outlier(index, "apartment", 5, (_, _) => {})
   doors = Numbering.of(index, "door")
   for number in 1..=min(doors.count(), 8) {
-    path = doors.path_of(number) catch index_file.BadIndex(_) { continue }
+    path = doors.path_of(number) catch bad_index.BadIndex(_) { continue }
     _ = route.resolve(index, path)
     expect doors.number_of(path) == number
   }

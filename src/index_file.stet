@@ -13,6 +13,7 @@
 import crc
 import cursor { Cursor }
 import leb128
+import ./bad_index { BadIndex }
 import ./index { Index }
 import ./model { Label, Offset, Quantity }
 import ./shapes { Folded, Placement, Shape, root_label }
@@ -21,12 +22,6 @@ import ./tally { Total }
 pub const magic = "PARTSIX"
 const version: u8 = 1
 const checksum_size = 4
-
-pub table BadIndex | message: Str {
-  not_an_index     | "this isn't a parts index"
-  other_version    | "this index is from another version of the program, so fold the model again"
-  damaged          | "this index is damaged, so fold the model again"
-}
 
 pub fn encode(index: Index) -> List<u8> {
   var out = copy magic.bytes

@@ -2,6 +2,7 @@
 import cli
 import io
 import system
+import ./bad_index
 import ./difference { Parts }
 import ./fold { Folder }
 import ./index { Grouping, Index }
@@ -157,7 +158,7 @@ fn main() -> u8 {
       Failure(known) => known
       route.NoSuchItem(missing) => no_answer("the model has no {route.text(missing.path)}")
       fold.BadModel(bad) => unusable("{bad}")
-      index_file.BadIndex(bad) => unusable(bad.message)
+      bad_index.BadIndex(bad) => unusable(bad.message)
       io.Error(reason) => unusable("{reason}")
     }
 

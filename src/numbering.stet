@@ -3,8 +3,8 @@
 // assemblies on one path are ever opened.
 part numbering_proof
 
+import ./bad_index { BadIndex }
 import ./index { Index }
-import ./index_file { BadIndex }
 import ./model { Label }
 import ./ranking { Count, Spot }
 import ./route { NoSuchItem, Step }
