@@ -33,7 +33,7 @@ inline fn excess(value: Int, low: Int) -> u64 { u64.wrap(value -% low) }
 
 pub type Writer { pub readonly bytes: List<u8> = [], word: u64 = 0, count: Scale = 0 }
 
-pub fn Writer.append_to(take bytes: List<u8>) -> Writer { Writer { bytes } }
+pub fn Writer.new() -> Writer { Writer {} }
 
 // The value has to fit in the width.
 pub inline fn Writer.fixed(edit self, value: u64, width: Width) {
