@@ -3,15 +3,20 @@ import ./helpers { index_of, pieces }
 import ./plain
 import ./route
 
-fn shape_at(index: Index, path: Str) -> ShapeId {
-  route.resolve(index, route.parse(path) else panic("the test's path is well formed")).shape
+fn shape_at(edit index: Index, path: Str) -> ShapeId {
+  route.resolve(edit index, route.parse(path) else panic("the test's path is well formed")).shape
+}
+
+fn compare(edit index: Index, usual: Str, other: Str, limit: Int) -> Difference? {
+  var comparer = Comparer(index, limit)
+  shapes = (shape_at(edit index, usual), shape_at(edit index, other))
+  comparer.difference(edit index, shapes.0, shapes.1)
 }
 
 test "any two assemblies differ as the unfolded ones do" (seed: u64) {
   var rng = random.new(seed)
   tower = plain.random_model(edit rng)
-  index = index_of(tower.listing(edit rng))
-  comparer = Comparer.of(index)
+  var index = index_of(tower.listing(edit rng))
   assemblies = tower.entries().filter(entry => entry.node.material is none)
   for _ in 0..6 {
     usual = assemblies[rng.below(assemblies.size)]
@@ -20,18 +25,17 @@ test "any two assemblies differ as the unfolded ones do" (seed: u64) {
     extra = other.node.pieces_not_in(usual.node)
     size = max(missing.size, extra.size)
 
-    (usual_shape, other_shape) = (shape_at(index, usual.path), shape_at(index, other.path))
-    found = comparer.difference(usual_shape, other_shape, size) else panic("it's within the limit")
+    found = compare(edit index, usual.path, other.path, size) else panic("it's within the limit")
     expect pieces(index, found.missing) == missing and pieces(index, found.extra) == extra
     expect found.size() == size
     if size > 0 {
-      expect comparer.difference(usual_shape, other_shape, size - 1) is none
+      expect compare(edit index, usual.path, other.path, size - 1) is none
     }
   }
 }
 
 test "the same parts in the same places don't differ, however they're grouped" {
-  index = index_of("""
+  var index = index_of("""
     flat at 0 0 0 \{
       tile clay 2 at 5 5 5
     }
@@ -42,6 +46,5 @@ test "the same parts in the same places don't differ, however they're grouped" {
       }
     }
     """)
-  expect Comparer.of(index).difference(shape_at(index, "flat:1"), shape_at(index, "flat:2"), 0)
-    == Difference {}
+  expect compare(edit index, "flat:1", "flat:2", 0) == Difference {}
 }

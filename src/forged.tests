@@ -1,37 +1,41 @@
 // A checksum only catches accidents. These tests make files whose checksums are right.
 import crc
 import ./bad_index
-import ./helpers { index_of }
+import ./helpers { unpacked_of }
 import ./index { Index }
-import ./index_file
+import ./old_file
 import ./model { Label, Offset }
-import ./numbering { Numbering }
+import ./numbering
 import ./outliers
 import ./route
 import ./shapes { Folded, Placement, Shape, root_label }
 import ./tally { Total }
+import ./unpacked { Unpacked }
 
 const house: [u8] = embed "../samples/house.txt"
 
-fn ask_everything(index: Index) {
-  _ = index.count(index.root(), :kind)
-  outliers.each_outlier(index, "apartment", 5, (_, _) => {})
-  doors = Numbering.of(index, "door")
-  for number in 1..=min(doors.count(), 8) {
-    path = doors.path_of(number) catch bad_index.BadIndex(_) { continue }
-    _ = route.resolve(index, path)
-    expect doors.number_of(path) == number
+fn ask_everything(take index: Index) {
+  var asked = index
+  _ = asked.count(asked.root(), :kind)
+  outliers.find(edit asked, "apartment", 5).each((_, _) => {})
+  for number in 1..=min(asked.weight(asked.root(), asked.names.select("door")), 8) {
+    path = numbering.locate(edit asked, "door", number).path catch bad_index.BadIndex(_) {
+      continue
+    }
+
+    _ = route.resolve(edit asked, path)
+    expect numbering.number_of(edit asked, "door", path) == number
   }
 }
 
 test "no change to one byte makes a query panic" {
-  file = index_file.encode(index_of(house.utf8_lossy()))
+  file = old_file.encode(unpacked_of(house.utf8_lossy()))
   for at in 0..file.size - 4 {
     for byte in [0, file[at] -% 1, file[at] +% 1, 0x7f] {
       var forged = copy file[..file.size - 4]
       forged[at] = byte
       forged.put_le32(crc.crc32c(0, forged))
-      ask_everything(index_file.decode(forged) catch _ { continue })
+      ask_everything(Index.of(old_file.decode(forged) catch _ { continue }))
     }
   }
 }
@@ -46,5 +50,5 @@ test "an index whose size doesn't fit in an Int is refused" {
 
   tiles = Total { label: 1, count: copies }
   totals = [[Total { ..tiles, count: 1 }].list(), [Total { label: 0, count: 1 }, tiles].list()]
-  expect Index.restore(folded, totals.list()) is none
+  expect Unpacked.restore(folded, totals.list()) is none
 }

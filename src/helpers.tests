@@ -3,6 +3,7 @@ import ./difference { Parts }
 import ./fold { Folder }
 import ./index { Index }
 import ./shapes { Folded }
+import ./unpacked { Unpacked }
 
 pub fn fold_text(text: Str) -> Folded {
   var folder = Folder()
@@ -10,13 +11,14 @@ pub fn fold_text(text: Str) -> Folded {
   folder.finish()
 }
 
-pub fn index_of(text: Str) -> Index { Index.of(fold_text(text)) }
+pub fn unpacked_of(text: Str) -> Unpacked { Unpacked.of(fold_text(text)) }
+pub fn index_of(text: Str) -> Index { Index.of(unpacked_of(text)) }
 
 // Describes each piece as the reference does, in sorted order.
 pub fn pieces(index: Index, list: [Parts]) -> List<Text> {
   list
     .flat_map(parts => {
-      label = index.label(parts.part)
+      label = index.names.label(index.label_id(parts.part))
       List.filled(parts.count, "{label.kind} {label.material else ""} at {parts.position}")
     })
     .sorted()

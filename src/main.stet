@@ -6,11 +6,12 @@ import ./bad_index
 import ./difference { Parts }
 import ./fold { Folder }
 import ./index { Grouping, Index }
-import ./index_file
+import ./old_file
 import ./model
-import ./numbering { Numbering }
+import ./numbering
 import ./outliers
 import ./route { Step }
+import ./unpacked { Unpacked }
 
 // Folds a building's repeated assemblies into a small index, and answers questions from that.
 type Command =
@@ -47,18 +48,18 @@ data Failure { exit_code: u8, message: Text }
 fn no_answer(message: Str) -> Failure { Failure { exit_code: 1, message } }
 fn unusable(message: Str) -> Failure { Failure { exit_code: 2, message } }
 
-fn fold_model(source: Path?) -> Index {
+fn fold_model(source: Path?) -> Unpacked {
   var folder = Folder()
   io.reader_or_stdin(source).each_line(line => folder.add_line(line))
-  Index.of(folder.finish())
+  Unpacked.of(folder.finish())
 }
 
 // Only an index or an empty file may be replaced, so a slip in the arguments can't cost a model.
 fn may_replace(output: Path) -> Bool {
   stat = io.stat(output) else return true
   if stat.kind != :file or stat.size == 0 { return true }  // Saving refuses a folder by itself.
-  io.open(output).read_exact(0, index_file.magic.size) is some(start)
-    and start == index_file.magic.bytes
+  io.open(output).read_exact(0, old_file.magic.size) is some(start)
+    and start == old_file.magic.bytes
 }
 
 fn run_fold(source: Path?, output: Path) {
@@ -66,10 +67,11 @@ fn run_fold(source: Path?, output: Path) {
     fail unusable("the output is a file that isn't an index, so it's left alone")
   }
 
-  index = fold_model(source)
-  file = index_file.encode(index)
+  whole = fold_model(source)
+  file = old_file.encode(whole)
   io.save(output, file)
 
+  var index = Index.of(whole)
   summary = index.summary()
   parts = summary.parts.with_noun("part")
   assemblies = summary.assemblies.with_noun("assembly", "assemblies")
@@ -79,7 +81,7 @@ fn run_fold(source: Path?, output: Path) {
   )
 }
 
-fn load(file: Path) -> Index { index_file.decode(io.read(file)) }
+fn load(file: Path) -> Index { Index.of(old_file.decode(io.read(file))) }
 
 fn parse_path(text: Str) -> List<Step> {
   route.parse(text) else fail unusable("a path has to look like floor:12/apartment:3")
@@ -87,24 +89,24 @@ fn parse_path(text: Str) -> List<Step> {
 
 fn run_count(file: Path, path_text: Text?, grouping: Grouping) {
   path = if path_text is some(text) { parse_path(text) } else { [] }
-  index = load(file)
-  item = route.resolve(index, path)
+  var index = load(file)
+  item = route.resolve(edit index, path)
   for (name, count) in index.count(item.shape, grouping) { Console.print("{name} {count}") }
 }
 
 fn run_locate(file: Path, number: Int, kind: Str?) {
-  index = load(file)
-  path = Numbering.of(index, kind).path_of(number) catch numbering.OutOfRange(range) {
+  var index = load(file)
+  found = numbering.locate(edit index, kind, number) catch numbering.OutOfRange(range) {
     fail no_answer("there's no {kind else "part"} {number}: the model has {range.count}")
   }
 
-  Console.print("{route.text(path)} at {route.resolve(index, path).position}")
+  Console.print("{route.text(found.path)} at {found.position}")
 }
 
 fn run_number(file: Path, path_text: Str, kind: Str?) {
   path = parse_path(path_text)
-  index = load(file)
-  number = Numbering.of(index, kind).number_of(path) catch numbering.NotNumbered(_) {
+  var index = load(file)
+  number = numbering.number_of(edit index, kind, path) catch numbering.NotNumbered(_) {
     fail no_answer(
       if kind is some(wanted) {
         "{path_text} isn't of the kind {wanted}"
@@ -118,12 +120,12 @@ fn run_number(file: Path, path_text: Str, kind: Str?) {
 }
 
 fn run_outliers(file: Path, options: Outliers) {
-  index = load(file)
-  if not index.labels.has(model.Label { kind: options.kind, material: none }) {
+  var index = load(file)
+  if not index.names.has_assembly(options.kind) {
     fail no_answer("the model has no assembly of the kind {options.kind}")
   }
 
-  outliers.each_outlier(index, options.kind, options.within, (path, finding) => {
+  outliers.find(edit index, options.kind, options.within).each((path, finding) => {
     size = finding.difference.size()
     amount = if size == 0 { "only in its grouping" } else { "by {size.with_noun("part")}" }
     usual =
@@ -136,7 +138,7 @@ fn run_outliers(file: Path, options: Outliers) {
 
 // Writes the parts as a line of a model.
 fn describe(index: Index, parts: Parts) -> Text {
-  label = index.label(parts.part)
+  label = index.names.label(index.label_id(parts.part))
   material = label.material else panic("a difference only lists parts")
   "{label.kind} {material} {parts.count} at {parts.position}"
 }

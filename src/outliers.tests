@@ -3,9 +3,9 @@ import ./helpers { index_of, pieces }
 import ./plain { Outlier }
 
 fn outliers_of(text: Str, kind: Str, limit: Int) -> List<Outlier> {
-  index = index_of(text)
+  var index = index_of(text)
   var outliers = List<Outlier>()
-  each_outlier(index, kind, limit, (path, finding) => outliers.push(Outlier {
+  find(edit index, kind, limit).each((path, finding) => outliers.push(Outlier {
     path: route.text(path),
     usual_path: route.text(path[..path.size - 1] + [finding.usual]),
     usual_count: finding.usual_count,

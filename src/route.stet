@@ -2,7 +2,7 @@
 import ./index { Index }
 import ./model { Offset, Quantity }
 import ./ranking { Spot }
-import ./shapes { ShapeId }
+import ./shapes { Placement, ShapeId }
 
 // The child of this kind with this ordinal, counting from 1 in the order of the placements.
 pub data Step { kind: Text, ordinal: Quantity }
@@ -22,6 +22,10 @@ pub fn Position.plus(self, offset: Offset) -> Position {
 
 pub data Item { shape: ShapeId, position: Position }
 
+pub fn Item.child(self, placement: Placement) -> Item {
+  Item { shape: placement.shape, position: @position.plus(placement.offset) }
+}
+
 // The model has nothing at this path, though it has something at the path's parent.
 pub data NoSuchItem { path: List<Step> }
 
@@ -39,41 +43,39 @@ pub fn parse(text: Str) -> List<Step>? {
 
 pub fn text(path: [Step]) -> Text { path.map(step => "{step.kind}:{step.ordinal}").join("/") }
 
-// Whether the step is the name of the child of `parent` that's in the spot.
-pub spec fn Step.names(self, index: Index, parent: ShapeId, spot: Spot) -> Bool {
-  if parent >= index.shapes.size { return false }
-  placements = index.shapes[parent].placements
+// Whether the step is the name of the child that's in the spot.
+pub spec fn Step.names(self, index: Index, placements: [Placement], spot: Spot) -> Bool {
   spot.is_in(placements)
-    and index.kind(placements[spot.slot].shape) == @kind
-    and ranking.before(placements, spot, shape => Int(index.kind(shape) == @kind)) + 1 == @ordinal
+    and index.kind_id(placements[spot.slot].shape) == index.names.kind_id(@kind)
+    and ranking.before(placements, spot, shape => {
+      Int(index.kind_id(shape) == index.names.kind_id(@kind))
+    }) + 1 == @ordinal
 }
 
-// Finds the child of `parent` that the step names.
-pub fn follow(index: Index, parent: ShapeId, step: Step) -> Spot? {
-  claim every spot: Spot { (result == spot) == step.names(index, parent, spot) }
+// Finds the child that the step names.
+pub fn follow(index: Index, placements: [Placement], step: Step) -> Spot? {
+  tested claim if result is some(spot) { step.names(index, placements, spot) }
 
-  placements = index.shapes[parent].placements
-  found = ranking.find(placements, step.ordinal - 1, shape => Int(index.kind(shape) == step.kind))
-  found?.spot
+  kind = index.names.kind_id(step.kind)
+  ranking.find(placements, step.ordinal - 1, shape => Int(index.kind_id(shape) == kind))?.spot
 }
 
-// Names the child of `parent` that's in the spot.
-pub fn step_to(index: Index, parent: ShapeId, spot: Spot) -> Step {
-  claim result.names(index, parent, spot)
+// Names the child that's in the spot.
+pub fn step_to(index: Index, placements: [Placement], spot: Spot) -> Step {
+  tested claim result.names(index, placements, spot)
 
-  placements = index.shapes[parent].placements
-  kind = index.kind(placements[spot.slot].shape)
-  earlier = ranking.rank(placements, spot, shape => Int(index.kind(shape) == kind))
-  Step { kind, ordinal: earlier + 1 }
+  kind = index.kind_id(placements[spot.slot].shape)
+  earlier = ranking.rank(placements, spot, shape => Int(index.kind_id(shape) == kind))
+  Step { kind: index.names.kinds[kind], ordinal: earlier + 1 }
 }
 
 // The empty path leads to the root.
-pub fn resolve(index: Index, path: [Step]) -> Item fails NoSuchItem {
+pub fn resolve(edit index: Index, path: [Step]) -> Item {
   var item = Item { shape: index.root(), position: Position {} }
   for depth, step in path {
-    spot = follow(index, item.shape, step) else fail NoSuchItem { path: path[..depth + 1] }
-    placement = index.shapes[item.shape].placements[spot.slot]
-    item = Item { shape: placement.shape, position: item.position.plus(placement.offset) }
+    placements = index.placements(item.shape)
+    spot = follow(index, placements, step) else fail NoSuchItem { path: path[..depth + 1] }
+    item = item.child(placements[spot.slot])
   }
 
   item

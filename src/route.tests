@@ -7,9 +7,9 @@ fn path_of(text: Str) -> List<Step> { parse(text) else panic("the test's path is
 test "every path leads to the unfolded model's position and counts" (seed: u64) {
   var rng = random.new(seed)
   tower = plain.random_model(edit rng)
-  index = index_of(tower.listing(edit rng))
+  var index = index_of(tower.listing(edit rng))
   for entry in tower.entries() {
-    item = resolve(index, path_of(entry.path))
+    item = resolve(edit index, path_of(entry.path))
     expect item.position == Position { x: entry.node.x, y: entry.node.y, z: entry.node.z }
     expect index.count(item.shape, :material) == entry.node.materials()
     expect index.count(item.shape, :kind) == entry.node.kinds()
@@ -27,14 +27,17 @@ test "a path that's badly written is refused" {
 }
 
 test "a path that leads nowhere says where it stopped" {
-  index = index_of("door at 0 0 0 \{\nhinge steel 2 at 0 0 0\n}")
-  expect resolve(index, path_of("door:2/hinge:1")) fails NoSuchItem { path: [_] }
-  expect resolve(index, path_of("door:1/hinge:3")) fails NoSuchItem { path: [_, _] }
-  expect resolve(index, path_of(each("hinge:1", "door:1/hinge:1/hinge:1"))) fails NoSuchItem { .. }
+  var index = index_of("door at 0 0 0 \{\nhinge steel 2 at 0 0 0\n}")
+  expect resolve(edit index, path_of("door:2/hinge:1")) fails NoSuchItem { path: [_] }
+  expect resolve(edit index, path_of("door:1/hinge:3")) fails NoSuchItem { path: [_, _] }
+  expect resolve(edit index, path_of(each("hinge:1", "door:1/hinge:1/hinge:1"))) fails NoSuchItem {
+    ..,
+  }
 }
 
 test "a position can be beyond 64 bits" {
   far = "at 9223372036854775807 -9223372036854775808 0"
-  item = resolve(index_of("a {far} \{\nb c 1 {far}\n}"), path_of("a:1/b:1"))
+  var index = index_of("a {far} \{\nb c 1 {far}\n}")
+  item = resolve(edit index, path_of("a:1/b:1"))
   expect "{item.position}" == "18446744073709551614 -18446744073709551616 0"
 }

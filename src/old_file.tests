@@ -1,5 +1,5 @@
 import random
-import ./helpers { index_of }
+import ./helpers { unpacked_of }
 import ./plain
 
 const small =
@@ -24,23 +24,23 @@ fn file_of(shapes: [List<u8>]) -> List<u8> {
 fn door_with(at: Size, byte: u8) -> List<u8> { door[..at] + [byte] + door[at + 1..] }
 
 test "the format, worked by hand" {
-  expect encode(index_of(small)) == file_of([hinge, door, root])
-  expect decode(file_of([hinge, door, root])) == index_of(small)
+  expect encode(unpacked_of(small)) == file_of([hinge, door, root])
+  expect decode(file_of([hinge, door, root])) == unpacked_of(small)
 }
 
 test "decoding undoes encoding" (seed: u64) {
   var rng = random.new(seed)
-  index = index_of(plain.random_model(edit rng).listing(edit rng))
+  index = unpacked_of(plain.random_model(edit rng).listing(edit rng))
   expect decode(encode(index)) == index
 }
 
 test "any offsets read back" (offsets: List<Offset>) {
-  index = index_of(offsets.map(at => "tile clay 1 at {at.x} {at.y} {at.z}").join("\n"))
+  index = unpacked_of(offsets.map(at => "tile clay 1 at {at.x} {at.y} {at.z}").join("\n"))
   expect decode(encode(index)) == index
 }
 
 test "a file that's cut short, or has any bit flipped, is refused" {
-  file = encode(index_of(small))
+  file = encode(unpacked_of(small))
   for size in 0..file.size { expect decode(file[..size]) fails _ }
   for bit in 0..8 * file.size {
     var flipped = copy file

@@ -14,16 +14,16 @@ import crc
 import cursor { Cursor }
 import leb128
 import ./bad_index { BadIndex }
-import ./index { Index }
 import ./model { Label, Offset, Quantity }
 import ./shapes { Folded, Placement, Shape, root_label }
 import ./tally { Total }
+import ./unpacked { Unpacked }
 
 pub const magic = "PARTSIX"
 const version: u8 = 1
 const checksum_size = 4
 
-pub fn encode(index: Index) -> List<u8> {
+pub fn encode(index: Unpacked) -> List<u8> {
   var out = copy magic.bytes
   out.push(version)
   named = index.labels.filter(label => label != root_label)
@@ -44,7 +44,7 @@ pub fn encode(index: Index) -> List<u8> {
   out
 }
 
-pub fn decode(file: [u8]) -> Index fails BadIndex {
+pub fn decode(file: [u8]) -> Unpacked fails BadIndex {
   claim never panics
 
   rest = file.strip_prefix(magic) else fail BadIndex.not_an_index
@@ -57,7 +57,7 @@ pub fn decode(file: [u8]) -> Index fails BadIndex {
 }
 
 // No list is sized from a length in the file, so a false length can't use up memory.
-fn read_index(body: [u8]) -> Index {
+fn read_index(body: [u8]) -> Unpacked {
   var input = cursor.new(body)
   var labels: List<Label> = [root_label], shapes = List<Shape>(), totals = List<List<Total>>()
   for _ in 0..input.varint_size() {
@@ -72,7 +72,7 @@ fn read_index(body: [u8]) -> Index {
   }
 
   if not input.is_at_end() { fail BadIndex.damaged }
-  Index.restore(Folded { labels, shapes }, totals) else fail BadIndex.damaged
+  Unpacked.restore(Folded { labels, shapes }, totals) else fail BadIndex.damaged
 }
 
 // Returns none if it's empty.
