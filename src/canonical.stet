@@ -1,6 +1,19 @@
 // Folding gives out ids in the order that things were listed, and ids decide the order of things at
 // the same position. This gives out new ids that depend only on what the model holds.
+import ./index_writer { IndexWriter }
+import ./names { Names }
 import ./shapes { Folded, LabelId, Placement, Shape, ShapeId }
+
+pub fn encode(folded: Folded) -> List<u8> {
+  var writer = IndexWriter(Names.of(folded.labels)), ids = List<ShapeId>()
+  for shape in folded.shapes {
+    placements = shape.placements.map(child => Placement { ..child, shape: ids[child.shape] })
+    is_part = folded.labels[shape.label].is_part()
+    ids.push(if is_part { shape.label } else { writer.add(shape.label, placements) })
+  }
+
+  writer.finish()
+}
 
 // Labels go in order of kind and then material. Shapes go in order of height, and then of label and
 // placements, which by then have their final ids.

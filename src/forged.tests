@@ -1,9 +1,11 @@
 // A checksum only catches accidents. These tests make files whose checksums are right.
 import crc
 import ./bad_index
-import ./helpers { unpacked_of }
+import ./helpers { file_of, unpacked_of }
 import ./index { Index }
+import ./index_file
 import ./old_file
+import ./old_writer
 import ./model { Label, Offset }
 import ./numbering
 import ./outliers
@@ -28,14 +30,26 @@ fn ask_everything(take index: Index) {
   }
 }
 
-test "no change to one byte makes a query panic" {
-  file = old_file.encode(unpacked_of(house.utf8_lossy()))
+test "no change to one byte of an old file makes a query panic" {
+  file = old_writer.encode(unpacked_of(house.utf8_lossy()))
   for at in 0..file.size - 4 {
     for byte in [0, file[at] -% 1, file[at] +% 1, 0x7f] {
       var forged = copy file[..file.size - 4]
       forged[at] = byte
       forged.put_le32(crc.crc32c(0, forged))
       ask_everything(Index.of(old_file.decode(forged) catch _ { continue }))
+    }
+  }
+}
+
+test "no change to one byte makes a query panic" {
+  file = file_of(house.utf8_lossy())
+  for at in 0..file.size - 4 {
+    for byte in [0, file[at] -% 1, file[at] +% 1, file[at] ^ 0x10, 0x7f] {
+      var forged = copy file[..file.size - 4]
+      forged[at] = byte
+      forged.put_le32(crc.crc32c(0, forged))
+      ask_everything(index_file.decode(forged)) catch bad_index.BadIndex(_) {}
     }
   }
 }

@@ -1,7 +1,9 @@
 // Ways for tests to get an index, and to compare its answers with the reference's.
+import ./canonical
 import ./difference { Parts }
 import ./fold { Folder }
 import ./index { Index }
+import ./index_file
 import ./shapes { Folded }
 import ./unpacked { Unpacked }
 
@@ -12,7 +14,8 @@ pub fn fold_text(text: Str) -> Folded {
 }
 
 pub fn unpacked_of(text: Str) -> Unpacked { Unpacked.of(fold_text(text)) }
-pub fn index_of(text: Str) -> Index { Index.of(unpacked_of(text)) }
+pub fn file_of(text: Str) -> List<u8> { canonical.encode(fold_text(text)) }
+pub fn index_of(text: Str) -> Index { index_file.decode(file_of(text)) }
 
 // Describes each piece as the reference does, in sorted order.
 pub fn pieces(index: Index, list: [Parts]) -> List<Text> {

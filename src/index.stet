@@ -2,31 +2,64 @@
 // the shapes on their way.
 import ./bad_index { add_counts }
 import ./names { KindId, Names, Selection }
+import ./packed { Packed }
 import ./ranking { Count }
 import ./shapes { LabelId, Placement, ShapeId }
 import ./tally { Total }
 import ./unpacked { Unpacked }
 
-pub type Index { pub readonly names: Names, whole: Unpacked }
+// A file of the first version is unpacked whole.
+type Store = packed(Packed) | unpacked(Unpacked)
 
-pub fn Index.of(take whole: Unpacked) -> Index { Index { names: Names.of(whole.labels), whole } }
+pub type Index { pub readonly names: Names, store: Store }
+
+pub fn Index.of(take whole: Unpacked) -> Index {
+  Index { names: Names.of(whole.labels), store: :unpacked(whole) }
+}
+
+pub fn Index.of_packed(take names: Names, take file: Packed) -> Index {
+  Index { names, store: :packed(file) }
+}
 
 // A shape only places those with lower ids, so the root has the highest.
-pub fn Index.root(self) -> ShapeId { @whole.shapes.size - 1 }
+pub fn Index.root(self) -> ShapeId {
+  match @store {
+    :packed(file) => file.root()
+    :unpacked(whole) => whole.shapes.size - 1
+  }
+}
 
-pub fn Index.label_id(self, shape: ShapeId) -> LabelId { @whole.shapes[shape].label }
+pub inline fn Index.label_id(self, shape: ShapeId) -> LabelId {
+  match @store {
+    :packed(file) => file.label_id(shape)
+    :unpacked(whole) => whole.shapes[shape].label
+  }
+}
 
 // The copies add up to less than the largest Int.
 pub fn Index.placements(edit self, shape: ShapeId) -> List<Placement> {
-  @whole.shapes[shape].placements
+  match edit @store {
+    :packed(file) => file.placements(@names, shape)
+    :unpacked(whole) => whole.shapes[shape].placements
+  }
 }
 
 // How many items have each label. An item is a part or an assembly, and the shape is one of them.
-pub fn Index.totals(edit self, shape: ShapeId) -> List<Total> { @whole.totals[shape] }
+pub fn Index.totals(edit self, shape: ShapeId) -> List<Total> {
+  match edit @store {
+    :packed(file) => file.totals(shape)
+    :unpacked(whole) => whole.totals[shape]
+  }
+}
 
 // How many of those items are selected.
 pub fn Index.weight(edit self, shape: ShapeId, selection: Selection) -> Count {
-  @whole.totals[shape].sum(total => Int(@names.is_selected(total.label, selection)) * total.count)
+  match edit @store {
+    :packed(file) => file.weight(@names, shape, selection)
+    :unpacked(whole) => whole.totals[shape].sum(total => {
+      Int(@names.is_selected(total.label, selection)) * total.count
+    })
+  }
 }
 
 pub fn Index.kind_id(self, shape: ShapeId) -> KindId { @names.labels[@label_id(shape)].kind }
@@ -66,6 +99,9 @@ pub fn Index.summary(edit self) -> Summary {
   Summary {
     parts,
     assemblies: @totals(@root()).sum(total => total.count) - parts - 1,
-    distinct_assemblies: @whole.shapes.count(shape => not @whole.labels[shape.label].is_part()) - 1,
+    distinct_assemblies: match @store {
+      :packed(file) => file.assembly_count() - 1
+      :unpacked(whole) => whole.shapes.count(shape => not whole.labels[shape.label].is_part()) - 1
+    },
   }
 }

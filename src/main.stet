@@ -3,15 +3,15 @@ import cli
 import io
 import system
 import ./bad_index
+import ./canonical
 import ./difference { Parts }
 import ./fold { Folder }
 import ./index { Grouping, Index }
-import ./old_file
+import ./index_file
 import ./model
 import ./numbering
 import ./outliers
 import ./route { Step }
-import ./unpacked { Unpacked }
 
 // Folds a building's repeated assemblies into a small index, and answers questions from that.
 type Command =
@@ -48,18 +48,18 @@ data Failure { exit_code: u8, message: Text }
 fn no_answer(message: Str) -> Failure { Failure { exit_code: 1, message } }
 fn unusable(message: Str) -> Failure { Failure { exit_code: 2, message } }
 
-fn fold_model(source: Path?) -> Unpacked {
+fn fold_model(source: Path?) -> List<u8> {
   var folder = Folder()
   io.reader_or_stdin(source).each_line(line => folder.add_line(line))
-  Unpacked.of(folder.finish())
+  canonical.encode(folder.finish())
 }
 
 // Only an index or an empty file may be replaced, so a slip in the arguments can't cost a model.
 fn may_replace(output: Path) -> Bool {
   stat = io.stat(output) else return true
   if stat.kind != :file or stat.size == 0 { return true }  // Saving refuses a folder by itself.
-  io.open(output).read_exact(0, old_file.magic.size) is some(start)
-    and start == old_file.magic.bytes
+  io.open(output).read_exact(0, index_file.magic.size) is some(start)
+    and start == index_file.magic.bytes
 }
 
 fn run_fold(source: Path?, output: Path) {
@@ -67,21 +67,17 @@ fn run_fold(source: Path?, output: Path) {
     fail unusable("the output is a file that isn't an index, so it's left alone")
   }
 
-  whole = fold_model(source)
-  file = old_file.encode(whole)
+  file = fold_model(source)
   io.save(output, file)
 
-  var index = Index.of(whole)
+  size = file.size.with_noun("byte")
+  var index = index_file.decode(file)
   summary = index.summary()
   parts = summary.parts.with_noun("part")
   assemblies = summary.assemblies.with_noun("assembly", "assemblies")
   distinct = summary.distinct_assemblies.with_commas()
-  Console.print(
-    "{parts} in {assemblies} ({distinct} distinct), saved in {file.size.with_noun("byte")}"
-  )
+  Console.print("{parts} in {assemblies} ({distinct} distinct), saved in {size}")
 }
-
-fn load(file: Path) -> Index { Index.of(old_file.decode(io.read(file))) }
 
 fn parse_path(text: Str) -> List<Step> {
   route.parse(text) else fail unusable("a path has to look like floor:12/apartment:3")
@@ -89,13 +85,13 @@ fn parse_path(text: Str) -> List<Step> {
 
 fn run_count(file: Path, path_text: Text?, grouping: Grouping) {
   path = if path_text is some(text) { parse_path(text) } else { [] }
-  var index = load(file)
+  var index = index_file.open(file)
   item = route.resolve(edit index, path)
   for (name, count) in index.count(item.shape, grouping) { Console.print("{name} {count}") }
 }
 
 fn run_locate(file: Path, number: Int, kind: Str?) {
-  var index = load(file)
+  var index = index_file.open(file)
   found = numbering.locate(edit index, kind, number) catch numbering.OutOfRange(range) {
     fail no_answer("there's no {kind else "part"} {number}: the model has {range.count}")
   }
@@ -105,7 +101,7 @@ fn run_locate(file: Path, number: Int, kind: Str?) {
 
 fn run_number(file: Path, path_text: Str, kind: Str?) {
   path = parse_path(path_text)
-  var index = load(file)
+  var index = index_file.open(file)
   number = numbering.number_of(edit index, kind, path) catch numbering.NotNumbered(_) {
     fail no_answer(
       if kind is some(wanted) {
@@ -120,7 +116,7 @@ fn run_number(file: Path, path_text: Str, kind: Str?) {
 }
 
 fn run_outliers(file: Path, options: Outliers) {
-  var index = load(file)
+  var index = index_file.decode(io.read(file))  // This may need records from all over the file.
   if not index.names.has_assembly(options.kind) {
     fail no_answer("the model has no assembly of the kind {options.kind}")
   }

@@ -1,5 +1,5 @@
-// The index as a file. Every number but the checksum is a LEB128 varint, and every list begins with
-// its length.
+// Reads the first version of the index file, which older builds wrote. Every number but the
+// checksum is a LEB128 varint, and every list begins with its length.
 //
 //   8 bytes     "PARTSIX" and the format's version, 1
 //   labels      each has its kind and its material, which is empty for an assembly. The first is
@@ -12,37 +12,15 @@
 // count.
 import crc
 import cursor { Cursor }
-import leb128
 import ./bad_index { BadIndex }
+import ./index_file { magic }
 import ./model { Label, Offset, Quantity }
 import ./shapes { Folded, Placement, Shape, root_label }
 import ./tally { Total }
 import ./unpacked { Unpacked }
 
-pub const magic = "PARTSIX"
 const version: u8 = 1
 const checksum_size = 4
-
-pub fn encode(index: Unpacked) -> List<u8> {
-  var out = copy magic.bytes
-  out.push(version)
-  named = index.labels.filter(label => label != root_label)
-  leb128.put(edit out, u64(named.size))
-  for label in named {
-    cursor.put_length_prefixed(edit out, label.kind)
-    cursor.put_length_prefixed(edit out, label.material else "")
-  }
-
-  leb128.put(edit out, u64(index.shapes.size))
-  for id, shape in index.shapes {
-    leb128.put(edit out, u64(shape.label))
-    put_placements(edit out, shape.placements)
-    put_totals(edit out, index.totals[id])
-  }
-
-  out.put_le32(crc.crc32c(0, out))
-  out
-}
 
 pub fn decode(file: [u8]) -> Unpacked fails BadIndex {
   claim never panics
@@ -87,20 +65,6 @@ fn read_quantity(edit input: Cursor) -> Quantity {
   Quantity.of(input.varint()) else fail BadIndex.damaged
 }
 
-// The differences wrap, so that there's one between any two coordinates.
-fn put_placements(edit out: List<u8>, placements: [Placement]) {
-  leb128.put(edit out, u64(placements.size))
-  var previous = Offset { x: 0, y: 0, z: 0 }
-  for placement in placements {
-    leb128.put_zigzag(edit out, placement.offset.z -% previous.z)
-    leb128.put_zigzag(edit out, placement.offset.y -% previous.y)
-    leb128.put_zigzag(edit out, placement.offset.x -% previous.x)
-    leb128.put(edit out, u64(placement.shape))
-    leb128.put(edit out, u64(placement.copies))
-    previous = placement.offset
-  }
-}
-
 fn read_placements(edit input: Cursor) -> List<Placement> {
   var placements = List<Placement>(), offset = Offset { x: 0, y: 0, z: 0 }
   for _ in 0..input.varint_size() {
@@ -112,16 +76,6 @@ fn read_placements(edit input: Cursor) -> List<Placement> {
   }
 
   placements
-}
-
-fn put_totals(edit out: List<u8>, totals: [Total]) {
-  leb128.put(edit out, u64(totals.size))
-  var previous = 0
-  for total in totals {
-    leb128.put_zigzag(edit out, total.label - previous)
-    leb128.put(edit out, u64(total.count))
-    previous = total.label
-  }
 }
 
 fn read_totals(edit input: Cursor) -> List<Total> {

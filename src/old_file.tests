@@ -1,5 +1,6 @@
 import random
 import ./helpers { unpacked_of }
+import ./old_writer { encode }
 import ./plain
 
 const small =
@@ -51,7 +52,7 @@ test "a file that's cut short, or has any bit flipped, is refused" {
 
 test "another file, or another version, is told from a damaged one" {
   expect decode(small) fails :not_an_index
-  expect decode(concat([magic, [2], "and more"])) fails :other_version
+  expect decode(concat([magic, [3], "and more"])) fails :other_version
 }
 
 test "a file that makes no sense is refused, even with the right checksum" {

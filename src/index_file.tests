@@ -1,0 +1,88 @@
+import random
+import system { FakeDisk }
+import ./helpers { file_of, index_of, unpacked_of }
+import ./old_writer
+import ./plain
+import ./model
+
+with Fs, Disk, FileInfo, FileControl = FakeDisk.new()
+
+const house: [u8] = embed "../samples/house.txt"
+
+// The smallest buffer makes even a small file be read in pieces.
+fn opened(take file: List<u8>) -> Index {
+  Fs.files["index"] = file
+  open("index", 20)
+}
+
+// Checks that two indexes hold the same, from these shapes down, whatever their ids.
+fn expect_same(edit left: Index, edit right: Index) {
+  var pairs = Set.of([(left.root(), right.root())]), done = 0
+  while done < pairs.size {
+    (a, b) = copy pairs.key_at(done)
+    done += 1
+    expect left.names.label(left.label_id(a)) == right.names.label(right.label_id(b))
+    for grouping in index.Grouping.all {
+      expect left.count(a, grouping) == right.count(b, grouping)
+    }
+
+    for selection in [:parts, left.names.select("door"), left.names.select("tile")] {
+      expect left.weight(a, selection) == right.weight(b, selection)
+    }
+
+    (ours, theirs) = (left.placements(a), right.placements(b))
+    expect ours.map(child => (child.offset, child.copies))
+      == theirs.map(child => (child.offset, child.copies))
+    for slot, child in ours { pairs.add((child.shape, theirs[slot].shape)) }
+  }
+
+  expect left.summary() == right.summary()
+}
+
+test "a file holds what the plain fold does, and so does an old file" (seed: u64) {
+  var rng = random.new(seed)
+  text = plain.random_model(edit rng).listing(edit rng)
+  var whole = Index.of(unpacked_of(text))
+  for file in [file_of(text), old_writer.encode(unpacked_of(text))] {
+    var in_memory = decode(file), on_disk = opened(file)
+    expect_same(edit in_memory, edit whole)
+    expect_same(edit on_disk, edit whole)
+  }
+}
+
+test "a file of many windows is read in pieces" {
+  var text = ""
+  for n in 0..1500 {
+    text.add("door at {n} 0 0 \{\ntile clay{n % 7} {n + 1} at {n * n} 0 0\n}\n")
+  }
+
+  var on_disk = opened(file_of(text)), whole = Index.of(unpacked_of(text))
+  expect_same(edit on_disk, edit whole)
+}
+
+test "any offsets read back" (offsets: List<model.Offset>) {
+  text = offsets.map(at => "tile clay 1 at {at.x} {at.y} {at.z}").join("\n")
+  var packed = index_of(text), whole = Index.of(unpacked_of(text))
+  expect_same(edit packed, edit whole)
+}
+
+test "a file that's cut short, or has any bit flipped, is refused" {
+  file = file_of(house.utf8_lossy())
+  for size in 0..file.size {
+    expect decode(file[..size]) fails BadIndex(_)
+    expect opened(file[..size]) fails BadIndex(_)
+  }
+
+  for bit in 0..8 * file.size {
+    var flipped = copy file
+    flipped[bit / 8] ^= u8(1) << (bit % 8)
+    expect decode(flipped) fails BadIndex(_)
+    expect opened(flipped) fails BadIndex(_)
+  }
+}
+
+test "another file, or another version, is told from a damaged one" {
+  expect opened(house) fails BadIndex.not_an_index
+  expect opened(concat([magic, [3], house])) fails BadIndex.other_version
+  expect opened(concat([magic, [2], "short"])) fails BadIndex.damaged
+}

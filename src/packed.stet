@@ -1,0 +1,156 @@
+// Reads single records from an index file whose checksum is right. It may still be forged, so each
+// record is checked as it's read.
+import io
+import ./bad_index { BadIndex, add_counts }
+import ./bits { Reader }
+import ./catalog { Catalog, Run }
+import ./index { Index }
+import ./index_file { entry_size, header_size, trailer_size }
+import ./names { KindId, Names, Selection }
+import ./ranking { Count }
+import ./record { Head, Totals }
+import ./shapes { LabelId, Placement, ShapeId }
+import ./tally { Total }
+
+// Siblings' records are mostly side by side, so one read of this much serves several.
+const shortest_read = 2048
+
+// The `size` bytes of the file from `start` are in the buffer.
+pub type Window { buffer: List<u8>, start: Size = 0, size: Size = 0 }
+
+pub fn Window.holding(take file: List<u8>) -> Window { Window { size: file.size, buffer: file } }
+pub fn Window.reusing(take buffer: List<u8>) -> Window { Window { buffer } }
+
+// The bytes have to be within the file's size. With no file, the window already has them all.
+fn Window.move_over(edit self, file: io.File?, start: Size, end: Size) {
+  if @start <= start and end <= @start + @size { return }
+  source = file else panic("a window with no file holds all of it")
+  wanted = max(end - start, shortest_read)
+  @buffer.grow_to(wanted, 0)
+  @size = 0
+  @size = source.read_at(start, edit @buffer[..wanted])
+  @start = start
+  if @size < end - start { fail BadIndex.damaged }
+}
+
+fn Window.bytes(self, start: Size, end: Size) -> [u8] { @buffer[start - @start..end - @start] }
+
+pub type Packed {
+  file: io.File?,
+  records: Window,
+  directory: Window,
+  directory_start: Size,
+  label_count: Size,
+  runs: List<Run>,
+  scratch: Totals = Totals {},
+}
+
+pub fn Packed.open(take file: io.File?, size: Size, take window: Window) -> Index {
+  var records = window
+  catalog_end = size - trailer_size
+  records.move_over(file, max(size - shortest_read, 0), size)
+  catalog_start = Size.of(records.bytes(catalog_end, size).load_le64(0)) else fail BadIndex.damaged
+  if catalog_start > catalog_end { fail BadIndex.damaged }
+  records.move_over(file, catalog_start, catalog_end)
+  Catalog { names, runs, directory_start } =
+    Catalog.decode(records.bytes(catalog_start, catalog_end))
+
+  label_count = names.labels.size
+  entries = runs[runs.size - 1].end - label_count + 1
+  if directory_start < header_size
+      or directory_start + entries * entry_size(directory_start) != catalog_start {
+    fail BadIndex.damaged
+  }
+
+  var directory = Window.reusing([])
+  if file is none {
+    directory = Window.holding(records.bytes(directory_start, catalog_start))
+    directory.start = directory_start
+  }
+
+  Index.of_packed(names, Packed { file, records, directory, directory_start, label_count, runs })
+}
+
+pub fn Packed.root(self) -> ShapeId { @runs[@runs.size - 1].end - 1 }
+pub fn Packed.assembly_count(self) -> Int { @root() + 1 - @label_count }
+pub inline fn Packed.is_part(self, shape: ShapeId) -> Bool { shape < @label_count }
+
+pub inline fn Packed.label_id(self, shape: ShapeId) -> LabelId {
+  if @is_part(shape) { shape } else { @runs[@runs.partition_point(run => run.end <= shape)].label }
+}
+
+// Moves the window over an assembly's record, and returns where that starts and ends.
+fn Packed.seek(edit self, shape: ShapeId) -> (Size, Size) {
+  width = entry_size(@directory_start)
+  at = @directory_start + (shape - @label_count) * width
+  @directory.move_over(@file, at, at + 2 * width)
+  start = @directory.bytes(at, at + width).load_le64_padded()
+  end = @directory.bytes(at + width, at + 2 * width).load_le64_padded()
+  if not start <= end <= u64(@directory_start) { fail BadIndex.damaged }
+  @records.move_over(@file, Int(start), Int(end))
+  (Int(start), Int(end))
+}
+
+pub fn Packed.placements(edit self, names: Names, shape: ShapeId) -> List<Placement> {
+  if @is_part(shape) { return [] }
+  (start, end) = @seek(shape)
+  var input = Reader(@records.bytes(start, end))
+  _ = Head.read(edit input)
+  @scratch.read(edit input, @label_count)
+  placements = record.read_placements(edit input, @scratch)
+
+  var items = 1
+  for child in placements {
+    if child.shape >= shape { fail BadIndex.damaged }  // This rules out a cycle.
+    if @is_part(child.shape) and not names.is_selected(child.shape, :parts) {
+      fail BadIndex.damaged
+    }
+
+    items = add_counts(items, child.copies)
+  }
+
+  placements
+}
+
+// These are in no order, and a label may come twice.
+pub fn Packed.totals(edit self, shape: ShapeId) -> List<Total> {
+  var totals: List<Total> = [Total { label: @label_id(shape), count: 1 }]
+  if @is_part(shape) { return totals }
+  (start, end) = @seek(shape)
+  var input = Reader(@records.bytes(start, end))
+  _ = Head.read(edit input)
+  @scratch.read(edit input, @label_count)
+  totals.reserve(@scratch.labels.size)
+  for at, label in @scratch.labels {
+    count = @scratch.counts[at]
+    if count < 1 { fail BadIndex.damaged }
+    totals.push(Total { label, count })
+  }
+
+  totals
+}
+
+pub fn Packed.weight(edit self, names: Names, shape: ShapeId, selection: Selection) -> Count {
+  own = Int(names.is_selected(@label_id(shape), selection))
+  if @is_part(shape) { return own }
+  Count.of(add_counts(own, @weight_inside(names, shape, selection))) else fail BadIndex.damaged
+}
+
+fn Packed.weight_inside(edit self, names: Names, shape: ShapeId, selection: Selection) -> Int {
+  (start, end) = @seek(shape)
+  var input = Reader(@records.bytes(start, end))
+  head = Head.read(edit input)
+  :kind(kind) = selection else return head.parts
+  total_of_kind(edit input, edit @scratch, names, kind)
+}
+
+// The labels are in order of kind, so the counts of later kinds needn't be unpacked.
+fn total_of_kind(edit input: Reader, edit totals: Totals, names: Names, kind: KindId) -> Int {
+  totals.read_labels(edit input, names.labels.size)
+  first = totals.labels.partition_point(label => names.labels[label].kind < kind)
+  end = totals.labels.partition_point(label => names.labels[label].kind <= kind)
+  totals.read_counts(edit input, if first < end { end } else { 0 })
+  var total = 0
+  for at in first..end { total = add_counts(total, totals.counts[at]) }
+  total
+}
