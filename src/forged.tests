@@ -43,7 +43,10 @@ test "no change to one byte of an old file makes a query panic" {
 }
 
 test "no change to one byte makes a query panic" {
-  file = file_of(house.utf8_lossy())
+  // The second apartment is stored as a patch on the first.
+  tiles = List.filled_by(12, n => "tile clay 1 at {n} 0 0\n").join("")
+  flats = "apartment at 0 0 0 \{\n{tiles}}\napartment at 1 0 0 \{\n{tiles}door oak 1 at 0 0 0\n}"
+  file = file_of(each(house.utf8_lossy(), flats))
   for at in 0..file.size - 4 {
     for byte in [0, file[at] -% 1, file[at] +% 1, file[at] ^ 0x10, 0x7f] {
       var forged = copy file[..file.size - 4]

@@ -60,6 +60,26 @@ test "a file of many windows is read in pieces" {
   expect_same(edit on_disk, edit whole)
 }
 
+// A door with many parts, of which the first few can be changed.
+fn door(x: Int, first_lines: Str) -> Text {
+  lines = List.filled_by(60, n => "tile clay{n % 7} 1 at {n * n * n} {n % 5} {n % 3}\n")
+  "door at {x} 0 0 \{\n{first_lines}\n{lines.join("")}}\n"
+}
+
+test "an assembly that's a few parts off another takes a few bytes" {
+  first = door(0, "hinge steel 2 at 0 0 0")
+  both = first + door(1, each("", "hinge steel 3 at 0 0 0", "tile oak 1 at 5 5 1"))
+  expect file_of(both).size <= file_of(first).size + 30
+  var packed = index_of(both), whole = Index.of(unpacked_of(both))
+  expect_same(edit packed, edit whole)
+}
+
+test "a small variation on a huge base can be placed many times" {
+  text = door(0, "tile clay 4611686018427387904 at 0 0 0") + door(1, "").repeat(9)
+  var packed = index_of(text), whole = Index.of(unpacked_of(text))
+  expect_same(edit packed, edit whole)
+}
+
 test "any offsets read back" (offsets: List<model.Offset>) {
   text = offsets.map(at => "tile clay 1 at {at.x} {at.y} {at.z}").join("\n")
   var packed = index_of(text), whole = Index.of(unpacked_of(text))

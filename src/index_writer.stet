@@ -1,5 +1,6 @@
 // Writes an index file, one assembly at a time, and works out their totals as it goes.
 import crc
+import ./bases { Bases, Sketch, Variation }
 import ./bits { Reader, Writer }
 import ./catalog { Catalog, Run }
 import ./index_file { entry_size, magic, version }
@@ -8,7 +9,7 @@ import ./record { Head, Totals }
 import ./shapes { LabelId, Placement, ShapeId }
 
 // An assembly that has been written. Its totals are read back from the file when they're needed.
-data Written { start: Size, label: LabelId, parts: Int }
+data Written { start: Size, label: LabelId, parts: Int, base: ShapeId? }
 
 // Adds up counts by label, and takes time only for the labels that are used.
 type Sums { counts: List<i128>, used: List<LabelId> = [] }
@@ -42,6 +43,11 @@ pub type IndexWriter {
   written: List<Written> = [],
   runs: List<Run> = [],
   scratch: Totals = Totals {},
+  bases: Bases = Bases(),
+
+  // How many times each record's totals are still to be added to the sums. When a patch swaps an
+  // assembly for a variation of it, the base's totals cancel out here, and are never unpacked.
+  factors: Map<ShapeId, i128> = Map(),
 }
 
 pub fn IndexWriter.new(take names: Names) -> IndexWriter {
@@ -64,42 +70,94 @@ inline fn IndexWriter.label_count(self) -> Size { @places.size }
 pub fn IndexWriter.add(edit self, label: LabelId, take placements: List<Placement>) -> ShapeId {
   shape = @label_count() + @written.size
   start = @out.bytes.size
-  parts = @tally(placements)
-  totals = @sums.take_totals()
-  Head { parts }.put(edit @out)
-  totals.put(edit @out)
-  record.put_placements(edit @out, placements, totals, edit @places)
-  @out.align()
+  sketch = Sketch.of(placements)
+  assemblies = placements.count(child => child.shape >= @label_count())
+  (bytes, written, label_count) = (@out.bytes[..], @written[..], @label_count())
+  variation = @bases.find(placements, assemblies, sketch, base => {
+    unpack(bytes[written[base - label_count].start..], base, label_count) catch _ {
+      panic("a record reads back")
+    }
+  })
 
-  @written.push(Written { start, label, parts })
+  head = if variation is some(found) {
+    @put_patch(shape, found)
+  } else {
+    @bases.offer(shape, placements.size, sketch)
+    @put_whole(shape, placements)
+  }
+
+  @out.align()
+  @written.push(Written { start, label, parts: head.parts, base: head.base })
   if @runs.last()?.label == label { @runs.pop() }
   @runs.push(Run { label, end: shape + 1 })
   shape
 }
 
-// Adds all that the placements hold to the sums, and returns how many parts that is.
-fn IndexWriter.tally(edit self, placements: [Placement]) -> Int {
+fn unpack(bytes: [u8], base: ShapeId, label_count: Size) -> List<Placement> {
+  var input = Reader(bytes), totals = Totals {}
+  _ = Head.read(edit input, base, label_count)
+  totals.read(edit input, label_count)
+  record.read_placements(edit input, totals)
+}
+
+fn IndexWriter.put_whole(edit self, shape: ShapeId, take placements: List<Placement>) -> Head {
+  head = Head { base: none, parts: @tally(placements, 1) }
+  totals = @take_totals()
+  head.put(edit @out, shape)
+  totals.put(edit @out)
+  record.put_placements(edit @out, placements, totals, edit @places)
+  head
+}
+
+fn IndexWriter.put_patch(edit self, shape: ShapeId, variation: Variation) -> Head {
+  Variation { base, patch, removed } = variation
+  kept_parts = @written[base - @label_count()].parts - @tally(removed, -1)
+  head = Head { base, parts: kept_parts + @tally(patch.added, 1) }
+  totals = @take_totals()
+  head.put(edit @out, shape)
+  totals.put(edit @out)
+  patch.put(edit @out)
+  head
+}
+
+// Adds all that the placements hold to the totals, or takes it away if the sign is negative.
+// Returns how many parts they hold.
+fn IndexWriter.tally(edit self, placements: [Placement], sign: Int) -> Int {
   var parts = 0
   for Placement { shape, copies, .. } in placements {
     if shape < @label_count() {
-      @sums.add(shape, copies)
+      @sums.add(shape, sign * copies)
       parts += copies
-    } else {
-      child = @written[shape - @label_count()]
-      @sums.add(child.label, copies)
-      @add_totals(child, copies) catch _ { panic("a record reads back") }
-      parts += copies * child.parts
+      continue
     }
+
+    child = @written[shape - @label_count()]
+    @sums.add(child.label, sign * copies)
+    @factors.get_or_insert(shape, 0) += sign * copies
+    if child.base is some(base) { @factors.get_or_insert(base, 0) += sign * copies }
+    parts += copies * child.parts
   }
 
   parts
 }
 
-fn IndexWriter.add_totals(edit self, child: Written, copies: Int) {
-  var input = Reader(@out.bytes[child.start..])
-  _ = Head.read(edit input)
-  @scratch.read(edit input, @label_count())
-  for at, label in @scratch.labels { @sums.add(label, i128(copies) * @scratch.counts[at]) }
+fn IndexWriter.take_totals(edit self) -> Totals {
+  for shape, factor in @factors {
+    if factor == 0 { continue }
+    var input = Reader(@out.bytes[@written[shape - @label_count()].start..])
+    {
+      _ = Head.read(edit input, shape, @places.size)
+      @scratch.read(edit input, @places.size)
+    } catch _ {
+      panic("a record reads back")
+    }
+
+    for at, label in @scratch.labels { @sums.add(label, factor * @scratch.counts[at]) }
+  }
+
+  // Clearing a map takes time for all the room that it has, so a large one is dropped.
+  if @factors.size > 64 { @factors = Map() } else { @factors.clear() }
+  @sums.take_totals()
 }
 
 pub fn IndexWriter.finish(take self) -> List<u8> {

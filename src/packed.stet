@@ -7,6 +7,7 @@ import ./catalog { Catalog, Run }
 import ./index { Index }
 import ./index_file { entry_size, header_size, trailer_size }
 import ./names { KindId, Names, Selection }
+import ./patch { Patch }
 import ./ranking { Count }
 import ./record { Head, Totals }
 import ./shapes { LabelId, Placement, ShapeId }
@@ -35,6 +36,8 @@ fn Window.move_over(edit self, file: io.File?, start: Size, end: Size) {
 
 fn Window.bytes(self, start: Size, end: Size) -> [u8] { @buffer[start - @start..end - @start] }
 
+data BaseTotal { base: ShapeId, kind: KindId, total: Int }
+
 pub type Packed {
   file: io.File?,
   records: Window,
@@ -43,6 +46,7 @@ pub type Packed {
   label_count: Size,
   runs: List<Run>,
   scratch: Totals = Totals {},
+  last_base: BaseTotal? = none,  // Siblings often share a base.
 }
 
 pub fn Packed.open(take file: io.File?, size: Size, take window: Window) -> Index {
@@ -93,12 +97,7 @@ fn Packed.seek(edit self, shape: ShapeId) -> (Size, Size) {
 
 pub fn Packed.placements(edit self, names: Names, shape: ShapeId) -> List<Placement> {
   if @is_part(shape) { return [] }
-  (start, end) = @seek(shape)
-  var input = Reader(@records.bytes(start, end))
-  _ = Head.read(edit input)
-  @scratch.read(edit input, @label_count)
-  placements = record.read_placements(edit input, @scratch)
-
+  placements = @unpack(shape, is_base: false)
   var items = 1
   for child in placements {
     if child.shape >= shape { fail BadIndex.damaged }  // This rules out a cycle.
@@ -112,19 +111,42 @@ pub fn Packed.placements(edit self, names: Names, shape: ShapeId) -> List<Placem
   placements
 }
 
-// These are in no order, and a label may come twice.
-pub fn Packed.totals(edit self, shape: ShapeId) -> List<Total> {
-  var totals: List<Total> = [Total { label: @label_id(shape), count: 1 }]
-  if @is_part(shape) { return totals }
+fn Packed.unpack(edit self, shape: ShapeId, is_base: Bool) -> List<Placement> {
   (start, end) = @seek(shape)
   var input = Reader(@records.bytes(start, end))
-  _ = Head.read(edit input)
+  head = Head.read(edit input, shape, @label_count)
   @scratch.read(edit input, @label_count)
-  totals.reserve(@scratch.labels.size)
-  for at, label in @scratch.labels {
-    count = @scratch.counts[at]
-    if count < 1 { fail BadIndex.damaged }
-    totals.push(Total { label, count })
+  base = head.base else return record.read_placements(edit input, @scratch)
+  if is_base { fail BadIndex.damaged }
+  patch = Patch.read(edit input)
+  patch.applied_to(@unpack(base, is_base: true)) else fail BadIndex.damaged
+}
+
+// Reads the totals that a record has into `scratch`, and returns its base.
+fn Packed.read_totals(edit self, shape: ShapeId) -> ShapeId? {
+  (start, end) = @seek(shape)
+  var input = Reader(@records.bytes(start, end))
+  head = Head.read(edit input, shape, @label_count)
+  @scratch.read(edit input, @label_count)
+  head.base
+}
+
+pub fn Packed.totals(edit self, shape: ShapeId) -> List<Total> {
+  var counts = List.filled(@label_count, 0), totals = List<Total>()
+  counts[@label_id(shape)] = 1
+  if not @is_part(shape) {
+    base = @read_totals(shape)
+    @scratch.add_to(edit counts)
+    if base is some(other) {
+      if @read_totals(other) is not none { fail BadIndex.damaged }
+      @scratch.add_to(edit counts)
+    }
+  }
+
+  totals.reserve_exact(counts.count(count => count != 0))
+  for label, count in counts {
+    if count < 0 { fail BadIndex.damaged }
+    if count > 0 { totals.push(Total { label, count }) }
   }
 
   totals
@@ -139,9 +161,21 @@ pub fn Packed.weight(edit self, names: Names, shape: ShapeId, selection: Selecti
 fn Packed.weight_inside(edit self, names: Names, shape: ShapeId, selection: Selection) -> Int {
   (start, end) = @seek(shape)
   var input = Reader(@records.bytes(start, end))
-  head = Head.read(edit input)
+  head = Head.read(edit input, shape, @label_count)
   :kind(kind) = selection else return head.parts
-  total_of_kind(edit input, edit @scratch, names, kind)
+  total = total_of_kind(edit input, edit @scratch, names, kind)
+  base = head.base else return total
+  add_counts(total, @base_total(names, base, kind))
+}
+
+fn Packed.base_total(edit self, names: Names, base: ShapeId, kind: KindId) -> Int {
+  if @last_base is some(last) and last.base == base and last.kind == kind { return last.total }
+  (start, end) = @seek(base)
+  var input = Reader(@records.bytes(start, end))
+  if Head.read(edit input, base, @label_count).base is not none { fail BadIndex.damaged }
+  total = total_of_kind(edit input, edit @scratch, names, kind)
+  @last_base = BaseTotal { base, kind, total }
+  total
 }
 
 // The labels are in order of kind, so the counts of later kinds needn't be unpacked.

@@ -1,4 +1,7 @@
 // The changes that turn one list of placements into another.
+import ./bad_index { BadIndex }
+import ./bits { Reader, Writer }
+import ./packing
 import ./shapes { Placement }
 
 pub data Patch {
@@ -62,4 +65,36 @@ pub fn Patch.applied_to(self, from: [Placement]) -> List<Placement>? {
       return if removals == @removed.size and additions == @added.size { to } else { none }
     }
   }
+}
+
+// A patch is packed as the added placements, the gaps between their slots, and then the number of
+// removed slots and the gaps between those.
+pub fn Patch.put(self, edit out: Writer) {
+  packing.put(edit out, @added)
+  put_slots(edit out, @added_slots)
+  out.natural(@removed.size, 1)
+  put_slots(edit out, @removed)
+}
+
+pub fn Patch.read(edit input: Reader) -> Patch {
+  added = packing.read(edit input)
+  added_slots = read_slots(edit input, added.size)
+  removals = input.column_size(1)
+  removed = read_slots(edit input, removals)
+  input.finish()
+  Patch { removed, added, added_slots }
+}
+
+fn put_slots(edit out: Writer, slots: [Size]) {
+  out.column(slots.size, at => if at == 0 { slots[0] } else { slots[at] - slots[at - 1] - 1 })
+}
+
+fn read_slots(edit input: Reader, size: Size) -> List<Size> {
+  var gaps = List.filled(size, 0), slot = -1
+  input.column(edit gaps)
+  gaps.map(gap => {
+    found = Size.of(i128(slot) + gap + 1) else fail BadIndex.damaged
+    slot = found
+    found
+  })
 }

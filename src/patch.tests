@@ -14,6 +14,12 @@ test "a patch turns one list into the other" (
   patch = Patch.between(row(from), row(to), Int.max_value()) else panic("there's no limit")
   expect patch.applied_to(row(from)) == row(to)
   expect Patch.between(row(from), row(to), patch.size()) == patch
+
+  var out = Writer()
+  patch.put(edit out)
+  bytes = out.finish()
+  var input = Reader(bytes)
+  expect Patch.read(edit input) == patch
   if patch.size() > 0 {
     expect Patch.between(row(from), row(to), patch.size() - 1) is none
   }

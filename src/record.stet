@@ -1,5 +1,6 @@
 // One assembly in an index file, in the codes of bits.stet.
 //
+//   1 bit     whether it has a base, and then the base's id, in as many bits as its own id has
 //   number    how many parts it has, at any depth
 //   number    how many labels those parts and its assemblies have
 //   column    the gaps between those labels
@@ -7,7 +8,10 @@
 //   number    the lowest id of an assembly that it places
 //   …         its placements (packing.stet). In place of a part's id is its place among the labels
 //             above. The assemblies come after those, starting from the lowest
-import ./bad_index { BadIndex }
+//
+// With a base, the totals are differences from the base's, and a patch on the base's placements
+// (patch.stet) stands for the last two. A base has no base itself.
+import ./bad_index { BadIndex, add_counts }
 import ./bits { Reader, Writer }
 import ./packing
 import ./ranking { Count }
@@ -48,17 +52,32 @@ pub fn Totals.read(edit self, edit input: Reader, label_count: Size) {
   @read_counts(edit input, @labels.size)
 }
 
+pub fn Totals.add_to(self, edit by_label: [Int]) {
+  for at, label in @labels { by_label[label] = add_counts(by_label[label], @counts[at]) }
+}
+
 fn resize(edit values: List<Int>, size: Size) {
   values.grow_to(size, 0)
   values.truncate(size)
 }
 
-pub data Head { parts: Count }
+pub data Head { base: ShapeId?, parts: Count }
 
-pub fn Head.put(self, edit out: Writer) { out.natural(@parts, 8) }
+pub fn Head.put(self, edit out: Writer, shape: ShapeId) {
+  out.fixed(u64(Int(@base is not none)), 1)
+  if @base is some(base) { out.fixed(u64(base), u64(shape).bit_width()) }
+  out.natural(@parts, 8)
+}
 
-pub fn Head.read(edit input: Reader) -> Head {
-  head = Head { parts: input.natural(8) }
+pub fn Head.read(edit input: Reader, shape: ShapeId, label_count: Size) -> Head {
+  var base: ShapeId? = none
+  if input.fixed(1) == 1 {
+    id = input.fixed(u64(shape).bit_width())
+    if not u64(label_count) <= id < u64(shape) { fail BadIndex.damaged }
+    base = Int(id)
+  }
+
+  head = Head { base, parts: input.natural(8) }
   input.finish()
   head
 }

@@ -1,0 +1,97 @@
+// Finds an earlier assembly that a new one is nearly the same as, so that it can be stored as a
+// patch on that base. The hashes only suggest a base: the patch comes from comparing the two.
+import ./hashing
+import ./patch { Patch }
+import ./shapes { Placement, ShapeId }
+
+// A patch is used if it's at most a fifth as long as the placements. An assembly counts for this
+// many parts there, because its totals don't have to be stored again either.
+const assembly_weight = 16
+
+// Assemblies with fewer placements than this have little to save.
+const smallest_base = 4
+
+const most_kept_placements = 32 * 1024
+
+// `hash` covers all the placements. Each feature depends only on the lowest hashes in one quarter
+// of them, so a few changes leave most of the features as they were.
+pub data Sketch { hash: u64, features: [u64; 4] }
+
+const no_feature = u64.max_value()
+
+// From this size on, a feature has four hashes, so that rooms don't match just by their tiles.
+const large_size = 64
+
+pub fn Sketch.of(placements: [Placement]) -> Sketch {
+  var lowest = [no_feature; 16], sum: u64 = 0, features = [no_feature; 4]
+  for placement in placements {
+    hash = hashing.of_placement(placement)
+    sum = sum +% hash
+    lowest[Int(hash & 15)] = min(lowest[Int(hash & 15)], hash)
+  }
+
+  for at, hash in lowest {
+    edit feature = features[at / 4]
+    feature = if placements.size < large_size { min(feature, hash) } else { feature ^ hash }
+  }
+
+  Sketch { hash: sum, features }
+}
+
+data Candidate { shape: ShapeId, size: Size }
+
+// `removed` has the base's placements that the patch leaves out.
+pub data Variation { base: ShapeId, patch: Patch, removed: List<Placement> }
+
+fn Variation.of(base: ShapeId, from: [Placement], to: [Placement], limit: Int) -> Variation? {
+  patch = try Patch.between(from, to, limit)
+  Variation { base, removed: patch.removed.map(slot => from[slot]), patch }
+}
+
+pub type Bases {
+  by_feature: Map<u64, Candidate> = Map(),
+  kept: Map<ShapeId, List<Placement>> = Map(),  // Bases that were used, so as not to unpack again.
+  kept_placements: Int = 0,
+}
+
+pub fn Bases.new() -> Bases { Bases {} }
+
+// Only offer an assembly that's stored whole, so that a base never has a base of its own.
+pub fn Bases.offer(edit self, shape: ShapeId, size: Size, sketch: Sketch) {
+  if size < smallest_base { return }
+  for feature in sketch.features {
+    if feature != no_feature {
+      _ = @by_feature.get_or_insert(feature, Candidate { shape, size })
+    }
+  }
+}
+
+// `assemblies` is how many of the placements aren't of parts.
+pub fn Bases.find(
+  edit self,
+  placements: [Placement],
+  assemblies: Size,
+  sketch: Sketch,
+  unpack: fn(ShapeId) -> List<Placement>,
+) -> Variation? {
+  if placements.size < smallest_base - 1 { return none }
+  limit = min((placements.size + (assembly_weight - 1) * assemblies) / 5, placements.size * 3 / 2)
+  votes = sketch.features.filter_map(feature => {
+    candidate = try @by_feature.get(feature)
+    if (candidate.size - placements.size).abs() <= limit { candidate.shape } else { none }
+  })
+
+  base = try votes.max_by(shape => (votes.count(other => other == shape), -shape))
+  if @kept.get(base) is some(kept) { return Variation.of(base, kept, placements, limit) }
+
+  unpacked = unpack(base)
+  variation = try Variation.of(base, unpacked, placements, limit)
+  if @kept_placements > most_kept_placements {
+    @kept.clear()
+    @kept_placements = 0
+  }
+
+  @kept_placements += unpacked.size
+  @kept[base] = unpacked
+  variation
+}

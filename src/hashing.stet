@@ -1,0 +1,17 @@
+// Quick hashes. Whatever they find is then compared in full, so a collision only costs time.
+import ./shapes { Placement }
+
+pub inline fn mix(a: u64, b: u64) -> u64 {
+  (left, right) = (a ^ 0x9e37_79b9_7f4a_7c15, b ^ 0xd1b5_4a32_d192_ed03)
+  left.mul_high(right) ^ (left *% right)
+}
+
+pub inline fn of_placement(placement: Placement) -> u64 {
+  Placement { offset, shape, copies } = placement
+  mix(
+    u64.wrap(offset.x) *% 0xa076_1d64_78bd_642f
+      +% u64.wrap(offset.z) *% 0xe703_7ed1_a0b4_28db
+      +% u64(copies),
+    u64.wrap(offset.y) *% 0x8ebc_6af0_9c88_c6e3 +% u64(shape),
+  )
+}
