@@ -95,3 +95,8 @@ pub fn Bases.find(
   @kept[base] = unpacked
   variation
 }
+
+// Returns the placements of a base, if they're at hand.
+pub fn Bases.unpacked(self, base: ShapeId) -> read List<Placement>? { @kept.get(base) }
+
+pub fn Bases.forget_offers(edit self) { @by_feature = Map() }

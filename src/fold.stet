@@ -1,9 +1,10 @@
 // Folds a model as it's read. Only the distinct shapes and the assemblies that are still open are
 // kept in memory, so a model can be far larger than that.
 import ./canonical
-import ./model { Label, Mistake, Offset, Quantity }
-import ./shapes { Folded, LabelId, Placement, Shape, ShapeId, root_label }
+import ./model { Mistake, Offset, Quantity }
+import ./shapes { LabelId, Placement, ShapeId, root_label }
 import ./sorting
+import ./store { Store }
 
 pub data BadModel { line_number: Int, mistake: Mistake }
 
@@ -15,9 +16,7 @@ BadModel is Shown {
 data OpenAssembly { label: LabelId, offset: Offset, start: Size, line_number: Int }
 
 pub type Folder {
-  labels: Set<Label> = Set(),  // An id is a position in one of these two sets.
-  shapes: Set<Shape> = Set(),
-  part_by_spelling: Map<List<u8>, ShapeId> = Map(),
+  store: Store = Store(),
   label_by_spelling: Map<List<u8>, LabelId> = Map(),
   open: List<OpenAssembly> = [],
   pending: List<Placement> = [],
@@ -34,13 +33,16 @@ pub fn Folder.add_line(edit self, line: [u8]) fails BadModel {
   }
 }
 
-pub fn Folder.finish(take self) -> Folded fails BadModel {
+// Returns the index file.
+pub fn Folder.finish(take self) -> List<u8> fails BadModel {
   if @open.last() is some(assembly) {
     fail BadModel { line_number: assembly.line_number, mistake: :never_closed }
   }
 
-  _ = @close(intern(edit @labels, root_label), 0)
-  canonical.renumbered(Folded { labels: @labels.keys(), shapes: @shapes.keys() })
+  root = @store.label_id(root_label)
+  _ = @close(root, 0)
+  Folder { store: shapes, .. } = take self
+  canonical.encode(shapes)
 }
 
 fn Folder.apply(edit self, line: model.Line) {
@@ -48,7 +50,7 @@ fn Folder.apply(edit self, line: model.Line) {
     :blank => {}
     :part(spelling, copies, offset) => {
       @count_items(copies)
-      shape = @part_shape(spelling)
+      shape = store.part_id(@label_id(spelling))
       @pending.push(Placement { offset, shape, copies })
     }
     :open(spelling, offset) => {
@@ -70,17 +72,9 @@ fn Folder.count_items(edit self, quantity: Quantity) {
 
 fn Folder.label_id(edit self, spelling: [u8]) -> LabelId {
   if @label_by_spelling.get(spelling) is some(known) { return known }
-  label = intern(edit @labels, model.parse_label(spelling))
+  label = @store.label_id(model.parse_label(spelling))
   @label_by_spelling[spelling] = label
   label
-}
-
-fn Folder.part_shape(edit self, spelling: [u8]) -> ShapeId {
-  if @part_by_spelling.get(spelling) is some(known) { return known }
-  label = @label_id(spelling)
-  shape = intern(edit @shapes, Shape { label })
-  @part_by_spelling[spelling] = shape
-  shape
 }
 
 // Turns the pending placements from `start` on into a shape. Those are folded already, so equal ids
@@ -88,22 +82,7 @@ fn Folder.part_shape(edit self, spelling: [u8]) -> ShapeId {
 fn Folder.close(edit self, label: LabelId, start: Size) -> ShapeId {
   placements = merged(sorting.sorted(@pending[start..]))
   @pending.truncate(start)
-  intern(edit @shapes, Shape { label, placements })
-}
-
-// Returns the value's position in the set, and adds it first if it's new. Whole values are
-// compared, and not just their hashes.
-fn intern<T: Key + Copy>(edit known: Set<T>, take value: T) -> Size {
-  // The id leads to exactly this value, and every earlier id keeps its own.
-  claim result < known.size and known.keys()[result] == old value
-  claim (old known).keys().is_prefix_of(known.keys())
-
-  // A value is never stored twice.
-  claim if (old known).has(old value) { known.size == (old known).size }
-
-  if known.position(value) is some(id) { return id }
-  known.add(value)
-  known.size - 1
+  @store.intern(label, placements)
 }
 
 // Merges neighbors that place one shape at one offset, so that it doesn't matter how a quantity was

@@ -1,12 +1,12 @@
 import random
-import ./helpers { fold_text }
+import ./helpers { file_of, index_of }
+import ./index { Index }
 import ./plain { Node }
 
-fn unfold(folded: Folded, id: ShapeId, offset: Offset) -> Node {
-  shape = folded.shapes[id]
-  label = folded.labels[shape.label]
-  children = shape.placements.flat_map(placement => {
-    List.filled(placement.copies, unfold(folded, placement.shape, placement.offset))
+fn unfold(edit index: Index, id: ShapeId, offset: Offset) -> Node {
+  label = index.names.label(index.label_id(id))
+  children = index.placements(id).flat_map(placement => {
+    List.filled(placement.copies, unfold(edit index, placement.shape, placement.offset))
   })
 
   Node {
@@ -22,24 +22,26 @@ fn unfold(folded: Folded, id: ShapeId, offset: Offset) -> Node {
 test "folding loses nothing, and stores each distinct thing once" (seed: u64) {
   var rng = random.new(seed)
   tower = plain.random_model(edit rng)
-  folded = fold_text(tower.listing(edit rng))
-  root = unfold(folded, folded.shapes.size - 1, Offset { x: 0, y: 0, z: 0 })
+  var index = index_of(tower.listing(edit rng))
+  root = unfold(edit index, index.root(), Offset { x: 0, y: 0, z: 0 })
   expect root.fingerprint() == tower.fingerprint()
-  expect folded.shapes.size == Set.of(tower.everything().map(node => node.fingerprint())).size
+  assemblies = tower.everything().filter(node => node.material is none)
+  expect index.summary().distinct_assemblies + 1
+    == Set.of(assemblies.map(node => node.fingerprint())).size
 }
 
 test "the order of the listing changes nothing, not even an id" (seed: u64) {
   var rng = random.new(seed)
   tower = plain.random_model(edit rng)
-  first = fold_text(tower.listing(edit rng))
-  expect fold_text(tower.listing(edit rng)) == first
+  first = file_of(tower.listing(edit rng))
+  expect file_of(tower.listing(edit rng)) == first
 }
 
 // Folds a door with two hinges and a leaf, and another with these lines.
 fn is_shared(lines: [Str]) -> Bool {
   first = "door at 0 0 0 \{\nhinge steel 2 at 1 2 3\nleaf oak 1 at 0 0 0\n}"
-  folded = fold_text("{first}\ndoor at 900 0 0 \{\n{lines.join("\n")}\n}")
-  doors = folded.shapes[folded.shapes.size - 1].placements
+  var index = index_of("{first}\ndoor at 900 0 0 \{\n{lines.join("\n")}\n}")
+  doors = index.placements(index.root())
   doors[0].shape == doors[1].shape
 }
 
@@ -63,14 +65,14 @@ test "any difference in a part stops sharing" {
 }
 
 test "a mistake is reported with its line" {
-  expect fold_text("\n}") fails BadModel { line_number: 2, mistake: :nothing_to_close }
-  expect fold_text("\na at 0 0 0 \{\nb at 0 0 0 \{\n}") fails BadModel {
+  expect file_of("\n}") fails BadModel { line_number: 2, mistake: :nothing_to_close }
+  expect file_of("\na at 0 0 0 \{\nb at 0 0 0 \{\n}") fails BadModel {
     line_number: 2,
     mistake: :never_closed,
   }
 
-  expect fold_text("a/b c 1 at 0 0 0") fails BadModel { line_number: 1, mistake: :bad_name }
-  expect fold_text("a b 9223372036854775806 at 0 0 0\na b 1 at 0 0 0") fails BadModel {
+  expect file_of("a/b c 1 at 0 0 0") fails BadModel { line_number: 1, mistake: :bad_name }
+  expect file_of("a b 9223372036854775806 at 0 0 0\na b 1 at 0 0 0") fails BadModel {
     line_number: 2,
     mistake: :too_many_items,
   }

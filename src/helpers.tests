@@ -1,20 +1,25 @@
 // Ways for tests to get an index, and to compare its answers with the reference's.
-import ./canonical
 import ./difference { Parts }
 import ./fold { Folder }
 import ./index { Index }
 import ./index_file
+import ./plain_fold
 import ./shapes { Folded }
 import ./unpacked { Unpacked }
 
-pub fn fold_text(text: Str) -> Folded {
+pub fn file_of(text: Str) -> List<u8> {
   var folder = Folder()
   for line in text.lines() { folder.add_line(line) }
   folder.finish()
 }
 
-pub fn unpacked_of(text: Str) -> Unpacked { Unpacked.of(fold_text(text)) }
-pub fn file_of(text: Str) -> List<u8> { canonical.encode(fold_text(text)) }
+pub fn fold_plainly(text: Str) -> Folded {
+  var folder = plain_fold.Folder()
+  for line in text.lines() { folder.add_line(line) }
+  folder.finish()
+}
+
+pub fn unpacked_of(text: Str) -> Unpacked { Unpacked.of(fold_plainly(text)) }
 pub fn index_of(text: Str) -> Index { index_file.decode(file_of(text)) }
 
 // Describes each piece as the reference does, in sorted order.

@@ -3,7 +3,6 @@ import cli
 import io
 import system
 import ./bad_index
-import ./canonical
 import ./difference { Parts }
 import ./fold { Folder }
 import ./index { Grouping, Index }
@@ -51,7 +50,7 @@ fn unusable(message: Str) -> Failure { Failure { exit_code: 2, message } }
 fn fold_model(source: Path?) -> List<u8> {
   var folder = Folder()
   io.reader_or_stdin(source).each_line(line => folder.add_line(line))
-  canonical.encode(folder.finish())
+  folder.finish()
 }
 
 // Only an index or an empty file may be replaced, so a slip in the arguments can't cost a model.

@@ -10,7 +10,7 @@ fn with_house(scene: fn()) {
   scenarios.run(main, autostart: false, () => {
     write_file("house.txt", house)
     expect run_command("fold house.txt house.idx")
-      == prints("73 parts in 14 assemblies (6 distinct), saved in 275 bytes")
+      == prints("73 parts in 14 assemblies (6 distinct), saved in 274 bytes")
     scene()
   })
 }
