@@ -1,10 +1,16 @@
 // Folds a model as it's read. Only the distinct shapes and the assemblies that are still open are
 // kept in memory, so a model can be far larger than that.
+//
+// `add_line` is the plain way to read a line. `add_text` gives the same results, but parses only
+// what it hasn't met before.
+import ./batch { Batch, lookahead }
 import ./canonical
-import ./model { Mistake, Offset, Quantity }
+import ./known_assemblies { KnownAssemblies }
+import ./known_lines { KnownLines, Matches, token_count }
+import ./model { Mistake, Offset }
 import ./shapes { LabelId, Placement, ShapeId, root_label }
 import ./sorting
-import ./store { Store }
+import ./store { Store, part_id }
 
 pub data BadModel { line_number: Int, mistake: Mistake }
 
@@ -12,19 +18,98 @@ BadModel is Shown {
   fn text(self) -> Text { "line {@line_number}: {@mistake.message}" }
 }
 
-// Its contents so far are the pending placements from `start` on.
-data OpenAssembly { label: LabelId, offset: Offset, start: Size, line_number: Int }
+// Its contents so far are `expanded`, and the pending placements and tokens from its two starts on.
+data OpenAssembly {
+  label: LabelId,
+  offset: Offset,
+  line_number: Int,
+  start: Size,
+  token_start: Size,
+  expanded: List<Placement> = [],  // What its tokens stood for, when the cache was last emptied.
+}
+
+// What has been learned about the model's repetition. It only saves time.
+data Cache { lines: KnownLines, assemblies: KnownAssemblies }
+
+fn Cache.new() -> Cache {
+  Cache { lines: KnownLines(), assemblies: KnownAssemblies(token_count) }
+}
+
+fn Cache.expand(self, tokens: [u32], edit placements: List<Placement>) {
+  for token in tokens { placements.push(@lines.placement(token)) }
+}
+
+// The cache starts afresh when it's past either of these, in case the model has moved on.
+pub data Limits { tokens: Int = token_count - 256, bytes: Int = 4 << 20 }
 
 pub type Folder {
-  store: Store = Store(),
-  label_by_spelling: Map<List<u8>, LabelId> = Map(),
-  open: List<OpenAssembly> = [],
+  limits: Limits,
+  store: Store,
+  open: List<OpenAssembly>,  // The root is the first.
   pending: List<Placement> = [],
+  tokens: List<u32> = [],
+  label_by_spelling: Map<List<u8>, LabelId> = Map(),
+  cache: Cache = Cache(),
+  batch: Batch = Batch(),
+  matches: Matches = Matches {},
   line_number: Int = 0,
   item_count: Int = 1,  // This starts with the root. While it fits in an Int, so does every total.
 }
 
-pub fn Folder.new() -> Folder { Folder {} }
+pub fn Folder.new(limits: Limits = Limits {}) -> Folder {
+  var shapes = Store()
+  origin = Offset { x: 0, y: 0, z: 0 }
+  label = shapes.label_id(root_label)
+  root = OpenAssembly { label, offset: origin, line_number: 0, start: 0, token_start: 0 }
+  Folder { limits, store: shapes, open: [root] }
+}
+
+// Reads some of the whole lines at the start of the text, and returns how many bytes they took.
+// That's 0 only if it has no whole line.
+pub fn Folder.add_text(edit self, text: [u8]) -> Size fails BadModel {
+  if text.size < lookahead { return @add_lines(text) }
+  var at = 0
+  while at <= text.size - lookahead {
+    if @cache.lines.tokens_used() > @limits.tokens or @cache.assemblies.bytes > @limits.bytes {
+      @empty_cache()
+    }
+
+    @batch.scan(text[at..])
+    if @batch.size > 0 {
+      @add_batch(text[at..])
+      at += @batch.bytes()
+      if not @batch.ends_at_brace { continue }
+    }
+
+    size = text[at..].find('\n') else break
+    @add_line(without_newline(text[at..at + size + 1]))
+    at += size + 1
+  }
+
+  at
+}
+
+// Reads the end of the model, whose last line may have no newline.
+pub fn Folder.add_last_text(edit self, text: [u8]) fails BadModel {
+  var at = @add_text(text)
+  at += @add_lines(text[at..])
+  if at < text.size { @add_line(text[at..]) }
+}
+
+fn Folder.add_lines(edit self, text: [u8]) -> Size {
+  var at = 0
+  while text[at..].find('\n') is some(size) {
+    @add_line(without_newline(text[at..at + size + 1]))
+    at += size + 1
+  }
+
+  at
+}
+
+inline fn without_newline(line: [u8]) -> [u8] {
+  has_return = line.size >= 2 and line[line.size - 2] == '\r'
+  line[..line.size - 1 - Int(has_return)]
+}
 
 pub fn Folder.add_line(edit self, line: [u8]) fails BadModel {
   @line_number += 1
@@ -33,40 +118,91 @@ pub fn Folder.add_line(edit self, line: [u8]) fails BadModel {
   }
 }
 
-// Returns the index file.
-pub fn Folder.finish(take self) -> List<u8> fails BadModel {
-  if @open.last() is some(assembly) {
-    fail BadModel { line_number: assembly.line_number, mistake: :never_closed }
+fn Folder.add_batch(edit self, text: [u8]) {
+  items = @add_out_of_order(text) catch _ { none }
+  if items is some(added) and @item_count.checked_add(added) is some(sum) {
+    @item_count = sum
+    @line_number += @batch.size
+    return
   }
 
-  root = @store.label_id(root_label)
-  _ = @close(root, 0)
-  Folder { store: shapes, .. } = take self
-  canonical.encode(shapes)
+  // Going through the lines in order finds the first that's wrong.
+  _ = @add_lines(text[..@batch.bytes()])
+  panic("a batch's mistake is in one of its lines")
 }
+
+// Returns how many items the batch has, or none if that's too many to count. Its lines have no
+// braces, so they're all in one assembly.
+fn Folder.add_out_of_order(edit self, text: [u8]) -> Int? {
+  token_start = @tokens.size
+  found = @cache.lines.match_batch(text, @batch, edit @matches)
+  @tokens.extend(@matches.tokens[..found])
+  var items = 0
+  for miss in 0..@batch.size - found {
+    line = @batch.line(text, @matches.misses[miss])
+    if @cache.lines.find(line) is some(token) {
+      @tokens.push(token)
+    } else if model.parse_line(without_newline(line)) is :part(spelling, copies, offset) {
+      placement = Placement { offset, shape: part_id(@label_id(spelling)), copies }
+      if @cache.lines.learn(line, placement) is some(token) {
+        @tokens.push(token)
+      } else {
+        @pending.push(placement)
+        items = try items.checked_add(copies)
+      }
+    }
+  }
+
+  items.checked_add(@cache.lines.items(@tokens[token_start..]))
+}
+
+fn Folder.empty_cache(edit self) {
+  for edit assembly in reverse @open {
+    start = replace(edit assembly.token_start, 0)
+    @cache.expand(@tokens[start..], edit assembly.expanded)
+    @tokens.truncate(start)
+    if start == 0 { break }
+  }
+
+  @cache = Cache()
+}
+
+// Returns the index file.
+pub fn Folder.finish(take self) -> List<u8> fails BadModel {
+  if @open.size > 1 {
+    fail BadModel { line_number: @open[@open.size - 1].line_number, mistake: :never_closed }
+  }
+
+  _ = @close()
+  canonical.encode(@into_store())
+}
+
+// The rest is freed before the index is written.
+fn Folder.into_store(take self) -> Store { take @store }
 
 fn Folder.apply(edit self, line: model.Line) {
   match line {
     :blank => {}
     :part(spelling, copies, offset) => {
       @count_items(copies)
-      shape = store.part_id(@label_id(spelling))
+      shape = part_id(@label_id(spelling))
       @pending.push(Placement { offset, shape, copies })
     }
     :open(spelling, offset) => {
       @count_items(1)
       label = @label_id(spelling)
-      @open.push(OpenAssembly { label, offset, start: @pending.size, line_number: @line_number })
+      (start, token_start) = (@pending.size, @tokens.size)
+      @open.push(OpenAssembly { label, offset, line_number: @line_number, start, token_start })
     }
     :close => {
-      assembly = @open.pop() else fail Mistake.nothing_to_close
-      shape = @close(assembly.label, assembly.start)
-      @pending.push(Placement { offset: assembly.offset, shape, copies: 1 })
+      if @open.size == 1 { fail Mistake.nothing_to_close }
+      placement = @close()
+      @pending.push(placement)
     }
   }
 }
 
-fn Folder.count_items(edit self, quantity: Quantity) {
+fn Folder.count_items(edit self, quantity: model.Quantity) {
   @item_count = @item_count.checked_add(quantity) else fail Mistake.too_many_items
 }
 
@@ -77,12 +213,33 @@ fn Folder.label_id(edit self, spelling: [u8]) -> LabelId {
   label
 }
 
-// Turns the pending placements from `start` on into a shape. Those are folded already, so equal ids
-// mean equal contents, all the way down.
-fn Folder.close(edit self, label: LabelId, start: Size) -> ShapeId {
-  placements = merged(sorting.sorted(@pending[start..]))
+// Turns the innermost open assembly into a shape, and returns its placement.
+fn Folder.close(edit self) -> Placement {
+  OpenAssembly { label, offset, start, token_start, expanded, .. } =
+    @open.pop() else panic("the root is closed last")
+  @pending.append(expanded)
+  shape = @shape_of(label, start, token_start)
   @pending.truncate(start)
-  @store.intern(label, placements)
+  @tokens.truncate(token_start)
+  Placement { offset, shape, copies: 1 }
+}
+
+// What an assembly places is folded already, so equal ids mean equal contents, all the way down.
+fn Folder.shape_of(edit self, label: LabelId, start: Size, token_start: Size) -> ShapeId {
+  tokens = @tokens[token_start..]
+  hash = known_assemblies.hash_of(label, tokens, @pending[start..])
+  if @cache.assemblies.find(hash, label, tokens, edit @pending[start..]) is some(shape) {
+    return shape
+  }
+
+  (others_end, stored) = (@pending.size, @store.assemblies.size)
+  @cache.expand(tokens, edit @pending)
+  shape = @store.intern(label, merged(sorting.sorted(@pending[start..])))
+  if @store.assemblies.size == stored {
+    @cache.assemblies.learn(hash, label, tokens, @pending[start..others_end], shape)
+  }
+
+  shape
 }
 
 // Merges neighbors that place one shape at one offset, so that it doesn't matter how a quantity was

@@ -1,5 +1,5 @@
 import random
-import ./helpers { file_of, index_of }
+import ./helpers { file_of, fold_plainly, index_of }
 import ./index { Index }
 import ./plain { Node }
 
@@ -76,4 +76,115 @@ test "a mistake is reported with its line" {
     line_number: 2,
     mistake: :too_many_items,
   }
+}
+
+// Lines that the cache can't take, or that could be mistaken for those that it has.
+const odd_lines: List<Text> = [
+  "",
+  "\r",
+  "# a comment with \{ and }",
+  "tile oak 1 at 0 0 0 # }",
+  "tile oak 1 at 0 0 0\r",
+  "tile oak 1 at 0 0 01",
+  "a b 1 at 0 0 0",
+  "\ttile  oak +1 at -0 0 0 ",
+  "tile oak 65535 at 0 0 0",
+  "tile oak 65536 at 0 0 0",
+  "tile oak 1 at 2147483647 -2147483648 0",
+  "tile oak 1 at 0 0 2147483648",
+  "tile {" ".repeat(60)} oak 1 at 0 0 0 {" ".repeat(30)}",
+  "tile {" ".repeat(60)} elm 1 at 0 0 0 {" ".repeat(30)}",
+  "tile oak 1 at 0 0 0 #{"-".repeat(4200)}",
+]
+
+const wrong_lines: List<Text> = [
+  "}",
+  "door at 0 0 0 \{",
+  "door at 0 0 0",
+  "tile oak 1 at 0 0 0\r\r",
+  "tile oak 1 at 0 0",
+  "tile o/k 1 at 0 0 0",
+  "tile oak 0 at 0 0 0",
+  "\u{0}\u{0}",
+  "tile oak 9223372036854775507 at 0 0 0",
+]
+
+// A few rooms again and again, each shuffled or not, and at times with a line changed.
+fn repetitive_model(edit rng: random.Rng, mistakes: Int) -> Text {
+  var odd = List.filled_by(3, _ => odd_lines[rng.below(odd_lines.size)])
+  plans = List.filled_by(
+    2,
+    _ => List.filled_by(1 + rng.below(if rng.below(4) == 0 { 250 } else { 30 }), n => {
+      if rng.below(40) == 0 { return odd[rng.below(3)] }
+      if rng.below(40) == 0 { return "door at {n} 0 0 \{\nhinge steel 2 at 0 0 {n % 2}\n}" }
+      "tile {["oak", "elm"][rng.below(2)]} 1 at {300 * rng.below(9)} {n / 3} 0"
+    }),
+  )
+
+  var lines = List<Text>()
+  for floor in 0..3 {
+    lines.push("floor at 0 0 {floor} \{")
+    for x in 0..4 {
+      var room = copy plans[rng.below(2)]
+      if rng.below(2) == 0 { rng.shuffle(edit room) }
+      if rng.below(5) == 0 { room[rng.below(room.size)] = room[rng.below(room.size)] }
+      lines.push("room at {x} 0 0 \{")
+      lines.append(room)
+      lines.push("}")
+      lines.push(odd[rng.below(3)])
+    }
+
+    lines.push("}")
+  }
+
+  for _ in 0..mistakes {
+    lines.insert(rng.below(lines.size), wrong_lines[rng.below(wrong_lines.size)])
+  }
+
+  // The comment keeps the last lines from being read the plain way.
+  lines.join("\n") + "\n#" + " ".repeat(lookahead)
+}
+
+type Outcome = index(List<u8>) | refused(BadModel)
+
+fn fold_in_pieces(edit rng: random.Rng, text: [u8], limits: Limits) -> Outcome {
+  var folder = Folder(limits), at = 0, end = 0
+  {
+    while end < text.size {
+      end = min(end + 1 + rng.below(4 * lookahead), text.size)
+      at += folder.add_text(text[at..end])
+    }
+
+    folder.add_last_text(text[at..])
+    Outcome.index(folder.finish())
+  } catch mistake {
+    :refused(mistake)
+  }
+}
+
+type Mistakes = Int where 0 <= it <= 3
+
+test "the cache changes no index and no mistake" (seed: u64, mistakes: Mistakes, is_small: Bool) {
+  var rng = random.new(seed)
+  text = repetitive_model(edit rng, max(mistakes - 1, 0))
+  limits = if is_small {
+    Limits { tokens: rng.below(200), bytes: rng.below(9000) }
+  } else {
+    Limits {}
+  }
+
+  found = fold_in_pieces(edit rng, text, limits)
+  match found {
+    :index(file) => expect file == file_of(text)
+    :refused(mistake) =>
+      expect fold_plainly(text) fails BadModel(plain_mistake) and plain_mistake == mistake
+  }
+}
+
+test "too many parts are reported at their line, even among known lines" {
+  tiles = "tile oak 100 at 0 0 0\n".repeat(200)
+  text = "{tiles}tile oak {Int.max_value() - 60_050} at 0 0 0\n{tiles.repeat(4)}"
+  var rng = random.new(1)
+  expect fold_in_pieces(edit rng, text, Limits {})
+    == :refused(BadModel { line_number: 602, mistake: :too_many_items })
 }

@@ -15,3 +15,13 @@ pub inline fn of_placement(placement: Placement) -> u64 {
     u64.wrap(offset.y) *% 0x8ebc_6af0_9c88_c6e3 +% u64(shape),
   )
 }
+
+// Remembers recent hashes, roughly, to guess whether something is worth keeping.
+pub type Sightings { tags: List<u16> = List.filled(1 << 16, 0) }
+
+pub fn Sightings.new() -> Sightings { Sightings {} }
+
+pub inline fn Sightings.is_repeat(edit self, hash: u64) -> Bool {
+  tag = u16(hash >> 48)
+  replace(edit @tags[u16.wrap(hash >> 32)], tag) == tag
+}

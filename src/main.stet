@@ -47,9 +47,21 @@ data Failure { exit_code: u8, message: Text }
 fn no_answer(message: Str) -> Failure { Failure { exit_code: 1, message } }
 fn unusable(message: Str) -> Failure { Failure { exit_code: 2, message } }
 
+const byte_order_mark = "\u{feff}"
+
 fn fold_model(source: Path?) -> List<u8> {
-  var folder = Folder()
-  io.reader_or_stdin(source).each_line(line => folder.add_line(line))
+  var folder = Folder(), input = io.reader_or_stdin(source), wanted = 1
+  _ = input.fill(byte_order_mark.size)
+  if input.buffered().starts_with(byte_order_mark) { input.skip(byte_order_mark.size) }
+  while input.fill(wanted) >= wanted {
+    used = folder.add_text(input.buffered())
+    input.skip(used)
+
+    // Doubling keeps a very long line from being searched again for each piece of it.
+    wanted = if used == 0 { 2 * input.buffered().size } else { input.buffered().size + 1 }
+  }
+
+  folder.add_last_text(input.buffered())
   folder.finish()
 }
 

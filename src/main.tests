@@ -29,6 +29,14 @@ test "a model can come from standard input, with CR LF and no last newline" with
   })
 }
 
+test "a model may have a byte-order mark, and lines longer than a read" with scenarios {
+  with_house(() => {
+    write_file("long.txt", concat(["\u{feff}#", " ".repeat(150_000), "\n", house]))
+    expect run_command("fold long.txt long.idx").exit_code == 0
+    expect read_file_bytes("long.idx") == read_file_bytes("house.idx")
+  })
+}
+
 test "a fold that's refused leaves the files as they were" with scenarios {
   with_house(() => {
     saved = read_file_bytes("house.idx")

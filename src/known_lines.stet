@@ -1,0 +1,129 @@
+// Lines of parts that a model has repeated. Each has a token, and the next time that it comes it's
+// only compared with the text that's kept here, and not parsed.
+import masks
+import ./batch { Batch, lookahead, max_bytes }
+import ./hashing { Sightings, mix }
+import ./model { Offset }
+import ./shapes { Placement }
+
+// A line's token is where its text starts, in units. No line has the token 0.
+pub const token_count = 1 << 16
+const unit = 32
+
+const slot_count = 1 << 17
+const most_probes = 8
+
+// The hash reads this much, so a shorter line is parsed every time.
+const shortest_line = 16
+const longest_line = 256
+
+// A line whose numbers don't fit here is parsed every time too.
+data Part { x: i32, y: i32, z: i32, shape: u32 }
+
+pub type KnownLines {
+  text: List<u8> = List.filled(token_count * unit + longest_line, 0),
+  slots: List<u16> = List.filled(slot_count, 0),
+  parts: List<Part> = [],
+  copies: List<u16> = List.filled(token_count, 0),
+  sightings: Sightings = Sightings(),
+}
+  where text.size == token_count * unit + longest_line
+    and slots.size == slot_count
+    and copies.size == token_count
+
+pub fn KnownLines.new() -> KnownLines {
+  KnownLines { parts: [Part { x: 0, y: 0, z: 0, shape: 0 }] }
+}
+
+pub fn KnownLines.tokens_used(self) -> Size { @parts.size }
+
+pub inline fn KnownLines.placement(self, token: u32) -> Placement {
+  Part { x, y, z, shape } = @parts[token]
+  Placement { offset: Offset { x, y, z }, shape, copies: @copies[token] }
+}
+
+pub fn KnownLines.items(self, tokens: [u32]) -> Int {
+  var items: u32 = 0
+  for token in tokens { items += @copies[u16(token)] }
+  items
+}
+
+// The hash covers the start of the line and its last 24 bytes, which have the position.
+inline fn hash_of(text: [u8], start: Size, end: Size) -> u64 {
+  last = max(end, start + shortest_line)
+  mix(text.load_le64(start), text.load_le64(last - 8))
+    ^ mix(text.load_le64(last - 16), text.load_le64(max(start, last - 24)))
+}
+
+inline fn first_slot(hash: u64) -> Size { Int(hash & (slot_count - 1)) }
+
+// What became of a batch's lines: the tokens of some, and the numbers of the rest.
+pub data Matches {
+  tokens: Box<[u32; max_bytes + 1]> = Box.of([0; max_bytes + 1]),
+  misses: Box<[u16; max_bytes + 1]> = Box.of([0; max_bytes + 1]),
+}
+
+// Looks for each line in its first slot, and returns how many it found. With no branch to guess,
+// the processor has many lines under way at once.
+pub simd fn KnownLines.match_batch(self, text: [u8], lines: Batch, edit matches: Matches) -> Size {
+  require text.size >= lookahead
+
+  var found = 0
+  for n in 0..lines.size {
+    invariant 0 <= found <= n
+
+    start = Int(lines.starts[n])
+    end = Int(lines.starts[n + 1])
+    token = @slots[first_slot(hash_of(text, start, end))]
+    kept = Int(token) * unit
+    differences = masks.bitmask_x64(k => text[start + k] != @text[kept + k])
+    matches.tokens[found] = token
+    matches.misses[n - found] = u16(n)
+    found += Int(masks.first_set_bit(differences) >= end - start)
+  }
+
+  found
+}
+
+// Looks for a line, with its newline, in all the slots where it may be.
+pub fn KnownLines.find(self, line: [u8]) -> u32? {
+  if not shortest_line <= line.size <= longest_line { return none }
+  first = first_slot(hash_of(line, 0, line.size))
+  for probe in 0..most_probes {
+    token = @slots[(first + probe) % slot_count]
+    if token == 0 { break }
+    if @text[Int(token) * unit..].starts_with(line) { return token }
+  }
+
+  none
+}
+
+// Gives a token to a line that `find` doesn't know, if it has come before. Keeping only those
+// leaves out most of an assembly that's like no other.
+pub fn KnownLines.learn(edit self, line: [u8], placement: Placement) -> u32? {
+  if not shortest_line <= line.size <= longest_line { return none }
+  hash = hash_of(line, 0, line.size)
+  if not @sightings.is_repeat(hash) { return none }
+
+  Offset { x, y, z } = placement.offset
+  part = Part {
+    x: try i32.of(x),
+    y: try i32.of(y),
+    z: try i32.of(z),
+    shape: try u32.of(placement.shape),
+  }
+
+  copies = try u16.of(placement.copies)
+  token = try u16.of(@parts.size)
+  for probe in 0..most_probes {
+    edit slot = @slots[(first_slot(hash) + probe) % slot_count]
+    if slot != 0 { continue }
+    slot = token
+    @text[Int(token) * unit..][..line.size].copy_from(line)
+    @copies[token] = copies
+    @parts.grow_by(line.size.ceil_div(unit), part)
+    return token
+  }
+
+  none
+}
