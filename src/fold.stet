@@ -3,10 +3,11 @@
 //
 // `add_line` is the plain way to read a line. `add_text` gives the same results, but parses only
 // what it hasn't met before.
+import masks
 import ./batch { Batch, lookahead }
 import ./canonical
 import ./known_assemblies { KnownAssemblies }
-import ./known_lines { KnownLines, Matches, token_count }
+import ./known_lines { KnownLines, token_count }
 import ./model { Mistake, Offset }
 import ./shapes { LabelId, Placement, ShapeId, root_label }
 import ./sorting
@@ -51,7 +52,6 @@ pub type Folder {
   label_by_spelling: Map<List<u8>, LabelId> = Map(),
   cache: Cache = Cache(),
   batch: Batch = Batch(),
-  matches: Matches = Matches {},
   line_number: Int = 0,
   item_count: Int = 1,  // This starts with the root. While it fits in an Int, so does every total.
 }
@@ -135,25 +135,56 @@ fn Folder.add_batch(edit self, text: [u8]) {
 // braces, so they're all in one assembly.
 fn Folder.add_out_of_order(edit self, text: [u8]) -> Int? {
   token_start = @tokens.size
-  found = @cache.lines.match_batch(text, @batch, edit @matches)
-  @tokens.extend(@matches.tokens[..found])
-  var items = 0
-  for miss in 0..@batch.size - found {
-    line = @batch.line(text, @matches.misses[miss])
-    if @cache.lines.find(line) is some(token) {
-      @tokens.push(token)
-    } else if model.parse_line(without_newline(line)) is :part(spelling, copies, offset) {
-      placement = Placement { offset, shape: part_id(@label_id(spelling)), copies }
-      if @cache.lines.learn(line, placement) is some(token) {
-        @tokens.push(token)
+  @tokens.grow_by(@batch.size, 0)
+  var items = @cache.lines.match_batch(text, @batch, edit @tokens[token_start..])
+  var has_gaps = false
+  for first in 0..@batch.size by 64 {
+    var misses = zeros_in(@tokens[token_start + first..])
+    while misses != 0 {
+      n = first + masks.first_set_bit(misses)
+      misses = masks.clear_first_set_bit(misses)
+      line = @batch.line(text, n)
+      var token = @cache.lines.find(line)
+      if token is none
+          and model.parse_line(without_newline(line)) is :part(spelling, copies, offset) {
+        placement = Placement { offset, shape: part_id(@label_id(spelling)), copies }
+        token = @cache.lines.learn(line, placement)
+        if token is none {
+          @pending.push(placement)
+          items = try items.checked_add(copies)
+        }
+      }
+
+      if token is some(found) {
+        @tokens[token_start + n] = found
+        items = try items.checked_add(@cache.lines.copies_of(found))
       } else {
-        @pending.push(placement)
-        items = try items.checked_add(copies)
+        has_gaps = true
       }
     }
   }
 
-  items.checked_add(@cache.lines.items(@tokens[token_start..]))
+  if has_gaps { @close_gaps(token_start) }
+  items
+}
+
+// Returns a bit for each of the first 64 tokens that's 0.
+simd fn zeros_in(tokens: [u32]) -> u64 {
+  if tokens.size >= 64 { return masks.bitmask_x64(k => tokens[k] == 0) }
+  var zeros: u64 = 0
+  for k, token in tokens { zeros |= u64(Int(token == 0)) << k }
+  zeros
+}
+
+fn Folder.close_gaps(edit self, start: Size) {
+  var kept = start
+  for at in start..@tokens.size {
+    token = @tokens[at]
+    @tokens[kept] = token
+    kept += Int(token != 0)
+  }
+
+  @tokens.truncate(kept)
 }
 
 fn Folder.empty_cache(edit self) {

@@ -1,9 +1,11 @@
 // Quick hashes. Whatever they find is then compared in full, so a collision only costs time.
 import ./shapes { Placement }
 
+// This loses all of one number if the other is 0, which no piece of a line is.
+pub inline fn fold_product(a: u64, b: u64) -> u64 { a.mul_high(b) ^ (a *% b) }
+
 pub inline fn mix(a: u64, b: u64) -> u64 {
-  (left, right) = (a ^ 0x9e37_79b9_7f4a_7c15, b ^ 0xd1b5_4a32_d192_ed03)
-  left.mul_high(right) ^ (left *% right)
+  fold_product(a ^ 0x9e37_79b9_7f4a_7c15, b ^ 0xd1b5_4a32_d192_ed03)
 }
 
 pub inline fn of_placement(placement: Placement) -> u64 {

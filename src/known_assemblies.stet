@@ -3,17 +3,26 @@
 import ./hashing
 import ./shapes { LabelId, Placement, ShapeId }
 
-// `others` has the placements that have no token, in order.
-data Known { label: LabelId, tokens: List<u32>, others: List<Placement>, shape: ShapeId }
+// `others` has the placements that have no token. Both lists are sorted.
+data Known {
+  label: LabelId,
+  tokens: List<u32>,
+  has_repeats: Bool,
+  others: List<Placement>,
+  shape: ShapeId,
+}
+
+// A token is marked if it has the latest stamp.
+type Marks { stamps: List<u16>, stamp: u16 = 0 }
 
 pub type KnownAssemblies {
   by_hash: Map<u64, Known> = Map(),
-  balances: List<u32>,  // One for each token. They're all 0 between calls.
+  marks: Marks,
   pub readonly bytes: Int = 0,
 }
 
 pub fn KnownAssemblies.new(token_count: Size) -> KnownAssemblies {
-  KnownAssemblies { balances: List.filled(token_count, 0) }
+  KnownAssemblies { marks: Marks { stamps: List.filled(token_count, 0) } }
 }
 
 // The order of the tokens and the placements doesn't change it.
@@ -48,27 +57,42 @@ pub fn KnownAssemblies.find(
     if known.others != others { return none }
   }
 
-  if is_reordering(known.tokens, tokens, edit @balances) { known.shape } else { none }
+  if @marks.is_reordering(known, tokens) { known.shape } else { none }
 }
 
-// Whether each token is in both lists equally often. The balances wrap, but a known list is too
-// short for that to hide a difference.
-fn is_reordering(known: [u32], tokens: [u32], edit balances: [u32]) -> Bool {
-  if known.size != tokens.size { return false }
-  if known == tokens { return true }
-  for token in known { balances[token] = balances[token] +% 1 }
+// Whether each token is in both lists equally often.
+fn Marks.is_reordering(edit self, known: Known, tokens: [u32]) -> Bool {
+  if known.tokens.size != tokens.size { return false }
+  if known.has_repeats { return tokens.sorted() == known.tokens }
 
-  // The lists are equally long, so if they differ, some balance goes below 0.
-  var signs: u32 = 0
-  for token in tokens {
-    balances[token] = balances[token] -% 1
-    signs |= balances[token]
+  // The known tokens are all different, so it's enough that each is among the others.
+  if @stamp == u16.max_value() {
+    @stamps.fill(0)
+    @stamp = 0
   }
 
-  if signs >> 31 == 0 { return true }
-  for token in known { balances[token] = 0 }
-  for token in tokens { balances[token] = 0 }
-  false
+  @stamp += 1
+  mark(tokens, edit @stamps, @stamp)
+  are_marked(known.tokens, @stamps, @stamp)
+}
+
+fn mark(tokens: [u32], edit stamps: [u16], stamp: u16) {
+  // Reading eight tokens before any is marked keeps the reads from waiting for the stores.
+  var at = 0
+  while at + 8 <= tokens.size {
+    var eight = [u32(0); 8]
+    for k in 0..8 { eight[k] = tokens[at + k] }
+    for k in 0..8 { stamps[eight[k]] = stamp }
+    at += 8
+  }
+
+  for token in tokens[at..] { stamps[token] = stamp }
+}
+
+fn are_marked(tokens: [u32], stamps: [u16], stamp: u16) -> Bool {
+  var differences: u16 = 0
+  for token in tokens { differences |= stamps[token] ^ stamp }
+  differences == 0
 }
 
 // A larger assembly than this isn't worth its memory, and is sorted each time.
@@ -85,5 +109,7 @@ pub fn KnownAssemblies.learn(
   bytes = 100 + 4 * tokens.size + 40 * others.size
   if bytes > most_bytes { return }
   @bytes += bytes
-  @by_hash[hash] = Known { label, tokens, others: others.sorted(), shape }
+  in_order = tokens.sorted()
+  has_repeats = in_order.chunks_by(token => token).size < tokens.size
+  @by_hash[hash] = Known { label, tokens: in_order, has_repeats, others: others.sorted(), shape }
 }

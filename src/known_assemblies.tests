@@ -6,12 +6,14 @@ test "tokens are a reordering exactly if they sort the same" (
   left: List<Token>,
   right: List<Token>,
 ) {
-  var balances = List.filled(4, u32(0))
-  known = left.first_items(5).map(token => u32(token))
-  tokens = right.first_items(5).map(token => u32(token))
-  expect is_reordering(known, tokens, edit balances) == (known.sorted() == tokens.sorted())
-  expect is_reordering(known, known.reversed(), edit balances)
-  expect balances == [0, 0, 0, 0]
+  var known = KnownAssemblies(4), others = List<Placement>()
+  learned = left.first_items(4).map(token => u32(token))
+  known.learn(0, 1, learned, others, 5)
+  known.marks.stamp = u16.max_value() - 2  // The stamps run out on the way.
+  for tokens in [learned.reversed()]
+      + right.map(token => u32(token)).chunks(max(learned.size, 1)).map(chunk => chunk.list()) {
+    expect (known.find(0, 1, tokens, edit others) == 5) == (learned.sorted() == tokens.sorted())
+  }
 }
 
 test "an equal hash isn't enough" {

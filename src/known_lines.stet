@@ -1,8 +1,8 @@
 // Lines of parts that a model has repeated. Each has a token, and the next time that it comes it's
 // only compared with the text that's kept here, and not parsed.
 import masks
-import ./batch { Batch, lookahead, max_bytes }
-import ./hashing { Sightings, mix }
+import ./batch { Batch, lookahead }
+import ./hashing { Sightings, fold_product }
 import ./model { Offset }
 import ./shapes { Placement }
 
@@ -42,47 +42,38 @@ pub inline fn KnownLines.placement(self, token: u32) -> Placement {
   Placement { offset: Offset { x, y, z }, shape, copies: @copies[token] }
 }
 
-pub fn KnownLines.items(self, tokens: [u32]) -> Int {
-  var items: u32 = 0
-  for token in tokens { items += @copies[u16(token)] }
-  items
-}
+pub inline fn KnownLines.copies_of(self, token: u32) -> Int { @copies[token] }
 
 // The hash covers the start of the line and its last 24 bytes, which have the position.
 inline fn hash_of(text: [u8], start: Size, end: Size) -> u64 {
-  last = max(end, start + shortest_line)
-  mix(text.load_le64(start), text.load_le64(last - 8))
-    ^ mix(text.load_le64(last - 16), text.load_le64(max(start, last - 24)))
+  last = max(end, shortest_line)
+  fold_product(
+    text.load_le64(start) +% text.load_le64(last - 8),
+    text.load_le64(last - 16) +% text.load_le64(max(start, last - 24)).rotate_left(4),
+  )
 }
 
-inline fn first_slot(hash: u64) -> Size { Int(hash & (slot_count - 1)) }
+inline fn first_slot(hash: u64) -> Size { Int((hash >> 16) & (slot_count - 1)) }
 
-// What became of a batch's lines: the tokens of some, and the numbers of the rest.
-pub data Matches {
-  tokens: Box<[u32; max_bytes + 1]> = Box.of([0; max_bytes + 1]),
-  misses: Box<[u16; max_bytes + 1]> = Box.of([0; max_bytes + 1]),
-}
+// Gives each line the token in its first slot, or 0 if that isn't the line's, and returns how many
+// items the tokens stand for. With no branch to guess, the processor has many lines under way.
+pub simd fn KnownLines.match_batch(self, text: [u8], lines: Batch, edit tokens: [u32]) -> Int {
+  require text.size >= lookahead, tokens.size == lines.size
 
-// Looks for each line in its first slot, and returns how many it found. With no branch to guess,
-// the processor has many lines under way at once.
-pub simd fn KnownLines.match_batch(self, text: [u8], lines: Batch, edit matches: Matches) -> Size {
-  require text.size >= lookahead
-
-  var found = 0
-  for n in 0..lines.size {
-    invariant 0 <= found <= n
-
-    start = Int(lines.starts[n])
-    end = Int(lines.starts[n + 1])
-    token = @slots[first_slot(hash_of(text, start, end))]
-    kept = Int(token) * unit
-    differences = masks.bitmask_x64(k => text[start + k] != @text[kept + k])
-    matches.tokens[found] = token
-    matches.misses[n - found] = u16(n)
-    found += Int(masks.first_set_bit(differences) >= end - start)
+  for n, edit token in tokens {
+    token = @slots[first_slot(hash_of(text, lines.starts[n], lines.starts[n + 1]))]
   }
 
-  found
+  var items = 0
+  for n, edit token in tokens {
+    start = Int(lines.starts[n])
+    kept = Int(u16.wrap(token)) * unit
+    differences = masks.bitmask_x64(k => text[start + k] != @text[kept + k])
+    token = if start + masks.first_set_bit(differences) >= lines.starts[n + 1] { token } else { 0 }
+    items += @copies[u16.wrap(token)]
+  }
+
+  items
 }
 
 // Looks for a line, with its newline, in all the slots where it may be.
