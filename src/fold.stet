@@ -8,6 +8,7 @@ import ./batch { Batch, lookahead }
 import ./canonical
 import ./known_assemblies { KnownAssemblies }
 import ./known_lines { KnownLines, token_count }
+import ./known_runs { KnownRuns, most_runs }
 import ./model { Mistake, Offset }
 import ./shapes { LabelId, Placement, ShapeId, root_label }
 import ./sorting
@@ -30,14 +31,28 @@ data OpenAssembly {
 }
 
 // What has been learned about the model's repetition. It only saves time.
-data Cache { lines: KnownLines, assemblies: KnownAssemblies }
+data Cache { lines: KnownLines, runs: KnownRuns, assemblies: KnownAssemblies }
 
 fn Cache.new() -> Cache {
-  Cache { lines: KnownLines(), assemblies: KnownAssemblies(token_count) }
+  Cache {
+    lines: KnownLines(),
+    runs: KnownRuns(),
+    assemblies: KnownAssemblies(token_count + most_runs),
+  }
+}
+
+fn Cache.is_past(self, limits: Limits) -> Bool {
+  @lines.tokens_used() > limits.tokens or @runs.bytes + @assemblies.bytes > limits.bytes
 }
 
 fn Cache.expand(self, tokens: [u32], edit placements: List<Placement>) {
-  for token in tokens { placements.push(@lines.placement(token)) }
+  for token in tokens {
+    if token < token_count {
+      placements.push(@lines.placement(token))
+    } else {
+      for line in @runs.runs[token - token_count].tokens { placements.push(@lines.placement(line)) }
+    }
+  }
 }
 
 // The cache starts afresh when it's past either of these, in case the model has moved on.
@@ -70,17 +85,11 @@ pub fn Folder.add_text(edit self, text: [u8]) -> Size fails BadModel {
   if text.size < lookahead { return @add_lines(text) }
   var at = 0
   while at <= text.size - lookahead {
-    if @cache.lines.tokens_used() > @limits.tokens or @cache.assemblies.bytes > @limits.bytes {
-      @empty_cache()
-    }
-
-    @batch.scan(text[at..])
-    if @batch.size > 0 {
-      @add_batch(text[at..])
-      at += @batch.bytes()
-      if not @batch.ends_at_brace { continue }
-    }
-
+    if @cache.is_past(@limits) { @empty_cache() }
+    known = @add_known_run(text[at..])
+    (used, ends_at_brace) = if known is some(run) { run } else { @add_batch(text[at..]) }
+    at += used
+    if used > 0 and not ends_at_brace { continue }
     size = text[at..].find('\n') else break
     @add_line(without_newline(text[at..at + size + 1]))
     at += size + 1
@@ -118,16 +127,33 @@ pub fn Folder.add_line(edit self, line: [u8]) fails BadModel {
   }
 }
 
-fn Folder.add_batch(edit self, text: [u8]) {
+// This and `add_batch` return how many bytes they read, and whether the next line has a brace.
+fn Folder.add_known_run(edit self, text: [u8]) -> (Size, Bool)? {
+  number = try @cache.runs.find(text)
+  run = @cache.runs.runs[number]
+  @item_count = try @item_count.checked_add(run.items)
+  @line_number += run.tokens.size
+  @tokens.push(u32(token_count + number))
+  (run.text.size, run.ends_at_brace)
+}
+
+fn Folder.add_batch(edit self, text: [u8]) -> (Size, Bool) {
+  @batch.scan(text)
+  (lines, token_start) = (text[..@batch.bytes()], @tokens.size)
+  if lines.is_empty() { return (0, @batch.ends_at_brace) }
   items = @add_out_of_order(text) catch _ { none }
   if items is some(added) and @item_count.checked_add(added) is some(sum) {
     @item_count = sum
     @line_number += @batch.size
-    return
+    if @tokens.size - token_start == @batch.size {
+      @cache.runs.learn(lines, @tokens[token_start..], added, @batch.ends_at_brace)
+    }
+
+    return (lines.size, @batch.ends_at_brace)
   }
 
   // Going through the lines in order finds the first that's wrong.
-  _ = @add_lines(text[..@batch.bytes()])
+  _ = @add_lines(lines)
   panic("a batch's mistake is in one of its lines")
 }
 

@@ -188,3 +188,15 @@ test "too many parts are reported at their line, even among known lines" {
   expect fold_in_pieces(edit rng, text, Limits {})
     == :refused(BadModel { line_number: 602, mistake: :too_many_items })
 }
+
+test "a run of lines is known once it has been repeated, and only when it's the same again" {
+  tiles = List.filled_by(300, n => "tile oak 2 at {n} 0 0\n").join("")
+  changed =
+    each(tiles.replace("at 100 ", "at 101 "), tiles.replace("at 299 ", "at 298 "), tiles + tiles)
+  rooms = [tiles, tiles, tiles, tiles, changed, tiles].map(room => "room at 0 0 0 \{\n{room}}\n")
+  text = rooms.join("") + "#" + " ".repeat(lookahead)
+  var folder = Folder()
+  folder.add_last_text(text)
+  expect folder.cache.runs.runs.size >= 2 and folder.line_number == text.lines().size
+  expect folder.finish() == file_of(text)
+}

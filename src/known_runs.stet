@@ -1,0 +1,87 @@
+// Batches of lines that a model has repeated in the same order. The next time that one comes, one
+// comparison of its text takes the place of looking up each line, and it gets a single token.
+import ./hashing { Sightings, mix }
+
+// A run's token comes after those of the lines.
+pub const most_runs = 4096
+
+const slot_count = 4 * most_runs
+const most_probes = 8
+
+// A run is found by the hash of this many bytes at its start.
+const key_size = 64
+const fewest_lines = 6
+
+pub data Run { text: List<u8>, tokens: List<u16>, items: Int, ends_at_brace: Bool }
+
+pub type KnownRuns {
+  pub readonly runs: List<Run> = [],
+  pub readonly bytes: Int = 0,
+  slots: List<u16> = List.filled(slot_count, 0),  // Each is 0, or a run's number plus 1.
+  sightings: Sightings = Sightings(),
+}
+
+pub fn KnownRuns.new() -> KnownRuns { KnownRuns {} }
+
+inline fn first_slot(text: [u8]) -> Size {
+  require text.size >= key_size
+
+  var hash: u64 = 0
+  for at in 0..key_size by 16 {
+    hash ^= mix(text.load_le64(at), text.load_le64(at + 8)).rotate_left(at)
+  }
+
+  Int(hash % slot_count)
+}
+
+// Returns the number of a run that the text starts with.
+pub fn KnownRuns.find(self, text: [u8]) -> Size? {
+  require text.size >= key_size
+
+  first = first_slot(text)
+  for probe in 0..most_probes {
+    slot = @slots[(first + probe) % slot_count]
+    if slot == 0 { break }
+    if is_prefix(@runs[slot - 1].text, text) { return slot - 1 }
+  }
+
+  none
+}
+
+simd fn is_prefix(run: [u8], text: [u8]) -> Bool {
+  if not key_size <= run.size <= text.size { return false }
+  var at = 0
+  while at + 256 <= run.size {
+    var differences: u8 = 0
+    for k in 0..256 { differences |= run[at + k] ^ text[at + k] }
+    if differences != 0 { return false }
+    at += 256
+  }
+
+  run[at..] == text[at..run.size]
+}
+
+// Keeps a batch whose lines all have tokens, if they've come in this order before.
+pub fn KnownRuns.learn(edit self, text: [u8], tokens: [u32], items: Int, ends_at_brace: Bool) {
+  if tokens.size < fewest_lines or text.size < key_size or @runs.size == most_runs { return }
+  if not @sightings.is_repeat(mix(hash_in_order(tokens), u64(text.size))) { return }
+  first = first_slot(text)
+  for probe in 0..most_probes {
+    edit slot = @slots[(first + probe) % slot_count]
+    if slot != 0 { continue }
+    @runs.push(Run { text, tokens: tokens.map(token => u16(token)), items, ends_at_brace })
+    @bytes += text.size + 2 * tokens.size
+    slot = u16(@runs.size)
+    return
+  }
+}
+
+simd fn hash_in_order(tokens: [u32]) -> u32 {
+  var sum: u32 = 0
+  for at, token in tokens {
+    scrambled = (token | u32.wrap(at) <<% 16) *% 0x9e37_79b1
+    sum = sum +% (scrambled ^ (scrambled >> 15)) *% 0x85eb_ca6b
+  }
+
+  sum
+}
