@@ -14,7 +14,8 @@ import io
 import ./bad_index { BadIndex }
 import ./index { Index }
 import ./old_file
-import ./packed { Packed, Window }
+import ./packed { Packed }
+import ./source { Source, Window }
 
 pub const magic = "PARTSIX"
 pub const version: u8 = 2
@@ -33,8 +34,7 @@ pub fn decode(take file: List<u8>) -> Index {
   if file.size < header_size + trailer_size { fail BadIndex.damaged }
   end = file.size - checksum_size
   if crc.crc32c(0, file[..end]) != file.load_le32(end) { fail BadIndex.damaged }
-  size = file.size
-  Packed.open(none, size, Window.holding(file))
+  Packed.open(Source.in_memory(file))
 }
 
 fn is_current(start: [u8]) -> Bool {
@@ -49,15 +49,18 @@ pub fn open(path: Path, chunk_size: Size = buffer_size) -> Index {
   stat = file.stat()
   if stat.kind != :file or stat.size <= chunk_size { return decode(file.read_all()) }
 
-  var buffer = List.filled(chunk_size, u8(0)), checksum: u32 = 0
-  end = stat.size - checksum_size
-  for at in 0..end by chunk_size {
-    size = min(chunk_size, end - at)
-    if file.read_at(at, edit buffer[..size]) < size { fail BadIndex.damaged }
-    if at == 0 and not is_current(buffer) { return decode(file.read_all()) }
-    checksum = crc.crc32c(checksum, buffer[..size])
+  // The first piece is the short one, so that the buffer is left with as much of the directory as
+  // it can hold. That includes the checksum.
+  var window = Window(chunk_size), checksum: u32 = 0, at = 0
+  window.read(file, 0, header_size)
+  if not is_current(window.bytes(0, header_size)) { return decode(file.read_all()) }
+  checked_end = stat.size - checksum_size
+  for end in (stat.size - 1) % chunk_size + 1..=stat.size by chunk_size {
+    window.read(file, at, end)
+    checksum = crc.crc32c(checksum, window.bytes(at, min(end, checked_end)))
+    at = end
   }
 
-  if file.read_exact(end, checksum_size)?.le32(0) != checksum { fail BadIndex.damaged }
-  Packed.open(file, stat.size, Window.reusing(buffer))
+  if window.bytes(checked_end, stat.size).load_le32(0) != checksum { fail BadIndex.damaged }
+  Packed.open(Source.of(file, window))
 }

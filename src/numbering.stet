@@ -18,25 +18,35 @@ pub data Located { path: List<Step>, position: Position }
 // An assembly on a path. `weights` has how many numbers each assembly in it takes.
 data Opened { placements: List<Placement>, weights: Map<ShapeId, Count>, selection: Selection }
 
+fn Opened.of(edit index: Index, shape: ShapeId, selection: Selection) -> Opened {
+  Opened { placements: index.placements(shape), weights: Map(), selection }
+}
+
 fn Opened.weight(self, index: Index, child: ShapeId) -> Count {
   if index.is_part(child) { Int(index.is_selected(child, @selection)) } else { @weights[child] }
 }
 
-// The assembly's totals say that it takes `expected` numbers. Checking that its contents agree
-// keeps every sum of their weights from overflowing.
-fn open(edit index: Index, shape: ShapeId, selection: Selection, expected: Count) -> Opened {
-  var opened = Opened { placements: index.placements(shape), weights: Map(), selection }
-  var total = Int(index.is_selected(shape, selection))
-  for child in opened.placements {
-    if not index.is_part(child.shape) and not opened.weights.has(child.shape) {
-      opened.weights[child.shape] = index.weight(child.shape, selection)
+// Finds the weights of the placements, in order, until `is_enough` says so of a slot and of how
+// many numbers there are up to its end. The assembly's totals say that its contents
+// take `most` numbers, and checking that keeps every sum of these weights from overflowing.
+inline fn Opened.weigh(
+  edit self,
+  edit index: Index,
+  most: Int,
+  is_enough: fn(Size, Count) -> Bool,
+) {
+  var total = 0
+  for slot, child in @placements {
+    if not index.is_part(child.shape) and not @weights.has(child.shape) {
+      @weights[child.shape] = index.weight(child.shape, @selection)
     }
 
-    total = add_counts(total, multiply_counts(opened.weight(index, child.shape), child.copies))
+    total = add_counts(total, multiply_counts(@weight(index, child.shape), child.copies))
+    if total > most { break }
+    if is_enough(slot, total) { return }
   }
 
-  if total != expected { fail BadIndex.damaged }
-  opened
+  fail BadIndex.damaged
 }
 
 // With no kind, this and `number_of` number all the parts.
@@ -49,8 +59,10 @@ pub fn locate(edit index: Index, kind: Str?, number: Int) -> Located {
   var path = List<Step>(), item = Item { shape: index.root(), position: Position {} }
   var rest = number - 1
   while rest > 0 or not index.is_selected(item.shape, selection) {
-    opened = open(edit index, item.shape, selection, weight)
-    rank = rest - Int(index.is_selected(item.shape, selection))
+    own = Int(index.is_selected(item.shape, selection))
+    rank = rest - own
+    var opened = Opened.of(edit index, item.shape, selection)
+    opened.weigh(edit index, weight - own, (_, total) => total > rank)
     found = ranking.find(opened.placements, rank, child => opened.weight(index, child))
       else panic("the weights add up to more than the rank")
     path.push(route.step_to(index, opened.placements, found.spot))
@@ -66,11 +78,12 @@ pub fn number_of(edit index: Index, kind: Str?, path: [Step]) -> Int {
   selection = index.names.select(kind)
   var shape = index.root(), weight = index.weight(index.root(), selection), earlier = 0
   for depth, step in path {
-    opened = open(edit index, shape, selection, weight)
+    var opened = Opened.of(edit index, shape, selection)
     spot = route.follow(index, opened.placements, step)
       else fail NoSuchItem { path: path[..depth + 1] }
-    earlier += Int(index.is_selected(shape, selection))
-      + ranking.rank(opened.placements, spot, child => opened.weight(index, child))
+    own = Int(index.is_selected(shape, selection))
+    opened.weigh(edit index, weight - own, (slot, _) => slot == spot.slot)
+    earlier += own + ranking.rank(opened.placements, spot, child => opened.weight(index, child))
     shape = opened.placements[spot.slot].shape
     weight = opened.weight(index, shape)
   }

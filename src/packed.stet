@@ -1,6 +1,5 @@
 // Reads single records from an index file whose checksum is right. It may still be forged, so each
 // record is checked as it's read.
-import io
 import ./bad_index { BadIndex, add_counts }
 import ./bits { Reader }
 import ./catalog { Catalog, Run }
@@ -11,37 +10,13 @@ import ./patch { Patch }
 import ./ranking { Count }
 import ./record { Head, Totals }
 import ./shapes { LabelId, Placement, ShapeId }
+import ./source { Source }
 import ./tally { Total }
-
-// Siblings' records are mostly side by side, so one read of this much serves several.
-const shortest_read = 2048
-
-// The `size` bytes of the file from `start` are in the buffer.
-pub type Window { buffer: List<u8>, start: Size = 0, size: Size = 0 }
-
-pub fn Window.holding(take file: List<u8>) -> Window { Window { size: file.size, buffer: file } }
-pub fn Window.reusing(take buffer: List<u8>) -> Window { Window { buffer } }
-
-// The bytes have to be within the file's size. With no file, the window already has them all.
-fn Window.move_over(edit self, file: io.File?, start: Size, end: Size) {
-  if @start <= start and end <= @start + @size { return }
-  source = file else panic("a window with no file holds all of it")
-  wanted = max(end - start, shortest_read)
-  @buffer.grow_to(wanted, 0)
-  @size = 0
-  @size = source.read_at(start, edit @buffer[..wanted])
-  @start = start
-  if @size < end - start { fail BadIndex.damaged }
-}
-
-fn Window.bytes(self, start: Size, end: Size) -> [u8] { @buffer[start - @start..end - @start] }
 
 data BaseTotal { base: ShapeId, kind: KindId, total: Int }
 
 pub type Packed {
-  file: io.File?,
-  records: Window,
-  directory: Window,
+  source: Source,
   directory_start: Size,
   label_count: Size,
   runs: List<Run>,
@@ -49,15 +24,16 @@ pub type Packed {
   last_base: BaseTotal? = none,  // Siblings often share a base.
 }
 
-pub fn Packed.open(take file: io.File?, size: Size, take window: Window) -> Index {
-  var records = window
-  catalog_end = size - trailer_size
-  records.move_over(file, max(size - shortest_read, 0), size)
-  catalog_start = Size.of(records.bytes(catalog_end, size).load_le64(0)) else fail BadIndex.damaged
+pub fn Packed.open(take file: Source) -> Index {
+  var source = file
+  catalog_end = source.size - trailer_size
+  source.fetch(catalog_end, source.size)
+  trailer = source.bytes(catalog_end, source.size)
+  catalog_start = Size.of(trailer.load_le64(0)) else fail BadIndex.damaged
   if catalog_start > catalog_end { fail BadIndex.damaged }
-  records.move_over(file, catalog_start, catalog_end)
+  source.fetch(catalog_start, catalog_end)
   Catalog { names, runs, directory_start } =
-    Catalog.decode(records.bytes(catalog_start, catalog_end))
+    Catalog.decode(source.bytes(catalog_start, catalog_end))
 
   label_count = names.labels.size
   entries = runs[runs.size - 1].end - label_count + 1
@@ -66,13 +42,7 @@ pub fn Packed.open(take file: io.File?, size: Size, take window: Window) -> Inde
     fail BadIndex.damaged
   }
 
-  var directory = Window.reusing([])
-  if file is none {
-    directory = Window.holding(records.bytes(directory_start, catalog_start))
-    directory.start = directory_start
-  }
-
-  Index.of_packed(names, Packed { file, records, directory, directory_start, label_count, runs })
+  Index.of_packed(names, Packed { source, directory_start, label_count, runs })
 }
 
 pub fn Packed.root(self) -> ShapeId { @runs[@runs.size - 1].end - 1 }
@@ -83,15 +53,15 @@ pub inline fn Packed.label_id(self, shape: ShapeId) -> LabelId {
   if @is_part(shape) { shape } else { @runs[@runs.partition_point(run => run.end <= shape)].label }
 }
 
-// Moves the window over an assembly's record, and returns where that starts and ends.
+// Fetches an assembly's record, and returns where that starts and ends.
 fn Packed.seek(edit self, shape: ShapeId) -> (Size, Size) {
   width = entry_size(@directory_start)
   at = @directory_start + (shape - @label_count) * width
-  @directory.move_over(@file, at, at + 2 * width)
-  start = @directory.bytes(at, at + width).load_le64_padded()
-  end = @directory.bytes(at + width, at + 2 * width).load_le64_padded()
+  @source.fetch(at, at + 2 * width)
+  start = @source.bytes(at, at + width).load_le64_padded()
+  end = @source.bytes(at + width, at + 2 * width).load_le64_padded()
   if not start <= end <= u64(@directory_start) { fail BadIndex.damaged }
-  @records.move_over(@file, Int(start), Int(end))
+  @source.fetch(Int(start), Int(end))
   (Int(start), Int(end))
 }
 
@@ -113,7 +83,7 @@ pub fn Packed.placements(edit self, names: Names, shape: ShapeId) -> List<Placem
 
 fn Packed.unpack(edit self, shape: ShapeId, is_base: Bool) -> List<Placement> {
   (start, end) = @seek(shape)
-  var input = Reader(@records.bytes(start, end))
+  var input = Reader(@source.bytes(start, end))
   head = Head.read(edit input, shape, @label_count)
   @scratch.read(edit input, @label_count)
   base = head.base else return record.read_placements(edit input, @scratch)
@@ -125,7 +95,7 @@ fn Packed.unpack(edit self, shape: ShapeId, is_base: Bool) -> List<Placement> {
 // Reads the totals that a record has into `scratch`, and returns its base.
 fn Packed.read_totals(edit self, shape: ShapeId) -> ShapeId? {
   (start, end) = @seek(shape)
-  var input = Reader(@records.bytes(start, end))
+  var input = Reader(@source.bytes(start, end))
   head = Head.read(edit input, shape, @label_count)
   @scratch.read(edit input, @label_count)
   head.base
@@ -160,7 +130,7 @@ pub fn Packed.weight(edit self, names: Names, shape: ShapeId, selection: Selecti
 
 fn Packed.weight_inside(edit self, names: Names, shape: ShapeId, selection: Selection) -> Int {
   (start, end) = @seek(shape)
-  var input = Reader(@records.bytes(start, end))
+  var input = Reader(@source.bytes(start, end))
   head = Head.read(edit input, shape, @label_count)
   :kind(kind) = selection else return head.parts
   total = total_of_kind(edit input, edit @scratch, names, kind)
@@ -171,7 +141,7 @@ fn Packed.weight_inside(edit self, names: Names, shape: ShapeId, selection: Sele
 fn Packed.base_total(edit self, names: Names, base: ShapeId, kind: KindId) -> Int {
   if @last_base is some(last) and last.base == base and last.kind == kind { return last.total }
   (start, end) = @seek(base)
-  var input = Reader(@records.bytes(start, end))
+  var input = Reader(@source.bytes(start, end))
   if Head.read(edit input, base, @label_count).base is not none { fail BadIndex.damaged }
   total = total_of_kind(edit input, edit @scratch, names, kind)
   @last_base = BaseTotal { base, kind, total }
