@@ -2,8 +2,8 @@
 import io
 import ./bad_index { BadIndex }
 
-// Siblings' records are mostly side by side, so one read of this much serves several.
-const shortest_read = 4000
+// Siblings' records are mostly side by side, so whole pages are read, and one serves several.
+const page_size = 4096
 
 // A buffer that holds one piece.
 pub type Window { buffer: List<u8>, start: Size = 0, end: Size = 0 }
@@ -21,12 +21,14 @@ pub fn Window.read(edit self, file: io.File, start: Size, end: Size) {
   @end = end
 }
 
-// `tail` has the end of the file, which is all of it if there's no file to read more from.
+// `tail` has the end of the file, which is all of it if there's no file to read more from. The
+// other two windows let a query go back and forth between the directory and the records.
 pub type Source {
   file: io.File?,
   pub readonly size: Size,
   tail: Window,
   latest: Window = Window(0),
+  previous: Window = Window(0),
 }
 
 pub fn Source.of(take file: io.File, take tail: Window) -> Source {
@@ -40,8 +42,10 @@ pub fn Source.in_memory(take bytes: List<u8>) -> Source {
 // Makes some bytes within the file's size ready for `bytes`, until the next call.
 pub fn Source.fetch(edit self, start: Size, end: Size) {
   if @tail.has(start, end) or @latest.has(start, end) { return }
+  swap(edit @latest, edit @previous)
+  if @latest.has(start, end) { return }
   file = @file else panic("with no file, the tail has every byte")
-  @latest.read(file, start, min(max(end, start + shortest_read), @size))
+  @latest.read(file, start - start % page_size, min(end.round_up(page_size), @size))
 }
 
 pub fn Source.bytes(self, start: Size, end: Size) -> [u8] {
