@@ -10,8 +10,10 @@ import ./known_assemblies { KnownAssemblies }
 import ./known_lines { KnownLines, token_count }
 import ./known_runs { KnownRuns, most_runs }
 import ./model { Mistake, Offset }
+import ./quick_line
 import ./shapes { LabelId, Placement, ShapeId, root_label }
 import ./sorting
+import ./spellings { Spellings }
 import ./store { Store, part_id }
 
 pub data BadModel { line_number: Int, mistake: Mistake }
@@ -64,7 +66,7 @@ pub type Folder {
   open: List<OpenAssembly>,  // The root is the first.
   pending: List<Placement> = [],
   tokens: List<u32> = [],
-  label_by_spelling: Map<List<u8>, LabelId> = Map(),
+  spellings: Spellings = Spellings(),
   cache: Cache = Cache(),
   batch: Batch = Batch(),
   line_number: Int = 0,
@@ -171,13 +173,11 @@ fn Folder.add_out_of_order(edit self, text: [u8]) -> Int? {
       misses = masks.clear_first_set_bit(misses)
       line = @batch.line(text, n)
       var token = @cache.lines.find(line)
-      if token is none
-          and model.parse_line(without_newline(line)) is :part(spelling, copies, offset) {
-        placement = Placement { offset, shape: part_id(@label_id(spelling)), copies }
+      if token is none and @parse_part(text[@batch.starts[n]..], line) is some(placement) {
         token = @cache.lines.learn(line, placement)
         if token is none {
           @pending.push(placement)
-          items = try items.checked_add(copies)
+          items = try items.checked_add(placement.copies)
         }
       }
 
@@ -192,6 +192,19 @@ fn Folder.add_out_of_order(edit self, text: [u8]) -> Int? {
 
   if has_gaps { @close_gaps(token_start) }
   items
+}
+
+// Parses a line of a batch, which the text starts with. Returns none if it's blank.
+fn Folder.parse_part(edit self, text: [u8], line: [u8]) -> Placement? {
+  bare = without_newline(line)
+  if quick_line.parse(text, bare.size) is some(part) {
+    size = part.label_end - part.label_start
+    label = @spellings.label_id_at(edit @store, text[part.label_start..], size)
+    return Placement { offset: part.offset, shape: part_id(label), copies: part.copies }
+  }
+
+  :part(spelling, copies, offset) = model.parse_line(bare) else return none
+  Placement { offset, shape: part_id(@label_id(spelling)), copies }
 }
 
 // Returns a bit for each of the first 64 tokens that's 0.
@@ -264,10 +277,7 @@ fn Folder.count_items(edit self, quantity: model.Quantity) {
 }
 
 fn Folder.label_id(edit self, spelling: [u8]) -> LabelId {
-  if @label_by_spelling.get(spelling) is some(known) { return known }
-  label = @store.label_id(model.parse_label(spelling))
-  @label_by_spelling[spelling] = label
-  label
+  @spellings.label_id(edit @store, spelling)
 }
 
 // Turns the innermost open assembly into a shape, and returns its placement.
