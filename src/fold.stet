@@ -7,14 +7,15 @@ import masks
 import ./batch { Batch, lookahead }
 import ./canonical
 import ./known_assemblies { KnownAssemblies }
-import ./known_lines { KnownLines, token_count }
-import ./known_runs { KnownRuns, most_runs }
+import ./known_lines { KnownLines }
+import ./known_runs { KnownRuns }
 import ./model { Mistake, Offset }
 import ./quick_line
 import ./shapes { LabelId, Placement, ShapeId, root_label }
 import ./sorting
 import ./spellings { Spellings }
 import ./store { Store, part_id }
+import ./tokens { Token, first_run_token }
 
 pub data BadModel { line_number: Int, mistake: Mistake }
 
@@ -36,36 +37,34 @@ data OpenAssembly {
 data Cache { lines: KnownLines, runs: KnownRuns, assemblies: KnownAssemblies }
 
 fn Cache.new() -> Cache {
-  Cache {
-    lines: KnownLines(),
-    runs: KnownRuns(),
-    assemblies: KnownAssemblies(token_count + most_runs),
-  }
+  Cache { lines: KnownLines(), runs: KnownRuns(), assemblies: KnownAssemblies() }
 }
 
 fn Cache.is_past(self, limits: Limits) -> Bool {
   @lines.tokens_used() > limits.tokens or @runs.bytes + @assemblies.bytes > limits.bytes
 }
 
-fn Cache.expand(self, tokens: [u32], edit placements: List<Placement>) {
+fn Cache.expand(self, tokens: [Token], edit placements: List<Placement>) {
   for token in tokens {
-    if token < token_count {
+    if token < first_run_token {
       placements.push(@lines.placement(token))
     } else {
-      for line in @runs.runs[token - token_count].tokens { placements.push(@lines.placement(line)) }
+      for line in @runs.runs[token - first_run_token].tokens {
+        placements.push(@lines.placement(line))
+      }
     }
   }
 }
 
 // The cache starts afresh when it's past either of these, in case the model has moved on.
-pub data Limits { tokens: Int = token_count - 256, bytes: Int = 4 << 20 }
+pub data Limits { tokens: Int = first_run_token - 256, bytes: Int = 4 << 20 }
 
 pub type Folder {
   limits: Limits,
   store: Store,
   open: List<OpenAssembly>,  // The root is the first.
   pending: List<Placement> = [],
-  tokens: List<u32> = [],
+  tokens: List<Token> = [],
   spellings: Spellings = Spellings(),
   cache: Cache = Cache(),
   batch: Batch = Batch(),
@@ -135,7 +134,7 @@ fn Folder.add_known_run(edit self, text: [u8]) -> (Size, Bool)? {
   run = @cache.runs.runs[number]
   @item_count = try @item_count.checked_add(run.items)
   @line_number += run.tokens.size
-  @tokens.push(u32(token_count + number))
+  @tokens.push(Token(first_run_token + number))
   (run.text.size, run.ends_at_brace)
 }
 
@@ -208,7 +207,7 @@ fn Folder.parse_part(edit self, text: [u8], line: [u8]) -> Placement? {
 }
 
 // Returns a bit for each of the first 64 tokens that's 0.
-simd fn zeros_in(tokens: [u32]) -> u64 {
+simd fn zeros_in(tokens: [Token]) -> u64 {
   if tokens.size >= 64 { return masks.bitmask_x64(k => tokens[k] == 0) }
   var zeros: u64 = 0
   for k, token in tokens { zeros |= u64(Int(token == 0)) << k }

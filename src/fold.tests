@@ -193,7 +193,8 @@ test "a run of lines is known once it has been repeated, and only when it's the 
   tiles = List.filled_by(300, n => "tile oak 2 at {n} 0 0\n").join("")
   changed =
     each(tiles.replace("at 100 ", "at 101 "), tiles.replace("at 299 ", "at 298 "), tiles + tiles)
-  rooms = [tiles, tiles, tiles, tiles, changed, tiles].map(room => "room at 0 0 0 \{\n{room}}\n")
+  rooms =
+    [tiles, tiles, tiles, tiles, tiles, changed, tiles].map(room => "room at 0 0 0 \{\n{room}}\n")
   text = rooms.join("") + "#" + " ".repeat(lookahead)
   var folder = Folder()
   folder.add_last_text(text)

@@ -2,40 +2,39 @@
 // in whatever order, it's recognized without being sorted.
 import ./hashing
 import ./shapes { LabelId, Placement, ShapeId }
+import ./tokens { Token, token_count }
 
 // `others` has the placements that have no token. Both lists are sorted.
 data Known {
   label: LabelId,
-  tokens: List<u32>,
+  tokens: List<Token>,
   has_repeats: Bool,
   others: List<Placement>,
   shape: ShapeId,
 }
 
 // A token is marked if it has the latest stamp.
-type Marks { stamps: List<u16>, stamp: u16 = 0 }
+type Marks { stamps: List<u16> = List.filled(token_count, 0), stamp: u16 = 0 }
 
 pub type KnownAssemblies {
   by_hash: Map<u64, Known> = Map(),
-  marks: Marks,
+  marks: Marks = Marks {},
   pub readonly bytes: Int = 0,
 }
 
-pub fn KnownAssemblies.new(token_count: Size) -> KnownAssemblies {
-  KnownAssemblies { marks: Marks { stamps: List.filled(token_count, 0) } }
-}
+pub fn KnownAssemblies.new() -> KnownAssemblies { KnownAssemblies {} }
 
 // The order of the tokens and the placements doesn't change it.
-pub fn hash_of(label: LabelId, tokens: [u32], others: [Placement]) -> u64 {
+pub fn hash_of(label: LabelId, tokens: [Token], others: [Placement]) -> u64 {
   var sum: u64 = sum_of_hashes(tokens)
   for placement in others { sum = sum +% hashing.of_placement(placement) }
   hashing.mix(sum, u64(label))
 }
 
-simd fn sum_of_hashes(tokens: [u32]) -> u32 {
+simd fn sum_of_hashes(tokens: [Token]) -> u32 {
   var sum: u32 = 0
   for token in tokens {
-    scrambled = token *% 0x9e37_79b1
+    scrambled = u32(token) *% 0x9e37_79b1
     sum = sum +% (scrambled ^ (scrambled >> 15)) *% 0x85eb_ca6b
   }
 
@@ -47,7 +46,7 @@ pub fn KnownAssemblies.find(
   edit self,
   hash: u64,
   label: LabelId,
-  tokens: [u32],
+  tokens: [Token],
   edit others: [Placement],
 ) -> ShapeId? {
   known = try @by_hash.get(hash)
@@ -61,7 +60,7 @@ pub fn KnownAssemblies.find(
 }
 
 // Whether each token is in both lists equally often.
-fn Marks.is_reordering(edit self, known: Known, tokens: [u32]) -> Bool {
+fn Marks.is_reordering(edit self, known: Known, tokens: [Token]) -> Bool {
   if known.tokens.size != tokens.size { return false }
   if known.has_repeats { return tokens.sorted() == known.tokens }
 
@@ -76,11 +75,13 @@ fn Marks.is_reordering(edit self, known: Known, tokens: [u32]) -> Bool {
   are_marked(known.tokens, @stamps, @stamp)
 }
 
-fn mark(tokens: [u32], edit stamps: [u16], stamp: u16) {
+fn mark(tokens: [Token], edit stamps: [u16], stamp: u16) {
+  require stamps.size == token_count
+
   // Reading eight tokens before any is marked keeps the reads from waiting for the stores.
   var at = 0
   while at + 8 <= tokens.size {
-    var eight = [u32(0); 8]
+    var eight = [Token(0); 8]
     for k in 0..8 { eight[k] = tokens[at + k] }
     for k in 0..8 { stamps[eight[k]] = stamp }
     at += 8
@@ -89,7 +90,9 @@ fn mark(tokens: [u32], edit stamps: [u16], stamp: u16) {
   for token in tokens[at..] { stamps[token] = stamp }
 }
 
-fn are_marked(tokens: [u32], stamps: [u16], stamp: u16) -> Bool {
+fn are_marked(tokens: [Token], stamps: [u16], stamp: u16) -> Bool {
+  require stamps.size == token_count
+
   var differences: u16 = 0
   for token in tokens { differences |= stamps[token] ^ stamp }
   differences == 0
@@ -102,7 +105,7 @@ pub fn KnownAssemblies.learn(
   edit self,
   hash: u64,
   label: LabelId,
-  tokens: [u32],
+  tokens: [Token],
   others: [Placement],
   shape: ShapeId,
 ) {

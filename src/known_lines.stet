@@ -5,9 +5,9 @@ import ./batch { Batch, lookahead }
 import ./hashing { Sightings, fold_product }
 import ./model { Offset }
 import ./shapes { Placement }
+import ./tokens { Token, first_run_token, token_count }
 
-// A line's token is where its text starts, in units. No line has the token 0.
-pub const token_count = 1 << 16
+// A line's token is where its text starts, in units.
 const unit = 32
 
 const slot_count = 1 << 17
@@ -22,7 +22,7 @@ data Part { x: i32, y: i32, z: i32, shape: u32 }
 
 pub type KnownLines {
   text: List<u8> = List.filled(token_count * unit + longest_line, 0),
-  slots: List<u16> = List.filled(slot_count, 0),
+  slots: List<Token> = List.filled(slot_count, 0),
   parts: List<Part> = [],
   copies: List<u16> = List.filled(token_count, 0),
   sightings: Sightings = Sightings(),
@@ -37,12 +37,12 @@ pub fn KnownLines.new() -> KnownLines {
 
 pub fn KnownLines.tokens_used(self) -> Size { @parts.size }
 
-pub inline fn KnownLines.placement(self, token: u32) -> Placement {
+pub inline fn KnownLines.placement(self, token: Token) -> Placement {
   Part { x, y, z, shape } = @parts[token]
   Placement { offset: Offset { x, y, z }, shape, copies: @copies[token] }
 }
 
-pub inline fn KnownLines.copies_of(self, token: u32) -> Int { @copies[token] }
+pub inline fn KnownLines.copies_of(self, token: Token) -> Int { @copies[token] }
 
 // The hash covers the start of the line and its last 24 bytes, which have the position.
 inline fn hash_of(text: [u8], start: Size, end: Size) -> u64 {
@@ -57,7 +57,7 @@ inline fn first_slot(hash: u64) -> Size { Int((hash >> 16) & (slot_count - 1)) }
 
 // Gives each line the token in its first slot, or 0 if that isn't the line's, and returns how many
 // items the tokens stand for. With no branch to guess, the processor has many lines under way.
-pub simd fn KnownLines.match_batch(self, text: [u8], lines: Batch, edit tokens: [u32]) -> Int {
+pub simd fn KnownLines.match_batch(self, text: [u8], lines: Batch, edit tokens: [Token]) -> Int {
   require text.size >= lookahead, tokens.size == lines.size
 
   for n, edit token in tokens {
@@ -67,17 +67,17 @@ pub simd fn KnownLines.match_batch(self, text: [u8], lines: Batch, edit tokens: 
   var items = 0
   for n, edit token in tokens {
     start = Int(lines.starts[n])
-    kept = Int(u16.wrap(token)) * unit
+    kept = Int(token) * unit
     differences = masks.bitmask_x64(k => text[start + k] != @text[kept + k])
     token = if start + masks.first_set_bit(differences) >= lines.starts[n + 1] { token } else { 0 }
-    items += @copies[u16.wrap(token)]
+    items += @copies[token]
   }
 
   items
 }
 
 // Looks for a line, with its newline, in all the slots where it may be.
-pub fn KnownLines.find(self, line: [u8]) -> u32? {
+pub fn KnownLines.find(self, line: [u8]) -> Token? {
   if not shortest_line <= line.size <= longest_line { return none }
   first = first_slot(hash_of(line, 0, line.size))
   for probe in 0..most_probes {
@@ -91,7 +91,7 @@ pub fn KnownLines.find(self, line: [u8]) -> u32? {
 
 // Gives a token to a line that `find` doesn't know, if it has come before. Keeping only those
 // leaves out most of an assembly that's like no other.
-pub fn KnownLines.learn(edit self, line: [u8], placement: Placement) -> u32? {
+pub fn KnownLines.learn(edit self, line: [u8], placement: Placement) -> Token? {
   if not shortest_line <= line.size <= longest_line { return none }
   hash = hash_of(line, 0, line.size)
   if not @sightings.is_repeat(hash) { return none }
@@ -105,7 +105,8 @@ pub fn KnownLines.learn(edit self, line: [u8], placement: Placement) -> u32? {
   }
 
   copies = try u16.of(placement.copies)
-  token = try u16.of(@parts.size)
+  if @parts.size >= first_run_token { return none }
+  token = Token(@parts.size)
   for probe in 0..most_probes {
     edit slot = @slots[(first_slot(hash) + probe) % slot_count]
     if slot != 0 { continue }

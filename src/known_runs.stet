@@ -1,10 +1,9 @@
 // Batches of lines that a model has repeated in the same order. The next time that one comes, one
 // comparison of its text takes the place of looking up each line, and it gets a single token.
 import ./hashing { Sightings, mix }
+import ./tokens { Token, first_run_token, token_count }
 
-// A run's token comes after those of the lines.
-pub const most_runs = 4096
-
+const most_runs = token_count - first_run_token
 const slot_count = 4 * most_runs
 const most_probes = 8
 
@@ -12,7 +11,7 @@ const most_probes = 8
 const key_size = 64
 const fewest_lines = 6
 
-pub data Run { text: List<u8>, tokens: List<u16>, items: Int, ends_at_brace: Bool }
+pub data Run { text: List<u8>, tokens: List<Token>, items: Int, ends_at_brace: Bool }
 
 pub type KnownRuns {
   pub readonly runs: List<Run> = [],
@@ -62,24 +61,27 @@ simd fn is_prefix(run: [u8], text: [u8]) -> Bool {
 }
 
 // Keeps a batch whose lines all have tokens, if they've come in this order before.
-pub fn KnownRuns.learn(edit self, text: [u8], tokens: [u32], items: Int, ends_at_brace: Bool) {
+pub fn KnownRuns.learn(edit self, text: [u8], tokens: [Token], items: Int, ends_at_brace: Bool) {
   if tokens.size < fewest_lines or text.size < key_size or @runs.size == most_runs { return }
+
+  // A shuffled batch seldom even starts like an earlier one, and that's quicker to find out.
+  if not @sightings.is_repeat(mix(hash_in_order(tokens[..fewest_lines]), 0)) { return }
   if not @sightings.is_repeat(mix(hash_in_order(tokens), u64(text.size))) { return }
   first = first_slot(text)
   for probe in 0..most_probes {
     edit slot = @slots[(first + probe) % slot_count]
     if slot != 0 { continue }
-    @runs.push(Run { text, tokens: tokens.map(token => u16(token)), items, ends_at_brace })
+    @runs.push(Run { text, tokens, items, ends_at_brace })
     @bytes += text.size + 2 * tokens.size
     slot = u16(@runs.size)
     return
   }
 }
 
-simd fn hash_in_order(tokens: [u32]) -> u32 {
+simd fn hash_in_order(tokens: [Token]) -> u32 {
   var sum: u32 = 0
   for at, token in tokens {
-    scrambled = (token | u32.wrap(at) <<% 16) *% 0x9e37_79b1
+    scrambled = (u32(token) | u32.wrap(at) <<% 16) *% 0x9e37_79b1
     sum = sum +% (scrambled ^ (scrambled >> 15)) *% 0x85eb_ca6b
   }
 
