@@ -160,9 +160,38 @@ fn run(command: Command) {
   }
 }
 
+// Reading a command line in full takes a few percent of a query's time, so the usual forms are
+// matched first. This returns false, having done nothing, for any other form.
+fn run_usual_query(words: [system.Setting]) -> Bool {
+  if words.size < 2 { return false }
+  has_option = words.size >= 4 and words[words.size - 2].starts_with("--")
+  operands = words[1..words.size - 2 * Int(has_option)]
+  if not operands.all(word => is_plain(word)) { return false }
+  option = if has_option { words[words.size - 2][..] } else { "" }
+  value: Str? = if has_option { words[words.size - 1][..] } else { none }
+  if value is some(word) and not (is_plain(word) and model.is_name(word)) { return false }
+
+  match (words[0][..], option, operands) {
+    ("count", "" | "--by", [file] | [file, _]) => {
+      grouping = Grouping.from_name(value else "material") else return false
+      run_count("{file}", if operands.size == 2 { operands[1][..] } else { none }, grouping)
+    }
+    ("locate", "" | "--kind", [file, digits]) =>
+      run_locate("{file}", digits.parse_digits(10) else return false, value)
+    ("number", "" | "--kind", [file, path]) => run_number("{file}", path, value)
+    else => return false
+  }
+
+  true
+}
+
+fn is_plain(word: Str) -> Bool { not word.is_empty() and word[0] != '-' and word.is_ascii() }
+
 fn main() -> u8 {
-  command = cli.read<Command>("parts") catch e { return cli.report(e) }
-  run(command) catch e {
+  {
+    if run_usual_query(Env.args()) { return 0 }
+    run(cli.read<Command>("parts") catch e { return cli.report(e) })
+  } catch e {
     failure = match e {
       Failure(known) => known
       route.NoSuchItem(missing) => no_answer("the model has no {route.text(missing.path)}")

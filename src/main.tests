@@ -111,6 +111,29 @@ test "a number or a path that has no answer" with scenarios {
   })
 }
 
+test "a query's usual form does what its other forms do" with scenarios {
+  with_house(() => {
+    for (verb, operands, option) in [
+      ("count", "house.idx", ""),
+      ("count", "house.idx", "--by kind"),
+      ("count", "house.idx floor:2", "--by material"),
+      ("count", "house.idx floor:2", "--by color"),
+      ("count", "house.idx floor:2 floor:1", ""),
+      ("count", "house.idx", "--kind door"),
+      ("count", "missing.idx floor", ""),
+      ("locate", "house.idx 007", "--kind hinge"),
+      ("locate", "house.idx 7", "--kind a/b"),
+      ("locate", "house.idx 99999999999999999999", ""),
+      ("locate", "house.idx", "--kind door"),
+      ("number", "house.idx floor:1", "--kind floor"),
+      ("number", "house.idx floor:1", "--by kind"),
+    ] {
+      expect run_command("{verb} {operands} {option}".trim())
+        == run_command("{verb} {option} -- {operands}".replace("  ", " "))
+    }
+  })
+}
+
 test "outliers" with scenarios {
   with_house(() => {
     expect run_command("outliers house.idx") == prints("""
