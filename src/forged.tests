@@ -1,5 +1,6 @@
 // A checksum only catches accidents. These tests make files whose checksums are right.
 import crc
+import random
 import ./bad_index
 import ./helpers { file_of, unpacked_of }
 import ./index { Index }
@@ -9,9 +10,9 @@ import ./old_writer
 import ./model { Label, Offset }
 import ./numbering
 import ./outliers
+import ./plain
 import ./route
-import ./shapes { Folded, Placement, Shape, root_label }
-import ./tally { Total }
+import ./shapes { Folded, Placement, Shape, Total, root_label }
 import ./unpacked { Unpacked }
 
 const house: [u8] = embed "../samples/house.txt"
@@ -54,6 +55,17 @@ test "no change to one byte makes a query panic" {
       forged.put_le32(crc.crc32c(0, forged))
       ask_everything(index_file.decode(forged)) catch bad_index.BadIndex(_) {}
     }
+  }
+}
+
+test "no changes to several bytes make a query panic" (seed: u64) {
+  var rng = random.new(seed)
+  file = file_of(plain.random_model(edit rng).listing(edit rng))
+  for _ in 0..20 {
+    var forged = copy file[..file.size - 4]
+    for _ in 0..=rng.below(3) { forged[8 + rng.below(forged.size - 8)] = u8(rng.below(256)) }
+    forged.put_le32(crc.crc32c(0, forged))
+    ask_everything(index_file.decode(forged)) catch bad_index.BadIndex(_) {}
   }
 }
 

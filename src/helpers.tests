@@ -4,6 +4,7 @@ import ./fold { Folder }
 import ./index { Index }
 import ./index_file
 import ./plain_fold
+import ./plain_totals
 import ./shapes { Folded }
 import ./unpacked { Unpacked }
 
@@ -19,7 +20,12 @@ pub fn fold_plainly(text: Str) -> Folded {
   folder.finish()
 }
 
-pub fn unpacked_of(text: Str) -> Unpacked { Unpacked.of(fold_plainly(text)) }
+pub fn unpacked_of(text: Str) -> Unpacked {
+  folded = fold_plainly(text)
+  totals = plain_totals.totals_of(folded.shapes, folded.labels.size)
+  Unpacked.restore(folded, totals) else panic("a fold's pieces fit together")
+}
+
 pub fn index_of(text: Str) -> Index { index_file.decode(file_of(text)) }
 
 // Describes each piece as the reference does, in sorted order.

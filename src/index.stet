@@ -4,8 +4,7 @@ import ./bad_index { add_counts }
 import ./names { KindId, Names, Selection }
 import ./packed { Packed }
 import ./ranking { Count }
-import ./shapes { LabelId, Placement, ShapeId }
-import ./tally { Total }
+import ./shapes { LabelId, Placement, ShapeId, Total }
 import ./unpacked { Unpacked }
 
 // A file of the first version is unpacked whole.

@@ -1,8 +1,7 @@
 import random
 import ./helpers { index_of, unpacked_of }
 import ./plain
-import ./shapes { Folded }
-import ./tally { Total }
+import ./shapes { Folded, Total }
 import ./unpacked { Unpacked }
 
 table Wanted | kind: Str? {

@@ -15,8 +15,7 @@ import cursor { Cursor }
 import ./bad_index { BadIndex }
 import ./index_file { magic }
 import ./model { Label, Offset, Quantity }
-import ./shapes { Folded, Placement, Shape, root_label }
-import ./tally { Total }
+import ./shapes { Folded, Placement, Shape, Total, root_label }
 import ./unpacked { Unpacked }
 
 const version: u8 = 1

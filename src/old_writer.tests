@@ -3,8 +3,7 @@ import crc
 import cursor
 import leb128
 import ./model { Offset }
-import ./shapes { Placement, root_label }
-import ./tally { Total }
+import ./shapes { Placement, Total, root_label }
 import ./unpacked { Unpacked }
 
 pub fn encode(index: Unpacked) -> List<u8> {

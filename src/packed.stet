@@ -9,9 +9,8 @@ import ./names { KindId, Names, Selection }
 import ./patch { Patch }
 import ./ranking { Count }
 import ./record { Head, Totals }
-import ./shapes { LabelId, Placement, ShapeId }
+import ./shapes { LabelId, Placement, ShapeId, Total }
 import ./source { Source }
-import ./tally { Total }
 
 data BaseTotal { base: ShapeId, kind: KindId, total: Int }
 

@@ -54,7 +54,7 @@ pub spec fn Step.names(self, index: Index, placements: [Placement], spot: Spot) 
 
 // Finds the child that the step names.
 pub fn follow(index: Index, placements: [Placement], step: Step) -> Spot? {
-  tested claim if result is some(spot) { step.names(index, placements, spot) }
+  claim every spot: Spot { (result == spot) == step.names(index, placements, spot) }
 
   kind = index.names.kind_id(step.kind)
   ranking.find(placements, step.ordinal - 1, shape => Int(index.kind_id(shape) == kind))?.spot
@@ -62,7 +62,7 @@ pub fn follow(index: Index, placements: [Placement], step: Step) -> Spot? {
 
 // Names the child that's in the spot.
 pub fn step_to(index: Index, placements: [Placement], spot: Spot) -> Step {
-  tested claim result.names(index, placements, spot)
+  claim result.names(index, placements, spot)
 
   kind = index.kind_id(placements[spot.slot].shape)
   earlier = ranking.rank(placements, spot, shape => Int(index.kind_id(shape) == kind))

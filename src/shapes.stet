@@ -10,6 +10,9 @@ pub data Placement { offset: Offset, shape: ShapeId, copies: Quantity }
 
 pub Placement is Ordered
 
+// How many of the items in a shape have one label.
+pub data Total { label: LabelId, count: Quantity }
+
 // The placements are sorted, and no two have the same offset and shape. A part has none.
 pub data Shape { label: LabelId, placements: List<Placement> = [] }
 

@@ -1,5 +1,5 @@
-// The fold as it was first written, which keeps every distinct shape unpacked. The tests compare
-// the fast one with it.
+// The fold as it was first written, which keeps every distinct shape unpacked. The program doesn't
+// use this: the tests compare the fast fold with it.
 import ./fold { BadModel }
 import ./model { Label, Mistake, Offset, Quantity }
 import ./shapes { Folded, LabelId, Placement, Shape, ShapeId, root_label }
