@@ -1,3 +1,4 @@
+import codec
 import random
 import system { FakeDisk }
 import ./helpers { file_of, index_of, unpacked_of }
@@ -105,4 +106,17 @@ test "another file, or another version, is told from a damaged one" {
   expect opened(house) fails BadIndex.not_an_index
   expect opened(concat([magic, [3], house])) fails BadIndex.other_version
   expect opened(concat([magic, [2], "short"])) fails BadIndex.damaged
+}
+
+// If this changes, the format needs a new version, and these bytes still have to open.
+test "the sample's file is as it was when version 2 was made" {
+  saved: List<Text> = [
+    "50415254534958020e9468f4025cce81018f4104e1a0110a9468b400953b18f0184410020a32ac3cd5088e0aa732",
+    "c4c0070338382880cf83581e8e1e7e50002eaca8403580e3c2a90c31f0c1000e0e0ae0f3209687a3871f1496bc4c",
+    "10368619388c0c8212eaf071c063104101f0e749901f3dc9891e1338a81d44100002fa204d022699420d43580c58",
+    "28820e85b20703e0ed82084240010817253f5972829809000961706172746d656e7404646f6f7205666c6f6f7205",
+    "68696e6765046c65616605736372657704736c61620474696c650507636572616d696308636f6e6372657465066d",
+    "6172626c65036f616b05737465656c5508840c951da21800ca2a13918d7c3101a000000000000000d6e86b22",
+  ]
+  expect codec.hex(file_of(house.utf8_lossy())) == saved.join("")
 }

@@ -53,3 +53,39 @@ awk 'BEGIN { for (i = 0; i < 200000; i++) {
 expect "apartment:200000/tile:1 at 399998 0 0" locate wide.idx 200000
 "$PROGRAM" outliers wide.idx > report
 [ "$(grep -c 'differs by 1 part' report)" -eq 199999 ]
+
+# A brace in a comment makes a line be read the plain way, which has to give the same index.
+folds_plainly() {
+  "$PROGRAM" fold "$1" fast.idx
+  sed 's/$/ # }/' "$1" | "$PROGRAM" fold - plain.idx
+  cmp fast.idx plain.idx
+  counts=$(awk '$4 == "at" { n[$2] += $3 } END { for (m in n) print m, n[m] }' "$1" | sort)
+  expect "$counts" count fast.idx
+}
+
+# Forty floors, whose index is read in pieces. Damage is refused wherever it is.
+python3 "$samples/make_estate.py" 2 20 > estate.txt
+folds_plainly estate.txt
+for number in 1 777777 1900000; do
+  found=$("$PROGRAM" locate fast.idx "$number")
+  expect "$number" number fast.idx "${found%% *}"
+done
+
+for at in 9 40000 80000; do
+  python3 -c "b = bytearray(open('fast.idx', 'rb').read()); b[$at] ^= 1; open('bad.idx', 'wb').write(b)"
+  code=0
+  "$PROGRAM" count bad.idx || code=$?
+  [ "$code" -eq 2 ]
+done
+
+# More repeated lines than the cache has room for, so that it's emptied inside open assemblies.
+awk 'BEGIN { for (floor = 0; floor < 3; floor++) {
+  print "floor at 0 0 " floor " {"
+  for (room = 0; room < 600; room++) {
+    print "lamp glass 1 at 0 0 " room % 2 "\nroom at " room " 0 0 {"
+    for (i = 0; i < 500; i++) print "tile clay" i % 3 " 1 at " i " " int(room / 3) " 0"
+    print "}"
+  }
+  print "}"
+} }' > varied.txt
+folds_plainly varied.txt
