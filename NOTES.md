@@ -6,6 +6,7 @@
 - **Is a quantity a number of pieces?** We assume so, and not a weight or an area. Four screws are four parts, with four numbers.
 - **Who are an apartment's siblings?** We take them to be the apartments directly in the same assembly, such as one floor, and not all those in the tower.
 - **How many is "a few parts"?** Five, unless the user gives another number.
+- **Must a query refuse an index that's damaged where it doesn't look?** We assume so (rule 6), and every query checks the whole file. That's about a third of a query's time on a 2 MB index, and more on a larger one.
 
 ## Rules that must always hold
 1. Two assemblies are stored as one only if all their parts, quantities and relative positions agree.
@@ -27,3 +28,4 @@
 - If siblings tie for most common, the one that's more common in the whole model wins, and then the first.
 - `outliers` compares only assemblies. It exits with 0 whether or not it finds any, and with 1 if the model has no assembly of that kind.
 - `fold` replaces an index or an empty file, and refuses to replace any other file.
+- An index that an earlier version of the program saved still gives the same answers.

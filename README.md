@@ -5,7 +5,7 @@ Folds a building's repeated rooms and floors into a small index, and then counts
 Build it with `stet build -o parts`, and try the sample:
 
     $ ./parts fold samples/house.txt house.idx
-    73 parts in 14 assemblies (6 distinct), saved in 380 bytes
+    73 parts in 14 assemblies (6 distinct), saved in 274 bytes
     $ ./parts count house.idx floor:1
     ceramic 3
     concrete 1
@@ -24,11 +24,23 @@ Build it with `stet build -o parts`, and try the sample:
 Or a tower of 100 floors, whose model is 141 MB:
 
     $ python3 samples/make_tower.py | ./parts fold - tower.idx
-    5,328,096 parts in 28,100 assemblies (13 distinct), saved in 17,556 bytes
+    5,328,096 parts in 28,100 assemblies (13 distinct), saved in 849 bytes
     $ ./parts locate tower.idx 10000 --kind door
     floor:72/apartment:9/room:3/door:1 at 64000 13300 213000
 
-From a file, that fold takes about 0.6 s and under 15 MB of memory, and a query about a millisecond. Five million parts with nothing repeated take about a second and 400 to 800 MB to fold, and under half a second to query.
+## Speed
+
+samples/make_estate.py makes ten towers with 50 million parts, in 1.4 GB of text. `slow/estate.py PROGRAM` times them. On one core of a cloud machine, with the model in the page cache:
+
+| | Time | Memory |
+|-|-|-|
+| Folding it into a 2.1 MB index | 0.8 s | 11 MB |
+| `outliers` | 0.03 s | 5 MB |
+| One `count`, `locate` or `number` | under 1 ms | under 1 MB |
+
+A fold parses only the lines that it hasn't met before. A query checks the whole index's checksum, which takes about 0.15 ms a megabyte, and then unpacks only the assemblies on its path. The program uses one core on purpose: the runtime for threads adds 0.25 to 0.4 ms to every start, and over 2,000 queries that's about what four cores could save a fold.
+
+A model with nothing repeated gains little. Five million such parts take 1 to 2.5 s and up to 600 MB to fold. A query unpacks each assembly on its path whole, which takes 0.2 s if those parts are all in one.
 
 ## The model
 
@@ -51,19 +63,21 @@ Assemblies nest to any depth, and their contents can be in any order. A position
 
 Siblings are in order of z, then y, then x, so `floor:2/apartment:3` is the third apartment of the second floor from the bottom. Numbers start at 1 and follow that order, with an assembly before its contents.
 
-The exit code is 1 if the model doesn't have what you asked for, and 2 for a bad argument, model or index. NOTES.md has the finer rules, and src/index_file.stet describes the file.
+The exit code is 1 if the model doesn't have what you asked for, and 2 for a bad argument, model or index. NOTES.md has the finer rules, and src/index_file.stet describes the file. An index from before that format still opens, but slowly, so fold its model again.
 
 ## What's proved
 
-- Whenever a number gives a path, that path gives the same number back. Printing and parsing the path's text is only tested, and so is that every number in range has a path.
-- The totals that a fold works out for each assembly are what you'd count by going through every copy of everything in it. Saving them, and grouping them by material or kind, is only tested.
-- Two assemblies are stored as one only if their kinds and their whole lists of placed contents are equal. Making those lists from the model's lines, and renumbering them afterward, is only tested.
-- No file can make reading an index crash, short of running out of memory, or give an assembly that contains itself.
+- Within one assembly, the step that's made for a child, such as `door:2`, leads back to that same child.
+- Within one assembly, the child that a number falls in has exactly as many numbers before it as are counted on the way back. Finding how many numbers each child takes, and joining the steps into a path, is only tested.
+- Decoding an index of the older format can't crash, short of running out of memory, or give an assembly that contains itself. For the current format, that's only tested.
+- In the plain fold that the tests compare with (src/plain_fold.stet and src/plain_totals.stet), two assemblies are stored as one only if their kinds and their whole lists of placed contents are equal, and the totals are what you'd count by going through every copy of everything. That the program's own fold agrees with it is only tested.
 
-Outside the reading of lines and of an index, overflow and bounds are checked at run time where they aren't proved.
+Overflow and bounds are checked at run time where they aren't proved.
 
 ## What's only tested
 
-On random models, the tests compare what's shared, and every count, number, path, position and outlier, with those of a plain unfolded model (src/plain.tests). They also check that the order of a listing never changes the index, that a file that's cut short or has a flipped bit is refused, and that a crash during a fold leaves the old index or the new one. test/large.sh runs the built program on the tower, and on very deep and very wide models.
+On random models, the tests compare what's shared, and every count, number, path, position and outlier, with those of a plain unfolded model (src/plain.tests). That includes going from a number to its path and back. They compare each index with the plain fold's, and check that recognizing repeated lines changes neither the index nor the mistake that's reported.
 
-An index's checksum catches accidents, and not forgery. One that's made by hand can hold wrong totals, or describe a model so vast that `outliers` never finishes.
+They also check that the order of a listing never changes the index, that a file that's cut short or has a flipped bit is refused, that forged files don't crash a query, and that a crash during a fold leaves the old index or the new one. test/large.sh runs the built program on towers, on very deep and very wide models, and on one that overflows the fold's cache.
+
+An index's checksum catches accidents, and not forgery. One that's made by hand can hold wrong totals, or describe a model so vast that `outliers` never finishes. Nonsense in it is only noticed by a query that reads that assembly.
