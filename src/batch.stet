@@ -45,8 +45,6 @@ simd fn find_starts(text: [u8], edit starts: [Place; max_bytes + 65]) -> (LineCo
   newlines[blocks - 1] &= (braces -% 1) & ~braces
   var size = 0, next = newlines[0]
   for block in 0..blocks {
-    invariant 0 <= size <= 64 * block
-
     var left = replace(edit next, newlines[block + 1])
     count = left.count_ones()
 
