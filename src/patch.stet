@@ -1,6 +1,7 @@
 // The changes that turn one list of placements into another.
 import ./bad_index { BadIndex }
 import ./bits { Reader, Writer }
+import ./model { Offset }
 import ./packing
 import ./shapes { Placement }
 
@@ -12,14 +13,67 @@ pub data Patch {
 
 pub fn Patch.size(self) -> Int { @removed.size + @added.size }
 
+// Whether the slots are in order, and are all in a list of that size.
+spec fn are_slots(slots: [Size], size: Int) -> Bool {
+  every i in 0..slots.size {
+    i <= slots[i] <= size - slots.size + i and every j in 0..i { slots[i] - slots[j] >= i - j }
+  }
+}
+
+// Whether the slot isn't one of these, and has `earlier` of them before it.
+spec fn is_kept(slots: [Size], earlier: Int, slot: Int) -> Bool {
+  0 <= earlier <= slots.size
+    and (earlier == 0 or slots[earlier - 1] < slot)
+    and (earlier == slots.size or slot < slots[earlier])
+}
+
+// Whether `to` has what's added in its slots, and otherwise what's kept of `from`, in order.
+pub spec fn Patch.turns(self, from: [Placement], to: [Placement]) -> Bool {
+  @added_slots.size == @added.size
+    and from.size - @removed.size == to.size - @added.size >= 0
+    and are_slots(@removed, from.size)
+    and are_slots(@added_slots, to.size)
+    and (every k in 0..@added.size { to.get(@added_slots[k]) == @added[k] })
+    and every removals in 0..=@removed.size, additions in 0..=@added.size, slot in 0..from.size {
+      if is_kept(@removed, removals, slot)
+          and is_kept(@added_slots, additions, slot - removals + additions) {
+        to.get(slot - removals + additions) == from[slot]
+      }
+    }
+}
+
+// The placements that it leaves out.
+pub spec fn Patch.taken_from(self, from: [Placement]) -> [Placement] {
+  @removed.map(slot => from.get(slot) else nothing_placed)
+}
+
+const nothing_placed = Placement { offset: Offset { z: 0, y: 0, x: 0 }, shape: 0, copies: 1 }
+
 // Returns none if it finds more changes than the limit. Any two lists have a patch, but it's only
 // small if both are in order of offset.
 pub fn Patch.between(from: [Placement], to: [Placement], limit: Int) -> Patch? {
-  tested claim if result is some(patch) { patch.applied_to(from) == to.list() }
+  claim if result is some(patch) { patch.turns(from, to) }
+  claim if result is some(patch) {
+    is_permutation(from + patch.added, to + patch.taken_from(from))
+  }
 
   var patch = Patch {}, old_slot = 0, new_slot = 0
   loop {
+    invariant old_slot <= from.size and new_slot <= to.size
+    invariant patch.turns(from[..old_slot], to[..new_slot])
+    invariant is_permutation(
+      from[..old_slot] + patch.added,
+      to[..new_slot] + patch.taken_from(from),
+    )
+
     while old_slot < from.size and new_slot < to.size and from[old_slot] == to[new_slot] {
+      invariant old_slot <= from.size and new_slot <= to.size
+      invariant patch.turns(from[..old_slot], to[..new_slot])
+      invariant is_permutation(
+        from[..old_slot] + patch.added,
+        to[..new_slot] + patch.taken_from(from),
+      )
+
       old_slot += 1
       new_slot += 1
     }
@@ -46,10 +100,27 @@ fn removes_first(from: [Placement], to: [Placement]) -> Bool {
 
 // Returns none if the slots are out of order, or don't fit the list.
 pub fn Patch.applied_to(self, from: [Placement]) -> List<Placement>? {
+  claim never panics
+  claim every wanted: List<Placement> {
+    if @turns(from, wanted) { result == wanted }
+  }
+
   if @added_slots.size != @added.size { return none }
   var to = List<Placement>(), old_slot = 0, removals = 0, additions = 0
   to.reserve_exact(from.size + @added.size)
   loop {
+    invariant 0 <= removals <= @removed.size and 0 <= additions <= @added.size
+    invariant 0 <= old_slot <= from.size and old_slot - removals == to.size - additions
+    invariant every wanted: List<Placement> {
+      if @turns(from, wanted) {
+        to.is_prefix_of(wanted)
+          and (removals == 0 or @removed[removals - 1] < old_slot)
+          and (removals == @removed.size or old_slot <= @removed[removals])
+          and (additions == 0 or @added_slots[additions - 1] < to.size)
+          and (additions == @added.size or to.size <= @added_slots[additions])
+      }
+    }
+
     next_removal = @removed.get(removals) else from.size
     next_addition = @added_slots.get(additions) else Int.max_value()
     kept = min(next_removal - old_slot, next_addition - to.size)
