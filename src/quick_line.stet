@@ -3,6 +3,8 @@
 import masks
 import ./model { Offset, Quantity }
 
+must not panic
+
 pub const longest_line = 64
 
 // The text has to go on this far from the start of a line.
