@@ -16,7 +16,7 @@ fn round_trip(write: fn(edit Writer), read: fn(edit Reader)) {
 
 fn column_reads_back(values: [Int]) {
   round_trip(
-    (edit writer) => writer.column(values.size, at => values[at]),
+    (edit writer) => writer.column(values),
     (edit reader) => {
       var found = List.filled(values.size, 0)
       reader.column(edit found)

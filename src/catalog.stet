@@ -30,13 +30,15 @@ pub fn Catalog.encode(self) -> List<u8> {
   var out = Writer()
   labels = @names.labels
   out.natural(labels.size, 4)
-  out.column(labels.size, id => labels[id].kind)
-  out.column(labels.size, id => labels[id].material.map(material => material + 1) else 0)
+  out.column(labels.map(label => label.kind))
+  out.column(labels.map(label => label.material.map(material => material + 1) else 0))
   out.natural(@runs.size, 2)
-  out.column(@runs.size, at => @runs[at].label)
+  out.column(@runs.map(run => run.label))
   out.column(
-    @runs.size,
-    at => @runs[at].end - (if at == 0 { labels.size } else { @runs[at - 1].end }) - 1,
+    List.filled_by(
+      @runs.size,
+      at => @runs[at].end - (if at == 0 { labels.size } else { @runs[at - 1].end }) - 1,
+    )
   )
   out.natural(@directory_start, 8)
   file + out.finish()

@@ -37,7 +37,7 @@ fn Sums.take_totals(edit self) -> Totals {
 
 pub type IndexWriter {
   names: Names,
-  out: Writer,
+  file: List<u8>,
   sums: Sums,
   places: List<Size>,
   written: List<Written> = [],
@@ -51,13 +51,10 @@ pub type IndexWriter {
 }
 
 pub fn IndexWriter.new(take names: Names) -> IndexWriter {
-  var out = Writer()
-  for byte in concat([magic, [version]]) { out.fixed(byte, 8) }
-  out.align()
   size = names.labels.size
   IndexWriter {
     names,
-    out,
+    file: concat([magic, [version]]),
     sums: Sums { counts: List.filled(size, 0) },
     places: List.filled(size, 0),
   }
@@ -69,24 +66,25 @@ inline fn IndexWriter.label_count(self) -> Size { @places.size }
 // is its label's. Its placements are in the order of numbering. The root is the last to be added.
 pub fn IndexWriter.add(edit self, label: LabelId, take placements: List<Placement>) -> ShapeId {
   shape = @label_count() + @written.size
-  start = @out.bytes.size
+  start = @file.size
   sketch = Sketch.of(placements)
   assemblies = placements.count(child => child.shape >= @label_count())
-  (bytes, written, label_count) = (@out.bytes[..], @written[..], @label_count())
+  (bytes, written, label_count) = (@file[..], @written[..], @label_count())
   variation = @bases.find(placements, assemblies, sketch, base => {
     unpack(bytes[written[base - label_count].start..], base, label_count) catch _ {
       panic("a record reads back")
     }
   })
 
+  var out = Writer()
   head = if variation is some(found) {
-    @put_patch(shape, found)
+    @put_patch(edit out, shape, found)
   } else {
     @bases.offer(shape, placements.size, sketch)
-    @put_whole(shape, placements)
+    @put_whole(edit out, shape, placements)
   }
 
-  @out.align()
+  @file.extend(out.finish())
   @written.push(Written { start, label, parts: head.parts, base: head.base })
   if @runs.last()?.label == label { @runs.pop() }
   @runs.push(Run { label, end: shape + 1 })
@@ -100,23 +98,33 @@ fn unpack(bytes: [u8], base: ShapeId, label_count: Size) -> List<Placement> {
   record.read_placements(edit input, totals)
 }
 
-fn IndexWriter.put_whole(edit self, shape: ShapeId, take placements: List<Placement>) -> Head {
+fn IndexWriter.put_whole(
+  edit self,
+  edit out: Writer,
+  shape: ShapeId,
+  take placements: List<Placement>,
+) -> Head {
   head = Head { base: none, parts: @tally(placements, 1) }
   totals = @take_totals()
-  head.put(edit @out, shape)
-  totals.put(edit @out)
-  record.put_placements(edit @out, placements, totals, edit @places)
+  head.put(edit out, shape)
+  totals.put(edit out)
+  record.put_placements(edit out, placements, totals, edit @places)
   head
 }
 
-fn IndexWriter.put_patch(edit self, shape: ShapeId, variation: Variation) -> Head {
+fn IndexWriter.put_patch(
+  edit self,
+  edit out: Writer,
+  shape: ShapeId,
+  variation: Variation,
+) -> Head {
   Variation { base, patch, removed } = variation
   kept_parts = @written[base - @label_count()].parts - @tally(removed, -1)
   head = Head { base, parts: kept_parts + @tally(patch.added, 1) }
   totals = @take_totals()
-  head.put(edit @out, shape)
-  totals.put(edit @out)
-  patch.put(edit @out)
+  head.put(edit out, shape)
+  totals.put(edit out)
+  patch.put(edit out)
   head
 }
 
@@ -144,7 +152,7 @@ fn IndexWriter.tally(edit self, placements: [Placement], sign: Int) -> Int {
 fn IndexWriter.take_totals(edit self) -> Totals {
   for shape, factor in @factors {
     if factor == 0 { continue }
-    var input = Reader(@out.bytes[@written[shape - @label_count()].start..])
+    var input = Reader(@file[@written[shape - @label_count()].start..])
     {
       _ = Head.read(edit input, shape, @places.size)
       @scratch.read(edit input, @places.size)
@@ -161,8 +169,8 @@ fn IndexWriter.take_totals(edit self) -> Totals {
 }
 
 pub fn IndexWriter.finish(take self) -> List<u8> {
-  IndexWriter { names, out, written, runs, .. } = take self
-  var file = out.finish()
+  IndexWriter { names, file: records, written, runs, .. } = take self
+  var file = records
   directory_start = file.size
   width = entry_size(directory_start)
   for assembly in written { file.extend(u64(assembly.start).le_bytes()[..width]) }

@@ -82,13 +82,13 @@ inline fn Lattice.cell_of(self, offset: Offset) -> Int {
 pub fn put(edit out: Writer, placements: [Placement]) {
   out.natural(placements.size, 2)
   if placements.is_empty() { return }
-  out.column(placements.size, slot => placements[slot].shape)
-  out.column(placements.size, slot => placements[slot].copies - 1)
+  out.column(placements.map(placement => placement.shape))
+  out.column(placements.map(placement => placement.copies - 1))
   lattice = Lattice.through(placements) else {
     out.fixed(0, 1)
-    out.column(placements.size, slot => placements[slot].offset.z)
-    out.column(placements.size, slot => placements[slot].offset.y)
-    out.column(placements.size, slot => placements[slot].offset.x)
+    out.column(placements.map(placement => placement.offset.z))
+    out.column(placements.map(placement => placement.offset.y))
+    out.column(placements.map(placement => placement.offset.x))
     return
   }
 

@@ -157,7 +157,11 @@ pub fn Patch.read(edit input: Reader) -> Patch {
 }
 
 fn put_slots(edit out: Writer, slots: [Size]) {
-  out.column(slots.size, at => if at == 0 { slots[0] } else { slots[at] - slots[at - 1] - 1 })
+  out.column(List.filled_by(slots.size, at => if at == 0 {
+    slots[0]
+  } else {
+    slots[at] - slots[at - 1] - 1
+  }))
 }
 
 fn read_slots(edit input: Reader, size: Size) -> List<Size> {

@@ -22,8 +22,13 @@ pub data Totals { labels: List<Int> = [], counts: List<Int> = [] }
 
 pub fn Totals.put(self, edit out: Writer) {
   out.natural(@labels.size, 3)
-  out.column(@labels.size, at => @labels[at] - (if at == 0 { 0 } else { @labels[at - 1] }) - 1)
-  out.column(@counts.size, at => @counts[at])
+  out.column(
+    List.filled_by(
+      @labels.size,
+      at => @labels[at] - (if at == 0 { 0 } else { @labels[at - 1] }) - 1,
+    )
+  )
+  out.column(@counts)
 }
 
 // The root's label is 0, and nothing has that in it.
@@ -64,8 +69,14 @@ fn resize(edit values: List<Int>, size: Size) {
 pub data Head { base: ShapeId?, parts: Count }
 
 pub fn Head.put(self, edit out: Writer, shape: ShapeId) {
+  require (@base else 0) <= shape
+
   out.fixed(u64(Int(@base is not none)), 1)
-  if @base is some(base) { out.fixed(u64(base), u64(shape).bit_width()) }
+  if @base is some(base) {
+    proof bits.fits_width(u64(base), u64(shape).bit_width())
+    out.fixed(u64(base), u64(shape).bit_width())
+  }
+
   out.natural(@parts, 8)
 }
 

@@ -27,7 +27,7 @@ pub type Store {
   pub readonly labels: Set<Label> = Set(),  // An id is a position in this set.
   pub readonly assemblies: List<Assembly> = [],
   nested: List<ShapeId> = [],  // The assemblies that each one places, in order.
-  packed: Writer = Writer(),
+  packed: List<u8> = [],
   by_hash: Map<u64, ShapeId> = Map(),  // If a hash is taken, the next one that's free is used.
   bases: Bases = Bases(),
 }
@@ -79,20 +79,21 @@ fn Store.add(edit self, shape: ShapeId, label: LabelId, placements: [Placement],
     @nested.push(child.shape)
   }
 
-  start = @packed.bytes.size
-  (bytes, assemblies) = (@packed.bytes[..], @assemblies[..])
+  start = @packed.size
+  (bytes, assemblies) = (@packed[..], @assemblies[..])
   variation = @bases.find(placements, @nested.size - nested_start, sketch, base => {
     unpack_whole(bytes[assemblies[number_of(base)].start..])
   })
 
+  var out = Writer()
   if variation is some(found) {
-    found.patch.put(edit @packed)
+    found.patch.put(edit out)
   } else {
     @bases.offer(shape, placements.size, sketch)
-    packing.put(edit @packed, placements)
+    packing.put(edit out, placements)
   }
 
-  @packed.align()
+  @packed.extend(out.finish())
   @assemblies.push(Assembly {
     label,
     height,
@@ -110,7 +111,7 @@ fn unpack_whole(bytes: [u8]) -> List<Placement> {
 
 pub fn Store.placements(self, shape: ShapeId) -> List<Placement> {
   assembly = @assemblies[number_of(shape)]
-  bytes = @packed.bytes[assembly.start..]
+  bytes = @packed[assembly.start..]
   base = assembly.base else return unpack_whole(bytes)
   var input = Reader(bytes)
   patch = Patch.read(edit input) catch _ { panic("a patch reads back") }
