@@ -40,63 +40,97 @@ pub fn Sketch.of(placements: [Placement]) -> Sketch {
 
 data Candidate { shape: ShapeId, size: Size }
 
+// A base that may suit, and how long a patch on it may be.
+pub data Suggestion { base: ShapeId, limit: Int }
+
 // `removed` has the base's placements that the patch leaves out.
 pub data Variation { base: ShapeId, patch: Patch, removed: List<Placement> }
 
-fn Variation.of(base: ShapeId, from: [Placement], to: [Placement], limit: Int) -> Variation? {
-  patch = try Patch.between(from, to, limit)
-  Variation { base, removed: patch.removed.map(slot => from[slot]), patch }
+pub spec fn Variation.turns(self, from: [Placement], to: [Placement]) -> Bool {
+  @patch.turns(from, to) and is_permutation(from + @patch.added, to + @removed)
 }
 
 pub type Bases {
   by_feature: Map<u64, Candidate> = Map(),
   kept: Map<ShapeId, List<Placement>> = Map(),  // Bases that were used, so as not to unpack again.
   kept_placements: Int = 0,
+  pub readonly offered: ProofOnly<SpecMap<ShapeId, List<Placement>>> = proof_only(SpecMap()),
+}
+  claim every _, candidate in @by_feature { @offered.has(candidate.shape) }
+  claim every base, placements in @kept { @offered.get(base) == placements }
+
+pub fn Bases.new() -> Bases {
+  claim every base: ShapeId { not result.offered.has(base) }
+
+  Bases {}
 }
 
-pub fn Bases.new() -> Bases { Bases {} }
-
 // Only offer an assembly that's stored whole, so that a base never has a base of its own.
-pub fn Bases.offer(edit self, shape: ShapeId, size: Size, sketch: Sketch) {
-  if size < smallest_base { return }
+pub fn Bases.offer(edit self, shape: ShapeId, placements: [Placement], sketch: Sketch) {
+  proved require not @offered.has(shape)
+  claim identical(@offered, (old @offered).with_entry(shape, placements))
+
+  @offered = proof_only(@offered.with_entry(shape, placements))
+  if placements.size < smallest_base { return }
   for feature in sketch.features {
     if feature != no_feature {
-      _ = @by_feature.get_or_insert(feature, Candidate { shape, size })
+      _ = @by_feature.get_or_insert(feature, Candidate { shape, size: placements.size })
     }
   }
 }
 
 // `assemblies` is how many of the placements aren't of parts.
-pub fn Bases.find(
-  edit self,
-  placements: [Placement],
-  assemblies: Size,
-  sketch: Sketch,
-  unpack: fn(ShapeId) -> List<Placement>,
-) -> Variation? {
-  if placements.size < smallest_base - 1 { return none }
-  limit = min((placements.size + (assembly_weight - 1) * assemblies) / 5, placements.size * 3 / 2)
+pub fn Bases.suggest(self, size: Size, assemblies: Size, sketch: Sketch) -> Suggestion? {
+  claim if result is some(found) { @offered.has(found.base) }
+
+  if size < smallest_base - 1 { return none }
+  limit = min((size + (assembly_weight - 1) * assemblies) / 5, size * 3 / 2)
   votes = sketch.features.filter_map(feature => {
     candidate = try @by_feature.get(feature)
-    if (candidate.size - placements.size).abs() <= limit { candidate.shape } else { none }
+    if (candidate.size - size).abs() <= limit { candidate.shape } else { none }
   })
 
   base = try votes.max_by(shape => (votes.count(other => other == shape), -shape))
-  if @kept.get(base) is some(kept) { return Variation.of(base, kept, placements, limit) }
+  Suggestion { base, limit }
+}
 
-  unpacked = unpack(base)
-  variation = try Variation.of(base, unpacked, placements, limit)
+// Returns the placements of a base, if they're at hand.
+pub fn Bases.unpacked(self, base: ShapeId) -> read List<Placement>? {
+  claim if result is some(placements) { @offered.get(base) == placements }
+
+  @kept.get(base)
+}
+
+pub fn Bases.keep(edit self, base: ShapeId, take placements: List<Placement>) {
+  proved require @offered.get(base) == placements
+  claim identical(@offered, old @offered)
+
   if @kept_placements > most_kept_placements {
     @kept.clear()
     @kept_placements = 0
   }
 
-  @kept_placements += unpacked.size
-  @kept[base] = unpacked
-  variation
+  @kept_placements += placements.size
+  @kept[base] = placements
 }
 
-// Returns the placements of a base, if they're at hand.
-pub fn Bases.unpacked(self, base: ShapeId) -> read List<Placement>? { @kept.get(base) }
+// The base has to be at hand. Returns none if the patch would be too long.
+pub fn Bases.vary(self, suggestion: Suggestion, to: [Placement]) -> Variation? {
+  claim if result is some(found) {
+    found.base == suggestion.base
+      and @offered.get(found.base) is some(from)
+      and found.turns(from, to)
+  }
 
-pub fn Bases.forget_offers(edit self) { @by_feature = Map() }
+  from = @kept[suggestion.base]
+  patch = try Patch.between(from, to, suggestion.limit)
+  removed = patch.removed.map(slot => from[slot])
+  prove removed == patch.taken_from(from)
+  Variation { base: suggestion.base, removed, patch }
+}
+
+pub fn Bases.forget_offers(edit self) {
+  claim identical(@offered, old @offered)
+
+  @by_feature = Map()
+}

@@ -303,6 +303,23 @@ proof fn is_item(range: Range, at: Int, bytes: [u8], k: Int, value: Int) {
   unfold range.at(at).item(bytes, k)
 }
 
+pub fn Writer.gaps(edit self, values: [Int], start: Int) {
+  claim every piece: List<u8> {
+    if @begins(piece) {
+      (old self).begins(piece)
+        and codes.after_column(piece, (old self).position(), codes.gaps(values, start))
+          == @position()
+    }
+  }
+
+  gaps = List.filled_by(
+    values.size,
+    at => values[at] - (if at == 0 { start } else { values[at - 1] }) - 1,
+  )
+  prove gaps == codes.gaps(values, start)
+  @column(gaps)
+}
+
 // None of the values may be negative.
 pub fn Writer.sequence(edit self, values: [Int]) {
   claim every piece: List<u8> {

@@ -44,39 +44,90 @@ pub fn Catalog.encode(self) -> List<u8> {
   file + out.finish()
 }
 
-pub fn Catalog.decode(bytes: [u8]) -> Catalog fails BadIndex {
+// Returns none if it's damaged.
+pub fn Catalog.decode(bytes: [u8]) -> Catalog? {
+  claim never panics
+  claim if result is some(catalog) { catalog.makes_sense() }
+
+  read(bytes) catch _ { none }
+}
+
+pub spec fn Catalog.makes_sense(self) -> Bool {
+  @names.is_in_order_of_kind()
+    and @names.has_every_name()
+    and not @runs.is_empty()
+    and every run in @runs { run.label < @names.labels.size < run.end }
+}
+
+fn read(bytes: [u8]) -> Catalog {
+  claim if succeeds { result.makes_sense() }
+
   var text = cursor.new(bytes)
-  kinds = read_names(edit text) catch cursor.Error(_) { fail BadIndex.damaged }
-  materials = read_names(edit text) catch cursor.Error(_) { fail BadIndex.damaged }
+  kinds = read_names(edit text)
+  materials = read_names(edit text)
   if kinds.first() != "" or materials.first() == "" { fail BadIndex.damaged }
   if not is_ascending(kinds) or not is_ascending(materials) { fail BadIndex.damaged }
 
-  var input = Reader(text.rest), labels = List<Coded>(), runs = List<Run>()
-  read_pairs(edit input, 4, (kind, material) => {
-    if not 0 <= kind < kinds.size or not 0 <= material <= materials.size { fail BadIndex.damaged }
+  var input = Reader(text.rest)
+  labels = read_labels(edit input, kinds.size, materials.size)
+  runs = read_runs(edit input, labels)
+
+  // Only the last assembly is the root.
+  root_run = runs.find_where(run => run.label == 0) else fail BadIndex.damaged
+  root = if root_run == 0 { labels.size } else { runs[root_run - 1].end }
+  if root != runs[runs.size - 1].end - 1 { fail BadIndex.damaged }
+
+  directory_start = Size.of(input.natural(8)) else fail BadIndex.damaged
+  input.finish()
+  Catalog { names: Names { kinds, materials, labels }, runs, directory_start }
+}
+
+fn read_labels(edit input: Reader, kind_count: Size, material_count: Size) -> List<Coded> {
+  claim if succeeds {
+    every i, label in result {
+      label.is_within(kind_count, material_count)
+        and every j in 0..i { result[j].kind <= label.kind }
+    }
+  }
+
+  (kinds, materials) = read_columns(edit input, 4)
+  var labels = List<Coded>()
+  for at, kind in kinds {
+    invariant every i, label in labels {
+      label.is_within(kind_count, material_count)
+        and every j in 0..i { labels[j].kind <= label.kind }
+    }
+
+    material = materials[at]
+    if not 0 <= kind < kind_count or not 0 <= material <= material_count { fail BadIndex.damaged }
     if (kind == 0) != labels.is_empty() { fail BadIndex.damaged }
     if labels.last() is some(previous) and previous.kind > kind { fail BadIndex.damaged }
     labels.push(Coded { kind, material: Size.of(material - 1) })
-  })
+  }
 
-  var end = labels.size
-  read_pairs(edit input, 2, (label, others) => {
+  labels
+}
+
+fn read_runs(edit input: Reader, labels: [Coded]) -> List<Run> {
+  claim if succeeds {
+    every run in result { run.label < labels.size < run.end }
+  }
+
+  (ids, lengths) = read_columns(edit input, 2)
+  var runs = List<Run>(), end = labels.size
+  for at, label in ids {
+    invariant end >= labels.size and every run in runs { run.label < labels.size < run.end }
+
+    others = lengths[at]
     if not 0 <= label < labels.size or labels[label].material is not none or others < 0 {
       fail BadIndex.damaged
     }
 
     end = Size.of(i128(end) + others + 1) else fail BadIndex.damaged
     runs.push(Run { label, end })
-  })
+  }
 
-  // Only the last assembly is the root.
-  root_run = runs.find_where(run => run.label == 0) else fail BadIndex.damaged
-  root = if root_run == 0 { labels.size } else { runs[root_run - 1].end }
-  if root != end - 1 { fail BadIndex.damaged }
-
-  directory_start = Size.of(input.natural(8)) else fail BadIndex.damaged
-  input.finish()
-  Catalog { names: Names { kinds, materials, labels }, runs, directory_start }
+  runs
 }
 
 // The root's kind is empty.
@@ -91,10 +142,12 @@ fn read_names(edit input: Cursor) -> List<Text> {
   names
 }
 
-fn read_pairs(edit input: Reader, scale: bits.Scale, add: fn(Int, Int) fails BadIndex) {
+fn read_columns(edit input: Reader, scale: bits.Scale) -> (List<Int>, List<Int>) {
+  claim if succeeds { result.0.size == result.1.size }
+
   size = input.column_size(scale)
   var firsts = List.filled(size, 0), seconds = List.filled(size, 0)
   input.column(edit firsts)
   input.column(edit seconds)
-  for at, first in firsts { add(first, seconds[at]) }
+  (firsts, seconds)
 }

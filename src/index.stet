@@ -1,22 +1,59 @@
 // An index that's open for questions. They ask it for one shape at a time, so that they read only
 // the shapes on their way.
-import ./bad_index { add_counts }
+import io
+import ./bad_index { BadIndex, add_counts }
 import ./names { KindId, Names, Selection }
 import ./packed { Packed }
 import ./ranking { Count }
 import ./shapes { LabelId, Placement, ShapeId, Total }
+import ./spec/saved as layout { Saved }
+import ./spec/unfolded { Model, Sort, sort_of }
 import ./unpacked { Unpacked }
 
 // A file of the first version is unpacked whole.
 type Store = packed(Packed) | unpacked(Unpacked)
 
 pub type Index { pub readonly names: Names, store: Store }
+  claim if @store is :packed(file) {
+    file.label_count == @names.labels.size and @names.is_in_order_of_kind()
+  }
+
+// Whether this is an index of the saved model. The claims below say that it then gives that model's
+// answers, and never finds damage, for as long as nothing changes the file.
+pub spec fn Index.holds(self, saved: Saved) -> Bool {
+  opaque
+
+  claim if result {
+    @names == saved.book.model.names and @root() == saved.book.model.shapes.size - 1
+  }
+
+  model = saved.book.model
+  @names == model.names and match @store {
+    :packed(file) => file.holds(saved)
+    :unpacked(whole) => model.is_sound()
+      and whole.shapes == model.shapes
+      and every shape, totals in whole.totals { model.has_totals(shape, totals) }
+  }
+}
+
+pub proof fn holds_sound_model(index: Index, saved: Saved) {
+  about index.holds(saved)
+  claim if index.holds(saved) { saved.book.model.is_sound() }
+
+  unfold index.holds(saved)
+  if index.holds(saved) and index.store is :packed(_) { layout.is_sound(saved.book) }
+}
 
 pub fn Index.of(take whole: Unpacked) -> Index {
   Index { names: Names.of(whole.labels), store: :unpacked(whole) }
 }
 
 pub fn Index.of_packed(take names: Names, take file: Packed) -> Index {
+  proved require file.label_count == names.labels.size and names.is_in_order_of_kind()
+  claim every saved: Saved {
+    if (old file).holds(saved) and old names == saved.book.model.names { result.holds(saved) }
+  }
+
   Index { names, store: :packed(file) }
 }
 
@@ -29,6 +66,12 @@ pub fn Index.root(self) -> ShapeId {
 }
 
 pub inline fn Index.label_id(self, shape: ShapeId) -> LabelId {
+  claim every saved: Saved {
+    if @holds(saved) { result == saved.book.model.label(shape) }
+  } by {
+    unfold @holds(saved)
+  }
+
   match @store {
     :packed(file) => file.label_id(shape)
     :unpacked(whole) => whole.shapes[shape].label
@@ -36,7 +79,25 @@ pub inline fn Index.label_id(self, shape: ShapeId) -> LabelId {
 }
 
 // The copies add up to less than the largest Int.
-pub fn Index.placements(edit self, shape: ShapeId) -> List<Placement> {
+pub fn Index.placements(edit self, shape: ShapeId) -> List<Placement> fails BadIndex | io.Error {
+  require shape <= @root()
+  claim never panics
+  claim @root() == (old self).root() and @names == old @names
+  claim if succeeds {
+    every child in result { child.shape < shape }
+  }
+
+  claim every saved: Saved {
+    if (old self).holds(saved) and io.holds(saved.name, saved.file) {
+      @holds(saved)
+        and not fails BadIndex
+        and if succeeds { result == saved.book.model.placements(shape) }
+    }
+  } by {
+    unfold (old self).holds(saved)
+    unfold @holds(saved)
+  }
+
   match edit @store {
     :packed(file) => file.placements(@names, shape)
     :unpacked(whole) => whole.shapes[shape].placements
@@ -44,15 +105,43 @@ pub fn Index.placements(edit self, shape: ShapeId) -> List<Placement> {
 }
 
 // How many items have each label. An item is a part or an assembly, and the shape is one of them.
-pub fn Index.totals(edit self, shape: ShapeId) -> List<Total> {
+pub fn Index.totals(edit self, shape: ShapeId) -> List<Total> fails BadIndex | io.Error {
+  require shape <= @root()
+  claim never panics
+  claim @root() == (old self).root() and @names == old @names
+  claim every saved: Saved {
+    if (old self).holds(saved) and io.holds(saved.name, saved.file) {
+      @holds(saved)
+        and not fails BadIndex
+        and if succeeds { saved.book.model.has_totals(shape, result) }
+    }
+  } by {
+    unfold (old self).holds(saved)
+    unfold @holds(saved)
+  }
+
   match edit @store {
-    :packed(file) => file.totals(shape)
+    :packed(file) => file.totals(@names, shape)
     :unpacked(whole) => whole.totals[shape]
   }
 }
 
 // How many of those items are selected.
-pub fn Index.weight(edit self, shape: ShapeId, selection: Selection) -> Count {
+pub fn Index.weight(edit self, shape: ShapeId, selection: Selection) -> Count
+    fails BadIndex | io.Error {
+  require shape <= @root()
+  claim @root() == (old self).root() and @names == old @names
+  claim every saved: Saved {
+    if (old self).holds(saved) and io.holds(saved.name, saved.file) {
+      @holds(saved)
+        and not fails BadIndex
+        and if succeeds { result == saved.book.model.count(shape, sort_of(selection)) }
+    }
+  } by {
+    unfold (old self).holds(saved)
+    unfold @holds(saved)
+  }
+
   match edit @store {
     :packed(file) => file.weight(@names, shape, selection)
     :unpacked(whole) => whole.totals[shape].sum(total => {

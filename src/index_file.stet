@@ -16,6 +16,7 @@ import ./index { Index }
 import ./old_file
 import ./packed { Packed }
 import ./source { Source, Window }
+import ./spec/saved { Saved, has_checksum }
 
 pub const magic = "PARTSIX"
 pub const version: u8 = 2
@@ -27,13 +28,27 @@ const checksum_size = 4
 const buffer_size = 32 * 1024
 
 // How many bytes each of the directory's numbers takes.
-pub fn entry_size(directory_start: Size) -> Size { (u64(directory_start).bit_width() + 7) / 8 }
+pub fn entry_size(directory_start: Size) -> Size {
+  claim result <= 8 and u64(directory_start).bit_width() <= 8 * result
 
-pub fn decode(take file: List<u8>) -> Index {
+  (u64(directory_start).bit_width() + 7) / 8
+}
+
+pub fn decode(take file: List<u8>) -> Index fails BadIndex | io.Error {
+  claim never panics
+  claim if succeeds and is_current(old file) { has_checksum(old file) }
+  claim every saved: Saved {
+    if saved.file == old file
+        and saved.book.is_in(saved.file)
+        and io.holds(saved.name, saved.file) {
+      not fails BadIndex and if succeeds { result.holds(saved) }
+    }
+  }
+
   if not is_current(file) { return Index.of(old_file.decode(file)) }
   if file.size < header_size + trailer_size { fail BadIndex.damaged }
   end = file.size - checksum_size
-  if crc.crc32c(0, file[..end]) != file.load_le32(end) { fail BadIndex.damaged }
+  if u64(crc.crc32c(0, file[..end])) != file[end..].load_le64_padded() { fail BadIndex.damaged }
   Packed.open(Source.in_memory(file))
 }
 
@@ -42,25 +57,82 @@ fn is_current(start: [u8]) -> Bool {
 }
 
 // Checks the whole file, and keeps it open to read from.
-pub fn open(path: Path, chunk_size: Size = buffer_size) -> Index {
+pub fn open(path: Path, chunk_size: Size = buffer_size) -> Index fails BadIndex | io.Error {
   require chunk_size >= header_size + trailer_size
+  claim never panics
+  claim never uses files except [files.read]
+  claim every saved: Saved {
+    if saved.name == path.display()
+        and saved.book.is_in(saved.file)
+        and io.holds(saved.name, saved.file) {
+      not fails BadIndex and if succeeds { result.holds(saved) }
+    }
+  }
 
   file = io.open(path)
-  stat = file.stat()
-  if stat.kind != :file or stat.size <= chunk_size { return decode(file.read_all()) }
+  size = if file.stat().kind == :file { file.size() } else { 0 }
+  if size <= chunk_size { return decode(file.read_all()) }
 
-  // The first piece is the short one, so that the buffer is left with as much of the directory as
-  // it can hold. That includes the checksum.
-  var window = Window(chunk_size), checksum: u32 = 0, at = 0
+  var window = Window(chunk_size)
   window.read(file, 0, header_size)
   if not is_current(window.bytes(0, header_size)) { return decode(file.read_all()) }
-  checked_end = stat.size - checksum_size
-  for end in (stat.size - 1) % chunk_size + 1..=stat.size by chunk_size {
+  check(file, Size.of(size) else fail BadIndex.damaged, chunk_size, edit window)
+  Packed.open(Source.of(file, window))
+}
+
+// The last piece is a whole one, so that the window is left with as much of the directory as it can
+// hold. That includes the checksum.
+fn check(file: io.File, size: Size, chunk_size: Size, edit window: Window)
+    fails BadIndex | io.Error {
+  proved require header_size + trailer_size <= chunk_size < size
+  claim never panics
+  claim if succeeds { window.end == size }
+  claim every contents: List<u8> {
+    if io.holds(file.name, contents) and size == contents.size {
+      (if succeeds { window.shows(contents) and has_checksum(contents) })
+        and (not has_checksum(contents) or not fails BadIndex)
+    }
+  }
+
+  last_start = size - chunk_size
+  var checksum: u32 = 0, at = 0
+  while at < last_start {
+    invariant 0 <= at <= last_start
+    invariant every contents: List<u8> {
+      if io.holds(file.name, contents) and size == contents.size {
+        checksum == crc.crc32c_of(0, contents[..at])
+      }
+    }
+
+    end = min(at + chunk_size, last_start)
     window.read(file, at, end)
-    checksum = crc.crc32c(checksum, window.bytes(at, min(end, checked_end)))
+    checksum = extended(checksum, window, at, end)
     at = end
   }
 
-  if window.bytes(checked_end, stat.size).load_le32(0) != checksum { fail BadIndex.damaged }
-  Packed.open(Source.of(file, window))
+  window.read(file, last_start, size)
+  checked_end = size - checksum_size
+  checksum = extended(checksum, window, last_start, checked_end)
+  if u64(checksum) != window.bytes(checked_end, size).load_le64_padded() { fail BadIndex.damaged }
+}
+
+inline fn extended(checksum: u32, window: Window, start: Size, end: Size) -> u32 {
+  proved require window.start <= start <= end <= window.end
+  claim never panics
+  claim every contents: List<u8> {
+    if window.shows(contents)
+        and end <= contents.size
+        and checksum == crc.crc32c_of(0, contents[..start]) {
+      result == crc.crc32c_of(0, contents[..end])
+    }
+  } by {
+    if end <= contents.size {
+      crc.register_after_split(~u32(0), 0x82f6_3b78, contents[..end], start, end - start)
+      crc.register_after_prefix(~u32(0), 0x82f6_3b78, contents[..end], start, start)
+      prove contents[..end][..start] == contents[..start]
+        and contents[..end][start..] == contents[start..end]
+    }
+  }
+
+  crc.crc32c(checksum, window.bytes(start, end))
 }

@@ -1,184 +1,260 @@
 // Writes an index file, one assembly at a time, and works out their totals as it goes.
 import crc
 import ./bases { Bases, Sketch, Variation }
-import ./bits { Reader, Writer }
-import ./catalog { Catalog, Run }
-import ./index_file { entry_size, magic, version }
+import ./bits { Writer }
+import ./catalog { Catalog }
+import ./index_file { entry_size }
+import ./ledger { Ledger, Measure, Written, parts_of }
 import ./names { Names }
+import ./patch { Patch }
 import ./record { Head, Totals }
-import ./shapes { LabelId, Placement, ShapeId }
-
-// An assembly that has been written. Its totals are read back from the file when they're needed.
-data Written { start: Size, label: LabelId, parts: Int, base: ShapeId? }
-
-// Adds up counts by label, and takes time only for the labels that are used.
-type Sums { counts: List<i128>, used: List<LabelId> = [] }
-
-inline fn Sums.add(edit self, label: LabelId, count: i128) {
-  if @counts[label] == 0 { @used.push(label) }
-  @counts[label] += count
-}
-
-// Starts again from zero.
-fn Sums.take_totals(edit self) -> Totals {
-  var totals = Totals {}
-  totals.labels.reserve(@used.size)
-  totals.counts.reserve(@used.size)
-  @used.sort()
-  for label in @used {
-    if @counts[label] == 0 { continue }
-    totals.labels.push(label)
-    totals.counts.push(Int(replace(edit @counts[label], 0)))
-  }
-
-  @used.clear()
-  totals
-}
+import ./shapes { LabelId, Placement, Shape, ShapeId }
+import ./spec/saved { Book, Record, entry, item_at }
+import ./spec/unfolded { Model, Sort }
+import ./tally { Tally }
 
 pub type IndexWriter {
-  names: Names,
-  file: List<u8>,
-  sums: Sums,
+  pub readonly ledger: Ledger,
+  tally: Tally,
   places: List<Size>,
-  written: List<Written> = [],
-  runs: List<Run> = [],
-  scratch: Totals = Totals {},
   bases: Bases = Bases(),
-
-  // How many times each record's totals are still to be added to the sums. When a patch swaps an
-  // assembly for a variation of it, the base's totals cancel out here, and are never unpacked.
-  factors: Map<ShapeId, i128> = Map(),
 }
+  claim @places.size == @ledger.label_count() and @tally.is_clear(@ledger.label_count())
+  claim every base, placements in @bases.offered { is_base(@ledger.book, base, placements) }
+
+spec fn is_base(book: Book, base: ShapeId, placements: [Placement]) -> Bool {
+  book.label_count() <= base < book.model.shapes.size
+    and book.record(base).head.base is none
+    and book.model.placements(base) == placements
+}
+
+pub spec fn IndexWriter.model(self) -> Model { @ledger.book.model }
 
 pub fn IndexWriter.new(take names: Names) -> IndexWriter {
-  size = names.labels.size
-  IndexWriter {
-    names,
-    file: concat([magic, [version]]),
-    sums: Sums { counts: List.filled(size, 0) },
-    places: List.filled(size, 0),
-  }
-}
+  claim result.model() == Model { names: old names, shapes: parts_of((old names).labels.size) }
 
-inline fn IndexWriter.label_count(self) -> Size { @places.size }
+  size = names.labels.size
+  IndexWriter { ledger: Ledger(names), tally: Tally(size), places: List.filled(size, 0) }
+}
 
 // Returns the assembly's id. What it places has to be in the file already, or be a part, whose id
 // is its label's. Its placements are in the order of numbering. The root is the last to be added.
 pub fn IndexWriter.add(edit self, label: LabelId, take placements: List<Placement>) -> ShapeId {
-  shape = @label_count() + @written.size
-  start = @file.size
+  claim result == (old self).model().shapes.size and @model().names == (old self).model().names
+  claim @model().shapes == (old self).model().shapes + [Shape { label, placements: old placements }]
+
+  id = @ledger.next_id()
+  shape: ProofOnly<Shape> = proof_only(Shape { label, placements })
+  measure = @ledger.measure(placements)
+  if @ledger.names.is_selected(label, :parts) { panic("an assembly has no material") }
+  if id >= 1 << 56 or measure.items == Int.max_value() { panic("a fold counts all its items") }
+
   sketch = Sketch.of(placements)
-  assemblies = placements.count(child => child.shape >= @label_count())
-  (bytes, written, label_count) = (@file[..], @written[..], @label_count())
-  variation = @bases.find(placements, assemblies, sketch, base => {
-    unpack(bytes[written[base - label_count].start..], base, label_count) catch _ {
-      panic("a record reads back")
+  variation = @find_variation(placements, measure.assemblies, sketch)
+  if variation is none { @bases.offer(id, placements, sketch) }
+  head = Head { base: variation?.base, parts: measure.parts }
+  Draft { bytes, record } = if variation is some(found) {
+    patched(@ledger, edit @tally, head, found, shape)
+  } else {
+    whole(@ledger, edit @tally, edit @places, head, placements, shape)
+  }
+
+  @ledger.append(bytes, label, head, measure.items, shape, record)
+  id
+}
+
+fn IndexWriter.find_variation(
+  edit self,
+  placements: [Placement],
+  assemblies: Size,
+  sketch: Sketch,
+) -> Variation? {
+  claim identical(@ledger, old @ledger)
+  claim if result is some(found) {
+    @bases.offered.get(found.base) is some(from) and found.turns(from, placements)
+  }
+
+  suggestion = try @bases.suggest(placements.size, assemblies, sketch)
+  if @bases.unpacked(suggestion.base) is none {
+    @bases.keep(suggestion.base, @ledger.unpack(suggestion.base))
+  }
+
+  @bases.vary(suggestion, placements)
+}
+
+// A record that's ready to be appended.
+data Draft { bytes: List<u8>, record: ProofOnly<Record> }
+
+spec fn Draft.is_for(self, book: Book, head: Head, shape: Shape) -> Bool {
+  @record.bytes == @bytes and @record.head == head and book.can_add(shape, @record)
+}
+
+spec fn is_measured(book: Book, head: Head, shape: Shape) -> Bool {
+  book.model.shapes.size < 1 << 56
+    and shape.label < book.label_count()
+    and not Sort.parts.has(book.model.names, shape.label)
+    and book.can_place(shape.placements)
+    and book.model.count_in(shape.placements, :everything) < Int.max_value()
+    and head.parts == book.model.count_in(shape.placements, :parts)
+}
+
+fn whole(
+  ledger: Ledger,
+  edit tally: Tally,
+  edit places: [Size],
+  head: Head,
+  take placements: List<Placement>,
+  shape: ProofOnly<Shape>,
+) -> Draft {
+  proved require places.size == ledger.label_count() and tally.is_clear(ledger.label_count())
+  proved require is_measured(ledger.book, head, shape)
+    and head.base is none
+    and placements == shape.placements
+  claim tally.is_clear(ledger.label_count()) and result.is_for(ledger.book, head, shape)
+
+  totals = tally.difference(ledger, placements, [])
+  prove every child in placements {
+    child.shape >= places.size or totals.labels.has(child.shape)
+  } by {
+    if child.shape < places.size {
+      record.sum_has_label(totals, ledger.names, child.shape)
+      unfolded.part_is_counted(ledger.book.model, placements, child)
     }
-  })
+  }
 
   var out = Writer()
-  head = if variation is some(found) {
-    @put_patch(edit out, shape, found)
-  } else {
-    @bases.offer(shape, placements.size, sketch)
-    @put_whole(edit out, shape, placements)
+  head.put(edit out, ledger.next_id())
+  totals.put(edit out)
+  coded = record.put_placements(edit out, placements, totals, edit places)
+  bytes = out.finish()
+  Draft { record: proof_only(Record { bytes, head, totals, coded, patch: Patch {} }), bytes }
+}
+
+fn patched(
+  ledger: Ledger,
+  edit tally: Tally,
+  head: Head,
+  variation: Variation,
+  shape: ProofOnly<Shape>,
+) -> Draft {
+  spec from = ledger.book.model.placements(variation.base)
+  proved require tally.is_clear(ledger.label_count()) and is_measured(ledger.book, head, shape)
+  proved require head.base == variation.base
+    and is_base(ledger.book, variation.base, from)
+    and variation.turns(from, shape.placements)
+  claim tally.is_clear(ledger.label_count()) and result.is_for(ledger.book, head, shape)
+
+  Variation { base, patch, removed } = variation
+  totals = tally.difference(ledger, patch.added, removed)
+  prove every sort: Sort {
+    totals.sum(ledger.names, sort)
+      == ledger.book.model.count_in(shape.placements, sort) - ledger.book.model.inside(base, sort)
+  } by {
+    unfold ledger.book.is_right_at(base)
+    unfolded.count_adds_up(ledger.book.model, base, sort)
+    unfolded.counts_balance(ledger.book.model, from, patch.added, shape.placements, removed, sort)
   }
 
-  @file.extend(out.finish())
-  @written.push(Written { start, label, parts: head.parts, base: head.base })
-  if @runs.last()?.label == label { @runs.pop() }
-  @runs.push(Run { label, end: shape + 1 })
-  shape
-}
-
-fn unpack(bytes: [u8], base: ShapeId, label_count: Size) -> List<Placement> {
-  var input = Reader(bytes), totals = Totals {}
-  _ = Head.read(edit input, base, label_count)
-  totals.read(edit input, label_count)
-  record.read_placements(edit input, totals)
-}
-
-fn IndexWriter.put_whole(
-  edit self,
-  edit out: Writer,
-  shape: ShapeId,
-  take placements: List<Placement>,
-) -> Head {
-  head = Head { base: none, parts: @tally(placements, 1) }
-  totals = @take_totals()
-  head.put(edit out, shape)
-  totals.put(edit out)
-  record.put_placements(edit out, placements, totals, edit @places)
-  head
-}
-
-fn IndexWriter.put_patch(
-  edit self,
-  edit out: Writer,
-  shape: ShapeId,
-  variation: Variation,
-) -> Head {
-  Variation { base, patch, removed } = variation
-  kept_parts = @written[base - @label_count()].parts - @tally(removed, -1)
-  head = Head { base, parts: kept_parts + @tally(patch.added, 1) }
-  totals = @take_totals()
-  head.put(edit out, shape)
+  var out = Writer()
+  head.put(edit out, ledger.next_id())
   totals.put(edit out)
   patch.put(edit out)
-  head
+  bytes = out.finish()
+  Draft { record: proof_only(Record { bytes, head, totals, coded: [], patch }), bytes }
 }
 
-// Adds all that the placements hold to the totals, or takes it away if the sign is negative.
-// Returns how many parts they hold.
-fn IndexWriter.tally(edit self, placements: [Placement], sign: Int) -> Int {
-  var parts = 0
-  for Placement { shape, copies, .. } in placements {
-    if shape < @label_count() {
-      @sums.add(shape, sign * copies)
-      parts += copies
-      continue
-    }
+pub fn IndexWriter.finish(self) -> List<u8> {
+  claim @ledger.book.is_in(result)
 
-    child = @written[shape - @label_count()]
-    @sums.add(child.label, sign * copies)
-    @factors.get_or_insert(shape, 0) += sign * copies
-    if child.base is some(base) { @factors.get_or_insert(base, 0) += sign * copies }
-    parts += copies * child.parts
-  }
+  spec book = @ledger.book
+  ledger = @ledger
+  directory_start = ledger.file.size
+  directory = directory_of(ledger.written, directory_start)
+  catalog = Catalog { names: ledger.names, runs: ledger.runs, directory_start }
+  encoded = catalog.encode()
+  if Catalog.decode(encoded) != catalog { panic("a catalog reads back") }
 
-  parts
-}
-
-fn IndexWriter.take_totals(edit self) -> Totals {
-  for shape, factor in @factors {
-    if factor == 0 { continue }
-    var input = Reader(@file[@written[shape - @label_count()].start..])
-    {
-      _ = Head.read(edit input, shape, @places.size)
-      @scratch.read(edit input, @places.size)
-    } catch _ {
-      panic("a record reads back")
-    }
-
-    for at, label in @scratch.labels { @sums.add(label, factor * @scratch.counts[at]) }
-  }
-
-  // Clearing a map takes time for all the room that it has, so a large one is dropped.
-  if @factors.size > 64 { @factors = Map() } else { @factors.clear() }
-  @sums.take_totals()
-}
-
-pub fn IndexWriter.finish(take self) -> List<u8> {
-  IndexWriter { names, file: records, written, runs, .. } = take self
-  var file = records
-  directory_start = file.size
-  width = entry_size(directory_start)
-  for assembly in written { file.extend(u64(assembly.start).le_bytes()[..width]) }
-  file.extend(u64(directory_start).le_bytes()[..width])
-
-  catalog_start = file.size
-  file.extend(Catalog { names, runs, directory_start }.encode())
-  file.put_le64(u64(catalog_start))
-  file.put_le32(crc.crc32c(0, file))
+  catalog_start = directory_start + directory.size
+  var file = concat([ledger.file, directory, encoded, low_bytes(catalog_start, 8)])
+  spec checked = file
+  file.extend(low_bytes(crc.crc32c(0, file), 4))
+  prove file[..file.size - 4] == checked
+  prove file[..directory_start] == ledger.file and file[directory_start..catalog_start] == directory
+  prove file[catalog_start..file.size - 12] == encoded
+  prove little_endian(file[file.size - 12..file.size - 4]) == catalog_start
+  proof has_directory(ledger, file, directory)
+  proof unfold book.is_in(file)
   file
+}
+
+// Where the record with this number starts, or where the last one ends.
+spec fn start_of(written: [Written], directory_start: Int, number: Int) -> Int {
+  written.get(number)?.start else directory_start
+}
+
+spec fn lists_starts(
+  directory: [u8],
+  written: [Written],
+  directory_start: Size,
+  count: Int,
+) -> Bool {
+  directory.size == count * entry_size(directory_start) and every number in 0..count {
+    item_at(directory, entry_size(directory_start), number)
+      == start_of(written, directory_start, number)
+  }
+}
+
+fn directory_of(written: [Written], directory_start: Size) -> List<u8> {
+  proved require every assembly in written { assembly.start <= directory_start }
+  claim lists_starts(result, written, directory_start, written.size + 1)
+
+  var directory = List<u8>()
+  width = entry_size(directory_start)
+  for number in 0..written.size + 1 {
+    invariant lists_starts(directory, written, directory_start, number)
+
+    spec before = directory
+    start = written.get(number)?.start else directory_start
+    directory.extend(low_bytes(start, width))
+    prove every earlier in 0..number {
+      item_at(directory, width, earlier) == item_at(before, width, earlier)
+    } by {
+      saved.item_stays(before, directory, width, earlier, number)
+    }
+
+    proof unfold item_at(directory, width, number)
+    prove directory[number * width..number * width + width] == directory[before.size..]
+  }
+
+  directory
+}
+
+// The lowest byte is first.
+inline fn low_bytes(value: Size, width: Size) -> List<u8> {
+  require width <= 8
+  proved require u64(value).bit_width() <= 8 * width
+  claim result.size == width and little_endian(result) == value by { cases width }
+
+  u64(value).le_bytes()[..width]
+}
+
+proof fn has_directory(ledger: Ledger, file: [u8], directory: [u8]) {
+  spec start = ledger.file.size
+
+  require start + directory.size <= file.size,
+    file[..start] == ledger.file,
+    file[start..start + directory.size] == directory
+  require lists_starts(directory, ledger.written, start, ledger.written.size + 1)
+
+  claim ledger.book.has_directory(file, start)
+
+  prove every number in 0..=ledger.written.size {
+    entry(file, start, number) == start_of(ledger.written, start, number)
+  } by {
+    saved.item_stays(directory, file[start..], entry_size(start), number, ledger.written.size + 1)
+  }
+
+  prove every assembly in ledger.written {
+    file[assembly.start..assembly.end] == ledger.file[assembly.start..assembly.end]
+  }
 }

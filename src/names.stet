@@ -10,7 +10,23 @@ pub data Coded { kind: KindId, material: MaterialId? }
 pub data Names { kinds: List<Text>, materials: List<Text>, labels: List<Coded> }
   where is_ascending(kinds) and is_ascending(materials)
 
+pub spec fn Names.is_in_order_of_kind(self) -> Bool {
+  every i in 0..@labels.size {
+    every j in 0..i { @labels[j].kind <= @labels[i].kind }
+  }
+}
+
+pub spec fn Coded.is_within(self, kind_count: Int, material_count: Int) -> Bool {
+  @kind < kind_count and (@material else -1) < material_count
+}
+
+pub spec fn Names.has_every_name(self) -> Bool {
+  every label in @labels { label.is_within(@kinds.size, @materials.size) }
+}
+
 pub fn is_ascending(names: [Text]) -> Bool {
+  claim result == every at in 1..names.size { names[at - 1] < names[at] }
+
   for at in 1..names.size {
     if names[at - 1] >= names[at] { return false }
   }
@@ -22,18 +38,51 @@ pub fn is_ascending(names: [Text]) -> Bool {
 pub type Selection = parts | kind(KindId)
 
 pub fn Names.of(labels: [Label]) -> Names {
-  kinds = Set.of(labels.map(label => label.kind).sorted())
-  materials = Set.of(labels.filter_map(label => label.material).sorted())
+  claim never panics
+  claim result.labels.size == labels.size
+    and every id, label in labels { result.spells(result.labels[id], label) }
+
+  kinds = distinct(labels.map(label => label.kind))
+  materials = distinct(labels.filter_map(label => label.material))
   coded = labels.map(label => Coded {
     kind: id_in(kinds, label.kind),
-    material: label.material.map(material => id_in(materials, material)),
+    material: if label.material is some(material) { id_in(materials, material) } else { none },
   })
 
-  Names { kinds: kinds.into_list(), materials: materials.into_list(), labels: coded }
+  Names { kinds, materials, labels: coded }
 }
 
-fn id_in(names: Set<Text>, name: Str) -> Size {
-  names.position(name) else panic("the set was made from the same labels")
+pub spec fn Names.spells(self, coded: Coded, label: Label) -> Bool {
+  @kinds.get(coded.kind) == label.kind
+    and if coded.material is some(id) {
+      id < @materials.size and label.material == @materials[id]
+    } else {
+      label.material is none
+    }
+}
+
+spec fn are_in_order(names: [Text]) -> Bool {
+  every i in 0..names.size {
+    every j in 0..i { names[j] < names[i] }
+  }
+}
+
+// Returns each name once, in order.
+fn distinct(take names: List<Text>) -> List<Text> {
+  claim never panics
+  claim are_in_order(result) and every name in old names { result.has(name) }
+
+  var kept = names
+  kept.sort()
+  kept.dedup()
+  kept
+}
+
+fn id_in(names: [Text], name: Str) -> Size {
+  claim never panics
+  claim if are_in_order(names) and names.has(name) { result < names.size and names[result] == name }
+
+  names.partition_point(other => other < name)
 }
 
 pub fn Names.label(self, id: LabelId) -> Label {

@@ -18,7 +18,7 @@ fn forged(shape: ShapeId, copies: model.Quantity, tiles: Int, base: ShapeId? = n
   Head { base, parts: tiles.abs() }.put(edit out, root)
   totals.put(edit out)
   placement = Placement { offset: Offset { x: 0, y: 0, z: 0 }, shape, copies }
-  record.put_placements(edit out, [placement], totals, edit places)
+  _ = record.put_placements(edit out, [placement], totals, edit places)
 
   var file = concat([index_file.magic, [index_file.version], out.finish()])
   directory_start = file.size

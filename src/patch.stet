@@ -4,6 +4,7 @@ import ./bits { Reader, Writer }
 import ./model { Offset }
 import ./packing
 import ./shapes { Placement }
+import ./spec/codes
 
 pub data Patch {
   removed: List<Size> = [],  // The slots of the old list that are left out, in order.
@@ -140,14 +141,42 @@ pub fn Patch.applied_to(self, from: [Placement]) -> List<Placement>? {
 
 // A patch is packed as the added placements, the gaps between their slots, and then the number of
 // removed slots and the gaps between those.
+pub spec fn after_patch(bytes: [u8], at: Int, patch: Patch) -> Int? {
+  opaque
+
+  if patch.added_slots.size != patch.added.size { return none }
+  added_end = try packing.after_placements(bytes, at, patch.added)
+  slots_end = try codes.after_column(bytes, added_end, codes.gaps(patch.added_slots, -1))
+  counted = try codes.after_natural(bytes, slots_end, 1, patch.removed.size)
+  end = try codes.after_column(bytes, counted, codes.gaps(patch.removed, -1))
+  if end <= 8 * bytes.size { end } else { none }
+}
+
 pub fn Patch.put(self, edit out: Writer) {
+  proved require @added_slots.size == @added.size
+  claim every piece: List<u8> {
+    if out.begins(piece) {
+      (old out).begins(piece) and after_patch(piece, (old out).position(), self) == out.position()
+    }
+  }
+
   packing.put(edit out, @added)
-  put_slots(edit out, @added_slots)
+  out.gaps(@added_slots, -1)
   out.natural(@removed.size, 1)
-  put_slots(edit out, @removed)
+  out.gaps(@removed, -1)
 }
 
 pub fn Patch.read(edit input: Reader) -> Patch {
+  claim never panics
+  claim input.bytes == old input.bytes
+  claim every wanted: Patch {
+    if after_patch(input.bytes, old input.position, wanted) is not none {
+      succeeds and result == wanted
+    }
+  } by {
+    unfold after_patch(input.bytes, old input.position, wanted)
+  }
+
   added = packing.read(edit input)
   added_slots = read_slots(edit input, added.size)
   removals = input.column_size(1)
@@ -156,20 +185,30 @@ pub fn Patch.read(edit input: Reader) -> Patch {
   Patch { removed, added, added_slots }
 }
 
-fn put_slots(edit out: Writer, slots: [Size]) {
-  out.column(List.filled_by(slots.size, at => if at == 0 {
-    slots[0]
-  } else {
-    slots[at] - slots[at - 1] - 1
-  }))
-}
-
 fn read_slots(edit input: Reader, size: Size) -> List<Size> {
-  var gaps = List.filled(size, 0), slot = -1
+  claim never panics
+  claim input.bytes == old input.bytes
+  claim every wanted: List<Size> {
+    if wanted.size == size
+        and codes.after_column(input.bytes, old input.position, codes.gaps(wanted, -1))
+          is some(end) {
+      succeeds and result == wanted and input.position == end
+    }
+  }
+
+  var gaps = List.filled(size, 0), slots = List<Size>.filled(size, 0), slot = -1
   input.column(edit gaps)
-  gaps.map(gap => {
-    found = Size.of(i128(slot) + gap + 1) else fail BadIndex.damaged
-    slot = found
-    found
-  })
+  for at, gap in gaps {
+    invariant slots.size == size and slot == if at == 0 { -1 } else { slots[at - 1] }
+    invariant every wanted: List<Size> {
+      if gaps == codes.gaps(wanted, -1) {
+        every done in 0..at { slots[done] == wanted[done] }
+      }
+    }
+
+    slots[at] = Size.of(i128(slot) + gap + 1) else fail BadIndex.damaged
+    slot = slots[at]
+  }
+
+  slots
 }

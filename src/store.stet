@@ -1,12 +1,12 @@
 // The distinct shapes of a model that's being folded, packed as they come. Their ids depend on the
 // order of the listing, until canonical.stet gives them new ones.
-import ./bases { Bases, Sketch }
+import ./bases { Bases, Sketch, Variation }
 import ./bits { Reader, Writer }
 import ./hashing
 import ./model { Label }
 import ./packing
-import ./patch { Patch }
-import ./shapes { LabelId, Placement, ShapeId }
+import ./patch { Patch, after_patch }
+import ./shapes { LabelId, Placement, Shape, ShapeId }
 
 // A part's id is twice its label's, and an assembly's is one more than twice its number.
 pub inline fn part_id(label: LabelId) -> ShapeId { 2 * label }
@@ -16,8 +16,9 @@ pub inline fn number_of(shape: ShapeId) -> Size { shape >> 1 }
 
 pub data Assembly {
   label: LabelId,
-  height: Size,      // How many levels it has below it.
-  start: Size,       // Where it's packed.
+  height: Size,  // How many levels it has below it.
+  start: Size,   // Where it's packed.
+  end: Size,
   nested_end: Size,  // Where its entries in `nested` end.
   base: ShapeId?,
   has_ties: Bool,  // Whether it places two assemblies at one offset.
@@ -30,11 +31,59 @@ pub type Store {
   packed: List<u8> = [],
   by_hash: Map<u64, ShapeId> = Map(),  // If a hash is taken, the next one that's free is used.
   bases: Bases = Bases(),
+  pub readonly shapes: ProofOnly<List<Shape>> = proof_only([]),  // What each assembly was given as.
+  patches: ProofOnly<List<Patch>> = proof_only([]),
+}
+  claim @shapes.size == @assemblies.size == @patches.size
+  claim every number, assembly in @assemblies {
+    assembly.label == @shapes[number].label
+      and assembly.start <= assembly.end <= @packed.size
+      and spells(
+        @packed[assembly.start..assembly.end],
+        @shapes[number],
+        assembly.base,
+        @patches[number],
+        @bases.offered,
+      )
+  }
+
+  claim every base, placements in @bases.offered {
+    not is_part(base)
+      and number_of(base) < @assemblies.size
+      and @assemblies[number_of(base)].base is none
+      and @shapes[number_of(base)].placements == placements
+  }
+
+  claim every _, shape in @by_hash { not is_part(shape) and number_of(shape) < @assemblies.size }
+
+spec fn spells(
+  bytes: [u8],
+  shape: Shape,
+  base: ShapeId?,
+  patch: Patch,
+  offered: SpecMap<ShapeId, List<Placement>>,
+) -> Bool {
+  id = base else return packing.after_placements(bytes, 0, shape.placements) is not none
+  after_patch(bytes, 0, patch) is not none
+    and offered.get(id) is some(from)
+    and patch.turns(from, shape.placements)
 }
 
-pub fn Store.new() -> Store { Store {} }
+// What the id stands for, if it's an assembly's.
+pub spec fn Store.shape(self, id: ShapeId) -> Shape? {
+  if is_part(id) { none } else { @shapes.get(number_of(id)) }
+}
+
+pub fn Store.new() -> Store {
+  claim result.shapes.is_empty()
+
+  Store {}
+}
 
 pub fn Store.label_id(edit self, take label: Label) -> LabelId {
+  claim @labels.keys().get(result) == old label
+  claim (old @labels).keys().is_prefix_of(@labels.keys()) and @shapes == old @shapes
+
   if @labels.position(label) is some(id) { return id }
   @labels.add(label)
   @labels.size - 1
@@ -43,6 +92,10 @@ pub fn Store.label_id(edit self, take label: Label) -> LabelId {
 // Returns the id of the assembly with this label and these placements, and adds it first if it's
 // new. They're sorted by offset and shape. Whole lists are compared, and not just their hashes.
 pub fn Store.intern(edit self, label: LabelId, placements: [Placement]) -> ShapeId {
+  // The id stands for exactly this assembly, and every earlier id keeps its meaning.
+  claim @shape(result) is some(found) and found.label == label and found.placements == placements
+  claim (old @shapes).is_prefix_of(@shapes) and identical(@labels, old @labels)
+
   sketch = Sketch.of(placements)
   @intern_sketched(label, placements, sketch)
 }
@@ -53,6 +106,9 @@ fn Store.intern_sketched(
   placements: [Placement],
   sketch: Sketch,
 ) -> ShapeId {
+  claim @shape(result) is some(found) and found.label == label and found.placements == placements
+  claim (old @shapes).is_prefix_of(@shapes) and identical(@labels, old @labels)
+
   var hash = hashing.mix(sketch.hash, u64(label))
   while @by_hash.get(hash) is some(known) {
     if @assemblies[number_of(known)].label == label and @placements(known) == placements {
@@ -63,62 +119,129 @@ fn Store.intern_sketched(
   }
 
   shape = assembly_id(@assemblies.size)
+  @add(label, placements, sketch)
   @by_hash[hash] = shape
-  @add(shape, label, placements, sketch)
   shape
 }
 
-fn Store.add(edit self, shape: ShapeId, label: LabelId, placements: [Placement], sketch: Sketch) {
-  var height = min(placements.size, 1), has_ties = false, last_nested: Size? = none
+fn Store.add(edit self, label: LabelId, placements: [Placement], sketch: Sketch) {
+  claim @shapes.size == (old @shapes).size + 1
+    and (old @shapes).is_prefix_of(@shapes)
+    and identical(@labels, old @labels)
+  claim @shapes[@shapes.size - 1].label == label
+    and @shapes[@shapes.size - 1].placements == placements
+
   nested_start = @nested.size
-  for slot, child in placements {
-    if is_part(child.shape) { continue }
-    height = max(height, @assemblies[number_of(child.shape)].height + 1)
-    if last_nested is some(last) and placements[last].offset == child.offset { has_ties = true }
-    last_nested = slot
-    @nested.push(child.shape)
+  (height, has_ties) = note_nested(placements, @assemblies, edit @nested)
+  variation = @find_variation(placements, @nested.size - nested_start, sketch)
+  bytes = pack(placements, variation)
+  if variation is none {
+    @bases.offer(assembly_id(@assemblies.size), placements, sketch)
   }
 
   start = @packed.size
-  (bytes, assemblies) = (@packed[..], @assemblies[..])
-  variation = @bases.find(placements, @nested.size - nested_start, sketch, base => {
-    unpack_whole(bytes[assemblies[number_of(base)].start..])
+  spec before = @packed
+  @packed.extend(bytes)
+  prove every assembly in @assemblies {
+    @packed[assembly.start..assembly.end] == before[assembly.start..assembly.end]
+  }
+
+  prove @packed[start..@packed.size] == bytes
+  @assemblies.push(Assembly {
+    label,
+    height,
+    start,
+    end: @packed.size,
+    nested_end: @nested.size,
+    base: variation?.base,
+    has_ties,
   })
+
+  @shapes = proof_only(@shapes + [Shape { label, placements }])
+  @patches = proof_only(@patches + [variation?.patch else Patch {}])
+}
+
+// Lists the assemblies among the placements. Returns the height, and whether there are ties.
+inline fn note_nested(
+  placements: [Placement],
+  assemblies: [Assembly],
+  edit nested: List<ShapeId>,
+) -> (Size, Bool) {
+  var height = min(placements.size, 1), has_ties = false, last_nested: Size? = none
+  for slot, child in placements {
+    if is_part(child.shape) { continue }
+    height = max(height, assemblies[number_of(child.shape)].height + 1)
+    if last_nested is some(last) and placements[last].offset == child.offset { has_ties = true }
+    last_nested = slot
+    nested.push(child.shape)
+  }
+
+  (height, has_ties)
+}
+
+fn Store.find_variation(
+  edit self,
+  placements: [Placement],
+  assemblies: Size,
+  sketch: Sketch,
+) -> Variation? {
+  claim @shapes == old @shapes and identical(@labels, old @labels)
+  claim if result is some(found) {
+    @bases.offered.get(found.base) is some(from) and found.patch.turns(from, placements)
+  }
+
+  suggestion = try @bases.suggest(placements.size, assemblies, sketch)
+  if @bases.unpacked(suggestion.base) is none {
+    @bases.keep(suggestion.base, @unpack_whole(suggestion.base))
+  }
+
+  @bases.vary(suggestion, placements)
+}
+
+fn pack(placements: [Placement], variation: Variation?) -> List<u8> {
+  proved require if variation is some(found) {
+    found.patch.added_slots.size == found.patch.added.size
+  }
+
+  claim if variation is some(found) {
+    after_patch(result, 0, found.patch) is not none
+  } else {
+    packing.after_placements(result, 0, placements) is not none
+  }
 
   var out = Writer()
   if variation is some(found) {
     found.patch.put(edit out)
   } else {
-    @bases.offer(shape, placements.size, sketch)
     packing.put(edit out, placements)
   }
 
-  @packed.extend(out.finish())
-  @assemblies.push(Assembly {
-    label,
-    height,
-    start,
-    nested_end: @nested.size,
-    base: variation?.base,
-    has_ties,
-  })
+  out.finish()
 }
 
-fn unpack_whole(bytes: [u8]) -> List<Placement> {
-  var input = Reader(bytes)
+fn Store.unpack_whole(self, shape: ShapeId) -> List<Placement> {
+  proved require number_of(shape) < @assemblies.size and @assemblies[number_of(shape)].base is none
+  claim never panics
+  claim result == @shapes[number_of(shape)].placements
+
+  assembly = @assemblies[number_of(shape)]
+  var input = Reader(@packed[assembly.start..assembly.end])
   packing.read(edit input) catch _ { panic("placements read back") }
 }
 
 pub fn Store.placements(self, shape: ShapeId) -> List<Placement> {
+  require number_of(shape) < @assemblies.size
+  claim never panics
+  claim result == @shapes[number_of(shape)].placements
+
   assembly = @assemblies[number_of(shape)]
-  bytes = @packed[assembly.start..]
-  base = assembly.base else return unpack_whole(bytes)
-  var input = Reader(bytes)
+  base = assembly.base else return @unpack_whole(shape)
+  var input = Reader(@packed[assembly.start..assembly.end])
   patch = Patch.read(edit input) catch _ { panic("a patch reads back") }
   patched = if @bases.unpacked(base) is some(kept) {
     patch.applied_to(kept)
   } else {
-    patch.applied_to(@placements(base))
+    patch.applied_to(@unpack_whole(base))
   }
 
   patched else panic("a patch fits its base")
@@ -132,6 +255,8 @@ pub fn Store.nested_in(self, number: Size) -> [ShapeId] {
 
 // Frees what's only needed for adding shapes.
 pub fn Store.stop_adding(edit self) {
+  claim @shapes == old @shapes and identical(@labels, old @labels)
+
   @by_hash = Map()
   @bases.forget_offers()
 }

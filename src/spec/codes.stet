@@ -97,6 +97,19 @@ pub spec fn after_column(bytes: [u8], at: Int, values: [Int]) -> Int? {
   after_blocks(bytes, Frame { low: 0, width: 0, at }, values, 0)
 }
 
+// How many numbers are skipped before each value, counting on from `start`.
+pub spec fn gaps(values: [Int], start: Int) -> [Int] {
+  opaque
+
+  claim result.size == values.size
+  claim every at in 0..values.size {
+    result[at] == values[at] - (if at == 0 { start } else { values[at - 1] }) - 1
+  }
+
+  range_list(0, values.size)
+    .map(at => values[at] - (if at == 0 { start } else { values.get(at - 1) else 0 }) - 1)
+}
+
 // The values from `done` up to `end`, as one number each.
 pub spec fn after_naturals(
   bytes: [u8],
