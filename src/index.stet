@@ -14,8 +14,10 @@ import ./unpacked { Unpacked }
 type Store = packed(Packed) | unpacked(Unpacked)
 
 pub type Index { pub readonly names: Names, store: Store }
-  claim if @store is :packed(file) {
-    file.label_count == @names.labels.size and @names.is_in_order_of_kind()
+  claim @names.has_every_name()
+  claim match @store {
+    :packed(file) => file.label_count == @names.labels.size and @names.is_in_order_of_kind()
+    :unpacked(whole) => whole.labels.size == @names.labels.size
   }
 
 // Whether this is an index of the saved model. The claims below say that it then gives that model's
@@ -49,7 +51,9 @@ pub fn Index.of(take whole: Unpacked) -> Index {
 }
 
 pub fn Index.of_packed(take names: Names, take file: Packed) -> Index {
-  proved require file.label_count == names.labels.size and names.is_in_order_of_kind()
+  proved require file.label_count == names.labels.size
+    and names.is_in_order_of_kind()
+    and names.has_every_name()
   claim every saved: Saved {
     if (old file).holds(saved) and old names == saved.book.model.names { result.holds(saved) }
   }
@@ -66,6 +70,9 @@ pub fn Index.root(self) -> ShapeId {
 }
 
 pub inline fn Index.label_id(self, shape: ShapeId) -> LabelId {
+  require shape <= @root()
+  claim never panics
+  claim result < @names.labels.size
   claim every saved: Saved {
     if @holds(saved) { result == saved.book.model.label(shape) }
   } by {
@@ -78,15 +85,17 @@ pub inline fn Index.label_id(self, shape: ShapeId) -> LabelId {
   }
 }
 
-// The copies add up to less than the largest Int.
+// No shape holds itself, whatever the file says, and the copies can be added up.
+pub spec fn are_inside(placements: [Placement], shape: Int) -> Bool {
+  placements.sum(child => child.copies) < Int.max_value()
+    and every child in placements { child.shape < shape }
+}
+
 pub fn Index.placements(edit self, shape: ShapeId) -> List<Placement> fails BadIndex | io.Error {
   require shape <= @root()
   claim never panics
   claim @root() == (old self).root() and @names == old @names
-  claim if succeeds {
-    every child in result { child.shape < shape }
-  }
-
+  claim if succeeds { are_inside(result, shape) }
   claim every saved: Saved {
     if (old self).holds(saved) and io.holds(saved.name, saved.file) {
       @holds(saved)
@@ -130,6 +139,7 @@ pub fn Index.totals(edit self, shape: ShapeId) -> List<Total> fails BadIndex | i
 pub fn Index.weight(edit self, shape: ShapeId, selection: Selection) -> Count
     fails BadIndex | io.Error {
   require shape <= @root()
+  claim never panics
   claim @root() == (old self).root() and @names == old @names
   claim every saved: Saved {
     if (old self).holds(saved) and io.holds(saved.name, saved.file) {
@@ -140,21 +150,57 @@ pub fn Index.weight(edit self, shape: ShapeId, selection: Selection) -> Count
   } by {
     unfold (old self).holds(saved)
     unfold @holds(saved)
+    unfolded.count_is_bounded(saved.book.model, shape, sort_of(selection))
+    prove if (old self).holds(saved) { saved.book.model.is_sound_at(shape) }
   }
 
   match edit @store {
     :packed(file) => file.weight(@names, shape, selection)
-    :unpacked(whole) => whole.totals[shape].sum(total => {
-      Int(@names.is_selected(total.label, selection)) * total.count
-    })
+    :unpacked(whole) => selected_in(whole.totals[shape], @names, selection)
   }
 }
 
-pub fn Index.kind_id(self, shape: ShapeId) -> KindId { @names.labels[@label_id(shape)].kind }
+fn selected_in(totals: [Total], names: Names, selection: Selection) -> Count {
+  proved require every total in totals { total.label < names.labels.size }
+  claim never panics
+  claim if succeeds { result == sort_of(selection).sum(names, totals) }
+  claim succeeds or sort_of(selection).sum(names, totals) > Int.max_value()
+
+  var sum: Count = 0
+  for at, total in totals {
+    invariant sum == sort_of(selection).sum(names, totals[..at])
+
+    if names.is_selected(total.label, selection) { sum = add_counts(sum, total.count) }
+  }
+
+  sum
+}
+
+pub fn Index.kind_id(self, shape: ShapeId) -> KindId {
+  require shape <= @root()
+  claim never panics
+  claim result < @names.kinds.size
+  claim every saved: Saved {
+    if @holds(saved) {
+      @names.labels.get(saved.book.model.label(shape))?.kind == result
+    }
+  }
+
+  @names.labels[@label_id(shape)].kind
+}
+
 pub fn Index.kind(self, shape: ShapeId) -> Str { @names.kinds[@kind_id(shape)] }
 pub fn Index.is_part(self, shape: ShapeId) -> Bool { @is_selected(shape, :parts) }
 
 pub fn Index.is_selected(self, shape: ShapeId, selection: Selection) -> Bool {
+  require shape <= @root()
+  claim never panics
+  claim every saved: Saved {
+    if @holds(saved) {
+      Int(result) == saved.book.model.own(shape, sort_of(selection))
+    }
+  }
+
   @names.is_selected(@label_id(shape), selection)
 }
 

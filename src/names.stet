@@ -39,7 +39,8 @@ pub type Selection = parts | kind(KindId)
 
 pub fn Names.of(labels: [Label]) -> Names {
   claim never panics
-  claim result.labels.size == labels.size
+  claim result.has_every_name()
+    and result.labels.size == labels.size
     and every id, label in labels { result.spells(result.labels[id], label) }
 
   kinds = distinct(labels.map(label => label.kind))
@@ -61,7 +62,7 @@ pub spec fn Names.spells(self, coded: Coded, label: Label) -> Bool {
     }
 }
 
-spec fn are_in_order(names: [Text]) -> Bool {
+pub spec fn are_in_order(names: [Text]) -> Bool {
   every i in 0..names.size {
     every j in 0..i { names[j] < names[i] }
   }
@@ -92,8 +93,26 @@ pub fn Names.label(self, id: LabelId) -> Label {
 
 // A kind that the model doesn't have gets an id that no label has.
 pub fn Names.kind_id(self, kind: Str) -> KindId {
+  claim never panics
+  claim result == @id_of(kind)
+
+  proof are_ascending(@kinds)
   id = @kinds.partition_point(other => other < kind)
   if id < @kinds.size and @kinds[id] == kind { id } else { @kinds.size }
+}
+
+pub spec fn Names.id_of(self, kind: Str) -> KindId { @kinds.find(kind) else @kinds.size }
+
+pub proof fn are_ascending(names: [Text]) {
+  require every at in 1..names.size { names[at - 1] < names[at] }
+  claim are_in_order(names)
+}
+
+pub proof fn has_id(names: Names, kind: KindId) {
+  require kind < names.kinds.size
+  claim names.id_of(names.kinds[kind]) == kind
+
+  are_ascending(names.kinds)
 }
 
 // With no kind, this selects all the parts.

@@ -4,7 +4,7 @@ import io
 import ./bad_index { BadIndex }
 import ./bits { Reader }
 import ./catalog { Catalog, Run }
-import ./index { Index }
+import ./index { Index, are_inside }
 import ./index_file { entry_size, header_size, trailer_size }
 import ./names { KindId, Names, Selection }
 import ./patch { Patch }
@@ -188,10 +188,7 @@ pub fn Packed.placements(edit self, names: Names, shape: ShapeId) -> List<Placem
   claim @keeps_layout(old self)
 
   // Whatever the file holds, no walk down it goes on forever.
-  claim if succeeds {
-    every child in result { child.shape < shape }
-  }
-
+  claim if succeeds { are_inside(result, shape) }
   claim every saved: Saved {
     if (old self).holds(saved)
         and names == saved.book.model.names
@@ -211,8 +208,8 @@ pub fn Packed.placements(edit self, names: Names, shape: ShapeId) -> List<Placem
 }
 
 spec fn are_placeable(placements: [Placement], names: Names, shape: Int) -> Bool {
-  placements.sum(child => child.copies) < Int.max_value() and every child in placements {
-    child.shape < shape and (child.shape >= names.labels.size or Sort.parts.has(names, child.shape))
+  are_inside(placements, shape) and every child in placements {
+    child.shape >= names.labels.size or Sort.parts.has(names, child.shape)
   }
 }
 

@@ -1,8 +1,13 @@
 // The path from the top of a model to an item, such as floor:12/apartment:3/door:2.
-import ./index { Index }
+import io
+import ./bad_index { BadIndex }
+import ./index { Index, are_inside }
 import ./model { Offset, Quantity }
-import ./ranking { Spot }
+import ./names { KindId }
+import ./ranking { Count, Spot }
 import ./shapes { Placement, ShapeId }
+import ./spec/saved { Saved }
+import ./spec/unfolded { Place }
 
 // The child of this kind with this ordinal, counting from 1 in the order of the placements.
 pub data Step { kind: Text, ordinal: Quantity }
@@ -21,6 +26,19 @@ pub fn Position.plus(self, offset: Offset) -> Position {
 }
 
 pub data Item { shape: ShapeId, position: Position }
+
+pub spec fn Item.is_at(self, place: Place) -> Bool {
+  @shape == place.shape and place.is_at(@position)
+}
+
+// Each step down from the root adds one offset, so a position can't overflow.
+pub spec fn Item.is_within(self, root: ShapeId) -> Bool {
+  reach = (root - @shape) * (1 << 63)
+  @shape <= root
+    and -reach <= @position.z <= reach
+    and -reach <= @position.y <= reach
+    and -reach <= @position.x <= reach
+}
 
 pub fn Item.child(self, placement: Placement) -> Item {
   Item { shape: placement.shape, position: @position.plus(placement.offset) }
@@ -43,40 +61,121 @@ pub fn parse(text: Str) -> List<Step>? {
 
 pub fn text(path: [Step]) -> Text { path.map(step => "{step.kind}:{step.ordinal}").join("/") }
 
-// Whether the step is the name of the child that's in the spot.
-pub spec fn Step.names(self, index: Index, placements: [Placement], spot: Spot) -> Bool {
-  spot.is_in(placements)
-    and index.kind_id(placements[spot.slot].shape) == index.names.kind_id(@kind)
-    and ranking.before(placements, spot, shape => {
-      Int(index.kind_id(shape) == index.names.kind_id(@kind))
-    }) + 1 == @ordinal
-}
-
 // Finds the child that the step names.
 pub fn follow(index: Index, placements: [Placement], step: Step) -> Spot? {
-  claim every spot: Spot { (result == spot) == step.names(index, placements, spot) }
+  proved require are_inside(placements, index.root())
+  claim never panics
+  claim if result is some(spot) { spot.is_in(placements) }
+  claim every saved: Saved {
+    if index.holds(saved) {
+      result == saved.book.model.find(placements, step, placements.size)
+    }
+  } by {
+    if index.holds(saved) and result is some(spot) {
+      unfolded.is_found(saved.book.model, placements, spot, step, placements.size)
+    }
+  }
 
-  kind = index.names.kind_id(step.kind)
-  ranking.find(placements, step.ordinal - 1, shape => Int(index.kind_id(shape) == kind))?.spot
+  find_nth(index, placements, index.names.kind_id(step.kind), step.ordinal - 1)
+}
+
+inline fn find_nth(index: Index, placements: [Placement], kind: KindId, earlier: Count) -> Spot? {
+  proved require are_inside(placements, index.root())
+  claim never panics
+  claim if result is some(spot) { spot.is_in(placements) }
+  claim every saved: Saved {
+    if index.holds(saved) {
+      if result is some(spot) {
+        saved.book.model.is_nth(placements, spot, kind, earlier)
+      } else {
+        saved.book.model.siblings(placements, kind) <= earlier
+      }
+    }
+  }
+
+  var rest = earlier
+  for slot, child in placements {
+    invariant rest >= 0
+    invariant every saved: Saved {
+      if index.holds(saved) {
+        rest + saved.book.model.siblings(placements[..slot], kind) == earlier
+      }
+    }
+
+    if index.kind_id(child.shape) != kind { continue }
+    if rest < child.copies { return Spot { slot, nth: rest } }
+    rest -= child.copies
+  }
+
+  none
 }
 
 // Names the child that's in the spot.
 pub fn step_to(index: Index, placements: [Placement], spot: Spot) -> Step {
-  claim result.names(index, placements, spot)
+  proved require are_inside(placements, index.root()) and spot.is_in(placements)
+  claim never panics
+  claim every saved: Saved {
+    if index.holds(saved) {
+      saved.book.model.find(placements, result, placements.size) == spot
+    }
+  } by {
+    if index.holds(saved) {
+      unfolded.is_found(saved.book.model, placements, spot, result, placements.size)
+    }
+  }
 
   kind = index.kind_id(placements[spot.slot].shape)
-  earlier = ranking.rank(placements, spot, shape => Int(index.kind_id(shape) == kind))
-  Step { kind: index.names.kinds[kind], ordinal: earlier + 1 }
+  var earlier = 0
+  for slot, child in placements[..spot.slot] {
+    invariant 0 <= earlier <= placements[..slot].sum(other => other.copies)
+    invariant every saved: Saved {
+      if index.holds(saved) {
+        earlier == saved.book.model.siblings(placements[..slot], kind)
+      }
+    }
+
+    prove placements[..slot + 1].sum(other => other.copies) < Int.max_value()
+    if index.kind_id(child.shape) == kind { earlier += child.copies }
+  }
+
+  prove placements[..spot.slot + 1].sum(other => other.copies) < Int.max_value()
+  proof names.has_id(index.names, kind)
+  Step { kind: index.names.kinds[kind], ordinal: earlier + spot.nth + 1 }
 }
 
 // The empty path leads to the root.
-pub fn resolve(edit index: Index, path: [Step]) -> Item {
+pub fn resolve(edit index: Index, path: [Step]) -> Item fails NoSuchItem | BadIndex | io.Error {
+  claim never panics
+  claim if succeeds { result.shape <= index.root() }
+  claim every saved: Saved {
+    if (old index).holds(saved) and io.holds(saved.name, saved.file) {
+      index.holds(saved)
+        and not fails BadIndex
+        and if saved.book.model.walk(path, :parts) is some(place) {
+          not fails NoSuchItem and if succeeds { result.is_at(place) }
+        } else {
+          fails
+        }
+    }
+  }
+
   var item = Item { shape: index.root(), position: Position {} }
   for depth, step in path {
+    invariant item.is_within(index.root())
+    invariant every saved: Saved {
+      if (old index).holds(saved) and io.holds(saved.name, saved.file) {
+        index.holds(saved)
+          and saved.book.model.walk(path[..depth], :parts) is some(place)
+          and item.is_at(place)
+      }
+    }
+
     placements = index.placements(item.shape)
+    proof unfolded.steps_on(path, depth, :parts)
     spot = follow(index, placements, step) else fail NoSuchItem { path: path[..depth + 1] }
     item = item.child(placements[spot.slot])
   }
 
+  prove path[..path.size] == path
   item
 }

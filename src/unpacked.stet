@@ -11,6 +11,12 @@ pub type Unpacked {
   pub readonly totals: List<List<Total>>,
 } where shapes.size > 0 and totals.size == shapes.size
   claim every shape in @shapes { shape.label < @labels.size }
+  claim every shape in @shapes {
+    shape.placements.sum(child => child.copies) < Int.max_value()
+  }
+  claim every own in @totals {
+    every total in own { total.label < @labels.size }
+  }
 
   // Each step of a path leads to an earlier shape, so no walk down a model goes on forever.
   claim every id, shape in @shapes {
@@ -28,12 +34,23 @@ pub fn Unpacked.restore(take folded: Folded, take totals: List<List<Total>>) -> 
 
   var sizes = List<Int>()
   for id, shape in shapes {
+    invariant sizes.size == id and every size in sizes { size >= 1 }
+    invariant every done in 0..id {
+      shapes[done].label < labels.size
+        and shapes[done].placements.sum(child => child.copies) < Int.max_value()
+        and (every child in shapes[done].placements { child.shape < done })
+        and every total in totals[done] { total.label < labels.size }
+    }
+
     label = try labels.get(shape.label)
     if (label == root_label) != (id == shapes.size - 1) { return none }
     if label.is_part() and not shape.placements.is_empty() { return none }
 
     var size = 1, counted = 0
-    for placement in shape.placements {
+    for slot, placement in shape.placements {
+      invariant size > shape.placements[..slot].sum(child => child.copies) >= 0
+      invariant every child in shape.placements[..slot] { child.shape < id }
+
       child_size = try sizes.get(placement.shape)  // This rules out a cycle.
       size = try size.checked_add(try child_size.checked_mul(placement.copies))
     }

@@ -1,6 +1,12 @@
 // What a folded model stands for. The claims about counts and numbers are all in these words.
+import ../index { Index, holds_sound_model }
 import ../names { KindId, MaterialId, Names, Selection }
+import ../ranking { Spot }
+import ../route { Position, Step }
 import ../shapes { LabelId, Placement, Shape, Total }
+import ./saved { Saved }
+
+part paths
 
 // A shape's id is its place in the list, and the last is the root.
 pub spec data Model { names: Names, shapes: List<Shape> }
@@ -212,4 +218,13 @@ pub proof fn counts_balance(
     to + removed,
     child => child.copies * model.count(child.shape, sort),
   )
+}
+
+pub proof fn part_counts_once(model: Model, shape: Int, sort: Sort) {
+  require model.is_sound(), 0 <= shape < model.shapes.size
+  claim if model.own(shape, :parts) == 1 { model.count(shape, sort) == model.own(shape, sort) }
+
+  prove model.is_sound_at(shape)
+
+  unfold model.count(shape, sort)
 }

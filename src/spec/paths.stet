@@ -1,0 +1,186 @@
+// Where a path leads in a model, and which number is there.
+part of unfolded
+
+// An item, with its position in the whole model, and how many of some sort come before it.
+pub spec data Place { shape: Int, z: Int = 0, y: Int = 0, x: Int = 0, earlier: Int = 0 }
+
+pub spec fn Place.is_at(self, position: Position) -> Bool {
+  @z == position.z and @y == position.y and @x == position.x
+}
+
+pub spec fn Model.root(self) -> Int { @shapes.size - 1 }
+
+// How many of these children are of the kind.
+pub spec fn Model.siblings(self, placements: [Placement], kind: KindId) -> Int {
+  placements.sum(child => if Sort.kind(kind).has(@names, @label(child.shape)) {
+    child.copies
+  } else {
+    0
+  })
+}
+
+// Whether the child in the spot is of the kind, and has this many of its kind before it.
+pub spec fn Model.is_nth(
+  self,
+  placements: [Placement],
+  spot: Spot,
+  kind: KindId,
+  earlier: Int,
+) -> Bool {
+  spot.is_in(placements)
+    and Sort.kind(kind).has(@names, @label(placements[spot.slot].shape))
+    and @siblings(placements[..spot.slot], kind) + spot.nth == earlier
+}
+
+pub spec fn Model.is_named(self, placements: [Placement], spot: Spot, step: Step) -> Bool {
+  @is_nth(placements, spot, @names.id_of(step.kind), step.ordinal - 1)
+}
+
+// The child that the step names, among the first few slots.
+pub spec fn Model.find(self, placements: [Placement], step: Step, slots: Int) -> Spot? {
+  opaque
+
+  decreases max(slots, 0)
+  claim if result is some(spot) { spot.slot < slots and @is_named(placements, spot, step) }
+
+  if not 0 < slots <= placements.size or slots > 1 << 56 { return none }
+  nth = step.ordinal - 1 - @siblings(placements[..slots - 1], @names.id_of(step.kind))
+  if 0 <= nth <= Int.max_value() and @is_named(placements, Spot { slot: slots - 1, nth }, step) {
+    return Spot { slot: slots - 1, nth }
+  }
+
+  @find(placements, step, slots - 1)
+}
+
+pub spec fn Model.child(self, shape: Int, step: Step) -> Spot? {
+  @find(@placements(shape), step, @placements(shape).size)
+}
+
+// How many of the sort are in the children before the spot.
+pub spec fn Model.count_before(self, placements: [Placement], spot: Spot, sort: Sort) -> Int {
+  if not spot.is_in(placements) { return 0 }
+  @count_in(placements[..spot.slot], sort) + spot.nth * @count(placements[spot.slot].shape, sort)
+}
+
+// An assembly comes before its contents, and those are in the order of its placements.
+pub spec fn Model.enter(self, from: Place, spot: Spot, sort: Sort) -> Place {
+  child = @placements(from.shape).get(spot.slot) else return from
+  Place {
+    shape: child.shape,
+    z: from.z + child.offset.z,
+    y: from.y + child.offset.y,
+    x: from.x + child.offset.x,
+    earlier: from.earlier
+      + @own(from.shape, sort)
+      + @count_before(@placements(from.shape), spot, sort),
+  }
+}
+
+pub spec fn Model.walk(self, path: [Step], sort: Sort) -> Place? {
+  opaque
+
+  decreases path.size
+
+  step = path.last() else return Place { shape: @root() }
+  from = try @walk(path[..path.size - 1], sort)
+  @enter(from, try @child(from.shape, step), sort)
+}
+
+// The number of the item at the path, or none if there's no item of the sort there.
+pub spec fn Model.number(self, path: [Step], sort: Sort) -> Int? {
+  place = try @walk(path, sort)
+  if @own(place.shape, sort) == 1 { place.earlier + 1 } else { none }
+}
+
+// A step names only one child.
+pub proof fn is_found(model: Model, placements: [Placement], spot: Spot, step: Step, slots: Int) {
+  require model.is_named(placements, spot, step), spot.slot < slots <= placements.size <= 1 << 56
+  decreases slots
+  claim model.find(placements, step, slots) == spot
+
+  unfold model.find(placements, step, slots)
+  if spot.slot < slots - 1 {
+    is_found(model, placements, spot, step, slots - 1)
+    kind = model.names.id_of(step.kind)
+    prove model.siblings(placements[..spot.slot + 1], kind)
+      <= model.siblings(placements[..slots - 1], kind)
+  }
+}
+
+pub proof fn walks_on(model: Model, path: [Step], step: Step, sort: Sort) {
+  claim if model.walk(path, sort) is some(from) and model.child(from.shape, step) is some(spot) {
+    model.walk(path + [step], sort) == model.enter(from, spot, sort)
+  } else {
+    model.walk(path + [step], sort) is none
+  }
+
+  prove (path + [step])[..path.size] == path
+
+  unfold model.walk(path + [step], sort)
+}
+
+// A path that has gone nowhere stays there.
+pub proof fn stays_lost(model: Model, path: [Step], depth: Int, sort: Sort) {
+  require 0 <= depth <= path.size
+  decreases path.size - depth
+  claim if model.walk(path[..depth], sort) is none { model.walk(path, sort) is none }
+
+  if depth < path.size {
+    walks_on(model, path[..depth], path[depth], sort)
+    prove path[..depth] + [path[depth]] == path[..depth + 1]
+    stays_lost(model, path, depth + 1, sort)
+  } else {
+    prove path[..depth] == path
+  }
+}
+
+// What one more step of a path does, in any model.
+pub proof fn steps_on(path: [Step], depth: Int, sort: Sort) {
+  require 0 <= depth < path.size
+  claim every saved: Saved { saved.book.model.takes_step(path, depth, sort) } by {
+    walks_on(saved.book.model, path[..depth], path[depth], sort)
+    prove path[..depth] + [path[depth]] == path[..depth + 1]
+    stays_lost(saved.book.model, path, depth + 1, sort)
+  }
+}
+
+pub spec fn Model.takes_step(self, path: [Step], depth: Int, sort: Sort) -> Bool {
+  if 0 <= depth < path.size
+      and @walk(path[..depth], sort) is some(from)
+      and @child(from.shape, path[depth]) is some(spot) {
+    @walk(path[..depth + 1], sort) == @enter(from, spot, sort)
+  } else {
+    @walk(path, sort) is none
+  }
+}
+
+pub proof fn counts_on(placements: [Placement], slot: Int, sort: Sort) {
+  require 0 <= slot < placements.size
+  claim every saved: Saved {
+    saved.book.model.count_in(placements[..slot + 1], sort)
+        == saved.book.model.count_in(placements[..slot], sort)
+          + placements[slot].copies * saved.book.model.count(placements[slot].shape, sort)
+      and saved.book.model.count_in(placements[..slot + 1], sort)
+        <= saved.book.model.count_in(placements, sort)
+  } by {
+    prove every child in placements {
+      child.copies * saved.book.model.count(child.shape, sort) >= 0
+    }
+  }
+}
+
+pub proof fn holds_its_contents(index: Index, shape: Size, sort: Sort) {
+  require shape <= index.root()
+  claim every saved: Saved {
+    if index.holds(saved) {
+      saved.book.model.inside(shape, sort)
+        == saved.book.model.count_in(saved.book.model.placements(shape), sort)
+    }
+  } by {
+    if index.holds(saved) {
+      holds_sound_model(index, saved)
+      prove saved.book.model.is_sound_at(shape)
+      count_adds_up(saved.book.model, shape, sort)
+    }
+  }
+}
