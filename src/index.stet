@@ -117,6 +117,10 @@ pub fn Index.placements(edit self, shape: ShapeId) -> List<Placement> fails BadI
 pub fn Index.totals(edit self, shape: ShapeId) -> List<Total> fails BadIndex | io.Error {
   require shape <= @root()
   claim never panics
+  claim if succeeds {
+    every total in result { total.label < @names.labels.size }
+  }
+
   claim @root() == (old self).root() and @names == old @names
   claim every saved: Saved {
     if (old self).holds(saved) and io.holds(saved.name, saved.file) {
@@ -206,33 +210,119 @@ pub fn Index.is_selected(self, shape: ShapeId, selection: Selection) -> Bool {
 
 pub type Grouping = material | kind
 
+spec fn Grouping.sort(self, id: Size) -> Sort {
+  if self is :material { :material(id) } else { :kind(id) }
+}
+
+// The count for each of the first few names that the shape has. The root's kind is empty, and isn't
+// one of the model's.
+pub spec fn counts_by_name(
+  model: Model,
+  shape: ShapeId,
+  grouping: Grouping,
+  end: Int,
+) -> [(Text, Int)] {
+  decreases max(end, 0)
+
+  names = if grouping is :material { model.names.materials } else { model.names.kinds }
+  if not 0 < end <= min(names.size, 1 << 56) { return [] }
+  count = model.count(shape, grouping.sort(end - 1))
+  earlier = counts_by_name(model, shape, grouping, end - 1)
+  if count > 0 and not names[end - 1].is_empty() {
+    earlier + [(names[end - 1], count)]
+  } else {
+    earlier
+  }
+}
+
+pub spec fn counts_of(model: Model, shape: ShapeId, grouping: Grouping) -> [(Text, Int)] {
+  counts_by_name(
+    model,
+    shape,
+    grouping,
+    if grouping is :material { model.names.materials.size } else { model.names.kinds.size },
+  )
+}
+
 // Counts a shape's parts by material, or its parts and assemblies by kind, in order of name.
-pub fn Index.count(edit self, shape: ShapeId, grouping: Grouping) -> List<(Text, Int)> {
-  totals = @totals(shape)
-  names = if grouping is :material { @names.materials[..] } else { @names.kinds[..] }
-  var counts = List.filled(names.size, 0), found = List<(Text, Int)>()
-  for total in totals {
-    label = @names.labels[total.label]
-    name = if grouping is :material { label.material else continue } else { label.kind }
-    counts[name] = add_counts(counts[name], total.count)
+pub fn Index.count(edit self, shape: ShapeId, grouping: Grouping) -> List<(Text, Int)>
+    fails BadIndex | io.Error {
+  require shape <= @root()
+  claim never panics
+  claim every saved: Saved {
+    if (old self).holds(saved) and io.holds(saved.name, saved.file) {
+      @holds(saved)
+        and not fails BadIndex
+        and if succeeds { result == counts_of(saved.book.model, shape, grouping) }
+    }
+  } by {
+    if (old self).holds(saved) { unfolded.counts_fit(saved.book.model, shape) }
   }
 
-  // The root's kind is empty, and isn't one of the model's.
+  totals = @totals(shape)
+  names = if grouping is :material { @names.materials[..] } else { @names.kinds[..] }
+  counts = add_up(totals, @names, grouping)
+  var found = List<(Text, Int)>()
   for id, name in names {
+    invariant every saved: Saved {
+      if @holds(saved) and saved.book.model.has_totals(shape, totals) {
+        found == counts_by_name(saved.book.model, shape, grouping, id)
+      }
+    }
+
     if counts[id] > 0 and not name.is_empty() { found.push((name, counts[id])) }
   }
 
   found
 }
 
+// Returns a count for each material or kind.
+inline fn add_up(totals: [Total], names: Names, grouping: Grouping) -> List<Int> {
+  spec size = if grouping is :material { names.materials.size } else { names.kinds.size }
+  proved require names.has_every_name()
+    and every total in totals { total.label < names.labels.size }
+  claim never panics
+  claim if succeeds {
+    result.size == size
+      and every id, count in result { count == grouping.sort(id).sum(names, totals) }
+  }
+
+  claim if every sort: Sort { sort.sum(names, totals) <= Int.max_value() } { succeeds }
+
+  var counts =
+    List.filled(if grouping is :material { names.materials.size } else { names.kinds.size }, 0)
+  for at, total in totals {
+    invariant counts.size == size
+      and every id, count in counts { count == grouping.sort(id).sum(names, totals[..at]) }
+
+    label = names.labels[total.label]
+    name = if grouping is :material { label.material else continue } else { label.kind }
+    prove counts[name] + total.count
+      == grouping.sort(name).sum(names, totals[..at + 1])
+      <= grouping.sort(name).sum(names, totals)
+    counts[name] = add_counts(counts[name], total.count)
+  }
+
+  counts
+}
+
 pub data Summary { parts: Int, assemblies: Int, distinct_assemblies: Int }
 
 // The root isn't one of the model's assemblies, so it's left out.
 pub fn Index.summary(edit self) -> Summary {
+  claim every saved: Saved {
+    if succeeds and (old self).holds(saved) and io.holds(saved.name, saved.file) {
+      result.parts == saved.book.model.count(@root(), :parts)
+        and result.parts + result.assemblies + 1 == saved.book.model.count(@root(), :everything)
+    }
+  }
+
   parts = @weight(@root(), :parts)
+  totals = @totals(@root())
+  prove totals.sum(total => total.count) == Sort.everything.sum(@names, totals)
   Summary {
     parts,
-    assemblies: @totals(@root()).sum(total => total.count) - parts - 1,
+    assemblies: totals.sum(total => total.count) - parts - 1,
     distinct_assemblies: match @store {
       :packed(file) => file.assembly_count() - 1
       :unpacked(whole) => whole.shapes.count(shape => not whole.labels[shape.label].is_part()) - 1

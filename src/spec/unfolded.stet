@@ -228,3 +228,11 @@ pub proof fn part_counts_once(model: Model, shape: Int, sort: Sort) {
 
   unfold model.count(shape, sort)
 }
+
+pub proof fn counts_fit(model: Model, shape: Int) {
+  require model.is_sound(), 0 <= shape < model.shapes.size
+  claim every sort: Sort { model.count(shape, sort) <= Int.max_value() } by {
+    prove model.is_sound_at(shape)
+    count_is_bounded(model, shape, sort)
+  }
+}
