@@ -300,30 +300,10 @@ fn Folder.shape_of(edit self, label: LabelId, start: Size, token_start: Size) ->
 
   (others_end, stored) = (@pending.size, @store.assemblies.size)
   @cache.expand(tokens, edit @pending)
-  shape = @store.intern(label, merged(sorting.sorted(@pending[start..])))
+  shape = @store.intern(label, sorting.tidied(@pending[start..]))
   if @store.assemblies.size == stored {
     @cache.assemblies.learn(hash, label, tokens, @pending[start..others_end], shape)
   }
 
   shape
-}
-
-// Merges neighbors that place one shape at one offset, so that it doesn't matter how a quantity was
-// split among lines.
-fn merged(take placements: List<Placement>) -> List<Placement> {
-  var kept = 0
-  for slot in 0..placements.size {
-    next = placements[slot]
-    if kept > 0
-        and placements[kept - 1].offset == next.offset
-        and placements[kept - 1].shape == next.shape {
-      placements[kept - 1].copies += next.copies
-    } else {
-      placements[kept] = next
-      kept += 1
-    }
-  }
-
-  placements.truncate(kept)
-  placements
 }
