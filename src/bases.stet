@@ -23,6 +23,9 @@ const no_feature = u64.max_value()
 const large_size = 64
 
 pub fn Sketch.of(placements: [Placement]) -> Sketch {
+  claim never panics
+  claim terminates
+
   var lowest = [no_feature; 16], sum: u64 = 0, features = [no_feature; 4]
   for placement in placements {
     hash = hashing.of_placement(placement)

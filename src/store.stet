@@ -7,6 +7,7 @@ import ./model { Label }
 import ./packing
 import ./patch { Patch, after_patch }
 import ./shapes { LabelId, Placement, Shape, ShapeId }
+import ./spec/contents { is_tidy }
 
 // A part's id is twice its label's, and an assembly's is one more than twice its number.
 pub inline fn part_id(label: LabelId) -> ShapeId { 2 * label }
@@ -31,8 +32,10 @@ pub type Store {
   packed: List<u8> = [],
   by_hash: Map<u64, ShapeId> = Map(),  // If a hash is taken, the next one that's free is used.
   bases: Bases = Bases(),
+  is_adding: Bool = true,
   pub readonly shapes: ProofOnly<List<Shape>> = proof_only([]),  // What each assembly was given as.
   patches: ProofOnly<List<Patch>> = proof_only([]),
+  probes: ProofOnly<List<Probe>> = proof_only([]),
 }
   claim @shapes.size == @assemblies.size == @patches.size
   claim every number, assembly in @assemblies {
@@ -55,6 +58,36 @@ pub type Store {
   }
 
   claim every _, shape in @by_hash { not is_part(shape) and number_of(shape) < @assemblies.size }
+
+  // No assembly is stored twice, since each can be found from its hash.
+  claim are_distinct(@shapes)
+  claim @probes.size == @shapes.size
+  claim every number, probe in @probes {
+    probe.first == first_hash(@shapes[number]) and (not @is_adding or probe.finds(@by_hash, number))
+  }
+
+pub spec fn are_distinct(shapes: [Shape]) -> Bool {
+  every i, shape in shapes {
+    is_tidy(shape.placements) and every j in 0..i { shapes[j] != shape }
+  }
+}
+
+spec fn first_hash(shape: Shape) -> u64 {
+  hashing.mix(Sketch.of(shape.placements).hash, u64(shape.label))
+}
+
+// The hashes that were tried for an assembly: some that were taken, and then its own.
+spec data Probe { first: u64, taken: Int }
+
+spec fn Probe.hash(self, tried: Int) -> u64 { @first +% u64.wrap(tried) }
+
+spec fn Probe.passes(self, by_hash: Map<u64, ShapeId>) -> Bool {
+  @taken >= 0 and every tried in 0..@taken { by_hash.has(@hash(tried)) }
+}
+
+spec fn Probe.finds(self, by_hash: Map<u64, ShapeId>, number: Int) -> Bool {
+  @passes(by_hash) and by_hash.get(@hash(@taken)) is some(id) and id == 2 * number + 1
+}
 
 spec fn spells(
   bytes: [u8],
@@ -92,6 +125,8 @@ pub fn Store.label_id(edit self, take label: Label) -> LabelId {
 // Returns the id of the assembly with this label and these placements, and adds it first if it's
 // new. They're sorted by offset and shape. Whole lists are compared, and not just their hashes.
 pub fn Store.intern(edit self, label: LabelId, placements: [Placement]) -> ShapeId {
+  proved require is_tidy(placements)
+
   // The id stands for exactly this assembly, and every earlier id keeps its meaning.
   claim @shape(result) is some(found) and found.label == label and found.placements == placements
   claim (old @shapes).is_prefix_of(@shapes) and identical(@labels, old @labels)
@@ -106,25 +141,55 @@ fn Store.intern_sketched(
   placements: [Placement],
   sketch: Sketch,
 ) -> ShapeId {
+  require @is_adding
+  proved require is_tidy(placements) and sketch == Sketch.of(placements)
   claim @shape(result) is some(found) and found.label == label and found.placements == placements
   claim (old @shapes).is_prefix_of(@shapes) and identical(@labels, old @labels)
 
   var hash = hashing.mix(sketch.hash, u64(label))
+  spec given = Shape { label, placements }
+  spec var probe = Probe { first: hash, taken: 0 }
   while @by_hash.get(hash) is some(known) {
+    invariant probe.first == first_hash(given)
+      and hash == probe.hash(probe.taken)
+      and probe.passes(@by_hash)
+    invariant every number, shape in @shapes {
+      shape != given or @probes[number].taken >= probe.taken
+    }
+
     if @assemblies[number_of(known)].label == label and @placements(known) == placements {
       return known
     }
 
     hash = hash +% 1
+    spec probe = Probe { ..probe, taken: probe.taken + 1 }
+  }
+
+  prove every number, stored in @shapes { stored != given } by {
+    if stored == given { is_taken(@probes[number], @by_hash, number, probe.taken) }
   }
 
   shape = assembly_id(@assemblies.size)
-  @add(label, placements, sketch)
-  @by_hash[hash] = shape
+  @add(label, placements, sketch, hash, proof_only(probe))
   shape
 }
 
-fn Store.add(edit self, label: LabelId, placements: [Placement], sketch: Sketch) {
+fn Store.add(
+  edit self,
+  label: LabelId,
+  placements: [Placement],
+  sketch: Sketch,
+  hash: u64,
+  probe: ProofOnly<Probe>,
+) {
+  spec given = Shape { label, placements }
+  proved require @is_adding
+    and is_tidy(placements)
+    and not @shapes.has(given)
+    and not @by_hash.has(hash)
+  proved require probe.first == first_hash(given)
+    and hash == probe.hash(probe.taken)
+    and probe.passes(@by_hash)
   claim @shapes.size == (old @shapes).size + 1
     and (old @shapes).is_prefix_of(@shapes)
     and identical(@labels, old @labels)
@@ -157,6 +222,8 @@ fn Store.add(edit self, label: LabelId, placements: [Placement], sketch: Sketch)
     has_ties,
   })
 
+  @by_hash[hash] = assembly_id(@assemblies.size - 1)
+  @probes = proof_only(@probes + [probe])
   @shapes = proof_only(@shapes + [Shape { label, placements }])
   @patches = proof_only(@patches + [variation?.patch else Patch {}])
 }
@@ -185,7 +252,9 @@ fn Store.find_variation(
   assemblies: Size,
   sketch: Sketch,
 ) -> Variation? {
-  claim @shapes == old @shapes and identical(@labels, old @labels)
+  claim identical(@by_hash, old @by_hash)
+    and @shapes == old @shapes
+    and identical(@labels, old @labels)
   claim if result is some(found) {
     @bases.offered.get(found.base) is some(from) and found.patch.turns(from, placements)
   }
@@ -257,6 +326,12 @@ pub fn Store.nested_in(self, number: Size) -> [ShapeId] {
 pub fn Store.stop_adding(edit self) {
   claim @shapes == old @shapes and identical(@labels, old @labels)
 
+  @is_adding = false
   @by_hash = Map()
   @bases.forget_offers()
+}
+
+proof fn is_taken(probe: Probe, by_hash: Map<u64, ShapeId>, number: Int, tried: Int) {
+  require probe.finds(by_hash, number), 0 <= tried <= probe.taken
+  claim by_hash.has(probe.hash(tried))
 }
