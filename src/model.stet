@@ -6,6 +6,8 @@
 //
 // A position is in millimetres from the origin of the enclosing assembly.
 
+import ./spec/usual_line { Usual, Word }
+
 must not panic
 
 // The fields are in the order of numbering, which goes from the bottom up.
@@ -48,11 +50,23 @@ inline fn ends_word(byte: u8) -> Bool { byte <= '#' and (is_blank(byte) or byte 
 
 // Words and gaps are only a few bytes long, so plain loops beat the library's vector searches here.
 inline fn Words.skip_blanks(edit self) {
+  claim @line == old @line and old @at <= @at
+  claim (every k in old @at..@at { is_blank(@line[k]) })
+    and (@at == @line.size or not is_blank(@line[@at]))
+
   while @at < @line.size and is_blank(@line[@at]) { @at += 1 }
 }
 
 // Returns an empty word once there are no more.
 inline fn Words.next(edit self) -> [u8] {
+  claim @line == old @line
+    and old @at <= @at - result.size
+    and result == @line[@at - result.size..@at]
+  claim if old @at == @line.size { result.is_empty() }
+  claim every word: Word {
+    if word.is_next(@line, old @at) { @at == word.end and result.size == word.end - word.start }
+  }
+
   @skip_blanks()
   start = @at
   while @at < @line.size and not ends_word(@line[@at]) { @at += 1 }
@@ -62,9 +76,23 @@ inline fn Words.next(edit self) -> [u8] {
 // Reads the next word as a whole number, or returns none if it isn't one. Plain digits are added up
 // as they're passed, and the library is left any word that has a sign or may not fit.
 inline fn Words.integer(edit self) -> Int? {
+  claim @line == old @line
+  claim every word: Word {
+    if word.is_next(@line, old @at) and word.integer(@line) is some(value) {
+      result == value and @at == word.end
+    }
+  } by {
+    usual_line.is_parsed(@line, word)
+  }
+
   @skip_blanks()
   var end = @at, value = 0
   while end < @line.size and @line[end].is_digit() and value < 1 << 56 {
+    invariant @at <= end <= @line.size
+      and value >= 0
+      and value == usual_line.decimal(@line, @at, end)
+    invariant every k in @at..end { @line[k].is_digit() }
+
     value = 10 * value + Int(@line[end] - '0')
     end += 1
   }
@@ -77,16 +105,44 @@ inline fn Words.integer(edit self) -> Int? {
 inline fn Words.coordinate(edit self) -> Int { @integer() else fail Mistake.bad_coordinate }
 
 inline fn Words.offset(edit self) -> Offset {
+  claim @line == old @line
+  claim every usual: Usual {
+    if usual.has_offset(@line, old @at) {
+      succeeds and @at == @line.size and usual.part.offset == result
+    }
+  }
+
   x = @coordinate()
   y = @coordinate()
   Offset { x, y, z: @coordinate() }
 }
 
 inline fn Words.need(edit self, word: Str) {
+  claim @line == old @line
+  claim if succeeds and not word.is_empty() { @line.has(word.bytes[0]) }
+  claim if old @at == @line.size and word.is_empty() { succeeds }
+  claim every next: Word {
+    if next.is_next(@line, old @at) and @line[next.start..next.end] == word.bytes {
+      succeeds and @at == next.end
+    }
+  }
+
   if @next() != word.bytes { fail Mistake.bad_line }
 }
 
 pub fn parse_line(line: [u8]) -> Line {
+  claim terminates
+  claim if succeeds and result is :open(_, _) | :close { line.has('\{') or line.has('}') }
+  claim every usual: Usual {
+    if usual.spells(line) {
+      succeeds
+        and result is :part(label, copies, offset)
+        and label == line[usual.part.label_start..usual.part.label_end]
+        and copies == usual.part.copies
+        and offset == usual.part.offset
+    }
+  }
+
   var words = Words { line }
   kind = words.next()
   if kind.is_empty() { return :blank }

@@ -1,0 +1,124 @@
+// A part's line in its usual form. quick_line.stet is proved to take only such lines, and
+// model.stet to read them in the same way.
+import ../quick_line { QuickPart }
+
+pub data Word { start: Size, end: Size }
+
+// Whether there are only spaces from `at` up to the word, and a space or nothing after it.
+pub spec fn Word.is_next(self, line: [u8], at: Int) -> Bool {
+  0 <= at <= @start < @end <= line.size
+    and (every k in at..@start { line[k] == ' ' })
+    and (every k in @start..@end { line[k] > '#' })
+    and (@end == line.size or line[@end] == ' ')
+}
+
+// The number that some digits spell.
+pub spec fn decimal(line: [u8], start: Int, end: Int) -> Int {
+  decreases max(end - start, 0)
+
+  if not 0 <= start < end <= line.size { return 0 }
+  10 * decimal(line, start, end - 1) + line[end - 1] - '0'
+}
+
+pub spec fn are_digits(line: [u8], start: Int, end: Int) -> Bool {
+  0 <= start < end <= line.size and every k in start..end { '0' <= line[k] <= '9' }
+}
+
+// Up to eight digits, perhaps after a minus sign.
+pub spec fn Word.integer(self, line: [u8]) -> Int? {
+  opaque
+
+  first = @start + Int(line.get(@start) == '-')
+  if @end - first > 8 or not are_digits(line, first, @end) { return none }
+  if first > @start { -decimal(line, first, @end) } else { decimal(line, first, @end) }
+}
+
+// The seven words of a line, and the part that they stand for.
+pub data Usual {
+  kind: Word,
+  material: Word,
+  copies: Word,
+  at: Word,
+  x: Word,
+  y: Word,
+  z: Word,
+  part: QuickPart,
+}
+
+pub spec fn Usual.has_offset(self, line: [u8], at: Int) -> Bool {
+  @x.is_next(line, at)
+    and @x.integer(line) == @part.offset.x
+    and @y.is_next(line, @x.end)
+    and @y.integer(line) == @part.offset.y
+    and @z.is_next(line, @y.end)
+    and @z.integer(line) == @part.offset.z
+    and @z.end == line.size
+}
+
+pub spec fn Usual.spells(self, line: [u8]) -> Bool {
+  @kind.is_next(line, 0)
+    and line[@kind.start] != '}'
+    and @part.label_start == @kind.start
+    and @material.is_next(line, @kind.end)
+    and line[@material.start..@material.end] != "at".bytes
+    and @part.label_end == @material.end
+    and @copies.is_next(line, @material.end)
+    and @copies.integer(line) == @part.copies
+    and @at.is_next(line, @copies.end)
+    and line[@at.start..@at.end] == "at".bytes
+    and @has_offset(line, @at.end)
+}
+
+pub proof fn is_parsed(line: [u8], word: Word) {
+  claim if word.integer(line) is some(value) {
+    word.start < word.end <= line.size
+      and parsed_int(line[word.start..word.end]) == value
+      and -100_000_000 < value < 100_000_000
+      and if line[word.start] != '-' {
+        are_digits(line, word.start, word.end) and value == decimal(line, word.start, word.end)
+      }
+  }
+
+  unfold word.integer(line)
+  if word.integer(line) is not none {
+    first = word.start + Int(line[word.start] == '-')
+    is_value_of_digits(line, first, word.end)
+    prove line[word.start..word.end][first - word.start..] == line[first..word.end]
+    is_small(line, first, word.end)
+  }
+}
+
+proof fn is_value_of_digits(line: [u8], start: Int, end: Int) {
+  require 0 <= start <= end <= line.size, every k in start..end { '0' <= line[k] <= '9' }
+  decreases end - start
+  claim decimal(line, start, end) == value_of_digits(line[start..end], 10)
+
+  if start < end {
+    is_value_of_digits(line, start, end - 1)
+    prove line[start..end][..end - start - 1] == line[start..end - 1]
+  }
+}
+
+proof fn is_small(line: [u8], start: Int, end: Int) {
+  require are_digits(line, start, end), end - start <= 8
+  claim 0 <= decimal(line, start, end) < 100_000_000 by {
+    cases end - start
+    unfold decimal(line, start, end) 9
+  }
+}
+
+// An integer is read from its own bytes alone.
+pub proof fn stays(text: [u8], size: Int, word: Word) {
+  require word.start < word.end <= size <= text.size
+  claim word.integer(text[..size]) == word.integer(text)
+
+  unfold word.integer(text[..size])
+  unfold word.integer(text)
+  decimal_stays(text, size, word.start, word.end)
+  decimal_stays(text, size, word.start + 1, word.end)
+}
+
+proof fn decimal_stays(text: [u8], size: Int, start: Int, end: Int) {
+  require 0 <= start, end <= size <= text.size, 0 <= size
+  claim decimal(text[..size], start, end) == decimal(text, start, end)
+}
