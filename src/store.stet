@@ -8,6 +8,7 @@ import ./packing
 import ./patch { Patch, after_patch }
 import ./shapes { LabelId, Placement, Shape, ShapeId }
 import ./spec/contents { is_tidy }
+import ./spec/reading { Tables }
 
 // A part's id is twice its label's, and an assembly's is one more than twice its number.
 pub inline fn part_id(label: LabelId) -> ShapeId { 2 * label }
@@ -100,6 +101,13 @@ spec fn spells(
   after_patch(bytes, 0, patch) is not none
     and offered.get(id) is some(from)
     and patch.turns(from, shape.placements)
+}
+
+// Whether the tables have all that's been stored so far, with the same ids.
+pub spec fn Store.is_within(self, tables: Tables) -> Bool {
+  tables.are_distinct()
+    and @labels.keys().is_prefix_of(tables.labels)
+    and @shapes.is_prefix_of(tables.shapes)
 }
 
 // What the id stands for, if it's an assembly's.
