@@ -2,19 +2,16 @@
 // kept in memory, so a model can be far larger than that.
 //
 // `add_line` is the plain way to read a line. `add_text` gives the same results, but parses only
-// what it hasn't met before.
-import masks
+// what it hasn't met before. Each is proved to follow spec/reading.stet.
 import ./batch { Batch, lookahead }
+import ./cache as caching
 import ./canonical
-import ./known_assemblies { KnownAssemblies }
-import ./known_lines { KnownLines }
-import ./known_runs { KnownRuns }
+import ./memory { Contents, Memory, are_lines, without_newline }
 import ./model { Mistake, Offset }
-import ./quick_line
+import ./nest as nesting { Nest }
 import ./shapes { LabelId, Placement, ShapeId, root_label }
-import ./sorting
-import ./spellings { Spellings }
-import ./store { Store, part_id }
+import ./spec/reading as plainly { Reading, Tables, is_line }
+import ./store { Store, is_within_itself, part_id }
 import ./tokens { Token, first_run_token }
 
 pub data BadModel { line_number: Int, mistake: Mistake }
@@ -23,250 +20,404 @@ BadModel is Shown {
   fn text(self) -> Text { "line {@line_number}: {@mistake.message}" }
 }
 
-// Its contents so far are `expanded`, and the pending placements and tokens from its two starts on.
-data OpenAssembly {
-  label: LabelId,
-  offset: Offset,
-  line_number: Int,
-  start: Size,
-  token_start: Size,
-  expanded: List<Placement> = [],  // What its tokens stood for, when the cache was last emptied.
-}
-
-// What has been learned about the model's repetition. It only saves time.
-data Cache { lines: KnownLines, runs: KnownRuns, assemblies: KnownAssemblies }
-
-fn Cache.new() -> Cache {
-  Cache { lines: KnownLines(), runs: KnownRuns(), assemblies: KnownAssemblies() }
-}
-
-fn Cache.is_past(self, limits: Limits) -> Bool {
-  @lines.tokens_used() > limits.tokens or @runs.bytes + @assemblies.bytes > limits.bytes
-}
-
-fn Cache.expand(self, tokens: [Token], edit placements: List<Placement>) {
-  for token in tokens {
-    if token < first_run_token {
-      placements.push(@lines.placement(token))
-    } else {
-      for line in @runs.runs[token - first_run_token].tokens {
-        placements.push(@lines.placement(line))
-      }
-    }
-  }
-}
-
 // The cache starts afresh when it's past either of these, in case the model has moved on.
 pub data Limits { tokens: Int = first_run_token - 256, bytes: Int = 4 << 20 }
 
 pub type Folder {
   limits: Limits,
-  store: Store,
-  open: List<OpenAssembly>,  // The root is the first.
-  pending: List<Placement> = [],
-  tokens: List<Token> = [],
-  spellings: Spellings = Spellings(),
-  cache: Cache = Cache(),
+  memory: Memory,
+  nest: Nest,
   batch: Batch = Batch(),
   line_number: Int = 0,
   item_count: Int = 1,  // This starts with the root. While it fits in an Int, so does every total.
 }
 
+// Whether it has just what the plain reading does.
+pub spec fn Folder.holds(self, reading: Reading?) -> Bool {
+  reading is some(plain)
+    and not plain.levels.is_empty()
+    and @memory.is_right(plain.tables)
+    and @nest.holds(@memory.cache, plain)
+}
+
+// Which ids the rest of the model will take isn't known yet, so each claim is about any tables that
+// have those so far.
+pub spec fn Folder.is_within(self, tables: Tables) -> Bool { @memory.store.is_within(tables) }
+
+pub spec fn Folder.follows(self, earlier: Folder, reading: Reading) -> Bool {
+  @is_within(reading.tables) and earlier.holds(reading)
+}
+
+pub spec fn Folder.extends(self, earlier: Folder) -> Bool {
+  @memory.store.extends(earlier.memory.store)
+}
+
 pub fn Folder.new(limits: Limits = Limits {}) -> Folder {
-  var shapes = Store()
-  origin = Offset { x: 0, y: 0, z: 0 }
-  label = shapes.label_id(root_label)
-  root = OpenAssembly { label, offset: origin, line_number: 0, start: 0, token_start: 0 }
-  Folder { limits, store: shapes, open: [root] }
+  claim every tables: Tables { result.holds(tables.start()) } by {
+    nesting.starts_empty(result.memory.cache, Reading { tables, levels: [] })
+    prove Reading { tables, levels: [] }.inside(0, Offset { z: 0, y: 0, x: 0 }) == tables.start()
+  }
+
+  var memory = Memory {}, nest = Nest {}
+  _ = memory.store.label_id(root_label)  // As the first, it has the id 0.
+  nest.enter(0, Offset { x: 0, y: 0, z: 0 }, 0, memory.cache)
+  Folder { limits, memory, nest }
 }
 
 // Reads some of the whole lines at the start of the text, and returns how many bytes they took.
 // That's 0 only if it has no whole line.
 pub fn Folder.add_text(edit self, text: [u8]) -> Size fails BadModel {
+  claim if succeeds { result <= text.size }
+  claim if succeeds { @extends(old self) }
+  claim every reading: Reading {
+    if succeeds and @follows(old self, reading) { @holds(reading.after(text[..result])) }
+  }
+
   if text.size < lookahead { return @add_lines(text) }
   var at = 0
+  proof plainly.starts_on(text)
   while at <= text.size - lookahead {
-    if @cache.is_past(@limits) { @empty_cache() }
-    known = @add_known_run(text[at..])
-    (used, ends_at_brace) = if known is some(run) { run } else { @add_batch(text[at..]) }
+    invariant 0 <= at <= text.size and @extends(old self)
+    invariant every reading: Reading {
+      if @follows(old self, reading) { @holds(reading.after(text[..at])) }
+    }
+
+    used = @add_some(text[at..])
+    proof plainly.goes_on(text, at, at + used)
+    prove text[at..][..used] == text[at..at + used]
     at += used
-    if used > 0 and not ends_at_brace { continue }
-    size = text[at..].find('\n') else break
-    @add_line(without_newline(text[at..at + size + 1]))
-    at += size + 1
+    if used == 0 { break }
   }
 
   at
+}
+
+// Reads the lines up to the next brace, or a few kilobytes of them, and then the line with the
+// brace.
+inline fn Folder.add_some(edit self, text: [u8]) -> Size fails BadModel {
+  require text.size >= lookahead
+  claim if succeeds { result <= text.size }
+  claim if succeeds { @extends(old self) }
+  claim every reading: Reading {
+    if succeeds and @follows(old self, reading) { @holds(reading.after(text[..result])) }
+  }
+
+  @limit_cache()
+  (used, ends_at_brace) = @add_known_run(text) else @add_batch(text)
+  if used > 0 and not ends_at_brace { return used }
+  size = @add_next_line(text[used..]) else return used
+  proof plainly.goes_on(text, used, used + size)
+  prove text[used..][..size] == text[used..used + size]
+  used + size
+}
+
+inline fn Folder.limit_cache(edit self) {
+  claim @extends(old self)
+  claim every reading: Reading {
+    if (old self).holds(reading) { @holds(reading) }
+  }
+
+  if @memory.cache.lines.tokens_used() > @limits.tokens or @memory.cache.bytes() > @limits.bytes {
+    @nest.empty_cache(edit @memory.cache)
+  }
 }
 
 // Reads the end of the model, whose last line may have no newline.
 pub fn Folder.add_last_text(edit self, text: [u8]) fails BadModel {
-  var at = @add_text(text)
-  at += @add_lines(text[at..])
-  if at < text.size { @add_line(text[at..]) }
-}
-
-fn Folder.add_lines(edit self, text: [u8]) -> Size {
-  var at = 0
-  while text[at..].find('\n') is some(size) {
-    @add_line(without_newline(text[at..at + size + 1]))
-    at += size + 1
+  claim if succeeds { @extends(old self) }
+  claim every reading: Reading {
+    if succeeds and @follows(old self, reading) { @holds(reading.after_all(text)) }
   }
 
-  at
+  used = @add_text(text)
+  end = used + @add_lines(text[used..])
+  proof plainly.goes_on(text, used, end)
+  proof plainly.goes_on(text, end, end)
+  prove text[used..][..end - used] == text[used..end] and text[used..][end - used..] == text[end..]
+  @add_last_line(text[end..])
 }
 
-inline fn without_newline(line: [u8]) -> [u8] {
-  has_return = line.size >= 2 and line[line.size - 2] == '\r'
-  line[..line.size - 1 - Int(has_return)]
+inline fn Folder.add_last_line(edit self, line: [u8]) fails BadModel {
+  proved require not line.has('\n')
+  claim if succeeds { @extends(old self) }
+  claim every reading: Reading {
+    if succeeds and @follows(old self, reading) { @holds(reading.after_all(line)) }
+  } by {
+    unfold reading.after_all(line)
+  }
+
+  if not line.is_empty() { @add_line(line) }
+}
+
+fn Folder.add_lines(edit self, text: [u8]) -> Size fails BadModel {
+  claim if succeeds { result <= text.size and not text[result..].has('\n') }
+  claim if succeeds { @extends(old self) }
+  claim every reading: Reading {
+    if succeeds and @follows(old self, reading) { @holds(reading.after(text[..result])) }
+  }
+
+  var at = 0
+  proof plainly.starts_on(text)
+  loop {
+    invariant 0 <= at <= text.size and @extends(old self)
+    invariant every reading: Reading {
+      if @follows(old self, reading) { @holds(reading.after(text[..at])) }
+    }
+
+    size = @add_next_line(text[at..]) else return at
+    proof plainly.goes_on(text, at, at + size)
+    prove text[at..][..size] == text[at..at + size]
+    at += size
+  }
+}
+
+// Returns how many bytes the line took, or none if the text has no whole line.
+inline fn Folder.add_next_line(edit self, text: [u8]) -> Size? fails BadModel {
+  claim if succeeds {
+    if result is some(size) {
+      0 < size <= text.size
+    } else {
+      identical(self, old self) and not text.has('\n')
+    }
+  }
+
+  claim if succeeds { @extends(old self) }
+  claim every reading: Reading {
+    if succeeds and result is some(size) and @follows(old self, reading) {
+      @holds(reading.after(text[..size]))
+    }
+  } by {
+    if succeeds and result is some(size) { plainly.reads_a_line(reading, text[..size]) }
+  }
+
+  size = 1 + try text.find('\n')
+  prove is_line(text[..size])
+  @add_line(without_newline(text[..size]))
+  size
 }
 
 pub fn Folder.add_line(edit self, line: [u8]) fails BadModel {
-  @line_number += 1
-  @apply(model.parse_line(line)) catch mistake {
-    fail BadModel { line_number: @line_number, mistake }
+  claim if succeeds { @extends(old self) }
+  claim every reading: Reading {
+    if succeeds and @follows(old self, reading) { @holds(reading.after_line(line)) }
   }
+
+  @line_number += 1
+  @apply(line) catch mistake { fail BadModel { line_number: @line_number, mistake } }
 }
 
 // This and `add_batch` return how many bytes they read, and whether the next line has a brace.
 fn Folder.add_known_run(edit self, text: [u8]) -> (Size, Bool)? {
-  number = try @cache.runs.find(text)
-  run = @cache.runs.runs[number]
+  claim identical(@memory, old @memory)
+  claim if result is some((size, _)) { size <= text.size } else { identical(@nest, old @nest) }
+  claim every reading: Reading {
+    if result is some((size, _)) and (old self).holds(reading) {
+      @holds(reading.after(text[..size]))
+    }
+  }
+
+  number = try @memory.cache.runs.find(text)
+  run = @memory.cache.runs.runs[number]
   @item_count = try @item_count.checked_add(run.items)
   @line_number += run.tokens.size
-  @tokens.push(Token(first_run_token + number))
+  token = Token(first_run_token + number)
+  @nest.tokens.push(token)
+  prove @nest.tokens[(old @nest).tokens.size..] == [token]
+    and @nest.pending[(old @nest).pending.size..] == []
+    and text[..run.text.size] == run.text
+  prove every reading: Reading {
+    if (old self).holds(reading) { @holds(reading.after(run.text)) }
+  } by {
+    caching.token_stands_for_run(@memory.cache, reading.tables, number, token)
+    has_added(old self, self, reading, run.text)
+  }
+
   (run.text.size, run.ends_at_brace)
 }
 
-fn Folder.add_batch(edit self, text: [u8]) -> (Size, Bool) {
-  @batch.scan(text)
-  (lines, token_start) = (text[..@batch.bytes()], @tokens.size)
-  if lines.is_empty() { return (0, @batch.ends_at_brace) }
-  items = @add_out_of_order(text) catch _ { none }
-  if items is some(added) and @item_count.checked_add(added) is some(sum) {
-    @item_count = sum
-    @line_number += @batch.size
-    if @tokens.size - token_start == @batch.size {
-      @cache.runs.learn(lines, @tokens[token_start..], added, @batch.ends_at_brace)
-    }
-
-    return (lines.size, @batch.ends_at_brace)
+fn Folder.add_batch(edit self, text: [u8]) -> (Size, Bool) fails BadModel {
+  claim if succeeds { result.0 <= text.size }
+  claim if succeeds { @extends(old self) }
+  claim every reading: Reading {
+    if succeeds and @follows(old self, reading) { @holds(reading.after(text[..result.0])) }
   }
+
+  @batch.scan(text)
+  (lines, ends_at_brace) = (text[..@batch.bytes()], @batch.ends_at_brace)
+  proof plainly.starts_on(text)
+  if lines.is_empty() { return (0, ends_at_brace) }
+  if @add_out_of_order(text) { return (lines.size, ends_at_brace) }
 
   // Going through the lines in order finds the first that's wrong.
   _ = @add_lines(lines)
   panic("a batch's mistake is in one of its lines")
 }
 
-// Returns how many items the batch has, or none if that's too many to count. Its lines have no
-// braces, so they're all in one assembly.
-fn Folder.add_out_of_order(edit self, text: [u8]) -> Int? {
-  token_start = @tokens.size
-  @tokens.grow_by(@batch.size, 0)
-  var items = @cache.lines.match_batch(text, @batch, edit @tokens[token_start..])
-  var has_gaps = false
-  for first in 0..@batch.size by 64 {
-    var misses = zeros_in(@tokens[token_start + first..])
-    while misses != 0 {
-      n = first + masks.first_set_bit(misses)
-      misses = masks.clear_first_set_bit(misses)
-      line = @batch.line(text, n)
-      var token = @cache.lines.find(line)
-      if token is none and @parse_part(text[@batch.starts[n]..], line) is some(placement) {
-        token = @cache.lines.learn(line, placement)
-        if token is none {
-          @pending.push(placement)
-          items = try items.checked_add(placement.copies)
-        }
-      }
+// Returns false if the batch has a mistake, or too many items to count.
+inline fn Folder.add_out_of_order(edit self, text: [u8]) -> Bool {
+  spec lines = text[..(old @batch).bytes()]
+  proved require @batch.is_of(text)
+  claim if result { @extends(old self) }
+  claim every reading: Reading {
+    if result and @follows(old self, reading) { @holds(reading.after(lines)) }
+  } by {
+    if result and @follows(old self, reading) { has_added(old self, self, reading, lines) }
+  }
 
-      if token is some(found) {
-        @tokens[token_start + n] = found
-        items = try items.checked_add(@cache.lines.copies_of(found))
-      } else {
-        has_gaps = true
+  (start, token_start) = (@nest.pending.size, @nest.tokens.size)
+  items = tokenize(edit @memory, edit @nest, text, @batch) else return false
+  @item_count = @item_count.checked_add(items) else return false
+  @line_number += @batch.size
+  if @nest.tokens.size - token_start == @batch.size and @nest.pending.size == start {
+    spec before = @memory.cache
+    prove @nest.pending[start..] == []
+    @memory.cache.learn_run(
+      text[..@batch.bytes()],
+      @nest.tokens[token_start..],
+      items,
+      @batch.ends_at_brace,
+    )
+    prove every tables: Tables {
+      if before.covers(tables, lines, @nest.tokens[token_start..], []) {
+        @memory.cache.covers(tables, lines, @nest.tokens[token_start..], [])
       }
+    } by {
+      caching.still_stands_for(
+        before,
+        @memory.cache,
+        @nest.tokens[token_start..],
+        [],
+        tables.parts_in(lines) else [],
+      )
     }
   }
 
-  if has_gaps { @close_gaps(token_start) }
-  items
+  true
 }
 
-// Parses a line of a batch, which the text starts with. Returns none if it's blank.
-fn Folder.parse_part(edit self, text: [u8], line: [u8]) -> Placement? {
-  bare = without_newline(line)
-  if quick_line.parse(text, bare.size) is some(part) {
-    size = part.label_end - part.label_start
-    label = @spellings.label_id_at(edit @store, text[part.label_start..], size)
-    return Placement { offset: part.offset, shape: part_id(label), copies: part.copies }
+// Adds a batch's lines to the innermost assembly, and returns how many items they have.
+inline fn tokenize(edit memory: Memory, edit nest: Nest, text: [u8], lines: Batch) -> Int? {
+  proved require lines.is_of(text)
+  claim if result is not none {
+    memory.extends(old memory)
+      and nest.extends(old nest)
+      and are_lines(nest.tokens[(old nest).tokens.size..])
   }
 
-  :part(spelling, copies, offset) = model.parse_line(bare) else return none
-  Placement { offset, shape: part_id(@label_id(spelling)), copies }
+  claim every tables: Tables {
+    if result is not none and memory.follows(old memory, tables) {
+      memory.is_right(tables)
+        and memory.cache.covers(
+          tables,
+          text[..lines.bytes()],
+          nest.tokens[(old nest).tokens.size..],
+          nest.pending[(old nest).pending.size..],
+        )
+    }
+  }
+
+  start = nest.tokens.size
+  nest.tokens.grow_by(lines.size, 0)
+  tally = memory.read_batch(text, lines, edit nest.tokens[start..], edit nest.pending) catch _ {
+    return none
+  }
+
+  if tally.has_gaps {
+    spec (with_gaps, others) = (nest.tokens[start..], nest.pending[(old nest).pending.size..])
+    close_gaps(edit nest.tokens, start)
+    prove every tables: Tables {
+      if memory.cache.covers(tables, text[..lines.bytes()], with_gaps, others) {
+        memory.cache.covers(tables, text[..lines.bytes()], nest.tokens[start..], others)
+      }
+    } by {
+      caching.skips_zeros(
+        memory.cache,
+        with_gaps,
+        others,
+        tables.parts_in(text[..lines.bytes()]) else [],
+      )
+    }
+  }
+
+  Int.of(tally.items)
 }
 
-// Returns a bit for each of the first 64 tokens that's 0.
-simd fn zeros_in(tokens: [Token]) -> u64 {
-  if tokens.size >= 64 { return masks.bitmask_x64(k => tokens[k] == 0) }
-  var zeros: u64 = 0
-  for k, token in tokens { zeros |= u64(Int(token == 0)) << k }
-  zeros
-}
+fn close_gaps(edit tokens: List<Token>, start: Size) {
+  require start <= tokens.size
+  claim start <= tokens.size and tokens[..start] == (old tokens)[..start]
+  claim tokens[start..] == (old tokens)[start..].filter(token => token != 0)
 
-fn Folder.close_gaps(edit self, start: Size) {
   var kept = start
-  for at in start..@tokens.size {
-    token = @tokens[at]
-    @tokens[kept] = token
+  for at in start..tokens.size {
+    invariant start <= kept <= at
+      and tokens.size == (old tokens).size
+      and tokens[..start] == (old tokens)[..start]
+    invariant every later in at..tokens.size { tokens[later] == (old tokens)[later] }
+    invariant tokens[start..kept] == (old tokens)[start..at].filter(each => each != 0)
+
+    token = tokens[at]
+    tokens[kept] = token
     kept += Int(token != 0)
   }
 
-  @tokens.truncate(kept)
+  tokens.truncate(kept)
 }
 
-fn Folder.empty_cache(edit self) {
-  for edit assembly in reverse @open {
-    start = replace(edit assembly.token_start, 0)
-    @cache.expand(@tokens[start..], edit assembly.expanded)
-    @tokens.truncate(start)
-    if start == 0 { break }
+// A model that has been read to its end.
+pub data Fold { store: Store, root: ShapeId }
+
+// The rest is freed before the index is written.
+pub fn Folder.into_fold(take self) -> Fold fails BadModel {
+  claim if succeeds {
+    result.store.is_within(result.store.tables()) and (old self).is_within(result.store.tables())
   }
 
-  @cache = Cache()
+  claim every reading: Reading {
+    if succeeds and reading.tables == result.store.tables() and (old self).holds(reading) {
+      reading.root() == result.root
+    }
+  }
+
+  if @nest.open.size > 1 {
+    fail BadModel {
+      line_number: @nest.open[@nest.open.size - 1].line_number,
+      mistake: :never_closed,
+    }
+  }
+
+  root = @close().shape
+  proof is_within_itself(@memory.store)
+  Fold { store: take @memory.store, root }
 }
 
 // Returns the index file.
-pub fn Folder.finish(take self) -> List<u8> fails BadModel {
-  if @open.size > 1 {
-    fail BadModel { line_number: @open[@open.size - 1].line_number, mistake: :never_closed }
+pub fn Folder.finish(take self) -> List<u8> fails BadModel { canonical.encode(@into_fold().store) }
+
+inline fn Folder.apply(edit self, line: [u8]) {
+  claim if succeeds { @extends(old self) }
+  claim every reading: Reading {
+    if succeeds and @follows(old self, reading) { @holds(reading.after_line(line)) }
+  } by {
+    unfold reading.after_line(line)
+    unfold reading.tables.entry(line)
   }
 
-  _ = @close()
-  canonical.encode(@into_store())
-}
-
-// The rest is freed before the index is written.
-fn Folder.into_store(take self) -> Store { take @store }
-
-fn Folder.apply(edit self, line: model.Line) {
-  match line {
+  match model.parse_line(line) {
     :blank => {}
     :part(spelling, copies, offset) => {
       @count_items(copies)
       shape = part_id(@label_id(spelling))
-      @pending.push(Placement { offset, shape, copies })
+      @nest.place(Placement { offset, shape, copies }, @memory.cache)
     }
     :open(spelling, offset) => {
       @count_items(1)
       label = @label_id(spelling)
-      (start, token_start) = (@pending.size, @tokens.size)
-      @open.push(OpenAssembly { label, offset, line_number: @line_number, start, token_start })
+      @nest.enter(label, offset, @line_number, @memory.cache)
     }
     :close => {
-      if @open.size == 1 { fail Mistake.nothing_to_close }
+      if @nest.open.size == 1 { fail Mistake.nothing_to_close }
       placement = @close()
-      @pending.push(placement)
+      @nest.place(placement, @memory.cache)
     }
   }
 }
@@ -275,35 +426,71 @@ fn Folder.count_items(edit self, quantity: model.Quantity) {
   @item_count = @item_count.checked_add(quantity) else fail Mistake.too_many_items
 }
 
-fn Folder.label_id(edit self, spelling: [u8]) -> LabelId {
-  @spellings.label_id(edit @store, spelling)
+inline fn Folder.label_id(edit self, spelling: [u8]) -> LabelId {
+  @memory.spellings.label_id(edit @memory.store, spelling)
 }
 
 // Turns the innermost open assembly into a shape, and returns its placement.
 fn Folder.close(edit self) -> Placement {
-  OpenAssembly { label, offset, start, token_start, expanded, .. } =
-    @open.pop() else panic("the root is closed last")
-  @pending.append(expanded)
-  shape = @shape_of(label, start, token_start)
-  @pending.truncate(start)
-  @tokens.truncate(token_start)
-  Placement { offset, shape, copies: 1 }
+  claim @extends(old self)
+  claim every reading: Reading {
+    if @follows(old self, reading) {
+      reading.closed() == result
+        and @memory.is_right(reading.tables)
+        and @nest.holds(@memory.cache, reading.outside())
+    }
+  }
+
+  closed = @nest.leave(@memory.cache)
+  spec left = @nest
+  shape = @memory.shape_of(
+    closed.label,
+    @nest.tokens[closed.token_start..],
+    edit @nest.pending,
+    closed.start,
+  )
+  @nest.pending.truncate(closed.start)
+  @nest.tokens.truncate(closed.token_start)
+  prove @nest == Nest {
+    open: left.open,
+    pending: left.pending[..closed.start],
+    tokens: left.tokens[..closed.token_start],
+  }
+
+  prove every reading: Reading {
+    if @follows(old self, reading) {
+      reading.closed()?.shape == shape
+        and @memory.is_right(reading.tables)
+        and @nest.holds(@memory.cache, reading.outside())
+    }
+  } by {
+    prove closed.ends(left, (old @memory).cache, reading)
+    contents = Contents { placements: reading.levels[reading.levels.size - 1].placements }
+    prove reading.tables.assembly_id(closed.label, contents.placements) == shape
+    nesting.still_holds(@nest, (old @memory).cache, @memory.cache, reading.outside())
+  }
+
+  Placement { offset: closed.offset, shape, copies: 1 }
 }
 
-// What an assembly places is folded already, so equal ids mean equal contents, all the way down.
-fn Folder.shape_of(edit self, label: LabelId, start: Size, token_start: Size) -> ShapeId {
-  tokens = @tokens[token_start..]
-  hash = known_assemblies.hash_of(label, tokens, @pending[start..])
-  if @cache.assemblies.find(hash, label, tokens, edit @pending[start..]) is some(shape) {
-    return shape
-  }
+proof fn has_added(earlier: Folder, later: Folder, reading: Reading, text: [u8]) {
+  require earlier.holds(reading), later.memory.is_right(reading.tables)
+  require later.nest.extends(earlier.nest), later.memory.cache.extends(earlier.memory.cache)
+  require later.memory.cache.covers(
+    reading.tables,
+    text,
+    later.nest.tokens[earlier.nest.tokens.size..],
+    later.nest.pending[earlier.nest.pending.size..],
+  )
+  claim later.holds(reading.after(text))
 
-  (others_end, stored) = (@pending.size, @store.assemblies.size)
-  @cache.expand(tokens, edit @pending)
-  shape = @store.intern(label, sorting.tidied(@pending[start..]))
-  if @store.assemblies.size == stored {
-    @cache.assemblies.learn(hash, label, tokens, @pending[start..others_end], shape)
-  }
-
-  shape
+  plainly.reads_parts(reading, text)
+  nesting.grows(
+    earlier.nest,
+    later.nest,
+    earlier.memory.cache,
+    later.memory.cache,
+    reading,
+    reading.tables.parts_in(text) else [],
+  )
 }

@@ -198,6 +198,6 @@ test "a run of lines is known once it has been repeated, and only when it's the 
   text = rooms.join("") + "#" + " ".repeat(lookahead)
   var folder = Folder()
   folder.add_last_text(text)
-  expect folder.cache.runs.runs.size >= 2 and folder.line_number == text.lines().size
+  expect folder.memory.cache.runs.runs.size >= 2 and folder.line_number == text.lines().size
   expect folder.finish() == file_of(text)
 }

@@ -20,7 +20,11 @@ pub type KnownRuns {
   sightings: Sightings = Sightings(),
 }
 
-pub fn KnownRuns.new() -> KnownRuns { KnownRuns {} }
+pub fn KnownRuns.new() -> KnownRuns {
+  claim result.runs.is_empty()
+
+  KnownRuns {}
+}
 
 inline fn first_slot(text: [u8]) -> Size {
   require text.size >= key_size
@@ -36,6 +40,9 @@ inline fn first_slot(text: [u8]) -> Size {
 // Returns the number of a run that the text starts with.
 pub fn KnownRuns.find(self, text: [u8]) -> Size? {
   require text.size >= key_size
+  claim if result is some(number) {
+    number < @runs.size and @runs[number].text.is_prefix_of(text)
+  }
 
   first = first_slot(text)
   for probe in 0..most_probes {
@@ -48,11 +55,20 @@ pub fn KnownRuns.find(self, text: [u8]) -> Size? {
 }
 
 simd fn is_prefix(run: [u8], text: [u8]) -> Bool {
+  claim if result { run.is_prefix_of(text) }
+
   if not key_size <= run.size <= text.size { return false }
   var at = 0
   while at + 256 <= run.size {
+    invariant 0 <= at <= run.size and every k in 0..at { run[k] == text[k] }
+
     var differences: u8 = 0
-    for k in 0..256 { differences |= run[at + k] ^ text[at + k] }
+    for k in 0..256 {
+      invariant differences != 0 or every done in at..at + k { run[done] == text[done] }
+
+      differences |= run[at + k] ^ text[at + k]
+    }
+
     if differences != 0 { return false }
     at += 256
   }
@@ -62,6 +78,8 @@ simd fn is_prefix(run: [u8], text: [u8]) -> Bool {
 
 // Keeps a batch whose lines all have tokens, if they've come in this order before.
 pub fn KnownRuns.learn(edit self, text: [u8], tokens: [Token], items: Int, ends_at_brace: Bool) {
+  claim @runs == old @runs or @runs == old @runs + [Run { text, tokens, items, ends_at_brace }]
+
   if tokens.size < fewest_lines or text.size < key_size or @runs.size == most_runs { return }
 
   // A shuffled batch seldom even starts like an earlier one, and that's quicker to find out.

@@ -44,7 +44,7 @@ pub fn Spellings.new() -> Spellings {
 
 // A new spelling is checked, and its label is added to the store if that's new too.
 pub fn Spellings.label_id(edit self, edit shapes: Store, spelling: [u8]) -> LabelId {
-  claim @recent == old @recent
+  claim @recent == old @recent and shapes.extends(old shapes)
   claim every tables: Tables {
     if succeeds and shapes.is_within(tables) {
       (old shapes).is_within(tables)
@@ -73,6 +73,7 @@ pub inline fn Spellings.label_id_at(
   size: Size,
 ) -> LabelId {
   require 0 < size <= text.size, text.size >= key_size
+  claim shapes.extends(old shapes)
   claim every tables: Tables {
     if succeeds and shapes.is_within(tables) {
       (old shapes).is_within(tables)

@@ -110,6 +110,19 @@ pub spec fn Store.is_within(self, tables: Tables) -> Bool {
     and @shapes.is_prefix_of(tables.shapes)
 }
 
+pub spec fn Store.extends(self, earlier: Store) -> Bool {
+  earlier.labels.keys().is_prefix_of(@labels.keys()) and earlier.shapes.is_prefix_of(@shapes)
+}
+
+pub spec fn Store.tables(self) -> Tables { Tables { labels: @labels.keys(), shapes: @shapes } }
+
+pub proof fn is_within_itself(shapes: Store) {
+  require shapes.assemblies.size <= 1 << 48
+  claim shapes.is_within(shapes.tables())
+
+  unfold shapes.tables().are_distinct()
+}
+
 // What the id stands for, if it's an assembly's.
 pub spec fn Store.shape(self, id: ShapeId) -> Shape? {
   if is_part(id) { none } else { @shapes.get(number_of(id)) }

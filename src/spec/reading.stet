@@ -136,6 +136,32 @@ pub spec fn Reading.after(self, text: [u8]) -> Reading? {
   (try @after_line(bare(text[..end]))).after(text[end..])
 }
 
+// The same, where the last line may have no newline.
+pub spec fn Reading.after_all(self, text: [u8]) -> Reading? {
+  opaque
+
+  decreases text.size
+
+  if text.is_empty() { return self }
+  last = text.find('\n') else return @after_line(text)
+  (try @after_line(bare(text[..last + 1]))).after_all(text[last + 1..])
+}
+
+// The reading has begun, and only the root is open.
+pub spec fn Tables.start(self) -> Reading {
+  Reading {
+    tables: self,
+    levels: [Level { label: 0, offset: Offset { z: 0, y: 0, x: 0 }, placements: [] }],
+  }
+}
+
+// The id of the root, if every assembly is closed and no line has a mistake.
+pub spec fn Reading.root(self) -> ShapeId? {
+  if @levels.size == 1 { @closed()?.shape } else { none }
+}
+
+pub spec fn Tables.root_of(self, text: [u8]) -> ShapeId? { (try @start().after_all(text)).root() }
+
 // What a text places, if it has only whole lines that are blank or of parts.
 pub spec fn Tables.parts_in(self, text: [u8]) -> List<Placement>? {
   opaque
@@ -153,14 +179,6 @@ pub spec fn Tables.part_in(self, line: [u8]) -> List<Placement>? {
     :part(placement) => [placement]
     else => none
   }
-}
-
-pub proof fn reads_nothing(reading: Reading) {
-  claim reading.after([]) == reading
-  claim reading.tables.parts_in([]) == []
-
-  unfold reading.after([])
-  unfold reading.tables.parts_in([])
 }
 
 pub proof fn reads_a_line(reading: Reading, line: [u8]) {
@@ -252,4 +270,46 @@ pub proof fn finds_assembly(tables: Tables, number: Int, placements: [Placement]
   }
 
   unfold tables.assembly_id(found.label, placements)
+}
+
+pub proof fn reads_all_on(reading: Reading, first: [u8], second: [u8]) {
+  decreases first.size
+  claim if reading.after(first) is some(next) {
+    reading.after_all(first + second) == next.after_all(second)
+  }
+
+  unfold reading.after(first)
+  if first.find('\n') is some(at) {
+    prove (first + second).find('\n') == at
+    prove (first + second)[..at + 1] == first[..at + 1]
+      and (first + second)[at + 1..] == first[at + 1..] + second
+    unfold reading.after_all(first + second)
+    if reading.after_line(bare(first[..at + 1])) is some(next) {
+      reads_all_on(next, first[at + 1..], second)
+    }
+  } else if first.is_empty() {
+    prove first + second == second
+  }
+}
+
+// Reading goes on from `at` as it would have without a stop there.
+pub proof fn goes_on(text: [u8], at: Int, end: Int) {
+  require 0 <= at <= end <= text.size
+  claim every reading: Reading {
+    if reading.after(text[..at]) is some(next) {
+      reading.after(text[..end]) == next.after(text[at..end])
+        and reading.after_all(text) == next.after_all(text[at..])
+    }
+  } by {
+    prove text[..at] + text[at..end] == text[..end] and text[..at] + text[at..] == text
+    reads_on(reading, text[..at], text[at..end])
+    reads_all_on(reading, text[..at], text[at..])
+  }
+}
+
+pub proof fn starts_on(text: [u8]) {
+  claim every reading: Reading { reading.after(text[..0]) == reading } by {
+    prove text[..0] == []
+    unfold reading.after([])
+  }
 }
