@@ -1,8 +1,10 @@
 // Folding gives out ids in the order that things were listed. This writes the index in an order
 // that depends only on what the model holds, so every listing of a model gives the same file.
 import ./index_writer { IndexWriter }
+import ./model { Label }
 import ./names { Names }
-import ./shapes { LabelId, Placement, ShapeId }
+import ./shapes { LabelId, Placement, Shape, ShapeId }
+import ./spec/renumbering { Lineage, Origins, is_order }
 import ./store { Store, assembly_id, is_part, number_of }
 
 // Things at one offset go in order of rank, which is that of height, label and contents. A part's
@@ -13,33 +15,107 @@ inline fn Ranks.of(self, shape: ShapeId) -> Size {
   if is_part(shape) { @labels[number_of(shape)] } else { @assemblies[number_of(shape)] }
 }
 
+pub data Encoded { file: List<u8>, lineage: ProofOnly<Lineage> }
+
 // The root has to be the store's last assembly.
-pub fn encode(take folded: Store) -> List<u8> {
+pub fn encode(take folded: Store, root: ShapeId) -> Encoded {
+  claim result.lineage.tables == (old folded).tables() and result.lineage.root() == root
+  claim result.lineage.ends_in(result.file)
+
   var shapes = folded
   shapes.stop_adding()
+  spec tables = shapes.tables()
   labels = shapes.labels.keys()
-  label_order = labels.sorted_indexes((a, b) => {
-    (a.kind[..], a.material else "") < (b.kind[..], b.material else "")
-  })
+  label_order = in_order_of_name(labels)
+  ranks = rank(shapes, places_in(label_order, labels.size, 0))
+  order = file_order(shapes, ranks)
+  if order.last().map(number => assembly_id(number)) != root { panic("the root is the highest") }
 
-  var new_labels = List<LabelId>.filled(labels.size, 0)
-  for new_id, old_id in label_order { new_labels[old_id] = new_id }
+  ids = Ranks {
+    labels: ranks.labels,
+    assemblies: places_in(order, shapes.assemblies.size, labels.size),
+  }
 
-  ranks = rank(shapes, new_labels)
+  spec origins = Origins { labels: label_order, assemblies: order }
   var writer = IndexWriter(Names.of(label_order.map(old_id => labels[old_id])))
-  var ids = Ranks { labels: ranks.labels, assemblies: List.filled(shapes.assemblies.size, 0) }
-  for number in file_order(shapes, ranks) {
-    var placements = in_order(shapes, number, ranks)
-    for edit placement in placements { placement.shape = ids.of(placement.shape) }
-    ids.assemblies[number] = writer.add(ranks.labels[shapes.assemblies[number].label], placements)
+  spec names = writer.model().names
+  for at, number in order {
+    invariant writer.model().names == names and writer.model().shapes.size == labels.size + at
+    invariant every done in 0..at {
+      origins.is_copy(writer.model().shapes[labels.size + done], tables.shapes[order[done]])
+    }
+
+    label = ids.labels[shapes.assemblies[number].label]
+    placements = renumbered(in_order(shapes, number, ranks), ids, proof_only(origins))
+    proof unfold origins.is_copy(Shape { label, placements }, tables.shapes[number])
+    _ = writer.add(label, placements)
   }
 
   _ = take shapes
-  writer.finish()
+  Encoded {
+    file: writer.finish(),
+    lineage: proof_only(Lineage { tables, origins, book: writer.ledger.book }),
+  }
+}
+
+fn in_order_of_name(labels: [Label]) -> List<Int> {
+  labels.sorted_indexes(
+    (a, b) => (a.kind[..], a.material else "") < (b.kind[..], b.material else "")
+  )
+}
+
+spec fn are_places_in(places: [Size], order: [Int], first: Int) -> Bool {
+  places.size == order.size and every number, place in places { order.get(place - first) == number }
+}
+
+// Returns where each number is in the order, counting from `first`.
+fn places_in(order: [Int], size: Size, first: Size) -> List<Size> {
+  claim is_order(order, size) and are_places_in(result, order, first)
+
+  var places = List<Size>.filled(size, 0)
+  for at, number in order { places[number] = first + at }
+  if order.size != size { panic("an order leaves nothing out") }
+  for at in 0..size {
+    invariant every done in 0..at {
+      order.get(places[done] - first) == done and places.get(order[done]) == first + done
+    }
+
+    if order[places[at] - first] != at or places[order[at]] != first + at {
+      panic("an order has each number once")
+    }
+  }
+
+  places
+}
+
+fn renumbered(
+  take placements: List<Placement>,
+  ids: Ranks,
+  origins: ProofOnly<Origins>,
+) -> List<Placement> {
+  proved require are_places_in(ids.labels, origins.labels, 0)
+    and are_places_in(ids.assemblies, origins.assemblies, origins.labels.size)
+  claim origins.restored(result) == old placements
+
+  for slot in 0..placements.size {
+    invariant placements.size == (old placements).size
+      and every later in slot..placements.size { placements[later] == (old placements)[later] }
+    invariant every done in 0..slot {
+      origins.of(placements[done].shape) == (old placements)[done].shape
+        and placements[done]
+          == Placement { ..(old placements)[done], shape: placements[done].shape }
+    }
+
+    placements[slot].shape = ids.of(placements[slot].shape)
+  }
+
+  placements
 }
 
 // Returns an assembly's placements in the order of numbering.
 fn in_order(shapes: Store, number: Size, ranks: Ranks) -> List<Placement> {
+  claim number < shapes.shapes.size and is_permutation(result, shapes.shapes[number].placements)
+
   var placements = shapes.placements(assembly_id(number))
   each_tie(edit placements, (edit tied) => tied.sort_by(placement => ranks.of(placement.shape)))
   placements
@@ -58,6 +134,8 @@ inline fn each_tie(edit placements: [Placement], visit: fn(edit [Placement])) {
 // Comparing contents is slow, so two assemblies' ranks follow their contents only if that can
 // decide an order. Each level is ranked once those below it have been.
 fn rank(shapes: Store, take labels: List<LabelId>) -> Ranks {
+  claim result.labels == old labels
+
   needs_contents = find_close_ties(shapes)
   var ranks = Ranks { labels, assemblies: List.filled(shapes.assemblies.size, 0) }
   var numbers = List.filled_by(shapes.assemblies.size, number => number), next = ranks.labels.size

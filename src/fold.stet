@@ -5,7 +5,7 @@
 // what it hasn't met before. Each is proved to follow spec/reading.stet.
 import ./batch { Batch, lookahead }
 import ./cache as caching
-import ./canonical
+import ./canonical { Encoded }
 import ./memory { Contents, Memory, are_lines, without_newline }
 import ./model { Mistake, Offset }
 import ./nest as nesting { Nest }
@@ -52,11 +52,24 @@ pub spec fn Folder.extends(self, earlier: Folder) -> Bool {
   @memory.store.extends(earlier.memory.store)
 }
 
+pub spec fn Folder.has_read(self, text: [u8]) -> Bool {
+  opaque
+
+  every tables: Tables {
+    if @is_within(tables) { @holds(tables.start().after(text)) }
+  }
+}
+
 pub fn Folder.new(limits: Limits = Limits {}) -> Folder {
-  claim every tables: Tables { result.holds(tables.start()) } by {
+  claim every tables: Tables {
+    result.holds(tables.start()) and tables.start().after([]) == tables.start()
+  } by {
+    unfold tables.start().after([])
     nesting.starts_empty(result.memory.cache, Reading { tables, levels: [] })
     prove Reading { tables, levels: [] }.inside(0, Offset { z: 0, y: 0, x: 0 }) == tables.start()
   }
+
+  claim result.has_read([])
 
   var memory = Memory {}, nest = Nest {}
   _ = memory.store.label_id(root_label)  // As the first, it has the id 0.
@@ -363,18 +376,44 @@ fn close_gaps(edit tokens: List<Token>, start: Size) {
   tokens.truncate(kept)
 }
 
-// A model that has been read to its end.
-pub data Fold { store: Store, root: ShapeId }
+// Reads the end of the model, and returns the index file.
+pub fn Folder.finish_with(take self, text: [u8]) -> Encoded fails BadModel {
+  claim if succeeds { result.lineage.ends_in(result.file) }
+  claim every earlier: List<u8> {
+    if succeeds and (old self).has_read(earlier) { result.lineage.starts_from(earlier + text) }
+  }
 
-// The rest is freed before the index is written.
-pub fn Folder.into_fold(take self) -> Fold fails BadModel {
+  spec before = self
+  @add_last_text(text)
+  spec after = self
+  encoded = @finish()
+  spec tables = encoded.lineage.tables
+  prove every earlier: List<u8> {
+    if before.has_read(earlier) { encoded.lineage.starts_from(earlier + text) }
+  } by {
+    unfold before.has_read(earlier)
+    prove after.is_within(tables) and before.is_within(tables)
+    middle = tables.start().after(earlier) else tables.start()
+    prove tables.start().after(earlier) == middle
+      and middle.tables == tables
+      and after.follows(before, middle)
+    plainly.reads_all_on(tables.start(), earlier, text)
+    last = middle.after_all(text) else middle
+    prove middle.after_all(text) == last and last.tables == tables and after.holds(last)
+  }
+
+  encoded
+}
+
+// Returns the index file.
+pub fn Folder.finish(take self) -> Encoded fails BadModel {
   claim if succeeds {
-    result.store.is_within(result.store.tables()) and (old self).is_within(result.store.tables())
+    (old self).is_within(result.lineage.tables) and result.lineage.ends_in(result.file)
   }
 
   claim every reading: Reading {
-    if succeeds and reading.tables == result.store.tables() and (old self).holds(reading) {
-      reading.root() == result.root
+    if succeeds and reading.tables == result.lineage.tables and (old self).holds(reading) {
+      reading.root() is some(root) and root == result.lineage.root()
     }
   }
 
@@ -387,11 +426,11 @@ pub fn Folder.into_fold(take self) -> Fold fails BadModel {
 
   root = @close().shape
   proof is_within_itself(@memory.store)
-  Fold { store: take @memory.store, root }
+  canonical.encode(@into_store(), root)
 }
 
-// Returns the index file.
-pub fn Folder.finish(take self) -> List<u8> fails BadModel { canonical.encode(@into_fold().store) }
+// The rest is freed before the index is written.
+fn Folder.into_store(take self) -> Store { take @memory.store }
 
 inline fn Folder.apply(edit self, line: [u8]) {
   claim if succeeds { @extends(old self) }
@@ -493,4 +532,22 @@ proof fn has_added(earlier: Folder, later: Folder, reading: Reading, text: [u8])
     reading,
     reading.tables.parts_in(text) else [],
   )
+}
+
+pub proof fn reads_more(earlier: Folder, later: Folder, first: [u8], second: [u8]) {
+  require earlier.has_read(first), later.extends(earlier)
+  require every reading: Reading {
+    if later.follows(earlier, reading) { later.holds(reading.after(second)) }
+  }
+
+  claim later.has_read(first + second)
+
+  unfold earlier.has_read(first)
+  prove every tables: Tables {
+    if later.is_within(tables) { later.holds(tables.start().after(first + second)) }
+  } by {
+    plainly.reads_on(tables.start(), first, second)
+  }
+
+  unfold later.has_read(first + second)
 }

@@ -156,7 +156,7 @@ fn fold_in_pieces(edit rng: random.Rng, text: [u8], limits: Limits) -> Outcome {
     }
 
     folder.add_last_text(text[at..])
-    Outcome.index(folder.finish())
+    Outcome.index(folder.finish().file)
   } catch mistake {
     :refused(mistake)
   }
@@ -199,5 +199,5 @@ test "a run of lines is known once it has been repeated, and only when it's the 
   var folder = Folder()
   folder.add_last_text(text)
   expect folder.memory.cache.runs.runs.size >= 2 and folder.line_number == text.lines().size
-  expect folder.finish() == file_of(text)
+  expect folder.finish().file == file_of(text)
 }

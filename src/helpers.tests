@@ -11,7 +11,7 @@ import ./unpacked { Unpacked }
 pub fn file_of(text: Str) -> List<u8> {
   var folder = Folder()
   for line in text.lines() { folder.add_line(line) }
-  folder.finish()
+  folder.finish().file
 }
 
 pub fn fold_plainly(text: Str) -> Folded {

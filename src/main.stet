@@ -3,6 +3,7 @@ import cli
 import io
 import system
 import ./bad_index
+import ./canonical { Encoded }
 import ./difference { Parts }
 import ./fold { Folder }
 import ./index { Grouping, Index }
@@ -49,20 +50,66 @@ fn unusable(message: Str) -> Failure { Failure { exit_code: 2, message } }
 
 const byte_order_mark = "\u{feff}"
 
-fn fold_model(source: Path?) -> List<u8> {
-  var folder = Folder(), input = io.reader_or_stdin(source), wanted = 1
+spec fn mark_size(text: [u8]) -> Int {
+  if byte_order_mark.bytes.is_prefix_of(text) { byte_order_mark.size } else { 0 }
+}
+
+fn fold_model(edit input: io.Reader) -> Encoded fails fold.BadModel | io.Error {
+  proved require input.position() == 0 and input.end == system.no_limit
+  claim never uses files except [files.read]
+
+  // The file holds the model that a plain reading of the text gives, so that has no mistake.
+  claim if succeeds { result.lineage.ends_in(result.file) }
+  claim every text: List<u8> {
+    if succeeds and io.holds(input.name, text) {
+      result.lineage.starts_from(text[mark_size(text)..])
+    }
+  }
+
+  var folder = Folder(), wanted = 1
   _ = input.fill(byte_order_mark.size)
   if input.buffered().starts_with(byte_order_mark) { input.skip(byte_order_mark.size) }
+  spec start = input.position()
+  prove every text: List<u8> {
+    if io.holds(input.name, text) { start == mark_size(text) }
+  }
+
   while input.fill(wanted) >= wanted {
+    invariant input.name == old input.name
+      and input.end == system.no_limit
+      and start <= input.position()
+      and wanted > 0
+    invariant every text: List<u8> {
+      if io.holds(input.name, text) {
+        start == mark_size(text)
+          and input.position() <= text.size
+          and folder.has_read(text[start..input.position()])
+      }
+    }
+
+    spec (earlier, at) = (folder, input.position())
     used = folder.add_text(input.buffered())
+    prove every text: List<u8> {
+      if io.holds(input.name, text) { folder.has_read(text[start..at + used]) }
+    } by {
+      prove text[start..at + used] == text[start..at] + input.buffered()[..used]
+      fold.reads_more(earlier, folder, text[start..at], input.buffered()[..used])
+    }
+
     input.skip(used)
 
     // Doubling keeps a very long line from being searched again for each piece of it.
     wanted = if used == 0 { 2 * input.buffered().size } else { input.buffered().size + 1 }
   }
 
-  folder.add_last_text(input.buffered())
-  folder.finish()
+  encoded = folder.finish_with(input.buffered())
+  prove every text: List<u8> {
+    if io.holds(input.name, text) { encoded.lineage.starts_from(text[start..]) }
+  } by {
+    prove text[start..] == text[start..input.position()] + input.buffered()
+  }
+
+  encoded
 }
 
 // Only an index or an empty file may be replaced, so a slip in the arguments can't cost a model.
@@ -78,7 +125,8 @@ fn run_fold(source: Path?, output: Path) {
     fail unusable("the output is a file that isn't an index, so it's left alone")
   }
 
-  file = fold_model(source)
+  var input = io.reader_or_stdin(source)
+  Encoded { file, .. } = fold_model(edit input)
   io.save(output, file)
 
   size = file.size.with_noun("byte")

@@ -141,6 +141,7 @@ pub spec fn Reading.after_all(self, text: [u8]) -> Reading? {
   opaque
 
   decreases text.size
+  claim if result is some(next) { next.tables == @tables }
 
   if text.is_empty() { return self }
   last = text.find('\n') else return @after_line(text)
