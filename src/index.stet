@@ -38,6 +38,11 @@ pub spec fn Index.holds(self, saved: Saved) -> Bool {
   }
 }
 
+// Whether the answers so far are sure to be the saved model's.
+pub spec fn is_steady(before: Index, saved: Saved) -> Bool {
+  before.holds(saved) and io.holds(saved.name, saved.file)
+}
+
 pub proof fn holds_sound_model(index: Index, saved: Saved) {
   about index.holds(saved)
   claim if index.holds(saved) { saved.book.model.is_sound() }

@@ -3,7 +3,7 @@
 // assemblies on one path are ever opened.
 import io
 import ./bad_index { BadIndex, add_counts, multiply_counts }
-import ./index { Index, are_inside }
+import ./index { Index, are_inside, is_steady }
 import ./names { Selection }
 import ./ranking { Count, Spot }
 import ./route { Item, NoSuchItem, Position, Step }
@@ -31,11 +31,6 @@ pub spec fn Located.is_for(self, model: Model, kind: Str?, number: Int) -> Bool 
   model.number(@path, numbered(model, kind)) == number
     and model.walk(@path, numbered(model, kind)) is some(place)
     and place.is_at(@position)
-}
-
-// Whether the answers so far are sure to be the saved model's.
-spec fn is_steady(before: Index, saved: Saved) -> Bool {
-  before.holds(saved) and io.holds(saved.name, saved.file)
 }
 
 // How many numbers some shapes take. An assembly often places one shape many times.

@@ -1,0 +1,233 @@
+// Finds where a shape's first part is, in order of position.
+import ./index { Index, is_steady }
+import ./route { Position }
+import ./shapes { Placement, ShapeId }
+import ./spec/saved { Saved }
+import ./spec/unfolded { Model, Piece }
+
+// Whether the piece is nowhere before the position. With none, there can't be a piece.
+spec fn allows(first: Position?, piece: Piece) -> Bool {
+  first is some(position) and not piece.is_before(position)
+}
+
+pub spec fn starts_from(model: Model, shape: ShapeId, first: Position?) -> Bool {
+  opaque
+
+  every piece: Piece { model.pieces(shape, piece) == 0 or allows(first, piece) }
+}
+
+spec fn all_start_from(model: Model, placements: [Placement], first: Position?) -> Bool {
+  opaque
+
+  every piece: Piece {
+    model.pieces_in(placements, piece) == 0 or allows(first, piece)
+  }
+}
+
+pub type FirstParts { known: Map<ShapeId, Position?> = Map() }
+
+pub spec fn FirstParts.are_of(self, model: Model) -> Bool {
+  every shape, first in @known { starts_from(model, shape, first) }
+}
+
+pub fn FirstParts.new() -> FirstParts {
+  claim every model: Model { result.are_of(model) }
+
+  FirstParts {}
+}
+
+// An assembly whose first part is being looked for, and how many of its placements have been
+// searched.
+data Search { shape: ShapeId, placements: List<Placement>, done: Size = 0, first: Position? = none }
+
+spec fn Search.is_right(self, model: Model) -> Bool {
+  @shape < model.shapes.size
+    and model.own(@shape, :parts) == 0
+    and @placements == model.placements(@shape)
+    and @done <= @placements.size
+    and all_start_from(model, @placements[..@done], @first)
+}
+
+fn Search.of(edit index: Index, shape: ShapeId) -> Search {
+  claim every saved: Saved {
+    if succeeds and is_steady(old index, saved) {
+      index.holds(saved)
+        and (saved.book.model.own(shape, :parts) == 1 or result.is_right(saved.book.model))
+    }
+  } by {
+    if succeeds {
+      unfold all_start_from(saved.book.model, result.placements[..0], none)
+    }
+  }
+
+  Search { shape, placements: index.placements(shape) }
+}
+
+// Goes on through the placements. Returns an assembly that has to be searched first, or none at the
+// end.
+inline fn Search.advance(edit self, index: Index, firsts: FirstParts) -> ShapeId? {
+  claim if result is some(child) { not index.is_part(child) } else { @done >= @placements.size }
+  claim every saved: Saved {
+    if index.holds(saved)
+        and firsts.are_of(saved.book.model)
+        and (old self).is_right(saved.book.model) {
+      @is_right(saved.book.model)
+    }
+  }
+
+  while @done < @placements.size {
+    invariant every saved: Saved {
+      if index.holds(saved)
+          and firsts.are_of(saved.book.model)
+          and (old self).is_right(saved.book.model) {
+        @is_right(saved.book.model)
+      }
+    }
+
+    child = @placements[@done]
+    inner = firsts.at_hand(index, child.shape) else return child.shape
+    spec before = @first
+    if inner is some(position) { @first = earlier(@first, position.plus(child.offset)) }
+    prove every saved: Saved {
+      if starts_from(saved.book.model, child.shape, inner)
+          and all_start_from(saved.book.model, @placements[..@done], before) {
+        all_start_from(saved.book.model, @placements[..@done + 1], @first)
+      }
+    } by {
+      includes(saved.book.model, @placements[..@done], child, before, inner, @first)
+      prove @placements[..@done] + [child] == @placements[..@done + 1]
+    }
+
+    @done += 1
+  }
+
+  none
+}
+
+inline fn earlier(first: Position?, position: Position) -> Position {
+  if first is some(other) and other < position { other } else { position }
+}
+
+inline fn FirstParts.at_hand(self, index: Index, shape: ShapeId) -> Position?? {
+  claim result is not none or not index.is_part(shape)
+  claim every saved: Saved {
+    if index.holds(saved) and @are_of(saved.book.model) and result is some(first) {
+      starts_from(saved.book.model, shape, first)
+    }
+  } by {
+    if index.holds(saved) and saved.book.model.own(shape, :parts) == 1 {
+      part_starts_at_origin(saved.book.model, shape)
+    }
+  }
+
+  if index.is_part(shape) { some(some(Position {})) } else { @known.get(shape) }
+}
+
+// Returns none if the shape has no parts.
+pub fn FirstParts.of(edit self, edit index: Index, shape: ShapeId) -> Position? {
+  claim every saved: Saved {
+    if succeeds and is_steady(old index, saved) and (old self).are_of(saved.book.model) {
+      index.holds(saved)
+        and @are_of(saved.book.model)
+        and starts_from(saved.book.model, shape, result)
+        and shape < saved.book.model.shapes.size
+        and (saved.book.model.own(shape, :parts) == 0 or result == Position {})
+    }
+  }
+
+  if @at_hand(index, shape) is some(first) { return first }
+  var searches: List<Search> = [Search.of(edit index, shape)]
+  loop {
+    invariant every saved: Saved {
+      if is_steady(old index, saved) and (old self).are_of(saved.book.model) {
+        index.holds(saved)
+          and @are_of(saved.book.model)
+          and every each in searches { each.is_right(saved.book.model) }
+      }
+    }
+
+    var search = searches.pop() else return @known[shape]
+    if search.advance(index, self) is some(child) {
+      searches.push(search)
+      searches.push(Search.of(edit index, child))
+    } else {
+      prove every saved: Saved {
+        if index.holds(saved) and search.is_right(saved.book.model) {
+          starts_from(saved.book.model, search.shape, search.first)
+        }
+      } by {
+        is_done(saved.book.model, search)
+      }
+
+      @known[search.shape] = search.first
+    }
+  }
+}
+
+proof fn part_starts_at_origin(model: Model, shape: ShapeId) {
+  require model.is_sound(), model.own(shape, :parts) == 1
+  claim starts_from(model, shape, Position {})
+
+  prove every piece: Piece {
+    model.pieces(shape, piece) == 0 or allows(Position {}, piece)
+  } by {
+    unfolded.pieces_add_up(model, shape, piece)
+  }
+
+  unfold starts_from(model, shape, Position {})
+}
+
+proof fn includes(
+  model: Model,
+  placements: [Placement],
+  child: Placement,
+  before: Position?,
+  inner: Position?,
+  after: Position?,
+) {
+  require all_start_from(model, placements, before), starts_from(model, child.shape, inner)
+  require if before is some(position) { after is some(first) and first <= position }
+  require if inner is some(position) {
+    after is some(first)
+      and not unfolded.piece_at(position, 0)
+        .from(-child.offset.z, -child.offset.y, -child.offset.x)
+        .is_before(first)
+  }
+
+  claim all_start_from(model, placements + [child], after)
+
+  unfold all_start_from(model, placements, before)
+  unfold starts_from(model, child.shape, inner)
+  prove every piece: Piece {
+    model.pieces_in(placements + [child], piece) == 0 or allows(after, piece)
+  } by {
+    prove model.pieces_in(placements, piece) == 0 or allows(before, piece)
+    prove model.pieces(child.shape, piece.inside(child)) == 0 or allows(inner, piece.inside(child))
+  }
+
+  unfold all_start_from(model, placements + [child], after)
+}
+
+proof fn is_done(model: Model, search: Search) {
+  require model.is_sound(), search.is_right(model), search.done >= search.placements.size
+  claim starts_from(model, search.shape, search.first)
+
+  prove search.placements[..search.done] == search.placements
+
+  unfold all_start_from(model, search.placements, search.first)
+  prove every piece: Piece {
+    model.pieces(search.shape, piece) == 0 or allows(search.first, piece)
+  } by {
+    unfolded.pieces_add_up(model, search.shape, piece)
+  }
+
+  unfold starts_from(model, search.shape, search.first)
+}
+
+pub proof fn has_nothing_before(model: Model, shape: ShapeId, first: Position?, piece: Piece) {
+  require starts_from(model, shape, first)
+  claim model.pieces(shape, piece) == 0
+    or (first is some(position) and not piece.is_before(position))
+
+  unfold starts_from(model, shape, first)
+}

@@ -1,0 +1,294 @@
+// Which parts a shape has where, however they're grouped, and how two shapes differ in that.
+part of unfolded
+
+// A part at a position.
+pub spec data Piece { z: Int, y: Int, x: Int, part: Int }
+
+pub spec fn piece_at(position: Position, part: Int) -> Piece {
+  Piece { z: position.z, y: position.y, x: position.x, part }
+}
+
+// The same piece, measured from another origin.
+pub spec fn Piece.from(self, z: Int, y: Int, x: Int) -> Piece {
+  Piece { ..self, z: @z - z, y: @y - y, x: @x - x }
+}
+
+pub spec fn Piece.inside(self, child: Placement) -> Piece {
+  @from(child.offset.z, child.offset.y, child.offset.x)
+}
+
+pub spec fn Piece.is_before(self, position: Position) -> Bool {
+  @z < position.z
+    or (@z == position.z and (@y < position.y or (@y == position.y and @x < position.x)))
+}
+
+// How many such pieces you'd meet by going through every copy of all that's in the shape.
+pub spec fn Model.pieces(self, shape: Int, piece: Piece) -> Int {
+  opaque
+
+  claim result >= 0
+  claim result == 0 or piece.part <= shape
+
+  @pieces_up_to(shape, @placements(shape).size, piece)
+}
+
+spec fn Model.pieces_up_to(self, shape: Int, slots: Int, piece: Piece) -> Int {
+  decreases (max(shape, 0), max(slots, 0))
+  claim result >= 0
+  claim result == 0 or piece.part <= shape
+
+  child = @placements(shape).get(slots - 1)
+    else return if piece == Piece { z: 0, y: 0, x: 0, part: shape } {
+      @own(shape, :parts)
+    } else {
+      0
+    }
+
+  below = if child.shape < shape {
+    @pieces_up_to(child.shape, @placements(child.shape).size, piece.inside(child))
+  } else {
+    0
+  }
+
+  @pieces_up_to(shape, slots - 1, piece) + child.copies * below
+}
+
+pub spec fn Model.pieces_in(self, placements: [Placement], piece: Piece) -> Int {
+  placements.sum(child => child.copies * @pieces(child.shape, piece.inside(child)))
+}
+
+// Some pieces that are all alike.
+pub spec data Pile { piece: Piece, count: Int }
+
+pub spec fn tally(piles: [Pile], piece: Piece) -> Int {
+  piles.sum(pile => if pile.piece == piece { pile.count } else { 0 })
+}
+
+pub spec fn total(piles: [Pile]) -> Int { piles.sum(pile => pile.count) }
+
+pub spec fn are_piles(piles: [Pile]) -> Bool {
+  every pile in piles { pile.count > 0 }
+}
+
+pub spec data Changes { missing: List<Pile>, extra: List<Pile> }
+
+// A part that has moved, or has been swapped for another, counts once.
+pub spec fn Changes.size(self) -> Int { max(total(@missing), total(@extra)) }
+
+// How many more of the piece the other shape has than the usual one.
+pub spec fn Model.surplus(self, usual: Int, other: Int, piece: Piece) -> Int {
+  @pieces(other, piece) - @pieces(usual, piece)
+}
+
+pub spec fn Changes.has_exactly(self, piece: Piece, surplus: Int) -> Bool {
+  tally(@missing, piece) == max(-surplus, 0) and tally(@extra, piece) == max(surplus, 0)
+}
+
+// Whether these are exactly the parts by which the two shapes differ.
+pub spec fn Model.differ_by(self, usual: Int, other: Int, changes: Changes) -> Bool {
+  opaque
+
+  are_piles(changes.missing)
+    and are_piles(changes.extra)
+    and every piece: Piece { changes.has_exactly(piece, @surplus(usual, other, piece)) }
+}
+
+pub spec fn Model.differ_by_more(self, usual: Int, other: Int, limit: Int) -> Bool {
+  opaque
+
+  every changes: Changes {
+    if @differ_by(usual, other, changes) { changes.size() > limit }
+  }
+}
+
+// A part is one piece, and an assembly has those of its contents.
+pub proof fn pieces_add_up(model: Model, shape: Int, piece: Piece) {
+  require model.is_sound(), 0 <= shape < model.shapes.size
+  claim model.pieces(shape, piece)
+    == if model.own(shape, :parts) == 1 {
+      Int(piece == Piece { z: 0, y: 0, x: 0, part: shape })
+    } else {
+      model.pieces_in(model.placements(shape), piece)
+    }
+
+  prove model.is_sound_at(shape)
+
+  unfold model.pieces(shape, piece)
+  if model.own(shape, :parts) == 0 {
+    pieces_add_up_to(model, shape, model.placements(shape).size, piece)
+  }
+}
+
+proof fn pieces_add_up_to(model: Model, shape: Int, slots: Int, piece: Piece) {
+  require 0 <= slots <= model.placements(shape).size,
+    model.own(shape, :parts) == 0,
+    every child in model.placements(shape) { child.shape < shape }
+  decreases slots
+  claim model.pieces_up_to(shape, slots, piece)
+    == model.pieces_in(model.placements(shape)[..slots], piece)
+
+  if slots > 0 {
+    pieces_add_up_to(model, shape, slots - 1, piece)
+    child = model.placements(shape)[slots - 1]
+    unfold model.pieces(child.shape, piece.inside(child))
+  }
+}
+
+// Piles that have no more of any piece have no more in all.
+pub proof fn has_no_more(a: [Pile], b: [Pile]) {
+  require are_piles(a), are_piles(b), every piece: Piece { tally(a, piece) <= tally(b, piece) }
+  decreases a.size
+  claim total(a) <= total(b)
+
+  if a.last() is some(last) {
+    (ours, theirs) = (without(a, last.piece), without(b, last.piece))
+    takes_out(a, last.piece)
+    takes_out(b, last.piece)
+    has_no_more(ours, theirs)
+  }
+}
+
+spec fn without(piles: [Pile], piece: Piece) -> [Pile] { piles.filter(pile => pile.piece != piece) }
+
+proof fn takes_out(piles: [Pile], piece: Piece) {
+  claim total(piles) == total(without(piles, piece)) + tally(piles, piece)
+  claim every other: Piece {
+    tally(without(piles, piece), other) == if other == piece { 0 } else { tally(piles, other) }
+  }
+
+  claim if piles.last() is some(last) and last.piece == piece {
+    without(piles, piece).size < piles.size
+  }
+}
+
+// Some of the changes are enough to show that there are too many.
+pub proof fn are_too_many(model: Model, usual: Int, other: Int, found: Changes, limit: Int) {
+  require are_piles(found.missing), are_piles(found.extra), found.size() > limit
+  require every piece: Piece {
+    found.has_exactly(piece, 0) or found.has_exactly(piece, model.surplus(usual, other, piece))
+  }
+
+  claim model.differ_by_more(usual, other, limit)
+
+  prove every changes: Changes {
+    if model.differ_by(usual, other, changes) { changes.size() > limit }
+  } by {
+    unfold model.differ_by(usual, other, changes)
+    has_no_more(found.missing, changes.missing)
+    has_no_more(found.extra, changes.extra)
+  }
+
+  unfold model.differ_by_more(usual, other, limit)
+}
+
+// Shapes differ by at least as many parts as one has more than the other.
+pub proof fn differ_by_their_counts(model: Model, usual: Int, other: Int, limit: Int) {
+  require (model.count(usual, :parts) - model.count(other, :parts)).abs() > limit
+  claim model.differ_by_more(usual, other, limit)
+
+  (ours, theirs) = (model.piles(usual), model.piles(other))
+  lists_its_pieces(model, usual)
+  lists_its_pieces(model, other)
+  prove every changes: Changes {
+    if model.differ_by(usual, other, changes) { changes.size() > limit }
+  } by {
+    unfold model.differ_by(usual, other, changes)
+    prove every piece: Piece {
+      tally(ours + changes.extra, piece) == tally(theirs + changes.missing, piece)
+    }
+
+    has_no_more(ours + changes.extra, theirs + changes.missing)
+    has_no_more(theirs + changes.missing, ours + changes.extra)
+  }
+
+  unfold model.differ_by_more(usual, other, limit)
+}
+
+// All of a shape's parts, as one list.
+spec fn Model.piles(self, shape: Int) -> [Pile] {
+  @piles_up_to(shape, @placements(shape).size, Piece { z: 0, y: 0, x: 0, part: 0 }, 1)
+}
+
+spec fn Model.piles_up_to(self, shape: Int, slots: Int, at: Piece, times: Int) -> [Pile] {
+  decreases (max(shape, 0), max(slots, 0))
+
+  child = @placements(shape).get(slots - 1)
+    else return if @own(shape, :parts) == 1 {
+      [Pile { piece: Piece { ..at, part: shape }, count: times }]
+    } else {
+      []
+    }
+
+  earlier = @piles_up_to(shape, slots - 1, at, times)
+  if child.shape >= shape { return earlier }
+  earlier + @piles_up_to(
+    child.shape,
+    @placements(child.shape).size,
+    at.from(-child.offset.z, -child.offset.y, -child.offset.x),
+    times * child.copies,
+  )
+}
+
+proof fn lists_its_pieces(model: Model, shape: Int) {
+  spec origin = Piece { z: 0, y: 0, x: 0, part: 0 }
+  claim are_piles(model.piles(shape))
+      and total(model.piles(shape)) == model.count(shape, :parts) by {
+    piles_have_count(model, shape, model.placements(shape).size, origin, 1)
+    unfold model.count(shape, :parts)
+  }
+
+  claim every piece: Piece {
+    tally(model.piles(shape), piece) == model.pieces(shape, piece)
+  } by {
+    piles_have_pieces(model, shape, model.placements(shape).size, origin, 1, piece)
+    unfold model.pieces(shape, piece)
+  }
+}
+
+proof fn piles_have_count(model: Model, shape: Int, slots: Int, at: Piece, times: Int) {
+  require times > 0
+  decreases (max(shape, 0), max(slots, 0))
+  claim are_piles(model.piles_up_to(shape, slots, at, times))
+  claim total(model.piles_up_to(shape, slots, at, times))
+    == times * model.count_up_to(shape, slots, :parts)
+
+  if model.placements(shape).get(slots - 1) is some(child) {
+    piles_have_count(model, shape, slots - 1, at, times)
+    if child.shape < shape {
+      piles_have_count(
+        model,
+        child.shape,
+        model.placements(child.shape).size,
+        at.from(-child.offset.z, -child.offset.y, -child.offset.x),
+        times * child.copies,
+      )
+    }
+  }
+}
+
+proof fn piles_have_pieces(
+  model: Model,
+  shape: Int,
+  slots: Int,
+  at: Piece,
+  times: Int,
+  piece: Piece,
+) {
+  decreases (max(shape, 0), max(slots, 0))
+  claim tally(model.piles_up_to(shape, slots, at, times), piece)
+    == times * model.pieces_up_to(shape, slots, piece.from(at.z, at.y, at.x))
+
+  if model.placements(shape).get(slots - 1) is some(child) {
+    piles_have_pieces(model, shape, slots - 1, at, times, piece)
+    if child.shape < shape {
+      piles_have_pieces(
+        model,
+        child.shape,
+        model.placements(child.shape).size,
+        at.from(-child.offset.z, -child.offset.y, -child.offset.x),
+        times * child.copies,
+        piece,
+      )
+    }
+  }
+}
