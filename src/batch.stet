@@ -41,6 +41,7 @@ pub spec fn Batch.has_line(self, text: [u8], n: Size) -> Bool {
 
 pub fn Batch.scan(edit self, text: [u8]) {
   require text.size >= lookahead
+  claim never panics
   claim @is_of(text)
 
   (@size, @ends_at_brace) = find_starts(text, edit @starts)

@@ -19,7 +19,7 @@ pub inline fn of_placement(placement: Placement) -> u64 {
 }
 
 // Remembers recent hashes, roughly, to guess whether something is worth keeping.
-pub type Sightings { tags: List<u16> = List.filled(1 << 16, 0) }
+pub type Sightings { tags: List<u16> = List.filled(1 << 16, 0) } where tags.size == 1 << 16
 
 pub fn Sightings.new() -> Sightings { Sightings {} }
 

@@ -128,7 +128,7 @@ inline fn first_slot(hash: u64) -> Size { Int((hash >> 16) & (slot_count - 1)) }
 pub simd fn KnownLines.match_batch(self, text: [u8], lines: Batch, edit tokens: [Token]) -> Int {
   require text.size >= lookahead, tokens.size == lines.size
   proved require lines.is_of(text)
-  claim @matches(text, lines, tokens, 0)
+  claim result >= 0 and @matches(text, lines, tokens, 0)
 
   for n, edit token in tokens {
     invariant every done in 0..n { @knows(tokens[done]) }

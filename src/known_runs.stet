@@ -18,7 +18,8 @@ pub type KnownRuns {
   pub readonly bytes: Int = 0,
   slots: List<u16> = List.filled(slot_count, 0),  // Each is 0, or a run's number plus 1.
   sightings: Sightings = Sightings(),
-}
+} where slots.size == slot_count
+  claim every slot in @slots { slot <= @runs.size }
 
 pub fn KnownRuns.new() -> KnownRuns {
   claim result.runs.is_empty()
@@ -40,6 +41,7 @@ inline fn first_slot(text: [u8]) -> Size {
 // Returns the number of a run that the text starts with.
 pub fn KnownRuns.find(self, text: [u8]) -> Size? {
   require text.size >= key_size
+  claim never panics
   claim if result is some(number) {
     number < @runs.size and @runs[number].text.is_prefix_of(text)
   }

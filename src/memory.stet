@@ -1,7 +1,7 @@
 // All that a fold remembers, and how that turns a batch's lines into tokens, and contents into an
 // id.
 import masks
-import ./batch { Batch }
+import ./batch { Batch, lookahead }
 import ./cache as caching {
   Cache, needs_no_token, stands_for_both, stands_for_one, still_stands_for, token_stands_for_line,
 }
@@ -36,6 +36,7 @@ pub spec fn Memory.extends(self, earlier: Memory) -> Bool {
 }
 
 pub inline fn without_newline(line: [u8]) -> [u8] {
+  require not line.is_empty()
   claim result == bare(line)
 
   has_return = line.size >= 2 and line[line.size - 2] == '\r'
@@ -44,7 +45,9 @@ pub inline fn without_newline(line: [u8]) -> [u8] {
 
 // Parses a line of a batch, which the text starts with. Returns none if it's blank.
 fn Memory.parse_part(edit self, text: [u8], line: [u8]) -> Placement? {
+  proved require text.size >= quick_line.margin and not line.is_empty()
   proved require line.is_prefix_of(text) and has_no_brace(line)
+  claim never panics
   claim identical(@cache, old @cache) and @store.extends(old @store)
   claim every tables: Tables {
     if succeeds and @follows(old self, tables) {
@@ -77,7 +80,9 @@ spec fn Found.others(self) -> [Placement] {
 }
 
 inline fn Memory.read_line(edit self, text: [u8], line: [u8]) -> Found {
+  proved require text.size >= quick_line.margin
   proved require line.is_prefix_of(text) and is_line(line) and has_no_brace(line)
+  claim never panics
   claim @extends(old self)
   claim if succeeds { result.token < first_run_token }
   claim every tables: Tables {
@@ -137,7 +142,9 @@ pub inline fn Memory.read_batch(
   edit pending: List<Placement>,
 ) -> Tally {
   spec start = (old pending).size
+  require text.size >= lookahead, tokens.size == lines.size
   proved require lines.is_of(text)
+  claim never panics
   claim if succeeds {
     @extends(old self) and (old pending).is_prefix_of(pending) and are_lines(tokens)
   }
@@ -164,6 +171,7 @@ pub inline fn Memory.read_batch(
   proof are_of_lines(@cache, text, lines, tokens)
   var first = 0
   while first < lines.size {
+    invariant 0 <= tally.items <= (done + 1) * (1 << 64)
     invariant 0 <= done <= min(first, tokens.size)
       and every n in done..min(first, tokens.size) { tokens[n] != 0 }
     invariant @extends(old self)
@@ -178,6 +186,7 @@ pub inline fn Memory.read_batch(
 
     var misses = zeros_in(tokens[first..])
     while misses != 0 {
+      invariant 0 <= tally.items <= (done + 1) * (1 << 64)
       invariant 0 <= done <= min(first + 64, tokens.size)
         and every n in done..first { tokens[n] != 0 }
       invariant every k in 0..64 {
@@ -232,6 +241,9 @@ inline fn Memory.read_miss(
 ) {
   proved require lines.is_of(text) and n < lines.size and 0 <= start <= pending.size
   proved require are_lines(tokens) and @cache.lines.matches(text, lines, tokens, n)
+  proved require text.size >= lookahead and 0 <= tally.items < 1 << 100
+  claim never panics
+  claim 0 <= tally.items <= old tally.items + (1 << 64)
   claim if succeeds {
     @extends(old self)
       and (old pending).is_prefix_of(pending)

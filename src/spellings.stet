@@ -14,7 +14,8 @@ data Recent { key: [u64; 3], size: u32, label: u32 }
 pub type Spellings {
   all: Map<List<u8>, LabelId> = Map(),
   recent: List<Recent> = List.filled(recent_count, Recent { key: [0; 3], size: 0, label: 0 }),
-}
+} where recent.size == recent_count
+  claim every _, label in @all { label < 1 << 48 }
 
 spec fn spells(key: [u64; 3], spelling: [u8]) -> Bool {
   spelling.size <= key_size
@@ -44,6 +45,7 @@ pub fn Spellings.new() -> Spellings {
 
 // A new spelling is checked, and its label is added to the store if that's new too.
 pub fn Spellings.label_id(edit self, edit shapes: Store, spelling: [u8]) -> LabelId {
+  claim if succeeds { result < 1 << 48 }
   claim @recent == old @recent and shapes.extends(old shapes)
   claim every tables: Tables {
     if succeeds and shapes.is_within(tables) {
@@ -73,6 +75,8 @@ pub inline fn Spellings.label_id_at(
   size: Size,
 ) -> LabelId {
   require 0 < size <= text.size, text.size >= key_size
+  claim never panics
+  claim if succeeds { result < 1 << 48 }
   claim shapes.extends(old shapes)
   claim every tables: Tables {
     if succeeds and shapes.is_within(tables) {
