@@ -171,6 +171,8 @@ pub fn parse_line(line: [u8]) -> Line {
 
 // Whether the text can be a kind or a material. Such a name is safe to print, and to put in a path.
 pub fn is_name(text: Str) -> Bool {
+  claim if result { not text.has('/') and not text.has(':') }
+
   for c in text.chars {
     if c.is_unsafe_to_print() { return false }
   }

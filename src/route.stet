@@ -47,19 +47,79 @@ pub fn Item.child(self, placement: Placement) -> Item {
 // The model has nothing at this path, though it has something at the path's parent.
 pub data NoSuchItem { path: List<Step> }
 
+spec fn Step.word(self) -> [u8] { @kind.bytes + [':'] + signed_decimal(@ordinal) }
+
+spec fn is_written_as(path: [Step], text: [u8]) -> Bool {
+  (every step in path { model.is_name(step.kind) })
+    and text.parts('/') == path.map(step => step.word())
+}
+
 pub fn parse(text: Str) -> List<Step>? {
+  claim never panics
+  claim every wanted: List<Step> {
+    if is_written_as(wanted, text) { result == wanted }
+  }
+
   var path = List<Step>()
   for word in text.split('/') {
-    (kind, digits) = word.cut(':')
-    ordinal = try Quantity.of(try (try digits).parse_digits(10))
-    if not model.is_name(kind) { return none }
-    path.push(Step { kind, ordinal })
+    invariant path.size <= text.parts('/').size
+      and _rest.remaining() == text.parts('/')[path.size..]
+    invariant every wanted: List<Step> {
+      if is_written_as(wanted, text) { path.is_prefix_of(wanted) }
+    }
+
+    path.push(try parse_step(word))
   }
 
   path
 }
 
-pub fn text(path: [Step]) -> Text { path.map(step => "{step.kind}:{step.ordinal}").join("/") }
+fn parse_step(word: Str) -> Step? {
+  claim every wanted: Step {
+    if model.is_name(wanted.kind) and word == wanted.word() { result == wanted }
+  } by {
+    cut_is(word, ':')
+    joined_parts_match(
+      word.cut(':').0,
+      word.cut(':').1 else "",
+      ':',
+      wanted.kind,
+      signed_decimal(wanted.ordinal),
+    )
+  }
+
+  (kind, digits) = word.cut(':')
+  ordinal = try Quantity.of(try (try digits).parse_digits(10))
+  if model.is_name(kind) { Step { kind, ordinal } } else { none }
+}
+
+pub fn text(path: [Step]) -> Text {
+  claim if not path.is_empty() and every step in path { model.is_name(step.kind) } {
+    is_written_as(path, result)
+  }
+
+  var written = ""
+  for at, step in path {
+    invariant (at == 0) == written.is_empty()
+    invariant if at > 0 and every each in path { model.is_name(each.kind) } {
+      written.parts('/') == path[..at].map(done => done.word())
+    }
+
+    spec before = written
+    if at > 0 { written.add("/") }
+    written.add("{step.kind}:{step.ordinal}")
+    prove written == if at > 0 { before + ['/'] + step.word() } else { step.word() }
+    proof parts_join(before, '/', step.word())
+  }
+
+  written
+}
+
+// The path that `locate` prints is the one that `number` reads.
+pub proof fn reads_back(path: [Step]) {
+  require not path.is_empty(), every step in path { model.is_name(step.kind) }
+  claim parse(text(path)) == path
+}
 
 // Finds the child that the step names.
 pub fn follow(index: Index, placements: [Placement], step: Step) -> Spot? {
