@@ -4,7 +4,7 @@ import ./index_writer { IndexWriter }
 import ./model { Label }
 import ./names { Names }
 import ./shapes { LabelId, Placement, Shape, ShapeId }
-import ./spec/renumbering { Lineage, Origins, is_order }
+import ./spec/renumbering { Lineage, Origins, goes_before, is_bottom_up, is_order }
 import ./store { Store, assembly_id, is_part, number_of }
 
 // Things at one offset go in order of rank, which is that of height, label and contents. A part's
@@ -59,6 +59,11 @@ pub fn encode(take folded: Store, root: ShapeId) -> Encoded {
 }
 
 fn in_order_of_name(labels: [Label]) -> List<Int> {
+  claim every i, later in result {
+    0 <= later < labels.size
+      and every earlier in result[..i] { not goes_before(labels[later], labels[earlier]) }
+  }
+
   labels.sorted_indexes(
     (a, b) => (a.kind[..], a.material else "") < (b.kind[..], b.material else "")
   )
@@ -96,12 +101,15 @@ fn renumbered(
   proved require are_places_in(ids.labels, origins.labels, 0)
     and are_places_in(ids.assemblies, origins.assemblies, origins.labels.size)
   claim origins.restored(result) == old placements
+  claim if is_ranked(old placements, ids.labels) { is_bottom_up(result, ids.labels.size) }
 
   for slot in 0..placements.size {
     invariant placements.size == (old placements).size
       and every later in slot..placements.size { placements[later] == (old placements)[later] }
     invariant every done in 0..slot {
-      origins.of(placements[done].shape) == (old placements)[done].shape
+      placements[done].shape == ids.of((old placements)[done].shape)
+        and (placements[done].shape < ids.labels.size) == is_part((old placements)[done].shape)
+        and origins.of(placements[done].shape) == (old placements)[done].shape
         and placements[done]
           == Placement { ..(old placements)[done], shape: placements[done].shape }
     }
@@ -112,23 +120,77 @@ fn renumbered(
   placements
 }
 
+spec fn are_ranked(earlier: Placement, later: Placement, labels: [LabelId]) -> Bool {
+  earlier.offset < later.offset
+    or (earlier.offset == later.offset
+      and (not is_part(earlier.shape)
+        or not is_part(later.shape)
+        or (labels.get(number_of(earlier.shape)) else 0)
+          <= (labels.get(number_of(later.shape)) else 0)))
+}
+
+spec fn is_ranked(placements: [Placement], labels: [LabelId]) -> Bool {
+  every i in 0..placements.size {
+    every j in 0..i { are_ranked(placements[j], placements[i], labels) }
+  }
+}
+
 // Returns an assembly's placements in the order of numbering.
 fn in_order(shapes: Store, number: Size, ranks: Ranks) -> List<Placement> {
   claim number < shapes.shapes.size and is_permutation(result, shapes.shapes[number].placements)
+  claim is_ranked(result, ranks.labels)
 
-  var placements = shapes.placements(assembly_id(number))
-  each_tie(edit placements, (edit tied) => tied.sort_by(placement => ranks.of(placement.shape)))
+  var placements = shapes.placements(assembly_id(number)), start = 0
+  spec stored = placements
+  prove every i in 0..stored.size {
+    every j in 0..i { stored[j].offset <= stored[i].offset }
+  }
+
+  while start < placements.size {
+    invariant 0 <= start <= placements.size
+      and is_permutation(placements, stored)
+      and is_ranked(placements[..start], ranks.labels)
+    invariant placements.size == stored.size
+      and every i, placement in placements { placement.offset == stored[i].offset }
+    invariant start == 0 or start == stored.size or stored[start - 1].offset != stored[start].offset
+
+    end = end_of_tie(placements, start)
+    if end - start > 1 { sort_tie(edit placements, start, end, ranks) }
+    start = end
+  }
+
   placements
 }
 
-// Calls `visit` with each run of two or more placements at one offset.
-inline fn each_tie(edit placements: [Placement], visit: fn(edit [Placement])) {
-  var start = 0
-  for end in 1..=placements.size {
-    if end < placements.size and placements[end].offset == placements[start].offset { continue }
-    if end - start > 1 { visit(edit placements[start..end]) }
-    start = end
+// Returns the first slot after `start` that has another offset.
+inline fn end_of_tie(placements: [Placement], start: Size) -> Size {
+  require start < placements.size
+  claim start < result <= placements.size
+    and every slot in start..result { placements[slot].offset == placements[start].offset }
+  claim result == placements.size or placements[result].offset != placements[start].offset
+
+  var end = start + 1
+  while end < placements.size and placements[end].offset == placements[start].offset { end += 1 }
+  end
+}
+
+fn sort_tie(edit placements: [Placement], start: Size, end: Size, ranks: Ranks) {
+  require start < end <= placements.size
+  proved require every slot in start..end { placements[slot].offset == placements[start].offset }
+  claim is_permutation(placements, old placements)
+  claim every slot, placement in placements {
+    if start <= slot < end {
+      placement.offset == (old placements)[slot].offset
+    } else {
+      placement == (old placements)[slot]
+    }
   }
+
+  claim every i in start..end {
+    every j in start..i { are_ranked(placements[j], placements[i], ranks.labels) }
+  }
+
+  placements[start..end].sort_by(placement => ranks.of(placement.shape))
 }
 
 // Comparing contents is slow, so two assemblies' ranks follow their contents only if that can
@@ -166,8 +228,9 @@ fn find_close_ties(shapes: Store) -> List<Bool> {
     if is_marked[number] {
       for child in shapes.nested_in(number) { is_marked[number_of(child)] = true }
     } else if assembly.has_ties {
-      var nested = shapes.placements(assembly_id(number)).filter(child => not is_part(child.shape))
-      each_tie(edit nested, (edit tied) => {
+      nested = shapes.placements(assembly_id(number)).filter(child => not is_part(child.shape))
+      for tied in nested.chunks_by(child => child.offset) {
+        if tied.size == 1 { continue }
         var keys = tied.map(child => {
           found = shapes.assemblies[number_of(child.shape)]
           ((found.height, found.label), number_of(child.shape))
@@ -179,7 +242,7 @@ fn find_close_ties(shapes: Store) -> List<Bool> {
           is_marked[keys[at - 1].1] = true
           is_marked[keys[at].1] = true
         }
-      })
+      }
     }
   }
 

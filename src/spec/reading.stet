@@ -3,7 +3,7 @@
 import ../model { Label, Offset }
 import ../shapes { LabelId, Placement, Shape, ShapeId }
 import ../store { are_distinct }
-import ./contents { agree }
+import ./contents as assemblies { agree, reordering_agrees, tidy_is_unique }
 
 pub spec data Tables { labels: List<Label>, shapes: List<Shape> }
 
@@ -252,6 +252,27 @@ pub proof fn reads_parts(reading: Reading, text: [u8]) {
   }
 }
 
+// Rules 1 and 2: two assemblies have one id exactly if their labels and contents agree, and the
+// order of their lines has no part in that.
+pub proof fn are_shared_exactly(
+  tables: Tables,
+  label: LabelId,
+  contents: [Placement],
+  other_label: LabelId,
+  other: [Placement],
+) {
+  require tables.assembly_id(label, contents) is not none
+  claim (tables.assembly_id(other_label, other) == tables.assembly_id(label, contents))
+    == (other_label == label and agree(other, contents))
+  claim if other_label == label and is_permutation(other, contents) {
+    tables.assembly_id(other_label, other) == tables.assembly_id(label, contents)
+  }
+
+  unfold tables.assembly_id(label, contents)
+  unfold tables.assembly_id(other_label, other)
+  if is_permutation(other, contents) { reordering_agrees(other, contents) }
+}
+
 // No other assembly agrees with the one that does.
 pub proof fn finds_assembly(tables: Tables, number: Int, placements: [Placement]) {
   require tables.are_distinct(),
@@ -266,7 +287,7 @@ pub proof fn finds_assembly(tables: Tables, number: Int, placements: [Placement]
       or not agree(tables.shapes[other].placements, placements)
   } by {
     if agree(tables.shapes[other].placements, placements) {
-      contents.tidy_is_unique(tables.shapes[other].placements, found.placements)
+      tidy_is_unique(tables.shapes[other].placements, found.placements)
     }
   }
 

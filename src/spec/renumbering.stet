@@ -1,5 +1,6 @@
 // What it means for an index to have a fold's shapes under new ids.
-import ../shapes { LabelId, Placement, Shape, ShapeId }
+import ../model { Label }
+import ../shapes { Placement, Shape, ShapeId }
 import ./reading { Tables }
 import ./saved { Book }
 import ./unfolded { Model }
@@ -24,11 +25,28 @@ pub spec fn is_order(order: [Int], size: Int) -> Bool {
   }
 }
 
+pub spec fn goes_before(a: Label, b: Label) -> Bool {
+  (a.kind, a.material else "") < (b.kind, b.material else "")
+}
+
+// Placements go by position, and parts at one position go by label, so a listing's order decides
+// neither. This leaves open the order of an assembly and anything else at its position.
+pub spec fn is_bottom_up(placements: [Placement], label_count: Int) -> Bool {
+  every i, later in placements {
+    every earlier in placements[..i] {
+      earlier.offset < later.offset
+        or (earlier.offset == later.offset
+          and (earlier.shape <= later.shape or earlier.shape >= label_count))
+    }
+  }
+}
+
 pub spec fn Origins.is_copy(self, shape: Shape, original: Shape) -> Bool {
   opaque
 
   @labels.get(shape.label) == original.label
     and is_permutation(@restored(shape.placements), original.placements)
+    and is_bottom_up(shape.placements, @labels.size)
 }
 
 // Whether the model has each of the labels and assemblies once, with nothing changed but the ids
@@ -36,6 +54,11 @@ pub spec fn Origins.is_copy(self, shape: Shape, original: Shape) -> Bool {
 pub spec fn Origins.renumber(self, tables: Tables, model: Model) -> Bool {
   is_order(@labels, tables.labels.size)
     and is_order(@assemblies, tables.shapes.size)
+    and (every i, later in @labels {
+      every earlier in @labels[..i] {
+        not goes_before(tables.labels[later], tables.labels[earlier])
+      }
+    })
     and model.names.labels.size == @labels.size
     and model.shapes.size == @labels.size + @assemblies.size
     and (every id, origin in @labels {
