@@ -223,7 +223,7 @@ spec fn Grouping.sort(self, id: Size) -> Sort {
 // one of the model's.
 pub spec fn counts_by_name(
   model: Model,
-  shape: ShapeId,
+  shape: Int,
   grouping: Grouping,
   end: Int,
 ) -> [(Text, Int)] {
@@ -240,7 +240,7 @@ pub spec fn counts_by_name(
   }
 }
 
-pub spec fn counts_of(model: Model, shape: ShapeId, grouping: Grouping) -> [(Text, Int)] {
+pub spec fn counts_of(model: Model, shape: Int, grouping: Grouping) -> [(Text, Int)] {
   counts_by_name(
     model,
     shape,

@@ -61,6 +61,12 @@ pub fn open(path: Path, chunk_size: Size = buffer_size) -> Index fails BadIndex 
   require chunk_size >= header_size + trailer_size
   claim never panics
   claim never uses files except [files.read]
+  claim every contents: List<u8> {
+    if succeeds and io.holds(path.display(), contents) and is_current(contents) {
+      has_checksum(contents)
+    }
+  }
+
   claim every saved: Saved {
     if saved.name == path.display()
         and saved.book.is_in(saved.file)

@@ -6,12 +6,13 @@ import ./bad_index
 import ./canonical { Encoded }
 import ./difference { Parts }
 import ./fold { Folder }
-import ./index { Grouping, Index }
+import ./index { Grouping, Index, counts_of }
 import ./index_file
 import ./model
 import ./numbering
 import ./outliers
 import ./route { Step }
+import ./spec/saved { Saved }
 
 // Folds a building's repeated assemblies into a small index, and answers questions from that.
 type Command =
@@ -121,6 +122,16 @@ fn may_replace(output: Path) -> Bool {
 }
 
 fn run_fold(source: Path?, output: Path) {
+  // The only change to any file is one save of a finished index, over a file that may be replaced.
+  claim never uses files except [files.read, io.save]
+  claim io.save.calls.size <= 1
+  claim before io.save(path, bytes, _) {
+    path == output
+      and may_replace(output: output) returned true
+      and last fold_model returned encoded
+      and bytes == encoded.file
+  }
+
   if not may_replace(output) {
     fail unusable("the output is a file that isn't an index, so it's left alone")
   }
@@ -142,23 +153,77 @@ fn parse_path(text: Str) -> List<Step> {
   route.parse(text) else fail unusable("a path has to look like floor:12/apartment:3")
 }
 
+// Whether the file is one that a fold wrote, and nothing has changed it.
+spec fn is_at(saved: Saved, file: Path) -> Bool {
+  saved.name == file.display() and saved.book.is_in(saved.file) and io.holds(saved.name, saved.file)
+}
+
 fn run_count(file: Path, path_text: Text?, grouping: Grouping) {
+  claim never panics
+
   path = if path_text is some(text) { parse_path(text) } else { [] }
+  for (name, count) in counts_at(file, path, grouping) { Console.print("{name} {count}") }
+}
+
+fn counts_at(file: Path, path: [Step], grouping: Grouping) -> List<(Text, Int)> {
+  claim never uses files except [files.read]
+  claim every saved: Saved {
+    if is_at(saved, file) {
+      if saved.book.model.walk(path, :parts) is some(place) {
+        fails io.Error
+          or (succeeds and result == counts_of(saved.book.model, place.shape, grouping))
+      } else {
+        fails io.Error or fails route.NoSuchItem
+      }
+    }
+  }
+
   var index = index_file.open(file)
   item = route.resolve(edit index, path)
-  for (name, count) in index.count(item.shape, grouping) { Console.print("{name} {count}") }
+  index.count(item.shape, grouping)
 }
 
 fn run_locate(file: Path, number: Int, kind: Str?) {
+  claim never panics
+  claim never uses files except [files.read]
+  claim every saved: Saved {
+    if is_at(saved, file) { never fails bad_index.BadIndex }
+  }
+
+  claim before Console.print(line) {
+    last numbering.locate returned found and line == describe_place(found) and every saved: Saved {
+      if is_at(saved, file) { found.is_for(saved.book.model, kind, number) }
+    }
+  }
+
   var index = index_file.open(file)
   found = numbering.locate(edit index, kind, number) catch numbering.OutOfRange(range) {
     fail no_answer("there's no {kind else "part"} {number}: the model has {range.count}")
   }
 
-  Console.print("{route.text(found.path)} at {found.position}")
+  Console.print(describe_place(found))
+}
+
+fn describe_place(found: numbering.Located) -> Text {
+  "{route.text(found.path)} at {found.position}"
 }
 
 fn run_number(file: Path, path_text: Str, kind: Str?) {
+  claim never panics
+  claim never uses files except [files.read]
+  claim every saved: Saved {
+    if is_at(saved, file) { never fails bad_index.BadIndex }
+  }
+
+  claim before Console.print(line) {
+    last parse_path(text) returned steps and text == path_text and every saved: Saved {
+      if is_at(saved, file) {
+        saved.book.model.number(steps, numbering.numbered(saved.book.model, kind)) is some(expected)
+          and line == signed_decimal(expected)
+      }
+    }
+  }
+
   path = parse_path(path_text)
   var index = index_file.open(file)
   number = numbering.number_of(edit index, kind, path) catch numbering.NotNumbered(_) {
