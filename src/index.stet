@@ -13,7 +13,8 @@ import ./unpacked { Unpacked }
 // A file of the first version is unpacked whole.
 type Store = packed(Packed) | unpacked(Unpacked)
 
-pub type Index { pub readonly names: Names, store: Store }
+pub type Index { pub readonly names: Names, store: Store, root_id: ShapeId }
+  claim @root_id == @store.root()
   claim @names.has_every_name()
   claim match @store {
     :packed(file) => file.label_count == @names.labels.size and @names.is_in_order_of_kind()
@@ -52,7 +53,7 @@ pub proof fn holds_sound_model(index: Index, saved: Saved) {
 }
 
 pub fn Index.of(take whole: Unpacked) -> Index {
-  Index { names: Names.of(whole.labels), store: :unpacked(whole) }
+  Index { names: Names.of(whole.labels), root_id: whole.shapes.size - 1, store: :unpacked(whole) }
 }
 
 pub fn Index.of_packed(take names: Names, take file: Packed) -> Index {
@@ -63,12 +64,14 @@ pub fn Index.of_packed(take names: Names, take file: Packed) -> Index {
     if (old file).holds(saved) and old names == saved.book.model.names { result.holds(saved) }
   }
 
-  Index { names, store: :packed(file) }
+  Index { names, root_id: file.root(), store: :packed(file) }
 }
 
 // A shape only places those with lower ids, so the root has the highest.
-pub fn Index.root(self) -> ShapeId {
-  match @store {
+pub inline fn Index.root(self) -> ShapeId { @root_id }
+
+spec fn Store.root(self) -> Int {
+  match self {
     :packed(file) => file.root()
     :unpacked(whole) => whole.shapes.size - 1
   }

@@ -100,7 +100,7 @@ pub fn Packed.assembly_count(self) -> Int { @root() + 1 - @label_count }
 pub inline fn Packed.is_part(self, shape: ShapeId) -> Bool { shape < @label_count }
 
 pub inline fn Packed.label_id(self, shape: ShapeId) -> LabelId {
-  require shape <= @root()
+  proved require shape <= @root()
   claim never panics
   claim result < @label_count
   claim every saved: Saved {
