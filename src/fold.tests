@@ -201,3 +201,46 @@ test "a run of lines is known once it has been repeated, and only when it's the 
   expect folder.memory.cache.runs.runs.size >= 2 and folder.line_number == text.lines().size
   expect folder.finish().file == file_of(text)
 }
+
+test "the parts in a known run count toward the limit, to the last one" {
+  room = "room at 0 0 0 \{\n{List.filled_by(10, n => "tile oak 2 at {n} 0 0\n").join("")}}\n"
+  spare = each(-1, 0)
+
+  // The root, nine rooms of 21 items each, and the slabs come to the largest Int.
+  slabs = "slab oak {Int.max_value() - 1 - 9 * 21 - spare} at 0 0 0\n"
+  text = slabs + room.repeat(9) + "#" + " ".repeat(lookahead)
+  var folder = Folder()
+  if spare < 0 {
+    expect folder.add_last_text(text) fails BadModel { line_number: 108, mistake: :too_many_items }
+  } else {
+    folder.add_last_text(text)
+    expect folder.item_count == Int.max_value()
+  }
+
+  expect not folder.memory.cache.runs.runs.is_empty()
+}
+
+// Each is at the origin, so that only its contents can decide its place.
+const tied_things: List<Text> = [
+  "door oak 1 at 0 0 0",
+  "door at 0 0 0 \{\n}",
+  "door at 0 0 0 \{\nhinge steel 1 at 0 0 0\n}",
+  "door at 0 0 0 \{\nhinge steel 2 at 0 0 0\n}",
+  "door at 0 0 0 \{\nhinge brass 1 at 0 0 0\n}",
+  "door at 0 0 0 \{\nlock at 0 0 0 \{\npin steel 1 at 0 0 0\n}\n}",
+  "door at 0 0 0 \{\nlock at 0 0 0 \{\npin steel 1 at 1 0 0\n}\n}",
+  "box at 0 0 0 \{\nlock at 0 0 0 \{\npin steel 1 at 1 0 0\n}\n}",
+]
+
+test "any three things at one position give one index, in every order" {
+  for a in 0..tied_things.size {
+    for b in 0..a {
+      for c in 0..b {
+        files = [[a, b, c], [a, c, b], [b, a, c], [b, c, a], [c, a, b], [c, b, a]].map(
+          order => file_of(order.map(at => tied_things[at]).join("\n"))
+        )
+        expect files.all(file => file == files[0])
+      }
+    }
+  }
+}

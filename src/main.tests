@@ -1,6 +1,6 @@
 // These tests run the real main on a simulated machine.
 import server/scenarios {
-  CommandResult, check_all_or_nothing, read_file_bytes, run_command, write_file,
+  CommandResult, check_all_or_nothing, check_concurrent, read_file_bytes, run_command, write_file,
 }
 
 const house: [u8] = embed "../samples/house.txt"
@@ -66,6 +66,15 @@ test "whatever fails, the index is the old one or the new one" with scenarios {
   with_house(() => {
     write_file("shed.txt", "plank pine 40 at 0 0 0")
     check_all_or_nothing("fold shed.txt house.idx")
+  })
+}
+
+test "a fold can run at the same time as a query, or as another fold" with scenarios {
+  with_house(() => {
+    write_file("shed.txt", "plank pine 40 at 0 0 0")
+    write_file("fence.txt", "post oak 9 at 0 0 0")
+    other = each("count house.idx", "locate house.idx 5", "fold fence.txt house.idx")
+    check_concurrent(other, "fold shed.txt house.idx")
   })
 }
 

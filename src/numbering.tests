@@ -42,6 +42,8 @@ test "every number and path is that of the unfolded model" (seed: u64, wanted: W
 test "the last of the most parts that a model can have" {
   var index = index_of("tile clay 9223372036854775805 at 0 0 0\ntile slate 1 at 0 0 1")
   last = [Step { kind: "tile", ordinal: 9223372036854775806 }]
+  var second = index_of("tile slate 1 at 0 0 1\ntile clay 9223372036854775805 at 0 0 0")
+  expect there_and_back(edit index, edit second, none, 9223372036854775806) == 9223372036854775806
   expect locate(edit index, none, 9223372036854775806).path == last
   expect number_of(edit index, none, last) == 9223372036854775806
 }
