@@ -45,7 +45,6 @@ pub fn Batch.scan(edit self, text: [u8]) {
   claim @is_of(text)
 
   (@size, @ends_at_brace) = find_starts(text, edit @starts)
-  proof unfold @is_of(text)
 }
 
 // A bit for each byte of the text, in blocks of 64.
@@ -94,8 +93,6 @@ simd fn find_starts(text: [u8], edit starts: [Place; max_bytes + 65]) -> (LineCo
   var size = 0, next = newlines[0]
   starts[0] = 0
   for block in 0..blocks {
-    invariant next == newlines[block] and lists(starts, size, newlines, 64 * block)
-
     marks = replace(edit next, newlines[block + 1])
     size = list_block(edit starts, size, block, marks, proof_only(newlines))
   }
@@ -120,10 +117,6 @@ spec fn is_plain_line(text: [u8], start: Int, end: Int) -> Bool {
 proof fn marks_plain_line(marks: Marks, text: [u8], limit: Int, start: Int, end: Int) {
   require marks_newlines(marks, text, limit), ends_line(marks, start, end), start >= 0
   claim is_plain_line(text, start, end)
-
-  unfold ends_line(marks, start, end)
-  prove end <= limit
-  prove every k in 0..end - start { is_marked(marks, start + k) == (text[start + k] == '\n') }
 }
 
 // Marks the newlines up to the first brace. Returns how many blocks it read, and the last one's
@@ -136,13 +129,6 @@ inline fn mark_newlines(text: [u8], edit newlines: Marks) -> (Size, u64) {
 
   var blocks = 0, braces: u64 = 0
   while blocks < max_bytes / 64 and braces == 0 {
-    invariant 0 <= blocks <= max_bytes / 64 and (blocks > 0 or braces == 0)
-    invariant every block in blocks..=max_bytes / 64 { newlines[block] == 0 }
-    invariant every k in 0..64 * blocks { has_bit(newlines[k / 64], k % 64) == (text[k] == '\n') }
-    invariant every k in 0..64 * (blocks - 1) + masks.first_set_bit(braces) {
-      text[k] != '\{' and text[k] != '}'
-    }
-
     at = 64 * blocks
     braces = braces_at(text, at)
     newlines[blocks] = newlines_at(text, at)
@@ -246,12 +232,9 @@ inline fn list_next(
   proof unfold has_listed(starts, size, newlines, block, left)
   proof loses_one(left)
   starts[n + 1] = u16(64 * block + 1 + masks.first_set_bit(left))
-  prove if left != 0 { ends_line(newlines, starts[n], starts[n + 1]) } by {
-    unfold ends_line(newlines, starts[n], starts[n + 1])
-  }
+  prove if left != 0 { ends_line(newlines, starts[n], starts[n + 1]) }
 
   left = masks.clear_first_set_bit(left)
-  proof unfold has_listed(starts, size + Int(old left != 0), newlines, block, left)
 }
 
 proof fn loses_one(bits: u64) {

@@ -68,8 +68,6 @@ pub inline fn Writer.fixed(edit self, value: u64, width: Width) {
     }
   } by {
     (at, word, waiting) = ((old self).bytes.size, (old self).word, (old self).count)
-    unfold @begins(piece)
-    unfold (old self).begins(piece)
     if waiting + width < 64 {
       fields.field_splits(piece, 8 * at, word, waiting, value, width)
     } else {
@@ -111,7 +109,6 @@ pub inline fn Writer.number(edit self, value: u64, scale: Scale) {
     }
 
     fields.counts_zeros(piece, at, lead)
-    unfold codes.number(piece, at, scale)
   }
 
   zeros = (value >> scale).bit_width()
@@ -163,7 +160,6 @@ pub fn Writer.finish(take self) -> List<u8> {
   var piece = bytes
   piece.extend(word.le_bytes()[..(count + 7) / 8])
   proof fields.ends_with_field(piece, (old self).bytes.size, word, count)
-  proof unfold (old self).begins(piece)
   piece
 }
 
@@ -195,13 +191,7 @@ inline fn Range.next(self, block: [Int]) -> (Range, Bool) {
   // A frame that starts at 0 is likelier to suit the next block.
   low = if least >= 0 and u64.wrap(most).bit_width() == needed { 0 } else { least }
   range = if is_kept { self } else { Range { low, width: needed } }
-  prove every value in block { range.has(value) } by { excess_grows(range.low, value, most) }
   (range, is_kept)
-}
-
-proof fn excess_grows(low: Int, value: Int, most: Int) {
-  require low <= value <= most
-  claim excess(value, low).bit_width() <= excess(most, low).bit_width()
 }
 
 pub fn Writer.column(edit self, values: [Int]) {
@@ -214,7 +204,6 @@ pub fn Writer.column(edit self, values: [Int]) {
 
   var range = Range {}, start = 0
   while start < values.size {
-    invariant 0 <= start <= values.size
     invariant every piece: List<u8> {
       if @begins(piece) {
         (old self).begins(piece)
@@ -270,19 +259,10 @@ inline fn Writer.excesses(edit self, block: [Int], range: Range) {
     }
   }
 
-  if range.width == 0 {
-    proof are_all_low(range, @position(), block)
-    return
-  }
+  if range.width == 0 { return }
 
   for done, value in block {
     invariant @position() == (old self).position() + done * range.width
-    invariant every piece: List<u8> {
-      if @begins(piece) {
-        (old self).begins(piece)
-          and every k in 0..done { block[k] == range.at((old self).position()).item(piece, k) }
-      }
-    }
 
     proof fits_width(excess(value, range.low), range.width)
     @fixed(excess(value, range.low), range.width)
@@ -299,8 +279,6 @@ proof fn is_item(range: Range, at: Int, bytes: [u8], k: Int, value: Int) {
   claim if found == excess(value, range.low) or (range.width == 0 and range.has(value)) {
     range.at(at).item(bytes, k) == value
   }
-
-  unfold range.at(at).item(bytes, k)
 }
 
 pub fn Writer.gaps(edit self, values: [Int], start: Int) {
@@ -316,7 +294,6 @@ pub fn Writer.gaps(edit self, values: [Int], start: Int) {
     values.size,
     at => values[at] - (if at == 0 { start } else { values[at - 1] }) - 1,
   )
-  prove gaps == codes.gaps(values, start)
   @column(gaps)
 }
 
@@ -343,8 +320,6 @@ pub fn Writer.sequence(edit self, values: [Int]) {
 
     var end = at, distance = 0
     for source in recent {
-      invariant end == at or (at < end and codes.is_copy(values, at, end, distance))
-
       if values[source] != values[at] or source == at { continue }
       run_end = at + values[at..].common_prefix(values[source..]).size
       if run_end > end { (end, distance) = (run_end, at - source) }
@@ -380,8 +355,6 @@ inline fn Writer.spell_and_copy(
         and codes.after_sequence(piece, (old self).position(), values, done)
           == codes.after_sequence(piece, @position(), values, end)
     }
-  } by {
-    unfold codes.after_sequence(piece, (old self).position(), values, done)
   }
 
   @spell_out(values, done, start)
@@ -475,7 +448,6 @@ pub inline fn Reader.number(edit self, scale: Scale) -> u64 {
     succeeds and result == code.value and @position == code.end
   }
 
-  proof unfold codes.number(@bytes, @position, scale)
   next = @peek()
   zeros = next.trailing_zeros()
   proof fields.start_of_field(@bytes, @position, 57, 33)
@@ -495,7 +467,6 @@ fn Reader.long_number(edit self, scale: Scale) -> u64 {
     succeeds and result == code.value and @position == code.end
   }
 
-  proof unfold codes.number(@bytes, @position, scale)
   zeros = @peek().trailing_zeros()
   proof fields.start_of_field(@bytes, @position, 57, 33)
   prove min(zeros, 33) == min(codes.field(@bytes, @position, 33).trailing_zeros(), 33)
@@ -559,7 +530,6 @@ pub fn Reader.column(edit self, edit values: [Int]) {
 
   var range = Range {}, start = 0
   while start < values.size {
-    invariant 0 <= start <= values.size and @bytes == old @bytes
     invariant every wanted: List<Int> {
       if wanted.size >= values.size
           and codes.after_column(@bytes, old @position, wanted) is some(last) {
@@ -591,8 +561,6 @@ inline fn Reader.block(edit self, edit block: [Int], last: Range, start: ProofOn
           codes.after_blocks(@bytes, result.at(@position), wanted, start + block.size) == end
         }
     }
-  } by {
-    unfold codes.after_blocks(@bytes, last.at(old @position), wanted, start)
   }
 
   range = @range(last)
@@ -625,9 +593,6 @@ inline fn Reader.excesses(edit self, edit block: [Int], range: Range) {
   spec frame = range.at(@position)
   if width == 0 {
     block.fill(low)
-    prove every k in 0..block.size { low == frame.item(@bytes, k) } by {
-      is_item(range, frame.at, @bytes, k, low)
-    }
   } else if width <= 7 and block.size == block_size {
     // Eight values come from one load.
     for half in 0..2 {
@@ -650,7 +615,6 @@ inline fn Reader.excesses(edit self, edit block: [Int], range: Range) {
       invariant every k in 0..done { block[k] == frame.item(@bytes, k) }
 
       block[done] = low +% Int.wrap(@fixed(width))
-      proof is_item(range, frame.at, @bytes, done, block[done])
     }
   }
 }
@@ -671,9 +635,6 @@ pub fn Reader.sequence(edit self, edit values: [Int]) {
 
   var at = 0
   while at < values.size {
-    invariant 0 <= at <= values.size
-      and @bytes == old @bytes
-      and every k in 0..at { values[k] >= 0 }
     invariant every wanted: List<Int> {
       if wanted.size == values.size
           and codes.after_sequence(@bytes, old @position, wanted, 0) is some(end) {
@@ -703,8 +664,6 @@ inline fn Reader.spelled_and_copied(edit self, edit values: [Int], done: Size) -
         and values[..result] == wanted[..result]
         and codes.after_sequence(@bytes, @position, wanted, result) == end
     }
-  } by {
-    unfold codes.after_sequence(@bytes, old @position, wanted, done)
   }
 
   at = @spelled(edit values, done)
@@ -729,19 +688,7 @@ inline fn repeat(edit values: [Int], start: Size, end: Size, distance: Size) {
     }
   }
 
-  for to in start..end {
-    invariant if every k in 0..start { (old values)[k] >= 0 } {
-      every k in 0..to { values[k] >= 0 }
-    }
-
-    invariant every wanted: List<Int> {
-      if codes.is_copy(wanted, start, end, distance) and (old values)[..start] == wanted[..start] {
-        every k in 0..to { values[k] == wanted[k] }
-      }
-    }
-
-    values[to] = values[to - distance]
-  }
+  for to in start..end { values[to] = values[to - distance] }
 }
 
 inline fn Reader.spelled(edit self, edit values: [Int], done: Size) -> Size {
@@ -772,9 +719,6 @@ inline fn Reader.spelled(edit self, edit values: [Int], done: Size) -> Size {
   (scale, end) = (Int(@fixed(6) & 63), done + size)
   spec first = @position
   for at in done..end {
-    invariant @bytes == old @bytes
-      and values[..done] == (old values)[..done]
-      and every k in done..at { values[k] >= 0 }
     invariant every wanted: List<Int> {
       if wanted.size == values.size
           and codes.after_naturals(@bytes, first, scale, wanted, done, end) is some(last) {
@@ -787,15 +731,6 @@ inline fn Reader.spelled(edit self, edit values: [Int], done: Size) -> Size {
   }
 
   end
-}
-
-proof fn are_all_low(range: Range, at: Int, block: [Int]) {
-  require range.width == 0, every value in block { range.has(value) }
-  claim every piece: List<u8> {
-    every k in 0..block.size { block[k] == range.at(at).item(piece, k) }
-  } by {
-    is_item(range, at, piece, k, block[k])
-  }
 }
 
 pub proof fn fits_width(value: u64, width: Int) {

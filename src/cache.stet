@@ -94,7 +94,6 @@ pub fn Cache.expand(self, tokens: [Token], edit placements: List<Placement>) {
   }
 
   for at, token in tokens {
-    invariant (old placements).is_prefix_of(placements)
     invariant if every each in tokens { @knows(each) } {
       every site: Site {
         copies_at(placements, site)
@@ -108,8 +107,6 @@ pub fn Cache.expand(self, tokens: [Token], edit placements: List<Placement>) {
       @lines.expand_all(@runs.runs[token - first_run_token].tokens, edit placements)
     }
   }
-
-  proof unfold @stands_for(tokens, old placements, placements)
 }
 
 // Returns a token for the line, if it's worth one.
@@ -137,9 +134,6 @@ pub fn Cache.learn_run(edit self, text: [u8], tokens: [Token], items: Int, ends_
     }
   } by {
     if (old self).is_right(tables) { keeps_what_it_knew(old self, self, tables) }
-    if tables.parts_in(text) is some(parts) { still_stands_for(old self, self, tokens, [], parts) }
-    unfold (old self).is_right(tables)
-    unfold @is_right(tables)
   }
 
   @runs.learn(text, tokens, items, ends_at_brace)
@@ -164,14 +158,10 @@ pub fn Cache.learn_assembly(
         and (old self).is_assembly(tables, shape, label, tokens, others) {
       keeps_what_it_knew(old self, self, tables)
       placements = tables.shapes[shape / 2].placements
-      still_stands_for(old self, self, tokens, others, placements)
       if @assemblies.by_hash.get(hash) is some(known) and known.is_of(label, tokens, others) {
         stands_in_any_order(self, tokens, others, known.tokens, known.others, placements)
       }
     }
-
-    unfold (old self).is_right(tables)
-    unfold @is_right(tables)
   }
 
   @assemblies.learn(hash, label, tokens, others, shape)
@@ -210,8 +200,6 @@ pub fn Cache.find_assembly(
     }
   } by {
     if (old self).is_right(tables) { keeps_what_it_knew(old self, self, tables) }
-    unfold (old self).is_right(tables)
-    unfold @is_right(tables)
     if result is some(id)
         and (old @assemblies).by_hash.get(hash) is some(known)
         and tables.shapes.get(id / 2) is some(shape) {
@@ -241,8 +229,6 @@ pub proof fn still_stands_for(
     later.stands_for(tokens, others, placements)
   }
 
-  unfold earlier.stands_for(tokens, others, placements)
-  unfold later.stands_for(tokens, others, placements)
   if every token in tokens { earlier.knows(token) } {
     prove every site: Site {
       later.copies_at(tokens, site) == earlier.copies_at(tokens, site)
@@ -259,30 +245,17 @@ pub proof fn still_stands_for(
 proof fn means_the_same(earlier: Cache, later: Cache, token: Token, site: Site) {
   require later.extends(earlier), earlier.knows(token)
   claim later.copies_of(token, site) == earlier.copies_of(token, site)
-
-  if token >= first_run_token and earlier.runs.runs.get(token - first_run_token) is some(run) {
-    prove later.runs.runs[token - first_run_token] == run
-    prove every line in run.tokens {
-      later.lines.copies_at(line, site) == earlier.lines.copies_at(line, site)
-    }
-  }
 }
 
 proof fn keeps_what_it_knew(earlier: Cache, later: Cache, tables: Tables) {
   require later.extends(earlier), earlier.is_right(tables)
   claim every run in earlier.runs.runs { later.covers(tables, run.text, run.tokens, []) } by {
-    unfold earlier.is_right(tables)
     if tables.parts_in(run.text) is some(parts) {
       still_stands_for(earlier, later, run.tokens, [], parts)
     }
   }
 
-  claim every _, known in earlier.assemblies.by_hash { later.has_assembly(tables, known) } by {
-    unfold earlier.is_right(tables)
-    if tables.shapes.get(known.shape / 2) is some(shape) {
-      still_stands_for(earlier, later, known.tokens, known.others, shape.placements)
-    }
-  }
+  claim every _, known in earlier.assemblies.by_hash { later.has_assembly(tables, known) }
 }
 
 pub proof fn stands_in_any_order(
@@ -297,16 +270,6 @@ pub proof fn stands_in_any_order(
   claim if cache.stands_for(tokens, others, placements) {
     cache.stands_for(new_tokens, new_others, placements)
   }
-
-  contents.reordering_agrees(new_others, others)
-  prove every site: Site {
-    cache.copies_at(new_tokens, site) == cache.copies_at(tokens, site)
-  } by {
-    permutation_sum(new_tokens, tokens, token => cache.copies_of(token, site))
-  }
-
-  unfold cache.stands_for(tokens, others, placements)
-  unfold cache.stands_for(new_tokens, new_others, placements)
 }
 
 pub proof fn stands_for_both(
@@ -321,26 +284,16 @@ pub proof fn stands_for_both(
   require cache.stands_for(tokens, others, placements),
     cache.stands_for(more_tokens, more_others, more)
   claim cache.stands_for(tokens + more_tokens, others + more_others, placements + more)
-
-  unfold cache.stands_for(tokens, others, placements)
-  unfold cache.stands_for(more_tokens, more_others, more)
-  unfold cache.stands_for(tokens + more_tokens, others + more_others, placements + more)
 }
 
 pub proof fn needs_no_token(cache: Cache, placements: [Placement]) {
   claim cache.stands_for([], placements, placements)
     and cache.stands_for([0], placements, placements)
-
-  unfold cache.stands_for([], placements, placements)
-  unfold cache.stands_for([0], placements, placements)
 }
 
 pub proof fn token_stands_for_line(cache: Cache, tables: Tables, token: Token, line: [u8]) {
   require cache.is_right(tables), cache.lines.stands_for(token, line)
   claim tables.part_in(line) is some(parts) and cache.stands_for([token], [], parts)
-
-  unfold cache.is_right(tables)
-  unfold cache.stands_for([token], [], tables.part_in(line) else [])
 }
 
 pub proof fn token_stands_for_run(cache: Cache, tables: Tables, number: Size, token: Token) {
@@ -348,18 +301,9 @@ pub proof fn token_stands_for_run(cache: Cache, tables: Tables, number: Size, to
   claim cache.covers(tables, cache.runs.runs[number].text, [token], [])
 
   run = cache.runs.runs[number]
-  unfold cache.is_right(tables)
-  parts = tables.parts_in(run.text) else []
-  unfold cache.stands_for(run.tokens, [], parts)
   prove every site: Site {
     cache.copies_at([token], site) == cache.copies_at(run.tokens, site)
-  } by {
-    prove every line in run.tokens {
-      cache.copies_of(line, site) == cache.lines.copies_at(line, site)
-    }
   }
-
-  unfold cache.stands_for([token], [], parts)
 }
 
 // Tokens can't stand for two things that don't agree.
@@ -373,9 +317,6 @@ pub proof fn stands_for_one(
   require cache.stands_for(tokens, others, a)
   claim every token in tokens { cache.knows(token) }
   claim cache.stands_for(tokens, others, b) == agree(a, b)
-
-  unfold cache.stands_for(tokens, others, a)
-  unfold cache.stands_for(tokens, others, b)
 }
 
 pub proof fn skips_zeros(
@@ -390,7 +331,4 @@ pub proof fn skips_zeros(
   prove every site: Site {
     cache.copies_at(tokens.filter(token => token != 0), site) == cache.copies_at(tokens, site)
   }
-
-  unfold cache.stands_for(tokens, others, placements)
-  unfold cache.stands_for(tokens.filter(token => token != 0), others, placements)
 }

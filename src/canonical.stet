@@ -47,7 +47,6 @@ pub fn encode(take folded: Store, root: ShapeId) -> Encoded {
 
     label = ids.labels[shapes.assemblies[number].label]
     placements = renumbered(in_order(shapes, number, ranks), ids, proof_only(origins))
-    proof unfold origins.is_copy(Shape { label, placements }, tables.shapes[number])
     _ = writer.add(label, placements)
   }
 
@@ -81,10 +80,6 @@ fn places_in(order: [Int], size: Size, first: Size) -> List<Size> {
   for at, number in order { places[number] = first + at }
   if order.size != size { panic("an order leaves nothing out") }
   for at in 0..size {
-    invariant every done in 0..at {
-      order.get(places[done] - first) == done and places.get(order[done]) == first + done
-    }
-
     if order[places[at] - first] != at or places[order[at]] != first + at {
       panic("an order has each number once")
     }
@@ -104,8 +99,6 @@ fn renumbered(
   claim if is_ranked(old placements, ids.labels) { is_bottom_up(result, ids.labels.size) }
 
   for slot in 0..placements.size {
-    invariant placements.size == (old placements).size
-      and every later in slot..placements.size { placements[later] == (old placements)[later] }
     invariant every done in 0..slot {
       placements[done].shape == ids.of((old placements)[done].shape)
         and (placements[done].shape < ids.labels.size) == is_part((old placements)[done].shape)
@@ -147,9 +140,6 @@ fn in_order(shapes: Store, number: Size, ranks: Ranks) -> List<Placement> {
   }
 
   while start < placements.size {
-    invariant 0 <= start <= placements.size
-      and is_permutation(placements, stored)
-      and is_ranked(placements[..start], ranks.labels)
     invariant placements.size == stored.size
       and every i, placement in placements { placement.offset == stored[i].offset }
     invariant start == 0 or start == stored.size or stored[start - 1].offset != stored[start].offset

@@ -93,11 +93,6 @@ fn read_labels(edit input: Reader, kind_count: Size, material_count: Size) -> Li
   (kinds, materials) = read_columns(edit input, 4)
   var labels = List<Coded>()
   for at, kind in kinds {
-    invariant every i, label in labels {
-      label.is_within(kind_count, material_count)
-        and every j in 0..i { labels[j].kind <= label.kind }
-    }
-
     material = materials[at]
     if not 0 <= kind < kind_count or not 0 <= material <= material_count { fail BadIndex.damaged }
     if (kind == 0) != labels.is_empty() { fail BadIndex.damaged }

@@ -105,8 +105,6 @@ pub fn Comparer.difference(
     if (model.count(usual, :parts) - model.count(other, :parts)).abs() > @limit {
       unfolded.differ_by_their_counts(model, usual, other, @limit)
     }
-
-    unfold is_answer(model, usual, other, @limit, none)
   }
 
   gap = @part_count(edit index, usual) - @part_count(edit index, other)
@@ -238,7 +236,6 @@ proof fn is_too_far(found: Found, sweep: Sweep, usual: ShapeId, other: ShapeId, 
     }
   } by {
     unfolded.are_too_many(saved.book.model, usual, other, found.changes(), limit)
-    unfold is_answer(saved.book.model, usual, other, limit, none)
   }
 }
 
@@ -260,8 +257,6 @@ proof fn is_complete(
   } by {
     order_changes_nothing(sorted.missing, found.difference.missing)
     order_changes_nothing(sorted.extra, found.difference.extra)
-    unfold saved.book.model.differ_by(usual, other, sorted.changes())
-    unfold is_answer(saved.book.model, usual, other, limit, sorted)
   }
 }
 
@@ -269,9 +264,4 @@ proof fn order_changes_nothing(a: [Parts], b: [Parts]) {
   require is_permutation(a, b), are_piles(piles_of(b))
   claim are_piles(piles_of(a)) and total(piles_of(a)) == total(piles_of(b))
   claim every piece: Piece { tally(piles_of(a), piece) == tally(piles_of(b), piece) }
-
-  permutation_map(a, b, parts => Pile {
-    piece: piece_at(parts.position, parts.part),
-    count: parts.count,
-  })
 }

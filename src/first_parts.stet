@@ -54,10 +54,6 @@ fn Search.of(edit index: Index, shape: ShapeId) -> Search {
       index.holds(saved)
         and (saved.book.model.own(shape, :parts) == 1 or result.is_right(saved.book.model))
     }
-  } by {
-    if succeeds {
-      unfold all_start_from(saved.book.model, result.placements[..0], none)
-    }
   }
 
   Search { shape, placements: index.placements(shape) }
@@ -76,14 +72,6 @@ inline fn Search.advance(edit self, index: Index, firsts: FirstParts) -> ShapeId
   }
 
   while @done < @placements.size {
-    invariant every saved: Saved {
-      if index.holds(saved)
-          and firsts.are_of(saved.book.model)
-          and (old self).is_right(saved.book.model) {
-        @is_right(saved.book.model)
-      }
-    }
-
     child = @placements[@done]
     inner = firsts.at_hand(index, child.shape) else return child.shape
     spec before = @first
@@ -95,7 +83,6 @@ inline fn Search.advance(edit self, index: Index, firsts: FirstParts) -> ShapeId
       }
     } by {
       includes(saved.book.model, @placements[..@done], child, before, inner, @first)
-      prove @placements[..@done] + [child] == @placements[..@done + 1]
     }
 
     @done += 1
@@ -113,10 +100,6 @@ inline fn FirstParts.at_hand(self, index: Index, shape: ShapeId) -> Position?? {
   claim every saved: Saved {
     if index.holds(saved) and @are_of(saved.book.model) and result is some(first) {
       starts_from(saved.book.model, shape, first)
-    }
-  } by {
-    if index.holds(saved) and saved.book.model.own(shape, :parts) == 1 {
-      part_starts_at_origin(saved.book.model, shape)
     }
   }
 
@@ -164,19 +147,6 @@ pub fn FirstParts.of(edit self, edit index: Index, shape: ShapeId) -> Position? 
   }
 }
 
-proof fn part_starts_at_origin(model: Model, shape: ShapeId) {
-  require model.is_sound(), model.own(shape, :parts) == 1
-  claim starts_from(model, shape, Position {})
-
-  prove every piece: Piece {
-    model.pieces(shape, piece) == 0 or allows(Position {}, piece)
-  } by {
-    unfolded.pieces_add_up(model, shape, piece)
-  }
-
-  unfold starts_from(model, shape, Position {})
-}
-
 proof fn includes(
   model: Model,
   placements: [Placement],
@@ -195,39 +165,21 @@ proof fn includes(
   }
 
   claim all_start_from(model, placements + [child], after)
-
-  unfold all_start_from(model, placements, before)
-  unfold starts_from(model, child.shape, inner)
-  prove every piece: Piece {
-    model.pieces_in(placements + [child], piece) == 0 or allows(after, piece)
-  } by {
-    prove model.pieces_in(placements, piece) == 0 or allows(before, piece)
-    prove model.pieces(child.shape, piece.inside(child)) == 0 or allows(inner, piece.inside(child))
-  }
-
-  unfold all_start_from(model, placements + [child], after)
 }
 
 proof fn is_done(model: Model, search: Search) {
   require model.is_sound(), search.is_right(model), search.done >= search.placements.size
   claim starts_from(model, search.shape, search.first)
 
-  prove search.placements[..search.done] == search.placements
-
-  unfold all_start_from(model, search.placements, search.first)
   prove every piece: Piece {
     model.pieces(search.shape, piece) == 0 or allows(search.first, piece)
   } by {
     unfolded.pieces_add_up(model, search.shape, piece)
   }
-
-  unfold starts_from(model, search.shape, search.first)
 }
 
 pub proof fn has_nothing_before(model: Model, shape: ShapeId, first: Position?, piece: Piece) {
   require starts_from(model, shape, first)
   claim model.pieces(shape, piece) == 0
     or (first is some(position) and not piece.is_before(position))
-
-  unfold starts_from(model, shape, first)
 }

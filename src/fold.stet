@@ -64,9 +64,7 @@ pub fn Folder.new(limits: Limits = Limits {}) -> Folder {
   claim every tables: Tables {
     result.holds(tables.start()) and tables.start().after([]) == tables.start()
   } by {
-    unfold tables.start().after([])
     nesting.starts_empty(result.memory.cache, Reading { tables, levels: [] })
-    prove Reading { tables, levels: [] }.inside(0, Offset { z: 0, y: 0, x: 0 }) == tables.start()
   }
 
   claim result.has_read([])
@@ -88,7 +86,6 @@ pub fn Folder.add_text(edit self, text: [u8]) -> Size fails BadModel {
 
   if text.size < lookahead { return @add_lines(text) }
   var at = 0
-  proof plainly.starts_on(text)
   while at <= text.size - lookahead {
     invariant 0 <= at <= text.size and @extends(old self)
     invariant every reading: Reading {
@@ -97,7 +94,6 @@ pub fn Folder.add_text(edit self, text: [u8]) -> Size fails BadModel {
 
     used = @add_some(text[at..])
     proof plainly.goes_on(text, at, at + used)
-    prove text[at..][..used] == text[at..at + used]
     at += used
     if used == 0 { break }
   }
@@ -120,7 +116,6 @@ inline fn Folder.add_some(edit self, text: [u8]) -> Size fails BadModel {
   if used > 0 and not ends_at_brace { return used }
   size = @add_next_line(text[used..]) else return used
   proof plainly.goes_on(text, used, used + size)
-  prove text[used..][..size] == text[used..used + size]
   used + size
 }
 
@@ -145,8 +140,6 @@ pub fn Folder.add_last_text(edit self, text: [u8]) fails BadModel {
   used = @add_text(text)
   end = used + @add_lines(text[used..])
   proof plainly.goes_on(text, used, end)
-  proof plainly.goes_on(text, end, end)
-  prove text[used..][..end - used] == text[used..end] and text[used..][end - used..] == text[end..]
   @add_last_line(text[end..])
 }
 
@@ -155,8 +148,6 @@ inline fn Folder.add_last_line(edit self, line: [u8]) fails BadModel {
   claim if succeeds { @extends(old self) }
   claim every reading: Reading {
     if succeeds and @follows(old self, reading) { @holds(reading.after_all(line)) }
-  } by {
-    unfold reading.after_all(line)
   }
 
   if not line.is_empty() { @add_line(line) }
@@ -170,16 +161,9 @@ fn Folder.add_lines(edit self, text: [u8]) -> Size fails BadModel {
   }
 
   var at = 0
-  proof plainly.starts_on(text)
   loop {
-    invariant 0 <= at <= text.size and @extends(old self)
-    invariant every reading: Reading {
-      if @follows(old self, reading) { @holds(reading.after(text[..at])) }
-    }
-
     size = @add_next_line(text[at..]) else return at
     proof plainly.goes_on(text, at, at + size)
-    prove text[at..][..size] == text[at..at + size]
     at += size
   }
 }
@@ -204,7 +188,6 @@ inline fn Folder.add_next_line(edit self, text: [u8]) -> Size? fails BadModel {
   }
 
   size = 1 + try text.find('\n')
-  prove is_line(text[..size])
   @add_line(without_newline(text[..size]))
   size
 }
@@ -235,9 +218,6 @@ fn Folder.add_known_run(edit self, text: [u8]) -> (Size, Bool)? {
   @line_number += run.tokens.size
   token = Token(first_run_token + number)
   @nest.tokens.push(token)
-  prove @nest.tokens[(old @nest).tokens.size..] == [token]
-    and @nest.pending[(old @nest).pending.size..] == []
-    and text[..run.text.size] == run.text
   prove every reading: Reading {
     if (old self).holds(reading) { @holds(reading.after(run.text)) }
   } by {
@@ -257,7 +237,6 @@ fn Folder.add_batch(edit self, text: [u8]) -> (Size, Bool) fails BadModel {
 
   @batch.scan(text)
   (lines, ends_at_brace) = (text[..@batch.bytes()], @batch.ends_at_brace)
-  proof plainly.starts_on(text)
   if lines.is_empty() { return (0, ends_at_brace) }
   if @add_out_of_order(text) { return (lines.size, ends_at_brace) }
 
@@ -283,7 +262,6 @@ inline fn Folder.add_out_of_order(edit self, text: [u8]) -> Bool {
   @line_number += @batch.size
   if @nest.tokens.size - token_start == @batch.size and @nest.pending.size == start {
     spec before = @memory.cache
-    prove @nest.pending[start..] == []
     @memory.cache.learn_run(
       text[..@batch.bytes()],
       @nest.tokens[token_start..],
@@ -294,14 +272,6 @@ inline fn Folder.add_out_of_order(edit self, text: [u8]) -> Bool {
       if before.covers(tables, lines, @nest.tokens[token_start..], []) {
         @memory.cache.covers(tables, lines, @nest.tokens[token_start..], [])
       }
-    } by {
-      caching.still_stands_for(
-        before,
-        @memory.cache,
-        @nest.tokens[token_start..],
-        [],
-        tables.parts_in(lines) else [],
-      )
     }
   }
 
@@ -362,9 +332,6 @@ fn close_gaps(edit tokens: List<Token>, start: Size) {
 
   var kept = start
   for at in start..tokens.size {
-    invariant start <= kept <= at
-      and tokens.size == (old tokens).size
-      and tokens[..start] == (old tokens)[..start]
     invariant every later in at..tokens.size { tokens[later] == (old tokens)[later] }
     invariant tokens[start..kept] == (old tokens)[start..at].filter(each => each != 0)
 
@@ -385,21 +352,12 @@ pub fn Folder.finish_with(take self, text: [u8]) -> Encoded fails BadModel {
 
   spec before = self
   @add_last_text(text)
-  spec after = self
   encoded = @finish()
   spec tables = encoded.lineage.tables
   prove every earlier: List<u8> {
     if before.has_read(earlier) { encoded.lineage.starts_from(earlier + text) }
   } by {
-    unfold before.has_read(earlier)
-    prove after.is_within(tables) and before.is_within(tables)
-    middle = tables.start().after(earlier) else tables.start()
-    prove tables.start().after(earlier) == middle
-      and middle.tables == tables
-      and after.follows(before, middle)
     plainly.reads_all_on(tables.start(), earlier, text)
-    last = middle.after_all(text) else middle
-    prove middle.after_all(text) == last and last.tables == tables and after.holds(last)
   }
 
   encoded
@@ -437,7 +395,6 @@ inline fn Folder.apply(edit self, line: [u8]) {
   claim every reading: Reading {
     if succeeds and @follows(old self, reading) { @holds(reading.after_line(line)) }
   } by {
-    unfold reading.after_line(line)
     unfold reading.tables.entry(line)
   }
 
@@ -481,7 +438,6 @@ fn Folder.close(edit self) -> Placement {
   }
 
   closed = @nest.leave(@memory.cache)
-  spec left = @nest
   shape = @memory.shape_of(
     closed.label,
     @nest.tokens[closed.token_start..],
@@ -490,11 +446,6 @@ fn Folder.close(edit self) -> Placement {
   )
   @nest.pending.truncate(closed.start)
   @nest.tokens.truncate(closed.token_start)
-  prove @nest == Nest {
-    open: left.open,
-    pending: left.pending[..closed.start],
-    tokens: left.tokens[..closed.token_start],
-  }
 
   prove every reading: Reading {
     if @follows(old self, reading) {
@@ -503,9 +454,6 @@ fn Folder.close(edit self) -> Placement {
         and @nest.holds(@memory.cache, reading.outside())
     }
   } by {
-    prove closed.ends(left, (old @memory).cache, reading)
-    contents = Contents { placements: reading.levels[reading.levels.size - 1].placements }
-    prove reading.tables.assembly_id(closed.label, contents.placements) == shape
     nesting.still_holds(@nest, (old @memory).cache, @memory.cache, reading.outside())
   }
 
@@ -542,12 +490,9 @@ pub proof fn reads_more(earlier: Folder, later: Folder, first: [u8], second: [u8
 
   claim later.has_read(first + second)
 
-  unfold earlier.has_read(first)
   prove every tables: Tables {
     if later.is_within(tables) { later.holds(tables.start().after(first + second)) }
   } by {
     plainly.reads_on(tables.start(), first, second)
   }
-
-  unfold later.has_read(first + second)
 }

@@ -47,9 +47,6 @@ pub spec fn is_steady(before: Index, saved: Saved) -> Bool {
 pub proof fn holds_sound_model(index: Index, saved: Saved) {
   about index.holds(saved)
   claim if index.holds(saved) { saved.book.model.is_sound() }
-
-  unfold index.holds(saved)
-  if index.holds(saved) and index.store is :packed(_) { layout.is_sound(saved.book) }
 }
 
 pub fn Index.of(take whole: Unpacked) -> Index {
@@ -83,8 +80,6 @@ pub inline fn Index.label_id(self, shape: ShapeId) -> LabelId {
   claim result < @names.labels.size
   claim every saved: Saved {
     if @holds(saved) { result == saved.book.model.label(shape) }
-  } by {
-    unfold @holds(saved)
   }
 
   match @store {
@@ -110,9 +105,6 @@ pub fn Index.placements(edit self, shape: ShapeId) -> List<Placement> fails BadI
         and not fails BadIndex
         and if succeeds { result == saved.book.model.placements(shape) }
     }
-  } by {
-    unfold (old self).holds(saved)
-    unfold @holds(saved)
   }
 
   match edit @store {
@@ -136,9 +128,6 @@ pub fn Index.totals(edit self, shape: ShapeId) -> List<Total> fails BadIndex | i
         and not fails BadIndex
         and if succeeds { saved.book.model.has_totals(shape, result) }
     }
-  } by {
-    unfold (old self).holds(saved)
-    unfold @holds(saved)
   }
 
   match edit @store {
@@ -160,10 +149,7 @@ pub fn Index.weight(edit self, shape: ShapeId, selection: Selection) -> Count
         and if succeeds { result == saved.book.model.count(shape, sort_of(selection)) }
     }
   } by {
-    unfold (old self).holds(saved)
-    unfold @holds(saved)
     unfolded.count_is_bounded(saved.book.model, shape, sort_of(selection))
-    prove if (old self).holds(saved) { saved.book.model.is_sound_at(shape) }
   }
 
   match edit @store {
@@ -305,9 +291,6 @@ inline fn add_up(totals: [Total], names: Names, grouping: Grouping) -> List<Int>
 
     label = names.labels[total.label]
     name = if grouping is :material { label.material else continue } else { label.kind }
-    prove counts[name] + total.count
-      == grouping.sort(name).sum(names, totals[..at + 1])
-      <= grouping.sort(name).sum(names, totals)
     counts[name] = add_counts(counts[name], total.count)
   }
 

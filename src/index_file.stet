@@ -103,7 +103,6 @@ fn check(file: io.File, size: Size, chunk_size: Size, edit window: Window)
   last_start = size - chunk_size
   var checksum: u32 = 0, at = 0
   while at < last_start {
-    invariant 0 <= at <= last_start
     invariant every contents: List<u8> {
       if io.holds(file.name, contents) and size == contents.size {
         checksum == crc.crc32c_of(0, contents[..at])
@@ -130,13 +129,6 @@ inline fn extended(checksum: u32, window: Window, start: Size, end: Size) -> u32
         and end <= contents.size
         and checksum == crc.crc32c_of(0, contents[..start]) {
       result == crc.crc32c_of(0, contents[..end])
-    }
-  } by {
-    if end <= contents.size {
-      crc.register_after_split(~u32(0), 0x82f6_3b78, contents[..end], start, end - start)
-      crc.register_after_prefix(~u32(0), 0x82f6_3b78, contents[..end], start, start)
-      prove contents[..end][..start] == contents[..start]
-        and contents[..end][start..] == contents[start..end]
     }
   }
 

@@ -166,7 +166,6 @@ fn patched(
 pub fn IndexWriter.finish(self) -> List<u8> {
   claim @ledger.book.is_in(result)
 
-  spec book = @ledger.book
   ledger = @ledger
   directory_start = ledger.file.size
   directory = directory_of(ledger.written, directory_start)
@@ -176,14 +175,8 @@ pub fn IndexWriter.finish(self) -> List<u8> {
 
   catalog_start = directory_start + directory.size
   var file = concat([ledger.file, directory, encoded, low_bytes(catalog_start, 8)])
-  spec checked = file
   file.extend(low_bytes(crc.crc32c(0, file), 4))
-  prove file[..file.size - 4] == checked
-  prove file[..directory_start] == ledger.file and file[directory_start..catalog_start] == directory
-  prove file[catalog_start..file.size - 12] == encoded
-  prove little_endian(file[file.size - 12..file.size - 4]) == catalog_start
   proof has_directory(ledger, file, directory)
-  proof unfold book.is_in(file)
   file
 }
 
@@ -213,17 +206,8 @@ fn directory_of(written: [Written], directory_start: Size) -> List<u8> {
   for number in 0..written.size + 1 {
     invariant lists_starts(directory, written, directory_start, number)
 
-    spec before = directory
     start = written.get(number)?.start else directory_start
     directory.extend(low_bytes(start, width))
-    prove every earlier in 0..number {
-      item_at(directory, width, earlier) == item_at(before, width, earlier)
-    } by {
-      saved.item_stays(before, directory, width, earlier, number)
-    }
-
-    proof unfold item_at(directory, width, number)
-    prove directory[number * width..number * width + width] == directory[before.size..]
   }
 
   directory
@@ -233,7 +217,7 @@ fn directory_of(written: [Written], directory_start: Size) -> List<u8> {
 inline fn low_bytes(value: Size, width: Size) -> List<u8> {
   require width <= 8
   proved require u64(value).bit_width() <= 8 * width
-  claim result.size == width and little_endian(result) == value by { cases width }
+  claim result.size == width and little_endian(result) == value
 
   u64(value).le_bytes()[..width]
 }
@@ -250,11 +234,5 @@ proof fn has_directory(ledger: Ledger, file: [u8], directory: [u8]) {
 
   prove every number in 0..=ledger.written.size {
     entry(file, start, number) == start_of(ledger.written, start, number)
-  } by {
-    saved.item_stays(directory, file[start..], entry_size(start), number, ledger.written.size + 1)
-  }
-
-  prove every assembly in ledger.written {
-    file[assembly.start..assembly.end] == ledger.file[assembly.start..assembly.end]
   }
 }

@@ -111,24 +111,14 @@ fn mark(tokens: [Token], edit stamps: [u16], stamp: u16) {
   // Reading eight tokens before any is marked keeps the reads from waiting for the stores.
   var at = 0
   while at + 8 <= tokens.size {
-    invariant has_marked(stamps, old stamps, tokens, stamp)
-
     var eight = [Token(0); 8]
     for k in 0..8 { eight[k] = tokens[at + k] }
-    for k in 0..8 {
-      invariant has_marked(stamps, old stamps, tokens, stamp)
-
-      stamps[eight[k]] = stamp
-    }
+    for k in 0..8 { stamps[eight[k]] = stamp }
 
     at += 8
   }
 
-  for token in tokens[at..] {
-    invariant has_marked(stamps, old stamps, tokens, stamp)
-
-    stamps[token] = stamp
-  }
+  for token in tokens[at..] { stamps[token] = stamp }
 }
 
 // Whether only these tokens' stamps have changed.
@@ -145,11 +135,7 @@ fn are_marked(tokens: [Token], stamps: [u16], stamp: u16) -> Bool {
   }
 
   var differences: u16 = 0
-  for at, token in tokens {
-    invariant differences != 0 or every done in tokens[..at] { stamps[done] == stamp }
-
-    differences |= stamps[token] ^ stamp
-  }
+  for token in tokens { differences |= stamps[token] ^ stamp }
 
   differences == 0
 }
@@ -163,10 +149,7 @@ proof fn fills(known: [Token], tokens: [Token]) {
   claim is_permutation(known, tokens)
 
   if known.last() is some(last) and tokens.find(last) is some(at) {
-    prove every token in known[..known.size - 1] { tokens.without(at).has(token) }
     fills(known[..known.size - 1], tokens.without(at))
-    prove known == known[..known.size - 1] + [last]
-    prove is_permutation(tokens.without(at) + [last], tokens)
   }
 }
 
@@ -202,8 +185,6 @@ fn has_neighbors_alike(in_order: [Token]) -> Bool {
   claim result or are_different(in_order)
 
   for at in 1..in_order.size {
-    invariant are_different(in_order[..min(at, in_order.size)])
-
     if in_order[at - 1] == in_order[at] { return true }
   }
 

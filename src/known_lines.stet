@@ -97,17 +97,7 @@ pub inline fn KnownLines.expand_all(self, tokens: [Token], edit placements: List
     }
   }
 
-  for at, token in tokens {
-    invariant (old placements).is_prefix_of(placements)
-    invariant if every each in tokens { @knows(each) } {
-      every site: Site {
-        copies_at(placements, site)
-          == copies_at(old placements, site) + tokens[..at].sum(done => @copies_at(done, site))
-      }
-    }
-
-    @expand(token, edit placements)
-  }
+  for token in tokens { @expand(token, edit placements) }
 }
 
 pub inline fn KnownLines.copies_of(self, token: Token) -> Int { @copies[token] }
@@ -136,14 +126,12 @@ pub simd fn KnownLines.match_batch(self, text: [u8], lines: Batch, edit tokens: 
     token = @slots[first_slot(hash_of(text, lines.starts[n], lines.starts[n + 1]))]
   }
 
-  proof unfold lines.is_of(text)
   var items = 0
   for n, edit token in tokens {
     invariant every k in 0..tokens.size {
       if k < n { @may_match(text, lines, tokens[k], k) } else { @knows(tokens[k]) }
     }
 
-    prove lines.has_line(text, n)
     token = if @is_kept(token, text, lines.starts[n], lines.starts[n + 1]) { token } else { 0 }
     items += @copies[token]
   }
@@ -177,11 +165,6 @@ inline fn KnownLines.is_kept(self, token: Token, text: [u8], start: Size, end: S
   kept = Int(token) * unit
   differences = masks.bitmask_x64(k => text[start + k] != @text[kept + k])
   is_same = start + masks.first_set_bit(differences) >= end
-  prove if is_same {
-    every k in 0..end - start {
-      not has_bit(differences, k) and text[start + k] == @text[kept + k]
-    }
-  }
 
   proof if is_same and @known.get(token) is some(entry) {
     starts_with_one_line(@text[kept..], entry.line, text[start..end])
@@ -193,8 +176,6 @@ inline fn KnownLines.is_kept(self, token: Token, text: [u8], start: Size, end: S
 proof fn starts_with_one_line(text: [u8], a: [u8], b: [u8]) {
   require is_line(a), is_line(b), a.is_prefix_of(text), b.is_prefix_of(text)
   claim a == b
-
-  prove a[min(a.size, b.size) - 1] == b[min(a.size, b.size) - 1]
 }
 
 // Looks for a line, with its newline, in all the slots where it may be.

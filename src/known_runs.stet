@@ -65,11 +65,7 @@ simd fn is_prefix(run: [u8], text: [u8]) -> Bool {
     invariant 0 <= at <= run.size and every k in 0..at { run[k] == text[k] }
 
     var differences: u8 = 0
-    for k in 0..256 {
-      invariant differences != 0 or every done in at..at + k { run[done] == text[done] }
-
-      differences |= run[at + k] ^ text[at + k]
-    }
+    for k in 0..256 { differences |= run[at + k] ^ text[at + k] }
 
     if differences != 0 { return false }
     at += 256

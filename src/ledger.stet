@@ -83,11 +83,8 @@ pub fn Ledger.measure(self, placements: [Placement]) -> Measure {
     } else {
       if not @names.is_selected(child.shape, :parts) { panic("a part has a material") }
       proof unfold @book.model.count(child.shape, :everything)
-      proof unfold @book.model.count(child.shape, :parts)
     }
 
-    prove items == @book.model.count(child.shape, :everything)
-      and parts == @book.model.count(child.shape, :parts)
     measure.items += child.copies * items
     measure.parts += child.copies * parts
   }

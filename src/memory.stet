@@ -59,10 +59,8 @@ fn Memory.parse_part(edit self, text: [u8], line: [u8]) -> Placement? {
   }
 
   words = without_newline(line)
-  prove words == text[..words.size] and has_no_brace(words)
   if quick_line.parse(text, words.size) is some(part) {
     size = part.label_end - part.label_start
-    prove text[part.label_start..][..size] == words[part.label_start..part.label_end]
     label = @spellings.label_id_at(edit @store, text[part.label_start..], size)
     return Placement { offset: part.offset, shape: part_id(label), copies: part.copies }
   }
@@ -90,13 +88,6 @@ inline fn Memory.read_line(edit self, text: [u8], line: [u8]) -> Found {
       @is_right(tables)
         and tables.part_in(line) is some(parts)
         and @cache.stands_for([result.token], result.others(), parts)
-    }
-  } by {
-    if succeeds {
-      needs_no_token(@cache, result.others())
-      if @cache.is_right(tables) and @cache.lines.stands_for(result.token, line) {
-        token_stands_for_line(@cache, tables, result.token, line)
-      }
     }
   }
 
@@ -260,8 +251,6 @@ inline fn Memory.read_miss(
     }
   }
 
-  proof unfold lines.is_of(text)
-  prove lines.has_line(text, n)
   found = @read_line(text[lines.starts[n]..], lines.line(text, n))
   tokens[n] = found.token
   tally.items += @cache.lines.copies_of(found.token)
@@ -271,8 +260,6 @@ inline fn Memory.read_miss(
     tally.items += placement.copies
   }
 
-  prove pending[start..] == (old pending)[start..] + found.others()
-    and tokens[..n] == (old tokens)[..n]
   prove every tables: Tables {
     if @store.is_within(tables)
         and (old self).has_read(tables, text, lines, old tokens, (old pending)[start..], n) {
@@ -301,9 +288,6 @@ simd fn zeros_in(tokens: [Token]) -> u64 {
   if tokens.size >= 64 { return masks.bitmask_x64(k => tokens[k] == 0) }
   var zeros: u64 = 0
   for k, token in tokens {
-    invariant every done in 0..64 { has_bit(zeros, done) == (done < k and tokens[done] == 0) }
-
-    proof set_bit_if(zeros, k, token == 0)
     zeros |= if token == 0 { u64(1) <<% k } else { 0 }
   }
 
@@ -363,8 +347,6 @@ pub fn Memory.shape_of(
         others,
         contents.placements,
       )
-      still_stands_for(old @cache, searched.cache, tokens, others, contents.placements)
-      stands_for_one(searched.cache, tokens, others, contents.placements, contents.placements)
       is_found(searched.cache, tables, shape, label, tokens, others, contents.placements)
     }
   }
@@ -421,11 +403,6 @@ proof fn stands_for_the_end(
     known.stands_for(tokens, before, after),
     agree(tidy, after[start..])
   claim known.stands_for(tokens, before[start..], tidy)
-
-  prove before == before[..start] + before[start..] and after == before[..start] + after[start..]
-
-  unfold known.stands_for(tokens, before, after)
-  unfold known.stands_for(tokens, before[start..], tidy)
 }
 
 proof fn is_found(
@@ -442,7 +419,6 @@ proof fn is_found(
     known.stands_for(tokens, others, contents)
   claim tables.assembly_id(label, contents) == id
 
-  stands_for_one(known, tokens, others, tables.shapes[id / 2].placements, contents)
   plainly.finds_assembly(tables, id / 2, contents)
 }
 
@@ -461,12 +437,6 @@ proof fn has_read_nothing(
 ) {
   require lines.is_of(text), tokens.size == lines.size, others.is_empty(), memory.is_right(tables)
   claim memory.has_read(tables, text, lines, tokens, others, 0)
-
-  prove text[..lines.starts[0]] == [] and tokens[..0] == [] and others == []
-
-  unfold tables.parts_in([])
-  needs_no_token(memory.cache, [])
-  unfold memory.has_read(tables, text, lines, tokens, others, 0)
 }
 
 proof fn reads_one_more(
@@ -492,7 +462,6 @@ proof fn reads_one_more(
 
   claim later.has_read(tables, text, lines, tokens, others + more, n + 1)
 
-  unfold earlier.has_read(tables, text, lines, before, others, n)
   done = tables.parts_in(text[..lines.starts[n]]) else []
   still_stands_for(earlier.cache, later.cache, before[..n], others, done)
   stands_for_both(
@@ -505,9 +474,6 @@ proof fn reads_one_more(
     tables.part_in(line) else [],
   )
   plainly.parts_go_on(tables, text[..lines.starts[n]], line)
-  prove text[..lines.starts[n]] + line == text[..lines.starts[n + 1]]
-    and before[..n] + [tokens[n]] == tokens[..n + 1]
-  unfold later.has_read(tables, text, lines, tokens, others + more, n + 1)
 }
 
 // Lines that have their tokens already need nothing more.
@@ -531,14 +497,7 @@ proof fn passes_hits(
   } by {
     if done < end {
       passes_hits(memory, text, lines, tokens, others, done + 1, end)
-      token_stands_for_line(
-        memory.cache,
-        tables,
-        tokens[done],
-        text[lines.starts[done]..lines.starts[done + 1]],
-      )
       reads_one_more(memory, memory, tables, text, lines, tokens, tokens, others, [], done)
-      prove others + [] == others
     }
   }
 }

@@ -91,7 +91,6 @@ inline fn Words.integer(edit self) -> Int? {
     invariant @at <= end <= @line.size
       and value >= 0
       and value == usual_line.decimal(@line, @at, end)
-    invariant every k in @at..end { @line[k].is_digit() }
 
     value = 10 * value + Int(@line[end] - '0')
     end += 1

@@ -96,7 +96,6 @@ pub fn Names.kind_id(self, kind: Str) -> KindId {
   claim never panics
   claim result == @id_of(kind)
 
-  proof are_ascending(@kinds)
   id = @kinds.partition_point(other => other < kind)
   if id < @kinds.size and @kinds[id] == kind { id } else { @kinds.size }
 }
@@ -111,8 +110,6 @@ pub proof fn are_ascending(names: [Text]) {
 pub proof fn has_id(names: Names, kind: KindId) {
   require kind < names.kinds.size
   claim names.id_of(names.kinds[kind]) == kind
-
-  are_ascending(names.kinds)
 }
 
 // With no kind, this selects all the parts.

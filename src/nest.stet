@@ -88,8 +88,6 @@ pub spec fn Nest.extends(self, earlier: Nest) -> Bool {
 pub fn Nest.enter(edit self, label: LabelId, offset: Offset, line_number: Int, cache: Cache) {
   claim every reading: Reading {
     if (old self).holds(cache, reading) { @holds(cache, reading.inside(label, offset)) }
-  } by {
-    if (old self).holds(cache, reading) { enters(old self, self, cache, reading) }
   }
 
   @open.push(OpenAssembly {
@@ -108,8 +106,6 @@ pub inline fn Nest.place(edit self, placement: Placement, cache: Cache) {
     }
   } by {
     if (old self).holds(cache, reading) and not reading.levels.is_empty() {
-      needs_no_token(cache, [placement])
-      prove @tokens[(old @tokens).size..] == [] and @pending[(old @pending).size..] == [placement]
       grows(old self, self, cache, cache, reading, [placement])
     }
   }
@@ -185,8 +181,6 @@ fn Nest.expand_tokens(edit self, cache: Cache) {
   // Once the tokens have run out, the assemblies further out have none.
   var depth = @open.size
   while depth > 0 and (depth == @open.size or not @tokens.is_empty()) {
-    invariant 0 <= depth <= @open.size == (old @open).size and @pending == old @pending
-    invariant every outer in 0..depth { @open[outer] == (old @open)[outer] }
     invariant if (old self).is_in_order() {
       (old self).token_end(depth - 1) <= (old @tokens).size
         and @tokens == (old @tokens)[..(old self).token_end(depth - 1)]
@@ -195,23 +189,8 @@ fn Nest.expand_tokens(edit self, cache: Cache) {
 
     depth -= 1
     start = replace(edit @open[depth].token_start, 0)
-    prove if (old self).is_in_order() { @tokens[start..] == (old self).tokens_at(depth) }
     cache.expand(@tokens[start..], edit @open[depth].expanded)
     @tokens.truncate(start)
-  }
-
-  prove if (old self).is_in_order() {
-    every outer in 0..depth { @has_expanded(old self, cache, outer) }
-  } by {
-    prove every outer in 0..depth {
-      (old self).tokens_at(outer) == [] and @open[outer].token_start == 0
-    }
-
-    prove every outer in 0..depth {
-      cache.stands_for([], @open[outer].expanded, @open[outer].expanded)
-    } by {
-      needs_no_token(cache, @open[outer].expanded)
-    }
   }
 
   @tokens.clear()
@@ -220,15 +199,12 @@ fn Nest.expand_tokens(edit self, cache: Cache) {
 pub proof fn starts_empty(cache: Cache, reading: Reading) {
   require reading.levels.is_empty()
   claim Nest {}.holds(cache, reading)
-
-  unfold Nest {}.holds(cache, reading)
 }
 
 pub proof fn still_holds(nest: Nest, earlier: Cache, later: Cache, reading: Reading) {
   require later.extends(earlier), nest.holds(earlier, reading)
   claim nest.holds(later, reading)
 
-  unfold nest.holds(earlier, reading)
   prove every depth, level in reading.levels { nest.has_level(later, depth, level) } by {
     still_stands_for(
       earlier,
@@ -238,8 +214,6 @@ pub proof fn still_holds(nest: Nest, earlier: Cache, later: Cache, reading: Read
       level.placements,
     )
   }
-
-  unfold nest.holds(later, reading)
 }
 
 pub proof fn grows(
@@ -258,7 +232,6 @@ pub proof fn grows(
   claim now.holds(later, reading.placing(parts))
 
   still_holds(was, earlier, later, reading)
-  unfold was.holds(later, reading)
   top = was.open.size - 1
   prove now.is_in_order()
   prove every depth in 0..top {
@@ -267,8 +240,6 @@ pub proof fn grows(
 
   (tokens, pending) = (now.tokens[was.tokens.size..], now.pending[was.pending.size..])
   prove now.tokens_at(top) == was.tokens_at(top) + tokens
-  prove was.open[top].expanded + now.pending_at(top)
-    == (was.open[top].expanded + was.pending_at(top)) + pending
   stands_for_both(
     later,
     was.tokens_at(top),
@@ -278,29 +249,6 @@ pub proof fn grows(
     pending,
     parts,
   )
-  unfold now.holds(later, reading.placing(parts))
-}
-
-proof fn enters(was: Nest, now: Nest, cache: Cache, reading: Reading) {
-  spec top = now.open[was.open.size]
-
-  require was.holds(cache, reading),
-    now.open.size == was.open.size + 1,
-    was.open.is_prefix_of(now.open)
-  require now.pending == was.pending, now.tokens == was.tokens
-  require top.start == was.pending.size, top.token_start == was.tokens.size, top.expanded.is_empty()
-
-  claim now.holds(cache, reading.inside(top.label, top.offset))
-
-  unfold was.holds(cache, reading)
-  prove now.is_in_order()
-  prove every depth in 0..was.open.size {
-    now.tokens_at(depth) == was.tokens_at(depth) and now.pending_at(depth) == was.pending_at(depth)
-  }
-
-  needs_no_token(cache, [])
-  prove now.tokens_at(was.open.size) == [] and top.expanded + now.pending_at(was.open.size) == []
-  unfold now.holds(cache, reading.inside(top.label, top.offset))
 }
 
 proof fn leaves(was: Nest, now: Nest, cache: Cache, reading: Reading, closed: Closed) {
@@ -318,32 +266,18 @@ proof fn leaves(was: Nest, now: Nest, cache: Cache, reading: Reading, closed: Cl
 
   claim closed.ends(now, cache, reading)
 
-  unfold was.holds(cache, reading)
-  prove was.has_level(cache, depth, reading.levels[depth])
   outer = Nest {
     open: now.open,
     pending: now.pending[..top.start],
     tokens: now.tokens[..top.token_start],
   }
 
-  prove outer.is_in_order()
   prove every each in 0..depth {
     outer.tokens_at(each) == was.tokens_at(each) and outer.pending_at(each) == was.pending_at(each)
   }
 
-  unfold outer.holds(cache, reading.outside())
   prove now.tokens[top.token_start..] == was.tokens_at(depth)
     and now.pending[top.start..] == was.pending_at(depth) + top.expanded
-  unfold cache.stands_for(
-    was.tokens_at(depth),
-    top.expanded + was.pending_at(depth),
-    reading.levels[depth].placements,
-  )
-  unfold cache.stands_for(
-    was.tokens_at(depth),
-    was.pending_at(depth) + top.expanded,
-    reading.levels[depth].placements,
-  )
 }
 
 proof fn is_emptied(was: Nest, now: Nest, earlier: Cache, later: Cache, reading: Reading) {
@@ -358,28 +292,4 @@ proof fn is_emptied(was: Nest, now: Nest, earlier: Cache, later: Cache, reading:
   claim now.holds(later, reading)
 
   unfold was.holds(earlier, reading)
-  prove every depth, assembly in now.open {
-    assembly.token_start == 0 and assembly.start == was.open[depth].start
-  } by {
-    prove now.has_expanded(was, earlier, depth)
-  }
-
-  prove now.is_in_order()
-  prove every depth, level in reading.levels { now.has_level(later, depth, level) } by {
-    prove now.has_expanded(was, earlier, depth) and was.has_level(earlier, depth, level)
-    prove now.tokens_at(depth) == [] and now.pending_at(depth) == was.pending_at(depth)
-    unfold earlier.stands_for(
-      was.tokens_at(depth),
-      was.open[depth].expanded + was.pending_at(depth),
-      level.placements,
-    )
-    unfold earlier.stands_for(
-      was.tokens_at(depth),
-      was.open[depth].expanded,
-      now.open[depth].expanded,
-    )
-    unfold later.stands_for([], now.open[depth].expanded + was.pending_at(depth), level.placements)
-  }
-
-  unfold now.holds(later, reading)
 }

@@ -52,10 +52,6 @@ inline fn Weights.of(edit self, edit index: Index, shape: ShapeId) -> Count
         and @are_of(saved.book.model)
         and if succeeds { result == saved.book.model.count(shape, sort_of(@selection)) }
     }
-  } by {
-    if (old index).holds(saved) {
-      unfolded.part_counts_once(saved.book.model, shape, sort_of(@selection))
-    }
   }
 
   if index.is_selected(shape, :parts) { return Int(index.is_selected(shape, @selection)) }
@@ -215,10 +211,6 @@ inline fn Visit.descend_to(
         and if succeeds {
           @is_end_of(saved.book.model, path + [result], sort_of(selection))
         }
-    }
-  } by {
-    if succeeds {
-      unfolded.walks_on(saved.book.model, path, result, sort_of(selection))
     }
   }
 

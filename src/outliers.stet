@@ -203,7 +203,6 @@ fn compare_siblings(
   sibling_count = groups.sum(twins => twins.count)
   var findings = Map<ShapeId, Finding>()
   for at, twins in groups {
-    invariant comparer.limit == old comparer.limit
     invariant every shape, _ in findings {
       shape != usual.shape and any done in 0..at { groups[done].shape == shape }
     }

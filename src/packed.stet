@@ -71,8 +71,6 @@ pub fn Packed.open(take file: Source) -> Index fails BadIndex | io.Error {
         and io.holds(saved.name, saved.file) {
       not fails BadIndex and if succeeds { result.holds(saved) }
     }
-  } by {
-    unfold saved.book.is_in(saved.file)
   }
 
   var source = file
@@ -105,8 +103,6 @@ pub inline fn Packed.label_id(self, shape: ShapeId) -> LabelId {
   claim result < @label_count
   claim every saved: Saved {
     if @holds(saved) { result == saved.book.model.label(shape) }
-  } by {
-    unfold has_layout(saved, @label_count, @runs, @directory_start)
   }
 
   if @is_part(shape) { shape } else { @runs[@runs.partition_point(run => run.end <= shape)].label }
@@ -218,10 +214,7 @@ inline fn can_be_placed(placements: [Placement], names: Names, shape: ShapeId) -
   claim result == are_placeable(placements, names, shape)
 
   var items = 1
-  for slot, child in placements {
-    invariant items == 1 + placements[..slot].sum(earlier => earlier.copies)
-      and are_placeable(placements[..slot], names, shape)
-
+  for child in placements {
     if child.shape >= shape { return false }  // This rules out a cycle.
     if child.shape < names.labels.size and not names.is_selected(child.shape, :parts) {
       return false
@@ -237,8 +230,6 @@ proof fn can_be_placed_in(book: Book, shape: ShapeId) {
   require book.is_right(), book.label_count() <= shape < book.model.shapes.size
   claim are_placeable(book.model.placements(shape), book.model.names, shape)
 
-  unfold book.is_right_at(shape)
-  layout.is_sound(book)
   unfolded.copies_fit(book.model, shape)
 }
 
@@ -391,7 +382,6 @@ inline fn just_one(label: LabelId, names: Names) -> List<Int> {
   spec zeros = counts
   counts[label] = 1
   proof sums.total_of_zeros(zeros, names)
-  proof sums.total_changes(zeros, counts, label, names)
   counts
 }
 
@@ -430,9 +420,6 @@ proof fn own_count_starts(own: [Int], book: Book, shape: ShapeId) {
   claim starts_well(own, book, shape)
 
   totals_add_up(book, shape)
-  prove every sort: Sort {
-    book.model.own(shape, sort) >= 0 and adds_up(book, shape, sort)
-  }
 }
 
 pub fn Packed.totals(edit self, names: Names, shape: ShapeId) -> List<Total>
@@ -474,7 +461,6 @@ inline fn totals_from(counts: [Int], names: Names) -> List<Total> {
   var totals = List<Total>()
   totals.reserve_exact(counts.count(count => count != 0))
   for label, count in counts {
-    invariant every total in totals { total.label < counts.size }
     invariant every sort: Sort {
       sort.sum(names, totals)
         == range_list(0, label).sum(done => sort.share(names, done, counts.get(done) else 0))
@@ -505,7 +491,6 @@ pub fn Packed.weight(edit self, names: Names, shape: ShapeId, selection: Selecti
   } by {
     if (old self).holds(saved) {
       totals_add_up(saved.book, shape)
-      prove adds_up(saved.book, shape, sort_of(selection))
       unfold saved.book.is_right_at(shape)
     }
   }
@@ -576,10 +561,7 @@ fn Packed.base_total(edit self, names: Names, base: ShapeId, kind: KindId) -> In
         and if succeeds { result == saved.book.stored(base, :kind(kind)) }
     }
   } by {
-    if (old self).holds(saved) {
-      totals_add_up(saved.book, base)
-      prove adds_up(saved.book, base, :kind(kind))
-    }
+    if (old self).holds(saved) { totals_add_up(saved.book, base) }
   }
 
   if @last_base is some(last) and last.base == base and last.kind == kind { return last.total }

@@ -151,11 +151,6 @@ inline fn Axis.through(placements: [Placement], coordinate: fn(Offset) -> Int) -
     value = coordinate(placement.offset)
     if value != previous and (value - low) % step != 0 {
       finer = step.gcd(value - low)
-      prove every earlier in placements[..slot] {
-        (coordinate(earlier.offset) - low) % finer == 0
-      } by {
-        divides_multiple(finer, step, coordinate(earlier.offset) - low)
-      }
 
       step = finer
     }
@@ -165,25 +160,8 @@ inline fn Axis.through(placements: [Placement], coordinate: fn(Offset) -> Int) -
   }
 
   axis = Axis { low, step, points: try (length / step).checked_add(1) }
-  prove every placement in placements { axis.has(coordinate(placement.offset)) } by {
-    is_on_axis(axis, length, coordinate(placement.offset))
-  }
 
   axis
-}
-
-proof fn divides_multiple(divisor: Int, step: Int, value: Int) {
-  require divisor > 0, step > 0, value >= 0, step % divisor == 0, value % step == 0
-  claim value % divisor == 0
-
-  prove value == divisor * ((step / divisor) * (value / step))
-}
-
-proof fn is_on_axis(axis: Axis, length: Int, value: Int) {
-  require 0 <= value - axis.low <= length,
-    (value - axis.low) % axis.step == 0,
-    axis.points == length / axis.step + 1
-  claim axis.has(value)
 }
 
 inline fn Axis.point_of(self, value: Int) -> Int {
@@ -331,8 +309,6 @@ pub fn read(edit input: Reader) -> List<Placement> {
     if after_placements(input.bytes, old input.position, wanted) is some(end) {
       succeeds and result == wanted and input.position == end
     }
-  } by {
-    unfold after_placements(input.bytes, old input.position, wanted)
   }
 
   var values = List.filled(input.column_size(2), 0)
@@ -366,9 +342,6 @@ inline fn read_shapes(edit input: Reader, edit values: [Int]) -> List<Placement>
   var placements =
     List.filled(values.size, Placement { offset: Offset { z: 0, y: 0, x: 0 }, shape: 0, copies: 1 })
   for slot, value in values {
-    invariant placements.size == values.size
-      and every done in 0..slot { placements[done].shape == values[done] }
-
     placements[slot].shape = Size.of(value) else fail BadIndex.damaged
   }
 
@@ -391,9 +364,6 @@ inline fn read_copies(edit input: Reader, edit values: [Int], edit placements: [
 
   input.column(edit values)
   for slot, value in values {
-    invariant every other, child in placements { child.shape == (old placements)[other].shape }
-    invariant every done in 0..slot { placements[done].copies == values[done] + 1 }
-
     if not 0 <= value < Int.max_value() { fail BadIndex.damaged }
     placements[slot].copies = value + 1
   }
@@ -417,8 +387,6 @@ fn read_coordinates(edit input: Reader, edit values: [Int], edit placements: [Pl
         and input.position == end
         and every slot, child in placements { child.offset == wanted[slot].offset }
     }
-  } by {
-    unfold after_coordinates(input.bytes, old input.position, wanted)
   }
 
   var ys = List.filled(values.size, 0), xs = List.filled(values.size, 0)
@@ -426,11 +394,6 @@ fn read_coordinates(edit input: Reader, edit values: [Int], edit placements: [Pl
   input.column(edit ys)
   input.column(edit xs)
   for slot, z in values {
-    invariant differ_only_in_offsets(placements, old placements)
-    invariant every done in 0..slot {
-      placements[done].offset == Offset { z: values[done], y: ys[done], x: xs[done] }
-    }
-
     placements[slot].offset = Offset { z, y: ys[slot], x: xs[slot] }
   }
 }
@@ -447,8 +410,6 @@ fn read_cells(edit input: Reader, edit values: [Int], edit placements: [Placemen
         and input.position == end
         and every slot, child in placements { child.offset == wanted[slot].offset }
     }
-  } by {
-    unfold after_cells(input.bytes, old input.position, wanted)
   }
 
   lattice = Lattice { z: Axis.read(edit input), y: Axis.read(edit input), x: Axis.read(edit input) }
@@ -478,9 +439,7 @@ inline fn Lattice.place(self, gaps: [Int], edit placements: [Placement]) {
 
   cells = @cells() else fail BadIndex.damaged
   var cursor = Cursor { z: @z.low, y: @y.low }
-  proof starts_at_first_cell(self)
   for slot, gap in gaps {
-    invariant cursor.is_on(self) and differ_only_in_offsets(placements, old placements)
     invariant every wanted: List<Placement> {
       if gaps == @gaps(wanted) and every child in wanted { @has(child.offset) } {
         cursor.cell == @cell_before(wanted, slot)
@@ -519,7 +478,6 @@ inline fn Cursor.move_to(edit self, lattice: Lattice, cell: Int) -> Offset {
     cell_has_offset(lattice, offset)
   }
 
-  proof unfold @is_on(lattice)
   proof has_points(lattice, cell)
   @cell = cell
   if cell - @row_start >= lattice.x.points {
@@ -527,29 +485,14 @@ inline fn Cursor.move_to(edit self, lattice: Lattice, cell: Int) -> Offset {
     @row_start = row * lattice.x.points
     @z = lattice.z.value_at(row / lattice.y.points)
     @y = lattice.y.value_at(row % lattice.y.points)
-  } else {
-    prove cell / lattice.x.points == (old @cell) / lattice.x.points
-  }
+  } else {}
 
-  prove cell - @row_start == cell % lattice.x.points
   Offset { z: @z, y: @y, x: lattice.x.value_at(cell - @row_start) }
-}
-
-proof fn starts_at_first_cell(lattice: Lattice) {
-  claim Cursor { z: lattice.z.low, y: lattice.y.low }.is_on(lattice)
 }
 
 proof fn has_points(lattice: Lattice, cell: Int) {
   require 0 <= cell < lattice.size()
   claim 0 <= cell / lattice.x.points / lattice.y.points < lattice.z.points
-
-  prove cell / lattice.x.points < lattice.z.points * lattice.y.points
-}
-
-proof fn digits(high: Int, low: Int, base: Int, limit: Int) {
-  require 0 <= high < limit, 0 <= low < base
-  claim (high * base + low) / base == high and (high * base + low) % base == low
-  claim 0 <= high * base + low < limit * base
 }
 
 proof fn cell_has_offset(lattice: Lattice, offset: Offset) {
@@ -559,27 +502,11 @@ proof fn cell_has_offset(lattice: Lattice, offset: Offset) {
       and offset.y == lattice.y.low + lattice.y.step * (row % lattice.y.points)
       and offset.x == lattice.x.low + lattice.x.step * (lattice.cell(offset) % lattice.x.points)
   }
-
-  if lattice.has(offset) {
-    unfold lattice.has(offset)
-    unfold lattice.cell(offset)
-    (z, y, x) = (lattice.z.point(offset.z), lattice.y.point(offset.y), lattice.x.point(offset.x))
-    digits(z, y, lattice.y.points, lattice.z.points)
-    digits(z * lattice.y.points + y, x, lattice.x.points, lattice.z.points * lattice.y.points)
-  }
 }
 
 proof fn cell_is_inside(lattice: Lattice, offset: Offset) {
   about lattice.has(offset), lattice.cell(offset)
   claim if lattice.has(offset) { 0 <= lattice.cell(offset) < lattice.size() }
-
-  if lattice.has(offset) {
-    unfold lattice.has(offset)
-    unfold lattice.cell(offset)
-    (z, y, x) = (lattice.z.point(offset.z), lattice.y.point(offset.y), lattice.x.point(offset.x))
-    digits(z, y, lattice.y.points, lattice.z.points)
-    digits(z * lattice.y.points + y, x, lattice.x.points, lattice.z.points * lattice.y.points)
-  }
 }
 
 proof fn gaps_are_short(lattice: Lattice, placements: [Placement]) {

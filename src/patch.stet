@@ -60,7 +60,7 @@ pub fn Patch.between(from: [Placement], to: [Placement], limit: Int) -> Patch? {
 
   var patch = Patch {}, old_slot = 0, new_slot = 0
   loop {
-    invariant old_slot <= from.size and new_slot <= to.size
+    // The patch so far is right for as much of the two lists as has been passed.
     invariant patch.turns(from[..old_slot], to[..new_slot])
     invariant is_permutation(
       from[..old_slot] + patch.added,
@@ -68,7 +68,6 @@ pub fn Patch.between(from: [Placement], to: [Placement], limit: Int) -> Patch? {
     )
 
     while old_slot < from.size and new_slot < to.size and from[old_slot] == to[new_slot] {
-      invariant old_slot <= from.size and new_slot <= to.size
       invariant patch.turns(from[..old_slot], to[..new_slot])
       invariant is_permutation(
         from[..old_slot] + patch.added,
@@ -110,7 +109,6 @@ pub fn Patch.applied_to(self, from: [Placement]) -> List<Placement>? {
   var to = List<Placement>(), old_slot = 0, removals = 0, additions = 0
   to.reserve_exact(from.size + @added.size)
   loop {
-    invariant 0 <= removals <= @removed.size and 0 <= additions <= @added.size
     invariant 0 <= old_slot <= from.size and old_slot - removals == to.size - additions
     invariant every wanted: List<Placement> {
       if @turns(from, wanted) {
@@ -173,8 +171,6 @@ pub fn Patch.read(edit input: Reader) -> Patch {
     if after_patch(input.bytes, old input.position, wanted) is not none {
       succeeds and result == wanted
     }
-  } by {
-    unfold after_patch(input.bytes, old input.position, wanted)
   }
 
   added = packing.read(edit input)

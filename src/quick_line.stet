@@ -82,9 +82,6 @@ inline fn find_gaps(text: [u8], size: Size) -> Gaps? {
   inside = (u64(1) << size) - 1
   blanks = masks.bitmask_x64(k => text[k] <= '#') & inside
   if blanks != masks.bitmask_x64(k => text[k] == ' ') & inside { return none }
-  prove every k in 0..64 { has_bit(inside, k) == (k < size) }
-  prove every k in 0..64 { has_bit(blanks, k) == (k < size and text[k] <= '#') }
-  prove every k in 0..64 { has_bit(blanks, k) == (k < size and text[k] == ' ') }
   gaps_in(blanks)
 }
 
@@ -143,9 +140,7 @@ inline fn is_spaced_at(text: [u8], at: Column) -> Bool {
 // Works on all the digits at once, in the bytes of one number.
 inline fn integer(text: [u8], start: Size, end: Size) -> Int? {
   require start <= longest_line + 1, text.size >= margin
-  claim if result is some(value) { start < end and Word { start, end }.integer(text) == value } by {
-    unfold Word { start, end }.integer(text)
-  }
+  claim if result is some(value) { start < end and Word { start, end }.integer(text) == value }
 
   is_negative = text[start] == '-'
   first = start + Int(is_negative)
@@ -207,7 +202,7 @@ spec fn leading_value(digits: u64, count: Int) -> Int {
 inline fn value_of(digits: u64) -> Int {
   proved require every k in 0..8 { digit(digits, k) <= 9 }
   claim 0 <= result < 1 << 32
-  claim result == leading_value(digits, 8) by { unfold leading_value(digits, 8) 9 }
+  claim result == leading_value(digits, 8)
 
   pairs = ((digits *% (1 + (10 << 8))) >> 8) & 0x00ff_00ff_00ff_00ff
   fours = ((pairs *% (1 + (100 << 16))) >> 16) & 0x0000_ffff_0000_ffff
@@ -220,9 +215,6 @@ proof fn is_decimal(text: [u8], first: Int, size: Int, digits: u64) {
     and leading_value(digits, 8) == decimal(text, first, first + size)
 
   prove every k in first..first + size { digit(digits, k - first + 8 - size) == text[k] - '0' }
-  prove every count in 0..=8 {
-    leading_value(digits, count) == decimal(text, first, first + count + size - 8)
-  }
 }
 
 proof fn is_usual(text: [u8], size: Size, gaps: Gaps, part: QuickPart) {
@@ -248,12 +240,6 @@ proof fn is_usual(text: [u8], size: Size, gaps: Gaps, part: QuickPart) {
   claim is_read_plainly(text[..size], part)
 
   line = text[..size]
-  prove ends[0] + 1 < ends[1]
-    and ends[1] + 1 < ends[2]
-    and ends[2] + 1 < ends[3]
-    and ends[3] + 1 < ends[4]
-    and ends[4] + 1 < ends[5]
-  prove ends[3] == ends[2] + 3
   usual = Usual {
     kind: Word { start: gaps.indent, end: ends[0] },
     material: Word { start: ends[0] + 1, end: ends[1] },
@@ -265,10 +251,5 @@ proof fn is_usual(text: [u8], size: Size, gaps: Gaps, part: QuickPart) {
     part,
   }
 
-  usual_line.stays(text, size, copies)
-  usual_line.stays(text, size, x)
-  usual_line.stays(text, size, y)
-  usual_line.stays(text, size, z)
-  prove usual.has_offset(line, ends[3])
   prove usual.spells(line)
 }

@@ -37,7 +37,7 @@ pub spec fn Totals.sum(self, names: Names, sort: Sort) -> Int {
 
 pub proof fn sum_of_none(totals: Totals, names: Names) {
   require totals.labels.is_empty()
-  claim every sort: Sort { totals.sum(names, sort) == 0 } by { unfold totals.sum(names, sort) }
+  claim every sort: Sort { totals.sum(names, sort) == 0 }
 }
 
 pub proof fn sum_grows(earlier: Totals, later: Totals, label: Int, count: Int, names: Names) {
@@ -46,26 +46,17 @@ pub proof fn sum_grows(earlier: Totals, later: Totals, label: Int, count: Int, n
     later.counts == earlier.counts + [count]
   claim every sort: Sort {
     later.sum(names, sort) == earlier.sum(names, sort) + sort.share(names, label, count)
-  } by {
-    unfold later.sum(names, sort)
-    unfold earlier.sum(names, sort)
-    prove later.sum_to(earlier.labels.size, names, sort)
-      == earlier.sum_to(earlier.labels.size, names, sort)
   }
 }
 
 pub proof fn sum_has_label(totals: Totals, names: Names, label: Size) {
   claim totals.labels.has(label) or totals.sum(names, :label(label)) == 0
-
-  unfold totals.sum(names, :label(label))
 }
 
 pub proof fn sum_of_label(totals: Totals, names: Names, at: Int) {
   require are_labels(totals.labels, names.labels.size),
     0 <= at < totals.labels.size == totals.counts.size
   claim totals.sum(names, :label(totals.labels[at])) == totals.counts[at]
-
-  unfold totals.sum(names, :label(totals.labels[at]))
 }
 
 // The root's label is 0, and nothing has that in it.
@@ -139,9 +130,6 @@ inline fn add_up(edit values: [Int], label_count: Size) {
   var label = 0
   for at in 0..values.size {
     invariant label == if at == 0 { 0 } else { values[at - 1] }
-    invariant every k in 0..values.size {
-      if k < at { 0 < values[k] < label_count } else { values[k] == (old values)[k] }
-    }
 
     invariant every wanted: List<Int> {
       if old values == codes.gaps(wanted, 0) {
@@ -210,11 +198,6 @@ pub fn Totals.add_to(self, edit by_label: [Int], names: Names) {
   }
 
   for at, label in @labels {
-    invariant every sort: Sort {
-      sums.total(by_label, names, sort)
-        == sums.total(old by_label, names, sort) + @sum_to(at, names, sort)
-    }
-
     invariant if are_labels(@labels, by_label.size) {
       every later in at..@labels.size { by_label[@labels[later]] == (old by_label)[@labels[later]] }
     }
@@ -238,8 +221,6 @@ pub fn Totals.read_kind(edit self, edit input: Reader, names: Names, kind: KindI
         and after_totals((old input).bytes, (old input).position, wanted) is not none {
       succeeds and result == wanted.sum(names, :kind(kind))
     }
-  } by {
-    unfold wanted.sum(names, :kind(kind))
   }
 
   @read_labels(edit input, names.labels.size)
@@ -248,7 +229,6 @@ pub fn Totals.read_kind(edit self, edit input: Reader, names: Names, kind: KindI
   var total: i128 = 0
   for at in first..end {
     invariant -(1 << 63) * (at - first) <= total <= (1 << 63) * (at - first)
-    invariant total == range_list(first, at).sum(k => @counts.get(k) else 0)
 
     total += @counts[at]
   }
@@ -298,7 +278,6 @@ proof fn sum_of_span(
   require counts.is_prefix_of(totals.counts), first == end or end <= counts.size
   claim totals.sum(names, :kind(kind)) == range_list(first, end).sum(k => counts.get(k) else 0)
 
-  unfold totals.sum(names, :kind(kind))
   prove totals.sum_to(first, names, :kind(kind)) == 0
   prove totals.sum_to(end, names, :kind(kind))
     == range_list(first, end).sum(k => counts.get(k) else 0)
@@ -328,10 +307,7 @@ pub fn Head.put(self, edit out: Writer, shape: ShapeId) {
   }
 
   out.fixed(u64(Int(@base is not none)), 1)
-  if @base is some(base) {
-    proof bits.fits_width(u64(base), u64(shape).bit_width())
-    out.fixed(u64(base), u64(shape).bit_width())
-  }
+  if @base is some(base) { out.fixed(u64(base), u64(shape).bit_width()) }
 
   out.natural(@parts, 8)
 }
@@ -346,8 +322,6 @@ pub fn Head.read(edit input: Reader, shape: ShapeId, label_count: Size) -> Head 
         and (wanted.base is none or label_count <= (wanted.base else 0) < shape) {
       succeeds and result == wanted and input.position == end
     }
-  } by {
-    unfold after_head(input.bytes, shape, wanted)
   }
 
   var base: ShapeId? = none
@@ -428,8 +402,6 @@ pub fn put_placements(
 
   first = if lowest == Int.max_value() { 0 } else { lowest }
   for slot in 0..coded.size {
-    invariant coded.size == (old placements).size
-      and every later in slot..coded.size { coded[later] == (old placements)[later] }
     invariant stand_for(coded[..slot], (old placements)[..slot], totals.labels, first)
 
     shape = coded[slot].shape
@@ -454,8 +426,6 @@ pub fn read_placements(edit input: Reader, totals: Totals) -> List<Placement> {
         succeeds and result == wanted
       }
     }
-  } by {
-    unfold has_placements(input.bytes, old input.position, totals.labels, coded, wanted)
   }
 
   lowest = input.natural(8)
@@ -472,7 +442,6 @@ inline fn decode_ids(edit placements: [Placement], labels: [Int], lowest: Int) {
   }
 
   for slot in 0..placements.size {
-    invariant every later in slot..placements.size { placements[later] == (old placements)[later] }
     invariant stand_for((old placements)[..slot], placements[..slot], labels, lowest)
 
     code = placements[slot].shape

@@ -77,15 +77,6 @@ pub fn parse(text: Str) -> List<Step>? {
 fn parse_step(word: Str) -> Step? {
   claim every wanted: Step {
     if model.is_name(wanted.kind) and word == wanted.word() { result == wanted }
-  } by {
-    cut_is(word, ':')
-    joined_parts_match(
-      word.cut(':').0,
-      word.cut(':').1 else "",
-      ':',
-      wanted.kind,
-      signed_decimal(wanted.ordinal),
-    )
   }
 
   (kind, digits) = word.cut(':')
@@ -100,7 +91,6 @@ pub fn text(path: [Step]) -> Text {
 
   var written = ""
   for at, step in path {
-    invariant (at == 0) == written.is_empty()
     invariant if at > 0 and every each in path { model.is_name(each.kind) } {
       written.parts('/') == path[..at].map(done => done.word())
     }
@@ -109,7 +99,6 @@ pub fn text(path: [Step]) -> Text {
     if at > 0 { written.add("/") }
     written.add("{step.kind}:{step.ordinal}")
     prove written == if at > 0 { before + ['/'] + step.word() } else { step.word() }
-    proof parts_join(before, '/', step.word())
   }
 
   written
@@ -194,11 +183,9 @@ pub fn step_to(index: Index, placements: [Placement], spot: Spot) -> Step {
       }
     }
 
-    prove placements[..slot + 1].sum(other => other.copies) < Int.max_value()
     if index.kind_id(child.shape) == kind { earlier += child.copies }
   }
 
-  prove placements[..spot.slot + 1].sum(other => other.copies) < Int.max_value()
   proof names.has_id(index.names, kind)
   Step { kind: index.names.kinds[kind], ordinal: earlier + spot.nth + 1 }
 }
@@ -221,7 +208,6 @@ pub fn resolve(edit index: Index, path: [Step]) -> Item fails NoSuchItem | BadIn
 
   var item = Item { shape: index.root(), position: Position {} }
   for depth, step in path {
-    invariant item.is_within(index.root())
     invariant every saved: Saved {
       if (old index).holds(saved) and io.holds(saved.name, saved.file) {
         index.holds(saved)
@@ -236,6 +222,5 @@ pub fn resolve(edit index: Index, path: [Step]) -> Item fails NoSuchItem | BadIn
     item = item.child(placements[spot.slot])
   }
 
-  prove path[..path.size] == path
   item
 }

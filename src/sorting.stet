@@ -123,7 +123,6 @@ pub fn tidied(placements: [Placement]) -> List<Placement> {
   claim is_tidy(result) and agree(result, placements)
 
   in_order = sorted(placements)
-  proof contents.reordering_agrees(in_order, placements)
   merged(in_order)
 }
 
@@ -146,15 +145,10 @@ fn merged(take placements: List<Placement>) -> List<Placement> {
         and placements[kept - 1].offset == next.offset
         and placements[kept - 1].shape == next.shape {
       placements[kept - 1].copies += next.copies
-      prove placements[..kept] == done[..kept - 1] + [placements[kept - 1]]
     } else {
       placements[kept] = next
       kept += 1
       prove placements[..kept] == done + [next]
-    }
-
-    prove every site: Site {
-      copies_at(placements[..kept], site) == copies_at(done, site) + copies_at([next], site)
     }
   }
 
@@ -251,7 +245,6 @@ proof fn follows_keys(
   claim is_permutation(found, placements) and is_in_order(found)
   claim found == plain_sorted(placements)
 
-  permutation_map(keys, unsorted, key => placements.get(layout.slot(key)) else placements[0])
   prove keys.map(key => placements.get(layout.slot(key)) else placements[0]) == found
   prove unsorted.map(key => placements.get(layout.slot(key)) else placements[0]) == placements
   prove every i, key in keys {
@@ -290,9 +283,7 @@ proof fn is_stable(placements: [Placement], found: [Placement], sources: [Int]) 
 
   claim found == plain_sorted(placements)
 
-  prove every source in 0..found.size { sources.count_of(source) == 1 } by {
-    permutation_count_of(sources, range_list(0, placements.size), source)
-  }
+  prove every source in 0..found.size { sources.count_of(source) == 1 }
 
   prove every i in 0..found.size {
     every j in 0..i { sources[j] != sources[i] }

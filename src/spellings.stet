@@ -56,9 +56,6 @@ pub fn Spellings.label_id(edit self, edit shapes: Store, spelling: [u8]) -> Labe
     }
   } by {
     unfold tables.label_id(spelling)
-    unfold tables.are_distinct()
-    unfold (old self).are_right(tables)
-    unfold @are_right(tables)
   }
 
   if @all.get(spelling) is some(known) { return known }
@@ -85,8 +82,6 @@ pub inline fn Spellings.label_id_at(
           @are_right(tables) and tables.label_id(text[..size]) == result
         }
     }
-  } by {
-    unfold (old self).are_right(tables)
   }
 
   if size > key_size { return @label_id(edit shapes, text[..size]) }
@@ -107,13 +102,6 @@ inline fn Spellings.remember(edit self, slot: Size, entry: Recent, spelling: [u8
     if (old self).are_right(tables) and tables.label_id(spelling) == Int(entry.label) {
       @are_right(tables)
     }
-  } by {
-    unfold (old self).are_right(tables)
-    unfold @are_right(tables)
-  }
-
-  prove every other: List<u8> {
-    if other.size == spelling.size and spells(entry.key, other) { other == spelling }
   }
 
   @recent[slot] = entry

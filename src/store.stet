@@ -119,8 +119,6 @@ pub spec fn Store.tables(self) -> Tables { Tables { labels: @labels.keys(), shap
 pub proof fn is_within_itself(shapes: Store) {
   require shapes.assemblies.size <= 1 << 48
   claim shapes.is_within(shapes.tables())
-
-  unfold shapes.tables().are_distinct()
 }
 
 // What the id stands for, if it's an assembly's.

@@ -79,16 +79,6 @@ pub fn Sweep.add(edit self, edit index: Index, shape: ShapeId, origin: Position,
   }
 
   found = @firsts.of(edit index, shape)
-  prove every saved: Saved {
-    every piece: Piece {
-      if first_parts.starts_from(saved.book.model, shape, found)
-          and saved.book.model.pieces(shape, seen_from(piece, origin)) != 0 {
-        found is some(position) and not seen_from(piece, origin).is_before(position)
-      }
-    }
-  } by {
-    has_nothing_before(saved.book.model, shape, found, seen_from(piece, origin))
-  }
 
   first = found else return
   first_part = Position { z: origin.z + first.z, y: origin.y + first.y, x: origin.x + first.x }
@@ -104,12 +94,6 @@ inline fn Sweep.push(edit self, entry: Unswept) {
     every piece: Piece {
       @surplus(model, piece) == (old self).surplus(model, piece) + entry.pieces(model, piece)
     }
-  } by {
-    permutation_sum(
-      @unswept.items(),
-      (old @unswept).items() + [entry],
-      each => each.pieces(model, piece),
-    )
   }
 
   @unswept.push(entry, sweeps_before)
@@ -135,14 +119,6 @@ inline fn Sweep.pop(edit self) -> Unswept? {
       if result is some(next) {
         (old self).surplus(model, piece) == @surplus(model, piece) + next.pieces(model, piece)
       }
-    }
-  } by {
-    if result is some(next) {
-      permutation_sum(
-        @unswept.items() + [next],
-        (old @unswept).items(),
-        each => each.pieces(model, piece),
-      )
     }
   }
 
@@ -177,7 +153,6 @@ pub fn Sweep.next(edit self) -> Unswept? {
 
   var next = try @pop()
   while @unswept.peek() is some(twin) and twin.shape == next.shape and twin.origin == next.origin {
-    invariant every entry in @unswept.items() { not sweeps_before(entry, next) }
     invariant every model: Model {
       if (old self).is_right(model) {
         @is_right(model) and next.is_right(model) and every piece: Piece {
@@ -209,7 +184,6 @@ pub fn Sweep.open(edit self, edit index: Index, assembly: Unswept) {
   }
 
   ours = index.placements(assembly.shape)
-  proof holds_its_pieces(old index, assembly.shape)
   rival = @take_rival(index, assembly)
     else return @add_all(edit index, ours, assembly.origin, assembly.count)
   proof holds_its_pieces(old index, rival.shape)
@@ -335,15 +309,6 @@ proof fn pieces_balance(
         == count * saved.book.model.pieces_in(to, seen_from(piece, origin))
           + count * saved.book.model.pieces_in(removed, seen_from(piece, origin))
     }
-  } by {
-    (model, seen) = (saved.book.model, seen_from(piece, origin))
-    permutation_sum(
-      from + added,
-      to + removed,
-      child => child.copies * model.pieces(child.shape, seen.inside(child)),
-    )
-    prove model.pieces_in(from, seen) + model.pieces_in(added, seen)
-      == model.pieces_in(to, seen) + model.pieces_in(removed, seen)
   }
 }
 
@@ -356,11 +321,4 @@ proof fn leaves_no_twin(sweep: Sweep, model: Model, part: Unswept) {
   require if items.first() is some(top) { top.shape != part.shape or top.origin != part.origin }
 
   claim sweep.surplus(model, piece_at(part.origin, part.shape)) == 0
-
-  piece = piece_at(part.origin, part.shape)
-  prove every entry in items { not sweeps_before(entry, items[0]) }
-  prove every entry in items { entry.pieces(model, piece) == 0 } by {
-    prove entry.is_right(model) and items[0].is_right(model)
-    prove model.pieces(entry.shape, seen_from(piece, entry.origin)) == 0
-  }
 }

@@ -28,15 +28,10 @@ fn Sums.add_times(edit self, totals: Totals, factor: i128, names: Names) {
   claim @counts.size == (old @counts).size
   claim every sort: Sort {
     @total(names, sort) == (old self).total(names, sort) + factor * totals.sum(names, sort)
-  } by {
-    unfold totals.sum(names, sort)
   }
 
   for at, label in totals.labels {
     invariant @counts.size == (old @counts).size
-    invariant every sort: Sort {
-      @total(names, sort) == (old self).total(names, sort) + factor * totals.sum_to(at, names, sort)
-    }
 
     @add(label, factor * totals.counts[at], names)
   }
@@ -52,11 +47,8 @@ fn Sums.take_totals(edit self, names: Names) -> Totals {
   var totals = Totals {}
   totals.labels.reserve(@used.size)
   totals.counts.reserve(@used.size)
-  proof record.sum_of_none(totals, names)
   @used.sort()
   for at, label in @used {
-    invariant @counts.size == (old @counts).size and totals.counts.size == totals.labels.size
-    invariant every other, count in @counts { count == 0 or @used[at..].has(other) }
     invariant every i, kept in totals.labels {
       i < kept < @counts.size
         and @counts[kept] == 0
@@ -80,7 +72,6 @@ fn Sums.take_totals(edit self, names: Names) -> Totals {
   }
 
   @used.clear()
-  proof sums.total_of_zeros(@counts, names)
   totals
 }
 
@@ -152,7 +143,7 @@ fn Tally.add_all(edit self, ledger: Ledger, placements: [Placement], sign: Int) 
   }
 
   for slot, child in placements {
-    invariant @fits(ledger.book)
+    // What's been added is the unfolded count of the placements so far.
     invariant every sort: Sort {
       @total(ledger.book, sort)
         == (old self).total(ledger.book, sort)
@@ -205,12 +196,8 @@ fn Tally.add_factors(edit self, ledger: Ledger) {
   }
 
   entries = @factors.entry_list()
-  for at, entry in entries {
+  for entry in entries {
     invariant @sums.counts.size == ledger.label_count()
-    invariant every sort: Sort {
-      @sums.total(ledger.names, sort)
-        == (old @sums).total(ledger.names, sort) + owed(entries[..at], ledger.book, sort)
-    }
 
     if entry.value == 0 { continue }
     _ = ledger.read_totals(entry.key, edit @scratch)

@@ -49,7 +49,6 @@ pub fn Unpacked.restore(take folded: Folded, take totals: List<List<Total>>) -> 
     var size = 1, counted = 0
     for slot, placement in shape.placements {
       invariant size > shape.placements[..slot].sum(child => child.copies) >= 0
-      invariant every child in shape.placements[..slot] { child.shape < id }
 
       child_size = try sizes.get(placement.shape)  // This rules out a cycle.
       size = try size.checked_add(try child_size.checked_mul(placement.copies))

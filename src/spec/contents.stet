@@ -36,14 +36,6 @@ pub spec fn is_tidy(placements: [Placement]) -> Bool {
 pub proof fn reordering_agrees(a: [Placement], b: [Placement]) {
   require is_permutation(a, b)
   claim agree(a, b)
-
-  prove every site: Site { copies_at(a, site) == copies_at(b, site) } by {
-    permutation_sum(a, b, placement => if site_of(placement) == site {
-      placement.copies
-    } else {
-      0
-    })
-  }
 }
 
 // Rule 2, for one assembly: however its contents were listed, they're tidied to the same list.
@@ -56,14 +48,8 @@ pub proof fn tidy_is_unique(a: [Placement], b: [Placement]) {
   if b.last() is some(last) { has_last(b, a) }
   if a.size > 0 and b.size > 0 {
     (ours, theirs) = (a[..a.size - 1], b[..b.size - 1])
-    prove site_of(a[a.size - 1]) == site_of(b[b.size - 1])
-    prove a[a.size - 1] == b[b.size - 1]
-    prove every site: Site { copies_at(ours, site) == copies_at(theirs, site) } by {
-      prove copies_at(a, site) == copies_at(b, site)
-    }
 
     tidy_is_unique(ours, theirs)
-    prove a == ours + [a[a.size - 1]] and b == theirs + [b[b.size - 1]]
   }
 }
 
@@ -74,6 +60,4 @@ proof fn has_last(a: [Placement], b: [Placement]) {
 
   claim copies_at(a, site_of(last)) == last.copies == copies_at(b, site_of(last))
   claim any other in b { site_of(other) == site_of(last) }
-
-  prove copies_at(a[..a.size - 1], site_of(last)) == 0
 }

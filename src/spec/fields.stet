@@ -15,7 +15,6 @@ proof fn field_bits(bytes: [u8], at: Int, width: Int) {
 
   low_bits.word_at_matches(bytes, at)
   masked_bits(word_at(bytes, at), width)
-  unfold field(bytes, at, width)
 }
 
 proof fn masked_bits(word: u64, width: Int) {
@@ -30,20 +29,12 @@ proof fn lowered_bits(word: u64, places: Int) {
   claim every i in 0..64 { has_bit(word >> places, i) == has_bit(word, i + places) }
 }
 
-proof fn joined_bits(low: u64, high: u64, places: Int) {
-  require 0 <= places < 64
-  claim every i in 0..64 {
-    has_bit(low | (high <<% places), i) == (has_bit(low, i) or has_bit(high, i - places))
-  }
-}
-
 pub proof fn part_of_field(bytes: [u8], at: Int, whole: Int, skipped: Int, width: Int) {
   require 0 <= skipped < 64, 0 <= width, skipped + width <= whole <= 64
   claim field(bytes, at + skipped, width) == (field(bytes, at, whole) >> skipped) & low_mask(width)
 
   field_bits(bytes, at, whole)
   field_bits(bytes, at + skipped, width)
-  lowered_bits(field(bytes, at, whole), skipped)
   masked_bits(field(bytes, at, whole) >> skipped, width)
   same_bits(
     field(bytes, at + skipped, width),
@@ -66,7 +57,6 @@ pub proof fn fields_join(bytes: [u8], at: Int, low: Int, high: Int) {
   field_bits(bytes, at, low + high)
   field_bits(bytes, at, low)
   field_bits(bytes, at + low, high)
-  joined_bits(field(bytes, at, low), field(bytes, at + low, high), low)
   same_bits(
     field(bytes, at, low + high),
     field(bytes, at, low) | (field(bytes, at + low, high) <<% low),
@@ -90,9 +80,7 @@ pub proof fn field_splits(
   field_bits(bytes, at, low_width + high_width)
   field_bits(bytes, at, low_width)
   field_bits(bytes, at + low_width, high_width)
-  masked_bits(low, low_width)
   masked_bits(high, high_width)
-  joined_bits(low, high, low_width)
   same_bits(field(bytes, at, low_width), low)
   prove every i in 0..high_width {
     has_bit(low | (high <<% low_width), i + low_width) == has_bit(high, i)
@@ -122,16 +110,11 @@ pub proof fn field_spills(
   field_bits(bytes, at + low_width, high_width)
   masked_bits(low, low_width)
   masked_bits(high, high_width)
-  joined_bits(low, high, low_width)
   lowered_bits(high, 1)
   lowered_bits(high >> 1, 63 - low_width)
   same_bits(field(bytes, at, low_width), low)
   prove every i in 0..64 - low_width {
     has_bit(low | (high <<% low_width), i + low_width) == has_bit(high, i)
-  }
-
-  prove every i in 64 - low_width..64 {
-    has_bit((high >> 1) >> (63 - low_width), i + low_width - 64) == has_bit(high, i)
   }
 
   same_bits(field(bytes, at + low_width, high_width), high)
@@ -141,9 +124,7 @@ pub proof fn loads_field(bytes: [u8], at: Int, word: u64) {
   require has_le64(bytes, at, word)
   claim field(bytes, 8 * at, 64) == word
 
-  low_bits.stored_word_matches(word, bytes, at)
   low_bits.matching_word_is_unique(word, bytes, 8 * at)
-  unfold field(bytes, 8 * at, 64)
 }
 
 // A word that was cut short after its last bit has that field.
@@ -155,11 +136,8 @@ pub proof fn ends_with_field(bytes: [u8], at: Int, word: u64, width: Int) {
   require every k in 0..(width + 7) / 8 { bytes[at + k] == u8.wrap(word >> (8 * k)) }
   claim field(bytes, 8 * at, width) == word
 
-  prove every k in (width + 7) / 8..8 { u8.wrap(word >> (8 * k)) == 0 }
-
   low_bits.same_bytes_match(word, bytes, at)
   low_bits.matching_word_is_unique(word, bytes, 8 * at)
-  unfold field(bytes, 8 * at, width)
 }
 
 pub proof fn peeks_field(bytes: [u8], at: Int) {
@@ -167,7 +145,6 @@ pub proof fn peeks_field(bytes: [u8], at: Int) {
   claim (word_at(bytes, 8 * (at >> 3)) >> (at & 7)) & low_mask(57) == field(bytes, at, 57)
 
   part_of_field(bytes, 8 * (at >> 3), 64, at & 7, 57)
-  unfold field(bytes, 8 * (at >> 3), 64)
 }
 
 // Zeros and a 1 say how long a number is.

@@ -98,13 +98,7 @@ pub proof fn is_found(model: Model, placements: [Placement], spot: Spot, step: S
   decreases slots
   claim model.find(placements, step, slots) == spot
 
-  unfold model.find(placements, step, slots)
-  if spot.slot < slots - 1 {
-    is_found(model, placements, spot, step, slots - 1)
-    kind = model.names.id_of(step.kind)
-    prove model.siblings(placements[..spot.slot + 1], kind)
-      <= model.siblings(placements[..slots - 1], kind)
-  }
+  if spot.slot < slots - 1 { is_found(model, placements, spot, step, slots - 1) }
 }
 
 pub proof fn walks_on(model: Model, path: [Step], step: Step, sort: Sort) {
@@ -113,10 +107,6 @@ pub proof fn walks_on(model: Model, path: [Step], step: Step, sort: Sort) {
   } else {
     model.walk(path + [step], sort) is none
   }
-
-  prove (path + [step])[..path.size] == path
-
-  unfold model.walk(path + [step], sort)
 }
 
 // A path that has gone nowhere stays there.
@@ -125,21 +115,13 @@ pub proof fn stays_lost(model: Model, path: [Step], depth: Int, sort: Sort) {
   decreases path.size - depth
   claim if model.walk(path[..depth], sort) is none { model.walk(path, sort) is none }
 
-  if depth < path.size {
-    walks_on(model, path[..depth], path[depth], sort)
-    prove path[..depth] + [path[depth]] == path[..depth + 1]
-    stays_lost(model, path, depth + 1, sort)
-  } else {
-    prove path[..depth] == path
-  }
+  if depth < path.size { stays_lost(model, path, depth + 1, sort) }
 }
 
 // What one more step of a path does, in any model.
 pub proof fn steps_on(path: [Step], depth: Int, sort: Sort) {
   require 0 <= depth < path.size
   claim every saved: Saved { saved.book.model.takes_step(path, depth, sort) } by {
-    walks_on(saved.book.model, path[..depth], path[depth], sort)
-    prove path[..depth] + [path[depth]] == path[..depth + 1]
     stays_lost(saved.book.model, path, depth + 1, sort)
   }
 }
@@ -162,10 +144,6 @@ pub proof fn counts_on(placements: [Placement], slot: Int, sort: Sort) {
           + placements[slot].copies * saved.book.model.count(placements[slot].shape, sort)
       and saved.book.model.count_in(placements[..slot + 1], sort)
         <= saved.book.model.count_in(placements, sort)
-  } by {
-    prove every child in placements {
-      child.copies * saved.book.model.count(child.shape, sort) >= 0
-    }
   }
 }
 
@@ -177,10 +155,6 @@ pub proof fn holds_its_contents(index: Index, shape: Size, sort: Sort) {
         == saved.book.model.count_in(saved.book.model.placements(shape), sort)
     }
   } by {
-    if index.holds(saved) {
-      holds_sound_model(index, saved)
-      prove saved.book.model.is_sound_at(shape)
-      count_adds_up(saved.book.model, shape, sort)
-    }
+    if index.holds(saved) { count_adds_up(saved.book.model, shape, sort) }
   }
 }

@@ -111,9 +111,6 @@ pub proof fn pieces_add_up(model: Model, shape: Int, piece: Piece) {
       model.pieces_in(model.placements(shape), piece)
     }
 
-  prove model.is_sound_at(shape)
-
-  unfold model.pieces(shape, piece)
   if model.own(shape, :parts) == 0 {
     pieces_add_up_to(model, shape, model.placements(shape).size, piece)
   }
@@ -127,11 +124,7 @@ proof fn pieces_add_up_to(model: Model, shape: Int, slots: Int, piece: Piece) {
   claim model.pieces_up_to(shape, slots, piece)
     == model.pieces_in(model.placements(shape)[..slots], piece)
 
-  if slots > 0 {
-    pieces_add_up_to(model, shape, slots - 1, piece)
-    child = model.placements(shape)[slots - 1]
-    unfold model.pieces(child.shape, piece.inside(child))
-  }
+  if slots > 0 { pieces_add_up_to(model, shape, slots - 1, piece) }
 }
 
 // Piles that have no more of any piece have no more in all.
@@ -143,7 +136,6 @@ pub proof fn has_no_more(a: [Pile], b: [Pile]) {
   if a.last() is some(last) {
     (ours, theirs) = (without(a, last.piece), without(b, last.piece))
     takes_out(a, last.piece)
-    takes_out(b, last.piece)
     has_no_more(ours, theirs)
   }
 }
@@ -173,12 +165,9 @@ pub proof fn are_too_many(model: Model, usual: Int, other: Int, found: Changes, 
   prove every changes: Changes {
     if model.differ_by(usual, other, changes) { changes.size() > limit }
   } by {
-    unfold model.differ_by(usual, other, changes)
     has_no_more(found.missing, changes.missing)
     has_no_more(found.extra, changes.extra)
   }
-
-  unfold model.differ_by_more(usual, other, limit)
 }
 
 // Shapes differ by at least as many parts as one has more than the other.
@@ -192,16 +181,9 @@ pub proof fn differ_by_their_counts(model: Model, usual: Int, other: Int, limit:
   prove every changes: Changes {
     if model.differ_by(usual, other, changes) { changes.size() > limit }
   } by {
-    unfold model.differ_by(usual, other, changes)
-    prove every piece: Piece {
-      tally(ours + changes.extra, piece) == tally(theirs + changes.missing, piece)
-    }
-
     has_no_more(ours + changes.extra, theirs + changes.missing)
     has_no_more(theirs + changes.missing, ours + changes.extra)
   }
-
-  unfold model.differ_by_more(usual, other, limit)
 }
 
 // All of a shape's parts, as one list.
@@ -234,14 +216,12 @@ proof fn lists_its_pieces(model: Model, shape: Int) {
   claim are_piles(model.piles(shape))
       and total(model.piles(shape)) == model.count(shape, :parts) by {
     piles_have_count(model, shape, model.placements(shape).size, origin, 1)
-    unfold model.count(shape, :parts)
   }
 
   claim every piece: Piece {
     tally(model.piles(shape), piece) == model.pieces(shape, piece)
   } by {
     piles_have_pieces(model, shape, model.placements(shape).size, origin, 1, piece)
-    unfold model.pieces(shape, piece)
   }
 }
 

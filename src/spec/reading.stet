@@ -185,10 +185,6 @@ pub spec fn Tables.part_in(self, line: [u8]) -> List<Placement>? {
 pub proof fn reads_a_line(reading: Reading, line: [u8]) {
   require is_line(line)
   claim reading.after(line) == reading.after_line(bare(line))
-
-  prove line.find('\n') == line.size - 1 and line[..line.size] == line
-
-  unfold reading.after(line) 2
 }
 
 pub proof fn reads_on(reading: Reading, first: [u8], second: [u8]) {
@@ -197,18 +193,11 @@ pub proof fn reads_on(reading: Reading, first: [u8], second: [u8]) {
     reading.after(first + second) == next.after(second)
   }
 
-  unfold reading.after(first)
   if first.find('\n') is some(at) {
-    prove (first + second).find('\n') == at
-    prove (first + second)[..at + 1] == first[..at + 1]
-      and (first + second)[at + 1..] == first[at + 1..] + second
-    unfold reading.after(first + second)
     if reading.after_line(bare(first[..at + 1])) is some(next) {
       reads_on(next, first[at + 1..], second)
     }
-  } else if first.is_empty() {
-    prove first + second == second
-  }
+  } else if first.is_empty() {}
 }
 
 pub proof fn parts_go_on(tables: Tables, text: [u8], line: [u8]) {
@@ -218,18 +207,9 @@ pub proof fn parts_go_on(tables: Tables, text: [u8], line: [u8]) {
     tables.parts_in(text + line) == earlier + last
   }
 
-  unfold tables.parts_in(text)
-  unfold tables.parts_in(text + line)
   if text.find('\n') is some(at) {
-    prove (text + line).find('\n') == at
-    prove (text + line)[..at + 1] == text[..at + 1]
-      and (text + line)[at + 1..] == text[at + 1..] + line
     parts_go_on(tables, text[at + 1..], line)
-  } else if text.is_empty() {
-    prove text + line == line
-    prove line.find('\n') == line.size - 1 and line[..line.size] == line
-    unfold tables.parts_in(line[line.size..])
-  }
+  } else if text.is_empty() {}
 }
 
 pub proof fn reads_parts(reading: Reading, text: [u8]) {
@@ -239,16 +219,8 @@ pub proof fn reads_parts(reading: Reading, text: [u8]) {
     reading.after(text) == reading.placing(parts)
   }
 
-  unfold reading.tables.parts_in(text)
-  unfold reading.after(text)
-  prove reading.placing([]) == reading
   if text.find('\n') is some(at) and reading.tables.part_in(text[..at + 1]) is some(first) {
-    unfold reading.after_line(bare(text[..at + 1]))
-    prove reading.after_line(bare(text[..at + 1])) == reading.placing(first)
     reads_parts(reading.placing(first), text[at + 1..])
-    if reading.tables.parts_in(text[at + 1..]) is some(rest) {
-      prove reading.placing(first).placing(rest) == reading.placing(first + rest)
-    }
   }
 }
 
@@ -267,10 +239,6 @@ pub proof fn are_shared_exactly(
   claim if other_label == label and is_permutation(other, contents) {
     tables.assembly_id(other_label, other) == tables.assembly_id(label, contents)
   }
-
-  unfold tables.assembly_id(label, contents)
-  unfold tables.assembly_id(other_label, other)
-  if is_permutation(other, contents) { reordering_agrees(other, contents) }
 }
 
 // No other assembly agrees with the one that does.
@@ -280,7 +248,6 @@ pub proof fn finds_assembly(tables: Tables, number: Int, placements: [Placement]
     agree(tables.shapes[number].placements, placements)
   claim tables.assembly_id(tables.shapes[number].label, placements) == 2 * number + 1
 
-  unfold tables.are_distinct()
   found = tables.shapes[number]
   prove every other in 0..number {
     tables.shapes[other].label != found.label
@@ -290,8 +257,6 @@ pub proof fn finds_assembly(tables: Tables, number: Int, placements: [Placement]
       tidy_is_unique(tables.shapes[other].placements, found.placements)
     }
   }
-
-  unfold tables.assembly_id(found.label, placements)
 }
 
 pub proof fn reads_all_on(reading: Reading, first: [u8], second: [u8]) {
@@ -300,18 +265,11 @@ pub proof fn reads_all_on(reading: Reading, first: [u8], second: [u8]) {
     reading.after_all(first + second) == next.after_all(second)
   }
 
-  unfold reading.after(first)
   if first.find('\n') is some(at) {
-    prove (first + second).find('\n') == at
-    prove (first + second)[..at + 1] == first[..at + 1]
-      and (first + second)[at + 1..] == first[at + 1..] + second
-    unfold reading.after_all(first + second)
     if reading.after_line(bare(first[..at + 1])) is some(next) {
       reads_all_on(next, first[at + 1..], second)
     }
-  } else if first.is_empty() {
-    prove first + second == second
-  }
+  } else if first.is_empty() {}
 }
 
 // Reading goes on from `at` as it would have without a stop there.
@@ -323,15 +281,11 @@ pub proof fn goes_on(text: [u8], at: Int, end: Int) {
         and reading.after_all(text) == next.after_all(text[at..])
     }
   } by {
-    prove text[..at] + text[at..end] == text[..end] and text[..at] + text[at..] == text
     reads_on(reading, text[..at], text[at..end])
     reads_all_on(reading, text[..at], text[at..])
   }
 }
 
 pub proof fn starts_on(text: [u8]) {
-  claim every reading: Reading { reading.after(text[..0]) == reading } by {
-    prove text[..0] == []
-    unfold reading.after([])
-  }
+  claim every reading: Reading { reading.after(text[..0]) == reading }
 }

@@ -118,13 +118,6 @@ pub spec fn item_at(bytes: [u8], width: Int, number: Int) -> Int {
 pub proof fn item_stays(bytes: [u8], longer: [u8], width: Int, number: Int, count: Int) {
   require bytes.is_prefix_of(longer), 0 <= number < count, width >= 0, bytes.size == count * width
   claim item_at(longer, width, number) == item_at(bytes, width, number)
-
-  prove number * width + width <= bytes.size
-  prove longer[number * width..number * width + width]
-    == bytes[number * width..number * width + width]
-
-  unfold item_at(longer, width, number)
-  unfold item_at(bytes, width, number)
 }
 
 pub proof fn item_is_at(bytes: [u8], start: Int, width: Int, number: Int) {
@@ -133,9 +126,6 @@ pub proof fn item_is_at(bytes: [u8], start: Int, width: Int, number: Int) {
   require 0 <= start, 0 <= number, 0 <= width, at + width <= bytes.size
 
   claim item_at(bytes[start..], width, number) == little_endian(bytes[at..at + width])
-
-  prove bytes[start..][number * width..number * width + width] == bytes[at..at + width]
-  unfold item_at(bytes[start..], width, number)
 }
 
 // Where the directory says that the record with this number starts.
@@ -197,14 +187,6 @@ pub spec data Saved { book: Book, name: Text, file: List<u8> }
 pub proof fn is_sound(book: Book) {
   require book.is_right()
   claim book.model.is_sound()
-
-  prove every shape in 0..book.model.shapes.size { book.model.is_sound_at(shape) } by {
-    if shape < book.label_count() {
-      unfold book.model.count(shape, :everything)
-    } else {
-      unfold book.is_right_at(shape)
-    }
-  }
 }
 
 // Whether the record is right for a new assembly, in terms of the shapes that the book has so far.
@@ -263,20 +245,9 @@ proof fn stays_right(book: Book, later: Book, shape: ShapeId) {
   require book.label_count() <= shape < book.model.shapes.size, book.is_right_at(shape)
   claim later.is_right_at(shape)
 
-  unfold book.is_right_at(shape)
   counts_stay(book.model, later.model, shape)
-  prove later.record(shape) == book.record(shape)
-  if book.record(shape).head.base is some(base) {
-    counts_stay(book.model, later.model, base)
-    prove later.record(base) == book.record(base)
-  }
 
-  prove every sort: Sort { later.has_totals_at(shape, sort) } by {
-    prove book.has_totals_at(shape, sort)
-  }
-
-  prove later.model.is_sound_at(shape)
-  unfold later.is_right_at(shape)
+  prove every sort: Sort { later.has_totals_at(shape, sort) }
 }
 
 proof fn is_right_when_added(book: Book, shape: Shape, found: Record) {
@@ -284,18 +255,10 @@ proof fn is_right_when_added(book: Book, shape: Shape, found: Record) {
   claim book.adding(shape, found).is_right_at(book.model.shapes.size)
 
   (later, id) = (book.adding(shape, found), book.model.shapes.size)
-  prove later.record(id) == found
-    and later.model.placements(id) == shape.placements
-    and later.model.label(id) == shape.label
   counts_when_added(book, shape, found)
-  if found.head.base is some(base) {
-    counts_stay(book.model, later.model, base)
-    prove later.record(base) == book.record(base)
-  }
+  if found.head.base is some(base) { counts_stay(book.model, later.model, base) }
 
   prove every sort: Sort { later.has_totals_at(id, sort) }
-  prove later.model.is_sound_at(id)
-  unfold later.is_right_at(id)
 }
 
 pub proof fn counts_when_added(book: Book, shape: Shape, found: Record) {
@@ -329,21 +292,15 @@ pub proof fn totals_add_up(book: Book, shape: ShapeId) {
   require book.is_right(), shape < book.model.shapes.size
   claim if shape >= book.label_count() and book.record(shape).head.base is some(base) {
     book.record(base).head.base is none
-  } by {
-    unfold book.is_right_at(shape)
   }
 
   claim every sort: Sort { adds_up(book, shape, sort) } by {
     unfolded.count_is_bounded(book.model, shape, sort)
-    if shape < book.label_count() {
-      unfold book.model.count(shape, sort)
-      unfold book.model.count(shape, :everything)
-    } else {
+    if shape < book.label_count() {} else {
       unfold book.is_right_at(shape)
       prove book.has_totals_at(shape, sort)
       if book.record(shape).head.base is some(base) {
         unfold book.is_right_at(base)
-        prove book.has_totals_at(base, sort)
         unfolded.count_is_bounded(book.model, base, sort)
       }
     }

@@ -14,22 +14,15 @@ pub proof fn total_changes(before: [Int], after: [Int], label: Int, names: Names
   claim every sort: Sort {
     total(after, names, sort)
       == total(before, names, sort) + sort.share(names, label, after[label] - before[label])
-  } by {
-    unfold total(after, names, sort)
-    unfold total(before, names, sort)
   }
 }
 
 pub proof fn total_of_zeros(counts: [Int], names: Names) {
   require every count in counts { count == 0 }
-  claim every sort: Sort { total(counts, names, sort) == 0 } by {
-    unfold total(counts, names, sort)
-  }
+  claim every sort: Sort { total(counts, names, sort) == 0 }
 }
 
 pub proof fn total_of_label(counts: [Int], names: Names, label: Size) {
   require label < counts.size == names.labels.size
   claim total(counts, names, :label(label)) == counts[label]
-
-  unfold total(counts, names, :label(label))
 }

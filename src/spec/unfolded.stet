@@ -102,7 +102,6 @@ pub proof fn count_adds_up(model: Model, shape: Int, sort: Sort) {
   require every child in model.placements(shape) { child.shape < shape }
   claim model.inside(shape, sort) == model.count_in(model.placements(shape), sort)
 
-  unfold model.count(shape, sort)
   adds_up_to(model, shape, model.placements(shape).size, sort)
 }
 
@@ -113,18 +112,13 @@ proof fn adds_up_to(model: Model, shape: Int, slots: Int, sort: Sort) {
   claim model.count_up_to(shape, slots, sort)
     == model.own(shape, sort) + model.count_in(model.placements(shape)[..slots], sort)
 
-  if slots > 0 {
-    adds_up_to(model, shape, slots - 1, sort)
-    unfold model.count(model.placements(shape)[slots - 1].shape, sort)
-  }
+  if slots > 0 { adds_up_to(model, shape, slots - 1, sort) }
 }
 
 pub proof fn count_is_bounded(model: Model, shape: Int, sort: Sort) {
   claim model.inside(shape, sort) <= model.inside(shape, :everything)
   claim model.count(shape, sort) <= model.count(shape, :everything)
 
-  unfold model.count(shape, sort)
-  unfold model.count(shape, :everything)
   is_bounded_up_to(model, shape, model.placements(shape).size, sort)
 }
 
@@ -138,8 +132,6 @@ proof fn is_bounded_up_to(model: Model, shape: Int, slots: Int, sort: Sort) {
     if child.shape < shape {
       size = model.placements(child.shape).size
       is_bounded_up_to(model, child.shape, size, sort)
-      prove child.copies * model.count_up_to(child.shape, size, sort)
-        <= child.copies * model.count_up_to(child.shape, size, :everything)
     }
   }
 }
@@ -151,8 +143,6 @@ pub proof fn count_stays(model: Model, later: Model, shape: Int, sort: Sort) {
     shape < model.shapes.size
   claim later.count(shape, sort) == model.count(shape, sort)
 
-  unfold model.count(shape, sort)
-  unfold later.count(shape, sort)
   stays_up_to(model, later, shape, model.placements(shape).size, sort)
 }
 
@@ -162,8 +152,6 @@ proof fn stays_up_to(model: Model, later: Model, shape: Int, slots: Int, sort: S
     shape < model.shapes.size
   decreases (max(shape, 0), max(slots, 0))
   claim later.count_up_to(shape, slots, sort) == model.count_up_to(shape, slots, sort)
-
-  prove later.placements(shape) == model.placements(shape)
 
   if model.placements(shape).get(slots - 1) is some(child) {
     stays_up_to(model, later, shape, slots - 1, sort)
@@ -177,15 +165,7 @@ pub proof fn copies_fit(model: Model, shape: Int) {
   require model.is_sound(), 0 <= shape < model.shapes.size
   claim model.placements(shape).sum(child => child.copies) < Int.max_value()
 
-  prove model.is_sound_at(shape)
-
   count_adds_up(model, shape, :everything)
-  prove every child in model.placements(shape) {
-    child.copies <= child.copies * model.count(child.shape, :everything)
-  } by {
-    prove model.is_sound_at(child.shape)
-    prove model.count(child.shape, :everything) >= 1
-  }
 }
 
 pub proof fn part_is_counted(model: Model, placements: [Placement], part: Placement) {
@@ -193,12 +173,6 @@ pub proof fn part_is_counted(model: Model, placements: [Placement], part: Placem
     model.label(part.shape) == part.shape,
     part.shape < model.names.labels.size
   claim model.count_in(placements, :label(part.shape)) > 0
-
-  prove every child in placements {
-    child.copies * model.count(child.shape, :label(part.shape)) >= 0
-  }
-
-  prove part.copies * model.count(part.shape, :label(part.shape)) > 0
 }
 
 pub proof fn counts_balance(
@@ -212,27 +186,16 @@ pub proof fn counts_balance(
   require is_permutation(from + added, to + removed)
   claim model.count_in(from, sort) + model.count_in(added, sort)
     == model.count_in(to, sort) + model.count_in(removed, sort)
-
-  permutation_sum(
-    from + added,
-    to + removed,
-    child => child.copies * model.count(child.shape, sort),
-  )
 }
 
 pub proof fn part_counts_once(model: Model, shape: Int, sort: Sort) {
   require model.is_sound(), 0 <= shape < model.shapes.size
   claim if model.own(shape, :parts) == 1 { model.count(shape, sort) == model.own(shape, sort) }
-
-  prove model.is_sound_at(shape)
-
-  unfold model.count(shape, sort)
 }
 
 pub proof fn counts_fit(model: Model, shape: Int) {
   require model.is_sound(), 0 <= shape < model.shapes.size
   claim every sort: Sort { model.count(shape, sort) <= Int.max_value() } by {
-    prove model.is_sound_at(shape)
     count_is_bounded(model, shape, sort)
   }
 }

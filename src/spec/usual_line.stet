@@ -79,12 +79,9 @@ pub proof fn is_parsed(line: [u8], word: Word) {
       }
   }
 
-  unfold word.integer(line)
   if word.integer(line) is not none {
     first = word.start + Int(line[word.start] == '-')
     is_value_of_digits(line, first, word.end)
-    prove line[word.start..word.end][first - word.start..] == line[first..word.end]
-    is_small(line, first, word.end)
   }
 }
 
@@ -93,32 +90,11 @@ proof fn is_value_of_digits(line: [u8], start: Int, end: Int) {
   decreases end - start
   claim decimal(line, start, end) == value_of_digits(line[start..end], 10)
 
-  if start < end {
-    is_value_of_digits(line, start, end - 1)
-    prove line[start..end][..end - start - 1] == line[start..end - 1]
-  }
-}
-
-proof fn is_small(line: [u8], start: Int, end: Int) {
-  require are_digits(line, start, end), end - start <= 8
-  claim 0 <= decimal(line, start, end) < 100_000_000 by {
-    cases end - start
-    unfold decimal(line, start, end) 9
-  }
+  if start < end { is_value_of_digits(line, start, end - 1) }
 }
 
 // An integer is read from its own bytes alone.
 pub proof fn stays(text: [u8], size: Int, word: Word) {
   require word.start < word.end <= size <= text.size
   claim word.integer(text[..size]) == word.integer(text)
-
-  unfold word.integer(text[..size])
-  unfold word.integer(text)
-  decimal_stays(text, size, word.start, word.end)
-  decimal_stays(text, size, word.start + 1, word.end)
-}
-
-proof fn decimal_stays(text: [u8], size: Int, start: Int, end: Int) {
-  require 0 <= start, end <= size <= text.size, 0 <= size
-  claim decimal(text[..size], start, end) == decimal(text, start, end)
 }
