@@ -67,17 +67,43 @@ The exit code is 1 if the model doesn't have what you asked for, and 2 for a bad
 
 ## What's proved
 
-- Within one assembly, the step that's made for a child, such as `door:2`, leads back to that same child.
-- Within one assembly, the child that a number falls in has exactly as many numbers before it as are counted on the way back. Finding how many numbers each child takes, and joining the steps into a path, is only tested.
-- Decoding an index of the older format can't crash, short of running out of memory, or give an assembly that contains itself. For the current format, that's only tested.
-- In the plain fold that the tests compare with (src/plain_fold.stet and src/plain_totals.stet), two assemblies are stored as one only if their kinds and their whole lists of placed contents are equal, and the totals are what you'd count by going through every copy of everything. That the program's own fold agrees with it is only tested.
+These are proved of the code that the program runs, and the rules are those of NOTES.md. src/spec/ says what the words mean, with no cache and no packing: reading.stet for a model's text, unfolded.stet for counts, paths.stet for paths, numbers and positions, and pieces.stet for differences.
 
-Overflow and bounds are checked at run time where they aren't proved.
+The proofs take it that memory doesn't run out, and that a file doesn't change while it's being read. Any read may fail, and is then reported as that. "A fold's index" is a file that this version's `fold` saved, and that nothing has changed since.
+
+1. **Sharing.** If a fold succeeds, its index holds just the model that you'd get by reading the text one line at a time. Two assemblies are stored as one exactly if they have the same kind, and the same things in the same quantities at the same positions. That covers the quick reading of lines, the known lines, runs and assemblies, emptying the cache, sorting, merging, patches, renumbering and packing. What one line or label means is only tested, since the claims use the program's plain parser for that.
+2. **Order of listing.** Neither the order of an assembly's lines nor how a quantity is split changes what's shared. An assembly's contents are numbered by position, and parts at one position by kind and material. Where an assembly has the same position as something else, their order is only tested.
+3. **Counts.** On a fold's index, what `count` finds under a path is what you'd count in the unfolded model, by material or by kind. That covers totals that are saved as differences from a base, and the numbers of parts and assemblies that `fold` reports. Printing the counts, and the number of distinct assemblies, are only tested.
+4. **Numbers.** On a fold's index, with or without `--kind`, a number is out of range exactly if it's below 1 or above the count. For any other, `locate` prints the path that has that number in the unfolded model, and the position that's the sum of the offsets along it, and `number` turns that path into the same number. None of the three queries calls such an index damaged. A printed path reads back, if its kinds are valid names. That a model's kinds are valid is only tested.
+5. **Outliers.** On a fold's index, when a set of siblings has been compared, the usual one is among the most common. Each of the others has a finding exactly if it differs from that one by no more than the limit, and the finding has just the parts that are missing and extra. The proof stops at that comparison. Gathering each assembly's siblings, breaking a tie, the paths and "2 of 3 siblings" that are printed, and that `outliers` finishes without crashing, are only tested.
+6. **Refusals.**
+   - No file, of either format and however it's damaged or forged, can crash `count`, `locate` or `number`, or give an assembly that contains itself. A file of the current format opens only if its checksum is right.
+   - No bytes can crash the parsing of a line, plain or quick, or the splitting of text into lines and the search for them among the known ones.
+   - A model with a line that the plain parser refuses, or with unmatched braces, is never folded.
+   - The only change that `fold` makes to any file is one save of the finished index, after the output has passed the check on what may be replaced. That check itself is only tested.
+
+It isn't proved that a fold accepts every valid model, or that the rest of a fold never crashes.
+
+## What's checked at run time
+
+A few steps of the proof of a fold rest on checks that it makes every time. If one failed, it would stop before saving anything.
+
+- The index's order has each label and each assembly once, with contents before what holds them and the root last.
+- Each part has a material, and no assembly does.
+- The index's table of names reads back as it was written.
+- Nothing overflows or is out of bounds, wherever that isn't proved. This goes for `outliers` too.
 
 ## What's only tested
 
-On random models, the tests compare what's shared, and every count, number, path, position and outlier, with those of a plain unfolded model (src/plain.tests). That includes going from a number to its path and back. They compare each index with the plain fold's, and check that recognizing repeated lines changes neither the index nor the mistake that's reported.
+On random models, the tests compare what's shared, and every count, number, path, position and outlier, with those of a plain unfolded model (src/plain.tests). They compare each index with that of a plain fold (src/plain_fold.stet), and check that the cache changes neither the index nor the mistake that's reported. Besides what's named above, these rest on tests alone:
 
-They also check that the order of a listing never changes the index, that a file that's cut short or has a flipped bit is refused, that forged files don't crash a query, and that a crash during a fold leaves the old index or the new one. test/large.sh runs the built program on towers, on very deep and very wide models, and on one that overflows the fold's cache.
+- Every listing of a model gives the same file, byte for byte. That's tried on random models, and on any three of some similar things at one position, in every order.
+- A mistake is reported with the right line and message, and a model with too many parts is refused.
+- An index of the older format gives the right answers.
+- The checksum notices a file that's cut short or has a flipped bit.
+- A crash during a fold leaves the old index or the new one, and a fold can run at the same time as a query or another fold.
+- The command line is read rightly, and each failure has the right exit code.
+
+test/large.sh runs the built program on towers, on very deep and very wide models, and on one that overflows the fold's cache.
 
 An index's checksum catches accidents, and not forgery. One that's made by hand can hold wrong totals, or describe a model so vast that `outliers` never finishes. Nonsense in it is only noticed by a query that reads that assembly.
