@@ -285,6 +285,14 @@ fn Packed.read_body(edit self, shape: ShapeId) -> Body fails BadIndex | io.Error
   var input = Reader(@source.bytes(start, end))
   head = Head.read(edit input, shape, @label_count)
   @scratch.read(edit input, @label_count)
+  prove every saved: Saved {
+    if (old self).holds(saved) and io.holds(saved.name, saved.file) {
+      head == saved.book.record(shape).head and @scratch == saved.book.record(shape).totals
+    }
+  } by {
+    unfold saved.book.is_right_at(shape)
+  }
+
   base = head.base else return :whole(record.read_placements(edit input, @scratch))
   :patched(base, Patch.read(edit input))
 }
