@@ -1,6 +1,7 @@
 // These tests run the real main on a simulated machine.
 import server/scenarios {
-  CommandResult, check_all_or_nothing, check_concurrent, read_file_bytes, run_command, write_file,
+  CommandResult, check_all_or_nothing, check_concurrent, read_file_bytes, run_command,
+  start_command, write_file,
 }
 
 const house: [u8] = embed "../samples/house.txt"
@@ -49,6 +50,22 @@ test "a fold that's refused leaves the files as they were" with scenarios {
     }
 
     expect read_file_bytes("house.idx") == saved and read_file_bytes("house.txt") == house.list()
+  })
+}
+
+// As in `export | tee new.txt | parts fold - new.txt`.
+test "a file that's written while the model is being read is left alone" with scenarios {
+  with_house(() => {
+    write_file("empty", "")
+    output = each("new.txt", "empty", "house.idx")
+    folding = start_command("fold - {output}")
+    expect folding.wait_for_exit(1s) is none
+
+    write_file(output, house)
+    folding.type_bytes(house)
+    folding.close_input()
+    expect folding.wait_for_exit(1s) == 2
+    expect read_file_bytes(output) == house.list()
   })
 }
 
