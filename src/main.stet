@@ -132,6 +132,11 @@ fn run_fold(source: Path?, output: Path) {
       and bytes == encoded.file
   }
 
+  // Reading may take any length of time, so what was seen of the output before that doesn't count.
+  claim before io.save(path, _, _) {
+    after fold_model returned _ { last may_replace(output: path) returned true }
+  }
+
   if not may_replace(output) {
     fail unusable("the output is a file that isn't an index, so it's left alone")
   }
