@@ -121,6 +121,12 @@ fn may_replace(output: Path) -> Bool {
     and start == index_file.magic.bytes
 }
 
+fn check_output(output: Path) {
+  if not may_replace(output) {
+    fail unusable("the output is a file that isn't an index, so it's left alone")
+  }
+}
+
 fn run_fold(source: Path?, output: Path) {
   // The only change to any file is one save of a finished index, over a file that may be replaced.
   claim never uses files except [files.read, io.save]
@@ -137,12 +143,10 @@ fn run_fold(source: Path?, output: Path) {
     after fold_model returned _ { last may_replace(output: path) returned true }
   }
 
-  if not may_replace(output) {
-    fail unusable("the output is a file that isn't an index, so it's left alone")
-  }
-
+  check_output(output)  // This one only saves the wait.
   var input = io.reader_or_stdin(source)
   Encoded { file, .. } = fold_model(edit input)
+  check_output(output)
   io.save(output, file)
 
   size = file.size.with_noun("byte")
