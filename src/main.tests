@@ -53,6 +53,16 @@ test "a fold that's refused leaves the files as they were" with scenarios {
   })
 }
 
+test "a model that starts as an index does is left alone" with scenarios {
+  with_house(() => {
+    text = "PARTSIX steel 1 at 0 0 0\n"
+    write_file("six.txt", text)
+    expect run_command("fold six.txt six.txt").exit_code == 2
+    expect read_file_bytes("six.txt") == text.bytes.list()
+    expect run_command("count six.txt") == refuses(2, "this isn't a parts index")
+  })
+}
+
 // As in `export | tee new.txt | parts fold - new.txt`.
 test "a file that's written while the model is being read is left alone" with scenarios {
   with_house(() => {
