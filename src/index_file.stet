@@ -52,6 +52,14 @@ pub fn decode(take file: List<u8>) -> Index fails BadIndex | io.Error {
   Packed.open(Source.in_memory(file))
 }
 
+// Whether the file starts as an index of any version does. A version is below 9, which is a tab, so
+// no text does.
+pub fn has_header(start: [u8]) -> Bool {
+  claim if result { start.size >= header_size }
+
+  start.starts_with(magic) and start.get(magic.size) is some(number) and number < '\t'
+}
+
 fn is_current(start: [u8]) -> Bool {
   start.starts_with(magic) and start.get(magic.size) == version
 }

@@ -117,8 +117,8 @@ fn fold_model(edit input: io.Reader) -> Encoded fails fold.BadModel | io.Error {
 fn may_replace(output: Path) -> Bool {
   stat = io.stat(output) else return true
   if stat.kind != :file or stat.size == 0 { return true }  // Saving refuses a folder by itself.
-  io.open(output).read_exact(0, index_file.magic.size) is some(start)
-    and start == index_file.magic.bytes
+  io.open(output).read_exact(0, index_file.header_size) is some(start)
+    and index_file.has_header(start)
 }
 
 fn check_output(output: Path) {

@@ -13,7 +13,7 @@
 import crc
 import cursor { Cursor }
 import ./bad_index { BadIndex }
-import ./index_file { magic }
+import ./index_file { has_header, header_size, magic }
 import ./model { Label, Offset, Quantity }
 import ./shapes { Folded, Placement, Shape, Total, root_label }
 import ./unpacked { Unpacked }
@@ -24,13 +24,13 @@ const checksum_size = 4
 pub fn decode(file: [u8]) -> Unpacked fails BadIndex {
   claim never panics
 
-  rest = file.strip_prefix(magic) else fail BadIndex.not_an_index
-  if rest.size < 1 + checksum_size { fail BadIndex.damaged }
-  if rest[0] != version { fail BadIndex.other_version }
+  if not has_header(file) { fail BadIndex.not_an_index }
+  if file.size < header_size + checksum_size { fail BadIndex.damaged }
+  if file[magic.size] != version { fail BadIndex.other_version }
   end = file.size - checksum_size
   if crc.crc32c(0, file[..end]) != file.load_le32(end) { fail BadIndex.damaged }
 
-  read_index(file[magic.size + 1..end]) catch cursor.Error(_) { fail BadIndex.damaged }
+  read_index(file[header_size..end]) catch cursor.Error(_) { fail BadIndex.damaged }
 }
 
 // No list is sized from a length in the file, so a false length can't use up memory.
