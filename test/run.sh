@@ -13,3 +13,10 @@ code=0
 "$PROGRAM" fold - house.txt < house.txt || code=$?
 [ "$code" -eq 2 ]
 cmp house.txt "$samples/house.txt"
+
+# The summary goes to standard output, so the index can't.
+code=0
+"$PROGRAM" fold house.txt /dev/stdout > printed.idx || code=$?
+[ "$code" -eq 2 ] || { echo "a fold into standard output exited with $code"; exit 1; }
+[ ! -s printed.idx ]
+[ -z "$("$PROGRAM" fold house.txt /dev/stdout)" ]
