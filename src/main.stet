@@ -115,6 +115,11 @@ fn fold_model(edit input: io.Reader) -> Encoded fails fold.BadModel | io.Error {
 
 // Only an index or an empty file may be replaced, so a slip in the arguments can't cost a model.
 fn may_replace(output: Path) -> Bool {
+  // A save writes straight into a device, such as a disk, and can't be all or nothing there.
+  claim if succeeds and result {
+    last io.stat(path) returned found and path == output and (found is none or found?.kind == :file)
+  }
+
   stat = io.stat(output) else return true
   if stat.kind != :file or stat.size == 0 { return true }  // Saving refuses a folder by itself.
   io.open(output).read_exact(0, index_file.header_size) is some(start)

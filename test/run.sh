@@ -14,9 +14,12 @@ code=0
 [ "$code" -eq 2 ]
 cmp house.txt "$samples/house.txt"
 
-# The summary goes to standard output, so the index can't.
-code=0
-"$PROGRAM" fold house.txt /dev/stdout > printed.idx || code=$?
-[ "$code" -eq 2 ] || { echo "a fold into standard output exited with $code"; exit 1; }
-[ ! -s printed.idx ]
-[ -z "$("$PROGRAM" fold house.txt /dev/stdout)" ]
+# The summary goes to standard output, so the index can't, by whatever name.
+ln -s /dev/stdout link
+for output in /dev/stdout /dev/fd/1 /dev/./stdout link printed.idx; do
+  code=0
+  "$PROGRAM" fold house.txt "$output" > printed.idx || code=$?
+  [ "$code" -eq 2 ] || { echo "a fold into $output exited with $code"; exit 1; }
+  [ ! -s printed.idx ]
+  [ -z "$("$PROGRAM" fold house.txt "$output" | grep -a PARTSIX)" ]
+done
