@@ -121,14 +121,19 @@ fn may_replace(output: Path) -> Bool {
   }
 
   stat = io.stat(output) else return true
-  if stat.kind != :file or stat.size == 0 { return true }  // Saving refuses a folder by itself.
+  if stat.kind != :file { return false }
+  if stat.size == 0 { return true }
   io.open(output).read_exact(0, index_file.header_size) is some(start)
     and index_file.has_header(start)
 }
 
 fn check_output(output: Path) {
   if not may_replace(output) {
-    fail unusable("the output is a file that isn't an index, so it's left alone")
+    fail unusable("the output isn't an index or an empty file, so it's left alone")
+  }
+
+  if io.is_same_file(output, "/dev/stdout") {
+    fail unusable("the output can't be standard output, which is where the summary goes")
   }
 }
 

@@ -47,7 +47,7 @@ test "a fold that's refused leaves the files as they were" with scenarios {
     expect run_command("fold none house.idx") == refuses(2, "\"none\": no such file or folder")
     for source in ["./house.txt", "house.idx", "-"] {
       expect run_command("fold {source} house.txt")
-        == refuses(2, "the output is a file that isn't an index, so it's left alone")
+        == refuses(2, "the output isn't an index or an empty file, so it's left alone")
     }
 
     expect read_file_bytes("house.idx") == saved and read_file_bytes("house.txt") == house.list()
