@@ -39,6 +39,16 @@ test "a model may have a byte-order mark, and lines longer than a read" with sce
   })
 }
 
+test "a character that can't be seen doesn't turn a door into something else" with scenarios {
+  with_house(() => {
+    // The first is from joining two files that have byte-order marks, and the rest from pasting.
+    hidden = each("\u{feff}", "\u{a0}", "\u{3000}", "\u{200b}")
+    input = "door oak 1 at 0 0 0\n{hidden}door oak 1 at 900 0 0\n"
+    expect run_command("fold - doors.idx", input: input)
+      == refuses(2, "line 2: {model.Mistake.bad_name.message}")
+  })
+}
+
 test "a fold that's refused leaves the files as they were" with scenarios {
   with_house(() => {
     saved = read_file_bytes("house.idx")
