@@ -1,3 +1,5 @@
+import unicode
+
 test "each kind of line" {
   offset = Offset { x: 1, y: -2, z: 3 }
   expect parse_line("  screw steel 4 at 1 -2 3") == :part("screw steel".bytes, 4, offset)
@@ -40,6 +42,25 @@ test "a label's spacing doesn't matter, and its names are checked" {
   expect parse_label("floor") == Label { kind: "floor", material: none }
   expect parse_label(each("a/b", "a:1", "a b\{", "}a", "a \u{1b}b")) fails :bad_name
   expect parse_label([0xff]) fails :bad_name
+}
+
+fn is_accepted(name: Str) -> Bool {
+  _ = parse_label(name) catch _ { return false }
+  true
+}
+
+// Joiners and marks may have no shape of their own, but they change those of their neighbors.
+test "every character of a name can be seen, and any that can be seen will do" {
+  for code in 0x80..=0x10_ffff {
+    c = Char.of(u32(code)) else continue
+    category = unicode.category(c).label
+    changes_neighbors = category == "Mn" or c is '\u{200c}' | '\u{200d}'
+    if category[0] == 'Z' or (unicode.is_default_ignorable(c) and not changes_neighbors) {
+      expect not ["{c}door", "do{c}or", "door{c}", "door oak{c}"].any(name => is_accepted(name))
+    } else if unicode.is_printable(c) or changes_neighbors {
+      expect is_accepted("do{c}or")
+    }
+  }
 }
 
 table Piece | text: Str {
