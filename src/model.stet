@@ -6,6 +6,7 @@
 //
 // A position is in millimetres from the origin of the enclosing assembly.
 
+import unicode
 import ./spec/usual_line { Usual, Word }
 
 must not panic
@@ -32,7 +33,7 @@ pub type Line =
 
 pub table Mistake  | message: Str {
   bad_line         | "expected `KIND MATERIAL QUANTITY at X Y Z`, `KIND at X Y Z \{` or `}`"
-  bad_name         | "a name has to be UTF-8, with no control character and none of / : \{ }"
+  bad_name         | "a name has to be UTF-8, with no blank or unseen character and none of / : \{ }"
   bad_quantity     | "a quantity has to be a whole number, from 1 to 2^63 - 1"
   bad_coordinate   | "a position has to be three whole numbers of millimetres, each within 64 bits"
   nothing_to_close | "this `}` has no assembly to close"
@@ -179,9 +180,24 @@ pub fn is_name(text: Str) -> Bool {
   not text.is_empty() and text.bytes.find_in(reserved) is none
 }
 
+// Some scripts need joiners and variation selectors to shape their letters, so those don't count.
+fn is_unseen(c: Char) -> Bool {
+  c.is_space()
+    or (unicode.is_default_ignorable(c)
+      and c is not '\u{200c}' | '\u{200d}'
+      and unicode.category(c) != :nonspacing_mark)
+}
+
 fn parse_name(word: [u8]) -> Text {
   name = word.utf8() else fail Mistake.bad_name
   if not is_name(name) { fail Mistake.bad_name }
+
+  // These would make two names that look like one. An older index may have them, so `is_name` can't
+  // refuse them.
+  for c in name.chars {
+    if is_unseen(c) { fail Mistake.bad_name }
+  }
+
   name
 }
 

@@ -70,3 +70,9 @@ test "a file that makes no sense is refused, even with the right checksum" {
   )
   expect decode(file) fails :damaged
 }
+
+test "a name that a fold no longer accepts can still be read" {
+  spaced = concat([[2], [4], "door", [0], [5], "hinge", [11], "mild\u{a0}steel"])
+  file = sealed(concat([spaced, [3], hinge, door, root]))
+  expect decode(file).labels[2].material == "mild\u{a0}steel"
+}
