@@ -31,6 +31,14 @@ test "a model can come from standard input, with CR LF and no last newline" with
   })
 }
 
+test "a model whose lines end with CR alone isn't taken for one long comment" with scenarios {
+  with_house(() => {
+    input = house.utf8_lossy().replace("\n", "\r")
+    expect run_command("fold - house.idx", input: input).exit_code == 2
+    expect run_command("number house.idx floor:2/apartment:3/screw:8") == prints("73")
+  })
+}
+
 test "a model may have a byte-order mark, and lines longer than a read" with scenarios {
   with_house(() => {
     write_file("long.txt", concat(["\u{feff}#", " ".repeat(150_000), "\n", house]))
