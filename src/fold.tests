@@ -78,6 +78,27 @@ test "a mistake is reported with its line" {
   }
 }
 
+const commented_lines: List<Text> = [
+  "# a note",
+  "tile oak 1 at 0 0 0 # a note",
+  "door at 0 0 0 \{ # a note",
+  "hinge steel 2 at 0 0 0 #",
+  "} # a note",
+  "tile elm 1 at 0 0 0",
+]
+
+test "however its lines end, a model is either read whole or refused" {
+  var text = ""
+  for line in commented_lines { text.add(line + each("\n", "\r\n", "\r")) }
+  whole = file_of(commented_lines.join("\n"))
+  padding = each("", "#" + " ".repeat(lookahead))  // With this, the lines are read in batches.
+  var rng = random.new(1)
+  match fold_in_pieces(edit rng, text + padding, Limits {}) {
+    :index(file) => expect file == whole
+    :refused(_) => expect text.replace("\r\n", "\n").has('\r')
+  }
+}
+
 // Lines that the cache can't take, or that could be mistaken for those that it has.
 const odd_lines: List<Text> = [
   "",
