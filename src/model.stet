@@ -36,6 +36,7 @@ pub table Mistake  | message: Str {
   bad_name         | "a name has to be UTF-8, with no blank or unseen character and none of / : \{ }"
   bad_quantity     | "a quantity has to be a whole number, from 1 to 2^63 - 1"
   bad_coordinate   | "a position has to be three whole numbers of millimetres, each within 64 bits"
+  bad_ending       | "a line has to end with LF or CR LF, and not with CR alone"
   nothing_to_close | "this `}` has no assembly to close"
   never_closed     | "this assembly is never closed"
   too_many_items   | "the model has too many parts to count in 64 bits"
@@ -130,6 +131,16 @@ inline fn Words.need(edit self, word: Str) {
   if @next() != word.bytes { fail Mistake.bad_line }
 }
 
+// Only a comment may be left. If that goes on after a CR, it would hide what an editor shows as the
+// next lines.
+inline fn Words.finish(edit self) {
+  claim @line == old @line
+  claim if old @at == @line.size { succeeds }
+
+  @need("")
+  if @line[@at..].trim_end().has('\r') { fail Mistake.bad_ending }
+}
+
 pub fn parse_line(line: [u8]) -> Line {
   claim terminates
   claim if succeeds and result is :open(_, _) | :close { line.has('\{') or line.has('}') }
@@ -145,9 +156,13 @@ pub fn parse_line(line: [u8]) -> Line {
 
   var words = Words { line }
   kind = words.next()
-  if kind.is_empty() { return :blank }
+  if kind.is_empty() {
+    words.finish()
+    return :blank
+  }
+
   if kind == "}".bytes {
-    words.need("")
+    words.finish()
     return :close
   }
 
@@ -156,7 +171,7 @@ pub fn parse_line(line: [u8]) -> Line {
   if material == "at".bytes {
     offset = words.offset()
     words.need("\{")
-    words.need("")
+    words.finish()
     return :open(kind, offset)
   }
 
@@ -165,7 +180,7 @@ pub fn parse_line(line: [u8]) -> Line {
   words.need("at")
   quantity = Quantity.of(number else fail Mistake.bad_quantity) else fail Mistake.bad_quantity
   offset = words.offset()
-  words.need("")
+  words.finish()
   :part(label, quantity, offset)
 }
 

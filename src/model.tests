@@ -27,6 +27,12 @@ test "a line with a word too few or too many is refused" {
   expect parse_line(line) fails :bad_line
 }
 
+test "a comment can't go on after a CR" {
+  start = each("", "tile clay 1 at 0 0 0", "floor at 0 0 0 \{", "}")
+  expect parse_line("{start} # a note\r}") fails :bad_ending
+  expect parse_line("{start} # a note\r") == parse_line(start)
+}
+
 test "a quantity is a whole number from 1" {
   quantity = each("0", "-1", "1.5", "two", "9223372036854775808")
   expect parse_line("tile clay {quantity} at 0 0 0") fails :bad_quantity
