@@ -7,6 +7,9 @@
 - **Who are an apartment's siblings?** We take them to be the apartments directly in the same assembly, such as one floor, and not all those in the tower.
 - **How many is "a few parts"?** Five, unless the user gives another number.
 - **Must a query refuse an index that's damaged where it doesn't look?** We assume so (rule 6), and every query checks the whole file. That's about a third of a query's time on a 2 MB index, and more on a larger one.
+- **Should a model have a last line that marks its end?** It has none. So if an export is empty, or stops between two floors, `fold` takes it for the whole model and replaces the index, and only its summary shows that. The other choice is to require an end line, or at least to refuse an empty model.
+- **Has a fold failed if only its summary can't be printed?** It then exits with 101, or 141 for a closed pipe, though it has saved the new index. That's an exception to rule 6. The other choice is to exit with 0 and lose the summary.
+- **Are names that look alike the same name?** We compare their bytes. So `grès` with its accent as one character, and as two, are different materials, which `count` lists apart. The other choice is to normalize names.
 
 ## Rules that must always hold
 1. Two assemblies are stored as one only if all their parts, quantities and relative positions agree.
@@ -17,9 +20,10 @@
 6. A model with a mistake, or a damaged index, is refused, and a fold that fails leaves my files as they were.
 
 ## Other rules
-- A name is UTF-8, is case-sensitive, and has no space, control character, `#`, `/`, `:` or brace. A material can't be called `at`.
+- A name is UTF-8, is case-sensitive, and has no space of any kind, control character, `#`, `/`, `:` or brace. Nor has it an invisible character, apart from the joiners and variation selectors that some scripts need. A material can't be called `at`.
+- A line ends with LF or CR LF, and not with CR alone. A byte-order mark is allowed only at the very start of a model.
 - A quantity is at least 1. Lines for the same part at the same position add up, so 2 screws and 2 more are the same as 4.
-- Each coordinate, and the number of all parts and assemblies, has to fit in a signed 64-bit number.
+- Each coordinate has to fit in a signed 64-bit number, and a model can have at most 2^63 - 2 parts and assemblies in all.
 - A model or an assembly may be empty.
 - Things at the same position go in order of how many levels they have inside, and then of kind, material and contents.
 - Assemblies of different kinds are never shared, nor are those whose contents are all shifted from the origin.
@@ -27,5 +31,5 @@
 - An apartment with its sibling's parts in other sub-assemblies is reported as differing "only in its grouping".
 - If siblings tie for most common, the one that's more common in the whole model wins, and then the first.
 - `outliers` compares only assemblies. It exits with 0 whether or not it finds any, and with 1 if the model has no assembly of that kind.
-- `fold` replaces an index or an empty file, and refuses to replace any other file.
+- `fold` replaces an index or an empty file, and refuses any other file, any device or pipe, and its own standard output. It looks at the output before it reads the model, and again just before it saves.
 - An index that an earlier version of the program saved still gives the same answers.
