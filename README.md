@@ -42,6 +42,8 @@ A fold parses only the lines that it hasn't met before. A query checks the whole
 
 A model with nothing repeated gains little. Five million such parts take 1 to 2.5 s and up to 600 MB to fold. A query unpacks each assembly on its path whole, which takes 0.2 s if those parts are all in one.
 
+Two unusual models cost far more than their size. Each assembly has a total for every kind and material in it, so 20,000 materials that are nested 20,000 deep make a 157 MB index. And `outliers` goes through the usual apartment's lines once for each other design with about as many parts, so one of 20,000 lines among 20,000 one-line siblings takes 7 s.
+
 ## The model
 
     door at 1000 0 0 {              # an assembly: KIND at X Y Z {
@@ -69,18 +71,18 @@ The exit code is 1 if the model doesn't have what you asked for, and 2 for a bad
 
 These are proved of the code that the program runs, and the rules are those of NOTES.md. src/spec/ says what the words mean, with no cache and no packing: reading.stet for a model's text, unfolded.stet for counts, paths.stet for paths, numbers and positions, and pieces.stet for differences.
 
-The proofs take it that memory doesn't run out, and that a file doesn't change while it's being read. Any read may fail, and is then reported as that. "A fold's index" is a file that this version's `fold` saved, and that nothing has changed since.
+The proofs take it that memory doesn't run out, and that a file doesn't change while it's being read. Any read may fail, and is then reported as that. They stop short of printing: how an answer is written out, such as the order of x, y and z, and that it's printed at all, are only tested. "A fold's index" is a file that this version's `fold` saved, and that nothing has changed since.
 
 1. **Sharing.** If a fold succeeds, its index holds just the model that you'd get by reading the text one line at a time. Two assemblies are stored as one exactly if they have the same kind, and the same things in the same quantities at the same positions. That covers the quick reading of lines, the known lines, runs and assemblies, emptying the cache, sorting, merging, patches, renumbering and packing. What one line or label means is only tested, since the claims use the program's plain parser for that.
 2. **Order of listing.** Neither the order of an assembly's lines nor how a quantity is split changes what's shared. An assembly's contents are numbered by position, and parts at one position by kind and material. Where an assembly has the same position as something else, their order is only tested.
-3. **Counts.** On a fold's index, what `count` finds under a path is what you'd count in the unfolded model, by material or by kind. That covers totals that are saved as differences from a base, and the numbers of parts and assemblies that `fold` reports. Printing the counts, and the number of distinct assemblies, are only tested.
-4. **Numbers.** On a fold's index, with or without `--kind`, a number is out of range exactly if it's below 1 or above the count. For any other, `locate` prints the path that has that number in the unfolded model, and the position that's the sum of the offsets along it, and `number` turns that path into the same number. None of the three queries calls such an index damaged. A printed path reads back, if its kinds are valid names. That a model's kinds are valid is only tested.
-5. **Outliers.** On a fold's index, when a set of siblings has been compared, the usual one is among the most common. Each of the others has a finding exactly if it differs from that one by no more than the limit, and the finding has just the parts that are missing and extra. The proof stops at that comparison. Gathering each assembly's siblings, breaking a tie, the paths and "2 of 3 siblings" that are printed, and that `outliers` finishes without crashing, are only tested.
+3. **Counts.** On a fold's index, what `count` finds under a path is what you'd count in the unfolded model, by material or by kind. That covers totals that are saved as differences from a base, and the numbers of parts and assemblies that `fold` reports. The number of distinct assemblies is only tested.
+4. **Numbers.** On a fold's index, with or without `--kind`, a number is out of range exactly if it's below 1 or above the count. For any other, `locate` finds the path that has that number in the unfolded model, and the position that's the sum of the offsets along it, and `number` turns that path into the same number. None of the three queries calls such an index damaged. A printed path reads back, if its kinds are valid names. That a model's kinds are valid is only tested.
+5. **Outliers.** On a fold's index, when a set of siblings has been compared, the usual one is among the most common. Each of the others has a finding exactly if it differs from that one by no more than the limit, and the finding has just the parts that are missing and extra. The proof stops at that comparison. Gathering each assembly's siblings, breaking a tie, the paths and "2 of 3 siblings" in the report, and that `outliers` finishes without crashing or calling the index damaged, are only tested.
 6. **Refusals.**
    - No file, of either format and however it's damaged or forged, can crash `count`, `locate` or `number`, or give an assembly that contains itself. A file of the current format opens only if its checksum is right.
    - No bytes can crash the parsing of a line, plain or quick, or the splitting of text into lines and the search for them among the known ones.
    - A model with a line that the plain parser refuses, or with unmatched braces, is never folded.
-   - The only change that `fold` makes to any file is one save of the finished index, after the output has passed the check on what may be replaced. That check itself is only tested.
+   - The only change that `fold` makes to any file is one save of the finished index, and the output has to pass a check between reading the model and saving. That check lets through only a regular file or a free name. Telling an index from other files, and from standard output, is only tested. A file that another program writes during the save itself can still be replaced.
 
 It isn't proved that a fold accepts every valid model, or that the rest of a fold never crashes.
 
@@ -106,4 +108,4 @@ On random models, the tests compare what's shared, and every count, number, path
 
 test/large.sh runs the built program on towers, on very deep and very wide models, and on one that overflows the fold's cache.
 
-An index's checksum catches accidents, and not forgery. One that's made by hand can hold wrong totals, or describe a model so vast that `outliers` never finishes. Nonsense in it is only noticed by a query that reads that assembly.
+An index's checksum catches accidents, and not forgery. One that's made by hand can hold wrong totals, or describe a model so vast that `outliers` never finishes. It can also make a query take about 6 GB of memory for each megabyte of its size. Nonsense in it is only noticed by a query that reads that assembly.
