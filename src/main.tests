@@ -72,6 +72,29 @@ test "a fold that's refused leaves the files as they were" with scenarios {
   })
 }
 
+test "an export that's empty, or only a header, doesn't replace an index" with scenarios {
+  with_house(() => {
+    door = "door at 0 0 0 \{\n  leaf oak 1 at 0 0 0\n  hinge steel 3 at 0 0 200\n}\n"
+    write_file("door.txt", door)
+    write_file("header.txt", "\u{feff}# Tower A, revision 12\r\n\r\n \t\n# floor at 0 0 0 \{")
+    expect run_command("fold door.txt door.idx")
+      == prints("4 parts in 1 assembly (1 distinct), saved in 84 bytes")
+    for source in ["-", "header.txt"] {
+      expect run_command("fold {source} door.idx") == refuses(2, "the model is empty")
+    }
+
+    expect run_command("count door.idx") == prints("oak 1\nsteel 3")
+  })
+}
+
+test "an empty model doesn't create an index" with scenarios {
+  with_house(() => {
+    write_file("blank.txt", "\n")
+    expect run_command("fold blank.txt new.idx") == refuses(2, "the model is empty")
+    expect run_command("count new.idx") == refuses(2, "\"new.idx\": no such file or folder")
+  })
+}
+
 test "a model that starts as an index does is left alone" with scenarios {
   with_house(() => {
     text = "PARTSIX steel 1 at 0 0 0\n"
