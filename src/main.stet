@@ -153,6 +153,15 @@ fn run_fold(source: Path?, output: Path) {
     after fold_model returned _ { last may_replace(output: path) returned true }
   }
 
+  // Whatever is saved has a part or an assembly in it.
+  claim before io.save(_, bytes, _) {
+    every saved: Saved {
+      if saved.file == bytes and saved.book.is_in(bytes) and io.holds(saved.name, bytes) {
+        saved.book.model.inside(saved.book.model.root(), :everything) > 0
+      }
+    }
+  }
+
   check_output(output)  // This one only saves the wait.
   var input = io.reader_or_stdin(source)
   Encoded { file, .. } = fold_model(edit input)

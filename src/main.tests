@@ -4,6 +4,7 @@ import server/scenarios {
   start_command, write_file,
 }
 import system { FakeDisk }
+import ./batch
 
 const house: [u8] = embed "../samples/house.txt"
 
@@ -92,6 +93,52 @@ test "an empty model doesn't create an index" with scenarios {
     write_file("blank.txt", "\n")
     expect run_command("fold blank.txt new.idx") == refuses(2, "the model is empty")
     expect run_command("count new.idx") == refuses(2, "\"new.idx\": no such file or folder")
+  })
+}
+
+// Lines that add nothing to a model.
+table Filler         | text: Str {
+  nothing            | ""
+  blanks             | " \t"
+  comment            | "# Tower A"
+  commented_part     | "  #slab concrete 1 at 0 0 0"
+  commented_assembly | "# floor at 0 0 0 \{ }"
+}
+
+// The least that a model can have.
+table OnlyItem | text: Str                  | counted: Str {
+  slab         | "slab concrete 1 at 0 0 0" | "slab 1"
+  floor        | "floor at 0 0 0 \{\n}"     | "floor 1"
+}
+
+data SparseModel {
+  has_mark: Bool,
+  fillers: List<Filler>,
+  is_long: Bool,  // A long one is read in batches.
+  item: OnlyItem?,
+  has_cr_lf: Bool,
+}
+
+fn SparseModel.listing(self) -> Text {
+  var lines = @fillers.map(filler => "{filler.text}")
+  if @item is some(item) { lines.insert(lines.size / 2, item.text) }
+  if @is_long { lines.push("#" + " ".repeat(batch.lookahead)) }
+  text = (if @has_mark { byte_order_mark } else { "" }) + lines.join("\n")
+  if @has_cr_lf { text.replace("\n", "\r\n") } else { text }
+}
+
+test "a model replaces the index exactly if it has an item" (sparse: SparseModel) with scenarios {
+  with_house(() => {
+    saved = read_file_bytes("house.idx")
+    write_file("sparse.txt", sparse.listing())
+    folded = run_command("fold {each("-", "sparse.txt")} house.idx", input: sparse.listing())
+    if sparse.item is some(item) {
+      expect folded.exit_code == 0
+      expect run_command("count house.idx --by kind") == prints(item.counted)
+    } else {
+      expect folded == refuses(2, "the model is empty")
+      expect read_file_bytes("house.idx") == saved
+    }
   })
 }
 
