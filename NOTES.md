@@ -7,7 +7,6 @@
 - **Who are an apartment's siblings?** We take them to be the apartments directly in the same assembly, such as one floor, and not all those in the tower.
 - **How many is "a few parts"?** Five, unless the user gives another number.
 - **Must a query refuse an index that's damaged where it doesn't look?** We assume so (rule 6), and every query checks the whole file. That's about a third of a query's time on a 2 MB index, and more on a larger one.
-- **Should a model have a last line that marks its end?** It has none. So if an export is empty, or stops between two floors, `fold` takes it for the whole model and replaces the index, and only its summary shows that. The other choice is to require an end line, or at least to refuse an empty model.
 - **Has a fold failed if only its summary can't be printed?** It then exits with 101, or 141 for a closed pipe, though it has saved the new index. That's an exception to rule 6. The other choice is to exit with 0 and lose the summary.
 - **Are names that look alike the same name?** We compare their bytes. So `grès` with its accent as one character, and as two, are different materials, which `count` lists apart. The other choice is to normalize names.
 
@@ -18,13 +17,15 @@
 4. Going from a part's number to its path and back gives the same number, and the position is where that part really is.
 5. An apartment is reported exactly when it differs from its most common sibling by only a few parts, and those are the parts that I'm shown.
 6. A model with a mistake, or a damaged index, is refused, and a fold that fails leaves my files as they were.
+7. An empty export never costs me my index.
 
 ## Other rules
 - A name is UTF-8, is case-sensitive, and has no space of any kind, control character, `#`, `/`, `:` or brace. Nor has it an invisible character, apart from the joiners and variation selectors that some scripts need. A material can't be called `at`.
 - A line ends with LF or CR LF, and not with CR alone. A byte-order mark is allowed only at the very start of a model.
 - A quantity is at least 1. Lines for the same part at the same position add up, so 2 screws and 2 more are the same as 4.
 - Each coordinate has to fit in a signed 64-bit number, and a model can have at most 2^63 - 2 parts and assemblies in all.
-- A model or an assembly may be empty.
+- An assembly may be empty, but a model with no part and no assembly is refused, as "the model is empty". A mistake in a line, or an output that may not be replaced, is reported ahead of that. No save is tried, so what only a save would find, such as a missing folder, isn't.
+- A model needs no end line.
 - Things at the same position go in order of how many levels they have inside, and then of kind, material and contents.
 - Assemblies of different kinds are never shared, nor are those whose contents are all shifted from the origin.
 - The size of a difference is the fewest parts to add, remove or change, so a part that's moved or swapped counts once.

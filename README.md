@@ -53,6 +53,10 @@ Two unusual models cost far more than their size. Each assembly has a total for 
 
 Assemblies nest to any depth, and their contents can be in any order. A position is in whole millimetres from the origin of the enclosing assembly, with z upward. A quantity is a number of pieces.
 
+A model has to have at least one part or assembly, so an export that's empty, or has only comments, is refused and leaves your index alone. But a model has no end line, so an export that's cut short where no assembly is open can pass for a smaller building. To be safe, export to a file, and fold only if the export succeeded:
+
+    your-export > tower.txt && parts fold tower.txt tower.idx
+
 ## Commands
 
 | Command | What it does |
@@ -82,6 +86,7 @@ The proofs take it that memory doesn't run out, and that a file doesn't change w
    - No file, of either format and however it's damaged or forged, can crash `count`, `locate` or `number`, or give an assembly that contains itself. A file of the current format opens only if its checksum is right.
    - No bytes can crash the parsing of a line, plain or quick, or the splitting of text into lines and the search for them among the known ones.
    - A model with a line that the plain parser refuses, or with unmatched braces, is never folded.
+   - `fold` never saves an index with no part and no assembly in it (rule 7). That blank lines and comments add neither is only tested.
    - The only change that `fold` makes to any file is one save of the finished index, and the output has to pass a check between reading the model and saving. That check lets through only a regular file or a free name. Telling an index from other files, and from standard output, is only tested. A file that another program writes during the save itself can still be replaced.
 
 It isn't proved that a fold accepts every valid model, or that the rest of a fold never crashes.

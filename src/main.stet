@@ -12,7 +12,7 @@ import ./model
 import ./numbering
 import ./outliers
 import ./route { Step }
-import ./spec/saved { Saved }
+import ./spec/saved { Saved, is_sound }
 
 // Folds a building's repeated assemblies into a small index, and answers questions from that.
 type Command =
@@ -165,12 +165,22 @@ fn run_fold(source: Path?, output: Path) {
   check_output(output)  // This one only saves the wait.
   var input = io.reader_or_stdin(source)
   Encoded { file, .. } = fold_model(edit input)
+  var index = index_file.decode(file)
+  summary = index.summary()
+  prove every saved: Saved {
+    if saved.file == file and saved.book.is_in(file) and io.holds(saved.name, file) {
+      summary.parts + summary.assemblies
+        == saved.book.model.inside(saved.book.model.root(), :everything)
+    }
+  } by {
+    is_sound(saved.book)
+  }
+
   check_output(output)
+  if summary.parts + summary.assemblies == 0 { fail unusable("the model is empty") }
   io.save(output, file)
 
   size = file.size.with_noun("byte")
-  var index = index_file.decode(file)
-  summary = index.summary()
   parts = summary.parts.with_noun("part")
   assemblies = summary.assemblies.with_noun("assembly", "assemblies")
   distinct = summary.distinct_assemblies.with_commas()

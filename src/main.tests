@@ -1,4 +1,5 @@
 // These tests run the real main on a simulated machine.
+import codec
 import server/scenarios {
   CommandResult, check_all_or_nothing, check_concurrent, read_file_bytes, run_command,
   start_command, write_file,
@@ -139,6 +140,36 @@ test "a model replaces the index exactly if it has an item" (sparse: SparseModel
       expect folded == refuses(2, "the model is empty")
       expect read_file_bytes("house.idx") == saved
     }
+  })
+}
+
+test "any other mistake is reported ahead of a model's being empty" with scenarios {
+  with_house(() => {
+    expect run_command("fold - cr.idx", input: "# Tower A\rslab concrete 1 at 0 0 0\r")
+      == refuses(2, "line 1: a line has to end with LF or CR LF, and not with CR alone")
+    expect run_command("fold - house.idx", input: "# Tower A\n}")
+      == refuses(2, "line 2: this `}` has no assembly to close")
+    expect run_command("fold - house.txt")
+      == refuses(2, "the output isn't an index or an empty file, so it's left alone")
+  })
+}
+
+test "a model of one empty floor isn't empty" with scenarios {
+  with_house(() => {
+    expect run_command("fold - floor.idx", input: "floor at 0 0 0 \{\n}\n")
+      == prints("0 parts in 1 assembly (1 distinct), saved in 50 bytes")
+  })
+}
+
+test "an index that an earlier version saved from an empty model still answers" with scenarios {
+  with_house(() => {
+    saved = "504152545349580202448000080c010000e39d010e0000000000000094b113e9"
+    write_file("empty.idx", codec.from_hex(saved) else panic("it's in hex"))
+    expect run_command("count empty.idx") == CommandResult {}
+    expect run_command("locate empty.idx 1") == refuses(1, "there's no part 1: the model has 0")
+    expect run_command("number empty.idx floor:1") == refuses(1, "the model has no floor:1")
+    expect run_command("outliers empty.idx")
+      == refuses(1, "the model has no assembly of the kind apartment")
   })
 }
 
