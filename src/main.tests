@@ -231,6 +231,18 @@ test "a fold replaces an index or an empty file" with scenarios {
   })
 }
 
+test "a fold whose summary has no reader has still succeeded" with scenarios {
+  with_house(() => {
+    folding = start_command("fold - house.idx")
+    folding.close_output()
+    folding.type_text("plank pine 40 at 0 0 0")
+    folding.close_input()
+    expect folding.wait_for_exit(1s) == 0
+    expect folding.stderr() == "parts: the index is saved, but its summary couldn't be printed\n"
+    expect run_command("count house.idx") == prints("pine 40")
+  })
+}
+
 test "whatever fails, the index is the old one or the new one" with scenarios {
   with_house(() => {
     write_file("shed.txt", "plank pine 40 at 0 0 0")
