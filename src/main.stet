@@ -162,6 +162,11 @@ fn run_fold(source: Path?, output: Path) {
     }
   }
 
+  // A fold succeeds exactly if its save does. Output that's lost by any other way of printing would
+  // change the exit code, whatever this returned.
+  claim succeeds == (io.save returned _)
+  claim never uses Console except [io.write_stdout]
+
   check_output(output)  // This one only saves the wait.
   var input = io.reader_or_stdin(source)
   Encoded { file, .. } = fold_model(edit input)
