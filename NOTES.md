@@ -7,7 +7,6 @@
 - **Who are an apartment's siblings?** We take them to be the apartments directly in the same assembly, such as one floor, and not all those in the tower.
 - **How many is "a few parts"?** Five, unless the user gives another number.
 - **Must a query refuse an index that's damaged where it doesn't look?** We assume so (rule 6), and every query checks the whole file. That's about a third of a query's time on a 2 MB index, and more on a larger one.
-- **Has a fold failed if only its summary can't be printed?** It then exits with 101, or 141 for a closed pipe, though it has saved the new index. That's an exception to rule 6. The other choice is to exit with 0 and lose the summary.
 - **Are names that look alike the same name?** We compare their bytes. So `grès` with its accent as one character, and as two, are different materials, which `count` lists apart. The other choice is to normalize names.
 
 ## Rules that must always hold
@@ -18,6 +17,7 @@
 5. An apartment is reported exactly when it differs from its most common sibling by only a few parts, and those are the parts that I'm shown.
 6. A model with a mistake, or a damaged index, is refused, and a fold that fails leaves my files as they were.
 7. An empty export never costs me my index.
+8. If `fold` exits with 0, the new index is saved, and trouble with printing never makes a saved fold look like a failed one.
 
 ## Other rules
 - A name is UTF-8, is case-sensitive, and has no space of any kind, control character, `#`, `/`, `:` or brace. Nor has it an invisible character, apart from the joiners and variation selectors that some scripts need. A material can't be called `at`.
@@ -33,4 +33,5 @@
 - If siblings tie for most common, the one that's more common in the whole model wins, and then the first.
 - `outliers` compares only assemblies. It exits with 0 whether or not it finds any, and with 1 if the model has no assembly of that kind.
 - `fold` replaces an index or an empty file, and refuses any other file, any device or pipe, and its own standard output. It looks at the output before it reads the model, and again just before it saves.
+- If the index was saved to standard error, as in `fold MODEL /dev/stderr 2> INDEX`, there's no warning about a lost summary, since it would damage the index.
 - An index that an earlier version of the program saved still gives the same answers.

@@ -69,7 +69,9 @@ A model has to have at least one part or assembly, so an export that's empty, or
 
 Siblings are in order of z, then y, then x, so `floor:2/apartment:3` is the third apartment of the second floor from the bottom. Numbers start at 1 and follow that order, with an assembly before its contents.
 
-The exit code is 1 if the model doesn't have what you asked for, and 2 for a bad argument, model or index. NOTES.md has the finer rules, and src/index_file.stet describes the file. An index from before that format still opens, but slowly, so fold its model again.
+The exit code is 1 if the model doesn't have what you asked for, and 2 for a bad argument, model or index. Once `fold` has saved the index it exits with 0, and if it can't print its summary, it says so on standard error. For the other commands, an answer that can't be printed is a failure, with 101, or 141 for a closed pipe.
+
+NOTES.md has the finer rules, and src/index_file.stet describes the file. An index from before that format still opens, but slowly, so fold its model again.
 
 ## What's proved
 
@@ -86,8 +88,9 @@ The proofs take it that memory doesn't run out, and that a file doesn't change w
    - No file, of either format and however it's damaged or forged, can crash `count`, `locate` or `number`, or give an assembly that contains itself. A file of the current format opens only if its checksum is right.
    - No bytes can crash the parsing of a line, plain or quick, or the splitting of text into lines and the search for them among the known ones.
    - A model with a line that the plain parser refuses, or with unmatched braces, is never folded.
-   - `fold` never saves an index with no part and no assembly in it (rule 7). That blank lines and comments add neither is only tested.
    - The only change that `fold` makes to any file is one save of the finished index, and the output has to pass a check between reading the model and saving. That check lets through only a regular file or a free name. Telling an index from other files, and from standard output, is only tested. A file that another program writes during the save itself can still be replaced.
+7. **Empty exports.** `fold` never saves an index with no part and no assembly in it. That blank lines and comments add neither is only tested.
+8. **A fold's outcome.** `fold` succeeds exactly if its save does, and printing the summary can't fail or crash it. Turning that outcome into the exit code is only tested. If the disk fails at the save's last step, the fold fails though the new index is in place.
 
 It isn't proved that a fold accepts every valid model, or that the rest of a fold never crashes.
 
@@ -111,6 +114,6 @@ On random models, the tests compare what's shared, and every count, number, path
 - A crash during a fold leaves the old index or the new one, and a fold can run at the same time as a query or another fold.
 - The command line is read rightly, and each failure has the right exit code.
 
-test/large.sh runs the built program on towers, on very deep and very wide models, and on one that overflows the fold's cache.
+test/large.sh runs the built program on towers, on very deep and very wide models, and on one that overflows the fold's cache. test/lost_output.py runs it with standard output and standard error full, closed or without a reader.
 
 An index's checksum catches accidents, and not forgery. One that's made by hand can hold wrong totals, or describe a model so vast that `outliers` never finishes. It can also make a query take about 6 GB of memory for each megabyte of its size. Nonsense in it is only noticed by a query that reads that assembly.

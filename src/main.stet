@@ -6,7 +6,7 @@ import ./bad_index
 import ./canonical { Encoded }
 import ./difference { Parts }
 import ./fold { Folder }
-import ./index { Grouping, Index, counts_of }
+import ./index { Grouping, Index, Summary, counts_of }
 import ./index_file
 import ./model
 import ./numbering
@@ -184,12 +184,24 @@ fn run_fold(source: Path?, output: Path) {
   check_output(output)
   if summary.parts + summary.assemblies == 0 { fail unusable("the model is empty") }
   io.save(output, file)
+  print_summary(summary, file.size, output)
+}
 
-  size = file.size.with_noun("byte")
+// The index is saved by now, so nothing here may fail.
+fn print_summary(summary: Summary, file_size: Size, output: Path) {
+  claim never panics
+
   parts = summary.parts.with_noun("part")
   assemblies = summary.assemblies.with_noun("assembly", "assemblies")
   distinct = summary.distinct_assemblies.with_commas()
-  Console.print("{parts} in {assemblies} ({distinct} distinct), saved in {size}")
+  size = file_size.with_noun("byte")
+  io.write_stdout("{parts} in {assemblies} ({distinct} distinct), saved in {size}\n") catch _ {
+    // If the index went to standard error, a warning there would damage it.
+    may_be_index = io.is_same_file(output, "/dev/stderr") catch _ { true }
+    if not may_be_index {
+      io.print_error("parts: the index is saved, but its summary couldn't be printed")
+    }
+  }
 }
 
 fn parse_path(text: Str) -> List<Step> {

@@ -2,6 +2,7 @@
 """Runs the built program, $PROGRAM, with streams that can't be written. It runs in an empty folder."""
 import itertools
 import os
+import signal
 import subprocess
 from pathlib import Path
 
@@ -20,6 +21,8 @@ def set_up(stream, state):
         os.dup2(os.pipe()[1], stream)  # The reading end isn't inherited.
     elif state == "read-only":
         os.dup2(os.open("/dev/null", os.O_RDONLY), stream)
+    elif state == "a file":
+        os.dup2(os.open("errors", os.O_WRONLY | os.O_CREAT | os.O_TRUNC), stream)
 
 
 def run(*words, stdout="working", stderr="working"):
@@ -45,8 +48,16 @@ for stdout, stderr in itertools.product(["working", *broken], repeat=2):
         assert found == (0, "", warning if stderr == "working" else ""), (stdout, stderr, found)
     assert Path("new.idx").read_bytes() == index, (stdout, stderr)
 
-# A query whose answer is lost has failed.
+# The warning never lands in the index.
+for output in ["/dev/stderr", "/dev/fd/2", "errors"]:
+    assert run("fold", house, output, stdout="full", stderr="a file") == (0, "", ""), output
+    assert Path("errors").read_bytes() == index, output
+
+assert run("fold", house, "new.idx", stdout="full", stderr="a file") == (0, "", "")
+assert Path("errors").read_text() == warning
+
+# A query whose answer is lost has failed. A shell shows SIGPIPE as 141.
 for verb, *operands in [["count"], ["locate", "1"], ["number", "floor:1/slab:1"], ["outliers"]]:
     for stdout in broken:
         code, _, _ = run(verb, "house.idx", *operands, stdout=stdout)
-        assert code == (141 if stdout == "reader gone" else 101), (verb, stdout, code)
+        assert code == (-signal.SIGPIPE if stdout == "reader gone" else 101), (verb, stdout, code)
