@@ -1,13 +1,7 @@
 # Notes
 
 ## Open questions
-- **What does the firm's model look like?** The spec names no format, so the program reads a text format of its own, with positions in whole millimetres from the enclosing assembly. It has no rotations, so a turned or mirrored apartment is a different assembly.
-- **Do assemblies have names, such as "12B"?** A name of its own would make every apartment different, so we assume not. A path says "the second apartment of the twelfth floor".
-- **Is a quantity a number of pieces?** We assume so, and not a weight or an area. Four screws are four parts, with four numbers.
-- **Who are an apartment's siblings?** We take them to be the apartments directly in the same assembly, such as one floor, and not all those in the tower.
-- **How many is "a few parts"?** Five, unless the user gives another number.
-- **Must a query refuse an index that's damaged where it doesn't look?** We assume so (rule 6), and every query checks the whole file. That's about a third of a query's time on a 2 MB index, and more on a larger one.
-- **Are names that look alike the same name?** We compare their bytes. So `grès` with its accent as one character, and as two, are different materials, which `count` lists apart. The other choice is to normalize names.
+- **Has a fold failed if the disk fails at the save's last step?** That step syncs the folder, after the new index has taken the old one's name. A power cut could still bring the old one back, so we don't call it saved (rule 8), and `fold` exits with 2. That's an exception to rule 6, since the new index is in place. The other choice is to exit with 0 and warn.
 
 ## Rules that must always hold
 1. Two assemblies are stored as one only if all their parts, quantities and relative positions agree.
@@ -20,6 +14,13 @@
 8. If `fold` exits with 0, the new index is saved, and trouble with printing never makes a saved fold look like a failed one.
 
 ## Other rules
+- A model is in the text format that README.md gives. It has no rotations, so a turned or mirrored apartment is a different assembly.
+- Assemblies have no names, such as "12B". A path says "the second apartment of the twelfth floor".
+- A quantity is a number of pieces, and not a weight or an area. Four screws are four parts, with four numbers.
+- An apartment's siblings are the apartments directly in the same assembly, such as one floor, and not all those in the tower.
+- "A few parts" is five, unless the user gives another number.
+- Every query checks the whole index, and refuses one that's damaged even where it doesn't look.
+- Names are compared by their bytes, and aren't normalized.
 - A name is UTF-8, is case-sensitive, and has no space of any kind, control character, `#`, `/`, `:` or brace. Nor has it an invisible character, apart from the joiners and variation selectors that some scripts need. A material can't be called `at`.
 - A line ends with LF or CR LF, and not with CR alone. A byte-order mark is allowed only at the very start of a model.
 - A quantity is at least 1. Lines for the same part at the same position add up, so 2 screws and 2 more are the same as 4.

@@ -51,7 +51,7 @@ Two unusual models cost far more than their size. Each assembly has a total for 
       screw steel 6 at 0 10 200
     }
 
-Assemblies nest to any depth, and their contents can be in any order. A position is in whole millimetres from the origin of the enclosing assembly, with z upward. A quantity is a number of pieces.
+Assemblies nest to any depth, and their contents can be in any order. A position is in whole millimetres from the origin of the enclosing assembly, with z upward. A quantity is a number of pieces. Names are compared by their bytes, so `grès` with its accent as one character, and as two, are different materials.
 
 A model has to have at least one part or assembly, so an export that's empty, or has only comments, is refused and leaves your index alone. But a model has no end line, so an export that's cut short where no assembly is open can pass for a smaller building. To be safe, export to a file, and fold only if the export succeeded:
 
