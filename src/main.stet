@@ -12,7 +12,7 @@ import ./model
 import ./numbering
 import ./outliers
 import ./route { Step }
-import ./spec/saved { Saved, is_sound }
+import ./spec/saved { Saved }
 
 // Folds a building's repeated assemblies into a small index, and answers questions from that.
 type Command =
@@ -177,8 +177,6 @@ fn run_fold(source: Path?, output: Path) {
       summary.parts + summary.assemblies
         == saved.book.model.inside(saved.book.model.root(), :everything)
     }
-  } by {
-    is_sound(saved.book)
   }
 
   check_output(output)
