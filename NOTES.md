@@ -1,17 +1,20 @@
 # Notes
 
 ## Open questions
-- **Has a fold failed if the disk fails at the save's last step?** That step syncs the folder, after the new index has taken the old one's name. A power cut could still bring the old one back, so we don't call it saved (rule 8), and `fold` exits with 2. That's an exception to rule 6, since the new index is in place. The other choice is to exit with 0 and warn.
+None.
 
 ## Rules that must always hold
 1. Two assemblies are stored as one only if all their parts, quantities and relative positions agree.
 2. The order in which I list things changes nothing: not what's shared, and not any number or path.
 3. Every count is the one that I'd get by going through the unfolded model.
 4. Going from a part's number to its path and back gives the same number, and the position is where that part really is.
-5. An apartment is reported exactly when it differs from its most common sibling by only a few parts, and those are the parts that I'm shown.
-6. A model with a mistake, or a damaged index, is refused, and a fold that fails leaves my files as they were.
+5. `outliers` reports an apartment exactly when it differs from its most common sibling by only a few parts, and those are the parts that I'm shown.
+6. A model with a mistake, or a damaged index, is refused, and a fold that fails leaves my files as they were. The one exception is a disk that fails at the save's last step, the sync of the folder: the new index is in place, but a power cut could bring the old one back, so the fold fails, with 2.
 7. An empty export never costs me my index.
 8. If `fold` exits with 0, the new index is saved, and trouble with printing never makes a saved fold look like a failed one.
+9. `plans` counts every apartment that I asked about exactly once, as a copy of a plan or of a variant.
+10. No two plans are within the limit of each other, and each variant is within the limit of its plan.
+11. A plan's parts, less the `-` lines and with the `+` lines, are exactly its variant's, and each assembly that a line names really holds that part.
 
 ## Other rules
 - A model is in the text format that README.md gives. It has no rotations, so a turned or mirrored apartment is a different assembly.
@@ -33,6 +36,9 @@
 - An apartment with its sibling's parts in other sub-assemblies is reported as differing "only in its grouping".
 - If siblings tie for most common, the one that's more common in the whole model wins, and then the first.
 - `outliers` compares only assemblies. It exits with 0 whether or not it finds any, and with 1 if the model has no assembly of that kind.
+- `plans` takes only assemblies, so a door that's a part isn't counted, and a path to a part has nothing of any kind. If the path and the kind are both lacking, the message names the path, as far as its first step that isn't there.
+- `plans` takes the designs with the most copies first, counting only copies at or under the path. A tie goes to the one whose first copy comes first in the order of numbering.
+- A design is a variant of the nearest earlier plan that's within the limit, or of the earliest of those that tie, and is otherwise the next plan. Being near a variant, or a later plan, counts for nothing.
 - `fold` replaces an index or an empty file, and refuses any other file, any device or pipe, and its own standard output. It looks at the output before it reads the model, and again just before it saves.
 - If the index was saved to standard error, as in `fold MODEL /dev/stderr 2> INDEX`, there's no warning about a lost summary, since it would damage the index.
 - An index that an earlier version of the program saved still gives the same answers.
