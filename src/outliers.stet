@@ -1,13 +1,12 @@
 // Finds assemblies that differ from their most common sibling by only a few parts. Siblings are of
 // one kind, and are directly in one assembly. They're compared once for each distinct parent, and
 // then the findings are listed at each place where that parent is.
-import ./bad_index { add_counts, multiply_counts }
+import ./census { Census, Child, take_census }
 import ./difference { Comparer, Difference, is_answer }
 import ./index { Index, is_steady }
 import ./model { Quantity }
-import ./names { KindId }
 import ./route { Step }
-import ./shapes { Placement, ShapeId }
+import ./shapes { ShapeId }
 import ./spec/saved { Saved }
 import ./spec/unfolded { Model }
 
@@ -17,9 +16,6 @@ pub data Finding {
   sibling_count: Int,  // This includes the outlier.
   difference: Difference,
 }
-
-// Some copies of an assembly that's of the kind being compared, or has one somewhere in it.
-data Child { shape: ShapeId, copies: Quantity, first_ordinal: Quantity }
 
 // A child that's an outlier, or has one somewhere in it.
 data Lead { shape: ShapeId, copies: Quantity, first_step: Step, finding: Finding? }
@@ -51,7 +47,7 @@ pub fn Outliers.each(self, report: fn([Step], Finding)) {
 
 pub fn find(edit index: Index, kind_name: Str, limit: Int) -> Outliers {
   kind = index.names.kind_id(kind_name)
-  Census { parents, occurrences } = take_census(edit index, kind)
+  Census { parents, occurrences } = take_census(edit index, index.root(), kind)
   var comparer = Comparer(index, limit), leads = Map<ShapeId, List<Lead>>()
   for (parent, children) in reverse parents {
     siblings = children.filter(child => index.kind_id(child.shape) == kind)
@@ -71,40 +67,6 @@ pub fn find(edit index: Index, kind_name: Str, limit: Int) -> Outliers {
   }
 
   Outliers { root: index.root(), leads }
-}
-
-data Census {
-  parents: List<(ShapeId, List<Child>)>,  // Each comes before those that it holds.
-  occurrences: List<Int>,                 // How often each child is in the whole model.
-}
-
-// Goes down from the root, and opens only the assemblies whose totals have something of the kind.
-fn take_census(edit index: Index, kind: KindId) -> Census {
-  var parents = List<(ShapeId, List<Child>)>(), occurrences = List.filled(index.root() + 1, 0)
-  var weights = List<Int?>.filled(index.root() + 1, none)
-  var earlier = List.filled(index.names.kinds.size, 0)
-  occurrences[index.root()] = 1
-  weights[index.root()] = index.weight(index.root(), :kind(kind))
-  for parent in reverse 0..=index.root() {
-    if (weights[parent] else 0) <= Int(index.kind_id(parent) == kind) { continue }
-    placements = index.placements(parent)
-    var children = List<Child>()
-    for Placement { shape, copies, .. } in placements {
-      first_ordinal = earlier[index.kind_id(shape)] + 1
-      earlier[index.kind_id(shape)] += copies
-      if index.is_part(shape) { continue }
-      if weights[shape] is none { weights[shape] = index.weight(shape, :kind(kind)) }
-      if weights[shape] == 0 { continue }
-      children.push(Child { shape, copies, first_ordinal })
-      added = multiply_counts(occurrences[parent], copies)
-      occurrences[shape] = add_counts(occurrences[shape], added)
-    }
-
-    for placement in placements { earlier[index.kind_id(placement.shape)] = 0 }
-    parents.push((parent, children))
-  }
-
-  Census { parents, occurrences }
 }
 
 // The siblings that share a shape.
