@@ -219,3 +219,23 @@ pub fn Node.outliers(self, kind: Str, limit: Int) -> List<Outlier> {
 
   outliers
 }
+
+// Lists each design's copies at or under the path, with the designs in the order of their turns.
+pub fn Node.designs(self, path: Str, kind: Str) -> List<List<Entry>> {
+  var designs = Map<Text, List<Entry>>()
+  for entry in @entries() {
+    is_asked_about = path == "" or "{entry.path}/".starts_with("{path}/")
+    if is_asked_about and entry.node.kind == kind and entry.node.material is none {
+      designs.get_or_insert(entry.node.fingerprint(), []).push(entry)
+    }
+  }
+
+  designs.values().sorted_by(copies => -copies.size)  // A sort leaves ties in their order.
+}
+
+// Half of these are the whole model, which is "". The rest lead to an assembly or to a part.
+pub fn Node.random_path(self, edit rng: random.Rng) -> Text {
+  if rng.below(2) == 0 { return "" }
+  steps = pick(edit rng, @entries()).path.split('/').list()
+  steps[..1 + rng.below(steps.size)].join("/")
+}

@@ -1,0 +1,86 @@
+// The designs of one kind at or under a path, and where their copies are. A design's copies are the
+// assemblies that are stored as one.
+import ./census { Census, take_census }
+import ./index { Index }
+import ./model { Quantity }
+import ./route { Step }
+import ./shapes { ShapeId }
+
+pub data Design { shape: ShapeId, copies: Int }
+
+pub type Designs {
+  pub readonly in_turn: List<Design>,  // By most copies, and then by the first copy's number.
+  top: ShapeId,
+  top_path: List<Step>,
+  census: Census,
+}
+
+pub fn Designs.find(edit index: Index, path: [Step], kind_name: Str) -> Designs {
+  top = route.resolve(edit index, path).shape
+  kind = index.names.kind_id(kind_name)
+  census = take_census(edit index, top, kind)
+  var in_turn = List<Design>()
+  for shape, copies in census.occurrences {
+    if copies > 0 and index.kind_id(shape) == kind and not index.is_part(shape) {
+      in_turn.push(Design { shape, copies })
+    }
+  }
+
+  firsts = walk(census, top, path, [])
+  in_turn.sort_by(design => (-design.copies, firsts.by_shape[design.shape][0]))
+  Designs { in_turn, top, top_path: path, census }
+}
+
+// Finds the first copy of each design, and all the copies of those that are named.
+pub fn Designs.locate(self, in_full: [ShapeId]) -> Copies {
+  walk(@census, @top, @top_path, in_full)
+}
+
+// One copy of an assembly. It refers to the visit that it's in, since a path can be very long.
+data Visit { shape: ShapeId, ordinal: Quantity = 1, parent: Size? = none }
+
+pub type Copies {
+  top_path: List<Step>,
+  visits: List<Visit> = [],  // In the order of numbering.
+  by_shape: Map<ShapeId, List<Size>> = Map(),
+}
+
+// A shape's first copy is in the first copy of some other. So the walk goes into a later copy only
+// if that is, or holds, one of the shapes that are wanted in full.
+fn walk(census: Census, top: ShapeId, top_path: [Step], in_full: [ShapeId]) -> Copies {
+  var repeated = Set.of(in_full), parent_at = Map<ShapeId, Size>()
+  for at, (parent, children) in reverse census.parents {
+    parent_at[parent] = at
+    if children.any(child => repeated.has(child.shape)) { repeated.add(parent) }
+  }
+
+  var copies = Copies { top_path }, pending: List<Visit> = [Visit { shape: top }]
+  while pending.pop() is some(visit) {
+    if copies.by_shape.has(visit.shape) and not repeated.has(visit.shape) { continue }
+    parent = copies.visits.size
+    copies.visits.push(visit)
+    copies.by_shape.get_or_insert(visit.shape, []).push(parent)
+
+    at = parent_at.get(visit.shape) else continue
+    for child in reverse census.parents[at].1 {
+      count = if repeated.has(child.shape) { child.copies } else { 1 }
+      for nth in reverse 0..count {
+        pending.push(Visit { shape: child.shape, ordinal: child.first_ordinal + nth, parent })
+      }
+    }
+  }
+
+  copies
+}
+
+// The path of one of a design's copies, from the top of the model. The first is number 0.
+pub fn Copies.path(self, index: Index, shape: ShapeId, nth: Int) -> List<Step> {
+  var upward = List<Step>(), visit = @visits[@by_shape[shape][nth]]
+  while visit.parent is some(parent) {
+    upward.push(Step { kind: index.kind(visit.shape), ordinal: visit.ordinal })
+    visit = @visits[parent]
+  }
+
+  upward.reverse()
+  @top_path + upward
+}
