@@ -1,11 +1,6 @@
 import random
-import ./helpers { index_of, pieces }
+import ./helpers { index_of, pieces, shape_at }
 import ./plain
-import ./route
-
-fn shape_at(edit index: Index, path: Str) -> ShapeId {
-  route.resolve(edit index, route.parse(path) else panic("the test's path is well formed")).shape
-}
 
 fn compare(edit index: Index, usual: Str, other: Str, limit: Int) -> Difference? {
   var comparer = Comparer(index, limit)

@@ -5,7 +5,8 @@ import ./index { Index }
 import ./index_file
 import ./plain_fold
 import ./plain_totals
-import ./shapes { Folded }
+import ./route
+import ./shapes { Folded, ShapeId }
 import ./unpacked { Unpacked }
 
 pub fn file_of(text: Str) -> List<u8> {
@@ -27,6 +28,10 @@ pub fn unpacked_of(text: Str) -> Unpacked {
 }
 
 pub fn index_of(text: Str) -> Index { index_file.decode(file_of(text)) }
+
+pub fn shape_at(edit index: Index, path: Str) -> ShapeId {
+  route.resolve(edit index, route.parse(path) else panic("the test's path is well formed")).shape
+}
 
 // Describes each piece as the reference does, in sorted order.
 pub fn pieces(index: Index, list: [Parts]) -> List<Text> {

@@ -239,3 +239,27 @@ pub fn Node.random_path(self, edit rng: random.Rng) -> Text {
   steps = pick(edit rng, @entries()).path.split('/').list()
   steps[..1 + rng.below(steps.size)].join("/")
 }
+
+// Some pieces that are alike, and the path of the assembly that holds the first such piece.
+pub data Line { piece: Node, count: Int, holder: Text }
+
+// Lists the pieces that this assembly has more of than the other, by position and then by label.
+pub fn Node.lines_not_in(self, other: Node) -> List<Line> {
+  ours = Node { ..self, x: 0, y: 0, z: 0 }.entries()
+  theirs = Node { ..other, x: 0, y: 0, z: 0 }.entries()
+  var lines = List<Line>()
+  for Entry { node, parent, .. } in ours {
+    if node.material is none or lines.any(line => line.piece == node) { continue }
+    count = ours.count(entry => entry.node == node) - theirs.count(entry => entry.node == node)
+    if count > 0 { lines.push(Line { piece: node, count, holder: parent }) }
+  }
+
+  lines.sort_with((a, b) => compare_places(a.piece, b.piece) < 0)
+  lines
+}
+
+pub fn Line.text(self) -> Text {
+  Node { kind, material, x, y, z, .. } = @piece
+  ending = if @holder == "" { "" } else { " in {@holder}" }
+  "{kind} {material else ""} {@count} at {x} {y} {z}{ending}"
+}
