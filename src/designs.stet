@@ -1,5 +1,6 @@
 // The designs of one kind at or under a path, and where their copies are. A design's copies are the
 // assemblies that are stored as one.
+import ./bad_index { add_counts }
 import ./census { Census, take_census }
 import ./index { Index }
 import ./model { Quantity }
@@ -10,6 +11,7 @@ pub data Design { shape: ShapeId, copies: Int }
 
 pub type Designs {
   pub readonly in_turn: List<Design>,  // By most copies, and then by the first copy's number.
+  pub readonly total: Int,             // How many copies they have in all.
   top: ShapeId,
   top_path: List<Step>,
   census: Census,
@@ -19,16 +21,17 @@ pub fn Designs.find(edit index: Index, path: [Step], kind_name: Str) -> Designs 
   top = route.resolve(edit index, path).shape
   kind = index.names.kind_id(kind_name)
   census = take_census(edit index, top, kind)
-  var in_turn = List<Design>()
+  var in_turn = List<Design>(), total = 0
   for shape, copies in census.occurrences {
     if copies > 0 and index.kind_id(shape) == kind and not index.is_part(shape) {
       in_turn.push(Design { shape, copies })
+      total = add_counts(total, copies)
     }
   }
 
   firsts = walk(census, top, path, [])
   in_turn.sort_by(design => (-design.copies, firsts.by_shape[design.shape][0]))
-  Designs { in_turn, top, top_path: path, census }
+  Designs { in_turn, total, top, top_path: path, census }
 }
 
 // Finds the first copy of each design, and all the copies of those that are named.

@@ -158,7 +158,8 @@ spec fn accounts_for(
   }
 }
 
-fn sweep_through(
+// Compares two shapes as a Comparer does, but without its shortcuts or its record of pairs.
+pub fn sweep_through(
   edit sweep: Sweep,
   edit index: Index,
   usual: ShapeId,

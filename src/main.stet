@@ -4,13 +4,16 @@ import io
 import system
 import ./bad_index
 import ./canonical { Encoded }
+import ./designs { Designs }
 import ./difference { Parts }
 import ./fold { Folder }
+import ./holders { Held }
 import ./index { Grouping, Index, Summary, counts_of }
 import ./index_file
 import ./model
 import ./numbering
 import ./outliers
+import ./plans
 import ./route { Step }
 import ./spec/saved { Saved }
 
@@ -20,7 +23,8 @@ type Command =
   | count(index: cli.File, path: Text?, Count)  // count what's under a path, or in the whole model
   | locate(index: cli.File, number: Int, Numbered)  // print the path and position for a number
   | number(index: cli.File, path: Text, Numbered)  // print the number for a path
-  | outliers(index: cli.File, Outliers)  // list assemblies that are a few parts off their siblings
+  | outliers(index: cli.File, Compared)  // list assemblies that are a few parts off their siblings
+  | plans(index: cli.File, path: Text?, Compared)  // sort assemblies into plans and their variants
 
 data Count {
   grouping: Grouping = :material,  // count parts by material, or parts and assemblies by kind
@@ -30,7 +34,7 @@ data Numbered {
   kind: Kind?,  // number only the parts or assemblies of this kind, instead of all the parts
 }
 
-data Outliers {
+data Compared {
   kind: Kind = "apartment",  // the kind of assembly to compare
   within: PartCount = 5,     // the most parts by which one may differ
 }
@@ -41,7 +45,7 @@ type Kind = Text where model.is_name(it), "isn't a name that a model can have"
 Command is cli.Cli
 Count is cli.Cli { grouping as "--by" }
 Numbered is cli.Cli { kind as "--kind KIND" }
-Outliers is cli.Cli { kind as "--kind KIND" }
+Compared is cli.Cli { kind as "--kind KIND" }
 
 // A question with no answer exits with 1, and a file or an argument that can't be used with 2.
 data Failure { exit_code: u8, message: Text }
@@ -292,21 +296,64 @@ fn run_number(file: Path, path_text: Str, kind: Str?) {
   Console.print("{number}")
 }
 
-fn run_outliers(file: Path, options: Outliers) {
+fn run_outliers(file: Path, options: Compared) {
   var index = index_file.decode(io.read(file))  // This may need records from all over the file.
   if not index.names.has_assembly(options.kind) {
     fail no_answer("the model has no assembly of the kind {options.kind}")
   }
 
   outliers.find(edit index, options.kind, options.within).each((path, finding) => {
-    size = finding.difference.size()
-    amount = if size == 0 { "only in its grouping" } else { "by {size.with_noun("part")}" }
+    amount = describe_amount(finding.difference.size())
     usual =
       "{route.text([finding.usual])} ({finding.usual_count} of {finding.sibling_count} siblings)"
     Console.print("{route.text(path)} differs {amount} from {usual}")
     for parts in finding.difference.missing { Console.print("  - {describe(index, parts)}") }
     for parts in finding.difference.extra { Console.print("  + {describe(index, parts)}") }
   })
+}
+
+fn run_plans(file: Path, path_text: Text?, options: Compared) {
+  path = if path_text is some(text) { parse_path(text) } else { [] }
+  var index = index_file.decode(io.read(file))  // This may need records from all over the file.
+  designs = Designs.find(edit index, path, options.kind)
+  if designs.in_turn.is_empty() {
+    place = if path.is_empty() { "" } else { " at or under {route.text(path)}" }
+    fail no_answer("the model has no assembly of the kind {options.kind}{place}")
+  }
+
+  sorted = plans.sort(edit index, designs.in_turn, options.within)
+  print_plans(index, designs, sorted)
+}
+
+fn print_plans(index: Index, designs: Designs, sorted: [plans.Plan]) {
+  variants = sorted.flat_map(plan => plan.variants.map(variant => variant.design.shape))
+  copies = designs.locate(variants)
+  for at, plan in sorted {
+    first = route.text(copies.path(index, plan.design.shape, 0))
+    Console.print("plan {at + 1}: {plan.design.copies.with_noun("copy", "copies")}, first {first}")
+    for variant in plan.variants {
+      count = variant.design.copies.with_noun("copy", "copies")
+      Console.print("  variant: {count}, differs {describe_amount(variant.size)}")
+      for nth in 0..variant.design.copies {
+        Console.print("    {route.text(copies.path(index, variant.design.shape, nth))}")
+      }
+
+      for held in variant.missing { Console.print("    - {describe_held(index, held)}") }
+      for held in variant.extra { Console.print("    + {describe_held(index, held)}") }
+    }
+  }
+
+  total = designs.total.with_noun("assembly", "assemblies")
+  Console.print("{total}: {sorted.size.with_noun("plan")}, {variants.size.with_noun("variant")}")
+}
+
+fn describe_amount(size: Int) -> Text {
+  if size == 0 { "only in its grouping" } else { "by {size.with_noun("part")}" }
+}
+
+fn describe_held(index: Index, held: Held) -> Text {
+  line = describe(index, held.parts)
+  if held.holder.is_empty() { line } else { "{line} in {route.text(held.holder)}" }
 }
 
 // Writes the parts as a line of a model.
@@ -323,6 +370,7 @@ fn run(command: Command) {
     :locate(index, number, options) => run_locate(index.path(), number, options.kind)
     :number(index, path, options) => run_number(index.path(), path, options.kind)
     :outliers(index, options) => run_outliers(index.path(), options)
+    :plans(index, path, options) => run_plans(index.path(), path, options)
   }
 }
 

@@ -348,3 +348,155 @@ test "an outlier may have the same parts as its sibling" with scenarios {
       == prints("apartment:2 differs only in its grouping from apartment:1 (1 of 2 siblings)")
   })
 }
+
+test "plans" with scenarios {
+  with_house(() => {
+    expect run_command("plans house.idx") == prints("""
+      plan 1: 5 copies, first floor:1/apartment:1
+        variant: 1 copy, differs by 2 parts
+          floor:2/apartment:2
+          - tile ceramic 1 at 300 2000 0
+          - hinge steel 1 at 1000 0 1800 in door:1
+          + tile marble 1 at 300 2000 0
+      6 assemblies: 1 plan, 1 variant
+      """)
+    expect run_command("plans house.idx floor:2/apartment:2")
+      == prints("plan 1: 1 copy, first floor:2/apartment:2\n1 assembly: 1 plan, 0 variants")
+  })
+}
+
+test "plans that have no answer, or can't be asked for" with scenarios {
+  with_house(() => {
+    expect run_command("plans house.idx floor:3") == refuses(1, "the model has no floor:3")
+    expect run_command("plans house.idx floor:3 --kind flat")
+      == refuses(1, "the model has no floor:3")
+    expect run_command("plans house.idx --kind flat")
+      == refuses(1, "the model has no assembly of the kind flat")
+    expect run_command("plans house.idx floor:1/slab:1 --kind slab")
+      == refuses(1, "the model has no assembly of the kind slab at or under floor:1/slab:1")
+    expect run_command("plans house.idx floor")
+      == refuses(2, "a path has to look like floor:12/apartment:3")
+    expect run_command("plans house.idx --within -1").exit_code == 2
+    expect run_command("plans house.idx --kind a/b").exit_code == 2
+    expect run_command("plans house.txt") == refuses(2, "this isn't a parts index")
+
+    saved = read_file_bytes("house.idx") else panic("the house was folded")
+    write_file("cut.idx", saved[..saved.size - 1])
+    expect run_command("plans cut.idx")
+      == refuses(2, "this index is damaged, so fold the model again")
+  })
+}
+
+fn assembly(kind: Str, position: Str, contents: [Text]) -> Text {
+  "{kind} at {position} \{\n{contents.join("\n")}\n}"
+}
+
+fn tower_floor(z: Int, hinges: [Int], tile: Str) -> Text {
+  leaf: Text = "leaf oak 1 at 0 0 0"
+  door = assembly("door", "1000 0 0", [leaf] + hinges.map(at => "hinge steel 1 at 0 0 {at}"))
+  room = assembly("room", "0 4000 0", ["tile {tile} 1 at 300 300 0"])
+  assembly("floor", "0 0 {z}", [
+    assembly("apartment", "0 0 0", ["tile ceramic 6 at 300 2000 0", door]),
+    assembly("apartment", "8000 0 0", ["plank oak 9 at 0 0 0", room]),
+  ])
+}
+
+test "an apartment's twins may be above and below it" with scenarios {
+  with_house(() => {
+    floors = [
+      tower_floor(0, [200], "ceramic"),
+      tower_floor(3000, [200, 1800], "ceramic"),
+      tower_floor(6000, [200, 1800], "marble"),
+      tower_floor(9000, [200], "ceramic"),
+      tower_floor(12000, [200, 1800], "ceramic"),
+    ]
+    expect run_command("fold - tower.idx", input: floors.join("\n"))
+      == prints("93 parts in 25 assemblies (11 distinct), saved in 348 bytes")
+    expect run_command("plans tower.idx") == prints("""
+      plan 1: 4 copies, first floor:1/apartment:2
+        variant: 1 copy, differs by 1 part
+          floor:3/apartment:2
+          - tile ceramic 1 at 300 4300 0 in room:1
+          + tile marble 1 at 300 4300 0 in room:1
+      plan 2: 3 copies, first floor:2/apartment:1
+        variant: 2 copies, differs by 1 part
+          floor:1/apartment:1
+          floor:4/apartment:1
+          - hinge steel 1 at 1000 0 1800 in door:1
+      10 assemblies: 2 plans, 2 variants
+      """)
+    expect run_command("plans tower.idx --within 0") == prints("""
+      plan 1: 4 copies, first floor:1/apartment:2
+      plan 2: 3 copies, first floor:2/apartment:1
+      plan 3: 2 copies, first floor:1/apartment:1
+      plan 4: 1 copy, first floor:3/apartment:2
+      10 assemblies: 4 plans, 0 variants
+      """)
+    expect run_command("plans tower.idx --kind door") == prints("""
+      plan 1: 3 copies, first floor:2/apartment:1/door:1
+        variant: 2 copies, differs by 1 part
+          floor:1/apartment:1/door:1
+          floor:4/apartment:1/door:1
+          - hinge steel 1 at 0 0 1800
+      5 assemblies: 1 plan, 1 variant
+      """)
+    expect run_command("plans tower.idx floor:3") == prints("""
+      plan 1: 1 copy, first floor:3/apartment:1
+      plan 2: 1 copy, first floor:3/apartment:2
+      2 assemblies: 2 plans, 0 variants
+      """)
+    expect run_command("plans tower.idx floor:3/apartment:2 --kind door")
+      == refuses(1, "the model has no assembly of the kind door at or under floor:3/apartment:2")
+  })
+}
+
+test "a variant goes to the nearest earlier plan, or to the earliest that ties" with scenarios {
+  with_house(() => {
+    var row = List<Text>()
+    for at, screws in [14, 16, 10, 10, 16, 10, 13, 21, 22] {
+      row.push(assembly("apartment", "{1000 * at} 0 0", ["screw steel {screws} at 0 0 0"]))
+    }
+
+    ten = assembly("box", "-100 0 0", ["screw steel 10 at 100 0 0"])
+    six = assembly("box", "-100 0 0", ["screw steel 6 at 100 0 0"])
+    row.push(assembly("apartment", "9000 0 0", [ten]))
+    row.push(assembly("apartment", "10000 0 0", ["screw steel 6 at 0 0 0", six]))
+    expect run_command("fold - row.idx", input: row.join("\n"))
+      == prints("154 parts in 13 assemblies (10 distinct), saved in 216 bytes")
+    expect run_command("plans row.idx") == prints("""
+      plan 1: 3 copies, first apartment:3
+        variant: 1 copy, differs by 3 parts
+          apartment:7
+          + screw steel 3 at 0 0 0
+        variant: 1 copy, differs only in its grouping
+          apartment:10
+        variant: 1 copy, differs by 2 parts
+          apartment:11
+          + screw steel 2 at 0 0 0 in box:1
+      plan 2: 2 copies, first apartment:2
+        variant: 1 copy, differs by 2 parts
+          apartment:1
+          - screw steel 2 at 0 0 0
+        variant: 1 copy, differs by 5 parts
+          apartment:8
+          + screw steel 5 at 0 0 0
+      plan 3: 1 copy, first apartment:9
+      11 assemblies: 3 plans, 5 variants
+      """)
+  })
+}
+
+test "a count in the plans has commas only before a noun" with scenarios {
+  with_house(() => {
+    usual = assembly("apartment", "0 0 0", [])
+    odd = assembly("apartment", "1 0 0", ["screw steel 1500 at 2000 0 0"])
+    expect run_command("fold - many.idx", input: "{usual}\n".repeat(1000) + odd).exit_code == 0
+    expect run_command("plans many.idx --within 1500") == prints("""
+      plan 1: 1,000 copies, first apartment:1
+        variant: 1 copy, differs by 1,500 parts
+          apartment:1001
+          + screw steel 1500 at 2000 0 0
+      1,001 assemblies: 1 plan, 1 variant
+      """)
+  })
+}

@@ -57,7 +57,8 @@ assert run("fold", house, "new.idx", stdout="full", stderr="a file") == (0, "", 
 assert Path("errors").read_text() == warning
 
 # A query whose answer is lost has failed. A shell shows SIGPIPE as 141.
-for verb, *operands in [["count"], ["locate", "1"], ["number", "floor:1/slab:1"], ["outliers"]]:
+queries = [["count"], ["locate", "1"], ["number", "floor:1/slab:1"], ["outliers"], ["plans"]]
+for verb, *operands in queries:
     for stdout in broken:
         code, _, _ = run(verb, "house.idx", *operands, stdout=stdout)
         assert code == (-signal.SIGPIPE if stdout == "reader gone" else 101), (verb, stdout, code)
