@@ -2,6 +2,7 @@
 import crc
 import random
 import ./bad_index
+import ./designs { Designs }
 import ./helpers { file_of, unpacked_of }
 import ./index { Index }
 import ./index_file
@@ -11,16 +12,27 @@ import ./model { Label, Offset }
 import ./numbering
 import ./outliers
 import ./plain
+import ./plans
 import ./route
 import ./shapes { Folded, Placement, Shape, Total, root_label }
 import ./unpacked { Unpacked }
 
 const house: [u8] = embed "../samples/house.txt"
 
+fn ask_for_plans(edit index: Index) {
+  designs = Designs.find(edit index, [], "apartment")
+  sorted = plans.sort(edit index, designs.in_turn, 5)
+  variants = sorted.flat_map(plan => plan.variants.map(variant => variant.design))
+  copies = designs.locate(variants.map(design => design.shape))
+  for plan in sorted { _ = copies.path(index, plan.design.shape, 0) }
+  for design in variants { _ = copies.path(index, design.shape, design.copies - 1) }
+}
+
 fn ask_everything(take index: Index) {
   var asked = index
   _ = asked.count(asked.root(), :kind)
   outliers.find(edit asked, "apartment", 5).each((_, _) => {})
+  ask_for_plans(edit asked) catch bad_index.BadIndex(_) {}
   for number in 1..=min(asked.weight(asked.root(), asked.names.select("door")), 8) {
     path = numbering.locate(edit asked, "door", number).path catch bad_index.BadIndex(_) {
       continue

@@ -1,11 +1,15 @@
 // These tests run the real main on a simulated machine.
 import codec
+import random
 import server/scenarios {
   CommandResult, check_all_or_nothing, check_concurrent, read_file_bytes, run_command,
   start_command, write_file,
 }
 import system { FakeDisk }
 import ./batch
+import ./helpers
+import ./old_writer
+import ./plain { Node }
 
 const house: [u8] = embed "../samples/house.txt"
 
@@ -499,4 +503,54 @@ test "a count in the plans has commas only before a noun" with scenarios {
       1,001 assemblies: 1 plan, 1 variant
       """)
   })
+}
+
+// The report has to be the unfolded model's, from an index of either format.
+fn check_plans(tower: Node, edit rng: random.Rng, path: Str, kind: Str, limit: Int) {
+  text = tower.listing(edit rng)
+  expected = tower.plans(path, kind, limit)
+  scenarios.run(main, autostart: false, () => {
+    write_file("new.idx", helpers.file_of(text))
+    write_file("old.idx", old_writer.encode(helpers.unpacked_of(text)))
+    for file in ["new.idx", "old.idx"] {
+      found = run_command("plans --kind {kind} --within {limit} {file} {path}".trim())
+      expect found.stdout == expected and found.exit_code == Int(expected.is_empty())
+    }
+  })
+}
+
+type Limit = Int where 0 <= it <= 8
+
+test "the plans are the unfolded model's" (seed: u64, of_doors: Bool, limit: Limit) with scenarios {
+  var rng = random.new(seed)
+  tower = plain.random_model(edit rng)
+  path = tower.random_path(edit rng)
+  check_plans(tower, edit rng, path, if of_doors { "door" } else { "apartment" }, limit)
+}
+
+type Few = Int where 0 <= it < 4
+data Flat { x: Few, tiles: Few, planks: Few, is_boxed: Bool }
+type Flats = List<Flat> where it.size <= 12
+
+fn Flat.node(self) -> Node {
+  tile = Node { kind: "tile", material: "clay", x: 0, y: 0, z: 0 }
+  plank = Node { ..tile, kind: "plank", material: "oak" }
+  parts = List.filled(@tiles, tile) + List.filled(@planks, plank)
+  box = Node { ..tile, kind: "box", material: none, children: parts }
+  Node { ..box, kind: "flat", x: @x, children: if @is_boxed { [box] } else { parts } }
+}
+
+// With so few choices, designs often tie for their turn, and plans for the nearest.
+test "a crowded row's plans are the unfolded model's" (flats: Flats, limit: Few) with scenarios {
+  var rng = random.new(1)
+  row = Node {
+    kind: "",
+    material: none,
+    x: 0,
+    y: 0,
+    z: 0,
+    children: flats.map(flat => flat.node()),
+  }
+
+  check_plans(row, edit rng, "", "flat", limit)
 }

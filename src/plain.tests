@@ -263,3 +263,29 @@ pub fn Line.text(self) -> Text {
   ending = if @holder == "" { "" } else { " in {@holder}" }
   "{kind} {material else ""} {@count} at {x} {y} {z}{ending}"
 }
+
+// What `plans` should print. It's empty if there's nothing to sort.
+pub fn Node.plans(self, path: Str, kind: Str, limit: Int) -> Text {
+  designs = @designs(path, kind)
+  if designs.is_empty() { return "" }
+  var plans = List<Node>(), reports = List<Text>()
+  for copies in designs {
+    node = copies[0].node
+    count = copies.size.with_noun("copy", "copies")
+    sizes = plans.map(plan => max(plan.pieces_not_in(node).size, node.pieces_not_in(plan).size))
+    if sizes.min() is some(size) and size <= limit and sizes.find(size) is some(at) {
+      amount = if size == 0 { "only in its grouping" } else { "by {size.with_noun("part")}" }
+      reports[at].add("  variant: {count}, differs {amount}\n")
+      for entry in copies { reports[at].add("    {entry.path}\n") }
+      for line in plans[at].lines_not_in(node) { reports[at].add("    - {line.text()}\n") }
+      for line in node.lines_not_in(plans[at]) { reports[at].add("    + {line.text()}\n") }
+    } else {
+      plans.push(node)
+      reports.push("plan {plans.size}: {count}, first {copies[0].path}\n")
+    }
+  }
+
+  total = designs.sum(copies => copies.size).with_noun("assembly", "assemblies")
+  variants = (designs.size - plans.size).with_noun("variant")
+  "{reports.join("")}{total}: {plans.size.with_noun("plan")}, {variants}\n"
+}
