@@ -5,6 +5,7 @@ import ./holders { Held, Holders }
 import ./index { Index }
 import ./ranking { Count }
 import ./shapes { ShapeId }
+import ./stock { Stock }
 import ./sweep { Sweep }
 
 pub data Variant {
@@ -14,20 +15,16 @@ pub data Variant {
   extra: List<Held>,    // These are held in the variant.
 }
 
-pub data Plan { design: Design, variants: List<Variant> = [] }
+pub data Plan { design: Design, stock: Stock, variants: List<Variant> = [] }
 
 // Takes the designs in turn. Each is a variant of the nearest plan so far, or else the next plan.
 pub fn sort(edit index: Index, designs: [Design], limit: Count) -> List<Plan> {
   var plans = List<Plan>(), sweep = Sweep(), holders = Holders()
   for design in designs {
-    Nearest { at, difference } = find_nearest(
-      edit index,
-      edit sweep,
-      plans,
-      design.shape,
-      limit,
-    ) else {
-      plans.push(Plan { design })
+    candidate = Plan { design, stock: Stock.of(edit index, design.shape) }
+    nearest = find_nearest(edit index, edit sweep, plans, candidate, limit)
+    Nearest { at, difference } = nearest else {
+      plans.push(candidate)
       continue
     }
 
@@ -41,19 +38,21 @@ pub fn sort(edit index: Index, designs: [Design], limit: Count) -> List<Plan> {
 
 data Nearest { at: Size, difference: Difference }
 
-// A tie goes to the earliest plan. Returns none if no plan is within the limit.
+// A tie goes to the earliest plan. Returns none if no plan is within the limit. No pair comes up
+// twice, so a Comparer's record of pairs would only fill memory.
 fn find_nearest(
   edit index: Index,
   edit sweep: Sweep,
   plans: [Plan],
-  shape: ShapeId,
+  candidate: Plan,
   limit: Count,
 ) -> Nearest? {
   var nearest: Nearest? = none, within: Int = limit
   for at, plan in plans {
     if within < 0 { break }
-    difference =
-      sweep_through(edit sweep, edit index, plan.design.shape, shape, within) else continue
+    if plan.stock.is_far_from(candidate.stock, within) { continue }
+    found = sweep_through(edit sweep, edit index, plan.design.shape, candidate.design.shape, within)
+    difference = found else continue
     within = difference.size() - 1  // A later plan has to be nearer than this one.
     nearest = Nearest { at, difference }
   }
