@@ -1,8 +1,8 @@
 #!/usr/bin/env python3
 """Times a built program on an estate of 50 million parts: python3 estate.py PROGRAM [TOWERS]
 
-It folds the model, lists its outliers, and asks 2,000 questions, each in a run of its own. The
-times of those include Python's cost of starting a process. It needs 1.4 GB of temporary space.
+It folds the model, lists its outliers and plans, and asks 2,000 questions, each in a run of its own.
+The times of those include Python's cost of starting a process. It needs 1.4 GB of temporary space.
 """
 import os
 import random
@@ -50,4 +50,5 @@ with tempfile.TemporaryDirectory() as folder:
         subprocess.check_call([sys.executable, generator, *sys.argv[2:]], stdout=out)
     print(timed("fold", lambda: run("fold", model, index)), end="")
     timed("outliers", lambda: run("outliers", index))
+    print(timed("plans", lambda: run("plans", index)).splitlines()[-1])
     timed("2,000 queries", lambda: ask(index))

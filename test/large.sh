@@ -33,6 +33,12 @@ expect "$(for floor in 25 50 75 100; do
   echo "floor:$floor/apartment:3 differs by 1 part from apartment:2 (15 of 20 siblings)"
   echo "  - hinge steel 1 at 1000 0 1800"
 done)" outliers tower.idx
+expect "plan 1: 1,596 copies, first floor:1/apartment:2
+  variant: 4 copies, differs by 1 part
+$(for floor in 25 50 75 100; do echo "    floor:$floor/apartment:3"; done)
+    - hinge steel 1 at 1000 0 1800 in door:1
+plan 2: 400 copies, first floor:1/apartment:1
+2,000 assemblies: 2 plans, 1 variant" plans tower.idx
 
 # Two boxes that are nested 200,000 deep, with a different bead in each.
 awk 'BEGIN { for (x = 0; x < 2; x++) {
@@ -46,6 +52,25 @@ found=$("$PROGRAM" locate deep.idx 3)
 expect "box:2 differs by 1 part from box:1 (1 of 2 siblings)
   + bead glass 1 at 0 0 199999" outliers deep.idx --kind box
 
+# The same depth between two flats and their bags, so that a holder or a copy has a long path.
+awk 'BEGIN { for (x = 0; x < 2; x++) {
+  print "flat at " x " 0 0 {"
+  for (i = 0; i < 200000; i++) print "box at 0 0 1 {"
+  print "bag at 0 0 0 {\nbead glass " x + 1 " at 0 0 0\n}"
+  for (i = 0; i <= 200000; i++) print "}"
+} }' | "$PROGRAM" fold - flats.idx
+boxes=$(awk 'BEGIN { for (i = 0; i < 200000; i++) printf "box:1/" }')
+expect "plan 1: 1 copy, first flat:1
+  variant: 1 copy, differs by 1 part
+    flat:2
+    + bead glass 1 at 0 0 200000 in ${boxes}bag:1
+2 assemblies: 1 plan, 1 variant" plans flats.idx --kind flat
+expect "plan 1: 1 copy, first flat:1/${boxes}bag:1
+  variant: 1 copy, differs by 1 part
+    flat:2/${boxes}bag:1
+    + bead glass 1 at 0 0 0
+2 assemblies: 1 plan, 1 variant" plans flats.idx --kind bag
+
 # 200,000 siblings, no two of which are alike.
 awk 'BEGIN { for (i = 0; i < 200000; i++) {
   print "apartment at " i " 0 0 {\ntile clay 1 at " i " 0 0\n}"
@@ -53,6 +78,8 @@ awk 'BEGIN { for (i = 0; i < 200000; i++) {
 expect "apartment:200000/tile:1 at 399998 0 0" locate wide.idx 200000
 "$PROGRAM" outliers wide.idx > report
 [ "$(grep -c 'differs by 1 part' report)" -eq 199999 ]
+"$PROGRAM" plans wide.idx > report
+[ "$(tail -n 1 report)" = "200,000 assemblies: 1 plan, 199,999 variants" ]
 
 # A brace in a comment makes a line be read the plain way, which has to give the same index.
 folds_plainly() {
@@ -71,10 +98,18 @@ for number in 1 777777 1900000; do
   expect "$number" number fast.idx "${found%% *}"
 done
 
+# Each room is counted once, and no path is listed twice.
+"$PROGRAM" plans fast.idx --kind room > report
+[ "$(tr -d , < report | awk '/^plan/ { n += $3 } /^    tower/ { n++ } END { print n }')" -eq 4800 ]
+[ -z "$(grep -o 'tower:.*' report | sort | uniq -d)" ]
+
 for at in 9 40000 80000; do
   python3 -c "b = bytearray(open('fast.idx', 'rb').read()); b[$at] ^= 1; open('bad.idx', 'wb').write(b)"
   code=0
   "$PROGRAM" count bad.idx || code=$?
+  [ "$code" -eq 2 ]
+  code=0
+  "$PROGRAM" plans bad.idx || code=$?
   [ "$code" -eq 2 ]
 done
 
