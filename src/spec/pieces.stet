@@ -272,3 +272,121 @@ proof fn piles_have_pieces(
     }
   }
 }
+
+pub proof fn differ_both_ways(model: Model, usual: Int, other: Int, limit: Int) {
+  require model.differ_by_more(other, usual, limit)
+  claim model.differ_by_more(usual, other, limit)
+
+  prove every changes: Changes {
+    if model.differ_by(usual, other, changes) { changes.size() > limit }
+  } by {
+    prove model.differ_by(other, usual, Changes { missing: changes.extra, extra: changes.missing })
+  }
+}
+
+// How many more parts with these labels the usual shape has than the other, label by label.
+pub spec fn Model.excess(self, usual: Int, other: Int, labels: [LabelId]) -> Int {
+  labels.sum(label => if Sort.parts.has(@names, label) {
+    max(@count(usual, :label(label)) - @count(other, :label(label)), 0)
+  } else {
+    0
+  })
+}
+
+// Each of those parts is missing from the other, wherever it is.
+pub proof fn differ_by_their_labels(
+  model: Model,
+  usual: Int,
+  other: Int,
+  labels: [LabelId],
+  limit: Int,
+) {
+  require labels.all_distinct(label => label), model.excess(usual, other, labels) > limit
+  claim model.differ_by_more(usual, other, limit)
+
+  prove every changes: Changes {
+    if model.differ_by(usual, other, changes) { changes.size() > limit }
+  } by {
+    prove every label in labels {
+      model.excess(usual, other, [label]) <= total(model.with_label(changes.missing, label))
+    } by {
+      lacks_its_excess(model, usual, other, changes, label)
+    }
+
+    labels_split(model, changes.missing, labels)
+  }
+}
+
+spec fn Model.with_label(self, piles: [Pile], label: LabelId) -> [Pile] {
+  piles.filter(pile => @label(pile.piece.part) == label)
+}
+
+proof fn labels_split(model: Model, piles: [Pile], labels: [LabelId]) {
+  require are_piles(piles), labels.all_distinct(label => label)
+  decreases labels.size
+  claim labels.sum(label => total(model.with_label(piles, label))) <= total(piles)
+
+  if labels.last() is some(last) {
+    rest = piles.filter(pile => model.label(pile.piece.part) != last)
+    labels_split(model, rest, labels[..labels.size - 1])
+    prove every label in labels[..labels.size - 1] {
+      total(model.with_label(rest, label)) == total(model.with_label(piles, label))
+    }
+  }
+}
+
+proof fn lacks_its_excess(model: Model, usual: Int, other: Int, changes: Changes, label: LabelId) {
+  require model.differ_by(usual, other, changes)
+  claim model.excess(usual, other, [label]) <= total(model.with_label(changes.missing, label))
+
+  if Sort.parts.has(model.names, label) {
+    origin = Piece { z: 0, y: 0, x: 0, part: 0 }
+    (ours, theirs) = (model.piles(usual), model.piles(other))
+    lists_its_pieces(model, usual)
+    lists_its_pieces(model, other)
+    piles_have_label(model, usual, model.placements(usual).size, origin, 1, label)
+    piles_have_label(model, other, model.placements(other).size, origin, 1, label)
+    keeps_label(model, ours, label)
+    keeps_label(model, theirs, label)
+    keeps_label(model, changes.missing, label)
+    has_no_more(
+      model.with_label(ours, label),
+      model.with_label(theirs, label) + model.with_label(changes.missing, label),
+    )
+  }
+}
+
+proof fn keeps_label(model: Model, piles: [Pile], label: LabelId) {
+  claim every piece: Piece {
+    tally(model.with_label(piles, label), piece)
+      == if model.label(piece.part) == label { tally(piles, piece) } else { 0 }
+  }
+}
+
+proof fn piles_have_label(
+  model: Model,
+  shape: Int,
+  slots: Int,
+  at: Piece,
+  times: Int,
+  label: LabelId,
+) {
+  require Sort.parts.has(model.names, label)
+  decreases (max(shape, 0), max(slots, 0))
+  claim total(model.with_label(model.piles_up_to(shape, slots, at, times), label))
+    == times * model.count_up_to(shape, slots, :label(label))
+
+  if model.placements(shape).get(slots - 1) is some(child) {
+    piles_have_label(model, shape, slots - 1, at, times, label)
+    if child.shape < shape {
+      piles_have_label(
+        model,
+        child.shape,
+        model.placements(child.shape).size,
+        at.from(-child.offset.z, -child.offset.y, -child.offset.x),
+        times * child.copies,
+        label,
+      )
+    }
+  }
+}
