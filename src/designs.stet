@@ -9,6 +9,10 @@ import ./shapes { ShapeId }
 
 pub data Design { shape: ShapeId, copies: Int }
 
+pub spec fn Design.copies_of(self, shape: ShapeId) -> Int {
+  if @shape == shape { @copies } else { 0 }
+}
+
 pub type Designs {
   pub readonly in_turn: List<Design>,  // By most copies, and then by the first copy's number.
   pub readonly total: Int,             // How many copies they have in all.

@@ -17,7 +17,7 @@ pub Parts is Ordered
 
 pub data Difference { missing: List<Parts> = [], extra: List<Parts> = [] }
 
-spec fn piles_of(list: [Parts]) -> [Pile] {
+pub spec fn piles_of(list: [Parts]) -> [Pile] {
   list.map(parts => Pile { piece: piece_at(parts.position, parts.part), count: parts.count })
 }
 

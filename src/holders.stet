@@ -1,14 +1,22 @@
 // Finds which assembly directly holds each part of a difference. It goes through a shape once for
 // all the parts, and opens only the assemblies whose bounds have one of them.
 import ./difference { Parts }
-import ./index { Index }
+import ./index { Index, are_inside, is_steady }
 import ./model { Offset }
 import ./ranking { Spot }
 import ./route { Position, Step }
 import ./shapes { Placement, ShapeId }
+import ./spec/saved { Saved }
+import ./spec/unfolded { Model, piece_at }
 
 // The path starts from the shape that was searched, so it's empty if that holds the parts itself.
 pub data Held { parts: Parts, holder: List<Step> }
+
+pub spec fn are_held(list: [Held], model: Model, top: ShapeId) -> Bool {
+  every held in list {
+    model.directly_holds(top, held.holder, piece_at(held.parts.position, held.parts.part))
+  }
+}
 
 // The smallest box that has all of a shape's parts.
 data Bounds { low: Position, high: Position }
@@ -38,6 +46,10 @@ pub fn Holders.new() -> Holders { Holders {} }
 
 // A shape only places those with lower ids, so this measures all that can be in `top`.
 fn Holders.measure_below(edit self, edit index: Index, top: ShapeId) {
+  claim every saved: Saved {
+    if succeeds and is_steady(old index, saved) { index.holds(saved) }
+  }
+
   for shape in @bounds.size..top {
     var whole: Bounds? = none
     if index.is_part(shape) { whole = Bounds { low: Position {}, high: Position {} } }
@@ -54,6 +66,12 @@ fn Holders.measure_below(edit self, edit index: Index, top: ShapeId) {
 // An assembly that's being searched, and how many of its placements have been.
 data Search { placements: List<Placement>, origin: Position, sought: List<Site>, done: Size = 0 }
 
+spec fn Search.is_at(self, model: Model, top: ShapeId, path: [Step]) -> Bool {
+  model.walk_from(top, path) is some(place)
+    and place.is_at(@origin)
+    and @placements == model.placements(place.shape)
+}
+
 data Site { position: Position, part: ShapeId }
 
 fn site_of(parts: Parts) -> Site { Site { position: parts.position, part: parts.part } }
@@ -61,6 +79,13 @@ fn site_of(parts: Parts) -> Site { Site { position: parts.position, part: parts.
 // The parts have to be in `top`. If several assemblies hold one, this goes by the first of those
 // parts in the order of numbering.
 pub fn Holders.find(edit self, edit index: Index, top: ShapeId, wanted: [Parts]) -> List<Held> {
+  claim if succeeds { result.map(held => held.parts) == wanted }
+  claim every saved: Saved {
+    if succeeds and is_steady(old index, saved) {
+      index.holds(saved) and are_held(result, saved.book.model, top)
+    }
+  }
+
   if wanted.is_empty() { return [] }
   @measure_below(edit index, top)
   sites = wanted.map(site_of)
@@ -69,6 +94,20 @@ pub fn Holders.find(edit self, edit index: Index, top: ShapeId, wanted: [Parts])
     Search { placements: index.placements(top), origin: Position {}, sought: sites },
   ]
   while not left.is_empty() {
+    invariant searches.size <= path.size + 1
+    invariant every search in searches { are_inside(search.placements, index.root()) }
+    invariant every saved: Saved {
+      if is_steady(old index, saved) {
+        index.holds(saved)
+          and (every depth, search in searches {
+            search.is_at(saved.book.model, top, path[..depth])
+          })
+          and every site, holder in found {
+            saved.book.model.directly_holds(top, holder, piece_at(site.position, site.part))
+          }
+      }
+    }
+
     var search = searches.pop() else panic("a difference only lists parts that are there")
     path.truncate(searches.size)
     slot = search.done

@@ -1,10 +1,12 @@
 // Sorts designs into plans and their variants.
 import ./designs { Design }
-import ./difference { Difference, sweep_through }
-import ./holders { Held, Holders }
-import ./index { Index }
+import ./difference { Difference, is_answer, piles_of, sweep_through }
+import ./holders { Held, Holders, are_held }
+import ./index { Index, is_steady }
 import ./ranking { Count }
 import ./shapes { ShapeId }
+import ./spec/saved { Saved }
+import ./spec/unfolded { Changes, Model }
 import ./stock { Stock }
 import ./sweep { Sweep }
 
@@ -17,10 +19,78 @@ pub data Variant {
 
 pub data Plan { design: Design, stock: Stock, variants: List<Variant> = [] }
 
+// Rule 9: how many copies of the shape the plans and their variants have between them.
+pub spec fn copies_in(plans: [Plan], shape: ShapeId) -> Int {
+  plans.sum(
+    plan => plan.design.copies_of(shape)
+      + plan.variants.sum(variant => variant.design.copies_of(shape))
+  )
+}
+
+// Rule 10, for the plans.
+pub spec fn are_apart(plans: [Plan], model: Model, limit: Int) -> Bool {
+  every i in 0..plans.size {
+    every j in 0..i {
+      model.differ_by_more(plans[j].design.shape, plans[i].design.shape, limit)
+    }
+  }
+}
+
+spec fn Variant.changes(self) -> Changes {
+  Changes {
+    missing: piles_of(@missing.map(held => held.parts)),
+    extra: piles_of(@extra.map(held => held.parts)),
+  }
+}
+
+// Rules 10 and 11, for a variant.
+spec fn Variant.is_of(self, model: Model, plan: ShapeId, limit: Int) -> Bool {
+  opaque
+
+  model.differ_by(plan, @design.shape, @changes())
+    and @size == @changes().size() <= limit
+    and are_held(@missing, model, plan)
+    and are_held(@extra, model, @design.shape)
+}
+
+pub spec fn have_their_variants(plans: [Plan], model: Model, limit: Int) -> Bool {
+  every plan in plans {
+    every variant in plan.variants { variant.is_of(model, plan.design.shape, limit) }
+  }
+}
+
 // Takes the designs in turn. Each is a variant of the nearest plan so far, or else the next plan.
 pub fn sort(edit index: Index, designs: [Design], limit: Count) -> List<Plan> {
+  claim every shape: ShapeId {
+    if succeeds {
+      copies_in(result, shape) == designs.sum(design => design.copies_of(shape))
+    }
+  }
+
+  claim every saved: Saved {
+    if succeeds and is_steady(old index, saved) {
+      index.holds(saved)
+        and are_apart(result, saved.book.model, limit)
+        and have_their_variants(result, saved.book.model, limit)
+    }
+  }
+
   var plans = List<Plan>(), sweep = Sweep(), holders = Holders()
-  for design in designs {
+  for turn, design in designs {
+    invariant every shape: ShapeId {
+      copies_in(plans, shape) == designs[..turn].sum(done => done.copies_of(shape))
+    }
+
+    invariant every saved: Saved {
+      if is_steady(old index, saved) {
+        index.holds(saved)
+          and sweep.is_right(saved.book.model)
+          and have_their_stock(plans, saved.book.model)
+          and are_apart(plans, saved.book.model, limit)
+          and have_their_variants(plans, saved.book.model, limit)
+      }
+    }
+
     candidate = Plan { design, stock: Stock.of(edit index, design.shape) }
     nearest = find_nearest(edit index, edit sweep, plans, candidate, limit)
     Nearest { at, difference } = nearest else {
@@ -38,6 +108,31 @@ pub fn sort(edit index: Index, designs: [Design], limit: Count) -> List<Plan> {
 
 data Nearest { at: Size, difference: Difference }
 
+// Whether no plan is nearer to the shape than this one, and no earlier plan is as near.
+spec fn is_nearest(
+  nearest: Nearest?,
+  model: Model,
+  plans: [Plan],
+  shape: ShapeId,
+  limit: Int,
+) -> Bool {
+  found = nearest
+    else return every plan in plans { model.differ_by_more(plan.design.shape, shape, limit) }
+
+  size = found.difference.changes().size()
+  found.at < plans.size and size <= limit and every at, plan in plans {
+    if at == found.at {
+      model.differ_by(plan.design.shape, shape, found.difference.changes())
+    } else {
+      model.differ_by_more(plan.design.shape, shape, if at < found.at { size } else { size - 1 })
+    }
+  }
+}
+
+spec fn have_their_stock(plans: [Plan], model: Model) -> Bool {
+  every plan in plans { plan.stock.is_of(model, plan.design.shape) }
+}
+
 // A tie goes to the earliest plan. Returns none if no plan is within the limit. No pair comes up
 // twice, so a Comparer's record of pairs would only fill memory.
 fn find_nearest(
@@ -47,12 +142,54 @@ fn find_nearest(
   candidate: Plan,
   limit: Count,
 ) -> Nearest? {
+  claim every saved: Saved {
+    if succeeds
+        and is_steady(old index, saved)
+        and (old sweep).is_right(saved.book.model)
+        and have_their_stock(plans, saved.book.model)
+        and candidate.stock.is_of(saved.book.model, candidate.design.shape) {
+      index.holds(saved)
+        and sweep.is_right(saved.book.model)
+        and is_nearest(result, saved.book.model, plans, candidate.design.shape, limit)
+    }
+  }
+
   var nearest: Nearest? = none, within: Int = limit
   for at, plan in plans {
+    invariant within
+      == if nearest is some(best) { best.difference.changes().size() - 1 } else { limit }
+    invariant every saved: Saved {
+      if is_steady(old index, saved)
+          and (old sweep).is_right(saved.book.model)
+          and have_their_stock(plans, saved.book.model)
+          and candidate.stock.is_of(saved.book.model, candidate.design.shape) {
+        index.holds(saved)
+          and sweep.is_right(saved.book.model)
+          and is_nearest(nearest, saved.book.model, plans[..at], candidate.design.shape, limit)
+      }
+    }
+
     if within < 0 { break }
     if plan.stock.is_far_from(candidate.stock, within) { continue }
     found = sweep_through(edit sweep, edit index, plan.design.shape, candidate.design.shape, within)
     difference = found else continue
+    prove every saved: Saved {
+      if is_nearest(nearest, saved.book.model, plans[..at], candidate.design.shape, limit) {
+        every earlier in plans[..at] {
+          saved.book.model.differ_by_more(earlier.design.shape, candidate.design.shape, within)
+        }
+      }
+    } by {
+      if nearest is some(best) {
+        unfolded.differ_by_no_less(
+          saved.book.model,
+          plans[best.at].design.shape,
+          candidate.design.shape,
+          best.difference.changes(),
+        )
+      }
+    }
+
     within = difference.size() - 1  // A later plan has to be nearer than this one.
     nearest = Nearest { at, difference }
   }

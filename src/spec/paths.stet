@@ -158,3 +158,24 @@ pub proof fn holds_its_contents(index: Index, shape: Size, sort: Sort) {
     if index.holds(saved) { count_adds_up(saved.book.model, shape, sort) }
   }
 }
+
+// Where a path leads from some assembly, with a position from that one's origin.
+pub spec fn Model.walk_from(self, top: Int, path: [Step]) -> Place? {
+  opaque
+
+  decreases path.size
+
+  step = path.last() else return Place { shape: top }
+  from = try @walk_from(top, path[..path.size - 1])
+  @enter(from, try @child(from.shape, step), :parts)
+}
+
+// Whether the path leads from `top` to an assembly that has the piece as one of its own children.
+pub spec fn Model.directly_holds(self, top: Int, path: [Step], piece: Piece) -> Bool {
+  opaque
+
+  @walk_from(top, path) is some(place) and any child in @placements(place.shape) {
+    piece.from(place.z, place.y, place.x).inside(child)
+      == Piece { z: 0, y: 0, x: 0, part: child.shape }
+  }
+}

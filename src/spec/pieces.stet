@@ -273,6 +273,14 @@ proof fn piles_have_pieces(
   }
 }
 
+// Two shapes' difference has only one size.
+pub proof fn differ_by_no_less(model: Model, usual: Int, other: Int, changes: Changes) {
+  require model.differ_by(usual, other, changes)
+  claim model.differ_by_more(usual, other, changes.size() - 1)
+
+  are_too_many(model, usual, other, changes, changes.size() - 1)
+}
+
 pub proof fn differ_both_ways(model: Model, usual: Int, other: Int, limit: Int) {
   require model.differ_by_more(other, usual, limit)
   claim model.differ_by_more(usual, other, limit)
