@@ -2,10 +2,12 @@
 // assemblies that are stored as one.
 import ./bad_index { add_counts }
 import ./census { Census, take_census }
-import ./index { Index }
+import ./index { Index, is_steady }
 import ./model { Quantity }
 import ./route { Step }
 import ./shapes { ShapeId }
+import ./spec/saved { Saved }
+import ./spec/unfolded { Model }
 
 pub data Design { shape: ShapeId, copies: Int }
 
@@ -21,12 +23,47 @@ pub type Designs {
   census: Census,
 }
 
+// How many copies of the shape are at or under the path, if it's an assembly of the kind.
+pub spec fn asked_about(model: Model, path: [Step], kind: Str, shape: ShapeId) -> Int {
+  top = model.walk(path, :parts) else return 0
+  if model.is_assembly_of(shape, model.names.id_of(kind)) {
+    model.copies(top.shape, shape)
+  } else {
+    0
+  }
+}
+
 pub fn Designs.find(edit index: Index, path: [Step], kind_name: Str) -> Designs {
+  claim if succeeds {
+    result.in_turn.all_distinct(design => design.shape)
+      and (every design in result.in_turn { design.copies > 0 })
+      and result.total == result.in_turn.sum(design => design.copies)
+  }
+
+  claim every saved: Saved {
+    if succeeds and is_steady(old index, saved) {
+      index.holds(saved) and every shape: ShapeId {
+        result.in_turn.sum(design => design.copies_of(shape))
+          == asked_about(saved.book.model, path, kind_name, shape)
+      }
+    }
+  }
+
   top = route.resolve(edit index, path).shape
   kind = index.names.kind_id(kind_name)
   census = take_census(edit index, top, kind)
   var in_turn = List<Design>(), total = 0
   for shape, copies in census.occurrences {
+    invariant total == in_turn.sum(design => design.copies)
+      and in_turn.all_distinct(design => design.shape)
+      and every design in in_turn { design.shape < shape and design.copies > 0 }
+    invariant every saved: Saved, wanted: ShapeId {
+      if is_steady(old index, saved) {
+        in_turn.sum(design => design.copies_of(wanted))
+          == if wanted < shape { asked_about(saved.book.model, path, kind_name, wanted) } else { 0 }
+      }
+    }
+
     if copies > 0 and index.kind_id(shape) == kind and not index.is_part(shape) {
       in_turn.push(Design { shape, copies })
       total = add_counts(total, copies)

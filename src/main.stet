@@ -4,7 +4,7 @@ import io
 import system
 import ./bad_index
 import ./canonical { Encoded }
-import ./designs { Designs }
+import ./designs { Designs, asked_about }
 import ./difference { Parts }
 import ./fold { Folder }
 import ./holders { Held }
@@ -15,6 +15,7 @@ import ./numbering
 import ./outliers
 import ./plans
 import ./route { Step }
+import ./shapes { ShapeId }
 import ./spec/saved { Saved }
 
 // Folds a building's repeated assemblies into a small index, and answers questions from that.
@@ -210,6 +211,11 @@ fn parse_path(text: Str) -> List<Step> {
   route.parse(text) else fail unusable("a path has to look like floor:12/apartment:3")
 }
 
+// The empty path stands for the whole model.
+fn parse_optional_path(text: Text?) -> List<Step> {
+  if text is some(given) { parse_path(given) } else { [] }
+}
+
 // Whether the file is one that a fold wrote, and nothing has changed it.
 spec fn is_at(saved: Saved, file: Path) -> Bool {
   saved.name == file.display() and saved.book.is_in(saved.file) and io.holds(saved.name, saved.file)
@@ -218,7 +224,7 @@ spec fn is_at(saved: Saved, file: Path) -> Bool {
 fn run_count(file: Path, path_text: Text?, grouping: Grouping) {
   claim never panics
 
-  path = if path_text is some(text) { parse_path(text) } else { [] }
+  path = parse_optional_path(path_text)
   for (name, count) in counts_at(file, path, grouping) { Console.print("{name} {count}") }
 }
 
@@ -312,9 +318,24 @@ fn run_outliers(file: Path, options: Compared) {
   })
 }
 
-fn run_plans(file: Path, path_text: Text?, options: Compared) {
-  path = if path_text is some(text) { parse_path(text) } else { [] }
-  var index = index_file.decode(io.read(file))  // This may need records from all over the file.
+fn run_plans(file: Path, path: [Step], options: Compared) {
+  claim never uses files except [files.read]
+
+  // Rules 9, 10 and 11.
+  claim before print_plans(_, _, printed) {
+    every saved: Saved {
+      if is_at(saved, file) {
+        plans.are_apart(printed, saved.book.model, options.within)
+          and plans.have_their_variants(printed, saved.book.model, options.within)
+          and every shape: ShapeId {
+            plans.copies_in(printed, shape)
+              == asked_about(saved.book.model, path, options.kind, shape)
+          }
+      }
+    }
+  }
+
+  var index = index_file.decode(io.open(file).read_all())  // This may need all the records.
   designs = Designs.find(edit index, path, options.kind)
   if designs.in_turn.is_empty() {
     place = if path.is_empty() { "" } else { " at or under {route.text(path)}" }
@@ -370,7 +391,7 @@ fn run(command: Command) {
     :locate(index, number, options) => run_locate(index.path(), number, options.kind)
     :number(index, path, options) => run_number(index.path(), path, options.kind)
     :outliers(index, options) => run_outliers(index.path(), options)
-    :plans(index, path, options) => run_plans(index.path(), path, options)
+    :plans(index, path, options) => run_plans(index.path(), parse_optional_path(path), options)
   }
 }
 

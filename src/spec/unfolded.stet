@@ -6,7 +6,7 @@ import ../route { Position, Step }
 import ../shapes { LabelId, Placement, Shape, Total }
 import ./saved { Saved }
 
-part paths, pieces
+part copies, paths, pieces
 
 // A shape's id is its place in the list, and the last is the root.
 pub spec data Model { names: Names, shapes: List<Shape> }
