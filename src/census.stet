@@ -147,7 +147,6 @@ proof fn may_have_none(index: Index, child: ShapeId, kind: KindId) {
       saved.book.model.copies(child, shape) == 0
     }
   } by {
-    unfolded.copies_add_up(saved.book.model, child, shape)
     unfolded.copies_are_counted(saved.book.model, child, shape, :kind(kind))
   }
 }
