@@ -20,6 +20,14 @@ Build it with `stet build -o parts`, and try the sample:
       - tile ceramic 1 at 300 2000 0
       - hinge steel 1 at 1000 0 1800
       + tile marble 1 at 300 2000 0
+    $ ./parts plans house.idx
+    plan 1: 5 copies, first floor:1/apartment:1
+      variant: 1 copy, differs by 2 parts
+        floor:2/apartment:2
+        - tile ceramic 1 at 300 2000 0
+        - hinge steel 1 at 1000 0 1800 in door:1
+        + tile marble 1 at 300 2000 0
+    6 assemblies: 1 plan, 1 variant
 
 Or a tower of 100 floors, whose model is 141 MB:
 
@@ -36,6 +44,7 @@ samples/make_estate.py makes ten towers with 50 million parts, in 1.4 GB of text
 |-|-|-|
 | Folding it into a 2.1 MB index | 0.8 s | 11 MB |
 | `outliers` | 0.03 s | 5 MB |
+| `plans`, for its 20,000 apartments | 0.2 s | 12 MB |
 | One `count`, `locate` or `number` | under 1 ms | under 1 MB |
 
 A fold parses only the lines that it hasn't met before. A query checks the whole index's checksum, which takes about 0.15 ms a megabyte, and then unpacks only the assemblies on its path. The program uses one core on purpose: the runtime for threads adds 0.25 to 0.4 ms to every start, and over 2,000 queries that's about what four cores could save a fold.
@@ -43,6 +52,8 @@ A fold parses only the lines that it hasn't met before. A query checks the whole
 A model with nothing repeated gains little. Five million such parts take 1 to 2.5 s and up to 600 MB to fold. A query unpacks each assembly on its path whole, which takes 0.2 s if those parts are all in one.
 
 Two unusual models cost far more than their size. Each assembly has a total for every kind and material in it, so 20,000 materials that are nested 20,000 deep make a 157 MB index. And `outliers` goes through the usual apartment's lines once for each other design with about as many parts, so one of 20,000 lines among 20,000 one-line siblings takes 7 s.
+
+`plans` checks each design against every earlier plan. Their totals settle that at once, unless the two have nearly the same parts in different places. So 20,000 plans of one line take 0.7 s if their materials differ, and 70 s if only their positions do. It works out every difference before it prints, so a huge `--within` is costly too: with 100000, the estate's report is 470 MB, and takes 7 s and 1.4 GB. And a difference of 50,000 lines among 50,000 sibling assemblies takes 18 s.
 
 ## The model
 
@@ -66,8 +77,13 @@ A model has to have at least one part or assembly, so an export that's empty, or
 | `locate INDEX NUMBER` | Prints a part's path, and its position in the whole model. With `--kind door`, it numbers only doors, whether they're parts or assemblies. |
 | `number INDEX PATH` | Does the reverse, and takes the same `--kind`. |
 | `outliers INDEX` | Lists apartments within 5 parts of their most common sibling, with what's missing (`-`) and extra (`+`), at positions from the apartment's origin. `--kind` and `--within` change those defaults. |
+| `plans INDEX [PATH]` | Sorts all the apartments at or under a path, however deep, into plans and their variants. It takes the same `--kind` and `--within`. |
 
 Siblings are in order of z, then y, then x, so `floor:2/apartment:3` is the third apartment of the second floor from the bottom. Numbers start at 1 and follow that order, with an assembly before its contents.
+
+For `plans`, assemblies that are stored as one are copies of one *design*, and the designs with the most copies go first. One that's within the limit of an earlier *plan* is a *variant* of the nearest, and any other is the next plan. A plan's copies don't include its variants'. A variant lists the paths of all its copies, and then its difference as `outliers` would. The `in` on a line names the assembly that directly holds the part, from the apartment down: in the plan for `-`, and in the variant for `+`. It's left off if the apartment itself holds the part.
+
+A line names only one holder. If several assemblies hold such a part at that position, the line stays whole, and goes by the first of those parts in the order of numbering. So that assembly may hold fewer than the line's quantity, and may not be the one that changed.
 
 The exit code is 1 if the model doesn't have what you asked for, and 2 for a bad argument, model or index. Once `fold` has saved the index it exits with 0, and if it can't print its summary, it says so on standard error. For the other commands, an answer that can't be printed is a failure, with 101, or 141 for a closed pipe.
 
@@ -75,7 +91,7 @@ NOTES.md has the finer rules, and src/index_file.stet describes the file. An ind
 
 ## What's proved
 
-These are proved of the code that the program runs, and the rules are those of NOTES.md. src/spec/ says what the words mean, with no cache and no packing: reading.stet for a model's text, unfolded.stet for counts, paths.stet for paths, numbers and positions, and pieces.stet for differences.
+These are proved of the code that the program runs, and the rules are those of NOTES.md. src/spec/ says what the words mean, with no cache and no packing: reading.stet for a model's text, unfolded.stet for counts, paths.stet for paths, numbers and positions, pieces.stet for differences, and copies.stet for a design's copies.
 
 The proofs take it that memory doesn't run out, and that a file doesn't change while it's being read. Any read may fail, and is then reported as that. They stop short of printing: how an answer is written out, such as the order of x, y and z, and that it's printed at all, are only tested. "A fold's index" is a file that this version's `fold` saved, and that nothing has changed since.
 
@@ -91,6 +107,9 @@ The proofs take it that memory doesn't run out, and that a file doesn't change w
    - The only change that `fold` makes to any file is one save of the finished index, and the output has to pass a check between reading the model and saving. That check lets through only a regular file or a free name. Telling an index from other files, and from standard output, is only tested. A file that another program writes during the save itself can still be replaced.
 7. **Empty exports.** `fold` never saves an index with no part and no assembly in it. That blank lines and comments add neither is only tested.
 8. **A fold's outcome.** `fold` succeeds exactly if its save does, and printing the summary can't fail or crash it. Turning that outcome into the exit code is only tested. If the disk fails at the save's last step, the fold fails though the new index is in place.
+9. **Counting into plans.** On a fold's index, the plans and variants that `plans` goes on to print have between them just the copies of each design that you'd count in the unfolded model, at or under the path. The order of the designs, the copies' paths, and that `plans` finishes without crashing, refusing or calling the index damaged, are only tested.
+10. **The limit.** No two of those plans are within the limit of each other, and each variant is within the limit of its plan, by the size that's given for it. The search among the plans so far finds the nearest, or the earliest of those that tie.
+11. **A variant's lines.** A plan's parts, less the `-` lines and with the `+` lines, are exactly its variant's. The assembly that a line names, or the apartment if it names none, directly holds such a part at that position. That it's the first to do so, and the order of the lines, are only tested.
 
 It isn't proved that a fold accepts every valid model, or that the rest of a fold never crashes.
 
@@ -101,11 +120,11 @@ A few steps of the proof of a fold rest on checks that it makes every time. If o
 - The index's order has each label and each assembly once, with contents before what holds them and the root last.
 - Each part has a material, and no assembly does.
 - The index's table of names reads back as it was written.
-- Nothing overflows or is out of bounds, wherever that isn't proved. This goes for `outliers` too.
+- Nothing overflows or is out of bounds, wherever that isn't proved. This goes for `outliers` and `plans` too.
 
 ## What's only tested
 
-On random models, the tests compare what's shared, and every count, number, path, position and outlier, with those of a plain unfolded model (src/plain.tests). They compare each index with that of a plain fold (src/plain_fold.stet), and check that the cache changes neither the index nor the mistake that's reported. Besides what's named above, these rest on tests alone:
+On random models, the tests compare what's shared, and every count, number, path, position, outlier and report of plans, with those of a plain unfolded model (src/plain.tests). They compare each index with that of a plain fold (src/plain_fold.stet), and check that the cache changes neither the index nor the mistake that's reported. Besides what's named above, these rest on tests alone:
 
 - Every listing of a model gives the same file, byte for byte. That's tried on random models, and on any three of some similar things at one position, in every order.
 - A mistake is reported with the right line and message, and a model with too many parts is refused.
@@ -116,4 +135,4 @@ On random models, the tests compare what's shared, and every count, number, path
 
 test/large.sh runs the built program on towers, on very deep and very wide models, and on one that overflows the fold's cache. test/lost_output.py runs it with standard output and standard error full, closed or without a reader.
 
-An index's checksum catches accidents, and not forgery. One that's made by hand can hold wrong totals, or describe a model so vast that `outliers` never finishes. It can also make a query take about 6 GB of memory for each megabyte of its size. Nonsense in it is only noticed by a query that reads that assembly.
+An index's checksum catches accidents, and not forgery. One that's made by hand can hold wrong totals, or describe a model so vast that `outliers` or `plans` never finishes, or `plans` runs out of memory. It can also make a query take about 6 GB of memory for each megabyte of its size. Nonsense in it is only noticed by a query that reads that assembly.

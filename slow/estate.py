@@ -1,8 +1,8 @@
 #!/usr/bin/env python3
 """Times a built program on an estate of 50 million parts: python3 estate.py PROGRAM [TOWERS]
 
-It folds the model, lists its outliers and plans, and asks 2,000 questions, each in a run of its own.
-The times of those include Python's cost of starting a process. It needs 1.4 GB of temporary space.
+It folds the model, lists its outliers and plans, and asks 2,000 questions, each in a run of its
+own. Their times include Python's cost of starting a process. It needs 1.4 GB of temporary space.
 """
 import os
 import random
