@@ -1,6 +1,6 @@
 // Finds the assemblies of one kind that are in some assembly, without going through their copies.
 import ./bad_index { add_counts, multiply_counts }
-import ./index { Index, holds_sound_model, is_steady }
+import ./index { Index, is_steady }
 import ./model { Quantity }
 import ./names { KindId }
 import ./shapes { Placement, ShapeId }

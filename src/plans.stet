@@ -1,6 +1,6 @@
 // Sorts designs into plans and their variants.
 import ./designs { Design }
-import ./difference { Difference, is_answer, piles_of, sweep_through }
+import ./difference { Difference, piles_of, sweep_through }
 import ./holders { Held, Holders, are_held }
 import ./index { Index, is_steady }
 import ./ranking { Count }
