@@ -1,7 +1,7 @@
 # Notes
 
 ## Open questions
-None.
+- Should `count` count a thing twice if two of its paths cover it, as in `floor:3 floor:3/apartment:1` or `floor:3 floor:3`? The ticket says that it "adds up what's at and under each path", and doesn't mention overlaps. For now it counts it once, as rule 3 suggests and as rule 9 requires of `plans`, so that a phase's materials aren't ordered twice.
 
 ## Rules that must always hold
 1. Two assemblies are stored as one only if all their parts, quantities and relative positions agree.
@@ -15,6 +15,9 @@ None.
 9. `plans` counts every apartment that I asked about exactly once, as a copy of a plan or of a variant.
 10. No two plans are within the limit of each other, and each variant is within the limit of its plan.
 11. A plan's parts, less the `-` lines and with the `+` lines, are exactly its variant's, and each assembly that a line names really holds that part.
+12. With one path or none, `count` and `plans` answer as they did before they took several.
+13. The order in which I give the paths never changes what's printed on standard output, or the exit code.
+14. One wrong path means no answer at all, and never the total of the rest.
 
 ## Other rules
 - A model is in the text format that README.md gives. It has no rotations, so a turned or mirrored apartment is a different assembly.
@@ -36,8 +39,11 @@ None.
 - An apartment with its sibling's parts in other sub-assemblies is reported as differing "only in its grouping".
 - If siblings tie for most common, the one that's more common in the whole model wins, and then the first.
 - `outliers` compares only assemblies. It exits with 0 whether or not it finds any, and with 1 if the model has no assembly of that kind.
-- `plans` takes only assemblies, so a door that's a part isn't counted, and a path to a part has nothing of any kind. If the path and the kind are both lacking, the message names the path, as far as its first step that isn't there.
-- `plans` takes the designs with the most copies first, counting only copies at or under the path. A tie goes to the one whose first copy comes first in the order of numbering.
+- `count` and `plans` take any number of paths, of any depths, to assemblies or to parts. A path that's repeated, or is under another, adds nothing, but still has to be in the model.
+- If any path is badly written, the exit code is 2. Otherwise, if any isn't in the model, it's 1, and the message names the first such path that was given, as far as its first step that isn't there. Damage that's found on the way to any of the paths is reported ahead of that.
+- `plans` sorts the assemblies of all its paths into one report, in which ties, first copies and lists of copies go by the order of numbering. A path with no assembly of the kind is fine if another has one. If none has, it exits with 1, and the message names the kind, and the path if there's just one.
+- `plans` takes only assemblies, so a door that's a part isn't counted, and a path to a part has nothing of any kind. If a path and the kind are both lacking, the message names the path.
+- `plans` takes the designs with the most copies first, counting only copies at or under the paths. A tie goes to the one whose first copy comes first in the order of numbering.
 - A design is a variant of the nearest earlier plan that's within the limit, or of the earliest of those that tie, and is otherwise the next plan. Being near a variant, or a later plan, counts for nothing.
 - `fold` replaces an index or an empty file, and refuses any other file, any device or pipe, and its own standard output. It looks at the output before it reads the model, and again just before it saves.
 - If the index was saved to standard error, as in `fold MODEL /dev/stderr 2> INDEX`, there's no warning about a lost summary, since it would damage the index.
