@@ -6,6 +6,7 @@ import ./index_file
 import ./plain_fold
 import ./plain_totals
 import ./route
+import ./scope { Scope }
 import ./shapes { Folded, ShapeId }
 import ./unpacked { Unpacked }
 
@@ -31,6 +32,11 @@ pub fn index_of(text: Str) -> Index { index_file.decode(file_of(text)) }
 
 pub fn shape_at(edit index: Index, path: Str) -> ShapeId {
   route.resolve(edit index, route.parse(path) else panic("the test's path is well formed")).shape
+}
+
+// The paths are separated by spaces.
+pub fn scope_of(paths: Str) -> Scope {
+  Scope.of(paths.words().map(path => route.parse(path) else panic("the path is well formed")))
 }
 
 // Describes each piece as the reference does, in sorted order.

@@ -12,6 +12,8 @@ import ./spec/unfolded { Place }
 // The child of this kind with this ordinal, counting from 1 in the order of the placements.
 pub data Step { kind: Text, ordinal: Quantity }
 
+pub Step is Ordered
+
 // A sum of offsets, which may not fit in an Int. The fields are in the same order as an Offset's.
 pub data Position { z: i128 = 0, y: i128 = 0, x: i128 = 0 }
 
