@@ -3,7 +3,7 @@ import crc
 import random
 import ./bad_index
 import ./designs { Designs }
-import ./helpers { file_of, unpacked_of }
+import ./helpers { file_of, scope_of, unpacked_of }
 import ./index { Index }
 import ./index_file
 import ./old_file
@@ -30,7 +30,7 @@ fn ask_for_plans(edit index: Index) {
 
 fn ask_everything(take index: Index) {
   var asked = index
-  _ = asked.count(asked.root(), :kind)
+  _ = asked.count([asked.root()], :kind)
   outliers.find(edit asked, "apartment", 5).each((_, _) => {})
   ask_for_plans(edit asked) catch bad_index.BadIndex(_) {}
   for number in 1..=min(asked.weight(asked.root(), asked.names.select("door")), 8) {
@@ -67,6 +67,27 @@ test "no change to one byte makes a query panic" {
       forged.put_le32(crc.crc32c(0, forged))
       ask_everything(index_file.decode(forged)) catch bad_index.BadIndex(_) {}
     }
+  }
+}
+
+fn outcome_of(file: [u8], paths: Str) -> Text {
+  {
+    var index = index_file.decode(file)
+    tops = scope_of(paths).resolve(edit index)
+    "{index.count(tops.map(top => top.shape), :kind)}"
+  } catch e {
+    if e is route.NoSuchItem(_) { "missing" } else { "unusable" }
+  }
+}
+
+test "the paths' order doesn't decide between damage and a path that isn't there" {
+  file = file_of(house.utf8_lossy())
+  for at in 0..file.size - 4 {
+    var forged = copy file[..file.size - 4]
+    forged[at] ^= 0x10
+    forged.put_le32(crc.crc32c(0, forged))
+    expect outcome_of(forged, "floor:3 floor:1/slab:1 floor:2/apartment:2/door:1")
+      == outcome_of(forged, "floor:2/apartment:2/door:1 floor:1/slab:1 floor:3")
   }
 }
 

@@ -204,15 +204,19 @@ pub fn Index.is_selected(self, shape: ShapeId, selection: Selection) -> Bool {
 
 pub type Grouping = material | kind
 
+fn Grouping.names(self, names: Names) -> [Text] {
+  if self is :material { names.materials } else { names.kinds }
+}
+
 spec fn Grouping.sort(self, id: Size) -> Sort {
   if self is :material { :material(id) } else { :kind(id) }
 }
 
-// The count for each of the first few names that the shape has. The root's kind is empty, and isn't
-// one of the model's.
+// The count for each of the first few names that the shapes have. The root's kind is empty, and
+// isn't one of the model's.
 pub spec fn counts_by_name(
   model: Model,
-  shape: Int,
+  shapes: [Int],
   grouping: Grouping,
   end: Int,
 ) -> [(Text, Int)] {
@@ -220,8 +224,8 @@ pub spec fn counts_by_name(
 
   names = if grouping is :material { model.names.materials } else { model.names.kinds }
   if not 0 < end <= min(names.size, 1 << 56) { return [] }
-  count = model.count(shape, grouping.sort(end - 1))
-  earlier = counts_by_name(model, shape, grouping, end - 1)
+  count = shapes.sum(shape => model.count(shape, grouping.sort(end - 1)))
+  earlier = counts_by_name(model, shapes, grouping, end - 1)
   if count > 0 and not names[end - 1].is_empty() {
     earlier + [(names[end - 1], count)]
   } else {
@@ -229,38 +233,40 @@ pub spec fn counts_by_name(
   }
 }
 
-pub spec fn counts_of(model: Model, shape: Int, grouping: Grouping) -> [(Text, Int)] {
+pub spec fn counts_of(model: Model, shapes: [Int], grouping: Grouping) -> [(Text, Int)] {
   counts_by_name(
     model,
-    shape,
+    shapes,
     grouping,
     if grouping is :material { model.names.materials.size } else { model.names.kinds.size },
   )
 }
 
-// Counts a shape's parts by material, or its parts and assemblies by kind, in order of name.
-pub fn Index.count(edit self, shape: ShapeId, grouping: Grouping) -> List<(Text, Int)>
+// Counts the shapes' parts by material, or their parts and assemblies by kind, in order of name.
+// Each shape's counts fit in an Int, so their sums fit in an i128.
+pub fn Index.count(edit self, shapes: [ShapeId], grouping: Grouping) -> List<(Text, i128)>
     fails BadIndex | io.Error {
-  require shape <= @root()
+  require every shape in shapes { shape <= @root() }
   claim never panics
   claim every saved: Saved {
     if (old self).holds(saved) and io.holds(saved.name, saved.file) {
       @holds(saved)
         and not fails BadIndex
-        and if succeeds { result == counts_of(saved.book.model, shape, grouping) }
+        and if succeeds { result == counts_of(saved.book.model, shapes, grouping) }
     }
-  } by {
-    if (old self).holds(saved) { unfolded.counts_fit(saved.book.model, shape) }
   }
 
-  totals = @totals(shape)
-  names = if grouping is :material { @names.materials[..] } else { @names.kinds[..] }
-  counts = add_up(totals, @names, grouping)
-  var found = List<(Text, Int)>()
-  for id, name in names {
+  var counts = List<i128>.filled(grouping.names(@names).size, 0)
+  for shape in shapes {
+    totals = @totals(shape)
+    for id, count in add_up(totals, @names, grouping) { counts[id] += count }
+  }
+
+  var found = List<(Text, i128)>()
+  for id, name in grouping.names(@names) {
     invariant every saved: Saved {
-      if @holds(saved) and saved.book.model.has_totals(shape, totals) {
-        found == counts_by_name(saved.book.model, shape, grouping, id)
+      if is_steady(old self, saved) {
+        found == counts_by_name(saved.book.model, shapes, grouping, id)
       }
     }
 
@@ -283,8 +289,7 @@ inline fn add_up(totals: [Total], names: Names, grouping: Grouping) -> List<Int>
 
   claim if every sort: Sort { sort.sum(names, totals) <= Int.max_value() } { succeeds }
 
-  var counts =
-    List.filled(if grouping is :material { names.materials.size } else { names.kinds.size }, 0)
+  var counts = List.filled(grouping.names(names).size, 0)
   for at, total in totals {
     invariant counts.size == size
       and every id, count in counts { count == grouping.sort(id).sum(names, totals[..at]) }

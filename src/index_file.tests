@@ -24,7 +24,7 @@ fn expect_same(edit left: Index, edit right: Index) {
     done += 1
     expect left.names.label(left.label_id(a)) == right.names.label(right.label_id(b))
     for grouping in index.Grouping.all {
-      expect left.count(a, grouping) == right.count(b, grouping)
+      expect left.count([a], grouping) == right.count([b], grouping)
     }
 
     for selection in [:parts, left.names.select("door"), left.names.select("tile")] {

@@ -15,13 +15,14 @@ import ./numbering
 import ./outliers
 import ./plans
 import ./route { Step }
+import ./scope { Scope }
 import ./shapes { ShapeId }
 import ./spec/saved { Saved }
 
 // Folds a building's repeated assemblies into a small index, and answers questions from that.
 type Command =
   | fold(model: cli.FileOrDash, index: cli.File)  // fold a model into an index
-  | count(index: cli.File, path: Text?, Count)  // count what's under a path, or in the whole model
+  | count(index: cli.File, paths: List<Text>, Count)  // count what's under some paths, or in all
   | locate(index: cli.File, number: Int, Numbered)  // print the path and position for a number
   | number(index: cli.File, path: Text, Numbered)  // print the number for a path
   | outliers(index: cli.File, Compared)  // list assemblies that are a few parts off their siblings
@@ -216,25 +217,28 @@ fn parse_optional_path(text: Text?) -> List<Step> {
   if text is some(given) { parse_path(given) } else { [] }
 }
 
+fn parse_scope(texts: [Text]) -> Scope { Scope.of(texts.map(text => parse_path(text))) }
+
 // Whether the file is one that a fold wrote, and nothing has changed it.
 spec fn is_at(saved: Saved, file: Path) -> Bool {
   saved.name == file.display() and saved.book.is_in(saved.file) and io.holds(saved.name, saved.file)
 }
 
-fn run_count(file: Path, path_text: Text?, grouping: Grouping) {
+fn run_count(file: Path, paths: [Text], grouping: Grouping) {
   claim never panics
 
-  path = parse_optional_path(path_text)
-  for (name, count) in counts_at(file, path, grouping) { Console.print("{name} {count}") }
+  scope = parse_scope(paths)
+  for (name, count) in counts_at(file, scope, grouping) { Console.print("{name} {count}") }
 }
 
-fn counts_at(file: Path, path: [Step], grouping: Grouping) -> List<(Text, Int)> {
+fn counts_at(file: Path, scope: Scope, grouping: Grouping) -> List<(Text, i128)> {
   claim never uses files except [files.read]
   claim every saved: Saved {
     if is_at(saved, file) {
-      if saved.book.model.walk(path, :parts) is some(place) {
+      if scope.is_in(saved.book.model) {
         fails io.Error
-          or (succeeds and result == counts_of(saved.book.model, place.shape, grouping))
+          or (succeeds
+            and result == counts_of(saved.book.model, scope.shapes(saved.book.model), grouping))
       } else {
         fails io.Error or fails route.NoSuchItem
       }
@@ -242,8 +246,8 @@ fn counts_at(file: Path, path: [Step], grouping: Grouping) -> List<(Text, Int)> 
   }
 
   var index = index_file.open(file)
-  item = route.resolve(edit index, path)
-  index.count(item.shape, grouping)
+  tops = scope.resolve(edit index)
+  index.count(tops.map(top => top.shape), grouping)
 }
 
 fn run_locate(file: Path, number: Int, kind: Str?) {
@@ -387,7 +391,7 @@ fn describe(index: Index, parts: Parts) -> Text {
 fn run(command: Command) {
   match command {
     :fold(source, index) => run_fold(source.path(), index.path())
-    :count(index, path, options) => run_count(index.path(), path, options.grouping)
+    :count(index, paths, options) => run_count(index.path(), paths, options.grouping)
     :locate(index, number, options) => run_locate(index.path(), number, options.kind)
     :number(index, path, options) => run_number(index.path(), path, options.kind)
     :outliers(index, options) => run_outliers(index.path(), options)
@@ -407,9 +411,9 @@ fn run_usual_query(words: [system.Setting]) -> Bool {
   if value is some(word) and not (is_plain(word) and model.is_name(word)) { return false }
 
   match (words[0][..], option, operands) {
-    ("count", "" | "--by", [file] | [file, _]) => {
+    ("count", "" | "--by", [file, ..]) => {
       grouping = Grouping.from_name(value else "material") else return false
-      run_count("{file}", if operands.size == 2 { operands[1][..] } else { none }, grouping)
+      run_count("{file}", operands[1..].map(path => "{path}"), grouping)
     }
     ("locate", "" | "--kind", [file, digits]) =>
       run_locate("{file}", digits.parse_digits(10) else return false, value)

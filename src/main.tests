@@ -313,6 +313,8 @@ test "a query's usual form does what its other forms do" with scenarios {
       ("count", "house.idx floor:2", "--by material"),
       ("count", "house.idx floor:2", "--by color"),
       ("count", "house.idx floor:2 floor:1", ""),
+      ("count", "house.idx floor:2 floor:1/slab:1 floor:2", "--by kind"),
+      ("count", "house.idx floor:2 floor:3 floor", ""),
       ("count", "house.idx", "--kind door"),
       ("count", "missing.idx floor", ""),
       ("locate", "house.idx 007", "--kind hinge"),
@@ -502,6 +504,89 @@ test "a count in the plans has commas only before a noun" with scenarios {
           + screw steel 1500 at 2000 0 0
       1,001 assemblies: 1 plan, 1 variant
       """)
+  })
+}
+
+fn phased_floor(z: Int, hinges: [Int]) -> Text {
+  leaf: Text = "leaf oak 1 at 0 0 0"
+  door = assembly("door", "1000 0 0", [leaf] + hinges.map(at => "hinge steel 1 at 0 0 {at}"))
+  assembly("floor", "0 0 {z}", [
+    assembly("apartment", "0 0 0", [door, "tile ceramic 4 at 300 2000 0"]),
+    assembly("apartment", "8000 0 0", ["tile marble 9 at 500 500 0"]),
+  ])
+}
+
+// Its third and fourth floors each lack a hinge, and its sixth has only two pumps.
+fn with_phased_tower(scene: fn()) {
+  floors = [
+    phased_floor(0, [200, 1800]),
+    phased_floor(3000, [200, 1800]),
+    phased_floor(6000, [200]),
+    phased_floor(9000, [200]),
+    phased_floor(12000, [200, 1800]),
+    assembly("floor", "0 0 15000", ["pump steel 2 at 0 0 0"]),
+  ]
+  scenarios.run(main, autostart: false, () => {
+    expect run_command("fold - tower.idx", input: floors.join("\n"))
+      == prints("80 parts in 21 assemblies (8 distinct), saved in 272 bytes")
+    scene()
+  })
+}
+
+test "count adds up several places" with scenarios {
+  with_phased_tower(() => {
+    expect run_command("count tower.idx floor:2 floor:3/apartment:1 floor:6/pump:2")
+      == prints("ceramic 8\nmarble 9\noak 2\nsteel 4")
+    for words in ["floor:5 floor:1 floor:2 --by kind", "floor:1 --by kind floor:2 floor:5"] {
+      expect run_command("count tower.idx {words}")
+        == prints("apartment 6\ndoor 3\nfloor 3\nhinge 6\nleaf 3\ntile 39")
+    }
+  })
+}
+
+test "count takes what several paths cover only once" with scenarios {
+  with_phased_tower(() => {
+    expect run_command("count tower.idx floor:2/apartment:1/door:1 floor:2 floor:02 floor:2")
+      == prints("ceramic 4\nmarble 9\noak 1\nsteel 2")
+    expect run_command("count tower.idx floor:6/pump:2 floor:6/pump:1 floor:6/pump:2")
+      == prints("steel 2")
+  })
+}
+
+test "one wrong path among several means no answer" with scenarios {
+  with_phased_tower(() => {
+    verb = "count"
+    for (paths, missing) in [
+      ("floor:1 floor:9 floor:7", "floor:9"),
+      ("floor:7/door:1 floor:9 floor:1", "floor:7"),
+      ("floor:1 floor:1/apartment:3", "floor:1/apartment:3"),
+      ("floor:6/pump:1 floor:6/pump:1/pin:1", "floor:6/pump:1/pin:1"),
+    ] {
+      expect run_command("{verb} tower.idx {paths}") == refuses(1, "the model has no {missing}")
+    }
+
+    for paths in ["floor:9 floor", "floor floor:9", "floor:1 floor:1/"] {
+      expect run_command("{verb} tower.idx {paths}")
+        == refuses(2, "a path has to look like floor:12/apartment:3")
+    }
+  })
+}
+
+test "counts are the unfolded model's, whatever the paths' order" (seed: u64) with scenarios {
+  var rng = random.new(seed)
+  tower = plain.random_model(edit rng)
+  text = tower.listing(edit rng)
+  var paths = tower.random_paths(edit rng)
+  scenarios.run(main, autostart: false, () => {
+    write_file("new.idx", helpers.file_of(text))
+    write_file("old.idx", old_writer.encode(helpers.unpacked_of(text)))
+    for grouping in ["material", "kind"] {
+      expected = CommandResult { stdout: tower.counts(paths, grouping == "kind") }
+      for file in ["new.idx", "old.idx"] {
+        rng.shuffle(edit paths)
+        expect run_command("count --by {grouping} {file} {paths.join(" ")}".trim()) == expected
+      }
+    }
   })
 }
 

@@ -37,7 +37,7 @@ fn forged(shape: ShapeId, copies: model.Quantity, tiles: Int, base: ShapeId? = n
 
 test "a record that makes sense is read" {
   var index = forged(tile, 4, 4)
-  expect index.count(root, :material) == [("clay", 4)]
+  expect index.count([root], :material) == [("clay", 4)]
   expect route.text(numbering.locate(edit index, none, 4).path) == "tile:4"
 }
 
@@ -54,7 +54,7 @@ test "a record that makes no sense is refused when it's read" {
 
 test "totals that are negative, or don't match the placements, are refused" {
   var negative = forged(tile, 4, -4), wrong = forged(tile, 4, each(3, 5))
-  expect negative.count(root, :material) fails BadIndex.damaged
+  expect negative.count([root], :material) fails BadIndex.damaged
   last = wrong.weight(root, :parts)
   expect numbering.locate(edit wrong, none, last) fails BadIndex.damaged
 }

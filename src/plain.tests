@@ -94,16 +94,33 @@ pub fn random_model(edit rng: random.Rng) -> Node {
 }
 
 // Counts how often each name comes up, and sorts them by name.
-fn tally(names: [Text]) -> List<(Text, Int)> {
-  Set.of(names).keys().sorted().map(name => (name, names.count(other => other == name)))
+fn tally(names: [Text]) -> List<(Text, i128)> {
+  Set.of(names).keys().sorted().map(name => (name, i128(names.count(other => other == name))))
 }
 
-pub fn Node.materials(self) -> List<(Text, Int)> {
+pub fn Node.materials(self) -> List<(Text, i128)> {
   tally(@everything().filter_map(node => node.material))
 }
 
-pub fn Node.kinds(self) -> List<(Text, Int)> {
+pub fn Node.kinds(self) -> List<(Text, i128)> {
   tally(@everything().map(node => node.kind).filter(kind => kind != ""))
+}
+
+// With no paths, everything is asked about.
+fn Entry.is_asked_about(self, paths: [Text]) -> Bool {
+  paths.is_empty() or paths.any(path => "{@path}/".starts_with("{path}/"))
+}
+
+// What `count` should print.
+pub fn Node.counts(self, paths: [Text], by_kind: Bool) -> Text {
+  nodes = @entries().filter(entry => entry.is_asked_about(paths)).map(entry => entry.node)
+  names = if by_kind {
+    nodes.map(node => node.kind)
+  } else {
+    nodes.filter_map(node => node.material)
+  }
+
+  tally(names).map(((name, count)) => "{name} {count}\n").join("")
 }
 
 fn Node.height(self) -> Int { @children.map(child => child.height() + 1).max() else 0 }
@@ -238,6 +255,15 @@ pub fn Node.random_path(self, edit rng: random.Rng) -> Text {
   if rng.below(2) == 0 { return "" }
   steps = pick(edit rng, @entries()).path.split('/').list()
   steps[..1 + rng.below(steps.size)].join("/")
+}
+
+// Up to five paths, to assemblies or to parts. They often overlap.
+pub fn Node.random_paths(self, edit rng: random.Rng) -> List<Text> {
+  entries = @entries()
+  List.filled_by(rng.below(6), _ => {
+    steps = pick(edit rng, entries).path.split('/').list()
+    steps[..1 + rng.below(steps.size)].join("/")
+  })
 }
 
 // Some pieces that are alike, and the path of the assembly that holds the first such piece.

@@ -11,8 +11,8 @@ test "every path leads to the unfolded model's position and counts" (seed: u64) 
   for entry in tower.entries() {
     item = resolve(edit index, path_of(entry.path))
     expect item.position == Position { x: entry.node.x, y: entry.node.y, z: entry.node.z }
-    expect index.count(item.shape, :material) == entry.node.materials()
-    expect index.count(item.shape, :kind) == entry.node.kinds()
+    expect index.count([item.shape], :material) == entry.node.materials()
+    expect index.count([item.shape], :kind) == entry.node.kinds()
   }
 }
 
