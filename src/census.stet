@@ -1,4 +1,4 @@
-// Finds the assemblies of one kind that are in some assembly, without going through their copies.
+// Finds the assemblies of one kind that are in some others, without going through their copies.
 import ./bad_index { add_counts, multiply_counts }
 import ./index { Index, is_steady }
 import ./model { Quantity }
@@ -12,7 +12,7 @@ pub data Child { shape: ShapeId, copies: Quantity, first_ordinal: Quantity }
 
 pub data Census {
   parents: List<(ShapeId, List<Child>)>,  // Each comes before those that it holds.
-  occurrences: List<Int>,                 // How often each child is in the top assembly.
+  occurrences: List<Int>,                 // How often each child is in the top shapes, in all.
 }
 
 // The copies of a shape that have been counted, and those in the shapes below `end`, which haven't
@@ -32,29 +32,33 @@ spec fn are_weights(weights: [Int?], model: Model, occurrences: [Int], kind: Kin
   }
 }
 
-// Goes down from `top`, and opens only the assemblies whose totals have something of the kind.
-pub fn take_census(edit index: Index, top: ShapeId, kind: KindId) -> Census {
-  claim if succeeds { result.occurrences.size == top + 1 }
+// Goes down from the tops, and opens only the assemblies whose totals have something of the kind.
+pub fn take_census(edit index: Index, tops: [ShapeId], kind: KindId) -> Census {
+  claim if succeeds { result.occurrences.size == index.root() + 1 }
   claim every saved: Saved {
     if succeeds and is_steady(old index, saved) {
       index.holds(saved) and every shape, count in result.occurrences {
         if saved.book.model.is_assembly_of(shape, kind) {
-          count == saved.book.model.copies(top, shape)
+          count == saved.book.model.copies_among(tops, shape)
         }
       }
     }
   }
 
-  var parents = List<(ShapeId, List<Child>)>(), occurrences = List.filled(top + 1, 0)
-  var weights = List<Int?>.filled(top + 1, none)
+  end = index.root() + 1
+  var parents = List<(ShapeId, List<Child>)>(), occurrences = List.filled(end, 0)
+  var weights = List<Int?>.filled(end, none)
   var earlier = List.filled(index.names.kinds.size, 0)
-  spec zeros = occurrences
-  occurrences[top] = 1
-  weights[top] = index.weight(top, :kind(kind))
-  proof adds_copies(zeros, occurrences, top + 1, top, 1)
-  proof none_reached(zeros, top + 1)
-  for parent in reverse 0..top + 1 {
-    invariant occurrences.size == top + 1
+  proof none_reached(occurrences, end)
+  for top in tops {
+    spec before = occurrences
+    occurrences[top] += 1
+    weights[top] = index.weight(top, :kind(kind))
+    proof adds_copies(before, occurrences, end, top, 1)
+  }
+
+  for parent in reverse 0..end {
+    invariant occurrences.size == end
     invariant every saved: Saved {
       if is_steady(old index, saved) {
         index.holds(saved)
@@ -62,7 +66,7 @@ pub fn take_census(edit index: Index, top: ShapeId, kind: KindId) -> Census {
           and every shape: ShapeId {
             if saved.book.model.is_assembly_of(shape, kind) {
               reached(saved.book.model, occurrences, parent, shape)
-                == saved.book.model.copies(top, shape)
+                == saved.book.model.copies_among(tops, shape)
             }
           }
       }
@@ -73,7 +77,7 @@ pub fn take_census(edit index: Index, top: ShapeId, kind: KindId) -> Census {
     placements = index.placements(parent)
     var children = List<Child>()
     for slot, Placement { shape, copies, .. } in placements {
-      invariant occurrences.size == top + 1
+      invariant occurrences.size == end
       invariant every saved: Saved {
         if is_steady(old index, saved) {
           index.holds(saved)
@@ -82,7 +86,7 @@ pub fn take_census(edit index: Index, top: ShapeId, kind: KindId) -> Census {
               if saved.book.model.is_assembly_of(wanted, kind) {
                 reached(saved.book.model, occurrences, parent, wanted)
                     + occurrences[parent] * saved.book.model.copies_in(placements[slot..], wanted)
-                  == saved.book.model.copies(top, wanted)
+                  == saved.book.model.copies_among(tops, wanted)
               }
             }
         }

@@ -1,10 +1,11 @@
-// The designs of one kind at or under a path, and where their copies are. A design's copies are the
+// The designs of one kind in a scope, and where their copies are. A design's copies are the
 // assemblies that are stored as one.
 import ./bad_index { add_counts }
 import ./census { Census, take_census }
 import ./index { Index, is_steady }
 import ./model { Quantity }
 import ./route { Step }
+import ./scope { Scope, Top }
 import ./shapes { ShapeId }
 import ./spec/saved { Saved }
 import ./spec/unfolded { Model }
@@ -18,22 +19,20 @@ pub spec fn Design.copies_of(self, shape: ShapeId) -> Int {
 pub type Designs {
   pub readonly in_turn: List<Design>,  // By most copies, and then by the first copy's number.
   pub readonly total: Int,             // How many copies they have in all.
-  top: ShapeId,
-  top_path: List<Step>,
+  tops: List<Top>,                     // In the order of numbering.
   census: Census,
 }
 
-// How many copies of the shape are at or under the path, if it's an assembly of the kind.
-pub spec fn asked_about(model: Model, path: [Step], kind: Str, shape: ShapeId) -> Int {
-  top = model.walk(path, :parts) else return 0
+// How many copies of the shape are in the scope, if it's an assembly of the kind.
+pub spec fn asked_about(model: Model, scope: Scope, kind: Str, shape: ShapeId) -> Int {
   if model.is_assembly_of(shape, model.names.id_of(kind)) {
-    model.copies(top.shape, shape)
+    model.copies_among(scope.shapes(model), shape)
   } else {
     0
   }
 }
 
-pub fn Designs.find(edit index: Index, path: [Step], kind_name: Str) -> Designs {
+pub fn Designs.find(edit index: Index, scope: Scope, kind_name: Str) -> Designs {
   claim if succeeds {
     result.in_turn.all_distinct(design => design.shape)
       and (every design in result.in_turn { design.copies > 0 })
@@ -42,16 +41,16 @@ pub fn Designs.find(edit index: Index, path: [Step], kind_name: Str) -> Designs 
 
   claim every saved: Saved {
     if succeeds and is_steady(old index, saved) {
-      index.holds(saved) and every shape: ShapeId {
+      index.holds(saved) and scope.is_in(saved.book.model) and every shape: ShapeId {
         result.in_turn.sum(design => design.copies_of(shape))
-          == asked_about(saved.book.model, path, kind_name, shape)
+          == asked_about(saved.book.model, scope, kind_name, shape)
       }
     }
   }
 
-  top = route.resolve(edit index, path).shape
+  var tops = scope.resolve(edit index)
   kind = index.names.kind_id(kind_name)
-  census = take_census(edit index, top, kind)
+  census = take_census(edit index, tops.map(top => top.shape), kind)
   var in_turn = List<Design>(), total = 0
   for shape, copies in census.occurrences {
     invariant total == in_turn.sum(design => design.copies)
@@ -60,7 +59,11 @@ pub fn Designs.find(edit index: Index, path: [Step], kind_name: Str) -> Designs 
     invariant every saved: Saved, wanted: ShapeId {
       if is_steady(old index, saved) {
         in_turn.sum(design => design.copies_of(wanted))
-          == if wanted < shape { asked_about(saved.book.model, path, kind_name, wanted) } else { 0 }
+          == if wanted < shape {
+            asked_about(saved.book.model, scope, kind_name, wanted)
+          } else {
+            0
+          }
       }
     }
 
@@ -70,35 +73,35 @@ pub fn Designs.find(edit index: Index, path: [Step], kind_name: Str) -> Designs 
     }
   }
 
-  firsts = walk(census, top, path, [])
+  tops.sort_by(top => top.spots[..])
+  firsts = walk(census, tops, [])
   in_turn.sort_by(design => (-design.copies, firsts.by_shape[design.shape][0]))
-  Designs { in_turn, total, top, top_path: path, census }
+  Designs { in_turn, total, tops, census }
 }
 
 // Finds the first copy of each design, and all the copies of those that are named.
-pub fn Designs.locate(self, in_full: [ShapeId]) -> Copies {
-  walk(@census, @top, @top_path, in_full)
-}
+pub fn Designs.locate(self, in_full: [ShapeId]) -> Copies { walk(@census, @tops, in_full) }
 
 // One copy of an assembly. It refers to the visit that it's in, since a path can be very long.
-data Visit { shape: ShapeId, ordinal: Quantity = 1, parent: Size? = none }
+data Visit { shape: ShapeId, top: Size, ordinal: Quantity = 1, parent: Size? = none }
 
 pub type Copies {
-  top_path: List<Step>,
+  top_paths: List<List<Step>>,
   visits: List<Visit> = [],  // In the order of numbering.
   by_shape: Map<ShapeId, List<Size>> = Map(),
 }
 
 // A shape's first copy is in the first copy of some other. So the walk goes into a later copy only
 // if that is, or holds, one of the shapes that are wanted in full.
-fn walk(census: Census, top: ShapeId, top_path: [Step], in_full: [ShapeId]) -> Copies {
+fn walk(census: Census, tops: [Top], in_full: [ShapeId]) -> Copies {
   var repeated = Set.of(in_full), parent_at = Map<ShapeId, Size>()
   for at, (parent, children) in reverse census.parents {
     parent_at[parent] = at
     if children.any(child => repeated.has(child.shape)) { repeated.add(parent) }
   }
 
-  var copies = Copies { top_path }, pending: List<Visit> = [Visit { shape: top }]
+  var copies = Copies { top_paths: tops.map(top => top.path) }, pending = List<Visit>()
+  for at, top in reverse tops { pending.push(Visit { shape: top.shape, top: at }) }
   while pending.pop() is some(visit) {
     if copies.by_shape.has(visit.shape) and not repeated.has(visit.shape) { continue }
     parent = copies.visits.size
@@ -109,7 +112,12 @@ fn walk(census: Census, top: ShapeId, top_path: [Step], in_full: [ShapeId]) -> C
     for child in reverse census.parents[at].1 {
       count = if repeated.has(child.shape) { child.copies } else { 1 }
       for nth in reverse 0..count {
-        pending.push(Visit { shape: child.shape, ordinal: child.first_ordinal + nth, parent })
+        pending.push(Visit {
+          ..visit,
+          shape: child.shape,
+          ordinal: child.first_ordinal + nth,
+          parent,
+        })
       }
     }
   }
@@ -126,5 +134,5 @@ pub fn Copies.path(self, index: Index, shape: ShapeId, nth: Int) -> List<Step> {
   }
 
   upward.reverse()
-  @top_path + upward
+  @top_paths[visit.top] + upward
 }

@@ -20,7 +20,7 @@ import ./unpacked { Unpacked }
 const house: [u8] = embed "../samples/house.txt"
 
 fn ask_for_plans(edit index: Index) {
-  designs = Designs.find(edit index, [], "apartment")
+  designs = Designs.find(edit index, scope_of(""), "apartment")
   sorted = plans.sort(edit index, designs.in_turn, 5)
   variants = sorted.flat_map(plan => plan.variants.map(variant => variant.design))
   copies = designs.locate(variants.map(design => design.shape))

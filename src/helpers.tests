@@ -31,7 +31,8 @@ pub fn unpacked_of(text: Str) -> Unpacked {
 pub fn index_of(text: Str) -> Index { index_file.decode(file_of(text)) }
 
 pub fn shape_at(edit index: Index, path: Str) -> ShapeId {
-  route.resolve(edit index, route.parse(path) else panic("the test's path is well formed")).shape
+  steps = route.parse(path) else panic("the test's path is well formed")
+  route.resolve(edit index, steps).item.shape
 }
 
 // The paths are separated by spaces.

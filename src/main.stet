@@ -26,7 +26,7 @@ type Command =
   | locate(index: cli.File, number: Int, Numbered)  // print the path and position for a number
   | number(index: cli.File, path: Text, Numbered)  // print the number for a path
   | outliers(index: cli.File, Compared)  // list assemblies that are a few parts off their siblings
-  | plans(index: cli.File, path: Text?, Compared)  // sort assemblies into plans and their variants
+  | plans(index: cli.File, paths: List<Text>, Compared)  // sort assemblies into plans and variants
 
 data Count {
   grouping: Grouping = :material,  // count parts by material, or parts and assemblies by kind
@@ -212,11 +212,6 @@ fn parse_path(text: Str) -> List<Step> {
   route.parse(text) else fail unusable("a path has to look like floor:12/apartment:3")
 }
 
-// The empty path stands for the whole model.
-fn parse_optional_path(text: Text?) -> List<Step> {
-  if text is some(given) { parse_path(given) } else { [] }
-}
-
 fn parse_scope(texts: [Text]) -> Scope { Scope.of(texts.map(text => parse_path(text))) }
 
 // Whether the file is one that a fold wrote, and nothing has changed it.
@@ -322,27 +317,33 @@ fn run_outliers(file: Path, options: Compared) {
   })
 }
 
-fn run_plans(file: Path, path: [Step], options: Compared) {
+fn run_plans(file: Path, scope: Scope, options: Compared) {
   claim never uses files except [files.read]
 
-  // Rules 9, 10 and 11.
+  // Rules 9, 10, 11 and 14.
   claim before print_plans(_, _, printed) {
     every saved: Saved {
       if is_at(saved, file) {
-        plans.are_apart(printed, saved.book.model, options.within)
+        scope.is_in(saved.book.model)
+          and plans.are_apart(printed, saved.book.model, options.within)
           and plans.have_their_variants(printed, saved.book.model, options.within)
           and every shape: ShapeId {
             plans.copies_in(printed, shape)
-              == asked_about(saved.book.model, path, options.kind, shape)
+              == asked_about(saved.book.model, scope, options.kind, shape)
           }
       }
     }
   }
 
   var index = index_file.decode(io.open(file).read_all())  // This may need all the records.
-  designs = Designs.find(edit index, path, options.kind)
+  designs = Designs.find(edit index, scope, options.kind)
   if designs.in_turn.is_empty() {
-    place = if path.is_empty() { "" } else { " at or under {route.text(path)}" }
+    place = match scope.given {
+      [[]] => ""
+      [path] => " at or under {route.text(path)}"
+      else => " at or under any of those paths"
+    }
+
     fail no_answer("the model has no assembly of the kind {options.kind}{place}")
   }
 
@@ -395,7 +396,7 @@ fn run(command: Command) {
     :locate(index, number, options) => run_locate(index.path(), number, options.kind)
     :number(index, path, options) => run_number(index.path(), path, options.kind)
     :outliers(index, options) => run_outliers(index.path(), options)
-    :plans(index, path, options) => run_plans(index.path(), parse_optional_path(path), options)
+    :plans(index, paths, options) => run_plans(index.path(), parse_scope(paths), options)
   }
 }
 

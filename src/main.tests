@@ -553,9 +553,49 @@ test "count takes what several paths cover only once" with scenarios {
   })
 }
 
+test "plans sorts several places together" with scenarios {
+  with_phased_tower(() => {
+    expect run_command("plans tower.idx floor:4 floor:3 floor:1") == prints("""
+      plan 1: 3 copies, first floor:1/apartment:2
+      plan 2: 2 copies, first floor:3/apartment:1
+        variant: 1 copy, differs by 1 part
+          floor:1/apartment:1
+          + hinge steel 1 at 1000 0 1800 in door:1
+      6 assemblies: 2 plans, 1 variant
+      """)
+    expect run_command("plans tower.idx floor:6 floor:3 floor:2/apartment:1 --kind door")
+      == prints("""
+        plan 1: 1 copy, first floor:2/apartment:1/door:1
+          variant: 1 copy, differs by 1 part
+            floor:3/apartment:1/door:1
+            - hinge steel 1 at 0 0 1800
+        2 assemblies: 1 plan, 1 variant
+        """)
+    expect run_command("plans tower.idx floor:6 floor:1/apartment:2 --kind door")
+      == refuses(1, "the model has no assembly of the kind door at or under any of those paths")
+  })
+}
+
+test "plans takes an apartment that several paths cover only once" with scenarios {
+  with_phased_tower(() => {
+    expect run_command("plans tower.idx floor:3/apartment:1 floor:1 floor:3/apartment:1 floor:3")
+      == run_command("plans tower.idx floor:1 floor:3")
+  })
+}
+
+test "places of different kinds go by the order of numbering, and not by name" with scenarios {
+  with_house(() => {
+    flat = assembly("flat", "0 0 0", [])
+    text = [assembly("wing", "0 0 0", [flat]), assembly("annex", "1 0 0", [flat])].join("\n")
+    expect run_command("fold - site.idx", input: text).exit_code == 0
+    expect run_command("plans site.idx annex:1 wing:1 --kind flat")
+      == prints("plan 1: 2 copies, first wing:1/flat:1\n2 assemblies: 1 plan, 0 variants")
+  })
+}
+
 test "one wrong path among several means no answer" with scenarios {
   with_phased_tower(() => {
-    verb = "count"
+    verb = each("count", "plans")
     for (paths, missing) in [
       ("floor:1 floor:9 floor:7", "floor:9"),
       ("floor:7/door:1 floor:9 floor:1", "floor:7"),
@@ -590,15 +630,18 @@ test "counts are the unfolded model's, whatever the paths' order" (seed: u64) wi
   })
 }
 
-// The report has to be the unfolded model's, from an index of either format.
-fn check_plans(tower: Node, edit rng: random.Rng, path: Str, kind: Str, limit: Int) {
+// The report has to be the unfolded model's, from an index of either format, and with the paths in
+// any order.
+fn check_plans(tower: Node, edit rng: random.Rng, paths: [Text], kind: Str, limit: Int) {
   text = tower.listing(edit rng)
-  expected = tower.plans(path, kind, limit)
+  expected = tower.plans(paths, kind, limit)
   scenarios.run(main, autostart: false, () => {
     write_file("new.idx", helpers.file_of(text))
     write_file("old.idx", old_writer.encode(helpers.unpacked_of(text)))
     for file in ["new.idx", "old.idx"] {
-      found = run_command("plans --kind {kind} --within {limit} {file} {path}".trim())
+      var given = copy paths
+      rng.shuffle(edit given)
+      found = run_command("plans --kind {kind} --within {limit} {file} {given.join(" ")}".trim())
       expect found.stdout == expected and found.exit_code == Int(expected.is_empty())
     }
   })
@@ -609,8 +652,8 @@ type Limit = Int where 0 <= it <= 8
 test "the plans are the unfolded model's" (seed: u64, of_doors: Bool, limit: Limit) with scenarios {
   var rng = random.new(seed)
   tower = plain.random_model(edit rng)
-  path = tower.random_path(edit rng)
-  check_plans(tower, edit rng, path, if of_doors { "door" } else { "apartment" }, limit)
+  paths = tower.random_paths(edit rng)
+  check_plans(tower, edit rng, paths, if of_doors { "door" } else { "apartment" }, limit)
 }
 
 type Few = Int where 0 <= it < 4
@@ -637,5 +680,5 @@ test "a crowded row's plans are the unfolded model's" (flats: Flats, limit: Few)
     children: flats.map(flat => flat.node()),
   }
 
-  check_plans(row, edit rng, "", "flat", limit)
+  check_plans(row, edit rng, [], "flat", limit)
 }

@@ -47,7 +47,7 @@ pub fn Outliers.each(self, report: fn([Step], Finding)) {
 
 pub fn find(edit index: Index, kind_name: Str, limit: Int) -> Outliers {
   kind = index.names.kind_id(kind_name)
-  Census { parents, occurrences } = take_census(edit index, index.root(), kind)
+  Census { parents, occurrences } = take_census(edit index, [index.root()], kind)
   var comparer = Comparer(index, limit), leads = Map<ShapeId, List<Lead>>()
   for (parent, children) in reverse parents {
     siblings = children.filter(child => index.kind_id(child.shape) == kind)

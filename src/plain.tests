@@ -237,12 +237,11 @@ pub fn Node.outliers(self, kind: Str, limit: Int) -> List<Outlier> {
   outliers
 }
 
-// Lists each design's copies at or under the path, with the designs in the order of their turns.
-pub fn Node.designs(self, path: Str, kind: Str) -> List<List<Entry>> {
+// Lists each design's copies at or under the paths, with the designs in the order of their turns.
+pub fn Node.designs(self, paths: [Text], kind: Str) -> List<List<Entry>> {
   var designs = Map<Text, List<Entry>>()
   for entry in @entries() {
-    is_asked_about = path == "" or "{entry.path}/".starts_with("{path}/")
-    if is_asked_about and entry.node.kind == kind and entry.node.material is none {
+    if entry.is_asked_about(paths) and entry.node.kind == kind and entry.node.material is none {
       designs.get_or_insert(entry.node.fingerprint(), []).push(entry)
     }
   }
@@ -250,17 +249,17 @@ pub fn Node.designs(self, path: Str, kind: Str) -> List<List<Entry>> {
   designs.values().sorted_by(copies => -copies.size)  // A sort leaves ties in their order.
 }
 
-// Half of these are the whole model, which is "". The rest lead to an assembly or to a part.
-pub fn Node.random_path(self, edit rng: random.Rng) -> Text {
-  if rng.below(2) == 0 { return "" }
-  steps = pick(edit rng, @entries()).path.split('/').list()
-  steps[..1 + rng.below(steps.size)].join("/")
-}
-
-// Up to five paths, to assemblies or to parts. They often overlap.
+// No path, one or several, as often as each other. They lead to assemblies or to parts, and often
+// overlap.
 pub fn Node.random_paths(self, edit rng: random.Rng) -> List<Text> {
   entries = @entries()
-  List.filled_by(rng.below(6), _ => {
+  count = match rng.below(3) {
+    0 => 0
+    1 => 1
+    else => 2 + rng.below(5)
+  }
+
+  List.filled_by(count, _ => {
     steps = pick(edit rng, entries).path.split('/').list()
     steps[..1 + rng.below(steps.size)].join("/")
   })
@@ -291,8 +290,8 @@ pub fn Line.text(self) -> Text {
 }
 
 // What `plans` should print. It's empty if there's nothing to sort.
-pub fn Node.plans(self, path: Str, kind: Str, limit: Int) -> Text {
-  designs = @designs(path, kind)
+pub fn Node.plans(self, paths: [Text], kind: Str, limit: Int) -> Text {
+  designs = @designs(paths, kind)
   if designs.is_empty() { return "" }
   var plans = List<Node>(), reports = List<Text>()
   for copies in designs {

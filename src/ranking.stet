@@ -6,6 +6,8 @@ pub type Count = Int where it >= 0
 // One copy in one of an assembly's placements. Both numbers start at 0.
 pub data Spot { slot: Size, nth: Count }
 
+pub Spot is Ordered
+
 pub spec fn Spot.is_in(self, placements: [Placement]) -> Bool {
   @slot < placements.size and @nth < placements[@slot].copies
 }

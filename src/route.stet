@@ -192,23 +192,27 @@ pub fn step_to(index: Index, placements: [Placement], spot: Spot) -> Step {
   Step { kind: index.names.kinds[kind], ordinal: earlier + spot.nth + 1 }
 }
 
+// An item, and the spot that each step to it took. Lists of spots sort in the order of numbering,
+// which paths don't, since each kind has its own ordinals.
+pub data Found { item: Item, spots: List<Spot> }
+
 // The empty path leads to the root.
-pub fn resolve(edit index: Index, path: [Step]) -> Item fails NoSuchItem | BadIndex | io.Error {
+pub fn resolve(edit index: Index, path: [Step]) -> Found fails NoSuchItem | BadIndex | io.Error {
   claim never panics
-  claim if succeeds { result.shape <= index.root() }
+  claim if succeeds { result.item.shape <= index.root() }
   claim every saved: Saved {
     if (old index).holds(saved) and io.holds(saved.name, saved.file) {
       index.holds(saved)
         and not fails BadIndex
         and if saved.book.model.walk(path, :parts) is some(place) {
-          not fails NoSuchItem and if succeeds { result.is_at(place) }
+          not fails NoSuchItem and if succeeds { result.item.is_at(place) }
         } else {
           fails
         }
     }
   }
 
-  var item = Item { shape: index.root(), position: Position {} }
+  var item = Item { shape: index.root(), position: Position {} }, spots = List<Spot>()
   for depth, step in path {
     invariant every saved: Saved {
       if (old index).holds(saved) and io.holds(saved.name, saved.file) {
@@ -222,7 +226,8 @@ pub fn resolve(edit index: Index, path: [Step]) -> Item fails NoSuchItem | BadIn
     proof unfolded.steps_on(path, depth, :parts)
     spot = follow(index, placements, step) else fail NoSuchItem { path: path[..depth + 1] }
     item = item.child(placements[spot.slot])
+    spots.push(spot)
   }
 
-  item
+  Found { item, spots }
 }

@@ -9,7 +9,7 @@ test "every path leads to the unfolded model's position and counts" (seed: u64) 
   tower = plain.random_model(edit rng)
   var index = index_of(tower.listing(edit rng))
   for entry in tower.entries() {
-    item = resolve(edit index, path_of(entry.path))
+    item = resolve(edit index, path_of(entry.path)).item
     expect item.position == Position { x: entry.node.x, y: entry.node.y, z: entry.node.z }
     expect index.count([item.shape], :material) == entry.node.materials()
     expect index.count([item.shape], :kind) == entry.node.kinds()
@@ -38,6 +38,6 @@ test "a path that leads nowhere says where it stopped" {
 test "a position can be beyond 64 bits" {
   far = "at 9223372036854775807 -9223372036854775808 0"
   var index = index_of("a {far} \{\nb c 1 {far}\n}")
-  item = resolve(edit index, path_of("a:1/b:1"))
+  item = resolve(edit index, path_of("a:1/b:1")).item
   expect "{item.position}" == "18446744073709551614 -18446744073709551616 0"
 }

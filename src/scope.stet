@@ -2,7 +2,8 @@
 import io
 import ./bad_index { BadIndex }
 import ./index { Index, is_steady }
-import ./route { NoSuchItem, Step }
+import ./ranking { Spot }
+import ./route { Found, NoSuchItem, Step }
 import ./shapes { ShapeId }
 import ./spec/saved { Saved }
 import ./spec/unfolded { Model }
@@ -49,7 +50,7 @@ pub spec fn Scope.shapes(self, model: Model) -> [Int] {
 }
 
 // One of the outermost paths, and what's there.
-pub data Top { path: List<Step>, shape: ShapeId }
+pub data Top { path: List<Step>, spots: List<Spot>, shape: ShapeId }
 
 // Every path has to be in the model, even one that's under another.
 pub fn Scope.resolve(self, edit index: Index) -> List<Top> fails NoSuchItem | BadIndex | io.Error {
@@ -74,12 +75,12 @@ pub fn Scope.resolve(self, edit index: Index) -> List<Top> fails NoSuchItem | Ba
   var tops = Map<List<Step>, Top>(), first_missing: NoSuchItem? = none
   for path in @given {
     // A later path may run into damage, and the paths' order mustn't decide which is reported.
-    item = route.resolve(edit index, path) catch NoSuchItem(missing) {
+    Found { item, spots } = route.resolve(edit index, path) catch NoSuchItem(missing) {
       if first_missing is none { first_missing = missing }
       continue
     }
 
-    tops[path] = Top { path, shape: item.shape }
+    tops[path] = Top { path, spots, shape: item.shape }
   }
 
   if first_missing is some(missing) { fail missing }

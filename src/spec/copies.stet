@@ -31,6 +31,10 @@ pub spec fn Model.copies_in(self, placements: [Placement], shape: Int) -> Int {
   placements.sum(child => child.copies * @copies(child.shape, shape))
 }
 
+pub spec fn Model.copies_among(self, tops: [Int], shape: Int) -> Int {
+  tops.sum(top => @copies(top, shape))
+}
+
 pub spec fn Model.is_assembly_of(self, shape: Int, kind: KindId) -> Bool {
   @own(shape, :kind(kind)) == 1 and @own(shape, :parts) == 0
 }
