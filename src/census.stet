@@ -50,7 +50,19 @@ pub fn take_census(edit index: Index, tops: [ShapeId], kind: KindId) -> Census {
   var weights = List<Int?>.filled(end, none)
   var earlier = List.filled(index.names.kinds.size, 0)
   proof none_reached(occurrences, end)
-  for top in tops {
+  for at, top in tops {
+    invariant occurrences.size == end and index.root() == (old index).root()
+    invariant every saved: Saved {
+      if is_steady(old index, saved) {
+        index.holds(saved)
+          and are_weights(weights, saved.book.model, occurrences, kind)
+          and every shape: ShapeId {
+            reached(saved.book.model, occurrences, end, shape)
+              == saved.book.model.copies_among(tops[..at], shape)
+          }
+      }
+    }
+
     spec before = occurrences
     occurrences[top] += 1
     weights[top] = index.weight(top, :kind(kind))

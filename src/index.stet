@@ -257,7 +257,26 @@ pub fn Index.count(edit self, shapes: [ShapeId], grouping: Grouping) -> List<(Te
   }
 
   var counts = List<i128>.filled(grouping.names(@names).size, 0)
-  for shape in shapes {
+  for at, shape in shapes {
+    invariant @root() == (old self).root() and @names == old @names
+    invariant counts.size == grouping.names(@names).size
+      and every count in counts { 0 <= count <= at * Int.max_value() }
+    invariant every saved: Saved {
+      if is_steady(old self, saved) {
+        @holds(saved) and every id, count in counts {
+          count == shapes[..at].sum(done => saved.book.model.count(done, grouping.sort(id)))
+        }
+      }
+    }
+
+    prove every saved: Saved {
+      if @holds(saved) {
+        every sort: Sort { saved.book.model.count(shape, sort) <= Int.max_value() }
+      }
+    } by {
+      unfolded.counts_fit(saved.book.model, shape)
+    }
+
     totals = @totals(shape)
     for id, count in add_up(totals, @names, grouping) { counts[id] += count }
   }

@@ -199,6 +199,7 @@ pub data Found { item: Item, spots: List<Spot> }
 // The empty path leads to the root.
 pub fn resolve(edit index: Index, path: [Step]) -> Found fails NoSuchItem | BadIndex | io.Error {
   claim never panics
+  claim index.root() == (old index).root()
   claim if succeeds { result.item.shape <= index.root() }
   claim every saved: Saved {
     if (old index).holds(saved) and io.holds(saved.name, saved.file) {

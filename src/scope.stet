@@ -12,13 +12,31 @@ pub type Scope {
   pub readonly given: List<List<Step>>,
   pub readonly outermost: List<List<Step>>,  // These leave out repeats, and paths under others.
 }
-  claim every path in @outermost { @given.has(path) }
+  claim are_outermost(@outermost, @given)
 
-  // However the paths overlap, no item is counted twice or left out, and nothing else is counted.
-  claim every item: List<Step> {
-    @outermost.count(path => path.is_prefix_of(item))
-      == Int(any path in @given { path.is_prefix_of(item) })
-  }
+spec fn covers(paths: [List<Step>], item: [Step]) -> Bool {
+  any path in paths { path.is_prefix_of(item) }
+}
+
+spec fn are_outermost(kept: [List<Step>], paths: [List<Step>]) -> Bool {
+  (every path in kept { paths.has(path) })
+    and (every path in paths { covers(kept, path) })
+    and every i in 0..kept.size {
+      every j in 0..i { kept[j] < kept[i] and not kept[j].is_prefix_of(kept[i]) }
+    }
+}
+
+// However the paths overlap, no item is counted twice or left out, and nothing else is counted.
+pub proof fn covers_once(scope: Scope, item: List<Step>) {
+  claim scope.outermost.count(path => path.is_prefix_of(item)) == Int(covers(scope.given, item))
+}
+
+// Rule 13: the answers are worked out from the outermost paths, and those are always the same.
+pub proof fn order_is_ignored(first: Scope, second: Scope) {
+  require is_permutation(first.given, second.given)
+  claim first.outermost == second.outermost
+  claim every model: Model { first.is_in(model) == second.is_in(model) }
+}
 
 // No paths at all stand for the whole model, as the empty path does.
 pub fn Scope.of(paths: [List<Step>]) -> Scope {
@@ -31,13 +49,27 @@ pub fn Scope.of(paths: [List<Step>]) -> Scope {
 
 // Sorting puts each path just before those that are under it.
 fn outermost_of(paths: [List<Step>]) -> List<List<Step>> {
+  claim never panics
+  claim are_outermost(result, paths)
+
+  in_order = paths.sorted()
   var kept = List<List<Step>>()
-  for path in paths.sorted() {
+  for at, path in in_order {
+    invariant are_outermost(kept, in_order[..at])
+
     if kept.last() is some(last) and path.starts_with(last) { continue }
+    prove every earlier in kept { earlier < path and not earlier.is_prefix_of(path) } by {
+      stays_under(earlier, kept[kept.size - 1], path)
+    }
+
     kept.push(path)
   }
 
   kept
+}
+
+proof fn stays_under(outer: List<Step>, between: List<Step>, inner: List<Step>) {
+  claim if outer <= between <= inner and outer.is_prefix_of(inner) { outer.is_prefix_of(between) }
 }
 
 pub spec fn Scope.is_in(self, model: Model) -> Bool {
@@ -73,7 +105,18 @@ pub fn Scope.resolve(self, edit index: Index) -> List<Top> fails NoSuchItem | Ba
   }
 
   var tops = Map<List<Step>, Top>(), first_missing: NoSuchItem? = none
-  for path in @given {
+  for at, path in @given {
+    invariant index.root() == (old index).root()
+      and every _, top in tops { top.shape <= index.root() }
+    invariant first_missing is not none or every done in @given[..at] { tops.has(done) }
+    invariant every saved: Saved {
+      if is_steady(old index, saved) {
+        index.holds(saved)
+          and (first_missing is none or not @is_in(saved.book.model))
+          and every done, top in tops { saved.book.model.walk(done, :parts)?.shape == top.shape }
+      }
+    }
+
     // A later path may run into damage, and the paths' order mustn't decide which is reported.
     Found { item, spots } = route.resolve(edit index, path) catch NoSuchItem(missing) {
       if first_missing is none { first_missing = missing }
