@@ -106,6 +106,7 @@ pub fn Scope.resolve(self, edit index: Index) -> List<Top> fails NoSuchItem | Ba
 
   var tops = Map<List<Step>, Top>(), first_missing: NoSuchItem? = none
   for at, path in @given {
+    // Even on a forged index, every shape that's found is one that the index has.
     invariant index.root() == (old index).root()
       and every _, top in tops { top.shape <= index.root() }
     invariant first_missing is not none or every done in @given[..at] { tops.has(done) }
