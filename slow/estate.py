@@ -1,8 +1,9 @@
 #!/usr/bin/env python3
 """Times a built program on an estate of 50 million parts: python3 estate.py PROGRAM [TOWERS]
 
-It folds the model, lists its outliers and plans, and asks 2,000 questions, each in a run of its
-own. Their times include Python's cost of starting a process. It needs 1.4 GB of temporary space.
+It folds the model, lists its outliers and plans, asks about all its floors at once, and asks 2,000
+questions, each in a run of its own. Their times include Python's cost of starting a process. It
+needs 1.4 GB of temporary space.
 """
 import os
 import random
@@ -32,6 +33,16 @@ def counts(index, *words):
     return {name: int(count) for name, count in map(str.split, lines)}
 
 
+def ask_about_every_floor(index):
+    towers = counts(index, "--by", "kind")["tower"]
+    levels = counts(index, "tower:1", "--by", "kind")["floor"]
+    floors = [f"tower:{t + 1}/floor:{f + 1}" for t in range(towers) for f in range(levels)]
+    rng.shuffle(floors)
+    for verb in ["count", "plans"]:
+        answer = timed(f"{verb} of {len(floors):,} floors", lambda: run(verb, index, *floors))
+        assert answer == run(verb, index)
+
+
 def ask(index):
     by_kind, parts = counts(index, "--by", "kind"), sum(counts(index).values())
     for question in range(666):
@@ -52,3 +63,4 @@ with tempfile.TemporaryDirectory() as folder:
     timed("outliers", lambda: run("outliers", index))
     print(timed("plans", lambda: run("plans", index)).splitlines()[-1])
     timed("2,000 queries", lambda: ask(index))
+    ask_about_every_floor(index)

@@ -40,6 +40,14 @@ $(for floor in 25 50 75 100; do echo "    floor:$floor/apartment:3"; done)
 plan 2: 400 copies, first floor:1/apartment:1
 2,000 assemblies: 2 plans, 1 variant" plans tower.idx
 
+# All its floors, from the top down, are the whole tower. So are they with all their apartments.
+floors=$(seq 100 -1 1 | sed 's/^/floor:/')
+apartments=$(for floor in $floors; do seq 20 | sed "s|^|$floor/apartment:|"; done)
+expect "$counts" count tower.idx $floors
+expect "$counts" count tower.idx $apartments $floors
+expect "$("$PROGRAM" plans tower.idx)" plans tower.idx $floors
+expect "$("$PROGRAM" plans tower.idx)" plans tower.idx $apartments
+
 # Two boxes that are nested 200,000 deep, with a different bead in each.
 awk 'BEGIN { for (x = 0; x < 2; x++) {
   for (i = 0; i < 200000; i++) print "box at " (i ? 0 : x) " 0 1 {"
@@ -47,6 +55,8 @@ awk 'BEGIN { for (x = 0; x < 2; x++) {
   for (i = 0; i < 200000; i++) print "}"
 } }' | "$PROGRAM" fold - deep.idx
 expect "glass 2" count deep.idx box:2/box:1
+inner=$(awk 'BEGIN { for (i = 0; i < 20000; i++) printf "/box:1" }')
+expect "glass 3" count deep.idx "box:2$inner" "box:1$inner/box:1" "box:1$inner"
 found=$("$PROGRAM" locate deep.idx 3)
 [ "${found##*/}" = "bead:2 at 1 0 200000" ]
 expect "box:2 differs by 1 part from box:1 (1 of 2 siblings)
@@ -102,6 +112,13 @@ done
 "$PROGRAM" plans fast.idx --kind room > report
 [ "$(tr -d , < report | awk '/^plan/ { n += $3 } /^    tower/ { n++ } END { print n }')" -eq 4800 ]
 [ -z "$(grep -o 'tower:.*' report | sort | uniq -d)" ]
+
+# The rooms are the same if each is given as a path.
+rooms=$(awk 'BEGIN { for (i = 4799; i >= 0; i--) {
+  printf "tower:%d/floor:%d/", i / 2400 + 1, i / 120 % 20 + 1
+  printf "apartment:%d/room:%d\n", i / 6 % 20 + 1, i % 6 + 1
+} }')
+"$PROGRAM" plans fast.idx $rooms --kind room | cmp - report
 
 for at in 9 40000 80000; do
   python3 -c "b = bytearray(open('fast.idx', 'rb').read()); b[$at] ^= 1; open('bad.idx', 'wb').write(b)"
