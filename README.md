@@ -29,7 +29,24 @@ Build it with `stet build -o parts`, and try the sample:
         + tile marble 1 at 300 2000 0
     6 assemblies: 1 plan, 1 variant
 
-Or a tower of 100 floors, whose model is 141 MB:
+`count` and `plans` take any number of paths, and your shell can write out a range of them:
+
+    $ ./parts count house.idx floor:2/apartment:{1..3} floor:1/slab:1
+    ceramic 2
+    concrete 1
+    marble 1
+    oak 3
+    steel 29
+    $ ./parts plans house.idx floor:2/apartment:2 floor:1
+    plan 1: 3 copies, first floor:1/apartment:1
+      variant: 1 copy, differs by 2 parts
+        floor:2/apartment:2
+        - tile ceramic 1 at 300 2000 0
+        - hinge steel 1 at 1000 0 1800 in door:1
+        + tile marble 1 at 300 2000 0
+    4 assemblies: 1 plan, 1 variant
+
+Here's a tower of 100 floors, whose model is 141 MB:
 
     $ python3 samples/make_tower.py | ./parts fold - tower.idx
     5,328,096 parts in 28,100 assemblies (13 distinct), saved in 849 bytes
@@ -46,10 +63,12 @@ samples/make_estate.py makes ten towers with 50 million parts, in 1.4 GB of text
 | `outliers` | 0.03 s | 5 MB |
 | `plans`, for its 20,000 apartments | 0.2 s | 12 MB |
 | One `count`, `locate` or `number` | under 1 ms | under 1 MB |
+| `count`, with its 1,000 floors as paths | 0.01 s | 2 MB |
+| `plans`, with the same paths | 0.3 s | 13 MB |
 
 A fold parses only the lines that it hasn't met before. A query checks the whole index's checksum, which takes about 0.15 ms a megabyte, and then unpacks only the assemblies on its path. The program uses one core on purpose: the runtime for threads adds 0.25 to 0.4 ms to every start, and over 2,000 queries that's about what four cores could save a fold.
 
-A model with nothing repeated gains little. Five million such parts take 1 to 2.5 s and up to 600 MB to fold. A query unpacks each assembly on its path whole, which takes 0.2 s if those parts are all in one.
+A model with nothing repeated gains little. Five million such parts take 1 to 2.5 s and up to 600 MB to fold. A query unpacks each assembly on its path whole, which takes 0.2 s if those parts are all in one. It does that again for each path, so 1,000 paths into an assembly with 200,000 children take 5 s.
 
 Two unusual models cost far more than their size. Each assembly has a total for every kind and material in it, so 20,000 materials that are nested 20,000 deep make a 157 MB index. And `outliers` goes through the usual apartment's lines once for each other design with about as many parts, so one of 20,000 lines among 20,000 one-line siblings takes 7 s.
 
@@ -73,13 +92,15 @@ A model has to have at least one part or assembly, so an export that's empty, or
 | Command | What it does |
 |-|-|
 | `fold MODEL INDEX` | Saves the model's index. `-` reads standard input. |
-| `count INDEX [PATH]` | Counts the parts at and under a path by material. With `--by kind`, it counts parts and assemblies by kind. |
+| `count INDEX [PATHS...]` | Counts the parts at and under the paths by material, in one list. With `--by kind`, it counts parts and assemblies by kind. |
 | `locate INDEX NUMBER` | Prints a part's path, and its position in the whole model. With `--kind door`, it numbers only doors, whether they're parts or assemblies. |
 | `number INDEX PATH` | Does the reverse, and takes the same `--kind`. |
 | `outliers INDEX` | Lists apartments within 5 parts of their most common sibling, with what's missing (`-`) and extra (`+`), at positions from the apartment's origin. `--kind` and `--within` change those defaults. |
-| `plans INDEX [PATH]` | Sorts all the apartments at or under a path, however deep, into plans and their variants. It takes the same `--kind` and `--within`. |
+| `plans INDEX [PATHS...]` | Sorts all the apartments at or under the paths, however deep, into one report of plans and their variants. It takes the same `--kind` and `--within`. |
 
 Siblings are in order of z, then y, then x, so `floor:2/apartment:3` is the third apartment of the second floor from the bottom. Numbers start at 1 and follow that order, with an assembly before its contents.
+
+With no path, `count` and `plans` take the whole model. Several paths may be of any depths, may name parts, and may come in any order. What more than one of them covers is counted once, so `floor:3 floor:3/apartment:1` is the same as `floor:3`. If any path is badly written or isn't in the model, there's no answer at all.
 
 For `plans`, assemblies that are stored as one are copies of one *design*, and the designs with the most copies go first. One that's within the limit of an earlier *plan* is a *variant* of the nearest, and any other is the next plan. A plan's copies don't include its variants'. A variant lists the paths of all its copies, and then its difference as `outliers` would. The `in` on a line names the assembly that directly holds the part, from the apartment down: in the plan for `-`, and in the variant for `+`. It's left off if the apartment itself holds the part.
 
@@ -91,13 +112,13 @@ NOTES.md has the finer rules, and src/index_file.stet describes the file. An ind
 
 ## What's proved
 
-These are proved of the code that the program runs, and the rules are those of NOTES.md. src/spec/ says what the words mean, with no cache and no packing: reading.stet for a model's text, unfolded.stet for counts, paths.stet for paths, numbers and positions, pieces.stet for differences, and copies.stet for a design's copies.
+These are proved of the code that the program runs, and the rules are those of NOTES.md. src/spec/ says what the words mean, with no cache and no packing: reading.stet for a model's text, unfolded.stet for counts, paths.stet for paths, numbers and positions, pieces.stet for differences, and copies.stet for a design's copies. src/scope.stet says what several paths cover.
 
 The proofs take it that memory doesn't run out, and that a file doesn't change while it's being read. Any read may fail, and is then reported as that. They stop short of printing: how an answer is written out, such as the order of x, y and z, and that it's printed at all, are only tested. "A fold's index" is a file that this version's `fold` saved, and that nothing has changed since.
 
 1. **Sharing.** If a fold succeeds, its index holds just the model that you'd get by reading the text one line at a time. Two assemblies are stored as one exactly if they have the same kind, and the same things in the same quantities at the same positions. That covers the quick reading of lines, the known lines, runs and assemblies, emptying the cache, sorting, merging, patches, renumbering and packing. What one line or label means is only tested, since the claims use the program's plain parser for that.
 2. **Order of listing.** Neither the order of an assembly's lines nor how a quantity is split changes what's shared. An assembly's contents are numbered by position, and parts at one position by kind and material. Where an assembly has the same position as something else, their order is only tested.
-3. **Counts.** On a fold's index, what `count` finds under a path is what you'd count in the unfolded model, by material or by kind. That covers totals that are saved as differences from a base, and the numbers of parts and assemblies that `fold` reports. The number of distinct assemblies is only tested.
+3. **Counts.** On a fold's index, what `count` finds under its paths is what you'd count in the unfolded model, by material or by kind. That covers totals that are saved as differences from a base, and the numbers of parts and assemblies that `fold` reports. The number of distinct assemblies is only tested.
 4. **Numbers.** On a fold's index, with or without `--kind`, a number is out of range exactly if it's below 1 or above the count. For any other, `locate` finds the path that has that number in the unfolded model, and the position that's the sum of the offsets along it, and `number` turns that path into the same number. None of the three queries calls such an index damaged. A printed path reads back, if its kinds are valid names. That a model's kinds are valid is only tested.
 5. **Outliers.** On a fold's index, when a set of siblings has been compared, the usual one is among the most common. Each of the others has a finding exactly if it differs from that one by no more than the limit, and the finding has just the parts that are missing and extra. The proof stops at that comparison. Gathering each assembly's siblings, breaking a tie, the paths and "2 of 3 siblings" in the report, and that `outliers` finishes without crashing or calling the index damaged, are only tested.
 6. **Refusals.**
@@ -107,9 +128,12 @@ The proofs take it that memory doesn't run out, and that a file doesn't change w
    - The only change that `fold` makes to any file is one save of the finished index, and the output has to pass a check between reading the model and saving. That check lets through only a regular file or a free name. Telling an index from other files, and from standard output, is only tested. A file that another program writes during the save itself can still be replaced.
 7. **Empty exports.** `fold` never saves an index with no part and no assembly in it. That blank lines and comments add neither is only tested.
 8. **A fold's outcome.** `fold` succeeds exactly if its save does, and printing the summary can't fail or crash it. Turning that outcome into the exit code is only tested. If the disk fails at the save's last step, the fold fails though the new index is in place.
-9. **Counting into plans.** On a fold's index, the plans and variants that `plans` goes on to print have between them just the copies of each design that you'd count in the unfolded model, at or under the path. The order of the designs, the copies' paths, and that `plans` finishes without crashing, refusing or calling the index damaged, are only tested.
+9. **Counting into plans.** On a fold's index, the plans and variants that `plans` goes on to print have between them just the copies of each design that you'd count in the unfolded model, at or under the paths. The order of the designs, the copies' paths, and that `plans` finishes without crashing, refusing or calling the index damaged, are only tested.
 10. **The limit.** No two of those plans are within the limit of each other, and each variant is within the limit of its plan, by the size that's given for it. The search among the plans so far finds the nearest, or the earliest of those that tie.
 11. **A variant's lines.** A plan's parts, less the `-` lines and with the `+` lines, are exactly its variant's. The assembly that a line names, or the apartment if it names none, directly holds such a part at that position. That it's the first to do so, and the order of the lines, are only tested.
+12. **One path or none.** The claims in 3 and 9 to 11 hold for any number of paths. That the printed answers for one or none are what they used to be is only tested.
+13. **Overlaps and order.** `count` and `plans` reduce their paths to the outermost ones. Whatever is at or under any path that was given is under exactly one of those, and nothing else is under any. They're the same list whatever order the paths came in, so on a fold's index the counts are the same too, and so is whether a path is missing. That the rest of the report of plans, and the exit code, don't depend on the order is only tested.
+14. **A wrong path.** On a fold's index, if any path isn't in the model, even one that's under another, neither command gets as far as an answer. Refusing a badly written path, and which path the message names, are only tested.
 
 It isn't proved that a fold accepts every valid model, or that the rest of a fold never crashes.
 
@@ -133,6 +157,6 @@ On random models, the tests compare what's shared, and every count, number, path
 - A crash during a fold leaves the old index or the new one, and a fold can run at the same time as a query or another fold.
 - The command line is read rightly, and each failure has the right exit code.
 
-test/large.sh runs the built program on towers, on very deep and very wide models, and on one that overflows the fold's cache. test/lost_output.py runs it with standard output and standard error full, closed or without a reader.
+test/large.sh runs the built program on towers, with thousands of paths, on very deep and very wide models, and on one that overflows the fold's cache. test/lost_output.py runs it with standard output and standard error full, closed or without a reader.
 
 An index's checksum catches accidents, and not forgery. One that's made by hand can hold wrong totals, or describe a model so vast that `outliers` or `plans` never finishes, or `plans` runs out of memory. It can also make a query take about 6 GB of memory for each megabyte of its size. Nonsense in it is only noticed by a query that reads that assembly.
