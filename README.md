@@ -112,30 +112,34 @@ NOTES.md has the finer rules, and src/index_file.stet describes the file. An ind
 
 ## What's proved
 
-These are proved of the code that the program runs, and the rules are those of NOTES.md. src/spec/ says what the words mean, with no cache and no packing: reading.stet for a model's text, unfolded.stet for counts, paths.stet for paths, numbers and positions, pieces.stet for differences, and copies.stet for a design's copies. src/scope.stet says what several paths cover.
+These are proved of the code that the program runs, and are numbered as the rules in NOTES.md are. They all have the same limits:
 
-The proofs take it that memory doesn't run out, and that a file doesn't change while it's being read. Any read may fail, and is then reported as that. They stop short of printing: how an answer is written out, such as the order of x, y and z, and that it's printed at all, are only tested. "A fold's index" is a file that this version's `fold` saved, and that nothing has changed since.
+- The proofs start after the command line is read, and stop short of printing. So it's only tested that all your paths and options reach the proved code, that an answer is printed and how it's written, and which exit code you get.
+- What's said of a query's answer is for an index that this version's `fold` saved, and that nothing has changed since.
+- The proofs take it that memory doesn't run out, and that a file doesn't change while it's being read. Any read may fail, and is then reported as that.
+- It's only tested that `fold` accepts every valid model, that `outliers` and `plans` never refuse a good index, and that those three finish without crashing.
 
-1. **Sharing.** If a fold succeeds, its index holds just the model that you'd get by reading the text one line at a time. Two assemblies are stored as one exactly if they have the same kind, and the same things in the same quantities at the same positions. That covers the quick reading of lines, the known lines, runs and assemblies, emptying the cache, sorting, merging, patches, renumbering and packing. What one line or label means is only tested, since the claims use the program's plain parser for that.
+1. **Sharing.** If a fold succeeds, its index holds just the model that you'd get by reading the text one line at a time, whatever shortcuts the fold took. Two assemblies are stored as one exactly if they have the same kind, and the same things in the same quantities at the same positions. That each single line is understood rightly is only tested.
 2. **Order of listing.** Neither the order of an assembly's lines nor how a quantity is split changes what's shared. An assembly's contents are numbered by position, and parts at one position by kind and material. Where an assembly has the same position as something else, their order is only tested.
-3. **Counts.** On a fold's index, what `count` finds under its paths is what you'd count in the unfolded model, by material or by kind. That covers totals that are saved as differences from a base, and the numbers of parts and assemblies that `fold` reports. The number of distinct assemblies is only tested.
-4. **Numbers.** On a fold's index, with or without `--kind`, a number is out of range exactly if it's below 1 or above the count. For any other, `locate` finds the path that has that number in the unfolded model, and the position that's the sum of the offsets along it, and `number` turns that path into the same number. None of the three queries calls such an index damaged. A printed path reads back, if its kinds are valid names. That a model's kinds are valid is only tested.
-5. **Outliers.** On a fold's index, when a set of siblings has been compared, the usual one is among the most common. Each of the others has a finding exactly if it differs from that one by no more than the limit, and the finding has just the parts that are missing and extra. The proof stops at that comparison. Gathering each assembly's siblings, breaking a tie, the paths and "2 of 3 siblings" in the report, and that `outliers` finishes without crashing or calling the index damaged, are only tested.
+3. **Counts.** What `count` finds at and under its paths is what you'd count in the unfolded model, by material or by kind. So are the numbers of parts and assemblies that `fold` reports. Its number of distinct assemblies is only tested.
+4. **Numbers.** With or without `--kind`, a number is out of range exactly if it's below 1 or above the count. For any other, `locate` finds the path and the position that have that number in the unfolded model, and `number` turns that path into the same number. `number` can read any path that `locate` writes, if its kinds are valid names. That a model's kinds are valid is only tested.
+5. **Outliers.** When a set of siblings is compared, the one that's taken as usual is among the most common. Each different one is picked out exactly if it's within the limit of that one, with just the parts that are missing and extra. The rest is only tested: gathering the siblings, breaking a tie, and listing those that were picked out, with their paths and "2 of 3 siblings".
 6. **Refusals.**
-   - No file, of either format and however it's damaged or forged, can crash `count`, `locate` or `number`, or give an assembly that contains itself. A file of the current format opens only if its checksum is right.
-   - No bytes can crash the parsing of a line, plain or quick, or the splitting of text into lines and the search for them among the known ones.
-   - A model with a line that the plain parser refuses, or with unmatched braces, is never folded.
-   - The only change that `fold` makes to any file is one save of the finished index, and the output has to pass a check between reading the model and saving. That check lets through only a regular file or a free name. Telling an index from other files, and from standard output, is only tested. A file that another program writes during the save itself can still be replaced.
+   - No file, of either format and however it's damaged or forged, can crash `count`, `locate` or `number`, or give an assembly that contains itself. A file of the current format opens only if its checksum is right, and those three commands never call a good index damaged.
+   - No bytes can crash the parsing of a line. A model with a line that can't be parsed, or with unmatched braces, is never folded.
+   - The only change that `fold` makes to any file is one save of the finished index. Between reading the model and saving, it checks that the output is a regular file or doesn't exist. Telling an index from other files, and from standard output, is only tested. A file that another program writes during the save itself can still be replaced.
 7. **Empty exports.** `fold` never saves an index with no part and no assembly in it. That blank lines and comments add neither is only tested.
-8. **A fold's outcome.** `fold` succeeds exactly if its save does, and printing the summary can't fail or crash it. Turning that outcome into the exit code is only tested. If the disk fails at the save's last step, the fold fails though the new index is in place.
-9. **Counting into plans.** On a fold's index, the plans and variants that `plans` goes on to print have between them just the copies of each design that you'd count in the unfolded model, at or under the paths. The order of the designs, the copies' paths, and that `plans` finishes without crashing, refusing or calling the index damaged, are only tested.
-10. **The limit.** No two of those plans are within the limit of each other, and each variant is within the limit of its plan, by the size that's given for it. The search among the plans so far finds the nearest, or the earliest of those that tie.
-11. **A variant's lines.** A plan's parts, less the `-` lines and with the `+` lines, are exactly its variant's. The assembly that a line names, or the apartment if it names none, directly holds such a part at that position. That it's the first to do so, and the order of the lines, are only tested.
-12. **One path or none.** The claims in 3 and 9 to 11 hold for any number of paths. That the printed answers for one or none are what they used to be is only tested.
-13. **Overlaps and order.** `count` and `plans` reduce their paths to the outermost ones. Whatever is at or under any path that was given is under exactly one of those, and nothing else is under any. They're the same list whatever order the paths came in, so on a fold's index the counts are the same too, and so is whether a path is missing. That the rest of the report of plans, and the exit code, don't depend on the order is only tested.
-14. **A wrong path.** On a fold's index, if any path isn't in the model, even one that's under another, neither command gets as far as an answer. Refusing a badly written path, and which path the message names, are only tested.
+8. **A fold's outcome.** `fold` succeeds exactly if its save reports success, and printing the summary can't fail or crash it. What the save leaves on the disk is only tested, and there are two known exceptions to rules 6 and 8:
+   - If the disk fails at the save's last step, the fold fails though the new index is in place.
+   - With an output such as `/dev/fd/3` or `/dev/stderr`, a failed save can destroy the old index, and with `/dev/stderr` a fold can succeed and leave a damaged one (REVIEWS.md). So give the index's own name.
+9. **Counting into plans.** The plans and variants have between them just the copies of each design that you'd count in the unfolded model, at or under the paths. The order of the designs, and the copies' paths, are only tested.
+10. **The limit.** No two plans are within the limit of each other. Each variant is within the limit of its plan, and the size of its difference is right. The search among the earlier plans finds the nearest, or the earliest of those that tie. That the variant is then listed under that one is only tested.
+11. **A variant's lines.** A plan's parts, less the `-` lines and with the `+` lines, are exactly its variant's. The assembly that a line names, or the apartment if it names none, directly holds at least one such part at that position. That it's the first to do so, and the order of the lines, are only tested.
+12. **One path or none.** What's proved in 3 and 9 to 11 holds for any number of paths. That the answers for one or none are what they used to be is only tested.
+13. **Overlaps and order.** Whatever several paths cover is counted once, and nothing else is counted. The paths' order changes neither the counts nor whether a path is found to be missing. That it doesn't change the rest of the report of plans is only tested.
+14. **A wrong path.** If any path isn't in the model, even one that's under another, neither `count` nor `plans` gets as far as an answer. Refusing a badly written path, and which path the message names, are only tested.
 
-It isn't proved that a fold accepts every valid model, or that the rest of a fold never crashes.
+To check what the claims mean, read src/spec/: reading.stet for a model's text, unfolded.stet for counts, paths.stet for paths, numbers and positions, pieces.stet for differences, and copies.stet for a design's copies. src/scope.stet says what several paths cover.
 
 ## What's checked at run time
 
@@ -154,7 +158,7 @@ On random models, the tests compare what's shared, and every count, number, path
 - A mistake is reported with the right line and message, and a model with too many parts is refused.
 - An index of the older format gives the right answers.
 - The checksum notices a file that's cut short or has a flipped bit.
-- A crash during a fold leaves the old index or the new one, and a fold can run at the same time as a query or another fold.
+- If the index is given by its own name, a crash during a fold leaves the old index or the new one. A fold can run at the same time as a query or another fold.
 - The command line is read rightly, and each failure has the right exit code.
 
 test/large.sh runs the built program on towers, with thousands of paths, on very deep and very wide models, and on one that overflows the fold's cache. test/lost_output.py runs it with standard output and standard error full, closed or without a reader.
