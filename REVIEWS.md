@@ -57,3 +57,50 @@ README.md or NOTES.md names each of these gaps. I tried them, and each could hur
 - 200,000 kinds, materials or levels, a 5 MB name, quantities at the limit, and large models with one mistake planted, which was reported on the right line.
 - 300 cuts and flipped bits in the estate's index, which were all refused.
 - Folding through links, onto the model, past a limit on file size, from a slow pipe, four at once, with output full or closed, and with a signal during the read. With an ordinary name for the output, no file was lost.
+
+## 2027-01-08, a second review, at baac8fe
+
+The code is as it was for the review above, so its three bugs are still open. I looked where it didn't, and found one more slow case of `plans`. I found no wrong answer, lost file or crash.
+
+### Bugs
+
+**4. `plans` takes minutes on many one-off rooms, even though their totals differ.** This is the sample estate cut to four towers, with every apartment fitted out like no other. It has 20 million parts.
+
+    sed 's/chance < 0.02/True/' samples/make_estate.py | python3 - 4 | ./parts fold - oneoff.idx
+    ./parts plans oneoff.idx --kind room
+
+- Right: "48,000 plans, 0 variants" in seconds. `outliers --kind room` takes 0.9 s on that index. Unlike the apartments in bug 3, these rooms have different parts, as `count` of a few of them shows. README.md says that totals then settle it "at once", and gives 0.7 s for 20,000 plans of one line.
+- Seen: that answer, after 342 s. One tower's 12,000 rooms take 9 s, and I stopped ten towers after 300 s. With `--kind door`, four towers take 361 s, though that may be partly bug 3. With the default kind, the ten towers' 20,000 apartments take 25 s.
+
+### For the owner to decide
+
+README.md or NOTES.md gives each of these rules or gaps, and each could hurt a user.
+
+- **If floors are all placed at `0 0 0`, `floor:1` needn't be the lowest.** An export in the building's coordinates places them so. They're then ordered by how many levels they have inside, and so `floor:{3..12}` can order the wrong floors' materials, with no warning. Here `count INDEX floor:1` prints `timber 1`, which is the upper floor. Should such a tie go by where the parts are?
+
+      floor at 0 0 0 {
+        slab concrete 1 at 0 0 0
+        door at 0 0 0 {
+          leaf oak 1 at 0 0 0
+        }
+      }
+      floor at 0 0 0 {
+        slab timber 1 at 0 0 3000
+      }
+
+- **Loose parts beside the floors make many paths slow.** With a million bricks of facade added to the sample tower, this `count` takes 75 s, and `plans` 84 s. Without the bricks the `count` takes 0.01 s. The 100 floors as paths take 4 s.
+
+      { python3 samples/make_tower.py; seq -f 'brick clay 1 at %.0f 0 0' 1000000; } | ./parts fold - faced.idx
+      ./parts count faced.idx floor:{1..100}/apartment:{1..20}
+
+- **A missing door can be reported as "only in its grouping".** That's so if the door is an empty assembly, as a placeholder would be. `outliers` and `plans` both say it, and neither names the door.
+
+### What I tried
+
+- About 2,400 larger random models, averaging 110,000 lines, with near copies, long names, long comments, braces in comments, and numbers around powers of two. A third had indexes of over 32 KB. `count`, `locate` and `outliers` agreed with the build of fa55537, numbers led back to themselves, and `plans` agreed on both formats. A shuffled listing, and the build of 721c6a6, gave the same bytes. Nine listings ended in a lone CR, and were rightly refused.
+- About 14,000 corrupted copies of those models. Each was refused on the same line as by fa55537, or accepted with the same summary.
+- Indexes that three earlier builds saved, of an empty model and of names that are now refused. They still open and answer.
+- Every Unicode character but NUL and LF in a name: each accepted material printed unchanged, and a sample of kinds went from `locate` to `number`. A path that starts with `-` needs `--` before it. Also UTF-16, odd numbers, odd file names, and options in other places and forms.
+- The tower with a GUID on each line, CR LF, tabs, deep indents and padded numbers. Each gave the same index, in under 3 s.
+- A model from a non-blocking pipe, a reset socket, a terminal that hangs up, and a half-read file; an index from a pipe; and output to a non-blocking pipe. No failed read passed for the end of the model. A `cp` over the model during a fold was refused, all six times.
+- 1,500 folds that were sent SIGINT, SIGTERM or SIGKILL at random moments. Each left the old index or the new one. Outputs with `..`, a trailing slash, or a dangling or looping link cost no file.
