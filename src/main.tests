@@ -682,3 +682,64 @@ test "a crowded row's plans are the unfolded model's" (flats: Flats, limit: Few)
 
   check_plans(row, edit rng, [], "flat", limit)
 }
+
+// An export in the building's coordinates places every assembly at its parent's origin.
+fn at_origin(kind: Str, contents: [Text]) -> Text { assembly(kind, "0 0 0", contents) }
+
+test "floors at one position count from the bottom" with scenarios {
+  with_house(() => {
+    lobby = at_origin("lobby", [at_origin("door", ["leaf glass 2 at 1000 0 200"])])
+    floors: List<List<Text>> = [
+      ["slab concrete 1 at 0 0 9000", "pump steel 2 at 500 500 9200"],
+      ["slab concrete 1 at 0 0 6000", at_origin("apartment", ["tile marble 40 at 300 300 6200"])],
+      ["slab concrete 1 at 0 0 0", lobby],
+      ["slab concrete 1 at 0 0 3000", at_origin("apartment", ["tile clay 40 at 300 300 3200"])],
+    ]
+    text = floors.map(contents => at_origin("floor", contents)).join("\n")
+    expect run_command("fold - tower.idx", input: text)
+      == prints("88 parts in 8 assemblies (8 distinct), saved in 278 bytes")
+    expect run_command("count tower.idx floor:1 floor:3")
+      == prints("concrete 2\nglass 2\nmarble 40")
+    expect run_command("locate tower.idx 4 --kind slab") == prints("floor:4/slab:1 at 0 0 9000")
+  })
+}
+
+test "rooms at one position go by their lowest parts, after those with none" with scenarios {
+  with_house(() => {
+    lines = [
+      at_origin("room", ["tile ash 1 at 0 500 0"]),
+      at_origin("room", ["tile birch 1 at 900 0 0"]),
+      at_origin("room", [assembly("shelf", "0 0 700", ["tile cork 1 at 900 900 -800"])]),
+      at_origin("room", [assembly("shelf", "0 0 5000", [])]),
+      at_origin("room", [assembly("shelf", "100 0 0", ["tile deal 1 at 0 0 0"])]),
+      at_origin("room", ["tile elm 1 at 100 0 0"]),
+      assembly("room", "1 0 0", ["tile fir 1 at 0 0 -9000"]),
+      "tile gum 1 at 0 0 0",
+    ]
+    expect run_command("fold - rooms.idx", input: lines.join("\n"))
+      == prints("7 parts in 10 assemblies (10 distinct), saved in 228 bytes")
+    expect run_command("plans rooms.idx --kind room") == prints("""
+      plan 1: 1 copy, first room:1
+        variant: 1 copy, differs by 1 part
+          room:2
+          + tile cork 1 at 900 900 -100 in shelf:1
+        variant: 1 copy, differs by 1 part
+          room:3
+          + tile elm 1 at 100 0 0
+        variant: 1 copy, differs by 1 part
+          room:4
+          + tile deal 1 at 100 0 0 in shelf:1
+        variant: 1 copy, differs by 1 part
+          room:5
+          + tile birch 1 at 900 0 0
+        variant: 1 copy, differs by 1 part
+          room:6
+          + tile ash 1 at 0 500 0
+        variant: 1 copy, differs by 1 part
+          room:7
+          + tile fir 1 at 0 0 -9000
+      7 assemblies: 1 plan, 6 variants
+      """)
+    expect run_command("locate rooms.idx 2") == prints("room:2/shelf:1/tile:1 at 900 900 -100")
+  })
+}
