@@ -1,6 +1,6 @@
 import random
 import ./helpers { index_of, unpacked_of }
-import ./plain
+import ./plain { Node }
 import ./shapes { Folded, Total }
 import ./unpacked { Unpacked }
 
@@ -36,6 +36,40 @@ test "every number and path is that of the unfolded model" (seed: u64, wanted: W
 
   for outside in [Int.min_value(), 0, number + 1] {
     expect locate(edit index, wanted.kind, outside) fails OutOfRange { count } and count == number
+  }
+}
+
+type Depth = Int where 0 <= it <= 3
+type Shift = Int where -9000 <= it <= 9000
+
+// Its slab is so many assemblies deep, each of which has its origin anywhere.
+data Storey { is_slab_oak: Bool, depth: Depth, shift: Shift, has_lamp: Bool }
+type Storeys = List<Storey> where it.size <= 13
+
+fn Storey.node(self, z: Int) -> Node {
+  material = if @is_slab_oak { "oak" } else { "concrete" }
+  var inner = Node { kind: "slab", material, x: @shift, y: -@shift, z: z - @depth * @shift }
+  for _ in 0..@depth {
+    inner = Node { kind: "zone", material: none, x: 0, y: 0, z: @shift, children: [inner] }
+  }
+
+  var floor = Node { kind: "floor", material: none, x: 0, y: 0, z: 0, children: [inner] }
+  if @has_lamp {
+    floor.children.push(Node { kind: "lamp", material, x: 0, y: 0, z: z + 5000 })
+  }
+
+  floor
+}
+
+test "floors at one position count upward, whatever is in them" (storeys: Storeys, seed: u64) {
+  var rng = random.new(seed)
+  floors = List.filled_by(storeys.size, at => storeys[at].node(3000 * (at - 2)))
+  tower = Node { kind: "", material: none, x: 0, y: 0, z: 0, children: floors }
+  var index = index_of(tower.listing(edit rng))
+  for at in 0..storeys.size {
+    slab = locate(edit index, "slab", at + 1)
+    expect slab.path[0] == Step { kind: "floor", ordinal: at + 1 }
+    expect slab.position.z == 3000 * (at - 2)
   }
 }
 

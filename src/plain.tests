@@ -132,7 +132,8 @@ fn compare_places(a: Node, b: Node) -> Int {
   if first < second { -1 } else if second < first { 1 } else { compare_contents(a, b) }
 }
 
-// At one position they go by height, kind and material, and then by each run of equal children.
+// Where all else ties, they go by height, kind and material, and then by each run of equal
+// children.
 fn compare_contents(a: Node, b: Node) -> Int {
   first = (a.height(), a.kind, a.material else "")
   second = (b.height(), b.kind, b.material else "")
@@ -151,11 +152,33 @@ fn compare_contents(a: Node, b: Node) -> Int {
   (a_runs.size - b_runs.size).sign()
 }
 
-fn Node.in_order(self) -> Node {
-  var children = @children.map(child => child.in_order())
+fn Node.by_contents(self) -> Node {
+  var children = @children.map(child => child.by_contents())
   children.sort_with((a, b) => compare_places(a, b) < 0)
   Node { ..self, children }
 }
+
+// The z, y and x of each part at any depth below the node, from its parent's origin.
+fn Node.part_positions(self) -> List<(Int, Int, Int)> {
+  @children
+    .flat_map(child => {
+      if child.material is none { child.part_positions() } else { [(child.z, child.y, child.x)] }
+    })
+    .map(((z, y, x)) => (@z + z, @y + y, @x + x))
+}
+
+// At one position, whatever holds no part goes first, and the rest go by their lowest parts. A sort
+// leaves ties in their order.
+fn Node.by_lowest_parts(self) -> Node {
+  children = @children.map(child => child.by_lowest_parts()).sorted_by(child => {
+    lowest = child.part_positions().min()
+    ((child.z, child.y, child.x), lowest is not none, lowest else (0, 0, 0))
+  })
+
+  Node { ..self, children }
+}
+
+fn Node.in_order(self) -> Node { @by_contents().by_lowest_parts() }
 
 // Here the node's position is from the top of the model, and `parent` is its parent's path.
 pub data Entry { path: Text, parent: Text, node: Node }

@@ -2,6 +2,7 @@
 // use this: the tests compare the fast fold with it.
 import ./fold { BadModel }
 import ./model { Label, Mistake, Offset, Quantity }
+import ./route { Position }
 import ./shapes { Folded, LabelId, Placement, Shape, ShapeId, root_label }
 
 // Its contents so far are the pending placements from `start` on.
@@ -33,7 +34,7 @@ pub fn Folder.finish(take self) -> Folded fails BadModel {
   }
 
   _ = @close(intern(edit @labels, root_label), 0)
-  renumbered(Folded { labels: @labels.keys(), shapes: @shapes.keys() })
+  lowest_first(renumbered(Folded { labels: @labels.keys(), shapes: @shapes.keys() }))
 }
 
 fn Folder.apply(edit self, line: model.Line) {
@@ -149,6 +150,27 @@ fn renumbered(take folded: Folded) -> Folded {
   }
 
   Folded { labels: label_order.map(old_id => labels[old_id]), shapes: new_shapes }
+}
+
+// At each offset, whatever holds no part goes first, and the rest go by their lowest parts. The
+// sort is stable, so ties stay in order of id.
+fn lowest_first(take folded: Folded) -> Folded {
+  var lowest = List<Position?>()  // Of the parts inside each shape, so a part has none.
+  are_parts = folded.shapes.map(shape => folded.labels[shape.label].is_part())
+  for edit shape in folded.shapes {
+    shape.placements.sort_by(child => {
+      (child.offset, lowest[child.shape] is not none, lowest[child.shape] else Position {})
+    })
+
+    positions = shape.placements.filter_map(child => {
+      inner = if are_parts[child.shape] { Position {} } else { try lowest[child.shape] }
+      inner.plus(child.offset)
+    })
+
+    lowest.push(positions.min())
+  }
+
+  folded
 }
 
 // Groups the shapes by how many levels they have below them, from none up.
