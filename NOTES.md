@@ -1,7 +1,7 @@
 # Notes
 
 ## Open questions
-- Should `count` count a thing twice if two of its paths cover it, as in `floor:3 floor:3/apartment:1` or `floor:3 floor:3`? The ticket says that it "adds up what's at and under each path", and doesn't mention overlaps. For now it counts it once, as rule 3 suggests and as rule 9 requires of `plans`, so that a phase's materials aren't ordered twice.
+- When two siblings' lowest parts tie, the ticket says that "today's rule decides", and that rule compares their contents in order. For now the contents are compared in the order that they had then, so two such siblings keep the order that they always had.
 
 ## Rules that must always hold
 1. Two assemblies are stored as one only if all their parts, quantities and relative positions agree.
@@ -18,6 +18,7 @@
 12. With one path or none, `count` and `plans` answer as they did before they took several.
 13. The order in which I give the paths never changes what's printed on standard output, or the exit code.
 14. One wrong path means no answer at all, and never the total of the rest.
+15. Floors that are placed at one position are numbered by their lowest parts, from the bottom up, however I list them.
 
 ## Other rules
 - A model is in the text format that README.md gives. It has no rotations, so a turned or mirrored apartment is a different assembly.
@@ -33,7 +34,7 @@
 - Each coordinate has to fit in a signed 64-bit number, and a model can have at most 2^63 - 2 parts and assemblies in all.
 - An assembly may be empty, but a model with no part and no assembly is refused, as "the model is empty". A mistake in a line, or an output that may not be replaced, is reported ahead of that. No save is tried, so what only a save would find, such as a missing folder, isn't.
 - A model needs no end line.
-- Things at the same position go in order of how many levels they have inside, and then of kind, material and contents.
+- Where lowest parts don't settle the order of things at one position, they go by how many levels they have inside, and then by kind, material and contents. That comparison of contents takes no account of lowest parts.
 - Assemblies of different kinds are never shared, nor are those whose contents are all shifted from the origin.
 - The size of a difference is the fewest parts to add, remove or change, so a part that's moved or swapped counts once.
 - An apartment with its sibling's parts in other sub-assemblies is reported as differing "only in its grouping".
@@ -47,4 +48,4 @@
 - A design is a variant of the nearest earlier plan that's within the limit, or of the earliest of those that tie, and is otherwise the next plan. Being near a variant, or a later plan, counts for nothing.
 - `fold` replaces an index or an empty file, and refuses any other file, any device or pipe, and its own standard output. It looks at the output before it reads the model, and again just before it saves.
 - If the index was saved to standard error, as in `fold MODEL /dev/stderr 2> INDEX`, there's no warning about a lost summary, since it would damage the index.
-- An index that an earlier version of the program saved still gives the same answers.
+- An index that an earlier version of the program saved still gives the same answers, in the order that it was saved with, until its model is folded again.

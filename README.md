@@ -100,6 +100,8 @@ A model has to have at least one part or assembly, so an export that's empty, or
 
 Siblings are in order of z, then y, then x, so `floor:2/apartment:3` is the third apartment of the second floor from the bottom. Numbers start at 1 and follow that order, with an assembly before its contents.
 
+An export in the building's coordinates places every floor at `0 0 0`. Among siblings at one position, parts come first, along with assemblies that have no part at any depth. The other assemblies follow, whatever their kinds, by where their lowest part is: the one, at any depth, with the least z, then y, then x. Just that one part counts, so a floor whose pipe hangs lower than the floor beneath it goes ahead of that floor. An index keeps the order that it was saved with, so if an earlier version folded such an export, fold it again.
+
 With no path, `count` and `plans` take the whole model. Several paths may be of any depths, may name parts, and may come in any order. What more than one of them covers is counted once, so `floor:3 floor:3/apartment:1` is the same as `floor:3`. If any path is badly written or isn't in the model, there's no answer at all.
 
 For `plans`, assemblies that are stored as one are copies of one *design*, and the designs with the most copies go first. One that's within the limit of an earlier *plan* is a *variant* of the nearest, and any other is the next plan. A plan's copies don't include its variants'. A variant lists the paths of all its copies, and then its difference as `outliers` would. The `in` on a line names the assembly that directly holds the part, from the apartment down: in the plan for `-`, and in the variant for `+`. It's left off if the apartment itself holds the part.
@@ -154,6 +156,7 @@ A few steps of the proof of a fold rest on checks that it makes every time. If o
 
 On random models, the tests compare what's shared, and every count, number, path, position, outlier and report of plans, with those of a plain unfolded model (src/plain.tests). They compare each index with that of a plain fold (src/plain_fold.stet), and check that the cache changes neither the index nor the mistake that's reported. Besides what's named above, these rest on tests alone:
 
+- Assemblies at one position go by their lowest parts (rule 15).
 - Every listing of a model gives the same file, byte for byte. That's tried on random models, and on any three of some similar things at one position, in every order.
 - A mistake is reported with the right line and message, and a model with too many parts is refused.
 - An index of the older format gives the right answers.

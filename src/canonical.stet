@@ -3,12 +3,13 @@
 import ./index_writer { IndexWriter }
 import ./model { Label }
 import ./names { Names }
+import ./route { Position }
 import ./shapes { LabelId, Placement, Shape, ShapeId }
 import ./spec/renumbering { Lineage, Origins, goes_before, is_bottom_up, is_order }
-import ./store { Store, assembly_id, is_part, number_of }
+import ./store { Assembly, Store, assembly_id, is_part, number_of }
 
-// Things at one offset go in order of rank, which is that of height, label and contents. A part's
-// rank is its label's new id, and labels go in order of kind and then material.
+// Things at one offset go in order of rank. A part's rank is its label's new id, and labels go in
+// order of kind and then material.
 data Ranks { labels: List<LabelId>, assemblies: List<Size> }
 
 inline fn Ranks.of(self, shape: ShapeId) -> Size {
@@ -27,7 +28,7 @@ pub fn encode(take folded: Store, root: ShapeId) -> Encoded {
   spec tables = shapes.tables()
   labels = shapes.labels.keys()
   label_order = in_order_of_name(labels)
-  ranks = rank(shapes, places_in(label_order, labels.size, 0))
+  ranks = by_lowest_parts(shapes, by_contents(shapes, places_in(label_order, labels.size, 0)))
   order = file_order(shapes, ranks)
   if order.last().map(number => assembly_id(number)) != root { panic("the root is the highest") }
 
@@ -183,12 +184,12 @@ fn sort_tie(edit placements: [Placement], start: Size, end: Size, ranks: Ranks) 
   placements[start..end].sort_by(placement => ranks.of(placement.shape))
 }
 
-// Comparing contents is slow, so two assemblies' ranks follow their contents only if that can
-// decide an order. Each level is ranked once those below it have been.
-fn rank(shapes: Store, take labels: List<LabelId>) -> Ranks {
+// Ranks by height, label and contents. Comparing contents is slow, so two assemblies' ranks follow
+// them only if that can decide an order. Each level is ranked once those below it have been.
+fn by_contents(shapes: Store, take labels: List<LabelId>) -> Ranks {
   claim result.labels == old labels
 
-  needs_contents = find_close_ties(shapes)
+  needs_contents = find_ties(shapes, assembly => (assembly.height, assembly.label))
   var ranks = Ranks { labels, assemblies: List.filled(shapes.assemblies.size, 0) }
   var numbers = List.filled_by(shapes.assemblies.size, number => number), next = ranks.labels.size
   numbers.sort_by_int(number => shapes.assemblies[number].height)
@@ -210,9 +211,39 @@ fn rank(shapes: Store, take labels: List<LabelId>) -> Ranks {
   ranks
 }
 
-// Marks each assembly that's placed at the same offset as another of its height and label, and all
-// that's in it.
-fn find_close_ties(shapes: Store) -> List<Bool> {
+// Moves the assemblies that hold a part after everything else, in order of their lowest parts and
+// then of their ranks so far. Siblings at one offset share an origin, so it's enough to measure
+// from each one's own. Those that are never in a tie are left as they are, to save unpacking them.
+fn by_lowest_parts(shapes: Store, take ranks: Ranks) -> Ranks {
+  claim result.labels == old ranks.labels
+
+  var lowest = Map<Size, Position>()
+  for number, is_tied in find_ties(shapes, _ => 0) {
+    if is_tied and lowest_part(shapes, number, lowest) is some(found) { lowest[number] = found }
+  }
+
+  var order = lowest.map((number, position) => (position, ranks.assemblies[number], number))
+  order.sort()
+  first = ranks.labels.size + ranks.assemblies.size
+  for at, (_, _, number) in order { ranks.assemblies[number] = first + at }
+  ranks
+}
+
+// `lowest` has to have each assembly in this one that holds a part.
+fn lowest_part(shapes: Store, number: Size, lowest: Map<Size, Position>) -> Position? {
+  var found: Position? = none
+  for Placement { offset, shape, .. } in shapes.placements(assembly_id(number)) {
+    inner = if is_part(shape) { Position {} } else { lowest.get(number_of(shape)) else continue }
+    position = inner.plus(offset)
+    if found is none or (found is some(best) and position < best) { found = position }
+  }
+
+  found
+}
+
+// Marks each assembly that's placed at the same offset as another with the same key, and all that's
+// in it.
+fn find_ties<K: Ordered + Equal + Copy>(shapes: Store, key: fn(Assembly) -> K) -> List<Bool> {
   var is_marked = List.filled(shapes.assemblies.size, false)
   for number, assembly in reverse shapes.assemblies {
     if is_marked[number] {
@@ -222,8 +253,7 @@ fn find_close_ties(shapes: Store) -> List<Bool> {
       for tied in nested.chunks_by(child => child.offset) {
         if tied.size == 1 { continue }
         var keys = tied.map(child => {
-          found = shapes.assemblies[number_of(child.shape)]
-          ((found.height, found.label), number_of(child.shape))
+          (key(shapes.assemblies[number_of(child.shape)]), number_of(child.shape))
         })
 
         keys.sort()

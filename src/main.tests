@@ -743,3 +743,30 @@ test "rooms at one position go by their lowest parts, after those with none" wit
     expect run_command("locate rooms.idx 2") == prints("room:2/shelf:1/tile:1 at 900 900 -100")
   })
 }
+
+// Its upper floor has a timber slab and its lower one a door. Earlier builds saved it in each
+// format.
+const misordered_indexes: List<List<Text>> = [
+  [
+    "50415254534958010504646f6f720005666c6f6f7200046c656166036f616b04736c616208636f6e637265746504",
+    "736c61620674696d62657207030001060104000108010500010a010101000000000102020104010201f02e000002",
+    "01020401060102020000000101000000030104020102010201020100020000000401000000050106000102010202",
+    "02010201020153060f40",
+  ],
+  [
+    "5041525453495802060c490bb007114410060c222dc00e10ee228820000a9c2cad41c91e441041000e6c5d3c286a",
+    "0f2288200008111d2833050004646f6f7205666c6f6f72046c65616604736c61620308636f6e6372657465036f61",
+    "6b0674696d6265724d8c68a408b02f4a649d013800000000000000930857ad",
+  ],
+]
+
+test "an index from before floors went by their lowest parts keeps its order" with scenarios {
+  with_house(() => {
+    for lines in misordered_indexes {
+      write_file("old.idx", codec.from_hex(lines.join("")) else panic("it's in hex"))
+      expect run_command("count old.idx floor:1") == prints("timber 1")
+      expect run_command("locate old.idx 1") == prints("floor:1/slab:1 at 0 0 3000")
+      expect run_command("number old.idx floor:2/door:1/leaf:1") == prints("3")
+    }
+  })
+}

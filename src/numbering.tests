@@ -73,6 +73,16 @@ test "floors at one position count upward, whatever is in them" (storeys: Storey
   }
 }
 
+test "a lowest part may be further away than an Int can say" {
+  far = Int.min_value()
+  floors = [far + 1, far, 0].map(
+    z => "floor at 0 0 0 \{\nshaft at 0 0 {far} \{\npipe iron 1 at 0 0 {z}\n}\n}"
+  )
+  var index = index_of(floors.join("\n"))
+  expect List.filled_by(3, at => locate(edit index, none, at + 1).position.z - far)
+    == [far, far + 1, 0]
+}
+
 test "the last of the most parts that a model can have" {
   var index = index_of("tile clay 9223372036854775805 at 0 0 0\ntile slate 1 at 0 0 1")
   last = [Step { kind: "tile", ordinal: 9223372036854775806 }]
