@@ -9,9 +9,9 @@
 3. Every count is the one that I'd get by going through the unfolded model.
 4. Going from a part's number to its path and back gives the same number, and the position is where that part really is.
 5. `outliers` reports an apartment exactly when it differs from its most common sibling by only a few parts, and those are the parts that I'm shown.
-6. A model with a mistake, or a damaged index, is refused, and a fold that fails leaves my files as they were. The one exception is a disk that fails at the save's last step, the sync of the folder: the new index is in place, but a power cut could bring the old one back, so the fold fails, with 2.
+6. A model with a mistake, or a damaged index, is refused, and a fold that fails leaves my files as they were, whatever I call the output. The one exception is a disk that fails at the save's last step, the sync of the folder: the new index is in place, but a power cut could bring the old one back, so the fold fails, with 2.
 7. An empty export never costs me my index.
-8. If `fold` exits with 0, the new index is saved, and trouble with printing never makes a saved fold look like a failed one.
+8. If `fold` exits with 0, the new index is saved, whatever I call the output, and trouble with printing never makes a saved fold look like a failed one.
 9. `plans` counts every apartment that I asked about exactly once, as a copy of a plan or of a variant.
 10. No two plans are within the limit of each other, and each variant is within the limit of its plan.
 11. A plan's parts, less the `-` lines and with the `+` lines, are exactly its variant's, and each assembly that a line names really holds that part.
@@ -47,5 +47,6 @@
 - `plans` takes the designs with the most copies first, counting only copies at or under the paths. A tie goes to the one whose first copy comes first in the order of numbering.
 - A design is a variant of the nearest earlier plan that's within the limit, or of the earliest of those that tie, and is otherwise the next plan. Being near a variant, or a later plan, counts for nothing.
 - `fold` replaces an index or an empty file, and refuses any other file, any device or pipe, and its own standard output. It looks at the output before it reads the model, and again just before it saves.
-- If the index was saved to standard error, as in `fold MODEL /dev/stderr 2> INDEX`, there's no warning about a lost summary, since it would damage the index.
+- An output names a descriptor if it leads to one or through one, by any links, so `/dev/fd/4/a.idx` is refused too. So is a file that's kept in /dev or /sys, apart from /dev/shm, since it can't be replaced whole.
+- If standard error is the output's own file, a fold that fails says nothing, whatever went wrong. A terminal or a pipe still gets the message. A link to that file, or a path to it through /proc, is refused, but its own name isn't.
 - An index that an earlier version of the program saved still gives the same answers, in the order that it was saved with, until its model is folded again.

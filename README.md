@@ -108,6 +108,8 @@ For `plans`, assemblies that are stored as one are copies of one *design*, and t
 
 A line names only one holder. If several assemblies hold such a part at that position, the line stays whole, and goes by the first of those parts in the order of numbering. So that assembly may hold fewer than the line's quantity, and may not be the one that changed.
 
+Give `fold` the index's own name, or a link to it. An output that names an open descriptor, such as `/dev/fd/3`, `/dev/stdin` or `/dev/stderr`, is refused however it's spelled, and the file behind it is left as it was. A failed fold's message is left out if it would land in the output's file.
+
 The exit code is 1 if the model doesn't have what you asked for, and 2 for a bad argument, model or index. Once `fold` has saved the index it exits with 0, and if it can't print its summary, it says so on standard error. For the other commands, an answer that can't be printed is a failure, with 101, or 141 for a closed pipe.
 
 NOTES.md has the finer rules, and src/index_file.stet describes the file. An index from before that format still opens, but slowly, so fold its model again.
@@ -129,11 +131,9 @@ These are proved of the code that the program runs, and are numbered as the rule
 6. **Refusals.**
    - No file, of either format and however it's damaged or forged, can crash `count`, `locate` or `number`, or give an assembly that contains itself. A file of the current format opens only if its checksum is right, and those three commands never call a good index damaged.
    - No bytes can crash the parsing of a line. A model with a line that can't be parsed, or with unmatched braces, is never folded.
-   - The only change that `fold` makes to any file is one save of the finished index. Between reading the model and saving, it checks that the output is a regular file or doesn't exist. Telling an index from other files, and from standard output, is only tested. A file that another program writes during the save itself can still be replaced.
+   - The only change that `fold` makes to any file is one save, by a call that never writes a file in place. That save is given the finished index, and that it writes just those bytes is only tested. Between reading the model and saving, it checks that the output is a regular file or doesn't exist. Telling an index from other files, from standard output and from a descriptor is only tested, and so is keeping a failure's message out of it. A file that another program writes during the save itself can still be replaced.
 7. **Empty exports.** `fold` never saves an index with no part and no assembly in it. That blank lines and comments add neither is only tested.
-8. **A fold's outcome.** `fold` succeeds exactly if its save reports success, and printing the summary can't fail or crash it. What the save leaves on the disk is only tested, and there are two known exceptions to rules 6 and 8:
-   - If the disk fails at the save's last step, the fold fails though the new index is in place.
-   - With an output such as `/dev/fd/3` or `/dev/stderr`, a failed save can destroy the old index, and with `/dev/stderr` a fold can succeed and leave a damaged one (REVIEWS.md). So give the index's own name.
+8. **A fold's outcome.** `fold` succeeds exactly if its save reports success, and printing the summary can't fail or crash it. What the save leaves on the disk is only tested. If the disk fails at the save's last step, the fold fails though the new index is in place.
 9. **Counting into plans.** The plans and variants have between them just the copies of each design that you'd count in the unfolded model, at or under the paths. The order of the designs, and the copies' paths, are only tested.
 10. **The limit.** No two plans are within the limit of each other. Each variant is within the limit of its plan, and the size of its difference is right. The search among the earlier plans finds the nearest, or the earliest of those that tie. That the variant is then listed under that one is only tested.
 11. **A variant's lines.** A plan's parts, less the `-` lines and with the `+` lines, are exactly its variant's. The assembly that a line names, or the apartment if it names none, directly holds at least one such part at that position. That it's the first to do so, and the order of the lines, are only tested.
@@ -161,9 +161,9 @@ On random models, the tests compare what's shared, and every count, number, path
 - A mistake is reported with the right line and message, and a model with too many parts is refused.
 - An index of the older format gives the right answers.
 - The checksum notices a file that's cut short or has a flipped bit.
-- If the index is given by its own name, a crash during a fold leaves the old index or the new one. A fold can run at the same time as a query or another fold.
+- A crash during a fold leaves the old index or the new one. A fold can run at the same time as a query or another fold.
 - The command line is read rightly, and each failure has the right exit code.
 
-test/large.sh runs the built program on towers, with thousands of paths, on very deep and very wide models, and on one that overflows the fold's cache. test/lost_output.py runs it with standard output and standard error full, closed or without a reader.
+test/large.sh runs the built program on towers, with thousands of paths, on very deep and very wide models, and on one that overflows the fold's cache. test/lost_output.py runs it with standard output and standard error full, closed or without a reader. test/outputs.py gives `fold` dozens of names for one index, with a bad model, a full disk, and standard error in that index.
 
 An index's checksum catches accidents, and not forgery. One that's made by hand can hold wrong totals, or describe a model so vast that `outliers` or `plans` never finishes, or `plans` runs out of memory. It can also make a query take about 6 GB of memory for each megabyte of its size. Nonsense in it is only noticed by a query that reads that assembly.

@@ -2,5 +2,7 @@ stet 55 sha384:26ddffcae810c9e652173bd82c143449b901fbec22662ef3d37be99e9c436ea6b
 
 // All that this program may access. If its code needs more, stet check says what to add.
 limits src/main.stet
-  may read args, /dev/stdout, /dev/stderr
+  // The output's links may lead anywhere, and have to be looked at to find a descriptor.
+  may read anything
   may edit $2
+  only src/descriptors may use system.any_path

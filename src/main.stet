@@ -1,9 +1,12 @@
-// The command line. This is the only module that reads, writes or prints.
+// The command line. This is the only module that writes or prints.
 import cli
+import file_details
 import io
 import system
+import unix { Stderr }
 import ./bad_index
 import ./canonical { Encoded }
+import ./descriptors
 import ./designs { Designs, asked_about }
 import ./difference { Parts }
 import ./fold { Folder }
@@ -51,6 +54,9 @@ Compared is cli.Cli { kind as "--kind KIND" }
 
 // A question with no answer exits with 1, and a file or an argument that can't be used with 2.
 data Failure { exit_code: u8, message: Text }
+
+// A fold has failed, and saying why would write into its output.
+type Unreported {}
 
 fn no_answer(message: Str) -> Failure { Failure { exit_code: 1, message } }
 fn unusable(message: Str) -> Failure { Failure { exit_code: 2, message } }
@@ -134,6 +140,12 @@ fn may_replace(output: Path) -> Bool {
 }
 
 fn check_output(output: Path) {
+  links_in_proc = descriptors.links_in_proc(output)
+  if links_in_proc.last() is some(link) and descriptors.is_descriptor(link) {
+    if is_standard_error(link) { fail Unreported {} }
+    fail unusable("the output names an open descriptor, so give the index's own name")
+  }
+
   if not may_replace(output) {
     fail unusable("the output isn't an index or an empty file, so it's left alone")
   }
@@ -141,13 +153,36 @@ fn check_output(output: Path) {
   if io.is_same_file(output, "/dev/stdout") {
     fail unusable("the output can't be standard output, which is where the summary goes")
   }
+
+  // If a save won't follow one of these links, it says so on standard error by itself.
+  is_linked = file_details.metadata(output, false)?.kind == :link or not links_in_proc.is_empty()
+  if is_linked and is_standard_error(output) { fail Unreported {} }
+}
+
+// Whether a message would be written into this file. A terminal or a pipe only passes it on, and a
+// name that can't be looked up leads to no file.
+fn is_standard_error(file: Path) -> Bool {
+  (io.stat(file)?.kind is some(:file | :block_device)
+      and io.is_same_file(file, "/dev/stderr")) catch _ {
+    false
+  }
+}
+
+// io.save would write straight into a file whose path is in /dev or /sys, and could leave a part.
+// io.save_with refuses those.
+fn save(output: Path, bytes: [u8]) {
+  claim never uses files except [io.save_with]
+  claim io.save_with.calls.size == 1 and succeeds == (io.save_with returned _)
+  claim before io.save_with(path, _, _) { path == output }
+
+  io.save_with(output, add => add(bytes))
 }
 
 fn run_fold(source: Path?, output: Path) {
   // The only change to any file is one save of a finished index, over a file that may be replaced.
-  claim never uses files except [files.read, io.save]
-  claim io.save.calls.size <= 1
-  claim before io.save(path, bytes, _) {
+  claim never uses files except [files.read, save]
+  claim save.calls.size <= 1
+  claim before save(path, bytes) {
     path == output
       and may_replace(output: output) returned true
       and last fold_model returned encoded
@@ -155,12 +190,12 @@ fn run_fold(source: Path?, output: Path) {
   }
 
   // Reading may take any length of time, so what was seen of the output before that doesn't count.
-  claim before io.save(path, _, _) {
+  claim before save(path, _) {
     after fold_model returned _ { last may_replace(output: path) returned true }
   }
 
   // Whatever is saved has a part or an assembly in it.
-  claim before io.save(_, bytes, _) {
+  claim before save(_, bytes) {
     every saved: Saved {
       if saved.file == bytes and saved.book.is_in(bytes) and io.holds(saved.name, bytes) {
         saved.book.model.inside(saved.book.model.root(), :everything) > 0
@@ -170,7 +205,7 @@ fn run_fold(source: Path?, output: Path) {
 
   // A fold succeeds exactly if its save does. Output that's lost by any other way of printing would
   // change the exit code, whatever this returned.
-  claim succeeds == (io.save returned _)
+  claim succeeds == (save returned _)
   claim never uses Console except [io.write_stdout]
 
   check_output(output)  // This one only saves the wait.
@@ -187,12 +222,12 @@ fn run_fold(source: Path?, output: Path) {
 
   check_output(output)
   if summary.parts + summary.assemblies == 0 { fail unusable("the model is empty") }
-  io.save(output, file)
-  print_summary(summary, file.size, output)
+  save(output, file)
+  print_summary(summary, file.size)
 }
 
 // The index is saved by now, so nothing here may fail.
-fn print_summary(summary: Summary, file_size: Size, output: Path) {
+fn print_summary(summary: Summary, file_size: Size) {
   claim never panics
 
   parts = summary.parts.with_noun("part")
@@ -200,11 +235,8 @@ fn print_summary(summary: Summary, file_size: Size, output: Path) {
   distinct = summary.distinct_assemblies.with_commas()
   size = file_size.with_noun("byte")
   io.write_stdout("{parts} in {assemblies} ({distinct} distinct), saved in {size}\n") catch _ {
-    // If the index went to standard error, a warning there would damage it.
-    may_be_index = io.is_same_file(output, "/dev/stderr") catch _ { true }
-    if not may_be_index {
-      io.print_error("parts: the index is saved, but its summary couldn't be printed")
-    }
+    // The index is a new file, so it can't be where this goes.
+    io.print_error("parts: the index is saved, but its summary couldn't be printed")
   }
 }
 
@@ -391,7 +423,10 @@ fn describe(index: Index, parts: Parts) -> Text {
 
 fn run(command: Command) {
   match command {
-    :fold(source, index) => run_fold(source.path(), index.path())
+    :fold(source, index) => run_fold(source.path(), index.path()) catch e {
+      if is_standard_error(index.path()) { fail Unreported {} }
+      fail e
+    }
     :count(index, paths, options) => run_count(index.path(), paths, options.grouping)
     :locate(index, number, options) => run_locate(index.path(), number, options.kind)
     :number(index, path, options) => run_number(index.path(), path, options.kind)
@@ -434,6 +469,10 @@ fn main() -> u8 {
   } catch e {
     failure = match e {
       Failure(known) => known
+      Unreported(_) => {
+        _ = Stderr.write([])  // Without this, a development build would report a failed write.
+        return 2
+      }
       route.NoSuchItem(missing) => no_answer("the model has no {route.text(missing.path)}")
       fold.BadModel(bad) => unusable("{bad}")
       bad_index.BadIndex(bad) => unusable(bad.message)

@@ -49,9 +49,11 @@ for stdout, stderr in itertools.product(["working", *broken], repeat=2):
     assert Path("new.idx").read_bytes() == index, (stdout, stderr)
 
 # The warning never lands in the index.
-for output in ["/dev/stderr", "/dev/fd/2", "errors"]:
-    assert run("fold", house, output, stdout="full", stderr="a file") == (0, "", ""), output
-    assert Path("errors").read_bytes() == index, output
+assert run("fold", house, "errors", stdout="full", stderr="a file") == (0, "", "")
+assert Path("errors").read_bytes() == index
+for output in ["/dev/stderr", "/dev/fd/2"]:
+    assert run("fold", house, output, stdout="full", stderr="a file") == (2, "", ""), output
+    assert Path("errors").read_bytes() == b"", output
 
 assert run("fold", house, "new.idx", stdout="full", stderr="a file") == (0, "", "")
 assert Path("errors").read_text() == warning

@@ -25,10 +25,12 @@ descriptors = [
     *["/proc/self/fd/7", "/proc/thread-self/fd/7", "/proc/PID/fd/7", "/proc/PID/task/PID/fd/7"],
     *["/proc/self/root/dev/fd/7", "/proc/self/root/dev/stdin", os.path.relpath("/dev/fd/7")],
     *["fds/7", "sub/up", "sub/upper", "/dev/fd/8/a.idx", "/dev/fd/8/fds/7", "\udcff"],
+    *["/dev/fd/7/", "/dev/stdin/."],
 ]
 standard_error = ["/dev/stderr", "/dev/fd/2", "/proc/self/fd/2", "/proc/thread-self/fd/2", "fds/2"]
 ordinary = ["a.idx", f"{here}/a.idx", "sub/../a.idx", "dot/a.idx", f"/dev/..{here}/a.idx"]
-links = ["link", "sub/7"]
+links = ["link", "sub/7", f"/proc/self/root{here}/a.idx"]
+denied = ["/proc/self/cwd/a.idx", f"/proc/self/root{here}/dot/a.idx"]  # The runtime won't save there.
 
 os.mkdir("sub")
 for link, target in {
@@ -50,7 +52,8 @@ os.dup2(7, 8)
 
 
 def files():
-    return {path: path.read_bytes() for path in Path().iterdir() if path.is_file() and not path.is_symlink()}
+    regular = [path for path in Path().iterdir() if not path.is_symlink() and path.is_file()]
+    return {path: path.read_bytes() for path in regular}
 
 
 def fold(output, errors, model, room):
@@ -60,7 +63,7 @@ def fold(output, errors, model, room):
     before = files()
     with open(index, "r+b") as held:
         os.dup2(held.fileno(), 7)
-    with open(*{"pipe": (os.devnull, "wb"), "log": ("log", "ab")}.get(errors, (index, errors))) as stream:
+    with open("log", "ab") if errors in ["pipe", "log"] else open(index, errors) as stream:
         done = subprocess.run(
             [program, "fold", model, output.replace("PID", str(os.getpid()))],
             stdin=7,
@@ -72,12 +75,13 @@ def fold(output, errors, model, room):
     after = files()
     message = done.stderr or after[Path("log")]
     after[Path("log")] = b""
-    return done.returncode, message, after == {**before, index: new if done.returncode == 0 else old}
+    expected = {**before, index: new} if done.returncode == 0 else before
+    return done.returncode, message, after == expected
 
 
 wrong = []
 for output, errors, model, room in itertools.product(
-    descriptors + standard_error + ordinary + links,
+    descriptors + standard_error + ordinary + links + denied,
     ["pipe", "log", "ab", "r+b"],
     ["good.txt", "bad.txt"],
     [None, 1024],
@@ -85,7 +89,7 @@ for output, errors, model, room in itertools.product(
     code, message, are_files_right = fold(output, errors, model, room)
     is_index_stderr = errors in ["ab", "r+b"]
     is_descriptor = output in descriptors + standard_error
-    is_refused = is_descriptor or (output in links and is_index_stderr)
+    is_refused = is_descriptor or output in denied or (output in links and is_index_stderr)
     is_silent = is_index_stderr or (output in standard_error and errors == "log")
     expected = 2 if is_refused or model == "bad.txt" or room else 0
     if (
@@ -96,4 +100,5 @@ for output, errors, model, room in itertools.product(
     ):
         wrong.append((output, errors, model, room, code, message, are_files_right))
 
-assert not wrong, f"{len(wrong)} are wrong, and {sum(not case[-1] for case in wrong)} harm a file: {wrong[:5]}"
+harmful = sum(not case[-1] for case in wrong)
+assert not wrong, f"{len(wrong)} are wrong, and {harmful} harm a file: {wrong[:5]}"
