@@ -632,7 +632,7 @@ test "counts are the unfolded model's, whatever the paths' order" (seed: u64) wi
 
 // The report has to be the unfolded model's, from an index of either format, and with the paths in
 // any order.
-fn check_plans(tower: Node, edit rng: random.Rng, paths: [Text], kind: Str, limit: Int) {
+fn check_plans(tower: Node, edit rng: random.Rng, paths: [Text], kind: Str, limit: Size) {
   text = tower.listing(edit rng)
   expected = tower.plans(paths, kind, limit)
   scenarios.run(main, autostart: false, () => {
@@ -645,6 +645,12 @@ fn check_plans(tower: Node, edit rng: random.Rng, paths: [Text], kind: Str, limi
       expect found.stdout == expected and found.exit_code == Int(expected.is_empty())
     }
   })
+
+  // These models are too small to need the sieve, so it has to be made to take over.
+  var index = helpers.index_of(text)
+  turns = Designs.find(edit index, helpers.scope_of(paths.join(" ")), kind).in_turn
+  usual = plans.sort(edit index, turns, limit)
+  expect plans.sort(edit index, turns, limit, first_credit: -1) == usual
 }
 
 type Limit = Int where 0 <= it <= 8
@@ -768,5 +774,32 @@ test "an index from before floors went by their lowest parts keeps its order" wi
       expect run_command("locate old.idx 1") == prints("floor:1/slab:1 at 0 0 3000")
       expect run_command("number old.idx floor:2/door:1/leaf:1") == prints("3")
     }
+  })
+}
+
+fn tile_row(y: Int, xs: [Int]) -> List<Text> { xs.map(x => "tile clay 1 at {200 * x} {y} 0") }
+
+test "apartments with the same parts in different places" with scenarios {
+  with_house(() => {
+    row = [
+      assembly("apartment", "0 0 0", tile_row(0, [0, 1, 2, 3, 4, 5, 6])),
+      assembly("apartment", "8000 0 0", tile_row(900, [0, 1, 2, 3, 4, 5]) + tile_row(0, [6])),
+      assembly("apartment", "16000 0 0", tile_row(0, [0, 1]) + tile_row(900, [2, 3, 4, 5, 6])),
+    ]
+    expect run_command("fold - tiles.idx", input: row.join("\n"))
+      == prints("21 parts in 3 assemblies (3 distinct), saved in 120 bytes")
+    expect run_command("plans tiles.idx") == prints("""
+      plan 1: 1 copy, first apartment:1
+      plan 2: 1 copy, first apartment:2
+        variant: 1 copy, differs by 3 parts
+          apartment:3
+          - tile clay 1 at 1200 0 0
+          - tile clay 1 at 0 900 0
+          - tile clay 1 at 200 900 0
+          + tile clay 1 at 0 0 0
+          + tile clay 1 at 200 0 0
+          + tile clay 1 at 1200 900 0
+      3 assemblies: 2 plans, 1 variant
+      """)
   })
 }

@@ -5,6 +5,7 @@ import ./holders { Held, Holders, are_held }
 import ./index { Index, is_steady }
 import ./ranking { Count }
 import ./shapes { ShapeId }
+import ./sieve { Sieve }
 import ./spec/saved { Saved }
 import ./spec/unfolded { Changes, Model }
 import ./stock { Stock }
@@ -59,8 +60,20 @@ pub spec fn have_their_variants(plans: [Plan], model: Model, limit: Int) -> Bool
   }
 }
 
+// A few hundredths of a second, in the units of a Stock's bulk.
+const usual_credit = 1_000_000
+
 // Takes the designs in turn. Each is a variant of the nearest plan so far, or else the next plan.
-pub fn sort(edit index: Index, designs: [Design], limit: Count) -> List<Plan> {
+//
+// With few plans it's quickest to try them all, since the sieve has to unfold every design. So each
+// design earns credit for not being unfolded, and trying plans spends it. Once that has run out,
+// the sieve takes over. The credit changes only the speed.
+pub fn sort(
+  edit index: Index,
+  designs: [Design],
+  limit: Count,
+  first_credit: Int = usual_credit,
+) -> List<Plan> {
   claim every shape: ShapeId {
     if succeeds {
       copies_in(result, shape) == designs.sum(design => design.copies_of(shape))
@@ -76,6 +89,7 @@ pub fn sort(edit index: Index, designs: [Design], limit: Count) -> List<Plan> {
   }
 
   var plans = List<Plan>(), sweep = Sweep(), holders = Holders()
+  var sieve = Sieve(limit), credit = i128(first_credit)
   for turn, design in designs {
     invariant every shape: ShapeId {
       copies_in(plans, shape) == designs[..turn].sum(done => done.copies_of(shape))
@@ -92,7 +106,14 @@ pub fn sort(edit index: Index, designs: [Design], limit: Count) -> List<Plan> {
     }
 
     candidate = Plan { design, stock: Stock.of(edit index, design.shape) }
-    nearest = find_nearest(edit index, edit sweep, plans, candidate, limit)
+    if credit >= 0 { credit += candidate.stock.bulk - plans.size }
+    suspects = if credit >= 0 {
+      List<Size>.filled_by(plans.size, at => at)
+    } else {
+      sift(edit index, edit sieve, plans, design.shape)
+    }
+
+    nearest = find_nearest(edit index, edit sweep, edit credit, plans, suspects, candidate, limit)
     Nearest { at, difference } = nearest else {
       plans.push(candidate)
       continue
@@ -104,6 +125,12 @@ pub fn sort(edit index: Index, designs: [Design], limit: Count) -> List<Plan> {
   }
 
   plans
+}
+
+// Files the plans that the sieve doesn't have yet, and returns those that may be near the shape.
+fn sift(edit index: Index, edit sieve: Sieve, plans: [Plan], shape: ShapeId) -> List<Size> {
+  for plan in plans[sieve.size()..] { sieve.add(edit index, plan.design.shape) }
+  sieve.suspects(edit index, shape)
 }
 
 data Nearest { at: Size, difference: Difference }
@@ -138,7 +165,9 @@ spec fn have_their_stock(plans: [Plan], model: Model) -> Bool {
 fn find_nearest(
   edit index: Index,
   edit sweep: Sweep,
+  edit credit: i128,
   plans: [Plan],
+  suspects: [Size],
   candidate: Plan,
   limit: Count,
 ) -> Nearest? {
@@ -155,7 +184,7 @@ fn find_nearest(
   }
 
   var nearest: Nearest? = none, within: Int = limit
-  for at, plan in plans {
+  for nth, at in suspects {
     invariant within
       == if nearest is some(best) { best.difference.changes().size() - 1 } else { limit }
     invariant every saved: Saved {
@@ -165,14 +194,25 @@ fn find_nearest(
           and candidate.stock.is_of(saved.book.model, candidate.design.shape) {
         index.holds(saved)
           and sweep.is_right(saved.book.model)
-          and is_nearest(nearest, saved.book.model, plans[..at], candidate.design.shape, limit)
+          and is_nearest(
+            nearest,
+            saved.book.model,
+            plans[..suspects.get(nth) else plans.size],
+            candidate.design.shape,
+            limit,
+          )
       }
     }
 
     if within < 0 { break }
+    plan = plans[at]
     if plan.stock.is_far_from(candidate.stock, within) { continue }
     found = sweep_through(edit sweep, edit index, plan.design.shape, candidate.design.shape, within)
-    difference = found else continue
+    difference = found else {
+      credit -= candidate.stock.bulk
+      continue
+    }
+
     prove every saved: Saved {
       if is_nearest(nearest, saved.book.model, plans[..at], candidate.design.shape, limit) {
         every earlier in plans[..at] {

@@ -15,8 +15,11 @@ import ./shapes { ShapeId }
 // Some pieces of one part, at one position in a plan.
 data Witness { plan: Size, count: Int }
 
-// How many of a plan's witnesses a design needs to have, and how many have been found in this one.
-data Score { needed: Int, found: Int = 0 }
+data Score {
+  parts: Count,    // How many the plan has in all.
+  needed: Int,     // How many of its witnesses a design needs to have.
+  found: Int = 0,  // How many of them have been found in this design.
+}
 
 const sightings_size = 1 << 20
 
@@ -49,7 +52,7 @@ pub fn Sieve.add(edit self, edit index: Index, shape: ShapeId) {
   }
 
   if total <= @limit { @always_suspect.push(plan) }
-  @scores.push(Score { needed: total - @limit })
+  @scores.push(Score { parts: index.weight(shape, :parts), needed: total - @limit })
 }
 
 // Notes that the parts have been seen, and keeps those that have been seen least. It keeps well
@@ -81,8 +84,13 @@ pub fn Sieve.suspects(edit self, edit index: Index, shape: ShapeId) -> List<Size
     }
   }
 
-  var suspects =
-    @always_suspect + scored.filter(plan => @scores[plan].found >= @scores[plan].needed)
+  // Designs that differ only in their quantities share their witnesses, but seldom their sizes.
+  size = index.weight(shape, :parts)
+  var suspects = @always_suspect + scored.filter(plan => {
+    score = @scores[plan]
+    score.found >= score.needed and (score.parts - size).abs() <= @limit
+  })
+
   for plan in scored { @scores[plan].found = 0 }
   suspects.sort()
   suspects.dedup()

@@ -14,7 +14,8 @@ test "every plan within the limit is a suspect" (seed: u64, limit: Limit) {
     suspects = sieve.suspects(edit index, shape)
     for plan, earlier in firsts[..turn] {
       missing = earlier.node.pieces_not_in(entry.node)
-      expect suspects.has(plan) or missing.size > limit
+      extra = entry.node.pieces_not_in(earlier.node)
+      expect suspects.has(plan) or max(missing.size, extra.size) > limit
     }
 
     sieve.add(edit index, shape)
@@ -42,6 +43,11 @@ test "a plan is ruled out once more than the limit of its parts are lacking" {
   ]
   expect suspects_among(flats, 2) == [0, 2, 5]
   expect suspects_among(flats, Int.max_value()) == [0, 1, 2, 3, 4, 5]
+}
+
+test "a plan is ruled out if a design has all its parts, and too many more" {
+  flats = [4, 5, 7].map(count => "tile clay {count} at 0 0 0")
+  expect suspects_among(flats, 2) == [1]
 }
 
 test "plans that share most of their parts are told apart by the rest" {

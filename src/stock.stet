@@ -7,7 +7,14 @@ import ./shapes { LabelId, ShapeId }
 import ./spec/saved { Saved }
 import ./spec/unfolded { Model, Sort }
 
-pub type Stock { counts: Map<LabelId, Count> }
+pub type Stock {
+  counts: Map<LabelId, Count>,
+  pub readonly bulk: Int,  // A guess at the work of unfolding the shape, in lines.
+}
+
+// A huge count of a part is more likely to be one line's quantity than that many lines.
+const most_lines_of_a_part = 2000
+const lines_for_an_assembly = 4
 
 pub spec fn Stock.is_of(self, model: Model, shape: ShapeId) -> Bool {
   opaque
@@ -26,18 +33,23 @@ pub fn Stock.of(edit index: Index, shape: ShapeId) -> Stock {
   }
 
   totals = index.totals(shape)
-  var counts = Map<LabelId, Count>()
+  var counts = Map<LabelId, Count>(), bulk = 0
   for at, total in totals {
     invariant every label: LabelId {
       (counts.get(label) else 0)
         == Sort.parts.share(index.names, label, Sort.label(label).sum(index.names, totals[..at]))
     }
 
-    if not index.names.is_selected(total.label, :parts) { continue }
+    if not index.names.is_selected(total.label, :parts) {
+      bulk = bulk.saturating_add(total.count.saturating_mul(lines_for_an_assembly))
+      continue
+    }
+
+    bulk = bulk.saturating_add(min(total.count, most_lines_of_a_part))
     counts[total.label] = add_counts(counts.get(total.label) else 0, total.count)
   }
 
-  Stock { counts }
+  Stock { counts, bulk }
 }
 
 // If this is false, the shapes may still differ by more than the limit, in where their parts are.
