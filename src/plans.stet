@@ -4,8 +4,8 @@ import ./difference { Difference, piles_of, sweep_through }
 import ./holders { Held, Holders, are_held }
 import ./index { Index, is_steady }
 import ./ranking { Count }
+import ./screen { Screen, usual_credit }
 import ./shapes { ShapeId }
-import ./sieve { Sieve }
 import ./spec/saved { Saved }
 import ./spec/unfolded { Changes, Model }
 import ./stock { Stock }
@@ -60,14 +60,7 @@ pub spec fn have_their_variants(plans: [Plan], model: Model, limit: Int) -> Bool
   }
 }
 
-// A few hundredths of a second, in the units of a Stock's bulk.
-const usual_credit = 1_000_000
-
 // Takes the designs in turn. Each is a variant of the nearest plan so far, or else the next plan.
-//
-// With few plans it's quickest to try them all, since the sieve has to unfold every design. So each
-// design earns credit for not being unfolded, and trying plans spends it. Once that has run out,
-// the sieve takes over. The credit changes only the speed.
 pub fn sort(
   edit index: Index,
   designs: [Design],
@@ -89,7 +82,7 @@ pub fn sort(
   }
 
   var plans = List<Plan>(), sweep = Sweep(), holders = Holders()
-  var sieve = Sieve(limit), credit = i128(first_credit)
+  var screen = Screen(limit, first_credit)
   for turn, design in designs {
     invariant every shape: ShapeId {
       copies_in(plans, shape) == designs[..turn].sum(done => done.copies_of(shape))
@@ -106,14 +99,7 @@ pub fn sort(
     }
 
     candidate = Plan { design, stock: Stock.of(edit index, design.shape) }
-    if credit >= 0 { credit += candidate.stock.bulk - plans.size }
-    suspects = if credit >= 0 {
-      List<Size>.filled_by(plans.size, at => at)
-    } else {
-      sift(edit index, edit sieve, plans, design.shape)
-    }
-
-    nearest = find_nearest(edit index, edit sweep, edit credit, plans, suspects, candidate, limit)
+    nearest = find_nearest(edit index, edit sweep, edit screen, plans, candidate, limit)
     Nearest { at, difference } = nearest else {
       plans.push(candidate)
       continue
@@ -125,12 +111,6 @@ pub fn sort(
   }
 
   plans
-}
-
-// Files the plans that the sieve doesn't have yet, and returns those that may be near the shape.
-fn sift(edit index: Index, edit sieve: Sieve, plans: [Plan], shape: ShapeId) -> List<Size> {
-  for plan in plans[sieve.size()..] { sieve.add(edit index, plan.design.shape) }
-  sieve.suspects(edit index, shape)
 }
 
 data Nearest { at: Size, difference: Difference }
@@ -165,9 +145,8 @@ spec fn have_their_stock(plans: [Plan], model: Model) -> Bool {
 fn find_nearest(
   edit index: Index,
   edit sweep: Sweep,
-  edit credit: i128,
+  edit screen: Screen,
   plans: [Plan],
-  suspects: [Size],
   candidate: Plan,
   limit: Count,
 ) -> Nearest? {
@@ -183,6 +162,7 @@ fn find_nearest(
     }
   }
 
+  suspects = screen.suspects(edit index, plans, candidate)
   var nearest: Nearest? = none, within: Int = limit
   for nth, at in suspects {
     invariant within
@@ -206,10 +186,10 @@ fn find_nearest(
 
     if within < 0 { break }
     plan = plans[at]
-    if plan.stock.is_far_from(candidate.stock, within) { continue }
+    if screen.are_far(edit index, plan, candidate, within) { continue }
     found = sweep_through(edit sweep, edit index, plan.design.shape, candidate.design.shape, within)
     difference = found else {
-      credit -= candidate.stock.bulk
+      screen.note_miss(candidate)
       continue
     }
 

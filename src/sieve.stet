@@ -4,13 +4,12 @@
 // the limit of those is too far from that plan, so looking up the design's own parts finds all the
 // plans that aren't. Any of a plan's parts would do as witnesses, but rare ones rule out the most.
 import sorted
-import ./bad_index { add_counts, multiply_counts }
+import ./bad_index { add_counts }
 import ./difference { Parts }
-import ./hashing
 import ./index { Index }
 import ./ranking { Count }
-import ./route { Position }
 import ./shapes { ShapeId }
+import ./unfolding { hash_of, unfold }
 
 // Some pieces of one part, at one position in a plan.
 data Witness { plan: Size, count: Int }
@@ -35,11 +34,6 @@ pub fn Sieve.new(limit: Count) -> Sieve { Sieve { limit } }
 
 // How many plans have been added.
 pub fn Sieve.size(self) -> Size { @scores.size }
-
-fn hash_of(parts: Parts) -> u64 {
-  Position { z, y, x } = parts.position
-  hashing.mix(hashing.mix(u64.wrap(z), u64.wrap(y)), hashing.mix(u64.wrap(x), u64(parts.part)))
-}
 
 // Files the next plan.
 pub fn Sieve.add(edit self, edit index: Index, shape: ShapeId) {
@@ -95,26 +89,4 @@ pub fn Sieve.suspects(edit self, edit index: Index, shape: ShapeId) -> List<Size
   suspects.sort()
   suspects.dedup()
   suspects
-}
-
-// Lists all of a shape's parts, at any depth.
-fn unfold(edit index: Index, shape: ShapeId) -> List<Parts> {
-  var found = List<Parts>()
-  var pending: List<Parts> = [Parts { position: Position {}, part: shape, count: 1 }]
-  while pending.pop() is some(next) {
-    if index.is_part(next.part) {
-      found.push(next)
-      continue
-    }
-
-    for child in index.placements(next.part) {
-      pending.push(Parts {
-        position: next.position.plus(child.offset),
-        part: child.shape,
-        count: multiply_counts(next.count, child.copies),
-      })
-    }
-  }
-
-  found
 }

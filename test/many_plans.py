@@ -33,6 +33,10 @@ def a_few_moved(n):
     return lines
 
 
+def with_gaps(_):
+    return rng.sample(grid(1000), 988)
+
+
 def two_hinges(n):
     """Each of its parts is in many other designs."""
     heights = [10 * (n % 200), 5000, 6000 + 10 * (n // 200)]
@@ -44,6 +48,7 @@ families = {
     "all parts elsewhere": (6000, lambda n: grid(200, 12000 * (n % 20), 3000 * (n // 20))),
     "shared rooms elsewhere": (6000, lambda n: assembly("room", n, grid(200))),
     "a few parts elsewhere": (6000, a_few_moved),
+    "gaps elsewhere": (3000, with_gaps),
     "common parts in rare pairs": (20000, two_hinges),
     "other fittings": (40000, lambda n: grid(30) + fittings(lambda: rng.choice(MATERIALS))),
     "huge quantities": (30000, lambda n: ["sand quartz 1000000000 at 0 0 0", *fittings(lambda: "tin")]),
