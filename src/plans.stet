@@ -4,7 +4,7 @@ import ./difference { Difference, piles_of, sweep_through }
 import ./holders { Held, Holders, are_held }
 import ./index { Index, is_steady }
 import ./ranking { Count }
-import ./screen { Screen, usual_credit }
+import ./screen { Screen, shapes_of, usual_credit }
 import ./shapes { ShapeId }
 import ./spec/saved { Saved }
 import ./spec/unfolded { Changes, Model }
@@ -92,6 +92,7 @@ pub fn sort(
       if is_steady(old index, saved) {
         index.holds(saved)
           and sweep.is_right(saved.book.model)
+          and screen.is_right(saved.book.model, shapes_of(plans), limit)
           and have_their_stock(plans, saved.book.model)
           and are_apart(plans, saved.book.model, limit)
           and have_their_variants(plans, saved.book.model, limit)
@@ -154,10 +155,12 @@ fn find_nearest(
     if succeeds
         and is_steady(old index, saved)
         and (old sweep).is_right(saved.book.model)
+        and (old screen).is_right(saved.book.model, shapes_of(plans), limit)
         and have_their_stock(plans, saved.book.model)
         and candidate.stock.is_of(saved.book.model, candidate.design.shape) {
       index.holds(saved)
         and sweep.is_right(saved.book.model)
+        and screen.is_right(saved.book.model, shapes_of(plans), limit)
         and is_nearest(result, saved.book.model, plans, candidate.design.shape, limit)
     }
   }
@@ -170,10 +173,12 @@ fn find_nearest(
     invariant every saved: Saved {
       if is_steady(old index, saved)
           and (old sweep).is_right(saved.book.model)
+          and (old screen).is_right(saved.book.model, shapes_of(plans), limit)
           and have_their_stock(plans, saved.book.model)
           and candidate.stock.is_of(saved.book.model, candidate.design.shape) {
         index.holds(saved)
           and sweep.is_right(saved.book.model)
+          and screen.is_right(saved.book.model, shapes_of(plans), limit)
           and is_nearest(
             nearest,
             saved.book.model,
