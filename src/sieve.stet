@@ -158,7 +158,7 @@ fn rarest(take all: List<Parts>, limit: Count, edit sightings: List<u16>) -> Lis
     ranks.push((u64(seen) << 48) | (hash >> 16))
   }
 
-  wanted = 2 * i128(limit) + 8
+  wanted = 2 * i128(limit) + 4
   if wanted >= all.size { return all }
   var by_rank = copy ranks, kept = List<Parts>()
   last = Int(wanted) - 1
