@@ -19,6 +19,7 @@
 13. The order in which I give the paths never changes what's printed on standard output, or the exit code.
 14. One wrong path means no answer at all, and never the total of the rest.
 15. Floors that are placed at one position are numbered by their lowest parts, from the bottom up, however I list them.
+16. No speed-up changes which designs are plans, or which plan a variant belongs to.
 
 ## Other rules
 - A model is in the text format that README.md gives. It has no rotations, so a turned or mirrored apartment is a different assembly.

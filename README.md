@@ -72,7 +72,17 @@ A model with nothing repeated gains little. Five million such parts take 1 to 2.
 
 Two unusual models cost far more than their size. Each assembly has a total for every kind and material in it, so 20,000 materials that are nested 20,000 deep make a 157 MB index. And `outliers` goes through the usual apartment's lines once for each other design with about as many parts, so one of 20,000 lines among 20,000 one-line siblings takes 7 s.
 
-`plans` checks each design against every earlier plan. Their totals settle that at once, unless the two have nearly the same parts in different places. So 20,000 plans of one line take 0.7 s if their materials differ, and 70 s if only their positions do. It works out every difference before it prints, so a huge `--within` is costly too: with 100000, the estate's report is 470 MB, and takes 7 s and 1.4 GB. And a difference of 50,000 lines among 50,000 sibling assemblies takes 18 s.
+While there are few plans, `plans` checks each design against all the earlier ones. Once that stops paying, it unfolds each design, files each plan under its rarest parts, and checks only the plans that share enough of those. It then costs about 0.1 s for each million lines in the designs. `slow/many_plans.py PROGRAM` times these:
+
+| | Plans | Time | Memory |
+|-|-|-|-|
+| A tower in the building's coordinates, whose 2,000 apartments have the same 2,500 tiles in different places | 2,000 | 0.5 s | 10 MB |
+| `--kind room`, on four of the estate's towers with every apartment fitted out like no other | 48,000 | 2 s | 340 MB |
+| `--kind door`, on the same | 39,211 | 1.2 s | 150 MB |
+
+Ten such towers take 5 to 7 s and up to 820 MB, for their apartments, rooms or doors. The time still grows with the square of the plans if no part in them is rare, or if most pairs are only just past the limit. For example, 20,000 plans that have the same eight lines in different quantities take 3 s.
+
+`plans` works out every difference before it prints, so a huge `--within` is costly: with 100000, the estate's report is 470 MB, and takes 7 s and 1.4 GB. And a difference of 50,000 lines among 50,000 sibling assemblies takes 18 s.
 
 ## The model
 
@@ -140,6 +150,8 @@ These are proved of the code that the program runs, and are numbered as the rule
 12. **One path or none.** What's proved in 3 and 9 to 11 holds for any number of paths. That the answers for one or none are what they used to be is only tested.
 13. **Overlaps and order.** Whatever several paths cover is counted once, and nothing else is counted. The paths' order changes neither the counts nor whether a path is found to be missing. That it doesn't change the rest of the report of plans is only tested.
 14. **A wrong path.** If any path isn't in the model, even one that's under another, neither `count` nor `plans` gets as far as an answer. Refusing a badly written path, and which path the message names, are only tested.
+15. **Floors at one position.** That they go by their lowest parts is only tested.
+16. **Speed-ups.** The shortcuts that `plans` takes never pass over a plan that's within the limit and nearer than those before it, so 9 to 11 hold whichever of them it uses. How long it takes is only tested.
 
 To check what the claims mean, read src/spec/: reading.stet for a model's text, unfolded.stet for counts, paths.stet for paths, numbers and positions, pieces.stet for differences, and copies.stet for a design's copies. src/scope.stet says what several paths cover.
 
@@ -156,14 +168,13 @@ A few steps of the proof of a fold rest on checks that it makes every time. If o
 
 On random models, the tests compare what's shared, and every count, number, path, position, outlier and report of plans, with those of a plain unfolded model (src/plain.tests). They compare each index with that of a plain fold (src/plain_fold.stet), and check that the cache changes neither the index nor the mistake that's reported. Besides what's named above, these rest on tests alone:
 
-- Assemblies at one position go by their lowest parts (rule 15).
 - Every listing of a model gives the same file, byte for byte. That's tried on random models, and on any three of some similar things at one position, in every order.
 - A mistake is reported with the right line and message, and a model with too many parts is refused.
-- An index of the older format gives the right answers.
+- An index of the older format gives the right answers, and one of either format keeps the order that it was saved with.
 - The checksum notices a file that's cut short or has a flipped bit.
 - A crash during a fold leaves the old index or the new one. A fold can run at the same time as a query or another fold.
 - The command line is read rightly, and each failure has the right exit code.
 
-test/large.sh runs the built program on towers, with thousands of paths, on very deep and very wide models, and on one that overflows the fold's cache. test/lost_output.py runs it with standard output and standard error full, closed or without a reader. test/outputs.py gives `fold` dozens of names for one index, with a bad model, a full disk, and standard error in that index.
+test/large.sh runs the built program on towers, with thousands of paths, on very deep and very wide models, and on one that overflows the fold's cache. test/many_plans.py times it on thousands of plans that differ in eight ways. test/lost_output.py runs it with standard output and standard error full, closed or without a reader. test/outputs.py gives `fold` dozens of names for one index, with a bad model, a full disk, and standard error in that index.
 
 An index's checksum catches accidents, and not forgery. One that's made by hand can hold wrong totals, or describe a model so vast that `outliers` or `plans` never finishes, or `plans` runs out of memory. It can also make a query take about 6 GB of memory for each megabyte of its size. Nonsense in it is only noticed by a query that reads that assembly.
