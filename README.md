@@ -134,7 +134,7 @@ These are proved of the code that the program runs, and are numbered as the rule
 - It's only tested that `fold` accepts every valid model, that `outliers` and `plans` never refuse a good index, and that those three finish without crashing.
 
 1. **Sharing.** If a fold succeeds, its index holds just the model that you'd get by reading the text one line at a time, whatever shortcuts the fold took. Two assemblies are stored as one exactly if they have the same kind, and the same things in the same quantities at the same positions. That each single line is understood rightly is only tested.
-2. **Order of listing.** Neither the order of an assembly's lines nor how a quantity is split changes what's shared. An assembly's contents are numbered by position, and parts at one position by kind and material. Where an assembly has the same position as something else, their order is only tested.
+2. **Order of listing.** Neither the order of an assembly's lines nor how a quantity is split changes what's shared. An assembly's contents are numbered by position, and parts at one position by kind and material. Where an assembly has the same position as something else, their order is only tested, and so is that floors at one position go by their lowest parts.
 3. **Counts.** What `count` finds at and under its paths is what you'd count in the unfolded model, by material or by kind. So are the numbers of parts and assemblies that `fold` reports. Its number of distinct assemblies is only tested.
 4. **Numbers.** With or without `--kind`, a number is out of range exactly if it's below 1 or above the count. For any other, `locate` finds the path and the position that have that number in the unfolded model, and `number` turns that path into the same number. `number` can read any path that `locate` writes, if its kinds are valid names. That a model's kinds are valid is only tested.
 5. **Outliers.** When a set of siblings is compared, the one that's taken as usual is among the most common. Each different one is picked out exactly if it's within the limit of that one, with just the parts that are missing and extra. The rest is only tested: gathering the siblings, breaking a tie, and listing those that were picked out, with their paths and "2 of 3 siblings".
@@ -142,16 +142,13 @@ These are proved of the code that the program runs, and are numbered as the rule
    - No file, of either format and however it's damaged or forged, can crash `count`, `locate` or `number`, or give an assembly that contains itself. A file of the current format opens only if its checksum is right, and those three commands never call a good index damaged.
    - No bytes can crash the parsing of a line. A model with a line that can't be parsed, or with unmatched braces, is never folded.
    - The only change that `fold` makes to any file is one save, by a call that never writes a file in place. That save is given the finished index, and that it writes just those bytes is only tested. Between reading the model and saving, it checks that the output is a regular file or doesn't exist. Telling an index from other files, from standard output and from a descriptor is only tested, and so is keeping a failure's message out of it. A file that another program writes during the save itself can still be replaced.
-7. **Empty exports.** `fold` never saves an index with no part and no assembly in it. That blank lines and comments add neither is only tested.
-8. **A fold's outcome.** `fold` succeeds exactly if its save reports success, and printing the summary can't fail or crash it. What the save leaves on the disk is only tested. If the disk fails at the save's last step, the fold fails though the new index is in place.
-9. **Counting into plans.** The plans and variants have between them just the copies of each design that you'd count in the unfolded model, at or under the paths. The order of the designs, and the copies' paths, are only tested.
-10. **The limit.** No two plans are within the limit of each other. Each variant is within the limit of its plan, and the size of its difference is right. The search among the earlier plans finds the nearest, or the earliest of those that tie. That the variant is then listed under that one is only tested.
-11. **A variant's lines.** A plan's parts, less the `-` lines and with the `+` lines, are exactly its variant's. The assembly that a line names, or the apartment if it names none, directly holds at least one such part at that position. That it's the first to do so, and the order of the lines, are only tested.
-12. **One path or none.** What's proved in 3 and 9 to 11 holds for any number of paths. That the answers for one or none are what they used to be is only tested.
-13. **Overlaps and order.** Whatever several paths cover is counted once, and nothing else is counted. The paths' order changes neither the counts nor whether a path is found to be missing. That it doesn't change the rest of the report of plans is only tested.
-14. **A wrong path.** If any path isn't in the model, even one that's under another, neither `count` nor `plans` gets as far as an answer. Refusing a badly written path, and which path the message names, are only tested.
-15. **Floors at one position.** That they go by their lowest parts is only tested.
-16. **Speed-ups.** The shortcuts that `plans` takes never pass over a plan that's within the limit and nearer than those before it, so 9 to 11 hold whichever of them it uses. How long it takes is only tested.
+   - `fold` never saves an index with no part and no assembly in it. That blank lines and comments add neither is only tested.
+   - `fold` succeeds exactly if its save reports success, and printing the summary can't fail or crash it. What the save leaves on the disk is only tested. If the disk fails at the save's last step, the fold fails though the new index is in place.
+7. **Counting into plans.** The plans and variants have between them just the copies of each design that you'd count in the unfolded model, at or under the paths. The order of the designs, and the copies' paths, are only tested.
+8. **The limit.** No two plans are within the limit of each other. Each variant is within the limit of its plan, and the size of its difference is right. The search among the earlier plans finds the nearest, or the earliest of those that tie. That the variant is then listed under that one is only tested. The shortcuts that `plans` takes never pass over a plan that's within the limit and nearer than those before it, so 7 to 9 hold whichever of them it uses. How long it takes is only tested.
+9. **A variant's lines.** A plan's parts, less the `-` lines and with the `+` lines, are exactly its variant's. The assembly that a line names, or the apartment if it names none, directly holds at least one such part at that position. That it's the first to do so, and the order of the lines, are only tested.
+10. **Overlaps and order.** What's proved in 3 and 7 to 9 holds for any number of paths. Whatever several paths cover is counted once, and nothing else is counted. The paths' order changes neither the counts nor whether a path is found to be missing. That it doesn't change the rest of the report of plans is only tested.
+11. **A wrong path.** If any path isn't in the model, even one that's under another, neither `count` nor `plans` gets as far as an answer. Refusing a badly written path, and which path the message names, are only tested.
 
 To check what the claims mean, read src/spec/: reading.stet for a model's text, unfolded.stet for counts, paths.stet for paths, numbers and positions, pieces.stet for differences, and copies.stet for a design's copies. src/scope.stet says what several paths cover.
 

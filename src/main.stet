@@ -352,7 +352,7 @@ fn run_outliers(file: Path, options: Compared) {
 fn run_plans(file: Path, scope: Scope, options: Compared) {
   claim never uses files except [files.read]
 
-  // Rules 9, 10, 11 and 14.
+  // Rules 7, 8, 9 and 11.
   claim before print_plans(_, _, printed) {
     every saved: Saved {
       if is_at(saved, file) {

@@ -20,7 +20,7 @@ pub data Variant {
 
 pub data Plan { design: Design, stock: Stock, variants: List<Variant> = [] }
 
-// Rule 9: how many copies of the shape the plans and their variants have between them.
+// Rule 7: how many copies of the shape the plans and their variants have between them.
 pub spec fn copies_in(plans: [Plan], shape: ShapeId) -> Int {
   plans.sum(
     plan => plan.design.copies_of(shape)
@@ -28,7 +28,7 @@ pub spec fn copies_in(plans: [Plan], shape: ShapeId) -> Int {
   )
 }
 
-// Rule 10, for the plans.
+// Rule 8, for the plans.
 pub spec fn are_apart(plans: [Plan], model: Model, limit: Int) -> Bool {
   every i in 0..plans.size {
     every j in 0..i {
@@ -44,7 +44,7 @@ spec fn Variant.changes(self) -> Changes {
   }
 }
 
-// Rules 10 and 11, for a variant.
+// Rules 8 and 9, for a variant.
 spec fn Variant.is_of(self, model: Model, plan: ShapeId, limit: Int) -> Bool {
   opaque
 

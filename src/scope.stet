@@ -31,7 +31,7 @@ pub proof fn covers_once(scope: Scope, item: List<Step>) {
   claim scope.outermost.count(path => path.is_prefix_of(item)) == Int(covers(scope.given, item))
 }
 
-// Rule 13: the answers are worked out from the outermost paths, and those are always the same.
+// Rule 10: the answers are worked out from the outermost paths, and those are always the same.
 pub proof fn order_is_ignored(first: Scope, second: Scope) {
   require is_permutation(first.given, second.given)
   claim first.outermost == second.outermost
