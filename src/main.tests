@@ -803,3 +803,85 @@ test "apartments with the same parts in different places" with scenarios {
       """)
   })
 }
+
+// The upper floor is listed first, and its second apartment is its first, listed another way.
+const block = """
+  floor at 0 0 3000 \{
+    apartment at 16000 0 0 \{
+      door at 1000 0 0 \{
+        leaf oak 1 at 0 0 0
+        hinge steel 1 at 0 0 200
+        hinge steel 1 at 0 0 1800
+      }
+      tile clay 4 at 300 300 0
+    }
+    apartment at 0 0 0 \{
+      door at 1000 0 0 \{
+        leaf oak 1 at 0 0 0
+        hinge steel 2 at 0 0 200
+      }
+      tile clay 4 at 300 300 0
+    }
+    apartment at 8000 0 0 \{
+      tile clay 1 at 300 300 0
+      door at 1000 0 0 \{  # listed another way
+        hinge steel 1 at 0 0 200
+        leaf oak 1 at 0 0 0
+        hinge steel 1 at 0 0 200
+      }
+      tile clay 3 at 300 300 0
+    }
+  }
+  floor at 0 0 0 \{
+    apartment at 0 0 0 \{
+      door at 1000 0 0 \{
+        leaf oak 1 at 0 0 0
+        hinge steel 2 at 0 0 200
+      }
+      tile clay 2 at 300 300 0
+      tile cork 2 at 300 300 0
+    }
+    apartment at 8000 0 0 \{
+      door at 1000 0 0 \{
+        leaf oak 1 at 0 0 0
+        hinge steel 2 at 0 0 200
+      }
+      tile clay 4 at 300 300 0
+    }
+  }
+  """
+
+test "a block that's listed out of order gets the answers of one in order" with scenarios {
+  scenarios.run(main, autostart: false, () => {
+    write_file("block.txt", block)
+    expect run_command("fold block.txt block.idx")
+      == prints("35 parts in 12 assemblies (7 distinct), saved in 249 bytes")
+    expect run_command("outliers block.idx") == prints("""
+      floor:1/apartment:1 differs by 2 parts from apartment:2 (1 of 2 siblings)
+        - tile clay 2 at 300 300 0
+        + tile cork 2 at 300 300 0
+      floor:2/apartment:3 differs by 1 part from apartment:1 (2 of 3 siblings)
+        - hinge steel 1 at 1000 0 200
+        + hinge steel 1 at 1000 0 1800
+      """)
+    expect run_command("number block.idx floor:2/apartment:3/door:1/hinge:2") == prints("31")
+    expect run_command("number block.idx floor:2/apartment:3/door:1")
+      == refuses(1, "floor:2/apartment:3/door:1 is an assembly, so give its kind with --kind")
+    expect run_command("locate block.idx 36") == refuses(1, "there's no part 36: the model has 35")
+    expect run_command("fold block.txt block.txt")
+      == refuses(2, "the output isn't an index or an empty file, so it's left alone")
+  })
+}
+
+// The bay's tile is lower than the annex's, but the annex goes first by its kind.
+test "when lowest parts tie, the contents' own lowest parts don't count" with scenarios {
+  scenarios.run(main, autostart: false, () => {
+    floors = [("bay", 1), ("annex", 5)].map(((kind, z)) => at_origin("floor", [
+      "slab concrete 1 at 0 0 0",
+      assembly(kind, "0 0 100", ["tile clay 1 at 0 0 {z}"]),
+    ]))
+    expect run_command("fold - tie.idx", input: floors.join("\n"))
+      == prints("4 parts in 4 assemblies (4 distinct), saved in 139 bytes")
+    expect run_command("locate tie.idx 2") == prints("floor:1/annex:1/tile:1 at 0 0 105")
+  })
+}
