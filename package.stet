@@ -5,4 +5,4 @@ limits src/main.stet
   // The output's links may lead anywhere, and have to be looked at to find a descriptor.
   may read anything
   may edit $2
-  only src/descriptors may use system.any_path
+  only src/commands/descriptors may use system.any_path

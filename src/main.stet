@@ -1,12 +1,11 @@
 // The command line. This is the only module that writes or prints.
 import cli
-import file_details
 import io
 import system
 import unix { Stderr }
 import ./bad_index
 import ./canonical { Encoded }
-import ./descriptors
+import ./commands/output_file
 import ./designs { Designs, asked_about }
 import ./difference { Parts }
 import ./fold { Folder }
@@ -54,9 +53,6 @@ Compared is cli.Cli { kind as "--kind KIND" }
 
 // A question with no answer exits with 1, and a file or an argument that can't be used with 2.
 data Failure { exit_code: u8, message: Text }
-
-// A fold has failed, and saying why would write into its output.
-type Unreported {}
 
 fn no_answer(message: Str) -> Failure { Failure { exit_code: 1, message } }
 fn unusable(message: Str) -> Failure { Failure { exit_code: 2, message } }
@@ -125,77 +121,24 @@ fn fold_model(edit input: io.Reader) -> Encoded fails fold.BadModel | io.Error {
   encoded
 }
 
-// Only an index or an empty file may be replaced, so a slip in the arguments can't cost a model.
-fn may_replace(output: Path) -> Bool {
-  // A save writes straight into a device, such as a disk, and can't be all or nothing there.
-  claim if succeeds and result {
-    last io.stat(path) returned found and path == output and (found is none or found?.kind == :file)
-  }
-
-  stat = io.stat(output) else return true
-  if stat.kind != :file { return false }
-  if stat.size == 0 { return true }
-  io.open(output).read_exact(0, index_file.header_size) is some(start)
-    and index_file.has_header(start)
-}
-
-fn check_output(output: Path) {
-  links_in_proc = descriptors.links_in_proc(output)
-  if links_in_proc.last() is some(link) and descriptors.is_descriptor(link) {
-    if is_standard_error(link) { fail Unreported {} }
-    fail unusable("the output names an open descriptor, so give the index's own name")
-  }
-
-  if not may_replace(output) {
-    fail unusable("the output isn't an index or an empty file, so it's left alone")
-  }
-
-  if io.is_same_file(output, "/dev/stdout") {
-    fail unusable("the output can't be standard output, which is where the summary goes")
-  }
-
-  // If a save won't follow one of these links, it says so on standard error by itself.
-  is_linked = file_details.metadata(output, false)?.kind == :link or not links_in_proc.is_empty()
-  if is_linked and is_standard_error(output) { fail Unreported {} }
-}
-
-// Whether a message would be written into this file. A terminal or a pipe only passes it on, and a
-// name that can't be looked up leads to no file.
-fn is_standard_error(file: Path) -> Bool {
-  (io.stat(file)?.kind is some(:file | :block_device)
-      and io.is_same_file(file, "/dev/stderr")) catch _ {
-    false
-  }
-}
-
-// io.save would write straight into a file whose path is in /dev or /sys, and could leave a part.
-// io.save_with refuses those.
-fn save(output: Path, bytes: [u8]) {
-  claim never uses files except [io.save_with]
-  claim io.save_with.calls.size == 1 and succeeds == (io.save_with returned _)
-  claim before io.save_with(path, _, _) { path == output }
-
-  io.save_with(output, add => add(bytes))
-}
-
 fn run_fold(source: Path?, output: Path) {
   // The only change to any file is one save of a finished index, over a file that may be replaced.
-  claim never uses files except [files.read, save]
-  claim save.calls.size <= 1
-  claim before save(path, bytes) {
+  claim never uses files except [files.read, output_file.save]
+  claim output_file.save.calls.size <= 1
+  claim before output_file.save(path, bytes) {
     path == output
-      and may_replace(output: output) returned true
+      and output_file.may_replace(output: output) returned true
       and last fold_model returned encoded
       and bytes == encoded.file
   }
 
   // Reading may take any length of time, so what was seen of the output before that doesn't count.
-  claim before save(path, _) {
-    after fold_model returned _ { last may_replace(output: path) returned true }
+  claim before output_file.save(path, _) {
+    after fold_model returned _ { last output_file.may_replace(output: path) returned true }
   }
 
   // Whatever is saved has a part or an assembly in it.
-  claim before save(_, bytes) {
+  claim before output_file.save(_, bytes) {
     every saved: Saved {
       if saved.file == bytes and saved.book.is_in(bytes) and io.holds(saved.name, bytes) {
         saved.book.model.inside(saved.book.model.root(), :everything) > 0
@@ -205,10 +148,10 @@ fn run_fold(source: Path?, output: Path) {
 
   // A fold succeeds exactly if its save does. Output that's lost by any other way of printing would
   // change the exit code, whatever this returned.
-  claim succeeds == (save returned _)
+  claim succeeds == (output_file.save returned _)
   claim never uses Console except [io.write_stdout]
 
-  check_output(output)  // This one only saves the wait.
+  output_file.check(output)  // This one only saves the wait.
   var input = io.reader_or_stdin(source)
   Encoded { file, .. } = fold_model(edit input)
   var index = index_file.decode(file)
@@ -220,9 +163,9 @@ fn run_fold(source: Path?, output: Path) {
     }
   }
 
-  check_output(output)
+  output_file.check(output)
   if summary.parts + summary.assemblies == 0 { fail unusable("the model is empty") }
-  save(output, file)
+  output_file.save(output, file)
   print_summary(summary, file.size)
 }
 
@@ -423,10 +366,7 @@ fn describe(index: Index, parts: Parts) -> Text {
 
 fn run(command: Command) {
   match command {
-    :fold(source, index) => run_fold(source.path(), index.path()) catch e {
-      if is_standard_error(index.path()) { fail Unreported {} }
-      fail e
-    }
+    :fold(source, index) => run_fold(source.path(), index.path())
     :count(index, paths, options) => run_count(index.path(), paths, options.grouping)
     :locate(index, number, options) => run_locate(index.path(), number, options.kind)
     :number(index, path, options) => run_number(index.path(), path, options.kind)
@@ -463,24 +403,35 @@ fn run_usual_query(words: [system.Setting]) -> Bool {
 fn is_plain(word: Str) -> Bool { not word.is_empty() and word[0] != '-' and word.is_ascii() }
 
 fn main() -> u8 {
+  var output: Path? = none
   {
     if run_usual_query(Env.args()) { return 0 }
-    run(cli.read<Command>("parts") catch e { return cli.report(e) })
+    command = cli.read<Command>("parts") catch e { return cli.report(e) }
+    if command is :fold(_, index) { output = index.path() }
+    run(command)
   } catch e {
     failure = match e {
       Failure(known) => known
-      Unreported(_) => {
-        _ = Stderr.write([])  // Without this, a development build would report a failed write.
-        return 2
-      }
       route.NoSuchItem(missing) => no_answer("the model has no {route.text(missing.path)}")
       fold.BadModel(bad) => unusable("{bad}")
+      output_file.Refusal(refusal) => unusable(refusal.message)
       bad_index.BadIndex(bad) => unusable(bad.message)
       io.Error(reason) => unusable("{reason}")
+    }
+
+    if output is some(file) and output_file.would_get_messages(file) {
+      return exit_silently(failure.exit_code)
     }
 
     return io.report(failure.exit_code, "parts: {system.unquoted_line(failure.message)}")
   }
 
   0
+}
+
+// A development build reports its last failed write as it exits, unless the program has written to
+// standard error. An empty write counts.
+fn exit_silently(exit_code: u8) -> u8 {
+  _ = Stderr.write([])
+  exit_code
 }

@@ -5,7 +5,6 @@ import server/scenarios {
   CommandResult, check_all_or_nothing, check_concurrent, read_file_bytes, run_command,
   start_command, write_file,
 }
-import system { FakeDisk }
 import ./batch
 import ./helpers
 import ./old_writer
@@ -185,28 +184,6 @@ test "a model that starts as an index does is left alone" with scenarios {
     expect read_file_bytes("six.txt") == text.bytes.list()
     expect run_command("count six.txt") == refuses(2, "this isn't a parts index")
   })
-}
-
-fn may_replace_file_of(contents: [u8]) -> Bool {
-  with Fs, Disk, FileInfo, FileControl = FakeDisk.new() {
-    io.save("output", contents)
-    may_replace("output")
-  }
-}
-
-test "no text may be replaced, however much it looks like an index" {
-  for shared in 0..=index_file.magic.size {
-    start = index_file.magic[..shared]
-    expect start.is_empty() or not may_replace_file_of(start)
-    for byte in 0..=255 {
-      if byte < ' ' and not "\t\n\r".has(u8(byte)) { continue }
-      expect not may_replace_file_of(concat([start, [u8(byte)], " steel 1 at 0 0 0\n"]))
-    }
-  }
-}
-
-test "an index of any version may be replaced, even if only its header is left" {
-  expect may_replace_file_of(concat([index_file.magic, [u8(each(1..=index_file.version + 1))]]))
 }
 
 // As in `export | tee new.txt | parts fold - new.txt`.

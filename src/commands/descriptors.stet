@@ -9,12 +9,14 @@ import system
 // Linux follows no more for one path, so a path with more can't be opened at all.
 const most_links = 40
 
-// Returns the links in /proc that the path goes through, as far as the first descriptor.
-pub fn links_in_proc(path: Path) -> List<Path> {
+// What a path goes through, as far as the first descriptor.
+pub data Way { descriptor: Path? = none, has_link_in_proc: Bool = false }
+
+pub fn way_to(path: Path) -> Way {
   claim never uses files except [file_details.metadata, file_details.link_target]
 
   // Each is a path to go along, and the folder that it starts from.
-  var pending: List<(Text, Text)> = [(path.display(), "")], followed = 0, links = List<Path>()
+  var pending: List<(Text, Text)> = [(path.display(), "")], followed = 0, way = Way {}
   while followed <= most_links and pending.pop() is some((text, start)) {
     var folder = if text.starts_with("/") { "" } else { copy start }
     for name in text.split('/') {
@@ -23,8 +25,8 @@ pub fn links_in_proc(path: Path) -> List<Path> {
           and file_details.metadata(step, false) is some(found)
           and found.kind == :link {
         if found.device == file_details.metadata("/proc/self", false)?.device {
-          links.push(step)
-          if is_descriptor(step) { return links }
+          way.has_link_in_proc = true
+          if is_descriptor(step) { return Way { ..way, descriptor: step } }
         } else {
           pending.push((system.decode_file_name(file_details.link_target(step)), folder))
           followed += 1
@@ -35,10 +37,10 @@ pub fn links_in_proc(path: Path) -> List<Path> {
     }
   }
 
-  links
+  way
 }
 
 // The other links in /proc have names such as self, cwd and root.
-pub fn is_descriptor(link_in_proc: Path) -> Bool {
+fn is_descriptor(link_in_proc: Path) -> Bool {
   link_in_proc.display().bytes.last() is some(byte) and byte.is_digit()
 }

@@ -1,0 +1,69 @@
+// Guards the file that a fold is to replace, so that it's either saved whole or left as it was.
+//
+// Besides a save, a message can change that file, as after `2>> a.idx`. main asks
+// `would_get_messages` before it reports a failed fold, and `check` refuses the outputs that the
+// runtime might print a message about by itself.
+import file_details
+import io
+import ../index_file
+import ./descriptors
+
+pub table Refusal | message: Str {
+  descriptor      | "the output names an open descriptor, so give the index's own name"
+  other_file      | "the output isn't an index or an empty file, so it's left alone"
+  standard_output | "the output can't be standard output, which is where the summary goes"
+  standard_error  | "the output can't be a link to standard error"
+}
+
+pub fn check(output: Path) fails Refusal | io.Error {
+  way = descriptors.way_to(output)
+  if way.descriptor is not none { fail Refusal.descriptor }
+  if not may_replace(output) { fail Refusal.other_file }
+  if io.is_same_file(output, "/dev/stdout") { fail Refusal.standard_output }
+
+  // If a save won't follow one of these links, the runtime says so on standard error, and main
+  // can't hold that back. So the save mustn't be tried. This refusal's own message is held back.
+  is_linked = file_details.metadata(output, false)?.kind == :link or way.has_link_in_proc
+  if is_linked and is_standard_error(output) { fail Refusal.standard_error }
+}
+
+// Only an index or an empty file may be replaced, so a slip in the arguments can't cost a model.
+fn may_replace(output: Path) -> Bool {
+  // A save writes straight into a device, such as a disk, and can't be all or nothing there.
+  claim if succeeds and result {
+    last io.stat(path) returned found and path == output and (found is none or found?.kind == :file)
+  }
+
+  stat = io.stat(output) else return true
+  if stat.kind != :file { return false }
+  if stat.size == 0 { return true }
+  io.open(output).read_exact(0, index_file.header_size) is some(start)
+    and index_file.has_header(start)
+}
+
+// Whether a message on standard error would land in the file that was meant as the output. A name
+// such as /dev/fd/7/ can't be looked up, but still means the file behind its descriptor.
+pub fn would_get_messages(output: Path) -> Bool {
+  if is_standard_error(output) { return true }
+  way = descriptors.way_to(output) catch _ { return false }  // `check` has refused it for that.
+  way.descriptor is some(descriptor) and is_standard_error(descriptor)
+}
+
+// Whether a message would be written into this file. A terminal or a pipe only passes it on, and a
+// name that can't be looked up leads to no file.
+fn is_standard_error(file: Path) -> Bool {
+  (io.stat(file)?.kind is some(:file | :block_device)
+      and io.is_same_file(file, "/dev/stderr")) catch _ {
+    false
+  }
+}
+
+// io.save would write straight into a file whose path is in /dev or /sys, and could leave a part.
+// io.save_with refuses those.
+pub fn save(output: Path, bytes: [u8]) {
+  claim never uses files except [io.save_with]
+  claim io.save_with.calls.size == 1 and succeeds == (io.save_with returned _)
+  claim before io.save_with(path, _, _) { path == output }
+
+  io.save_with(output, add => add(bytes))
+}
