@@ -4,13 +4,14 @@ import io
 import system
 import unix { Stderr }
 import ./bad_index
-import ./canonical { Encoded }
+import ./commands/failure { Failure, no_answer, unusable }
+import ./commands/fold_command { run_fold }
 import ./commands/output_file
 import ./designs { Designs, asked_about }
 import ./difference { Parts }
-import ./fold { Folder }
+import ./fold
 import ./holders { Held }
-import ./index { Grouping, Index, Summary, counts_of }
+import ./index { Grouping, Index, counts_of }
 import ./index_file
 import ./model
 import ./numbering
@@ -50,138 +51,6 @@ Command is cli.Cli
 Count is cli.Cli { grouping as "--by" }
 Numbered is cli.Cli { kind as "--kind KIND" }
 Compared is cli.Cli { kind as "--kind KIND" }
-
-// A question with no answer exits with 1, and a file or an argument that can't be used with 2.
-data Failure { exit_code: u8, message: Text }
-
-fn no_answer(message: Str) -> Failure { Failure { exit_code: 1, message } }
-fn unusable(message: Str) -> Failure { Failure { exit_code: 2, message } }
-
-const byte_order_mark = "\u{feff}"
-
-spec fn mark_size(text: [u8]) -> Int {
-  if byte_order_mark.bytes.is_prefix_of(text) { byte_order_mark.size } else { 0 }
-}
-
-fn fold_model(edit input: io.Reader) -> Encoded fails fold.BadModel | io.Error {
-  proved require input.position() == 0 and input.end == system.no_limit
-  claim never uses files except [files.read]
-
-  // The file holds the model that a plain reading of the text gives, so that has no mistake.
-  claim if succeeds { result.lineage.ends_in(result.file) }
-  claim every text: List<u8> {
-    if succeeds and io.holds(input.name, text) {
-      result.lineage.starts_from(text[mark_size(text)..])
-    }
-  }
-
-  var folder = Folder(), wanted = 1
-  _ = input.fill(byte_order_mark.size)
-  if input.buffered().starts_with(byte_order_mark) { input.skip(byte_order_mark.size) }
-  spec start = input.position()
-  prove every text: List<u8> {
-    if io.holds(input.name, text) { start == mark_size(text) }
-  }
-
-  while input.fill(wanted) >= wanted {
-    invariant input.name == old input.name
-      and input.end == system.no_limit
-      and start <= input.position()
-      and wanted > 0
-    invariant every text: List<u8> {
-      if io.holds(input.name, text) {
-        start == mark_size(text)
-          and input.position() <= text.size
-          and folder.has_read(text[start..input.position()])
-      }
-    }
-
-    spec (earlier, at) = (folder, input.position())
-    used = folder.add_text(input.buffered())
-    prove every text: List<u8> {
-      if io.holds(input.name, text) { folder.has_read(text[start..at + used]) }
-    } by {
-      prove text[start..at + used] == text[start..at] + input.buffered()[..used]
-      fold.reads_more(earlier, folder, text[start..at], input.buffered()[..used])
-    }
-
-    input.skip(used)
-
-    // Doubling keeps a very long line from being searched again for each piece of it.
-    wanted = if used == 0 { 2 * input.buffered().size } else { input.buffered().size + 1 }
-  }
-
-  encoded = folder.finish_with(input.buffered())
-  prove every text: List<u8> {
-    if io.holds(input.name, text) { encoded.lineage.starts_from(text[start..]) }
-  } by {
-    prove text[start..] == text[start..input.position()] + input.buffered()
-  }
-
-  encoded
-}
-
-fn run_fold(source: Path?, output: Path) {
-  // The only change to any file is one save of a finished index, over a file that may be replaced.
-  claim never uses files except [files.read, output_file.save]
-  claim output_file.save.calls.size <= 1
-  claim before output_file.save(path, bytes) {
-    path == output
-      and output_file.may_replace(output: output) returned true
-      and last fold_model returned encoded
-      and bytes == encoded.file
-  }
-
-  // Reading may take any length of time, so what was seen of the output before that doesn't count.
-  claim before output_file.save(path, _) {
-    after fold_model returned _ { last output_file.may_replace(output: path) returned true }
-  }
-
-  // Whatever is saved has a part or an assembly in it.
-  claim before output_file.save(_, bytes) {
-    every saved: Saved {
-      if saved.file == bytes and saved.book.is_in(bytes) and io.holds(saved.name, bytes) {
-        saved.book.model.inside(saved.book.model.root(), :everything) > 0
-      }
-    }
-  }
-
-  // A fold succeeds exactly if its save does. Output that's lost by any other way of printing would
-  // change the exit code, whatever this returned.
-  claim succeeds == (output_file.save returned _)
-  claim never uses Console except [io.write_stdout]
-
-  output_file.check(output)  // This one only saves the wait.
-  var input = io.reader_or_stdin(source)
-  Encoded { file, .. } = fold_model(edit input)
-  var index = index_file.decode(file)
-  summary = index.summary()
-  prove every saved: Saved {
-    if saved.file == file and saved.book.is_in(file) and io.holds(saved.name, file) {
-      summary.parts + summary.assemblies
-        == saved.book.model.inside(saved.book.model.root(), :everything)
-    }
-  }
-
-  output_file.check(output)
-  if summary.parts + summary.assemblies == 0 { fail unusable("the model is empty") }
-  output_file.save(output, file)
-  print_summary(summary, file.size)
-}
-
-// The index is saved by now, so nothing here may fail.
-fn print_summary(summary: Summary, file_size: Size) {
-  claim never panics
-
-  parts = summary.parts.with_noun("part")
-  assemblies = summary.assemblies.with_noun("assembly", "assemblies")
-  distinct = summary.distinct_assemblies.with_commas()
-  size = file_size.with_noun("byte")
-  io.write_stdout("{parts} in {assemblies} ({distinct} distinct), saved in {size}\n") catch _ {
-    // The index is a new file, so it can't be where this goes.
-    io.print_error("parts: the index is saved, but its summary couldn't be printed")
-  }
-}
 
 fn parse_path(text: Str) -> List<Step> {
   route.parse(text) else fail unusable("a path has to look like floor:12/apartment:3")
@@ -410,8 +279,8 @@ fn main() -> u8 {
     if command is :fold(_, index) { output = index.path() }
     run(command)
   } catch e {
-    failure = match e {
-      Failure(known) => known
+    known = match e {
+      Failure(given) => given
       route.NoSuchItem(missing) => no_answer("the model has no {route.text(missing.path)}")
       fold.BadModel(bad) => unusable("{bad}")
       output_file.Refusal(refusal) => unusable(refusal.message)
@@ -420,10 +289,10 @@ fn main() -> u8 {
     }
 
     if output is some(file) and output_file.would_get_messages(file) {
-      return exit_silently(failure.exit_code)
+      return exit_silently(known.exit_code)
     }
 
-    return io.report(failure.exit_code, "parts: {system.unquoted_line(failure.message)}")
+    return io.report(known.exit_code, "parts: {system.unquoted_line(known.message)}")
   }
 
   0

@@ -9,6 +9,7 @@ import ./batch
 import ./helpers
 import ./old_writer
 import ./plain { Node }
+import ./streaming { byte_order_mark }
 
 const house: [u8] = embed "../samples/house.txt"
 
