@@ -7,20 +7,13 @@ import ./bad_index
 import ./commands/failure { Failure, no_answer, unusable }
 import ./commands/fold_command { run_fold }
 import ./commands/output_file
-import ./designs { Designs, asked_about }
-import ./difference { Parts }
+import ./commands/queries {
+  parse_scope, run_count, run_locate, run_number, run_outliers, run_plans,
+}
 import ./fold
-import ./holders { Held }
-import ./index { Grouping, Index, counts_of }
-import ./index_file
+import ./index { Grouping }
 import ./model
-import ./numbering
-import ./outliers
-import ./plans
-import ./route { Step }
-import ./scope { Scope }
-import ./shapes { ShapeId }
-import ./spec/saved { Saved }
+import ./route
 
 // Folds a building's repeated assemblies into a small index, and answers questions from that.
 type Command =
@@ -52,195 +45,15 @@ Count is cli.Cli { grouping as "--by" }
 Numbered is cli.Cli { kind as "--kind KIND" }
 Compared is cli.Cli { kind as "--kind KIND" }
 
-fn parse_path(text: Str) -> List<Step> {
-  route.parse(text) else fail unusable("a path has to look like floor:12/apartment:3")
-}
-
-fn parse_scope(texts: [Text]) -> Scope { Scope.of(texts.map(text => parse_path(text))) }
-
-// Whether the file is one that a fold wrote, and nothing has changed it.
-spec fn is_at(saved: Saved, file: Path) -> Bool {
-  saved.name == file.display() and saved.book.is_in(saved.file) and io.holds(saved.name, saved.file)
-}
-
-fn run_count(file: Path, paths: [Text], grouping: Grouping) {
-  claim never panics
-
-  scope = parse_scope(paths)
-  for (name, count) in counts_at(file, scope, grouping) { Console.print("{name} {count}") }
-}
-
-fn counts_at(file: Path, scope: Scope, grouping: Grouping) -> List<(Text, i128)> {
-  claim never uses files except [files.read]
-  claim every saved: Saved {
-    if is_at(saved, file) {
-      if scope.is_in(saved.book.model) {
-        fails io.Error
-          or (succeeds
-            and result == counts_of(saved.book.model, scope.shapes(saved.book.model), grouping))
-      } else {
-        fails io.Error or fails route.NoSuchItem
-      }
-    }
-  }
-
-  var index = index_file.open(file)
-  tops = scope.resolve(edit index)
-  index.count(tops.map(top => top.shape), grouping)
-}
-
-fn run_locate(file: Path, number: Int, kind: Str?) {
-  claim never panics
-  claim never uses files except [files.read]
-  claim every saved: Saved {
-    if is_at(saved, file) { never fails bad_index.BadIndex }
-  }
-
-  claim before Console.print(line) {
-    last numbering.locate returned found and line == describe_place(found) and every saved: Saved {
-      if is_at(saved, file) { found.is_for(saved.book.model, kind, number) }
-    }
-  }
-
-  var index = index_file.open(file)
-  found = numbering.locate(edit index, kind, number) catch numbering.OutOfRange(range) {
-    fail no_answer("there's no {kind else "part"} {number}: the model has {range.count}")
-  }
-
-  Console.print(describe_place(found))
-}
-
-fn describe_place(found: numbering.Located) -> Text {
-  "{route.text(found.path)} at {found.position}"
-}
-
-fn run_number(file: Path, path_text: Str, kind: Str?) {
-  claim never panics
-  claim never uses files except [files.read]
-  claim every saved: Saved {
-    if is_at(saved, file) { never fails bad_index.BadIndex }
-  }
-
-  claim before Console.print(line) {
-    last parse_path(text) returned steps and text == path_text and every saved: Saved {
-      if is_at(saved, file) {
-        saved.book.model.number(steps, numbering.numbered(saved.book.model, kind)) is some(expected)
-          and line == signed_decimal(expected)
-      }
-    }
-  }
-
-  path = parse_path(path_text)
-  var index = index_file.open(file)
-  number = numbering.number_of(edit index, kind, path) catch numbering.NotNumbered(_) {
-    fail no_answer(
-      if kind is some(wanted) {
-        "{path_text} isn't of the kind {wanted}"
-      } else {
-        "{path_text} is an assembly, so give its kind with --kind"
-      }
-    )
-  }
-
-  Console.print("{number}")
-}
-
-fn run_outliers(file: Path, options: Compared) {
-  var index = index_file.decode(io.read(file))  // This may need records from all over the file.
-  if not index.names.has_assembly(options.kind) {
-    fail no_answer("the model has no assembly of the kind {options.kind}")
-  }
-
-  outliers.find(edit index, options.kind, options.within).each((path, finding) => {
-    amount = describe_amount(finding.difference.size())
-    usual =
-      "{route.text([finding.usual])} ({finding.usual_count} of {finding.sibling_count} siblings)"
-    Console.print("{route.text(path)} differs {amount} from {usual}")
-    for parts in finding.difference.missing { Console.print("  - {describe(index, parts)}") }
-    for parts in finding.difference.extra { Console.print("  + {describe(index, parts)}") }
-  })
-}
-
-fn run_plans(file: Path, scope: Scope, options: Compared) {
-  claim never uses files except [files.read]
-
-  // Rules 7, 8, 9 and 11.
-  claim before print_plans(_, _, printed) {
-    every saved: Saved {
-      if is_at(saved, file) {
-        scope.is_in(saved.book.model)
-          and plans.are_apart(printed, saved.book.model, options.within)
-          and plans.have_their_variants(printed, saved.book.model, options.within)
-          and every shape: ShapeId {
-            plans.copies_in(printed, shape)
-              == asked_about(saved.book.model, scope, options.kind, shape)
-          }
-      }
-    }
-  }
-
-  var index = index_file.decode(io.open(file).read_all())  // This may need all the records.
-  designs = Designs.find(edit index, scope, options.kind)
-  if designs.in_turn.is_empty() {
-    place = match scope.given {
-      [[]] => ""
-      [path] => " at or under {route.text(path)}"
-      else => " at or under any of those paths"
-    }
-
-    fail no_answer("the model has no assembly of the kind {options.kind}{place}")
-  }
-
-  sorted = plans.sort(edit index, designs.in_turn, options.within)
-  print_plans(index, designs, sorted)
-}
-
-fn print_plans(index: Index, designs: Designs, sorted: [plans.Plan]) {
-  variants = sorted.flat_map(plan => plan.variants.map(variant => variant.design.shape))
-  copies = designs.locate(variants)
-  for at, plan in sorted {
-    first = route.text(copies.path(index, plan.design.shape, 0))
-    Console.print("plan {at + 1}: {plan.design.copies.with_noun("copy", "copies")}, first {first}")
-    for variant in plan.variants {
-      count = variant.design.copies.with_noun("copy", "copies")
-      Console.print("  variant: {count}, differs {describe_amount(variant.size)}")
-      for nth in 0..variant.design.copies {
-        Console.print("    {route.text(copies.path(index, variant.design.shape, nth))}")
-      }
-
-      for held in variant.missing { Console.print("    - {describe_held(index, held)}") }
-      for held in variant.extra { Console.print("    + {describe_held(index, held)}") }
-    }
-  }
-
-  total = designs.total.with_noun("assembly", "assemblies")
-  Console.print("{total}: {sorted.size.with_noun("plan")}, {variants.size.with_noun("variant")}")
-}
-
-fn describe_amount(size: Int) -> Text {
-  if size == 0 { "only in its grouping" } else { "by {size.with_noun("part")}" }
-}
-
-fn describe_held(index: Index, held: Held) -> Text {
-  line = describe(index, held.parts)
-  if held.holder.is_empty() { line } else { "{line} in {route.text(held.holder)}" }
-}
-
-// Writes the parts as a line of a model.
-fn describe(index: Index, parts: Parts) -> Text {
-  label = index.names.label(index.label_id(parts.part))
-  material = label.material else panic("a difference only lists parts")
-  "{label.kind} {material} {parts.count} at {parts.position}"
-}
-
 fn run(command: Command) {
   match command {
     :fold(source, index) => run_fold(source.path(), index.path())
     :count(index, paths, options) => run_count(index.path(), paths, options.grouping)
     :locate(index, number, options) => run_locate(index.path(), number, options.kind)
     :number(index, path, options) => run_number(index.path(), path, options.kind)
-    :outliers(index, options) => run_outliers(index.path(), options)
-    :plans(index, paths, options) => run_plans(index.path(), parse_scope(paths), options)
+    :outliers(index, options) => run_outliers(index.path(), options.kind, options.within)
+    :plans(index, paths, options) =>
+      run_plans(index.path(), parse_scope(paths), options.kind, options.within)
   }
 }
 

@@ -6,7 +6,9 @@ import server/scenarios {
   start_command, write_file,
 }
 import ./batch
+import ./designs { Designs }
 import ./helpers
+import ./plans
 import ./old_writer
 import ./plain { Node }
 import ./streaming { byte_order_mark }
