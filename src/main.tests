@@ -8,6 +8,7 @@ import server/scenarios {
 import ./batch
 import ./designs { Designs }
 import ./helpers
+import ./model
 import ./plans
 import ./old_writer
 import ./plain { Node }
