@@ -141,7 +141,7 @@ These are proved of the code that the program runs, and are numbered as the rule
 6. **Refusals.**
    - No file, of either format and however it's damaged or forged, can crash `count`, `locate` or `number`, or give an assembly that contains itself. A file of the current format opens only if its checksum is right, and those three commands never call a good index damaged.
    - No bytes can crash the parsing of a line. A model with a line that can't be parsed, or with unmatched braces, is never folded.
-   - The only change that `fold` makes to any file is one save, by a call that never writes a file in place. That save is given the finished index, and that it writes just those bytes is only tested. Between reading the model and saving, it checks that the output is a regular file or doesn't exist. Telling an index from other files, from standard output and from a descriptor is only tested, and so is keeping a failure's message out of it. A file that another program writes during the save itself can still be replaced.
+   - The only change that `fold` makes to any file is one save, by a call that never writes a file in place. That save writes the finished index, and nothing else. Between reading the model and saving, it checks that the output is a regular file or doesn't exist. Telling an index from other files, from standard output and from a descriptor is only tested, and so is keeping a failure's message out of it. A file that another program writes during the save itself can still be replaced.
    - `fold` never saves an index with no part and no assembly in it. That blank lines and comments add neither is only tested.
    - `fold` succeeds exactly if its save reports success, and printing the summary can't fail or crash it. What the save leaves on the disk is only tested. If the disk fails at the save's last step, the fold fails though the new index is in place.
 7. **Counting into plans.** The plans and variants have between them just the copies of each design that you'd count in the unfolded model, at or under the paths. The order of the designs, and the copies' paths, are only tested.

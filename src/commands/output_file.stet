@@ -3,6 +3,7 @@
 // Besides a save, a message can change that file, as after `2>> a.idx`. main asks
 // `would_get_messages` before it reports a failed fold, and `check` refuses the outputs that the
 // runtime might print a message about by itself.
+import file_changes { Writer, save_by_writer }
 import file_details
 import io
 import ../index_file
@@ -59,11 +60,16 @@ fn is_standard_error(file: Path) -> Bool {
 }
 
 // io.save would write straight into a file whose path is in /dev or /sys, and could leave a part.
-// io.save_with refuses those.
+// This call refuses those, as io.save_with does, and a claim can see what's added to its Writer.
 pub fn save(output: Path, bytes: [u8]) {
-  claim never uses files except [io.save_with]
-  claim io.save_with.calls.size == 1 and succeeds == (io.save_with returned _)
-  claim before io.save_with(path, _, _) { path == output }
+  claim never uses files except [save_by_writer, Writer.add]
+  claim save_by_writer.calls.size == 1 and succeeds == (save_by_writer returned _)
+  claim before save_by_writer(path, _, _) { path == output }
 
-  io.save_with(output, add => add(bytes))
+  // The new file has these bytes, once, and nothing else.
+  claim before Writer.add(_, added) { added == bytes }
+  claim Writer.add.calls.size <= 1
+  claim if succeeds { Writer.add returned _ }
+
+  save_by_writer(output, writer => writer.add(bytes))
 }
