@@ -163,7 +163,7 @@ A few steps of the proof of a fold rest on checks that it makes every time. If o
 
 ## What's only tested
 
-On random models, the tests compare what's shared, and every count, number, path, position, outlier and report of plans, with those of a plain unfolded model (src/plain.tests). They compare each index with that of a plain fold (src/plain_fold.stet), and check that the cache changes neither the index nor the mistake that's reported. Besides what's named above, these rest on tests alone:
+On random models, the tests compare what's shared, and every count, number, path, position, outlier and report of plans, with those of a plain unfolded model (src/testing/plain.tests). They compare each index with that of a plain fold (src/testing/plain_fold.stet), and check that the cache changes neither the index nor the mistake that's reported. Besides what's named above, these rest on tests alone:
 
 - Every listing of a model gives the same file, byte for byte. That's tried on random models, and on any three of some similar things at one position, in every order.
 - A mistake is reported with the right line and message, and a model with too many parts is refused.

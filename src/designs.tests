@@ -1,6 +1,6 @@
 import random
-import ./helpers { index_of, scope_of }
-import ./plain
+import ./testing/helpers { index_of, scope_of }
+import ./testing/plain
 
 test "the designs and their copies are those of the unfolded model" (seed: u64, of_doors: Bool) {
   var rng = random.new(seed)

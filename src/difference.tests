@@ -1,6 +1,6 @@
 import random
-import ./helpers { index_of, pieces, shape_at }
-import ./plain
+import ./testing/helpers { index_of, pieces, shape_at }
+import ./testing/plain
 
 fn compare(edit index: Index, usual: Str, other: Str, limit: Int) -> Difference? {
   var comparer = Comparer(index, limit)

@@ -1,7 +1,7 @@
 import random
-import ./helpers { file_of, fold_plainly, index_of }
+import ./testing/helpers { file_of, fold_plainly, index_of }
 import ./index { Index }
-import ./plain { Node }
+import ./testing/plain { Node }
 
 fn unfold(edit index: Index, id: ShapeId, offset: Offset) -> Node {
   label = index.names.label(index.label_id(id))

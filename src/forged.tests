@@ -3,21 +3,27 @@ import crc
 import random
 import ./bad_index
 import ./designs { Designs }
-import ./helpers { file_of, scope_of, unpacked_of }
+import ./testing/helpers { file_of, house, scope_of, unpacked_of }
 import ./index { Index }
 import ./index_file
 import ./old_file
-import ./old_writer
+import ./testing/old_writer
 import ./model { Label, Offset }
 import ./numbering
 import ./outliers
-import ./plain
+import ./testing/plain
 import ./plans
 import ./route
 import ./shapes { Folded, Placement, Shape, Total, root_label }
 import ./unpacked { Unpacked }
 
-const house: [u8] = embed "../samples/house.txt"
+// Changes what comes before the file's checksum, and then makes the checksum right.
+fn forge(file: [u8], change: fn(edit [u8])) -> List<u8> {
+  var forged = copy file[..file.size - 4]
+  change(edit forged)
+  forged.put_le32(crc.crc32c(0, forged))
+  forged
+}
 
 fn ask_for_plans(edit index: Index) {
   designs = Designs.find(edit index, scope_of(""), "apartment")
@@ -48,9 +54,7 @@ test "no change to one byte of an old file makes a query panic" {
   file = old_writer.encode(unpacked_of(house.utf8_lossy()))
   for at in 0..file.size - 4 {
     for byte in [0, file[at] -% 1, file[at] +% 1, 0x7f] {
-      var forged = copy file[..file.size - 4]
-      forged[at] = byte
-      forged.put_le32(crc.crc32c(0, forged))
+      forged = forge(file, bytes => { bytes[at] = byte })
       ask_everything(Index.of(old_file.decode(forged) catch _ { continue }))
     }
   }
@@ -63,9 +67,7 @@ test "no change to one byte makes a query panic" {
   file = file_of(each(house.utf8_lossy(), flats))
   for at in 0..file.size - 4 {
     for byte in [0, file[at] -% 1, file[at] +% 1, file[at] ^ 0x10, 0x7f] {
-      var forged = copy file[..file.size - 4]
-      forged[at] = byte
-      forged.put_le32(crc.crc32c(0, forged))
+      forged = forge(file, bytes => { bytes[at] = byte })
       ask_everything(index_file.decode(forged)) catch bad_index.BadIndex(_) {}
     }
   }
@@ -84,9 +86,7 @@ fn outcome_of(file: [u8], paths: Str) -> Text {
 test "the paths' order doesn't decide between damage and a path that isn't there" {
   file = file_of(house.utf8_lossy())
   for at in 0..file.size - 4 {
-    var forged = copy file[..file.size - 4]
-    forged[at] ^= 0x10
-    forged.put_le32(crc.crc32c(0, forged))
+    forged = forge(file, bytes => { bytes[at] ^= 0x10 })
     expect outcome_of(forged, "floor:3 floor:1/slab:1 floor:2/apartment:2/door:1")
       == outcome_of(forged, "floor:2/apartment:2/door:1 floor:1/slab:1 floor:3")
   }
@@ -96,9 +96,10 @@ test "no changes to several bytes make a query panic" (seed: u64) {
   var rng = random.new(seed)
   file = file_of(plain.random_model(edit rng).listing(edit rng))
   for _ in 0..20 {
-    var forged = copy file[..file.size - 4]
-    for _ in 0..=rng.below(3) { forged[8 + rng.below(forged.size - 8)] = u8(rng.below(256)) }
-    forged.put_le32(crc.crc32c(0, forged))
+    forged = forge(file, bytes => {
+      for _ in 0..=rng.below(3) { bytes[8 + rng.below(bytes.size - 8)] = u8(rng.below(256)) }
+    })
+
     ask_everything(index_file.decode(forged)) catch bad_index.BadIndex(_) {}
   }
 }

@@ -1,7 +1,7 @@
 import random
 import ./difference { Comparer }
-import ./helpers { index_of, shape_at }
-import ./plain
+import ./testing/helpers { index_of, shape_at }
+import ./testing/plain
 
 // Names the holder of each part that's in one assembly and not in the other.
 fn holders_of(edit holders: Holders, edit index: Index, path: Str, other: Str) -> List<Text> {

@@ -1,6 +1,6 @@
 import random
-import ./helpers { index_of }
-import ./plain
+import ./testing/helpers { index_of }
+import ./testing/plain
 
 test "the whole model's counts are those of the unfolded one" (seed: u64) {
   var rng = random.new(seed)

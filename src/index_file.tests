@@ -1,14 +1,12 @@
 import codec
 import random
 import system { FakeDisk }
-import ./helpers { file_of, index_of, unpacked_of }
-import ./old_writer
-import ./plain
+import ./testing/helpers { file_of, house, index_of, unpacked_of }
+import ./testing/old_writer
+import ./testing/plain
 import ./model
 
 with Fs, Disk, FileInfo, FileControl = FakeDisk.new()
-
-const house: [u8] = embed "../samples/house.txt"
 
 // The smallest buffer makes even a small file be read in pieces.
 fn opened(take file: List<u8>) -> Index {

@@ -7,14 +7,12 @@ import server/scenarios {
 }
 import ./batch
 import ./designs { Designs }
-import ./helpers
+import ./testing/helpers { Limit, house }
 import ./model
 import ./plans
-import ./old_writer
-import ./plain { Node }
+import ./testing/old_writer
+import ./testing/plain { Node }
 import ./streaming { byte_order_mark }
-
-const house: [u8] = embed "../samples/house.txt"
 
 // Runs a test's commands on a machine that has house.txt, and its index in house.idx.
 fn with_house(scene: fn()) {
@@ -633,8 +631,6 @@ fn check_plans(tower: Node, edit rng: random.Rng, paths: [Text], kind: Str, limi
   usual = plans.sort(edit index, turns, limit)
   expect plans.sort(edit index, turns, limit, first_credit: -1) == usual
 }
-
-type Limit = Int where 0 <= it <= 8
 
 test "the plans are the unfolded model's" (seed: u64, of_doors: Bool, limit: Limit) with scenarios {
   var rng = random.new(seed)

@@ -1,6 +1,6 @@
 import random
-import ./helpers { index_of, unpacked_of }
-import ./plain { Node }
+import ./testing/helpers { index_of, unpacked_of }
+import ./testing/plain { Node }
 import ./shapes { Folded, Total }
 import ./unpacked { Unpacked }
 

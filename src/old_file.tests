@@ -1,7 +1,7 @@
 import random
-import ./helpers { unpacked_of }
-import ./old_writer { encode }
-import ./plain
+import ./testing/helpers { unpacked_of }
+import ./testing/old_writer { encode }
+import ./testing/plain
 
 const small =
   "door at 0 0 5 \{\nhinge steel 3 at -1 0 0\n}\ndoor at 2 0 5 \{\nhinge steel 3 at -1 0 0\n}"

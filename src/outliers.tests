@@ -1,6 +1,6 @@
 import random
-import ./helpers { index_of, pieces }
-import ./plain { Node, Outlier }
+import ./testing/helpers { Limit, index_of, pieces }
+import ./testing/plain { Node, Outlier }
 
 fn outliers_of(text: Str, kind: Str, limit: Int) -> List<Outlier> {
   var index = index_of(text)
@@ -16,8 +16,6 @@ fn outliers_of(text: Str, kind: Str, limit: Int) -> List<Outlier> {
 
   outliers
 }
-
-type Limit = Int where 0 <= it <= 8
 
 test "the outliers are those of the unfolded model" (seed: u64, of_doors: Bool, limit: Limit) {
   var rng = random.new(seed)

@@ -1,8 +1,7 @@
 import random
 import ./designs { Designs }
-import ./helpers { index_of, scope_of }
+import ./testing/helpers { Limit, index_of, scope_of }
 
-type Limit = Int where 0 <= it <= 8
 type Credit = Int where -1 <= it <= 300
 
 // Each flat is an earlier one with a few lines changed, so many are just within the limit of each

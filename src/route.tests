@@ -1,6 +1,6 @@
 import random
-import ./helpers { index_of }
-import ./plain
+import ./testing/helpers { index_of }
+import ./testing/plain
 
 fn path_of(text: Str) -> List<Step> { parse(text) else panic("the test's path is well formed") }
 

@@ -1,4 +1,4 @@
-import ./helpers { index_of, scope_of, shape_at }
+import ./testing/helpers { index_of, scope_of, shape_at }
 
 fn outermost_in(paths: Str) -> Text {
   scope_of(paths).outermost.map(path => route.text(path)).join(" ")

@@ -1,8 +1,6 @@
 import random
-import ./helpers { index_of, shape_at }
-import ./plain
-
-type Limit = Int where 0 <= it <= 8
+import ./testing/helpers { Limit, index_of, shape_at }
+import ./testing/plain
 
 test "every plan within the limit is a suspect" (seed: u64, limit: Limit) {
   var rng = random.new(seed)

@@ -1,10 +1,8 @@
-import ./helpers { index_of, shape_at }
+import ./testing/helpers { two_flats }
 
 fn are_far(ours: Str, theirs: Str, limit: Count) -> Bool {
-  var index = index_of("flat at 0 0 0 \{\n{ours}\n}\nflat at 1 0 0 \{\n{theirs}\n}")
-  shapes = (shape_at(edit index, "flat:1"), shape_at(edit index, "flat:2"))
-  var spreads = Spreads()
-  spreads.are_far(edit index, shapes.0, shapes.1, limit)
+  var (index, first, second) = two_flats(ours, theirs), spreads = Spreads()
+  spreads.are_far(edit index, first, second, limit)
 }
 
 fn tiles_without(gaps: [Int]) -> Text {

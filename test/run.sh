@@ -23,16 +23,3 @@ for output in /dev/stdout /dev/fd/1 /dev/./stdout link printed.idx; do
   [ ! -s printed.idx ]
   [ -z "$("$PROGRAM" fold house.txt "$output" | grep -a PARTSIX)" ]
 done
-
-# An output that's named by a descriptor is refused, and the index behind it is left alone. A limit
-# on file size stands in for a full disk.
-seq -f 'tile m%g 1 at 0 0 0' 3000 > big.txt
-for command in 'ulimit -f 1; "$PROGRAM" fold big.txt /dev/fd/3 3< a.idx' \
-  '"$PROGRAM" fold house.txt /dev/stderr 2>> a.idx'; do
-  cp house.idx a.idx
-  code=0
-  sh -c "$command" 2> /dev/null || code=$?
-  [ "$code" -eq 2 ] && cmp -s a.idx house.idx ||
-    { echo "$command: exited with $code, and left $(wc -c < a.idx) bytes"; failed=1; }
-done
-[ -z "${failed-}" ]

@@ -2,9 +2,9 @@
 import crc
 import cursor
 import leb128
-import ./model { Offset }
-import ./shapes { Placement, Total, root_label }
-import ./unpacked { Unpacked }
+import ../model { Offset }
+import ../shapes { Placement, Total, root_label }
+import ../unpacked { Unpacked }
 
 pub fn encode(index: Unpacked) -> List<u8> {
   var out = concat(["PARTSIX", [1]])

@@ -1,14 +1,19 @@
 // Ways for tests to get an index, and to compare its answers with the reference's.
-import ./difference { Parts }
-import ./fold { Folder }
-import ./index { Index }
-import ./index_file
+import ../difference { Parts }
+import ../fold { Folder }
+import ../index { Index }
+import ../index_file
 import ./plain_fold
 import ./plain_totals
-import ./route
-import ./scope { Scope }
-import ./shapes { Folded, ShapeId }
-import ./unpacked { Unpacked }
+import ../route
+import ../scope { Scope }
+import ../shapes { Folded, ShapeId }
+import ../unpacked { Unpacked }
+
+pub const house: [u8] = embed "../../samples/house.txt"
+
+// A value for --within that's near the sizes of the tests' differences.
+pub type Limit = Int where 0 <= it <= 8
 
 pub fn file_of(text: Str) -> List<u8> {
   var folder = Folder()
@@ -33,6 +38,13 @@ pub fn index_of(text: Str) -> Index { index_file.decode(file_of(text)) }
 pub fn shape_at(edit index: Index, path: Str) -> ShapeId {
   steps = route.parse(path) else panic("the test's path is well formed")
   route.resolve(edit index, steps).item.shape
+}
+
+// Returns an index of two flats with these contents, and the shape of each.
+pub fn two_flats(first: Str, second: Str) -> (Index, ShapeId, ShapeId) {
+  var index = index_of("flat at 0 0 0 \{\n{first}\n}\nflat at 1 0 0 \{\n{second}\n}")
+  shapes = (shape_at(edit index, "flat:1"), shape_at(edit index, "flat:2"))
+  (index, shapes.0, shapes.1)
 }
 
 // The paths are separated by spaces.
