@@ -14,7 +14,7 @@ import ./commands/queries {
 import ./fold
 import ./route
 
-fn main() -> u8 {
+pub fn main() -> u8 {
   request = command_line.read() catch e { return cli.report(e) }
   run(request) catch e {
     return report(request, match e {

@@ -1,170 +1,13 @@
 // These tests run the real main on a simulated machine.
 import codec
 import random
-import server/scenarios {
-  CommandResult, check_all_or_nothing, check_concurrent, read_file_bytes, run_command,
-  start_command, write_file,
-}
-import ./batch
+import server/scenarios { CommandResult, read_file_bytes, run_command, write_file }
 import ./designs { Designs }
-import ./testing/helpers { Limit, house }
-import ./model
+import ./end_to_end/scenes { assembly, prints, refuses, with_house }
 import ./plans
+import ./testing/helpers { Limit }
 import ./testing/old_writer
 import ./testing/plain { Node }
-import ./streaming { byte_order_mark }
-
-// Runs a test's commands on a machine that has house.txt, and its index in house.idx.
-fn with_house(scene: fn()) {
-  scenarios.run(main, autostart: false, () => {
-    write_file("house.txt", house)
-    expect run_command("fold house.txt house.idx")
-      == prints("73 parts in 14 assemblies (6 distinct), saved in 274 bytes")
-    scene()
-  })
-}
-
-fn prints(lines: Str) -> CommandResult { CommandResult { stdout: "{lines}\n" } }
-
-fn refuses(exit_code: Int, message: Str) -> CommandResult {
-  CommandResult { exit_code, stderr: "parts: {message}\n" }
-}
-
-test "a model can come from standard input, with CR LF and no last newline" with scenarios {
-  with_house(() => {
-    input = house.utf8_lossy().trim().replace("\n", "\r\n")
-    expect run_command("fold - piped.idx", input: input).exit_code == 0
-    expect read_file_bytes("piped.idx") == read_file_bytes("house.idx")
-  })
-}
-
-test "a model whose lines end with CR alone isn't taken for one long comment" with scenarios {
-  with_house(() => {
-    input = house.utf8_lossy().replace("\n", "\r")
-    expect run_command("fold - house.idx", input: input).exit_code == 2
-    expect run_command("number house.idx floor:2/apartment:3/screw:8") == prints("73")
-  })
-}
-
-test "a model may have a byte-order mark, and lines longer than a read" with scenarios {
-  with_house(() => {
-    write_file("long.txt", concat(["\u{feff}#", " ".repeat(150_000), "\n", house]))
-    expect run_command("fold long.txt long.idx").exit_code == 0
-    expect read_file_bytes("long.idx") == read_file_bytes("house.idx")
-  })
-}
-
-test "a character that can't be seen doesn't turn a door into something else" with scenarios {
-  with_house(() => {
-    // The first is from joining two files that have byte-order marks, and the rest from pasting.
-    hidden = each("\u{feff}", "\u{a0}", "\u{3000}", "\u{200b}")
-    input = "door oak 1 at 0 0 0\n{hidden}door oak 1 at 900 0 0\n"
-    expect run_command("fold - doors.idx", input: input)
-      == refuses(2, "line 2: {model.Mistake.bad_name.message}")
-  })
-}
-
-test "a fold that's refused leaves the files as they were" with scenarios {
-  with_house(() => {
-    saved = read_file_bytes("house.idx")
-    expect run_command("fold - house.idx", input: "tile clay 1 at 0 0 0\n}")
-      == refuses(2, "line 2: this `}` has no assembly to close")
-    expect run_command("fold none house.idx") == refuses(2, "\"none\": no such file or folder")
-    for source in ["./house.txt", "house.idx", "-"] {
-      expect run_command("fold {source} house.txt")
-        == refuses(2, "the output isn't an index or an empty file, so it's left alone")
-    }
-
-    expect read_file_bytes("house.idx") == saved and read_file_bytes("house.txt") == house.list()
-  })
-}
-
-test "an export that's empty, or only a header, doesn't replace an index" with scenarios {
-  with_house(() => {
-    door = "door at 0 0 0 \{\n  leaf oak 1 at 0 0 0\n  hinge steel 3 at 0 0 200\n}\n"
-    write_file("door.txt", door)
-    write_file("header.txt", "\u{feff}# Tower A, revision 12\r\n\r\n \t\n# floor at 0 0 0 \{")
-    expect run_command("fold door.txt door.idx")
-      == prints("4 parts in 1 assembly (1 distinct), saved in 84 bytes")
-    for source in ["-", "header.txt"] {
-      expect run_command("fold {source} door.idx") == refuses(2, "the model is empty")
-    }
-
-    expect run_command("count door.idx") == prints("oak 1\nsteel 3")
-  })
-}
-
-test "an empty model doesn't create an index" with scenarios {
-  with_house(() => {
-    write_file("blank.txt", "\n")
-    expect run_command("fold blank.txt new.idx") == refuses(2, "the model is empty")
-    expect run_command("count new.idx") == refuses(2, "\"new.idx\": no such file or folder")
-  })
-}
-
-// Lines that add nothing to a model.
-table Filler         | text: Str {
-  nothing            | ""
-  blanks             | " \t"
-  comment            | "# Tower A"
-  commented_part     | "  #slab concrete 1 at 0 0 0"
-  commented_assembly | "# floor at 0 0 0 \{ }"
-}
-
-// The least that a model can have.
-table OnlyItem | text: Str                  | counted: Str {
-  slab         | "slab concrete 1 at 0 0 0" | "slab 1"
-  floor        | "floor at 0 0 0 \{\n}"     | "floor 1"
-}
-
-data SparseModel {
-  has_mark: Bool,
-  fillers: List<Filler>,
-  is_long: Bool,  // A long one is read in batches.
-  item: OnlyItem?,
-  has_cr_lf: Bool,
-}
-
-fn SparseModel.listing(self) -> Text {
-  var lines = @fillers.map(filler => "{filler.text}")
-  if @item is some(item) { lines.insert(lines.size / 2, item.text) }
-  if @is_long { lines.push("#" + " ".repeat(batch.lookahead)) }
-  text = (if @has_mark { byte_order_mark } else { "" }) + lines.join("\n")
-  if @has_cr_lf { text.replace("\n", "\r\n") } else { text }
-}
-
-test "a model replaces the index exactly if it has an item" (sparse: SparseModel) with scenarios {
-  with_house(() => {
-    saved = read_file_bytes("house.idx")
-    write_file("sparse.txt", sparse.listing())
-    folded = run_command("fold {each("-", "sparse.txt")} house.idx", input: sparse.listing())
-    if sparse.item is some(item) {
-      expect folded.exit_code == 0
-      expect run_command("count house.idx --by kind") == prints(item.counted)
-    } else {
-      expect folded == refuses(2, "the model is empty")
-      expect read_file_bytes("house.idx") == saved
-    }
-  })
-}
-
-test "any other mistake is reported ahead of a model's being empty" with scenarios {
-  with_house(() => {
-    expect run_command("fold - cr.idx", input: "# Tower A\rslab concrete 1 at 0 0 0\r")
-      == refuses(2, "line 1: a line has to end with LF or CR LF, and not with CR alone")
-    expect run_command("fold - house.idx", input: "# Tower A\n}")
-      == refuses(2, "line 2: this `}` has no assembly to close")
-    expect run_command("fold - house.txt")
-      == refuses(2, "the output isn't an index or an empty file, so it's left alone")
-  })
-}
-
-test "a model of one empty floor isn't empty" with scenarios {
-  with_house(() => {
-    expect run_command("fold - floor.idx", input: "floor at 0 0 0 \{\n}\n")
-      == prints("0 parts in 1 assembly (1 distinct), saved in 50 bytes")
-  })
-}
 
 test "an index that an earlier version saved from an empty model still answers" with scenarios {
   with_house(() => {
@@ -175,70 +18,6 @@ test "an index that an earlier version saved from an empty model still answers" 
     expect run_command("number empty.idx floor:1") == refuses(1, "the model has no floor:1")
     expect run_command("outliers empty.idx")
       == refuses(1, "the model has no assembly of the kind apartment")
-  })
-}
-
-test "a model that starts as an index does is left alone" with scenarios {
-  with_house(() => {
-    text = "PARTSIX steel 1 at 0 0 0\n"
-    write_file("six.txt", text)
-    expect run_command("fold six.txt six.txt").exit_code == 2
-    expect read_file_bytes("six.txt") == text.bytes.list()
-    expect run_command("count six.txt") == refuses(2, "this isn't a parts index")
-  })
-}
-
-// As in `export | tee new.txt | parts fold - new.txt`.
-test "a file that's written while the model is being read is left alone" with scenarios {
-  with_house(() => {
-    write_file("empty", "")
-    output = each("new.txt", "empty", "house.idx")
-    folding = start_command("fold - {output}")
-    expect folding.wait_for_exit(1s) is none
-
-    write_file(output, house)
-    folding.type_bytes(house)
-    folding.close_input()
-    expect folding.wait_for_exit(1s) == 2
-    expect read_file_bytes(output) == house.list()
-  })
-}
-
-test "a fold replaces an index or an empty file" with scenarios {
-  with_house(() => {
-    write_file("empty", "")
-    for output in ["house.idx", "empty"] {
-      expect run_command("fold - {output}", input: "plank pine 40 at 0 0 0").exit_code == 0
-      expect run_command("count {output}") == prints("pine 40")
-    }
-  })
-}
-
-test "a fold whose summary has no reader has still succeeded" with scenarios {
-  with_house(() => {
-    folding = start_command("fold - house.idx")
-    folding.close_output()
-    folding.type_text("plank pine 40 at 0 0 0")
-    folding.close_input()
-    expect folding.wait_for_exit(1s) == 0
-    expect folding.stderr() == "parts: the index is saved, but its summary couldn't be printed\n"
-    expect run_command("count house.idx") == prints("pine 40")
-  })
-}
-
-test "whatever fails, the index is the old one or the new one" with scenarios {
-  with_house(() => {
-    write_file("shed.txt", "plank pine 40 at 0 0 0")
-    check_all_or_nothing("fold shed.txt house.idx")
-  })
-}
-
-test "a fold can run at the same time as a query, or as another fold" with scenarios {
-  with_house(() => {
-    write_file("shed.txt", "plank pine 40 at 0 0 0")
-    write_file("fence.txt", "post oak 9 at 0 0 0")
-    other = each("count house.idx", "locate house.idx 5", "fold fence.txt house.idx")
-    check_concurrent(other, "fold shed.txt house.idx")
   })
 }
 
@@ -370,10 +149,6 @@ test "plans that have no answer, or can't be asked for" with scenarios {
     expect run_command("plans cut.idx")
       == refuses(2, "this index is damaged, so fold the model again")
   })
-}
-
-fn assembly(kind: Str, position: Str, contents: [Text]) -> Text {
-  "{kind} at {position} \{\n{contents.join("\n")}\n}"
 }
 
 fn tower_floor(z: Int, hinges: [Int], tile: Str) -> Text {
@@ -666,94 +441,6 @@ test "a crowded row's plans are the unfolded model's" (flats: Flats, limit: Few)
   check_plans(row, edit rng, [], "flat", limit)
 }
 
-// An export in the building's coordinates places every assembly at its parent's origin.
-fn at_origin(kind: Str, contents: [Text]) -> Text { assembly(kind, "0 0 0", contents) }
-
-test "floors at one position count from the bottom" with scenarios {
-  with_house(() => {
-    lobby = at_origin("lobby", [at_origin("door", ["leaf glass 2 at 1000 0 200"])])
-    floors: List<List<Text>> = [
-      ["slab concrete 1 at 0 0 9000", "pump steel 2 at 500 500 9200"],
-      ["slab concrete 1 at 0 0 6000", at_origin("apartment", ["tile marble 40 at 300 300 6200"])],
-      ["slab concrete 1 at 0 0 0", lobby],
-      ["slab concrete 1 at 0 0 3000", at_origin("apartment", ["tile clay 40 at 300 300 3200"])],
-    ]
-    text = floors.map(contents => at_origin("floor", contents)).join("\n")
-    expect run_command("fold - tower.idx", input: text)
-      == prints("88 parts in 8 assemblies (8 distinct), saved in 278 bytes")
-    expect run_command("count tower.idx floor:1 floor:3")
-      == prints("concrete 2\nglass 2\nmarble 40")
-    expect run_command("locate tower.idx 4 --kind slab") == prints("floor:4/slab:1 at 0 0 9000")
-  })
-}
-
-test "rooms at one position go by their lowest parts, after those with none" with scenarios {
-  with_house(() => {
-    lines = [
-      at_origin("room", ["tile ash 1 at 0 500 0"]),
-      at_origin("room", ["tile birch 1 at 900 0 0"]),
-      at_origin("room", [assembly("shelf", "0 0 700", ["tile cork 1 at 900 900 -800"])]),
-      at_origin("room", [assembly("shelf", "0 0 5000", [])]),
-      at_origin("room", [assembly("shelf", "100 0 0", ["tile deal 1 at 0 0 0"])]),
-      at_origin("room", ["tile elm 1 at 100 0 0"]),
-      assembly("room", "1 0 0", ["tile fir 1 at 0 0 -9000"]),
-      "tile gum 1 at 0 0 0",
-    ]
-    expect run_command("fold - rooms.idx", input: lines.join("\n"))
-      == prints("7 parts in 10 assemblies (10 distinct), saved in 228 bytes")
-    expect run_command("plans rooms.idx --kind room") == prints("""
-      plan 1: 1 copy, first room:1
-        variant: 1 copy, differs by 1 part
-          room:2
-          + tile cork 1 at 900 900 -100 in shelf:1
-        variant: 1 copy, differs by 1 part
-          room:3
-          + tile elm 1 at 100 0 0
-        variant: 1 copy, differs by 1 part
-          room:4
-          + tile deal 1 at 100 0 0 in shelf:1
-        variant: 1 copy, differs by 1 part
-          room:5
-          + tile birch 1 at 900 0 0
-        variant: 1 copy, differs by 1 part
-          room:6
-          + tile ash 1 at 0 500 0
-        variant: 1 copy, differs by 1 part
-          room:7
-          + tile fir 1 at 0 0 -9000
-      7 assemblies: 1 plan, 6 variants
-      """)
-    expect run_command("locate rooms.idx 2") == prints("room:2/shelf:1/tile:1 at 900 900 -100")
-  })
-}
-
-// Its upper floor has a timber slab and its lower one a door. Earlier builds saved it in each
-// format.
-const misordered_indexes: List<List<Text>> = [
-  [
-    "50415254534958010504646f6f720005666c6f6f7200046c656166036f616b04736c616208636f6e637265746504",
-    "736c61620674696d62657207030001060104000108010500010a010101000000000102020104010201f02e000002",
-    "01020401060102020000000101000000030104020102010201020100020000000401000000050106000102010202",
-    "02010201020153060f40",
-  ],
-  [
-    "5041525453495802060c490bb007114410060c222dc00e10ee228820000a9c2cad41c91e441041000e6c5d3c286a",
-    "0f2288200008111d2833050004646f6f7205666c6f6f72046c65616604736c61620308636f6e6372657465036f61",
-    "6b0674696d6265724d8c68a408b02f4a649d013800000000000000930857ad",
-  ],
-]
-
-test "an index from before floors went by their lowest parts keeps its order" with scenarios {
-  with_house(() => {
-    for lines in misordered_indexes {
-      write_file("old.idx", codec.from_hex(lines.join("")) else panic("it's in hex"))
-      expect run_command("count old.idx floor:1") == prints("timber 1")
-      expect run_command("locate old.idx 1") == prints("floor:1/slab:1 at 0 0 3000")
-      expect run_command("number old.idx floor:2/door:1/leaf:1") == prints("3")
-    }
-  })
-}
-
 fn tile_row(y: Int, xs: [Int]) -> List<Text> { xs.map(x => "tile clay 1 at {200 * x} {y} 0") }
 
 test "apartments with the same parts in different places" with scenarios {
@@ -778,87 +465,5 @@ test "apartments with the same parts in different places" with scenarios {
           + tile clay 1 at 1200 900 0
       3 assemblies: 2 plans, 1 variant
       """)
-  })
-}
-
-// The upper floor is listed first, and its second apartment is its first, listed another way.
-const block = """
-  floor at 0 0 3000 \{
-    apartment at 16000 0 0 \{
-      door at 1000 0 0 \{
-        leaf oak 1 at 0 0 0
-        hinge steel 1 at 0 0 200
-        hinge steel 1 at 0 0 1800
-      }
-      tile clay 4 at 300 300 0
-    }
-    apartment at 0 0 0 \{
-      door at 1000 0 0 \{
-        leaf oak 1 at 0 0 0
-        hinge steel 2 at 0 0 200
-      }
-      tile clay 4 at 300 300 0
-    }
-    apartment at 8000 0 0 \{
-      tile clay 1 at 300 300 0
-      door at 1000 0 0 \{  # listed another way
-        hinge steel 1 at 0 0 200
-        leaf oak 1 at 0 0 0
-        hinge steel 1 at 0 0 200
-      }
-      tile clay 3 at 300 300 0
-    }
-  }
-  floor at 0 0 0 \{
-    apartment at 0 0 0 \{
-      door at 1000 0 0 \{
-        leaf oak 1 at 0 0 0
-        hinge steel 2 at 0 0 200
-      }
-      tile clay 2 at 300 300 0
-      tile cork 2 at 300 300 0
-    }
-    apartment at 8000 0 0 \{
-      door at 1000 0 0 \{
-        leaf oak 1 at 0 0 0
-        hinge steel 2 at 0 0 200
-      }
-      tile clay 4 at 300 300 0
-    }
-  }
-  """
-
-test "a block that's listed out of order gets the answers of one in order" with scenarios {
-  scenarios.run(main, autostart: false, () => {
-    write_file("block.txt", block)
-    expect run_command("fold block.txt block.idx")
-      == prints("35 parts in 12 assemblies (7 distinct), saved in 249 bytes")
-    expect run_command("outliers block.idx") == prints("""
-      floor:1/apartment:1 differs by 2 parts from apartment:2 (1 of 2 siblings)
-        - tile clay 2 at 300 300 0
-        + tile cork 2 at 300 300 0
-      floor:2/apartment:3 differs by 1 part from apartment:1 (2 of 3 siblings)
-        - hinge steel 1 at 1000 0 200
-        + hinge steel 1 at 1000 0 1800
-      """)
-    expect run_command("number block.idx floor:2/apartment:3/door:1/hinge:2") == prints("31")
-    expect run_command("number block.idx floor:2/apartment:3/door:1")
-      == refuses(1, "floor:2/apartment:3/door:1 is an assembly, so give its kind with --kind")
-    expect run_command("locate block.idx 36") == refuses(1, "there's no part 36: the model has 35")
-    expect run_command("fold block.txt block.txt")
-      == refuses(2, "the output isn't an index or an empty file, so it's left alone")
-  })
-}
-
-// The bay's tile is lower than the annex's, but the annex goes first by its kind.
-test "when lowest parts tie, the contents' own lowest parts don't count" with scenarios {
-  scenarios.run(main, autostart: false, () => {
-    floors = [("bay", 1), ("annex", 5)].map(((kind, z)) => at_origin("floor", [
-      "slab concrete 1 at 0 0 0",
-      assembly(kind, "0 0 100", ["tile clay 1 at 0 0 {z}"]),
-    ]))
-    expect run_command("fold - tie.idx", input: floors.join("\n"))
-      == prints("4 parts in 4 assemblies (4 distinct), saved in 139 bytes")
-    expect run_command("locate tie.idx 2") == prints("floor:1/annex:1/tile:1 at 0 0 105")
   })
 }
