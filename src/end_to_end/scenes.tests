@@ -27,3 +27,13 @@ pub fn assembly(kind: Str, position: Str, contents: [Text]) -> Text {
 
 // An export in the building's coordinates places every assembly at its parent's origin.
 pub fn at_origin(kind: Str, contents: [Text]) -> Text { assembly(kind, "0 0 0", contents) }
+
+// A floor with two apartments. The first has some tiles, and a door with hinges at these heights.
+pub fn tower_floor(z: Int, hinges: [Int], tiles: Int, second_apartment: [Text]) -> Text {
+  leaf: Text = "leaf oak 1 at 0 0 0"
+  door = assembly("door", "1000 0 0", [leaf] + hinges.map(at => "hinge steel 1 at 0 0 {at}"))
+  assembly("floor", "0 0 {z}", [
+    assembly("apartment", "0 0 0", ["tile ceramic {tiles} at 300 2000 0", door]),
+    assembly("apartment", "8000 0 0", second_apartment),
+  ])
+}
