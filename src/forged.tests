@@ -27,7 +27,7 @@ fn forge(file: [u8], change: fn(edit [u8])) -> List<u8> {
 
 fn ask_for_plans(edit index: Index) {
   designs = Designs.find(edit index, scope_of(""), "apartment")
-  _ = plans.sort(edit index, designs.in_turn, 5, first_credit: -1) catch bad_index.BadIndex(_) {}
+  _ = plans.sort(edit index, designs.in_turn, 5, :sift) catch bad_index.BadIndex(_) {}
   sorted = plans.sort(edit index, designs.in_turn, 5)
   variants = sorted.flat_map(plan => plan.variants.map(variant => variant.design))
   copies = designs.locate(variants.map(design => design.shape))

@@ -4,11 +4,10 @@ import ./difference { Difference, piles_of, sweep_through }
 import ./holders { Held, Holders, are_held }
 import ./index { Index, is_steady }
 import ./ranking { Count }
-import ./screen { Screen, shapes_of, usual_credit }
+import ./screen { Method, Profile, Screen, usual_method }
 import ./shapes { ShapeId }
 import ./spec/saved { Saved }
 import ./spec/unfolded { Changes, Model }
-import ./stock { Stock }
 import ./sweep { Sweep }
 
 pub data Variant {
@@ -18,7 +17,7 @@ pub data Variant {
   extra: List<Held>,    // These are held in the variant.
 }
 
-pub data Plan { design: Design, stock: Stock, variants: List<Variant> = [] }
+pub data Plan { design: Design, variants: List<Variant> = [] }
 
 // Rule 7: how many copies of the shape the plans and their variants have between them.
 pub spec fn copies_in(plans: [Plan], shape: ShapeId) -> Int {
@@ -65,7 +64,7 @@ pub fn sort(
   edit index: Index,
   designs: [Design],
   limit: Count,
-  first_credit: Int = usual_credit,
+  method: Method = usual_method,
 ) -> List<Plan> {
   claim every shape: ShapeId {
     if succeeds {
@@ -82,7 +81,7 @@ pub fn sort(
   }
 
   var plans = List<Plan>(), sweep = Sweep(), holders = Holders()
-  var screen = Screen(limit, first_credit)
+  var screen = Screen(limit, method)
   for turn, design in designs {
     invariant every shape: ShapeId {
       copies_in(plans, shape) == designs[..turn].sum(done => done.copies_of(shape))
@@ -93,16 +92,16 @@ pub fn sort(
         index.holds(saved)
           and sweep.is_right(saved.book.model)
           and screen.is_right(saved.book.model, shapes_of(plans), limit)
-          and have_their_stock(plans, saved.book.model)
           and are_apart(plans, saved.book.model, limit)
           and have_their_variants(plans, saved.book.model, limit)
       }
     }
 
-    candidate = Plan { design, stock: Stock.of(edit index, design.shape) }
+    candidate = Profile.of(edit index, design.shape)
     nearest = find_nearest(edit index, edit sweep, edit screen, plans, candidate, limit)
     Nearest { at, difference } = nearest else {
-      plans.push(candidate)
+      plans.push(Plan { design })
+      screen.add_plan(candidate)
       continue
     }
 
@@ -137,9 +136,7 @@ spec fn is_nearest(
   }
 }
 
-spec fn have_their_stock(plans: [Plan], model: Model) -> Bool {
-  every plan in plans { plan.stock.is_of(model, plan.design.shape) }
-}
+spec fn shapes_of(plans: [Plan]) -> [ShapeId] { plans.map(plan => plan.design.shape) }
 
 // A tie goes to the earliest plan. Returns none if no plan is within the limit. No pair comes up
 // twice, so a Comparer's record of pairs would only fill memory.
@@ -148,7 +145,7 @@ fn find_nearest(
   edit sweep: Sweep,
   edit screen: Screen,
   plans: [Plan],
-  candidate: Plan,
+  candidate: Profile,
   limit: Count,
 ) -> Nearest? {
   claim every saved: Saved {
@@ -156,16 +153,15 @@ fn find_nearest(
         and is_steady(old index, saved)
         and (old sweep).is_right(saved.book.model)
         and (old screen).is_right(saved.book.model, shapes_of(plans), limit)
-        and have_their_stock(plans, saved.book.model)
-        and candidate.stock.is_of(saved.book.model, candidate.design.shape) {
+        and candidate.is_right(saved.book.model) {
       index.holds(saved)
         and sweep.is_right(saved.book.model)
         and screen.is_right(saved.book.model, shapes_of(plans), limit)
-        and is_nearest(result, saved.book.model, plans, candidate.design.shape, limit)
+        and is_nearest(result, saved.book.model, plans, candidate.shape, limit)
     }
   }
 
-  suspects = screen.suspects(edit index, plans, candidate)
+  suspects = screen.suspects(edit index, candidate)
   var nearest: Nearest? = none, within: Int = limit
   for nth, at in suspects {
     invariant within
@@ -174,8 +170,7 @@ fn find_nearest(
       if is_steady(old index, saved)
           and (old sweep).is_right(saved.book.model)
           and (old screen).is_right(saved.book.model, shapes_of(plans), limit)
-          and have_their_stock(plans, saved.book.model)
-          and candidate.stock.is_of(saved.book.model, candidate.design.shape) {
+          and candidate.is_right(saved.book.model) {
         index.holds(saved)
           and sweep.is_right(saved.book.model)
           and screen.is_right(saved.book.model, shapes_of(plans), limit)
@@ -183,25 +178,24 @@ fn find_nearest(
             nearest,
             saved.book.model,
             plans[..suspects.get(nth) else plans.size],
-            candidate.design.shape,
+            candidate.shape,
             limit,
           )
       }
     }
 
     if within < 0 { break }
-    plan = plans[at]
-    if screen.are_far(edit index, plan, candidate, within) { continue }
-    found = sweep_through(edit sweep, edit index, plan.design.shape, candidate.design.shape, within)
+    if screen.are_far(edit index, at, candidate, within) { continue }
+    found = sweep_through(edit sweep, edit index, plans[at].design.shape, candidate.shape, within)
     difference = found else {
       screen.note_miss(candidate)
       continue
     }
 
     prove every saved: Saved {
-      if is_nearest(nearest, saved.book.model, plans[..at], candidate.design.shape, limit) {
+      if is_nearest(nearest, saved.book.model, plans[..at], candidate.shape, limit) {
         every earlier in plans[..at] {
-          saved.book.model.differ_by_more(earlier.design.shape, candidate.design.shape, within)
+          saved.book.model.differ_by_more(earlier.design.shape, candidate.shape, within)
         }
       }
     } by {
@@ -209,7 +203,7 @@ fn find_nearest(
         unfolded.differ_by_no_less(
           saved.book.model,
           plans[best.at].design.shape,
-          candidate.design.shape,
+          candidate.shape,
           best.difference.changes(),
         )
       }

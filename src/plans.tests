@@ -2,7 +2,7 @@ import random
 import ./designs { Designs }
 import ./testing/helpers { Limit, index_of, scope_of }
 
-type Credit = Int where -1 <= it <= 300
+type Credit = Int where 0 <= it <= 300
 
 // Each flat is an earlier one with a few lines changed, so many are just within the limit of each
 // other, or just past it. They have more lines than the sieve keeps.
@@ -26,11 +26,11 @@ fn drifting_flats(edit rng: random.Rng) -> Text {
   flats.map(lines => "flat at 0 0 0 \{\n{lines.join("\n")}\n}").join("\n")
 }
 
-test "the credit changes no plan and no variant" (seed: u64, limit: Limit, credit: Credit) {
+test "the method changes no plan and no variant" (seed: u64, limit: Limit, credit: Credit) {
   var rng = random.new(seed)
   var index = index_of(drifting_flats(edit rng))
   turns = Designs.find(edit index, scope_of(""), "flat").in_turn
-  tried_in_turn = sort(edit index, turns, limit, Int.max_value())
-  expect sort(edit index, turns, limit, -1) == tried_in_turn
-  expect sort(edit index, turns, limit, credit) == tried_in_turn
+  tried_in_turn = sort(edit index, turns, limit, :try_all(Int.max_value()))
+  expect sort(edit index, turns, limit, :sift) == tried_in_turn
+  expect sort(edit index, turns, limit, :try_all(credit)) == tried_in_turn
 }

@@ -1,20 +1,12 @@
 // How many of each part a shape has, wherever they are. That comes from its totals, so it can show
 // that two shapes are far apart without opening either.
 import ./bad_index { add_counts }
-import ./index { Index, is_steady }
+import ./names { Names }
 import ./ranking { Count }
-import ./shapes { LabelId, ShapeId }
-import ./spec/saved { Saved }
+import ./shapes { LabelId, ShapeId, Total }
 import ./spec/unfolded { Model, Sort }
 
-pub type Stock {
-  counts: Map<LabelId, Count>,
-  pub readonly bulk: Int,  // A guess at the work of unfolding the shape, in lines.
-}
-
-// A huge count of a part is more likely to be one line's quantity than that many lines.
-const most_lines_of_a_part = 2000
-const lines_for_an_assembly = 4
+pub type Stock { counts: Map<LabelId, Count> }
 
 pub spec fn Stock.is_of(self, model: Model, shape: ShapeId) -> Bool {
   opaque
@@ -25,31 +17,26 @@ pub spec fn Stock.is_of(self, model: Model, shape: ShapeId) -> Bool {
   }
 }
 
-pub fn Stock.of(edit index: Index, shape: ShapeId) -> Stock {
-  claim every saved: Saved {
-    if succeeds and is_steady(old index, saved) {
-      index.holds(saved) and result.is_of(saved.book.model, shape)
+pub fn Stock.of(names: Names, totals: [Total]) -> Stock {
+  claim every model: Model, shape: ShapeId {
+    if succeeds and model.names == names and model.has_totals(shape, totals) {
+      result.is_of(model, shape)
     }
   }
 
-  totals = index.totals(shape)
-  var counts = Map<LabelId, Count>(), bulk = 0
+  var counts = Map<LabelId, Count>()
   for at, total in totals {
     invariant every label: LabelId {
       (counts.get(label) else 0)
-        == Sort.parts.share(index.names, label, Sort.label(label).sum(index.names, totals[..at]))
+        == Sort.parts.share(names, label, Sort.label(label).sum(names, totals[..at]))
     }
 
-    if not index.names.is_selected(total.label, :parts) {
-      bulk = bulk.saturating_add(total.count.saturating_mul(lines_for_an_assembly))
-      continue
+    if names.is_selected(total.label, :parts) {
+      counts[total.label] = add_counts(counts.get(total.label) else 0, total.count)
     }
-
-    bulk = bulk.saturating_add(min(total.count, most_lines_of_a_part))
-    counts[total.label] = add_counts(counts.get(total.label) else 0, total.count)
   }
 
-  Stock { counts, bulk }
+  Stock { counts }
 }
 
 // If this is false, the shapes may still differ by more than the limit, in where their parts are.

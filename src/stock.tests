@@ -2,7 +2,8 @@ import ./testing/helpers { two_flats }
 
 fn are_far(ours: Str, theirs: Str, limit: Count) -> Bool {
   var (index, first, second) = two_flats(ours, theirs)
-  Stock.of(edit index, first).is_far_from(Stock.of(edit index, second), limit)
+  (our_totals, their_totals) = (index.totals(first), index.totals(second))
+  Stock.of(index.names, our_totals).is_far_from(Stock.of(index.names, their_totals), limit)
 }
 
 test "the parts that one side lacks add up, and those that it has instead don't" {

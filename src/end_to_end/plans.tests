@@ -197,7 +197,7 @@ fn check_plans(tower: Node, edit rng: random.Rng, paths: [Text], kind: Str, limi
   var index = helpers.index_of(text)
   turns = Designs.find(edit index, helpers.scope_of(paths.join(" ")), kind).in_turn
   usual = plans.sort(edit index, turns, limit)
-  expect plans.sort(edit index, turns, limit, first_credit: -1) == usual
+  expect plans.sort(edit index, turns, limit, :sift) == usual
 }
 
 test "the plans are the unfolded model's" (seed: u64, of_doors: Bool, limit: Limit) with scenarios {
