@@ -155,7 +155,7 @@ fn rarest(take all: List<Parts>, limit: Count, edit sightings: List<u16>) -> Lis
     hash = hash_of(parts)
     edit seen = sightings[Int(hash % sightings_size)]
     seen = seen.saturating_add(1)
-    ranks.push((u64(seen) << 48) | (hash >> 16))
+    ranks.push(rank_by_rarity(seen, hash))
   }
 
   wanted = 2 * i128(limit) + 4
@@ -172,6 +172,14 @@ fn rarest(take all: List<Parts>, limit: Count, edit sightings: List<u16>) -> Lis
   }
 
   kept
+}
+
+// Parts go by how often they've been seen, and then by hash, which spreads the witnesses over a
+// plan. One number is quicker to compare than a pair, so the count takes its top bits, and the hash
+// gives up its lowest to make room.
+inline fn rank_by_rarity(seen: u16, hash: u64) -> u64 {
+  seen_bits = 16
+  (u64(seen) << (64 - seen_bits)) | (hash >> seen_bits)
 }
 
 // Whether the list is in order, and has every plan that's within the limit of the shape.

@@ -6,7 +6,8 @@ import ./difference { Parts, piles_of }
 import ./index { Index, is_steady }
 import ./ranking { Count }
 import ./shapes { ShapeId }
-import ./spec/overlap { are_all_of, excess, in_bucket }
+import ./shortfall
+import ./spec/overlap { are_all_of, in_bucket }
 import ./spec/saved { Saved }
 import ./spec/unfolded { Model, are_piles, total }
 import ./unfolding { hash_of, unfold }
@@ -44,35 +45,21 @@ fn Spread.exceeds(self, other: Spread, limit: Count) -> Bool {
     if result and @is_of(model, ours) and other.is_of(model, theirs) {
       model.differ_by_more(ours, theirs, limit)
     }
-  }
-
-  spec (our_piles, their_piles) = (piles_of(@parts), piles_of(other.parts))
-  var spare: Count = limit
-  for bucket, count in @counts {
-    invariant excess(our_piles, their_piles, bucket) == limit - spare
-
-    surplus = max(count - other.counts[bucket], 0)
-    prove every model: Model, ours: ShapeId, theirs: ShapeId {
-      if surplus > spare and @is_of(model, ours) and other.is_of(model, theirs) {
-        model.differ_by_more(ours, theirs, limit)
-      }
-    } by {
+  } by {
+    if result and @is_of(model, ours) and other.is_of(model, theirs) {
       overlap.differ_by_their_buckets(
         model,
         ours,
         theirs,
-        our_piles,
-        their_piles,
-        bucket + 1,
+        piles_of(@parts),
+        piles_of(other.parts),
+        bucket_count,
         limit,
       )
     }
-
-    if surplus > spare { return true }
-    spare -= surplus
   }
 
-  false
+  shortfall.is_over(limit, bucket_count, bucket => @counts[bucket] - other.counts[bucket])
 }
 
 // It keeps the spread of each shape that it's asked about.

@@ -4,6 +4,7 @@ import ./bad_index { add_counts }
 import ./names { Names }
 import ./ranking { Count }
 import ./shapes { LabelId, ShapeId, Total }
+import ./shortfall
 import ./spec/unfolded { Model, Sort }
 
 pub type Stock { counts: Map<LabelId, Count> }
@@ -60,31 +61,13 @@ fn Stock.exceeds(self, other: Stock, limit: Count) -> Bool {
     if result and @is_of(model, ours) and other.is_of(model, theirs) {
       model.differ_by_more(ours, theirs, limit)
     }
+  } by {
+    if result and @is_of(model, ours) and other.is_of(model, theirs) {
+      unfolded.differ_by_their_labels(model, ours, theirs, @counts.keys(), limit)
+    }
   }
 
-  var spare: Count = limit
-  spec var seen: List<LabelId> = []
-  for label, count in @counts {
-    invariant seen.all_distinct(done => done) and every done in seen { not _rest.has(done) }
-    invariant every model: Model, ours: ShapeId, theirs: ShapeId {
-      if @is_of(model, ours) and other.is_of(model, theirs) {
-        model.excess(ours, theirs, seen) == limit - spare
-      }
-    }
-
-    spec seen = seen + [label]
-    surplus = max(count - (other.counts.get(label) else 0), 0)
-    prove every model: Model, ours: ShapeId, theirs: ShapeId {
-      if surplus > spare and @is_of(model, ours) and other.is_of(model, theirs) {
-        model.differ_by_more(ours, theirs, limit)
-      }
-    } by {
-      unfolded.differ_by_their_labels(model, ours, theirs, seen, limit)
-    }
-
-    if surplus > spare { return true }
-    spare -= surplus
-  }
-
-  false
+  shortfall.is_over(limit, @counts.size, at => {
+    @counts.value_at(at) - (other.counts.get(@counts.key_at(at)) else 0)
+  })
 }
