@@ -100,7 +100,7 @@ pub fn Index.placements(edit self, shape: ShapeId) -> List<Placement> fails BadI
   claim @root() == (old self).root() and @names == old @names
   claim if succeeds { are_inside(result, shape) }
   claim every saved: Saved {
-    if (old self).holds(saved) and io.holds(saved.name, saved.file) {
+    if is_steady(old self, saved) {
       @holds(saved)
         and not fails BadIndex
         and if succeeds { result == saved.book.model.placements(shape) }
@@ -123,7 +123,7 @@ pub fn Index.totals(edit self, shape: ShapeId) -> List<Total> fails BadIndex | i
 
   claim @root() == (old self).root() and @names == old @names
   claim every saved: Saved {
-    if (old self).holds(saved) and io.holds(saved.name, saved.file) {
+    if is_steady(old self, saved) {
       @holds(saved)
         and not fails BadIndex
         and if succeeds { saved.book.model.has_totals(shape, result) }
@@ -143,7 +143,7 @@ pub fn Index.weight(edit self, shape: ShapeId, selection: Selection) -> Count
   claim never panics
   claim @root() == (old self).root() and @names == old @names
   claim every saved: Saved {
-    if (old self).holds(saved) and io.holds(saved.name, saved.file) {
+    if is_steady(old self, saved) {
       @holds(saved)
         and not fails BadIndex
         and if succeeds { result == saved.book.model.count(shape, sort_of(selection)) }
@@ -249,7 +249,7 @@ pub fn Index.count(edit self, shapes: [ShapeId], grouping: Grouping) -> List<(Te
   require every shape in shapes { shape <= @root() }
   claim never panics
   claim every saved: Saved {
-    if (old self).holds(saved) and io.holds(saved.name, saved.file) {
+    if is_steady(old self, saved) {
       @holds(saved)
         and not fails BadIndex
         and if succeeds { result == counts_of(saved.book.model, shapes, grouping) }
@@ -326,7 +326,7 @@ pub data Summary { parts: Int, assemblies: Int, distinct_assemblies: Int }
 // The root isn't one of the model's assemblies, so it's left out.
 pub fn Index.summary(edit self) -> Summary {
   claim every saved: Saved {
-    if succeeds and (old self).holds(saved) and io.holds(saved.name, saved.file) {
+    if succeeds and is_steady(old self, saved) {
       result.parts == saved.book.model.count(@root(), :parts)
         and result.parts + result.assemblies + 1 == saved.book.model.count(@root(), :everything)
     }

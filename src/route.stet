@@ -1,7 +1,7 @@
 // The path from the top of a model to an item, such as floor:12/apartment:3/door:2.
 import io
 import ./bad_index { BadIndex }
-import ./index { Index, are_inside }
+import ./index { Index, are_inside, is_steady }
 import ./model { Offset, Quantity }
 import ./names { KindId }
 import ./ranking { Count, Spot }
@@ -202,7 +202,7 @@ pub fn resolve(edit index: Index, path: [Step]) -> Found fails NoSuchItem | BadI
   claim index.root() == (old index).root()
   claim if succeeds { result.item.shape <= index.root() }
   claim every saved: Saved {
-    if (old index).holds(saved) and io.holds(saved.name, saved.file) {
+    if is_steady(old index, saved) {
       index.holds(saved)
         and not fails BadIndex
         and if saved.book.model.walk(path, :parts) is some(place) {
@@ -216,7 +216,7 @@ pub fn resolve(edit index: Index, path: [Step]) -> Found fails NoSuchItem | BadI
   var item = Item { shape: index.root(), position: Position {} }, spots = List<Spot>()
   for depth, step in path {
     invariant every saved: Saved {
-      if (old index).holds(saved) and io.holds(saved.name, saved.file) {
+      if is_steady(old index, saved) {
         index.holds(saved)
           and saved.book.model.walk(path[..depth], :parts) is some(place)
           and item.is_at(place)
