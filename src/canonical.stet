@@ -3,7 +3,7 @@
 import ./index_writer { IndexWriter }
 import ./model { Label }
 import ./names { Names }
-import ./route { Position }
+import ./positions { Position, lowest_with }
 import ./shapes { LabelId, Placement, Shape, ShapeId }
 import ./spec/renumbering { Lineage, Origins, goes_before, is_bottom_up, is_order }
 import ./store { Assembly, Store, assembly_id, is_part, number_of }
@@ -233,9 +233,8 @@ fn by_lowest_parts(shapes: Store, take ranks: Ranks) -> Ranks {
 fn lowest_part(shapes: Store, number: Size, lowest: Map<Size, Position>) -> Position? {
   var found: Position? = none
   for Placement { offset, shape, .. } in shapes.placements(assembly_id(number)) {
-    inner = if is_part(shape) { Position {} } else { lowest.get(number_of(shape)) else continue }
-    position = inner.plus(offset)
-    if found is none or (found is some(best) and position < best) { found = position }
+    inner = if is_part(shape) { some(Position {}) } else { lowest.get(number_of(shape)) }
+    found = lowest_with(found, inner, offset)
   }
 
   found

@@ -4,7 +4,7 @@
 // out unopened, and the sweep stops as soon as too many parts differ.
 import ./bad_index { add_counts, multiply_counts }
 import ./index { Index, is_steady }
-import ./route { Position }
+import ./positions { Position }
 import ./shapes { ShapeId }
 import ./spec/saved { Saved }
 import ./spec/unfolded { Changes, Model, Piece, Pile, are_piles, piece_at, tally, total }

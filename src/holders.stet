@@ -4,7 +4,8 @@ import ./difference { Parts }
 import ./index { Index, are_inside, is_steady }
 import ./model { Offset }
 import ./ranking { Spot }
-import ./route { Position, Step }
+import ./positions { Position }
+import ./route { Step }
 import ./shapes { Placement, ShapeId }
 import ./spec/saved { Saved }
 import ./spec/unfolded { Model, piece_at }

@@ -6,7 +6,8 @@ import ./bad_index { BadIndex, add_counts, multiply_counts }
 import ./index { Index, are_inside, is_steady }
 import ./names { Selection }
 import ./ranking { Count, Spot }
-import ./route { Item, NoSuchItem, Position, Step }
+import ./positions { Position }
+import ./route { Item, NoSuchItem, Step }
 import ./shapes { Placement, ShapeId }
 import ./spec/saved { Saved }
 import ./spec/unfolded { Model, Sort, sort_of }

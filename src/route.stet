@@ -2,8 +2,9 @@
 import io
 import ./bad_index { BadIndex }
 import ./index { Index, are_inside, is_steady }
-import ./model { Offset, Quantity }
+import ./model { Quantity }
 import ./names { KindId }
+import ./positions { Position }
 import ./ranking { Count, Spot }
 import ./shapes { Placement, ShapeId }
 import ./spec/saved { Saved }
@@ -13,19 +14,6 @@ import ./spec/unfolded { Place }
 pub data Step { kind: Text, ordinal: Quantity }
 
 pub Step is Ordered
-
-// A sum of offsets, which may not fit in an Int. The fields are in the same order as an Offset's.
-pub data Position { z: i128 = 0, y: i128 = 0, x: i128 = 0 }
-
-pub Position is Ordered
-
-pub Position is Shown {
-  fn text(self) -> Text { "{@x} {@y} {@z}" }
-}
-
-pub fn Position.plus(self, offset: Offset) -> Position {
-  Position { z: @z + offset.z, y: @y + offset.y, x: @x + offset.x }
-}
 
 pub data Item { shape: ShapeId, position: Position }
 

@@ -1,15 +1,15 @@
 // What's left to compare of two shapes, in order of position.
 import ./bad_index { add_counts, multiply_counts }
-import ./first_parts { FirstParts, has_nothing_before }
+import ./lowest_parts { LowestParts, has_nothing_before }
 import ./index { Index, is_steady }
 import ./patch { Patch }
-import ./route { Position }
+import ./positions { Position }
 import ./shapes { Placement, ShapeId }
 import ./spec/saved { Saved }
 import ./spec/unfolded { Model, Piece, piece_at }
 
 // Copies of a shape that the sweep hasn't reached. The count is negative for the usual side's.
-pub data Unswept { first_part: Position, shape: ShapeId, origin: Position, count: Int }
+pub data Unswept { lowest_part: Position, shape: ShapeId, origin: Position, count: Int }
 
 pub spec fn seen_from(piece: Piece, origin: Position) -> Piece {
   piece.from(origin.z, origin.y, origin.x)
@@ -26,20 +26,20 @@ pub spec fn Unswept.share(self, piece: Piece) -> Int {
 
 spec fn Unswept.is_right(self, model: Model) -> Bool {
   @shape < model.shapes.size
-    and (model.own(@shape, :parts) == 0 or @first_part == @origin)
+    and (model.own(@shape, :parts) == 0 or @lowest_part == @origin)
     and every piece: Piece {
-      model.pieces(@shape, seen_from(piece, @origin)) == 0 or not piece.is_before(@first_part)
+      model.pieces(@shape, seen_from(piece, @origin)) == 0 or not piece.is_before(@lowest_part)
     }
 }
 
-// An assembly has a higher id than its contents, and no later first part. So by the time that a
-// shape comes up, all that could hold another copy of it in that place has been opened.
+// An assembly has a higher id than its contents, and its lowest part comes no later. So by the time
+// that a shape comes up, all that could hold another copy of it in that place has been opened.
 fn sweeps_before(a: Unswept, b: Unswept) -> Bool {
-  if a.first_part == b.first_part { a.shape > b.shape } else { a.first_part < b.first_part }
+  if a.lowest_part == b.lowest_part { a.shape > b.shape } else { a.lowest_part < b.lowest_part }
 }
 
-// The first parts are kept from one comparison to the next, since most shapes are in many.
-pub type Sweep { unswept: Heap<Unswept> = Heap(), firsts: FirstParts = FirstParts() }
+// The lowest parts are kept from one comparison to the next, since most shapes are in many.
+pub type Sweep { unswept: Heap<Unswept> = Heap(), lowests: LowestParts = LowestParts() }
   claim is_heap(@unswept.items(), sweeps_before)
 
 // How many more of the piece the other side has left than the usual one.
@@ -48,7 +48,7 @@ pub spec fn Sweep.surplus(self, model: Model, piece: Piece) -> Int {
 }
 
 pub spec fn Sweep.is_right(self, model: Model) -> Bool {
-  @firsts.are_of(model) and every entry in @unswept.items() { entry.is_right(model) }
+  @lowests.are_of(model) and every entry in @unswept.items() { entry.is_right(model) }
 }
 
 pub spec fn Sweep.is_empty(self) -> Bool { @unswept.items().is_empty() }
@@ -78,11 +78,10 @@ pub fn Sweep.add(edit self, edit index: Index, shape: ShapeId, origin: Position,
     }
   }
 
-  found = @firsts.of(edit index, shape)
-
-  first = found else return
-  first_part = Position { z: origin.z + first.z, y: origin.y + first.y, x: origin.x + first.x }
-  @push(Unswept { first_part, shape, origin, count })
+  found = @lowests.of(edit index, shape)
+  lowest = found else return
+  lowest_part = Position { z: origin.z + lowest.z, y: origin.y + lowest.y, x: origin.x + lowest.x }
+  @push(Unswept { lowest_part, shape, origin, count })
 }
 
 inline fn Sweep.push(edit self, entry: Unswept) {

@@ -4,7 +4,7 @@ import ./bad_index { multiply_counts }
 import ./difference { Parts, piles_of }
 import ./hashing
 import ./index { Index, is_steady }
-import ./route { Position }
+import ./positions { Position }
 import ./shapes { Placement, ShapeId }
 import ./spec/overlap { are_all_of }
 import ./spec/saved { Saved }

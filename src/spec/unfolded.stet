@@ -2,7 +2,8 @@
 import ../index { Index, holds_sound_model }
 import ../names { KindId, MaterialId, Names, Selection }
 import ../ranking { Spot }
-import ../route { Position, Step }
+import ../positions { Position }
+import ../route { Step }
 import ../shapes { LabelId, Placement, Shape, Total }
 import ./saved { Saved }
 

@@ -2,7 +2,7 @@
 // use this: the tests compare the fast fold with it.
 import ../fold { BadModel }
 import ../model { Label, Mistake, Offset, Quantity }
-import ../route { Position }
+import ../positions { Position }
 import ../shapes { Folded, LabelId, Placement, Shape, ShapeId, root_label }
 
 // Its contents so far are the pending placements from `start` on.
