@@ -44,7 +44,7 @@ pub fn Sketch.of(placements: [Placement]) -> Sketch {
 data Candidate { shape: ShapeId, size: Size }
 
 // A base that may suit, and how long a patch on it may be.
-pub data Suggestion { base: ShapeId, limit: Int }
+data Suggestion { base: ShapeId, limit: Int }
 
 // `removed` has the base's placements that the patch leaves out.
 pub data Variation { base: ShapeId, patch: Patch, removed: List<Placement> }
@@ -82,8 +82,24 @@ pub fn Bases.offer(edit self, shape: ShapeId, placements: [Placement], sketch: S
   }
 }
 
-// `assemblies` is how many of the placements aren't of parts.
-pub fn Bases.suggest(self, size: Size, assemblies: Size, sketch: Sketch) -> Suggestion? {
+// Returns the placements as a patch on a base, if there's one that's near enough. `assemblies` is
+// how many of them aren't of parts. `unpack` gives the placements of a base that isn't at hand.
+//
+// It has no claims, since they'd have to hold for any `unpack`. Each caller's proof reads through
+// it to those of `keep` and `vary`.
+pub inline fn Bases.find_variation(
+  edit self,
+  placements: [Placement],
+  assemblies: Size,
+  sketch: Sketch,
+  unpack: fn(ShapeId) -> List<Placement>,
+) -> Variation? {
+  suggestion = try @suggest(placements.size, assemblies, sketch)
+  if @unpacked(suggestion.base) is none { @keep(suggestion.base, unpack(suggestion.base)) }
+  @vary(suggestion, placements)
+}
+
+fn Bases.suggest(self, size: Size, assemblies: Size, sketch: Sketch) -> Suggestion? {
   claim if result is some(found) { @offered.has(found.base) }
 
   if size < smallest_base - 1 { return none }
@@ -104,7 +120,7 @@ pub fn Bases.unpacked(self, base: ShapeId) -> read List<Placement>? {
   @kept.get(base)
 }
 
-pub fn Bases.keep(edit self, base: ShapeId, take placements: List<Placement>) {
+fn Bases.keep(edit self, base: ShapeId, take placements: List<Placement>) {
   proved require @offered.get(base) == placements
   claim identical(@offered, old @offered)
 
@@ -118,7 +134,7 @@ pub fn Bases.keep(edit self, base: ShapeId, take placements: List<Placement>) {
 }
 
 // The base has to be at hand. Returns none if the patch would be too long.
-pub fn Bases.vary(self, suggestion: Suggestion, to: [Placement]) -> Variation? {
+fn Bases.vary(self, suggestion: Suggestion, to: [Placement]) -> Variation? {
   claim if result is some(found) {
     found.base == suggestion.base
       and @offered.get(found.base) is some(from)

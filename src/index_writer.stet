@@ -50,7 +50,8 @@ pub fn IndexWriter.add(edit self, label: LabelId, take placements: List<Placemen
   if id >= 1 << 56 or measure.items == Int.max_value() { panic("a fold counts all its items") }
 
   sketch = Sketch.of(placements)
-  variation = @find_variation(placements, measure.assemblies, sketch)
+  variation =
+    @bases.find_variation(placements, measure.assemblies, sketch, base => @ledger.unpack(base))
   if variation is none { @bases.offer(id, placements, sketch) }
   head = Head { base: variation?.base, parts: measure.parts }
   Draft { bytes, record } = if variation is some(found) {
@@ -61,25 +62,6 @@ pub fn IndexWriter.add(edit self, label: LabelId, take placements: List<Placemen
 
   @ledger.append(bytes, label, head, measure.items, shape, record)
   id
-}
-
-fn IndexWriter.find_variation(
-  edit self,
-  placements: [Placement],
-  assemblies: Size,
-  sketch: Sketch,
-) -> Variation? {
-  claim identical(@ledger, old @ledger)
-  claim if result is some(found) {
-    @bases.offered.get(found.base) is some(from) and found.turns(from, placements)
-  }
-
-  suggestion = try @bases.suggest(placements.size, assemblies, sketch)
-  if @bases.unpacked(suggestion.base) is none {
-    @bases.keep(suggestion.base, @ledger.unpack(suggestion.base))
-  }
-
-  @bases.vary(suggestion, placements)
 }
 
 // A record that's ready to be appended.

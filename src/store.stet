@@ -217,7 +217,10 @@ fn Store.add(
 
   nested_start = @nested.size
   (height, has_ties) = note_nested(placements, @assemblies, edit @nested)
-  variation = @find_variation(placements, @nested.size - nested_start, sketch)
+  variation = @bases.find_variation(placements, @nested.size - nested_start, sketch, base => {
+    unpack_whole(base, @assemblies, @packed, @shapes)
+  })
+
   bytes = pack(placements, variation)
   if variation is none {
     @bases.offer(assembly_id(@assemblies.size), placements, sketch)
@@ -265,27 +268,6 @@ inline fn note_nested(
   (height, has_ties)
 }
 
-fn Store.find_variation(
-  edit self,
-  placements: [Placement],
-  assemblies: Size,
-  sketch: Sketch,
-) -> Variation? {
-  claim identical(@by_hash, old @by_hash)
-    and @shapes == old @shapes
-    and identical(@labels, old @labels)
-  claim if result is some(found) {
-    @bases.offered.get(found.base) is some(from) and found.patch.turns(from, placements)
-  }
-
-  suggestion = try @bases.suggest(placements.size, assemblies, sketch)
-  if @bases.unpacked(suggestion.base) is none {
-    @bases.keep(suggestion.base, @unpack_whole(suggestion.base))
-  }
-
-  @bases.vary(suggestion, placements)
-}
-
 fn pack(placements: [Placement], variation: Variation?) -> List<u8> {
   proved require if variation is some(found) {
     found.patch.added_slots.size == found.patch.added.size
@@ -307,14 +289,27 @@ fn pack(placements: [Placement], variation: Variation?) -> List<u8> {
   out.finish()
 }
 
-fn Store.unpack_whole(self, shape: ShapeId) -> List<Placement> {
-  proved require number_of(shape) < @assemblies.size and @assemblies[number_of(shape)].base is none
+// It takes just these fields of the store, so that it can be called while the bases are being
+// edited.
+fn unpack_whole(
+  shape: ShapeId,
+  assemblies: [Assembly],
+  packed: [u8],
+  shapes: ProofOnly<List<Shape>>,
+) -> List<Placement> {
+  proved require number_of(shape) < assemblies.size == shapes.size
+  proved require assemblies[number_of(shape)].is_whole_in(packed, shapes[number_of(shape)])
   claim never panics
-  claim result == @shapes[number_of(shape)].placements
+  claim result == shapes[number_of(shape)].placements
 
-  assembly = @assemblies[number_of(shape)]
-  var input = Reader(@packed[assembly.start..assembly.end])
+  assembly = assemblies[number_of(shape)]
+  var input = Reader(packed[assembly.start..assembly.end])
   packing.read(edit input) catch _ { panic("placements read back") }
+}
+
+spec fn Assembly.is_whole_in(self, packed: [u8], shape: Shape) -> Bool {
+  @start <= @end <= packed.size
+    and packing.after_placements(packed[@start..@end], 0, shape.placements) is not none
 }
 
 pub fn Store.placements(self, shape: ShapeId) -> List<Placement> {
@@ -323,13 +318,13 @@ pub fn Store.placements(self, shape: ShapeId) -> List<Placement> {
   claim result == @shapes[number_of(shape)].placements
 
   assembly = @assemblies[number_of(shape)]
-  base = assembly.base else return @unpack_whole(shape)
+  base = assembly.base else return unpack_whole(shape, @assemblies, @packed, @shapes)
   var input = Reader(@packed[assembly.start..assembly.end])
   patch = Patch.read(edit input) catch _ { panic("a patch reads back") }
   patched = if @bases.unpacked(base) is some(kept) {
     patch.applied_to(kept)
   } else {
-    patch.applied_to(@unpack_whole(base))
+    patch.applied_to(unpack_whole(base, @assemblies, @packed, @shapes))
   }
 
   patched else panic("a patch fits its base")
