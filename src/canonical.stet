@@ -8,11 +8,17 @@ import ./shapes { LabelId, Placement, Shape, ShapeId }
 import ./spec/renumbering { Lineage, Origins, goes_before, is_bottom_up, is_order }
 import ./store { Assembly, Store, assembly_id, is_part, number_of }
 
+// A number for each of the store's shapes.
+data ByShape { labels: List<LabelId>, assemblies: List<Size> }
+
 // Things at one offset go in order of rank. A part's rank is its label's new id, and labels go in
 // order of kind and then material.
-data Ranks { labels: List<LabelId>, assemblies: List<Size> }
+type Ranks = ByShape
 
-inline fn Ranks.of(self, shape: ShapeId) -> Size {
+// The ids that the shapes have in the file.
+type NewIds = ByShape
+
+inline fn ByShape.of(self, shape: ShapeId) -> Size {
   if is_part(shape) { @labels[number_of(shape)] } else { @assemblies[number_of(shape)] }
 }
 
@@ -32,7 +38,7 @@ pub fn encode(take folded: Store, root: ShapeId) -> Encoded {
   order = file_order(shapes, ranks)
   if order.last().map(number => assembly_id(number)) != root { panic("the root is the highest") }
 
-  ids = Ranks {
+  ids = NewIds {
     labels: ranks.labels,
     assemblies: places_in(order, shapes.assemblies.size, labels.size),
   }
@@ -91,7 +97,7 @@ fn places_in(order: [Int], size: Size, first: Size) -> List<Size> {
 
 fn renumbered(
   take placements: List<Placement>,
-  ids: Ranks,
+  ids: NewIds,
   origins: ProofOnly<Origins>,
 ) -> List<Placement> {
   proved require are_places_in(ids.labels, origins.labels, 0)

@@ -115,13 +115,17 @@ pub fn Comparer.difference(
 }
 
 // The parts that have been found to differ, and how many are on each side.
-type Found { difference: Difference = Difference {}, missing_count: Int = 0, extra_count: Int = 0 }
+type DifferenceSoFar {
+  difference: Difference = Difference {},
+  missing_count: Int = 0,
+  extra_count: Int = 0,
+}
   claim are_piles(@changes().missing) and @missing_count == total(@changes().missing)
   claim are_piles(@changes().extra) and @extra_count == total(@changes().extra)
 
-spec fn Found.changes(self) -> Changes { @difference.changes() }
+spec fn DifferenceSoFar.changes(self) -> Changes { @difference.changes() }
 
-inline fn Found.add(edit self, part: Unswept) {
+inline fn DifferenceSoFar.add(edit self, part: Unswept) {
   require part.count != 0
   claim every piece: Piece {
     if succeeds {
@@ -174,7 +178,7 @@ pub fn sweep_through(
     }
   }
 
-  var found = Found {}
+  var found = DifferenceSoFar {}
   sweep.restart()
   sweep.add(edit index, usual, Position {}, -1)
   sweep.add(edit index, other, Position {}, 1)
@@ -206,7 +210,7 @@ pub fn sweep_through(
 inline fn step(
   edit sweep: Sweep,
   edit index: Index,
-  edit found: Found,
+  edit found: DifferenceSoFar,
   usual: ShapeId,
   other: ShapeId,
 ) -> Bool {
@@ -229,7 +233,13 @@ inline fn step(
   true
 }
 
-proof fn is_too_far(found: Found, sweep: Sweep, usual: ShapeId, other: ShapeId, limit: Int) {
+proof fn is_too_far(
+  found: DifferenceSoFar,
+  sweep: Sweep,
+  usual: ShapeId,
+  other: ShapeId,
+  limit: Int,
+) {
   require found.changes().size() > limit
   claim every saved: Saved {
     if accounts_for(found.changes(), sweep, saved.book.model, usual, other) {
@@ -241,7 +251,7 @@ proof fn is_too_far(found: Found, sweep: Sweep, usual: ShapeId, other: ShapeId, 
 }
 
 proof fn is_complete(
-  found: Found,
+  found: DifferenceSoFar,
   sweep: Sweep,
   usual: ShapeId,
   other: ShapeId,

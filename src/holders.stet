@@ -3,7 +3,7 @@
 import ./difference { Parts }
 import ./index { Index, are_inside, is_steady }
 import ./model { Offset }
-import ./ranking { Spot }
+import ./spots { Spot }
 import ./positions { Position }
 import ./route { Step }
 import ./shapes { Placement, ShapeId }

@@ -4,19 +4,18 @@ import io
 import ./bad_index { BadIndex, add_counts }
 import ./names { KindId, Names, Selection }
 import ./packed { Packed }
-import ./ranking { Count }
-import ./shapes { LabelId, Placement, ShapeId, Total }
+import ./shapes { Count, LabelId, Placement, ShapeId, Total }
 import ./spec/saved as layout { Saved }
 import ./spec/unfolded { Model, Sort, sort_of }
 import ./unpacked { Unpacked }
 
 // A file of the first version is unpacked whole.
-type Store = packed(Packed) | unpacked(Unpacked)
+type Backing = packed(Packed) | unpacked(Unpacked)
 
-pub type Index { pub readonly names: Names, store: Store, root_id: ShapeId }
-  claim @root_id == @store.root()
+pub type Index { pub readonly names: Names, backing: Backing, root_id: ShapeId }
+  claim @root_id == @backing.root()
   claim @names.has_every_name()
-  claim match @store {
+  claim match @backing {
     :packed(file) => file.label_count == @names.labels.size and @names.is_in_order_of_kind()
     :unpacked(whole) => whole.labels.size == @names.labels.size
   }
@@ -31,7 +30,7 @@ pub spec fn Index.holds(self, saved: Saved) -> Bool {
   }
 
   model = saved.book.model
-  @names == model.names and match @store {
+  @names == model.names and match @backing {
     :packed(file) => file.holds(saved)
     :unpacked(whole) => model.is_sound()
       and whole.shapes == model.shapes
@@ -50,7 +49,7 @@ pub proof fn holds_sound_model(index: Index, saved: Saved) {
 }
 
 pub fn Index.of(take whole: Unpacked) -> Index {
-  Index { names: Names.of(whole.labels), root_id: whole.shapes.size - 1, store: :unpacked(whole) }
+  Index { names: Names.of(whole.labels), root_id: whole.shapes.size - 1, backing: :unpacked(whole) }
 }
 
 pub fn Index.of_packed(take names: Names, take file: Packed) -> Index {
@@ -61,13 +60,13 @@ pub fn Index.of_packed(take names: Names, take file: Packed) -> Index {
     if (old file).holds(saved) and old names == saved.book.model.names { result.holds(saved) }
   }
 
-  Index { names, root_id: file.root(), store: :packed(file) }
+  Index { names, root_id: file.root(), backing: :packed(file) }
 }
 
 // A shape only places those with lower ids, so the root has the highest.
 pub inline fn Index.root(self) -> ShapeId { @root_id }
 
-spec fn Store.root(self) -> Int {
+spec fn Backing.root(self) -> Int {
   match self {
     :packed(file) => file.root()
     :unpacked(whole) => whole.shapes.size - 1
@@ -82,7 +81,7 @@ pub inline fn Index.label_id(self, shape: ShapeId) -> LabelId {
     if @holds(saved) { result == saved.book.model.label(shape) }
   }
 
-  match @store {
+  match @backing {
     :packed(file) => file.label_id(shape)
     :unpacked(whole) => whole.shapes[shape].label
   }
@@ -107,7 +106,7 @@ pub fn Index.placements(edit self, shape: ShapeId) -> List<Placement> fails BadI
     }
   }
 
-  match edit @store {
+  match edit @backing {
     :packed(file) => file.placements(@names, shape)
     :unpacked(whole) => whole.shapes[shape].placements
   }
@@ -130,7 +129,7 @@ pub fn Index.totals(edit self, shape: ShapeId) -> List<Total> fails BadIndex | i
     }
   }
 
-  match edit @store {
+  match edit @backing {
     :packed(file) => file.totals(@names, shape)
     :unpacked(whole) => whole.totals[shape]
   }
@@ -152,7 +151,7 @@ pub fn Index.weight(edit self, shape: ShapeId, selection: Selection) -> Count
     unfolded.count_is_bounded(saved.book.model, shape, sort_of(selection))
   }
 
-  match edit @store {
+  match edit @backing {
     :packed(file) => file.weight(@names, shape, selection)
     :unpacked(whole) => selected_in(whole.totals[shape], @names, selection)
   }
@@ -338,7 +337,7 @@ pub fn Index.summary(edit self) -> Summary {
   Summary {
     parts,
     assemblies: totals.sum(total => total.count) - parts - 1,
-    distinct_assemblies: match @store {
+    distinct_assemblies: match @backing {
       :packed(file) => file.assembly_count() - 1
       :unpacked(whole) => whole.shapes.count(shape => not whole.labels[shape.label].is_part()) - 1
     },

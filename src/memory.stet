@@ -71,13 +71,13 @@ fn Memory.parse_part(edit self, text: [u8], line: [u8]) -> Placement? {
 
 // A line that's blank has the token 0 and no placement. One that isn't worth a token has a
 // placement.
-data Found { token: Token = 0, placement: Placement? = none }
+data LineRead { token: Token = 0, placement: Placement? = none }
 
-spec fn Found.others(self) -> [Placement] {
+spec fn LineRead.others(self) -> [Placement] {
   if @placement is some(placement) { [placement] } else { [] }
 }
 
-inline fn Memory.read_line(edit self, text: [u8], line: [u8]) -> Found {
+inline fn Memory.read_line(edit self, text: [u8], line: [u8]) -> LineRead {
   proved require text.size >= quick_line.margin
   proved require line.is_prefix_of(text) and is_line(line) and has_no_brace(line)
   claim never panics
@@ -91,12 +91,12 @@ inline fn Memory.read_line(edit self, text: [u8], line: [u8]) -> Found {
     }
   }
 
-  if @cache.lines.find(line) is some(token) { return Found { token } }
-  placement = @parse_part(text, line) else return Found {}
+  if @cache.lines.find(line) is some(token) { return LineRead { token } }
+  placement = @parse_part(text, line) else return LineRead {}
   if @cache.learn_line(line, placement) is some(token) {
-    Found { token }
+    LineRead { token }
   } else {
-    Found { placement }
+    LineRead { placement }
   }
 }
 
@@ -121,7 +121,7 @@ pub spec fn Memory.has_read(
 }
 
 // How many items a batch has, and whether some of its lines have the token 0.
-pub data Tally { items: i128, has_gaps: Bool = false }
+pub data BatchCount { items: i128, has_gaps: Bool = false }
 
 // Gives each line its token, and adds the placements of those that have none to `pending`. The
 // lines have no braces, so they're all in one assembly, and their order doesn't matter.
@@ -131,7 +131,7 @@ pub inline fn Memory.read_batch(
   lines: Batch,
   edit tokens: [Token],
   edit pending: List<Placement>,
-) -> Tally {
+) -> BatchCount {
   spec start = (old pending).size
   require text.size >= lookahead, tokens.size == lines.size
   proved require lines.is_of(text)
@@ -151,7 +151,7 @@ pub inline fn Memory.read_batch(
     }
   }
 
-  var tally = Tally { items: @cache.lines.match_batch(text, lines, edit tokens) }
+  var tally = BatchCount { items: @cache.lines.match_batch(text, lines, edit tokens) }
   spec var done = 0
   prove every tables: Tables {
     if @is_right(tables) { @has_read(tables, text, lines, tokens, pending[start..], 0) }
@@ -227,7 +227,7 @@ inline fn Memory.read_miss(
   n: Size,
   edit tokens: [Token],
   edit pending: List<Placement>,
-  edit tally: Tally,
+  edit tally: BatchCount,
   start: ProofOnly<Int>,
 ) {
   proved require lines.is_of(text) and n < lines.size and 0 <= start <= pending.size

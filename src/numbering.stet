@@ -5,10 +5,10 @@ import io
 import ./bad_index { BadIndex, add_counts, multiply_counts }
 import ./index { Index, are_inside, is_steady }
 import ./names { Selection }
-import ./ranking { Count, Spot }
+import ./spots { Spot }
 import ./positions { Position }
 import ./route { Item, NoSuchItem, Step }
-import ./shapes { Placement, ShapeId }
+import ./shapes { Count, Placement, ShapeId }
 import ./spec/saved { Saved }
 import ./spec/unfolded { Model, Sort, sort_of }
 

@@ -8,9 +8,8 @@ import ./index { Index, are_inside }
 import ./index_file { entry_size, header_size, trailer_size }
 import ./names { KindId, Names, Selection }
 import ./patch { Patch }
-import ./ranking { Count }
 import ./record { Head, Totals }
-import ./shapes { LabelId, Placement, ShapeId, Total }
+import ./shapes { Count, LabelId, Placement, ShapeId, Total }
 import ./source { Source }
 import ./spec/saved as layout { Book, Saved, adds_up, totals_add_up }
 import ./spec/sums

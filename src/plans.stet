@@ -3,9 +3,8 @@ import ./designs { Design }
 import ./difference { Difference, piles_of, sweep_through }
 import ./holders { Held, Holders, are_held }
 import ./index { Index, is_steady }
-import ./ranking { Count }
 import ./screen { Method, Profile, Screen, usual_method }
-import ./shapes { ShapeId }
+import ./shapes { Count, ShapeId }
 import ./spec/saved { Saved }
 import ./spec/unfolded { Changes, Model }
 import ./sweep { Sweep }

@@ -15,8 +15,7 @@ import ./bad_index { BadIndex, add_counts }
 import ./bits { Reader, Writer }
 import ./names { KindId, Names }
 import ./packing
-import ./ranking { Count }
-import ./shapes { Placement, ShapeId }
+import ./shapes { Count, Placement, ShapeId }
 import ./spec/codes
 import ./spec/sums
 import ./spec/unfolded { Sort }

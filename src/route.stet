@@ -5,8 +5,8 @@ import ./index { Index, are_inside, is_steady }
 import ./model { Quantity }
 import ./names { KindId }
 import ./positions { Position }
-import ./ranking { Count, Spot }
-import ./shapes { Placement, ShapeId }
+import ./spots { Spot }
+import ./shapes { Count, Placement, ShapeId }
 import ./spec/saved { Saved }
 import ./spec/unfolded { Place }
 
@@ -182,10 +182,10 @@ pub fn step_to(index: Index, placements: [Placement], spot: Spot) -> Step {
 
 // An item, and the spot that each step to it took. Lists of spots sort in the order of numbering,
 // which paths don't, since each kind has its own ordinals.
-pub data Found { item: Item, spots: List<Spot> }
+pub data Resolved { item: Item, spots: List<Spot> }
 
 // The empty path leads to the root.
-pub fn resolve(edit index: Index, path: [Step]) -> Found fails NoSuchItem | BadIndex | io.Error {
+pub fn resolve(edit index: Index, path: [Step]) -> Resolved fails NoSuchItem | BadIndex | io.Error {
   claim never panics
   claim index.root() == (old index).root()
   claim if succeeds { result.item.shape <= index.root() }
@@ -218,5 +218,5 @@ pub fn resolve(edit index: Index, path: [Step]) -> Found fails NoSuchItem | BadI
     spots.push(spot)
   }
 
-  Found { item, spots }
+  Resolved { item, spots }
 }

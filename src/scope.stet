@@ -2,8 +2,8 @@
 import io
 import ./bad_index { BadIndex }
 import ./index { Index, is_steady }
-import ./ranking { Spot }
-import ./route { Found, NoSuchItem, Step }
+import ./spots { Spot }
+import ./route { NoSuchItem, Resolved, Step }
 import ./shapes { ShapeId }
 import ./spec/saved { Saved }
 import ./spec/unfolded { Model }
@@ -119,7 +119,7 @@ pub fn Scope.resolve(self, edit index: Index) -> List<Top> fails NoSuchItem | Ba
     }
 
     // A later path may run into damage, and the paths' order mustn't decide which is reported.
-    Found { item, spots } = route.resolve(edit index, path) catch NoSuchItem(missing) {
+    Resolved { item, spots } = route.resolve(edit index, path) catch NoSuchItem(missing) {
       if first_missing is none { first_missing = missing }
       continue
     }

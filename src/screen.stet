@@ -8,8 +8,7 @@
 // The last two have to unfold the designs, which only pays once there are many plans.
 import ./index { Index, is_steady }
 import ./names { Names }
-import ./ranking { Count }
-import ./shapes { ShapeId, Total }
+import ./shapes { Count, ShapeId, Total }
 import ./sieve { Sieve, are_suspects }
 import ./spec/saved { Saved }
 import ./spec/unfolded { Model }

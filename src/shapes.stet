@@ -4,6 +4,7 @@ import ./model { Label, Offset, Quantity }
 
 pub type LabelId = Size
 pub type ShapeId = Size
+pub type Count = Int where it >= 0
 
 // Some copies of a shape, all at one offset from the origin of the assembly that holds them.
 pub data Placement { offset: Offset, shape: ShapeId, copies: Quantity }
@@ -13,7 +14,9 @@ pub Placement is Ordered
 // How many of the items in a shape have one label.
 pub data Total { label: LabelId, count: Quantity }
 
-// The placements are sorted, and no two have the same offset and shape. A part has none.
+// The placements are in order of offset, and no two have the same offset and shape. A part has
+// none. In a fold's store, those at one offset are in order of id. In an index they're in the order
+// of numbering, which canonical.stet chose when the index was saved.
 pub data Shape { label: LabelId, placements: List<Placement> = [] }
 
 pub Shape is Ordered

@@ -1,6 +1,6 @@
 // What a Stock and a Spread have in common. Each sorts a shape's parts into groups, and whatever
 // one shape has more of in a group, the other must lack.
-import ./ranking { Count }
+import ./shapes { Count }
 
 // Whether the groups' surpluses add up to more than the limit. One below 0 doesn't make up for
 // another.

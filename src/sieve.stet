@@ -7,8 +7,7 @@ import sorted
 import ./bad_index { add_counts }
 import ./difference { Parts, piles_of }
 import ./index { Index, is_steady }
-import ./ranking { Count }
-import ./shapes { ShapeId }
+import ./shapes { Count, ShapeId }
 import ./spec/overlap { are_all_of, are_some_of, shared }
 import ./spec/saved { Saved }
 import ./spec/unfolded { Model, Piece, Pile, are_piles, tally, total }

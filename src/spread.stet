@@ -4,8 +4,7 @@
 import ./bad_index { add_counts }
 import ./difference { Parts, piles_of }
 import ./index { Index, is_steady }
-import ./ranking { Count }
-import ./shapes { ShapeId }
+import ./shapes { Count, ShapeId }
 import ./shortfall
 import ./spec/overlap { are_all_of, in_bucket }
 import ./spec/saved { Saved }

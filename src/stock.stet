@@ -2,8 +2,7 @@
 // that two shapes are far apart without opening either.
 import ./bad_index { add_counts }
 import ./names { Names }
-import ./ranking { Count }
-import ./shapes { LabelId, ShapeId, Total }
+import ./shapes { Count, LabelId, ShapeId, Total }
 import ./shortfall
 import ./spec/unfolded { Model, Sort }
 

@@ -3,15 +3,15 @@ import cli
 import system
 import ../index { Grouping }
 import ../model
-import ../ranking
+import ../shapes { Count }
 
 pub type Request =
   | fold(model: Path?, index: Path)  // With no model, it's on standard input.
   | count(index: Path, paths: List<Text>, Grouping)
   | locate(index: Path, number: Int, kind: Text?)
   | number(index: Path, path: Text, kind: Text?)
-  | outliers(index: Path, kind: Text, limit: ranking.Count)
-  | plans(index: Path, paths: List<Text>, kind: Text, limit: ranking.Count)
+  | outliers(index: Path, kind: Text, limit: Count)
+  | plans(index: Path, paths: List<Text>, kind: Text, limit: Count)
 
 pub fn read() -> Request fails cli.Error {
   usual_query(Env.args()) else cli.read<Command>("parts").into_request()
@@ -21,33 +21,38 @@ pub fn read() -> Request fails cli.Error {
 
 // Folds a building's repeated assemblies into a small index, and answers questions from that.
 type Command =
-  | fold(model: cli.FileOrDash, index: cli.File)  // fold a model into an index
-  | count(index: cli.File, paths: List<Text>, Count)  // count what's under some paths, or in all
-  | locate(index: cli.File, number: Int, Numbered)  // print the path and position for a number
-  | number(index: cli.File, path: Text, Numbered)  // print the number for a path
-  | outliers(index: cli.File, Compared)  // list assemblies that are a few parts off their siblings
-  | plans(index: cli.File, paths: List<Text>, Compared)  // sort assemblies into plans and variants
+  // fold a model into an index
+  | fold(model: cli.FileOrDash, index: cli.File)
+  // count what's under some paths, or in all
+  | count(index: cli.File, paths: List<Text>, CountOptions)
+  // print the path and position for a number
+  | locate(index: cli.File, number: Int, NumberOptions)
+  // print the number for a path
+  | number(index: cli.File, path: Text, NumberOptions)
+  // list assemblies that are a few parts off their siblings
+  | outliers(index: cli.File, CompareOptions)
+  // sort assemblies into plans and variants
+  | plans(index: cli.File, paths: List<Text>, CompareOptions)
 
-data Count {
+data CountOptions {
   grouping: Grouping = :material,  // count parts by material, or parts and assemblies by kind
 }
 
-data Numbered {
+data NumberOptions {
   kind: Kind?,  // number only the parts or assemblies of this kind, instead of all the parts
 }
 
-data Compared {
+data CompareOptions {
   kind: Kind = "apartment",  // the kind of assembly to compare
-  within: PartCount = 5,     // the most parts by which one may differ
+  within: Count = 5,         // the most parts by which one may differ
 }
 
-type PartCount = Int where it >= 0
 type Kind = Text where model.is_name(it), "isn't a name that a model can have"
 
 Command is cli.Cli
-Count is cli.Cli { grouping as "--by" }
-Numbered is cli.Cli { kind as "--kind KIND" }
-Compared is cli.Cli { kind as "--kind KIND" }
+CountOptions is cli.Cli { grouping as "--by" }
+NumberOptions is cli.Cli { kind as "--kind KIND" }
+CompareOptions is cli.Cli { kind as "--kind KIND" }
 
 fn Command.into_request(take self) -> Request {
   match take self {

@@ -7,10 +7,9 @@ import ../index_file
 import ../numbering
 import ../outliers
 import ../plans
-import ../ranking { Count }
 import ../route { Step }
 import ../scope { Scope }
-import ../shapes { ShapeId }
+import ../shapes { Count, ShapeId }
 import ../spec/saved { Saved }
 import ./failure { no_answer, unusable }
 import ./reports { describe_place, print_outlier, print_plans }

@@ -1,7 +1,7 @@
 // What a folded model stands for. The claims about counts and numbers are all in these words.
 import ../index { Index, holds_sound_model }
 import ../names { KindId, MaterialId, Names, Selection }
-import ../ranking { Spot }
+import ../spots { Spot }
 import ../positions { Position }
 import ../route { Step }
 import ../shapes { LabelId, Placement, Shape, Total }

@@ -1,7 +1,5 @@
-// The children of an assembly, where a placement stands for several copies.
-import ./shapes { Placement }
-
-pub type Count = Int where it >= 0
+// Picks out one child of an assembly, where a placement may stand for several copies.
+import ./shapes { Count, Placement }
 
 // One copy in one of an assembly's placements. Both numbers start at 0.
 pub data Spot { slot: Size, nth: Count }
