@@ -122,7 +122,7 @@ Give `fold` the index's own name, or a link to it. An output that names an open 
 
 The exit code is 1 if the model doesn't have what you asked for, and 2 for a bad argument, model or index. Once `fold` has saved the index it exits with 0, and if it can't print its summary, it says so on standard error. For the other commands, an answer that can't be printed is a failure, with 101, or 141 for a closed pipe.
 
-NOTES.md has the finer rules, and src/index_file.stet describes the file. An index from before that format still opens, but slowly, so fold its model again.
+NOTES.md has the finer rules, and src/file/index_file.stet describes the file. An index from before that format still opens, but slowly, so fold its model again.
 
 ## What's proved
 
@@ -150,7 +150,7 @@ These are proved of the code that the program runs, and are numbered as the rule
 10. **Overlaps and order.** What's proved in 3 and 7 to 9 holds for any number of paths. Whatever several paths cover is counted once, and nothing else is counted. The paths' order changes neither the counts nor whether a path is found to be missing. That it doesn't change the rest of the report of plans is only tested.
 11. **A wrong path.** If any path isn't in the model, even one that's under another, neither `count` nor `plans` gets as far as an answer. Refusing a badly written path, and which path the message names, are only tested.
 
-To check what the claims mean, read src/spec/: reading.stet for a model's text, unfolded.stet for counts, paths.stet for paths, numbers and positions, pieces.stet for differences, and copies.stet for a design's copies. src/scope.stet says what several paths cover.
+To check what the claims mean, read src/spec/: reading.stet for a model's text, unfolded.stet for counts, paths.stet for paths, numbers and positions, pieces.stet for differences, and copies.stet for a design's copies. src/queries/scope.stet says what several paths cover.
 
 ## What's checked at run time
 
@@ -175,3 +175,18 @@ On random models, the tests compare what's shared, and every count, number, path
 test/large.sh runs the built program on towers, with thousands of paths, on very deep and very wide models, and on one that overflows the fold's cache. test/many_plans.py times it on thousands of plans that differ in eight ways. test/lost_output.py runs it with standard output and standard error full, closed or without a reader. test/outputs.py gives `fold` dozens of names for one index, with a bad model, a full disk, and standard error in that index.
 
 An index's checksum catches accidents, and not forgery. One that's made by hand can hold wrong totals, or describe a model so vast that `outliers` or `plans` never finishes, or `plans` runs out of memory. It can also make a query take about 6 GB of memory for each megabyte of its size. Nonsense in it is only noticed by a query that reads that assembly.
+
+## The source
+
+| Where | What's there |
+|-|-|
+| src/main.stet | It runs a command, and turns a failure into a message and an exit code. |
+| src/commands/ | The command line, the commands, the wording of their answers, and the guard on `fold`'s output. No other folder prints or saves. |
+| src/model/ | A model's lines, shapes, names and positions, which all the rest share. |
+| src/folding/ | Turning a model's text into distinct shapes. Start at fold.stet. |
+| src/file/ | Writing and reading an index. index_file.stet describes the format, and index.stet is what the queries ask. |
+| src/queries/ | Paths, numbers, differences and outliers. Its folder plans/ has what only `plans` needs. |
+| src/spec/ | What the claims mean, and the lemmas that prove them. None of it runs. |
+| src/testing/ | The tests' helpers and plain models, which the program doesn't use. |
+| src/end_to_end/ | Tests that run whole commands on a simulated machine. A module's own tests are beside it. |
+| test/ and slow/ | Scripts that run the built program. Those in slow/ are run by hand. |

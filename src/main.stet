@@ -3,7 +3,6 @@ import cli
 import io
 import system
 import unix { Stderr }
-import ./bad_index
 import ./commands/command_line { Request }
 import ./commands/failure { Failure, no_answer, unusable }
 import ./commands/fold_command { run_fold }
@@ -11,8 +10,9 @@ import ./commands/output_file
 import ./commands/queries {
   parse_scope, run_count, run_locate, run_number, run_outliers, run_plans,
 }
-import ./fold
-import ./route
+import ./file/bad_index
+import ./folding/fold
+import ./queries/route
 
 pub fn main() -> u8 {
   request = command_line.read() catch e { return cli.report(e) }

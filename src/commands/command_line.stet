@@ -1,9 +1,9 @@
 // Turns the command line into a Request.
 import cli
 import system
-import ../index { Grouping }
-import ../model
-import ../shapes { Count }
+import ../file/index { Grouping }
+import ../model/model
+import ../model/shapes { Count }
 
 pub type Request =
   | fold(model: Path?, index: Path)  // With no model, it's on standard input.

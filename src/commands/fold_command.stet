@@ -1,10 +1,10 @@
 // The `fold` command, which is the only one that changes a file.
 import io
-import ../canonical { Encoded }
-import ../index { Summary }
-import ../index_file
+import ../file/index { Summary }
+import ../file/index_file
+import ../folding/canonical { Encoded }
+import ../folding/streaming { fold_model }
 import ../spec/saved { Saved }
-import ../streaming { fold_model }
 import ./failure { unusable }
 import ./output_file
 

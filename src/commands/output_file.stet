@@ -6,7 +6,7 @@
 import file_changes { Writer, save_by_writer }
 import file_details
 import io
-import ../index_file
+import ../file/index_file
 import ./descriptors
 
 pub table Refusal | message: Str {

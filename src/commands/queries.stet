@@ -1,15 +1,15 @@
 // The commands that answer a question from an index.
 import io
-import ../bad_index
-import ../designs { Designs, asked_about }
-import ../index { Grouping, counts_of }
-import ../index_file
-import ../numbering
-import ../outliers
-import ../plans
-import ../route { Step }
-import ../scope { Scope }
-import ../shapes { Count, ShapeId }
+import ../file/bad_index
+import ../file/index { Grouping, counts_of }
+import ../file/index_file
+import ../model/shapes { Count, ShapeId }
+import ../queries/numbering
+import ../queries/outliers
+import ../queries/plans/designs { Designs, asked_about }
+import ../queries/plans/plans
+import ../queries/route { Step }
+import ../queries/scope { Scope }
 import ../spec/saved { Saved }
 import ./failure { no_answer, unusable }
 import ./reports { describe_place, print_outlier, print_plans }

@@ -1,12 +1,12 @@
 // How the answers of `locate`, `outliers` and `plans` are worded.
-import ../designs { Designs }
-import ../difference { Parts }
-import ../holders { Held }
-import ../index { Index }
-import ../numbering { Located }
-import ../outliers { Finding }
-import ../plans { Plan }
-import ../route { Step }
+import ../file/index { Index }
+import ../queries/difference { Parts }
+import ../queries/numbering { Located }
+import ../queries/outliers { Finding }
+import ../queries/plans/designs { Designs }
+import ../queries/plans/holders { Held }
+import ../queries/plans/plans { Plan }
+import ../queries/route { Step }
 
 pub fn describe_place(found: Located) -> Text { "{route.text(found.path)} at {found.position}" }
 

@@ -1,8 +1,8 @@
 // Which models `fold` takes, and which it refuses.
 import server/scenarios { read_file_bytes, run_command, write_file }
-import ../batch
-import ../model
-import ../streaming { byte_order_mark }
+import ../folding/batch
+import ../folding/streaming { byte_order_mark }
+import ../model/model
 import ../testing/helpers { house }
 import ./scenes { on_a_machine, prints, refuses, with_house }
 

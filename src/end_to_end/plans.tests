@@ -1,8 +1,8 @@
 // The `plans` command.
 import random
 import server/scenarios { read_file_bytes, run_command, write_file }
-import ../designs { Designs }
-import ../plans
+import ../queries/plans/designs { Designs }
+import ../queries/plans/plans
 import ../testing/helpers { Limit }
 import ../testing/old_writer
 import ../testing/plain { Node }

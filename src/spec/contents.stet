@@ -1,6 +1,6 @@
 // What an assembly holds, apart from the order of its lines and from how a quantity is split.
-import ../model { Offset }
-import ../shapes { Placement, ShapeId }
+import ../model/model { Offset }
+import ../model/shapes { Placement, ShapeId }
 
 // One shape at one offset. Sites go in the order of their fields.
 pub data Site { offset: Offset, shape: ShapeId }

@@ -1,6 +1,6 @@
 // What some of a shape's parts, or counts of them by hash, show about its distance from another.
-import ../spread
-import ../unfolding { hash_of_piece }
+import ../queries/plans/spread
+import ../queries/plans/unfolding { hash_of_piece }
 import ./unfolded { Changes, Model, Piece, Pile, are_piles, has_no_more, tally, total }
 
 pub spec fn are_all_of(piles: [Pile], model: Model, shape: Int) -> Bool {

@@ -1,8 +1,8 @@
 // What a model's text means, one line after another, with no cache and no shortcut. It's told which
 // id each label and each assembly has, and gives up if the text has one that isn't listed exactly.
-import ../model { Label, Offset }
-import ../shapes { LabelId, Placement, Shape, ShapeId }
-import ../store { are_distinct }
+import ../folding/store { are_distinct }
+import ../model/model { Label, Offset }
+import ../model/shapes { LabelId, Placement, Shape, ShapeId }
 import ./contents as assemblies { agree, reordering_agrees, tidy_is_unique }
 
 pub spec data Tables { labels: List<Label>, shapes: List<Shape> }

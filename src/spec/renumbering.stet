@@ -1,6 +1,6 @@
 // What it means for an index to have a fold's shapes under new ids.
-import ../model { Label }
-import ../shapes { Placement, Shape, ShapeId }
+import ../model/model { Label }
+import ../model/shapes { Placement, Shape, ShapeId }
 import ./reading { Tables }
 import ./saved { Book }
 import ./unfolded { Model }

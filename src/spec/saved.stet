@@ -1,11 +1,11 @@
 // What it means for a file to hold a model. index_writer.stet is proved to make such a file, and
 // packed.stet to give that model's answers from it.
 import crc
-import ../catalog { Catalog, Run }
-import ../index_file { entry_size, header_size, magic, trailer_size, version }
-import ../patch { Patch, after_patch }
-import ../record { Head, Totals, after_head, after_totals, are_labels, has_placements }
-import ../shapes { Placement, Shape, ShapeId }
+import ../file/catalog { Catalog, Run }
+import ../file/index_file { entry_size, header_size, magic, trailer_size, version }
+import ../file/patch { Patch, after_patch }
+import ../file/record { Head, Totals, after_head, after_totals, are_labels, has_placements }
+import ../model/shapes { Placement, Shape, ShapeId }
 import ./unfolded { Model, Sort }
 
 // One assembly's bytes, and what they spell. With a base it has `patch`, and otherwise `coded`.

@@ -1,5 +1,5 @@
 // Adds up the counts of one sort from a list that has a count for each label.
-import ../names { Names }
+import ../model/names { Names }
 import ./unfolded { Sort }
 
 pub spec fn total(counts: [Int], names: Names, sort: Sort) -> Int {

@@ -1,10 +1,10 @@
 // What a folded model stands for. The claims about counts and numbers are all in these words.
-import ../index { Index, holds_sound_model }
-import ../names { KindId, MaterialId, Names, Selection }
-import ../spots { Spot }
-import ../positions { Position }
-import ../route { Step }
-import ../shapes { LabelId, Placement, Shape, Total }
+import ../file/index { Index, holds_sound_model }
+import ../model/names { KindId, MaterialId, Names, Selection }
+import ../model/positions { Position }
+import ../model/shapes { LabelId, Placement, Shape, Total }
+import ../model/spots { Spot }
+import ../queries/route { Step }
 import ./saved { Saved }
 
 part copies, paths, pieces

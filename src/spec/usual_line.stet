@@ -1,6 +1,6 @@
 // A part's line in its usual form. quick_line.stet is proved to take only such lines, and
 // model.stet to read them in the same way.
-import ../quick_line { QuickPart }
+import ../folding/quick_line { QuickPart }
 
 pub data Word { start: Size, end: Size }
 

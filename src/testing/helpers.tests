@@ -1,14 +1,14 @@
 // Ways for tests to get an index, and to compare its answers with the reference's.
-import ../difference { Parts }
-import ../fold { Folder }
-import ../index { Index }
-import ../index_file
+import ../file/index { Index }
+import ../file/index_file
+import ../file/unpacked { Unpacked }
+import ../folding/fold { Folder }
+import ../model/shapes { Folded, ShapeId }
+import ../queries/difference { Parts }
+import ../queries/route
+import ../queries/scope { Scope }
 import ./plain_fold
 import ./plain_totals
-import ../route
-import ../scope { Scope }
-import ../shapes { Folded, ShapeId }
-import ../unpacked { Unpacked }
 
 pub const house: [u8] = embed "../../samples/house.txt"
 

@@ -2,9 +2,9 @@
 import crc
 import cursor
 import leb128
-import ../model { Offset }
-import ../shapes { Placement, Total, root_label }
-import ../unpacked { Unpacked }
+import ../file/unpacked { Unpacked }
+import ../model/model { Offset }
+import ../model/shapes { Placement, Total, root_label }
 
 pub fn encode(index: Unpacked) -> List<u8> {
   var out = concat(["PARTSIX", [1]])

@@ -1,9 +1,9 @@
 // The fold as it was first written, which keeps every distinct shape unpacked. The program doesn't
 // use this: the tests compare the fast fold with it.
-import ../fold { BadModel }
-import ../model { Label, Mistake, Offset, Quantity }
-import ../positions { Position }
-import ../shapes { Folded, LabelId, Placement, Shape, ShapeId, root_label }
+import ../folding/fold { BadModel }
+import ../model/model { Label, Mistake, Offset, Quantity }
+import ../model/positions { Position }
+import ../model/shapes { Folded, LabelId, Placement, Shape, ShapeId, root_label }
 
 // Its contents so far are the pending placements from `start` on.
 data OpenAssembly { label: LabelId, offset: Offset, start: Size, line_number: Int }

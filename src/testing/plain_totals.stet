@@ -1,7 +1,7 @@
 // Each shape's totals as they were first worked out, from a model that's unpacked. The program
 // doesn't use this: the tests compare an index file's totals with these.
-import ../model { Quantity }
-import ../shapes { LabelId, Placement, Shape, Total }
+import ../model/model { Quantity }
+import ../model/shapes { LabelId, Placement, Shape, Total }
 
 // How many items with the label you'd meet by going through every copy of all that's in the shape.
 spec fn unfolded_count(shapes: [Shape], id: Int, label: LabelId) -> Int {
