@@ -8,9 +8,9 @@ import ./bases { Bases, Sketch, Variation }
 import ./bits { Writer }
 import ./catalog { Catalog }
 import ./index_file { entry_size }
-import ./ledger { Ledger, Measure, Written, parts_of }
+import ./ledger { Ledger, Written, parts_of }
 import ./patch { Patch }
-import ./record { Head, Totals }
+import ./record { Head }
 import ./tally { Tally }
 
 pub type IndexWriter {

@@ -2,7 +2,7 @@
 import ../model/names { Names }
 import ../model/shapes { LabelId, Placement, Shape, ShapeId }
 import ../spec/saved { Book, Record }
-import ../spec/unfolded { Model, Sort }
+import ../spec/unfolded { Model }
 import ./bits { Reader }
 import ./catalog { Run }
 import ./index_file { magic, version }

@@ -3,7 +3,7 @@
 import io
 import ../model/names { KindId, Names, Selection }
 import ../model/shapes { Count, LabelId, Placement, ShapeId, Total }
-import ../spec/saved as layout { Book, Saved, adds_up, totals_add_up }
+import ../spec/saved as layout { Book, Saved, totals_add_up }
 import ../spec/sums
 import ../spec/unfolded { Sort, sort_of }
 import ./bad_index { BadIndex }

@@ -485,7 +485,7 @@ inline fn Cursor.move_to(edit self, lattice: Lattice, cell: Int) -> Offset {
     @row_start = row * lattice.x.points
     @z = lattice.z.value_at(row / lattice.y.points)
     @y = lattice.y.value_at(row % lattice.y.points)
-  } else {}
+  }
 
   Offset { z: @z, y: @y, x: lattice.x.value_at(cell - @row_start) }
 }

@@ -34,11 +34,6 @@ pub spec fn Totals.sum(self, names: Names, sort: Sort) -> Int {
   @sum_to(@labels.size, names, sort)
 }
 
-pub proof fn sum_of_none(totals: Totals, names: Names) {
-  require totals.labels.is_empty()
-  claim every sort: Sort { totals.sum(names, sort) == 0 }
-}
-
 pub proof fn sum_grows(earlier: Totals, later: Totals, label: Int, count: Int, names: Names) {
   require earlier.labels.size == earlier.counts.size,
     later.labels == earlier.labels + [label],

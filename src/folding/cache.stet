@@ -1,6 +1,6 @@
 // What has been learned about a model's repetition. It only saves time.
 import ../model/shapes { LabelId, Placement, ShapeId }
-import ../spec/contents { Site, agree, copies_at }
+import ../spec/contents { Site, copies_at }
 import ../spec/reading { Tables, is_line }
 import ./known_assemblies { Known, KnownAssemblies }
 import ./known_lines { KnownLines }
@@ -286,16 +286,6 @@ pub proof fn stands_for_both(
   claim cache.stands_for(tokens + more_tokens, others + more_others, placements + more)
 }
 
-pub proof fn needs_no_token(cache: Cache, placements: [Placement]) {
-  claim cache.stands_for([], placements, placements)
-    and cache.stands_for([0], placements, placements)
-}
-
-pub proof fn token_stands_for_line(cache: Cache, tables: Tables, token: Token, line: [u8]) {
-  require cache.is_right(tables), cache.lines.stands_for(token, line)
-  claim tables.part_in(line) is some(parts) and cache.stands_for([token], [], parts)
-}
-
 pub proof fn token_stands_for_run(cache: Cache, tables: Tables, number: Size, token: Token) {
   require cache.is_right(tables), number < cache.runs.runs.size, token == first_run_token + number
   claim cache.covers(tables, cache.runs.runs[number].text, [token], [])
@@ -304,19 +294,6 @@ pub proof fn token_stands_for_run(cache: Cache, tables: Tables, number: Size, to
   prove every site: Site {
     cache.copies_at([token], site) == cache.copies_at(run.tokens, site)
   }
-}
-
-// Tokens can't stand for two things that don't agree.
-pub proof fn stands_for_one(
-  cache: Cache,
-  tokens: [Token],
-  others: [Placement],
-  a: [Placement],
-  b: [Placement],
-) {
-  require cache.stands_for(tokens, others, a)
-  claim every token in tokens { cache.knows(token) }
-  claim cache.stands_for(tokens, others, b) == agree(a, b)
 }
 
 pub proof fn skips_zeros(

@@ -4,7 +4,7 @@ import ../file/index_writer { IndexWriter }
 import ../model/model { Label }
 import ../model/names { Names }
 import ../model/positions { Position, lowest_with }
-import ../model/shapes { LabelId, Placement, Shape, ShapeId }
+import ../model/shapes { LabelId, Placement, ShapeId }
 import ../spec/renumbering { Lineage, Origins, goes_before, is_bottom_up, is_order }
 import ./store { Assembly, Store, assembly_id, is_part, number_of }
 

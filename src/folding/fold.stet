@@ -4,12 +4,12 @@
 // `add_line` is the plain way to read a line. `add_text` gives the same results, but parses only
 // what it hasn't met before. Each is proved to follow spec/reading.stet.
 import ../model/model { Mistake, Offset }
-import ../model/shapes { LabelId, Placement, ShapeId, root_label }
-import ../spec/reading as plainly { Reading, Tables, is_line }
+import ../model/shapes { LabelId, Placement, root_label }
+import ../spec/reading as plainly { Reading, Tables }
 import ./batch { Batch, lookahead }
 import ./cache as caching
 import ./canonical { Encoded }
-import ./memory { Contents, Memory, are_lines, without_newline }
+import ./memory { Memory, are_lines, without_newline }
 import ./nest as nesting { Nest }
 import ./store { Store, is_within_itself, part_id }
 import ./tokens { Token, first_run_token }

@@ -6,9 +6,7 @@ import ../model/shapes { LabelId, Placement, ShapeId }
 import ../spec/contents as assemblies { agree }
 import ../spec/reading as plainly { Tables, bare, has_no_brace, is_line }
 import ./batch { Batch, lookahead }
-import ./cache as caching {
-  Cache, needs_no_token, stands_for_both, stands_for_one, still_stands_for, token_stands_for_line,
-}
+import ./cache as caching { Cache, stands_for_both, still_stands_for }
 import ./known_assemblies
 import ./quick_line
 import ./sorting

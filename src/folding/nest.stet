@@ -1,9 +1,8 @@
 // The assemblies that are still open, with what's in each so far.
 import ../model/model { Offset }
 import ../model/shapes { LabelId, Placement }
-import ../spec/contents { Site, copies_at }
 import ../spec/reading { Level, Reading }
-import ./cache { Cache, needs_no_token, stands_for_both, stands_for_one, still_stands_for }
+import ./cache { Cache, stands_for_both, still_stands_for }
 import ./tokens { Token }
 
 // Its contents so far are `expanded`, and the pending placements and tokens from its two starts on.

@@ -1,10 +1,9 @@
 // Sorts placements by offset and shape. Comparing them field by field would take nearly half of a
 // fold's time, so where they fit, each is packed into one number that sorts the same way.
 import sorted/numbers
-
 import ../model/model { Offset }
 import ../model/shapes { Placement, ShapeId }
-import ../spec/contents { agree, copies_at, is_in_order, is_tidy, site_of, Site }
+import ../spec/contents { agree, is_in_order, is_tidy, site_of }
 
 type Bits = Int where 0 <= it <= 64
 

@@ -102,11 +102,6 @@ pub fn Names.kind_id(self, kind: Str) -> KindId {
 
 pub spec fn Names.id_of(self, kind: Str) -> KindId { @kinds.find(kind) else @kinds.size }
 
-pub proof fn are_ascending(names: [Text]) {
-  require every at in 1..names.size { names[at - 1] < names[at] }
-  claim are_in_order(names)
-}
-
 pub proof fn has_id(names: Names, kind: KindId) {
   require kind < names.kinds.size
   claim names.id_of(names.kinds[kind]) == kind

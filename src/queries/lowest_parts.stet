@@ -178,9 +178,3 @@ proof fn is_done(model: Model, search: Search) {
     unfolded.pieces_add_up(model, search.shape, piece)
   }
 }
-
-pub proof fn has_nothing_before(model: Model, shape: ShapeId, lowest: Position?, piece: Piece) {
-  require starts_from(model, shape, lowest)
-  claim model.pieces(shape, piece) == 0
-    or (lowest is some(position) and not piece.is_before(position))
-}

@@ -6,7 +6,7 @@ import ../model/positions { Position }
 import ../model/shapes { Placement, ShapeId }
 import ../spec/saved { Saved }
 import ../spec/unfolded { Model, Piece, piece_at }
-import ./lowest_parts { LowestParts, has_nothing_before }
+import ./lowest_parts { LowestParts }
 
 // Copies of a shape that the sweep hasn't reached. The count is negative for the usual side's.
 pub data Unswept { lowest_part: Position, shape: ShapeId, origin: Position, count: Int }

@@ -33,11 +33,6 @@ pub spec fn is_tidy(placements: [Placement]) -> Bool {
   }
 }
 
-pub proof fn reordering_agrees(a: [Placement], b: [Placement]) {
-  require is_permutation(a, b)
-  claim agree(a, b)
-}
-
 // Rule 2, for one assembly: however its contents were listed, they're tidied to the same list.
 pub proof fn tidy_is_unique(a: [Placement], b: [Placement]) {
   require is_tidy(a), is_tidy(b), agree(a, b)

@@ -1,6 +1,6 @@
 // Lemmas on fields of bits. Those with several shifts are proved one bit at a time.
 import cursor/low_bits { bit_at, low_mask, word_at }
-import ./codes { Code, field }
+import ./codes { field }
 
 proof fn same_bits(a: u64, b: u64) {
   require every i in 0..64 { has_bit(a, i) == has_bit(b, i) }

@@ -101,14 +101,6 @@ pub proof fn is_found(model: Model, placements: [Placement], spot: Spot, step: S
   if spot.slot < slots - 1 { is_found(model, placements, spot, step, slots - 1) }
 }
 
-pub proof fn walks_on(model: Model, path: [Step], step: Step, sort: Sort) {
-  claim if model.walk(path, sort) is some(from) and model.child(from.shape, step) is some(spot) {
-    model.walk(path + [step], sort) == model.enter(from, spot, sort)
-  } else {
-    model.walk(path + [step], sort) is none
-  }
-}
-
 // A path that has gone nowhere stays there.
 pub proof fn stays_lost(model: Model, path: [Step], depth: Int, sort: Sort) {
   require 0 <= depth <= path.size

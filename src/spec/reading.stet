@@ -3,7 +3,7 @@
 import ../folding/store { are_distinct }
 import ../model/model { Label, Offset }
 import ../model/shapes { LabelId, Placement, Shape, ShapeId }
-import ./contents as assemblies { agree, reordering_agrees, tidy_is_unique }
+import ./contents as assemblies { agree, tidy_is_unique }
 
 pub spec data Tables { labels: List<Label>, shapes: List<Shape> }
 
@@ -197,7 +197,7 @@ pub proof fn reads_on(reading: Reading, first: [u8], second: [u8]) {
     if reading.after_line(bare(first[..at + 1])) is some(next) {
       reads_on(next, first[at + 1..], second)
     }
-  } else if first.is_empty() {}
+  }
 }
 
 pub proof fn parts_go_on(tables: Tables, text: [u8], line: [u8]) {
@@ -207,9 +207,7 @@ pub proof fn parts_go_on(tables: Tables, text: [u8], line: [u8]) {
     tables.parts_in(text + line) == earlier + last
   }
 
-  if text.find('\n') is some(at) {
-    parts_go_on(tables, text[at + 1..], line)
-  } else if text.is_empty() {}
+  if text.find('\n') is some(at) { parts_go_on(tables, text[at + 1..], line) }
 }
 
 pub proof fn reads_parts(reading: Reading, text: [u8]) {
@@ -269,7 +267,7 @@ pub proof fn reads_all_on(reading: Reading, first: [u8], second: [u8]) {
     if reading.after_line(bare(first[..at + 1])) is some(next) {
       reads_all_on(next, first[at + 1..], second)
     }
-  } else if first.is_empty() {}
+  }
 }
 
 // Reading goes on from `at` as it would have without a stop there.
@@ -284,8 +282,4 @@ pub proof fn goes_on(text: [u8], at: Int, end: Int) {
     reads_on(reading, text[..at], text[at..end])
     reads_all_on(reading, text[..at], text[at..])
   }
-}
-
-pub proof fn starts_on(text: [u8]) {
-  claim every reading: Reading { reading.after(text[..0]) == reading }
 }

@@ -115,11 +115,6 @@ pub spec fn item_at(bytes: [u8], width: Int, number: Int) -> Int {
   if 0 <= at <= at + width <= bytes.size { little_endian(bytes[at..at + width]) } else { -1 }
 }
 
-pub proof fn item_stays(bytes: [u8], longer: [u8], width: Int, number: Int, count: Int) {
-  require bytes.is_prefix_of(longer), 0 <= number < count, width >= 0, bytes.size == count * width
-  claim item_at(longer, width, number) == item_at(bytes, width, number)
-}
-
 pub proof fn item_is_at(bytes: [u8], start: Int, width: Int, number: Int) {
   spec at = start + number * width
 
@@ -296,7 +291,7 @@ pub proof fn totals_add_up(book: Book, shape: ShapeId) {
 
   claim every sort: Sort { adds_up(book, shape, sort) } by {
     unfolded.count_is_bounded(book.model, shape, sort)
-    if shape < book.label_count() {} else {
+    if shape >= book.label_count() {
       unfold book.is_right_at(shape)
       prove book.has_totals_at(shape, sort)
       if book.record(shape).head.base is some(base) {

@@ -1,5 +1,5 @@
 // What a folded model stands for. The claims about counts and numbers are all in these words.
-import ../file/index { Index, holds_sound_model }
+import ../file/index { Index }
 import ../model/names { KindId, MaterialId, Names, Selection }
 import ../model/positions { Position }
 import ../model/shapes { LabelId, Placement, Shape, Total }
@@ -187,11 +187,6 @@ pub proof fn counts_balance(
   require is_permutation(from + added, to + removed)
   claim model.count_in(from, sort) + model.count_in(added, sort)
     == model.count_in(to, sort) + model.count_in(removed, sort)
-}
-
-pub proof fn part_counts_once(model: Model, shape: Int, sort: Sort) {
-  require model.is_sound(), 0 <= shape < model.shapes.size
-  claim if model.own(shape, :parts) == 1 { model.count(shape, sort) == model.own(shape, sort) }
 }
 
 pub proof fn counts_fit(model: Model, shape: Int) {
