@@ -597,7 +597,6 @@ inline fn Reader.excesses(edit self, edit block: [Int], range: Range) {
     // Eight values come from one load.
     for half in 0..2 {
       invariant @bytes == old @bytes and @position == frame.at + 8 * half * width
-      invariant every k in 0..8 * half { block[k] == frame.item(@bytes, k) }
 
       spec at = @position
       word = @fixed(8 * width)
@@ -612,7 +611,6 @@ inline fn Reader.excesses(edit self, edit block: [Int], range: Range) {
   } else {
     for done in 0..block.size {
       invariant @bytes == old @bytes and @position == frame.at + done * width
-      invariant every k in 0..done { block[k] == frame.item(@bytes, k) }
 
       block[done] = low +% Int.wrap(@fixed(width))
     }

@@ -43,6 +43,7 @@ pub spec fn is_steady(before: Index, saved: Saved) -> Bool {
   before.holds(saved) and io.holds(saved.name, saved.file)
 }
 
+// Nothing calls this, since `about` has the prover try it wherever a proof mentions `holds`.
 pub proof fn holds_sound_model(index: Index, saved: Saved) {
   about index.holds(saved)
   claim if index.holds(saved) { saved.book.model.is_sound() }

@@ -71,9 +71,7 @@ pub fn Ledger.measure(self, placements: [Placement]) -> Measure {
   claim result.is_of(@book, placements)
 
   var measure = Measure {}
-  for slot, child in placements {
-    invariant measure.is_of(@book, placements[..slot])
-
+  for child in placements {
     var items = 1, parts = 1
     if child.shape >= @label_count() {
       entry = @written[child.shape - @label_count()]

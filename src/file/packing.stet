@@ -478,7 +478,6 @@ inline fn Cursor.move_to(edit self, lattice: Lattice, cell: Int) -> Offset {
     cell_has_offset(lattice, offset)
   }
 
-  proof has_points(lattice, cell)
   @cell = cell
   if cell - @row_start >= lattice.x.points {
     row = cell / lattice.x.points
@@ -490,11 +489,6 @@ inline fn Cursor.move_to(edit self, lattice: Lattice, cell: Int) -> Offset {
   Offset { z: @z, y: @y, x: lattice.x.value_at(cell - @row_start) }
 }
 
-proof fn has_points(lattice: Lattice, cell: Int) {
-  require 0 <= cell < lattice.size()
-  claim 0 <= cell / lattice.x.points / lattice.y.points < lattice.z.points
-}
-
 proof fn cell_has_offset(lattice: Lattice, offset: Offset) {
   spec row = lattice.cell(offset) / lattice.x.points
   claim if lattice.has(offset) {
@@ -504,6 +498,7 @@ proof fn cell_has_offset(lattice: Lattice, offset: Offset) {
   }
 }
 
+// Nothing calls this, since `about` has the prover try it on each cell that a proof mentions.
 proof fn cell_is_inside(lattice: Lattice, offset: Offset) {
   about lattice.has(offset), lattice.cell(offset)
   claim if lattice.has(offset) { 0 <= lattice.cell(offset) < lattice.size() }

@@ -229,7 +229,6 @@ inline fn list_next(
   claim has_listed(starts, size + Int(old left != 0), newlines, block, left)
   claim left.count_ones() == max((old left).count_ones() - 1, 0)
 
-  proof unfold has_listed(starts, size, newlines, block, left)
   proof loses_one(left)
   starts[n + 1] = u16(64 * block + 1 + masks.first_set_bit(left))
   prove if left != 0 { ends_line(newlines, starts[n], starts[n + 1]) }

@@ -261,18 +261,12 @@ inline fn Folder.add_out_of_order(edit self, text: [u8]) -> Bool {
   @item_count = @item_count.checked_add(items) else return false
   @line_number += @batch.size
   if @nest.tokens.size - token_start == @batch.size and @nest.pending.size == start {
-    spec before = @memory.cache
     @memory.cache.learn_run(
       text[..@batch.bytes()],
       @nest.tokens[token_start..],
       items,
       @batch.ends_at_brace,
     )
-    prove every tables: Tables {
-      if before.covers(tables, lines, @nest.tokens[token_start..], []) {
-        @memory.cache.covers(tables, lines, @nest.tokens[token_start..], [])
-      }
-    }
   }
 
   true

@@ -1,9 +1,10 @@
 import random
 import ../file/index { Index }
+import ../model/shapes { ShapeId }
 import ../testing/helpers { file_of, fold_plainly, index_of }
 import ../testing/plain { Node }
 
-fn unfold(edit index: Index, id: shapes.ShapeId, offset: Offset) -> Node {
+fn unfold(edit index: Index, id: ShapeId, offset: Offset) -> Node {
   label = index.names.label(index.label_id(id))
   children = index.placements(id).flat_map(placement => {
     List.filled(placement.copies, unfold(edit index, placement.shape, placement.offset))

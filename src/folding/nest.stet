@@ -232,7 +232,6 @@ pub proof fn grows(
 
   still_holds(was, earlier, later, reading)
   top = was.open.size - 1
-  prove now.is_in_order()
   prove every depth in 0..top {
     now.tokens_at(depth) == was.tokens_at(depth) and now.pending_at(depth) == was.pending_at(depth)
   }

@@ -245,7 +245,6 @@ proof fn follows_keys(
   claim found == plain_sorted(placements)
 
   prove keys.map(key => placements.get(layout.slot(key)) else placements[0]) == found
-  prove unsorted.map(key => placements.get(layout.slot(key)) else placements[0]) == placements
   prove every i, key in keys {
     layout.slot(key) < placements.size and key == layout.key(found[i], Int(layout.slot(key)))
   }
@@ -283,10 +282,6 @@ proof fn is_stable(placements: [Placement], found: [Placement], sources: [Int]) 
   claim found == plain_sorted(placements)
 
   prove every source in 0..found.size { sources.count_of(source) == 1 }
-
-  prove every i in 0..found.size {
-    every j in 0..i { sources[j] != sources[i] }
-  }
 
   keeps_ties_by_indexes(found, placements, sources, (a, b) => sort_key(a) < sort_key(b))
   stable_sorts_agree(

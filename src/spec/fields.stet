@@ -82,9 +82,6 @@ pub proof fn field_splits(
   field_bits(bytes, at + low_width, high_width)
   masked_bits(high, high_width)
   same_bits(field(bytes, at, low_width), low)
-  prove every i in 0..high_width {
-    has_bit(low | (high <<% low_width), i + low_width) == has_bit(high, i)
-  }
 
   same_bits(field(bytes, at + low_width, high_width), high)
 }

@@ -101,21 +101,10 @@ pub proof fn is_found(model: Model, placements: [Placement], spot: Spot, step: S
   if spot.slot < slots - 1 { is_found(model, placements, spot, step, slots - 1) }
 }
 
-// A path that has gone nowhere stays there.
-pub proof fn stays_lost(model: Model, path: [Step], depth: Int, sort: Sort) {
-  require 0 <= depth <= path.size
-  decreases path.size - depth
-  claim if model.walk(path[..depth], sort) is none { model.walk(path, sort) is none }
-
-  if depth < path.size { stays_lost(model, path, depth + 1, sort) }
-}
-
 // What one more step of a path does, in any model.
 pub proof fn steps_on(path: [Step], depth: Int, sort: Sort) {
   require 0 <= depth < path.size
-  claim every saved: Saved { saved.book.model.takes_step(path, depth, sort) } by {
-    stays_lost(saved.book.model, path, depth + 1, sort)
-  }
+  claim every saved: Saved { saved.book.model.takes_step(path, depth, sort) }
 }
 
 pub spec fn Model.takes_step(self, path: [Step], depth: Int, sort: Sort) -> Bool {

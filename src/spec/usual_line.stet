@@ -78,23 +78,4 @@ pub proof fn is_parsed(line: [u8], word: Word) {
         are_digits(line, word.start, word.end) and value == decimal(line, word.start, word.end)
       }
   }
-
-  if word.integer(line) is not none {
-    first = word.start + Int(line[word.start] == '-')
-    is_value_of_digits(line, first, word.end)
-  }
-}
-
-proof fn is_value_of_digits(line: [u8], start: Int, end: Int) {
-  require 0 <= start <= end <= line.size, every k in start..end { '0' <= line[k] <= '9' }
-  decreases end - start
-  claim decimal(line, start, end) == value_of_digits(line[start..end], 10)
-
-  if start < end { is_value_of_digits(line, start, end - 1) }
-}
-
-// An integer is read from its own bytes alone.
-pub proof fn stays(text: [u8], size: Int, word: Word) {
-  require word.start < word.end <= size <= text.size
-  claim word.integer(text[..size]) == word.integer(text)
 }
