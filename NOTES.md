@@ -31,7 +31,6 @@
 - A mistake in a line, or an output that may not be replaced, is reported ahead of "the model is empty". No save is tried for an empty model, so what only a save would find, such as a missing folder, isn't reported.
 
 ### Paths
-- A path that's under another still has to be in the model.
 - If any path is badly written, the exit code is 2. Otherwise, if any isn't in the model, it's 1, and the message names the first such path that was given, as far as its first step that isn't there. Damage that's found on the way to any of the paths is reported ahead of that.
 
 ### Outliers and plans
@@ -41,4 +40,4 @@
 - `outliers` exits with 0 whether or not it finds any, and with 1 if the model has no assembly of that kind.
 - For `plans`, a path with no assembly of the kind is fine if another has one. If none has, it exits with 1, and the message names the kind, and the path if there's just one. If a path and the kind are both lacking, the message names the path.
 - A design's turn in `plans` goes by its copies at or under the paths, and no others. A tie goes to the one whose first copy comes first. First copies and lists of copies go by the order of numbering.
-- A design that's equally near two earlier plans is a variant of the earlier. Being near a variant, or a later plan, counts for nothing.
+- A design is compared only with earlier plans, so being near a variant, or a later plan, counts for nothing.
