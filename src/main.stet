@@ -14,6 +14,7 @@ import ./file/bad_index
 import ./folding/fold
 import ./queries/route
 
+// This is pub for the tests in end_to_end/.
 pub fn main() -> u8 {
   request = command_line.read() catch e { return cli.report(e) }
   run(request) catch e {

@@ -30,7 +30,7 @@ pub fn check(output: Path) fails Refusal | io.Error {
 
 // Only an index or an empty file may be replaced, so a slip in the arguments can't cost a model.
 fn may_replace(output: Path) -> Bool {
-  // A save writes straight into a device, such as a disk, and can't be all or nothing there.
+  // A device, such as a disk, can't be replaced whole.
   claim if succeeds and result {
     last io.stat(path) returned found and path == output and (found is none or found?.kind == :file)
   }
