@@ -239,8 +239,8 @@ fn by_lowest_parts(shapes: Store, take ranks: Ranks) -> Ranks {
 fn lowest_part(shapes: Store, number: Size, lowest: Map<Size, Position>) -> Position? {
   var found: Position? = none
   for Placement { offset, shape, .. } in shapes.placements(assembly_id(number)) {
-    inner = if is_part(shape) { some(Position {}) } else { lowest.get(number_of(shape)) }
-    found = lowest_with(found, inner, offset)
+    inner = if is_part(shape) { Position {} } else { lowest.get(number_of(shape)) else continue }
+    found = lowest_with(found, inner.plus(offset))
   }
 
   found

@@ -15,9 +15,8 @@ pub fn Position.plus(self, offset: Offset) -> Position {
 }
 
 // A shape's lowest part is the one, at any depth, with the least z, then y, then x. A part is its
-// own, at its origin, and an assembly may have none. This is one step in finding an assembly's:
-// `inner` is that of its next child, which is at `offset`.
-pub inline fn lowest_with(so_far: Position?, inner: Position?, offset: Offset) -> Position? {
-  position = (inner else return so_far).plus(offset)
+// own, at its origin, and an assembly may have none. This is one step in finding an assembly's,
+// where `position` is that of the next child's lowest part.
+pub inline fn lowest_with(so_far: Position?, position: Position) -> Position {
   if so_far is some(other) and other < position { other } else { position }
 }

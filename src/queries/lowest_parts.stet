@@ -80,7 +80,7 @@ inline fn Search.advance(edit self, index: Index, lowests: LowestParts) -> Shape
     child = @placements[@done]
     inner = lowests.at_hand(index, child.shape) else return child.shape
     spec before = @lowest
-    @lowest = lowest_with(@lowest, inner, child.offset)
+    if inner is some(position) { @lowest = lowest_with(@lowest, position.plus(child.offset)) }
     prove every saved: Saved {
       if starts_from(saved.book.model, child.shape, inner)
           and all_start_from(saved.book.model, @placements[..@done], before) {
